@@ -1,0 +1,65 @@
+// The caller's description of a disk, and the checks that it has to pass.
+
+import vectors { Vec2 }
+
+pub type Vector = Vec2<F64>
+
+// The geometry squares a speed times a time, and a distance over a time. Within these limits that
+// can't overflow an F64.
+pub const largest_number = 1e50
+
+// Any units will do, if every disk and time uses the same ones.
+pub data Disk {
+  position: Vector,
+  radius: F64,
+  velocity: Vector,   // How it's moving now.
+  preferred: Vector,  // How it would move if it were alone.
+  top_speed: F64,
+}
+
+pub type Field = position | radius | velocity | preferred | top_speed
+
+// A disk is named by its index among those that were passed.
+pub type BadInput = disk(Int, Field)
+
+BadInput is Shown {
+  fn text(self) -> Text {
+    match self {
+      :disk(index, field) => "disk {index}: {field.name} must {field.allowed()}"
+    }
+  }
+}
+
+fn Field.allowed(self) -> Str {
+  match self {
+    :position | :velocity | :preferred => "have coordinates from -1e50 to 1e50"
+    :radius | :top_speed => "be from 0 to 1e50"
+  }
+}
+
+pub fn check_disks(disks: [Disk]) fails BadInput {
+  for index, disk in disks {
+    if disk.bad_field() is some(field) { fail :disk(index, field) }
+  }
+}
+
+fn Disk.bad_field(self) -> Field? {
+  if not is_vector(@position) { return :position }
+  if not is_magnitude(@radius) { return :radius }
+  if not is_vector(@velocity) { return :velocity }
+  if not is_vector(@preferred) { return :preferred }
+  if not is_magnitude(@top_speed) { return :top_speed }
+  none
+}
+
+fn is_magnitude(x: F64) -> Bool { 0.0 <= x <= largest_number }
+
+fn is_vector(v: Vector) -> Bool { is_magnitude(v.x.abs()) and is_magnitude(v.y.abs()) }
+
+// Returns a vector's length and its direction as a unit vector, or none if it's too short to have
+// one. `normalize` accepts shorter ones, but their squares underflow and its result is then not 1
+// long.
+pub fn length_and_direction(v: Vector) -> (F64, Vector)? {
+  length = v.length()
+  if length < 1e-100 { none } else { (length, v / length) }
+}

@@ -1,0 +1,58 @@
+import sidestep { Approach, Disk, closest_approach }
+import vectors { vec2 }
+import ./scenes { gap_after, random_crowd, walker }
+
+test "disks that meet head-on touch before their centers do" {
+  expect closest_approach(walker(0.0, 0.0, 1.0), walker(10.0, 0.0, -1.0))
+    == Approach { time: 5.0, gap: -2.0, contact: 4.0 }
+}
+
+test "a graze is a contact, and a near miss isn't" {
+  mover = walker(0.0, 0.0, 2.0)
+  expect closest_approach(mover, walker(10.0, 2.0))
+    == Approach { time: 5.0, gap: 0.0, contact: 5.0 }
+  expect closest_approach(mover, walker(10.0, 2.5))
+    == Approach { time: 5.0, gap: 0.5, contact: none }
+}
+
+test "disks that aren't closing in are closest now" {
+  expect closest_approach(walker(0.0, 0.0, each(0.0, -1.0, 1e-200)), walker(5.0, 0.0))
+    == Approach { time: 0.0, gap: 3.0, contact: none }
+}
+
+test "disks that overlap are in contact now, whichever way they're going" {
+  expect closest_approach(
+    walker(0.0, 0.0, each(-1.0, 0.0, 1.0)),
+    walker(each(0.0, 2.0), 0.0),
+  ).contact == 0.0
+}
+
+test "a prediction agrees with moving the disks" (seed: u32) {
+  [a, b] = random_crowd(seed, 2, 3.0) else panic("two disks were asked for")
+  approach = closest_approach(a, b)
+  expect approach == closest_approach(b, a)
+  expect (gap_after(a, b, approach.time) - approach.gap).abs() < 1e-9
+  expect (approach.contact is not none) == (approach.gap <= 0.0)
+  if approach.contact is some(time) and time > 0.0 { expect gap_after(a, b, time).abs() < 1e-9 }
+
+  for step in 0..200 {
+    time = F64(step) / 20.0
+    expect gap_after(a, b, time) > approach.gap - 1e-9
+    if time < (approach.contact else F64.infinity()) { expect gap_after(a, b, time) > -1e-9 }
+  }
+}
+
+test "a number that can't be used is refused by name" {
+  bad = each(F64.nan(), F64.infinity(), -1e51, 1e51)
+  good = walker(0.0, 0.0)
+  vector = each(vec2(bad, 0.0), vec2(0.0, bad))
+  expect closest_approach(Disk { ..good, position: vector }, good) fails :disk(0, :position)
+  expect closest_approach(good, Disk { ..good, velocity: vector }) fails :disk(1, :velocity)
+  expect closest_approach(good, Disk { ..good, preferred: vector }) fails :disk(1, :preferred)
+
+  size = each(bad, -0.5)
+  expect closest_approach(good, Disk { ..good, radius: size }) fails :disk(1, :radius)
+  expect closest_approach(good, Disk { ..good, top_speed: size }) fails :disk(1, :top_speed)
+}
+
+expect "{sidestep.BadInput.disk(3, :radius)}" == "disk 3: radius must be from 0 to 1e50"

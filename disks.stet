@@ -1,4 +1,4 @@
-// The caller's description of a disk, and the checks that it has to pass.
+// What the caller passes in, and the checks that it has to pass.
 
 import vectors { Vec2 }
 
@@ -6,7 +6,8 @@ pub type Vector = Vec2<F64>
 
 // The geometry squares a speed times a time, and a distance over a time. Within these limits that
 // can't overflow an F64.
-pub const largest_number = 1e50
+const largest_number = 1e50
+const shortest_time = 1e-50
 
 // Any units will do, if every disk and time uses the same ones.
 pub data Disk {
@@ -17,15 +18,24 @@ pub data Disk {
   top_speed: F64,
 }
 
+pub data Timing {
+  horizon: F64,          // How long the disks have to stay clear of each other.
+  parting: F64? = none,  // How soon disks that already overlap have to part, if not by the horizon.
+}
+
+pub fn Timing.parting_time(self) -> F64 { @parting else @horizon }
+
 pub type Field = position | radius | velocity | preferred | top_speed
 
 // A disk is named by its index among those that were passed.
-pub type BadInput = disk(Int, Field)
+pub type BadInput = disk(Int, Field) | horizon | parting
 
 BadInput is Shown {
   fn text(self) -> Text {
     match self {
       :disk(index, field) => "disk {index}: {field.name} must {field.allowed()}"
+      :horizon => "the horizon must be from 1e-50 to 1e50"
+      :parting => "the parting time must be from 1e-50 to 1e50"
     }
   }
 }
@@ -43,6 +53,11 @@ pub fn check_disks(disks: [Disk]) fails BadInput {
   }
 }
 
+pub fn check_timing(timing: Timing) fails BadInput {
+  if not is_time(timing.horizon) { fail :horizon }
+  if not is_time(timing.parting_time()) { fail :parting }
+}
+
 fn Disk.bad_field(self) -> Field? {
   if not is_vector(@position) { return :position }
   if not is_magnitude(@radius) { return :radius }
@@ -51,6 +66,8 @@ fn Disk.bad_field(self) -> Field? {
   if not is_magnitude(@top_speed) { return :top_speed }
   none
 }
+
+fn is_time(x: F64) -> Bool { shortest_time <= x <= largest_number }
 
 fn is_magnitude(x: F64) -> Bool { 0.0 <= x <= largest_number }
 

@@ -4,16 +4,27 @@
 pub module
 
 import ./approach
-import ./disks { check_disks }
+import ./constraints
+import ./disks { check_disks, check_timing }
 
 pub type Vector = disks.Vector
 pub type Disk = disks.Disk
+pub type Timing = disks.Timing
 pub type Field = disks.Field
 pub type BadInput = disks.BadInput
 pub type Approach = approach.Approach
+pub type HalfPlane = constraints.HalfPlane
+pub type Constraint = constraints.Constraint
 
 // Says when two disks will be closest, and when they'll touch, if both keep their velocities.
 pub fn closest_approach(a: Disk, b: Disk) -> Approach fails BadInput {
   check_disks([a, b])
   approach.approach_of(a, b)
+}
+
+// Says which velocities `disk` may take, if `other` does its own share of the avoiding.
+pub fn constraint_on(disk: Disk, other: Disk, timing: Timing) -> Constraint fails BadInput {
+  check_disks([disk, other])
+  check_timing(timing)
+  constraints.constraint_from(disk, other, timing)
 }

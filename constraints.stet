@@ -1,0 +1,85 @@
+// Turns a neighbor into a half-plane of permitted velocities. This is optimal reciprocal collision
+// avoidance, or ORCA (van den Berg, Guy, Lin and Manocha, "Reciprocal n-body Collision Avoidance").
+
+import vectors { vec2 }
+import ./disks { Disk, Timing, Vector, length_and_direction }
+import ./speed { limit_speed }
+
+// The velocities v for which `normal.dot(v) >= offset`. The normal is a unit vector.
+pub data HalfPlane { normal: Vector, offset: F64 }
+
+pub fn HalfPlane.permits(self, velocity: Vector) -> Bool { @normal.dot(velocity) >= @offset }
+
+// Returns how far outside the half-plane a velocity is, which is negative for one inside.
+pub fn HalfPlane.violation(self, velocity: Vector) -> F64 { @offset - @normal.dot(velocity) }
+
+pub type Constraint =
+  | out_of_reach  // They can't touch within the horizon, even at top speed.
+  | keep_to(HalfPlane)
+  | same_center  // No direction leads apart, so no velocity counts as safe.
+
+// Without a lean to one side, disks that meet exactly head-on would brake until they stood nose to
+// nose. This one is in radians, and later steps amplify it.
+const head_on_lean = 1e-3
+
+// Swapping the two disks gives exactly the opposite normal, so they agree on how to pass.
+pub fn constraint_from(disk: Disk, other: Disk, timing: Timing) -> Constraint {
+  (distance, toward) = length_and_direction(other.position - disk.position) else return :same_center
+  if distance > reach(disk, timing) + reach(other, timing) { return :out_of_reach }
+
+  // A disk that's over its top speed is about to slow down, so nobody may count on that speed.
+  mine = limit_speed(disk.velocity, disk.top_speed)
+  theirs = limit_speed(other.velocity, other.top_speed)
+  radii = disk.radius + other.radius
+  joint = if distance > radii {
+    staying_clear(mine - theirs, toward, distance, radii, timing.horizon)
+  } else {
+    HalfPlane { normal: -toward, offset: (radii - distance) / timing.parting_time() }
+  }
+
+  // The disk's limit lies between carrying on as it is, and making the whole change by itself.
+  carrying_on = joint.normal.dot(mine)
+  by_itself = joint.offset + joint.normal.dot(theirs)
+  share = share_of_effort(disk, other)
+  :keep_to(HalfPlane { ..joint, offset: (1.0 - share) * carrying_on + share * by_itself })
+}
+
+// How far from its present center any part of a disk can get within the horizon.
+fn reach(disk: Disk, timing: Timing) -> F64 { disk.radius + disk.top_speed * timing.horizon }
+
+fn share_of_effort(disk: Disk, other: Disk) -> F64 {
+  if disk.top_speed == 0.0 { 0.0 } else { disk.top_speed / (disk.top_speed + other.top_speed) }
+}
+
+// Returns a half-plane of relative velocities that keep two separate disks apart for the horizon.
+//
+// Those that collide form a cone with a rounded tip, which is the circle of velocities that collide
+// just at the horizon. The half-plane touches that shape at its nearest point to `relative`.
+fn staying_clear(
+  relative: Vector,
+  toward: Vector,
+  distance: F64,
+  radii: F64,
+  horizon: F64,
+) -> HalfPlane {
+  // These are measured from the center of the tip's circle.
+  back = distance / horizon - toward.dot(relative)
+  var leftward = toward.cross(relative)
+  if back < radii / horizon and leftward.abs() < head_on_lean * back {
+    leftward = -head_on_lean * back
+  }
+
+  left = toward.perpendicular()
+  sine = radii / distance  // This is of half the cone's angle.
+  if length_and_direction(vec2(back, leftward)) is some((_, outward)) and outward.x > sine {
+    return HalfPlane {
+      normal: left * outward.y - toward * outward.x,
+      offset: (radii - distance * outward.x) / horizon,
+    }
+  }
+
+  // The nearest point is on one of the cone's sides, and a tie goes to the right.
+  cosine = ((1.0 - sine) * (1.0 + sine)).sqrt()
+  side = if leftward > 0.0 { left } else { -left }
+  HalfPlane { normal: side * cosine - toward * sine, offset: 0.0 }
+}

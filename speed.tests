@@ -1,0 +1,14 @@
+import random
+
+test "a fast velocity keeps its direction, and loses no more speed than it must" (seed: u32) {
+  var rng = random.new(seed)
+  for _ in 0..100 {
+    direction = vec2(rng.normal(), rng.normal()).normalize_or_zero()
+    top_speed = 10.0.powi(rng.between(-40, 40)) * (1.0 + rng.float())
+    limited = limit_speed(direction * top_speed * (1.0 + rng.float()), top_speed)
+    expect limited.length() <= top_speed
+    expect (limited / top_speed - direction).length() < 1e-14
+  }
+}
+
+expect limit_speed(vec2(1e-200, 0.0), 0.0) == vec2(0.0, 0.0)

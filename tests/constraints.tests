@@ -1,0 +1,96 @@
+import random
+import sidestep { Disk, HalfPlane, Timing, Vector, closest_approach, constraint_on }
+import vectors { vec2 }
+import ./scenes { gap_after, random_crowd, random_vector, walker }
+
+const timing = Timing { horizon: 4.0 }
+
+fn plane_on(disk: Disk, other: Disk, when: Timing = timing) -> HalfPlane {
+  :keep_to(plane) = constraint_on(disk, other, when) else panic("expected a half-plane")
+  plane
+}
+
+fn rightward_at_most(speed: F64) -> HalfPlane {
+  HalfPlane { normal: vec2(-1.0, 0.0), offset: -speed }
+}
+
+test "equals may each use half of the gap between them" {
+  expect plane_on(walker(0.0, 0.0), walker(10.0, 0.0)) == rightward_at_most(1.0)
+}
+
+test "the faster disk gets the larger share" {
+  fast = Disk { ..walker(10.0, 0.0), top_speed: 6.0 }
+  expect plane_on(walker(0.0, 0.0), fast) == rightward_at_most(0.5)
+}
+
+test "a disk that can't move is asked for nothing, even if it was moving" {
+  post = Disk { ..walker(6.0, 0.0, each(0.0, 1.0)), top_speed: 0.0 }
+  expect plane_on(walker(0.0, 0.0), post) == rightward_at_most(1.0)
+  expect plane_on(post, walker(0.0, 0.0, 2.0)).permits(vec2(0.0, 0.0))
+}
+
+test "a neighbor counts just as far as both could go at top speed" {
+  expect constraint_on(walker(0.0, 0.0), walker(18.0, 0.0), timing) is :keep_to(_)
+  expect constraint_on(walker(0.0, 0.0), walker(18.001, 0.0), timing) == :out_of_reach
+  expect constraint_on(walker(0.0, 0.0), walker(13.0, 13.0), timing) == :out_of_reach
+}
+
+test "disks that overlap have to part in time" {
+  (a, b) = (walker(0.0, 0.0), walker(1.0, 0.0))
+  expect plane_on(a, b) == rightward_at_most(-0.125)
+  expect plane_on(a, b, Timing { ..timing, parting: 0.5 }) == rightward_at_most(-1.0)
+  expect constraint_on(a, a, timing) == :same_center
+}
+
+test "disks that meet exactly head-on keep to their right" {
+  distance = each(5.0, 9.0)  // The first meets the cone's side, and the second its tip.
+  (a, b) = (walker(0.0, 0.0, 1.0), walker(distance, 0.0, -1.0))
+  expect plane_on(a, b).normal.y < 0.0 and plane_on(b, a).normal.y > 0.0
+}
+
+test "a time that can't be used is refused" {
+  (a, b) = (walker(0.0, 0.0), walker(5.0, 0.0))
+  bad = each(0.0, -1.0, 1e-51, 1e51, F64.nan())
+  expect constraint_on(a, b, Timing { horizon: bad }) fails :horizon
+  expect constraint_on(a, b, Timing { horizon: 1.0, parting: bad }) fails :parting
+}
+
+// Returns two disks in reach of each other, which are within their top speeds.
+fn random_pair(seed: u32) -> (Disk, Disk) {
+  crowd = random_crowd(seed, 2, 3.0).map(disk => Disk { ..disk, top_speed: disk.top_speed + 2.2 })
+  (crowd[0], crowd[1])
+}
+
+fn moved_onto(plane: HalfPlane, velocity: Vector) -> Vector {
+  velocity + plane.normal * plane.violation(velocity)
+}
+
+fn least_gap(a: Disk, b: Disk) -> F64 {
+  gap_after(a, b, min(closest_approach(a, b).time, timing.horizon))
+}
+
+test "any two permitted velocities keep the disks apart, or part them" (seed: u32) {
+  (a, b) = random_pair(seed)
+  (on_a, on_b) = (plane_on(a, b), plane_on(b, a))
+  expect on_a.normal == -on_b.normal and (on_a.normal.length() - 1.0).abs() < 1e-14
+
+  var rng = random.new(seed)
+  for _ in 0..20 {
+    next_a = Disk { ..a, velocity: moved_onto(on_a, random_vector(edit rng, 3.0)) }
+    next_b = Disk { ..b, velocity: moved_onto(on_b, random_vector(edit rng, 3.0)) }
+    expect least_gap(next_a, next_b) > min(gap_after(a, b, 0.0), 0.0) - 1e-9
+    expect gap_after(next_a, next_b, timing.horizon) > -1e-9
+  }
+}
+
+test "a half-plane asks for no more than it must" (seed: u32) {
+  (a, b) = random_pair(seed)
+  if gap_after(a, b, 0.0) <= 0.0 { return }
+  (on_a, on_b) = (plane_on(a, b), plane_on(b, a))
+  expect on_a.permits(a.velocity) == (least_gap(a, b) >= 0.0)
+
+  // If each does just its share, they graze. The lean can leave them a little more room.
+  next_a = Disk { ..a, velocity: moved_onto(on_a, a.velocity) }
+  next_b = Disk { ..b, velocity: moved_onto(on_b, b.velocity) }
+  expect least_gap(next_a, next_b).abs() < 1e-5
+}

@@ -1,0 +1,72 @@
+import random
+import vectors { vec2 }
+
+fn at_least(x: F64, y: F64, offset: F64) -> HalfPlane { HalfPlane { normal: vec2(x, y), offset } }
+
+test "the answer is on an edge, in a corner or at the top speed" {
+  below = at_least(0.0, -1.0, -3.0)
+  expect closest_permitted([below], vec2(1.0, 4.0), 5.0, 0.0) == vec2(1.0, 3.0)
+  expect closest_permitted([below], vec2(1.0, 4.0), 5.0, 0.5) == vec2(1.0, 2.5)
+  expect closest_permitted([below, at_least(1.0, 0.0, 2.0)], vec2(1.0, 4.0), 5.0, 0.0)
+    == vec2(2.0, 3.0)
+  expect closest_permitted([below], vec2(9.0, 9.0), 5.0, 0.0) == vec2(4.0, 3.0)
+}
+
+test "there's no answer past the top speed, or between half-planes that don't meet" {
+  expect closest_permitted([at_least(1.0, 0.0, 6.0)], vec2(0.0, 0.0), 5.0, 0.0) is none
+  opposed = [at_least(1.0, 0.0, 1.0), at_least(-1.0, 0.0, 1.0)]
+  expect closest_permitted(opposed, vec2(0.0, 0.0), 5.0, 0.0) is none
+}
+
+data Problem { planes: List<HalfPlane>, preferred: Vector, top_speed: F64 }
+
+// Half of these have a few round angles and offsets, so that edges coincide, are parallel or meet
+// three at a point.
+fn random_problem(seed: u32) -> Problem {
+  var rng = random.new(seed)
+  is_round = rng.chance(0.5)
+  turn = if rng.chance(0.5) { 0.0 } else { 360.0 * rng.float() }
+  planes = List.filled_by(rng.between(1, 9), _ => {
+    degrees = if is_round { 45.0 * F64(rng.below(8)) } else { 360.0 * rng.float() }
+    offset = if is_round { 0.5 * F64(rng.below(6)) - 2.0 } else { 3.0 * rng.float() - 2.0 }
+    angle = (degrees + turn).to_radians()
+    at_least(angle.cos(), angle.sin(), offset)
+  })
+
+  Problem {
+    planes,
+    preferred: vec2(rng.normal(), rng.normal()),
+    top_speed: 0.2 + 3.0 * rng.float(),
+  }
+}
+
+fn Problem.worst(self, v: Vector) -> F64 {
+  @planes.map(p => p.offset - p.normal.x * v.x - p.normal.y * v.y).max() else panic("no planes")
+}
+
+// The model tries every point where the answer could be, with each half-plane widened by `slack`.
+fn Problem.model(self, slack: F64) -> Vector? {
+  var points: List<Vector> = [@preferred, @preferred.normalize_or_zero() * @top_speed]
+  for a in @planes {
+    offset = a.offset - slack
+    points.push(@preferred + a.normal * (offset - a.normal.dot(@preferred)))
+    along = vec2(a.normal.y, -a.normal.x) * (@top_speed * @top_speed - offset * offset).sqrt()
+    points.extend([a.normal * offset + along, a.normal * offset - along])
+    for b in @planes {
+      x = offset * b.normal.y - (b.offset - slack) * a.normal.y
+      y = (b.offset - slack) * a.normal.x - offset * b.normal.x
+      points.push(vec2(x, y) / a.normal.cross(b.normal))
+    }
+  }
+
+  points.retain(v => v.length() <= @top_speed + 1e-12 and @worst(v) <= slack + 1e-12)
+  try points.min_by(v => (v - @preferred).length())
+}
+
+test "the closest velocity is the one that trying every candidate finds" (seed: u32) {
+  problem = random_problem(seed)
+  found = closest_permitted(problem.planes, problem.preferred, problem.top_speed, 1e-9)
+  expected = problem.model(-1e-9)
+  expect (found is none) == (expected is none)
+  if found is some(a) and expected is some(b) { expect (a - b).length() < 1e-9 }
+}

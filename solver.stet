@@ -5,16 +5,50 @@
 // the answer, however many there are.
 
 import ./constraints { HalfPlane }
-import ./disks { Vector }
-import ./speed { limit_speed }
+import ./disks { Vector, length_and_direction }
+import ./speed { is_within, limit_speed }
 
 // A violation this small, as a fraction of the speed, is put down to rounding. Chasing one would
 // mean intersecting two lines that are really the same.
 const noise = 1e-14
 
+// An answer exactly on an edge would round to the wrong side half of the time. So the solver aims
+// this far inside, as a fraction of the speeds involved.
+const relative_margin = 1e-12
+
+// `limiting` has the indexes of the half-planes that the velocity is up against, or outside.
+pub data Solution { velocity: Vector, limiting: List<Int> }
+
+// Finds the permitted velocity closest to `preferred`, or the least bad one if none is permitted.
+pub fn solve(planes: [HalfPlane], preferred: Vector, top_speed: F64) -> Solution {
+  claim if top_speed >= 0.0 { is_within(result.velocity, top_speed) }
+  claim if is_within(preferred, top_speed) and planes.all(plane => plane.permits(preferred)) {
+    identical(result.velocity, preferred) and result.limiting.is_empty()
+  }
+
+  wanted = limit_speed(preferred, top_speed)
+  if planes.all(plane => plane.permits(wanted)) {
+    return Solution { velocity: wanted, limiting: [] }
+  }
+
+  // The top speed alone would be a poor scale, since a caller may set it far above any real speed.
+  needed_change = most_violated(planes, wanted).violation(wanted)
+  margin = relative_margin * min(wanted.length() + needed_change, top_speed)
+  best = closest_permitted(planes, preferred, top_speed, margin)
+    else least_bad(planes, preferred, top_speed)
+
+  velocity = limit_speed(best, top_speed)
+  var limiting = List<Int>()
+  for index, plane in planes {
+    if plane.violation(velocity) >= -2.0 * margin { limiting.push(index) }
+  }
+
+  Solution { velocity, limiting }
+}
+
 // Returns the velocity closest to `preferred` that's at least `margin` inside every half-plane, or
 // none if there isn't one.
-pub fn closest_permitted(
+fn closest_permitted(
   planes: [HalfPlane],
   preferred: Vector,
   top_speed: F64,
@@ -30,6 +64,55 @@ pub fn closest_permitted(
     edge = try permitted_edge(plane, taken, top_speed)
     velocity = edge.closest_to(preferred)
     taken.push(plane)
+  }
+
+  velocity
+}
+
+// Returns the velocity whose worst violation is smallest, and of those the closest to `preferred`.
+fn least_bad(planes: [HalfPlane], preferred: Vector, top_speed: F64) -> Vector {
+  var velocity = limit_speed(preferred, top_speed), allowed = -F64.infinity()
+  var taken = List<HalfPlane>()
+  for _ in planes {
+    worst = most_violated(planes, velocity)
+    if not exceeds(worst, velocity, allowed) or taken.has(worst) { break }
+
+    // This half-plane is the worst at the new best velocity too. So go as far into it as can be
+    // done without making another one worse than it. The present velocity shows that there's room,
+    // so only rounding can find none, and then there's nothing left to gain.
+    limits = taken.filter_map(plane => no_worse_than(plane, worst))
+    velocity = furthest_along(worst.normal, limits, preferred, top_speed) else break
+    allowed = worst.violation(velocity)
+    taken.push(worst)
+  }
+
+  velocity
+}
+
+// Returns the velocities that violate `plane` no more than they do `worst`. If the two face the
+// same way then all of them do, and it returns none.
+fn no_worse_than(plane: HalfPlane, worst: HalfPlane) -> HalfPlane? {
+  (length, normal) = try length_and_direction(plane.normal - worst.normal)
+  HalfPlane { normal, offset: (plane.offset - worst.offset) / length }
+}
+
+// Returns the permitted velocity that's furthest in a direction. `preferred` breaks a tie.
+fn furthest_along(
+  direction: Vector,
+  planes: [HalfPlane],
+  preferred: Vector,
+  top_speed: F64,
+) -> Vector? {
+  var velocity = direction * top_speed
+  for index, plane in planes {
+    if not exceeds(plane, velocity, 0.0) { continue }
+    edge = try permitted_edge(plane, planes[..index], top_speed)
+    gain = direction.dot(edge.direction)
+    velocity = if gain.abs() <= noise {
+      edge.closest_to(preferred)
+    } else {
+      edge.at(if gain > 0.0 { edge.high } else { edge.low })
+    }
   }
 
   velocity

@@ -70,3 +70,47 @@ test "the closest velocity is the one that trying every candidate finds" (seed: 
   expect (found is none) == (expected is none)
   if found is some(a) and expected is some(b) { expect (a - b).length() < 1e-9 }
 }
+
+test "when squeezed from both sides, it takes the middle and keeps the rest of its wish" {
+  opposed = [at_least(1.0, 0.0, 2.0), at_least(0.0, 1.0, -4.0), at_least(-1.0, 0.0, 1.0)]
+  expect solve(opposed, vec2(3.0, 1.0), 5.0)
+    == Solution { velocity: vec2(0.5, 1.0), limiting: [0, 2] }
+}
+
+test "a corridor with no width is still used" {
+  walls = [at_least(1.0, 0.0, 0.0), at_least(-1.0, 0.0, 0.0)]
+  expect solve(walls, vec2(3.0, 1.0), 5.0).velocity == vec2(0.0, 1.0)
+}
+
+test "a half-plane beyond the top speed is approached at top speed" {
+  expect solve([at_least(0.0, 1.0, 9.0)], vec2(3.0, 1.0), 5.0).velocity == vec2(0.0, 5.0)
+}
+
+test "a huge top speed doesn't blur the answer" {
+  found = solve([at_least(0.0, -1.0, -3.0)], vec2(1.0, 4.0), 1e50).velocity
+  expect (found - vec2(1.0, 3.0)).length() < 1e-10
+}
+
+// Finds the least slack that leaves any room, by bisection.
+fn Problem.least_slack(self) -> F64 {
+  var low = -10.0, high = 10.0
+  for _ in 0..45 {
+    middle = (low + high) / 2.0
+    if @model(middle) is none { low = middle } else { high = middle }
+  }
+
+  high
+}
+
+test "a solution is permitted if there's room, and otherwise the least bad" (seed: u32) {
+  problem = random_problem(seed)
+  found = solve(problem.planes, problem.preferred, problem.top_speed).velocity
+  slack = problem.least_slack()
+  expect found.length() <= problem.top_speed
+  if slack < -1e-9 { expect problem.planes.all(plane => plane.permits(found)) }
+  expect problem.worst(found) <= max(slack, 0.0) + 1e-9
+
+  // Where an edge just touches the top speed's circle, the model's own slack moves its answer most.
+  expected = problem.model(max(slack, 0.0)) else panic("the slack leaves room")
+  expect (found - expected).length() < 1e-5
+}

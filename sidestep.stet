@@ -5,6 +5,7 @@ pub module
 
 import ./approach
 import ./constraints
+import ./crowd
 import ./disks { check_disks, check_timing }
 
 pub type Vector = disks.Vector
@@ -15,6 +16,15 @@ pub type BadInput = disks.BadInput
 pub type Approach = approach.Approach
 pub type HalfPlane = constraints.HalfPlane
 pub type Constraint = constraints.Constraint
+pub type Choice = crowd.Choice
+
+// Returns a choice for each disk, in the same order. The disks are meant to take up their new
+// velocities together, since each counts on its neighbors to do their share.
+pub fn choose_velocities(all: [Disk], timing: Timing) -> List<Choice> fails BadInput {
+  check_disks(all)
+  check_timing(timing)
+  crowd.choices_for(all, timing)
+}
 
 // Says when two disks will be closest, and when they'll touch, if both keep their velocities.
 pub fn closest_approach(a: Disk, b: Disk) -> Approach fails BadInput {

@@ -4,6 +4,7 @@
 import vectors { vec2 }
 import ./disks { Disk, Timing, Vector, length_and_direction }
 import ./speed { limit_speed }
+import ./tree { Bounds }
 
 // The velocities v for which `normal.dot(v) >= offset`. The normal is a unit vector.
 pub data HalfPlane { normal: Vector, offset: F64 }
@@ -24,6 +25,9 @@ const head_on_lean = 1e-3
 
 // Swapping the two disks gives exactly the opposite normal, so they agree on how to pass.
 pub fn constraint_from(disk: Disk, other: Disk, timing: Timing) -> Constraint {
+  // The test of distance below says nearly the same, but this one rounds just as the tree's does.
+  if not reach_bounds(other, timing).overlaps(reach_bounds(disk, timing)) { return :out_of_reach }
+
   (distance, toward) = length_and_direction(other.position - disk.position) else return :same_center
   if distance > reach(disk, timing) + reach(other, timing) { return :out_of_reach }
 
@@ -46,6 +50,10 @@ pub fn constraint_from(disk: Disk, other: Disk, timing: Timing) -> Constraint {
 
 // How far from its present center any part of a disk can get within the horizon.
 fn reach(disk: Disk, timing: Timing) -> F64 { disk.radius + disk.top_speed * timing.horizon }
+
+pub fn reach_bounds(disk: Disk, timing: Timing) -> Bounds {
+  Bounds.around(disk.position, reach(disk, timing))
+}
 
 fn share_of_effort(disk: Disk, other: Disk) -> F64 {
   if disk.top_speed == 0.0 { 0.0 } else { disk.top_speed / (disk.top_speed + other.top_speed) }

@@ -2,9 +2,10 @@
 
 import math { tau }
 import vectors { vec2 }
-import ./constraints { HalfPlane, constraint_from }
+import ./constraints { HalfPlane, constraint_from, reach_bounds }
 import ./disks { Disk, Timing, Vector }
 import ./solver { solve }
+import ./tree { Tree }
 
 pub data Choice {
   velocity: Vector,
@@ -14,7 +15,12 @@ pub data Choice {
 
 // The disks in an order that depends only on their values. Sums and ties then come out the same, to
 // the last bit, however the caller listed them. A disk's place in this order is its rank.
-type Crowd { disks: List<Disk>, timing: Timing }
+type Crowd { disks: List<Disk>, timing: Timing, reaches: Tree }
+
+fn Crowd.of(take disks: List<Disk>, timing: Timing) -> Crowd {
+  reaches = Tree.of(disks.map(disk => reach_bounds(disk, timing)))
+  Crowd { disks, timing, reaches }
+}
 
 // What one disk has to avoid. `planes[i]` comes from the disk whose rank is `sources[i]`.
 data Threats {
@@ -25,8 +31,16 @@ data Threats {
 
 pub fn choices_for(disks: [Disk], timing: Timing) -> List<Choice> {
   order = disks.sorted_indexes(comes_before)
-  crowd = Crowd { disks: order.map(index => disks[index]), timing }
-  List.filled_by(disks.size, index => crowd.choice_for(disks[index], index, order))
+  crowd = Crowd.of(order.map(index => disks[index]), timing)
+
+  // Going by rank sweeps across the floor, so a disk's neighbors are usually still in the cache.
+  unset = Choice { velocity: vec2(0.0, 0.0), is_safe: false, constrained_by: [] }
+  var choices = List.filled(disks.size, unset)
+  for rank, index in order {
+    choices[index] = crowd.choice_for(crowd.disks[rank], index, order)
+  }
+
+  choices
 }
 
 fn comes_before(a: Disk, b: Disk) -> Bool { sort_key(a) < sort_key(b) }
@@ -82,8 +96,8 @@ fn Crowd.fan_out(self, disk: Disk, threats: Threats, index: Int, order: [Int]) -
 
 fn Crowd.threats_to(self, disk: Disk) -> Threats {
   var threats = Threats {}
-  for rank, other in @disks {
-    match constraint_from(disk, other, @timing) {
+  for rank in @reaches.overlapping(reach_bounds(disk, @timing)) {
+    match constraint_from(disk, @disks[rank], @timing) {
       :out_of_reach => {}
       :same_center => threats.stack.push(rank)
       :keep_to(plane) => {

@@ -158,3 +158,10 @@ test "reordering the disks only reorders the choices" (seed: u32, count: Count, 
     expect after.velocity == before[i].velocity or disks.count(other => other == disks[i]) > 1
   }
 }
+
+test "a giant or a sprinter is noticed from across a large crowd" {
+  var disks = random_crowd(7, 300, 60.0)
+  disks.push(Disk { ..walker(-200.0, 0.0, 2.0), radius: 150.0 })
+  disks.push(Disk { ..walker(0.0, 200.0, 0.0, -100.0), top_speed: 100.0 })
+  expect_rules_hold(disks, timing)
+}

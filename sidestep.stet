@@ -14,6 +14,7 @@ pub type Timing = disks.Timing
 pub type Field = disks.Field
 pub type BadInput = disks.BadInput
 pub type Approach = approach.Approach
+pub type Collision = approach.Collision
 pub type HalfPlane = constraints.HalfPlane
 pub type Constraint = constraints.Constraint
 pub type Choice = crowd.Choice
@@ -30,6 +31,14 @@ pub fn choose_velocities(all: [Disk], timing: Timing) -> List<Choice> fails BadI
 pub fn closest_approach(a: Disk, b: Disk) -> Approach fails BadInput {
   check_disks([a, b])
   approach.approach_of(a, b)
+}
+
+// Lists the pairs that will touch within the horizon if every disk keeps its velocity, soonest
+// first. Each pair is judged as if the other disks weren't there.
+pub fn collision_courses(all: [Disk], horizon: F64) -> List<Collision> fails BadInput {
+  check_disks(all)
+  check_timing(Timing { horizon })
+  approach.collisions_among(all, horizon)
 }
 
 // Says which velocities `disk` may take, if `other` does its own share of the avoiding.

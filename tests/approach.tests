@@ -1,4 +1,4 @@
-import sidestep { Approach, Disk, closest_approach }
+import sidestep { Approach, Collision, Disk, closest_approach, collision_courses }
 import vectors { vec2 }
 import ./scenes { gap_after, random_crowd, walker }
 
@@ -56,3 +56,34 @@ test "a number that can't be used is refused by name" {
 }
 
 expect "{sidestep.BadInput.disk(3, :radius)}" == "disk 3: radius must be from 0 to 1e50"
+
+test "collision courses come soonest first, up to and including the horizon" {
+  disks = [walker(0.0, 0.0, 1.0), walker(10.0, 0.0), walker(5.0, 0.0), walker(0.0, 9.0)]
+  soon = Collision { first: 0, second: 2, time: 3.0 }
+  expect collision_courses(disks, 7.9) == [soon]
+  expect collision_courses(disks, 8.0) == [soon, Collision { first: 0, second: 1, time: 8.0 }]
+  expect collision_courses([], 1.0) == []
+  expect collision_courses(disks, -1.0) fails :horizon
+  expect collision_courses([walker(F64.nan(), 0.0)], 1.0) fails :disk(0, :position)
+}
+
+test "collision courses are those that trying every pair finds" (seed: u32, is_rounded: Bool) {
+  var disks = random_crowd(seed, 60, 12.0)
+  if is_rounded {  // Tenths give many grazes, which round either way.
+    for edit disk in disks {
+      disk.position = disk.position.map(F64.round) / 10.0
+      disk.velocity = disk.velocity.map(F64.round) / 10.0
+      disk.radius = 0.1
+    }
+  }
+
+  var expected = List<Collision>()
+  for first, a in disks {
+    for second in first + 1..disks.size {
+      time = closest_approach(a, disks[second]).contact else continue
+      if time <= 3.0 { expected.push(Collision { first, second, time }) }
+    }
+  }
+
+  expect collision_courses(disks, 3.0) == expected.sorted_by(collision => collision.time)
+}

@@ -32,8 +32,10 @@ pub fn Tree.of(all: [Bounds]) -> Tree {
   build(List.filled_by(all.size, index => Entry { bounds: all[index], index }))
 }
 
-// Splits the entries into equal halves, so the depth is logarithmic however they're placed.
+// allow(deep-input): it splits the entries into equal halves, however they're placed.
 fn build(take entries: List<Entry>) -> Tree {
+  claim terminates
+
   if entries.size <= leaf_size {
     return Tree { bounds: enclosing(entries, entry => entry.bounds), below: :leaf(entries) }
   }

@@ -17,7 +17,14 @@ pub fn Bounds.overlaps(self, other: Bounds) -> Bool {
 }
 
 pub fn Bounds.joined(self, other: Bounds) -> Bounds {
-  Bounds { low: @low.min(other.low), high: @high.max(other.high) }
+  claim every area: Bounds {
+    if @overlaps(area) or other.overlaps(area) { result.overlaps(area) }
+  }
+
+  Bounds {
+    low: vec2(@low.x.min_ignoring_nan(other.low.x), @low.y.min_ignoring_nan(other.low.y)),
+    high: vec2(@high.x.max_ignoring_nan(other.high.x), @high.y.max_ignoring_nan(other.high.y)),
+  }
 }
 
 data Entry { bounds: Bounds, index: Int }
@@ -28,19 +35,38 @@ type Below = leaf(List<Entry>) | fork(Tree, Tree)
 
 const leaf_size = 16
 
+// Whether a search of `area` gets down to the entry for `index`.
+pub spec fn Tree.leads_to(self, area: Bounds, index: Int) -> Bool {
+  @bounds.overlaps(area) and match @below {
+    :leaf(entries) => any entry in entries { entry.index == index and entry.bounds.overlaps(area) }
+    :fork(first, second) => first.leads_to(area, index) or second.leads_to(area, index)
+  }
+}
+
 pub fn Tree.of(all: [Bounds]) -> Tree {
+  claim every index, bounds in all {
+    every area: Bounds {
+      if bounds.overlaps(area) { result.leads_to(area, index) }
+    }
+  }
+
   build(List.filled_by(all.size, index => Entry { bounds: all[index], index }))
 }
 
 // allow(deep-input): it splits the entries into equal halves, however they're placed.
 fn build(take entries: List<Entry>) -> Tree {
   claim terminates
-
-  if entries.size <= leaf_size {
-    return Tree { bounds: enclosing(entries, entry => entry.bounds), below: :leaf(entries) }
+  claim every entry in old entries {
+    every area: Bounds {
+      if entry.bounds.overlaps(area) { result.leads_to(area, entry.index) }
+    }
   }
 
-  centers = enclosing(entries, entry => Bounds.around(entry.center(), 0.0))
+  if entries.size <= leaf_size {
+    return Tree { bounds: enclosing(entries.map(entry => entry.bounds)), below: :leaf(entries) }
+  }
+
+  centers = enclosing(entries.map(entry => Bounds.around(entry.center(), 0.0)))
   is_wide = centers.high.x - centers.low.x >= centers.high.y - centers.low.y
   entries.sort_by(entry => if is_wide { entry.center().x } else { entry.center().y })
   second = build(entries.split_off(entries.size / 2))
@@ -50,21 +76,35 @@ fn build(take entries: List<Entry>) -> Tree {
 
 fn Entry.center(self) -> Vector { (@bounds.low + @bounds.high) / 2.0 }
 
-fn enclosing(entries: [Entry], bounds_of: fn(Entry) -> Bounds) -> Bounds {
+fn enclosing(parts: [Bounds]) -> Bounds {
+  claim every part in parts {
+    every area: Bounds {
+      if part.overlaps(area) { result.overlaps(area) }
+    }
+  }
+
   far = vec2(F64.infinity(), F64.infinity())
   var all = Bounds { low: far, high: -far }
-  for entry in entries { all = all.joined(bounds_of(entry)) }
+  for part in parts { all = all.joined(part) }
   all
 }
 
 // Returns the indexes of the rectangles that overlap `area`, in the tree's own order.
 pub fn Tree.overlapping(self, area: Bounds) -> List<Int> {
+  claim every index: Int {
+    if @leads_to(area, index) { result.has(index) }
+  }
+
   var found = List<Int>()
   @search(area, edit found)
   found
 }
 
 fn Tree.search(self, area: Bounds, edit found: List<Int>) {
+  claim every index: Int {
+    if (old found).has(index) or @leads_to(area, index) { found.has(index) }
+  }
+
   if not @bounds.overlaps(area) { return }
   match @below {
     :leaf(entries) => for entry in entries {

@@ -19,6 +19,14 @@ pub type Constraint =
   | keep_to(HalfPlane)
   | same_center  // No direction leads apart, so no velocity counts as safe.
 
+pub fn Constraint.permits(self, velocity: Vector) -> Bool {
+  match self {
+    :out_of_reach => true
+    :keep_to(plane) => plane.permits(velocity)
+    :same_center => false
+  }
+}
+
 // Without a lean to one side, disks that meet exactly head-on would brake until they stood nose to
 // nose. This one is in radians, and later steps amplify it.
 const head_on_lean = 1e-3

@@ -4,11 +4,14 @@
 // come out the same, to the last bit, however the caller listed them. A disk's place in that order
 // is its rank.
 
+part proofs/crowd
+
 import math { tau }
 import vectors { vec2 }
 import ./constraints { HalfPlane, constraint_from, reach_bounds }
 import ./disks { Disk, Timing, Vector }
 import ./solver { solve }
+import ./speed { is_within }
 import ./tree { Tree }
 
 pub data Choice {
@@ -17,13 +20,62 @@ pub data Choice {
   constrained_by: List<Int>,  // The neighbors that it's up against or fails to avoid, in order.
 }
 
-pub fn choices_for(disks: [Disk], timing: Timing) -> List<Choice> {
-  order = disks.sorted_indexes(comes_before)
-  by_rank = choices_in_order(order.map(index => disks[index]), timing)
+// Whether a velocity for `disks[at]` meets the constraint from every other disk, near or far.
+spec fn meets_all(disks: [Disk], at: Int, velocity: Vector, timing: Timing) -> Bool {
+  0 <= at < disks.size and every other in 0..disks.size {
+    other == at or constraint_from(disks[at], disks[other], timing).permits(velocity)
+  }
+}
 
-  var ranks = List.filled(disks.size, 0)
-  for rank, index in order { ranks[index] = rank }
+// A choice is within its disk's top speed, is called safe just when it meets every constraint, and
+// is the preferred velocity if that would do.
+pub spec fn follows_rules(disks: [Disk], at: Int, choice: Choice, timing: Timing) -> Bool {
+  Disk { preferred, top_speed, .. } = disks.get(at) else return false
+  may_prefer = is_within(preferred, top_speed) and meets_all(disks, at, preferred, timing)
+  is_within(choice.velocity, top_speed)
+    and choice.is_safe == meets_all(disks, at, choice.velocity, timing)
+    and (not may_prefer or identical(choice.velocity, preferred))
+}
+
+pub fn choices_for(disks: [Disk], timing: Timing) -> List<Choice> {
+  proved require every disk in disks { disk.top_speed >= 0.0 }
+  claim result.size == disks.size
+  claim every index, choice in result { follows_rules(disks, index, choice, timing) }
+
+  order = disks.sorted_indexes(comes_before)
+  ranks = inverse(order)
+  sorted = order.map(index => disks[index])
+  by_rank = choices_in_order(sorted, timing)
+  prove every index in 0..disks.size {
+    every velocity: Vector {
+      meets_all(disks, index, velocity, timing) == meets_all(sorted, ranks[index], velocity, timing)
+    }
+  } by {
+    same_constraints(disks, sorted, order, ranks, index, velocity, timing)
+  }
+
   ranks.map(rank => by_rank[rank].renumbered(order))
+}
+
+// Whether `back` leads from each item of `there` to its position.
+spec fn undoes(back: [Int], there: [Int]) -> Bool {
+  back.size == there.size and every at, item in there { 0 <= item < back.size and back[item] == at }
+}
+
+fn inverse(order: [Int]) -> List<Int> {
+  proved require order.all_distinct(index => index)
+  proved require every index in order { 0 <= index < order.size }
+  proved require every index in 0..order.size { order.has(index) }
+  claim undoes(result, order) and undoes(order, result)
+
+  var ranks = List.filled(order.size, 0)
+  for rank, index in order {
+    invariant every earlier in 0..rank { ranks[order[earlier]] == earlier }
+
+    ranks[index] = rank
+  }
+
+  ranks
 }
 
 fn Choice.renumbered(self, order: [Int]) -> Choice {
@@ -50,6 +102,10 @@ fn sort_key(disk: Disk) -> (u64, u64, u64, u64, u64, u64, u64, u64) {
 
 // From here on, a disk is named by its rank.
 fn choices_in_order(disks: [Disk], timing: Timing) -> List<Choice> {
+  proved require every disk in disks { disk.top_speed >= 0.0 }
+  claim result.size == disks.size
+  claim every rank, choice in result { follows_rules(disks, rank, choice, timing) }
+
   reaches = Tree.of(disks.map(disk => reach_bounds(disk, timing)))
   List.filled_by(disks.size, rank => {
     nearby = reaches.overlapping(reach_bounds(disks[rank], timing))
@@ -64,7 +120,18 @@ data Threats {
   stack: List<Int> = [],  // The other disks that share its center.
 }
 
+spec fn Threats.permit(self, velocity: Vector) -> Bool {
+  @stack.is_empty() and every plane in @planes { plane.permits(velocity) }
+}
+
 fn choice_for(disks: [Disk], rank: Int, nearby: [Int], timing: Timing) -> Choice {
+  proved require 0 <= rank < disks.size and disks[rank].top_speed >= 0.0
+  proved require every other in 0..disks.size {
+    nearby.has(other) or constraint_from(disks[rank], disks[other], timing) is :out_of_reach
+  }
+
+  claim follows_rules(disks, rank, result, timing)
+
   disk = disks[rank]
   threats = threats_to(disks, rank, nearby, timing)
   if not threats.stack.is_empty() { return fan_out(disk, rank, threats, timing) }
@@ -93,6 +160,15 @@ fn fan_out(disk: Disk, rank: Int, threats: Threats, timing: Timing) -> Choice {
 }
 
 fn threats_to(disks: [Disk], rank: Int, nearby: [Int], timing: Timing) -> Threats {
+  proved require 0 <= rank < disks.size
+  claim every velocity: Vector {
+    result.permit(velocity) == every other in 0..disks.size {
+      if nearby.has(other) and other != rank {
+        constraint_from(disks[rank], disks[other], timing).permits(velocity)
+      }
+    }
+  }
+
   var threats = Threats {}
   for other in nearby {
     if other == rank { continue }

@@ -22,6 +22,12 @@ pub type Choice = crowd.Choice
 // Returns a choice for each disk, in the same order. The disks are meant to take up their new
 // velocities together, since each counts on its neighbors to do their share.
 pub fn choose_velocities(all: [Disk], timing: Timing) -> List<Choice> fails BadInput {
+  claim succeeds == disks.is_in_range(all, timing)
+  claim if succeeds { result.size == all.size }
+  claim if succeeds {
+    every index, choice in result { crowd.follows_rules(all, index, choice, timing) }
+  }
+
   check_disks(all)
   check_timing(timing)
   crowd.choices_for(all, timing)

@@ -42,6 +42,14 @@ test "disks that overlap have to part in time" {
   expect constraint_on(a, a, timing) == :same_center
 }
 
+test "a constraint says which velocities it permits" {
+  (disk, slow, fast) = (walker(0.0, 0.0), vec2(1.0, 0.0), vec2(1.001, 0.0))
+  ahead = constraint_on(disk, walker(10.0, 0.0), timing)
+  expect ahead.permits(slow) and not ahead.permits(fast)
+  expect constraint_on(disk, walker(99.0, 0.0), timing).permits(fast)
+  expect not constraint_on(disk, disk, timing).permits(slow)
+}
+
 test "disks that meet exactly head-on keep to their right" {
   distance = each(5.0, 9.0)  // The first meets the cone's side, and the second its tip.
   (a, b) = (walker(0.0, 0.0, 1.0), walker(distance, 0.0, -1.0))

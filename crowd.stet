@@ -41,20 +41,39 @@ pub fn choices_for(disks: [Disk], timing: Timing) -> List<Choice> {
   proved require every disk in disks { disk.top_speed >= 0.0 }
   claim result.size == disks.size
   claim every index, choice in result { follows_rules(disks, index, choice, timing) }
-
-  order = disks.sorted_indexes(comes_before)
-  ranks = inverse(order)
-  sorted = order.map(index => disks[index])
-  by_rank = choices_in_order(sorted, timing)
-  prove every index in 0..disks.size {
-    every velocity: Vector {
-      meets_all(disks, index, velocity, timing) == meets_all(sorted, ranks[index], velocity, timing)
-    }
-  } by {
-    same_constraints(disks, sorted, order, ranks, index, velocity, timing)
+  claim every index, choice in result {
+    choice.is_safe
+      == choices_in_order(Ranking.of(disks).sorted, timing)[Ranking.of(disks).ranks[index]].is_safe
   }
 
-  ranks.map(rank => by_rank[rank].renumbered(order))
+  Ranking { sorted, order, ranks } = Ranking.of(disks)
+  by_rank = choices_in_order(sorted, timing)
+  choices = ranks.map(rank => by_rank[rank].renumbered(order))
+  prove every index, choice in choices { follows_rules(disks, index, choice, timing) } by {
+    prove follows_rules(sorted, ranks[index], by_rank[ranks[index]], timing)
+    prove identical(sorted[ranks[index]], disks[index])
+    same_constraints(disks, sorted, order, ranks, index, choice.velocity, timing)
+    same_constraints(disks, sorted, order, ranks, index, disks[index].preferred, timing)
+  }
+
+  choices
+}
+
+// `order` leads from a rank to the caller's index, and `ranks` leads back.
+data Ranking { sorted: List<Disk>, order: List<Int>, ranks: List<Int> }
+
+fn Ranking.of(disks: [Disk]) -> Ranking {
+  claim result.sorted.size == disks.size and result.order.size == disks.size
+  claim undoes(result.ranks, result.order) and undoes(result.order, result.ranks)
+  claim every rank, disk in result.sorted { identical(disk, disks[result.order[rank]]) }
+  claim is_permutation(result.sorted, disks)
+  claim result.sorted.sorted(comes_before)
+
+  prove is_strict_weak_order(disks, comes_before)
+  order = disks.sorted_indexes(comes_before)
+  sorted = order.map(index => disks[index])
+  proof picks_each_once(disks, order, sorted)
+  Ranking { sorted, ranks: inverse(order), order }
 }
 
 // Whether `back` leads from each item of `there` to its position.

@@ -47,17 +47,15 @@ fn Field.allowed(self) -> Str {
   }
 }
 
-// The input that's accepted, as README.md gives it.
-pub spec fn is_in_range(disks: [Disk], timing: Timing) -> Bool {
-  1e-50 <= timing.horizon <= 1e50
-    and (timing.parting is none or 1e-50 <= timing.parting_time() <= 1e50)
-    and every disk in disks {
-      0.0 <= disk.radius <= 1e50
-        and 0.0 <= disk.top_speed <= 1e50
-        and every v in [disk.position, disk.velocity, disk.preferred] {
-          v.x.abs() <= 1e50 and v.y.abs() <= 1e50
-        }
-    }
+// These two say which input is accepted, apart from the code that checks it.
+pub spec fn Disk.is_in_range(self) -> Bool {
+  0.0 <= @radius <= 1e50
+    and 0.0 <= @top_speed <= 1e50
+    and every v in [@position, @velocity, @preferred] { v.x.abs() <= 1e50 and v.y.abs() <= 1e50 }
+}
+
+pub spec fn Timing.is_in_range(self) -> Bool {
+  1e-50 <= @horizon <= 1e50 and 1e-50 <= (@parting else @horizon) <= 1e50
 }
 
 pub fn check_disks(disks: [Disk]) fails BadInput {

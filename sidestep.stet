@@ -22,7 +22,7 @@ pub type Choice = crowd.Choice
 // Returns a choice for each disk, in the same order. The disks are meant to take up their new
 // velocities together, since each counts on its neighbors to do their share.
 pub fn choose_velocities(all: [Disk], timing: Timing) -> List<Choice> fails BadInput {
-  claim succeeds == disks.is_in_range(all, timing)
+  claim succeeds == (timing.is_in_range() and every disk in all { disk.is_in_range() })
   claim if succeeds { result.size == all.size }
   claim if succeeds {
     every index, choice in result { crowd.follows_rules(all, index, choice, timing) }

@@ -18,3 +18,81 @@ proof fn same_constraints(
 
   prove every other, disk in disks { identical(disk, sorted[ranks[other]]) }
 }
+
+proof fn only_twins_tie(a: Disk, b: Disk) {
+  claim comes_before(a, b) or comes_before(b, a) or identical(a, b)
+}
+
+proof fn twins_share_a_center(disk: Disk, timing: Timing) {
+  require disk.is_in_range(), timing.is_in_range()
+  claim constraint_from(disk, disk, timing) is :same_center
+}
+
+proof fn counted_once(items: [Int], item: Int) {
+  require items.all_distinct(index => index)
+  claim items.count_of(item) == if items.has(item) { 1 } else { 0 }
+
+  if items.size > 0 { counted_once(items[..items.size - 1], item) }
+}
+
+proof fn picks_each_once(disks: [Disk], order: [Int], picked: [Disk]) {
+  require order.size == disks.size, picked.size == disks.size, order.all_distinct(index => index)
+  require every index in order { 0 <= index < disks.size }
+  require every index in 0..disks.size { order.has(index) }
+  require every rank, disk in picked { identical(disk, disks[order[rank]]) }
+  claim is_permutation(picked, disks)
+
+  if disks.size > 0 {
+    indexes = range_list(0, disks.size)
+    prove indexes.all_distinct(index => index)
+    prove every index in order + indexes { order.count_of(index) == indexes.count_of(index) } by {
+      prove 0 <= index < disks.size and indexes[index] == index
+      prove order.has(index) and indexes.has(index)
+      counted_once(order, index)
+      counted_once(indexes, index)
+    }
+
+    permutation_map(order, indexes, index => disks.get(index) else disks[0])
+    prove identical(picked, order.map(index => disks.get(index) else disks[0]))
+    prove identical(disks, indexes.map(index => disks.get(index) else disks[0]))
+  }
+}
+
+proof fn one_sorted_order(a: [Disk], b: [Disk]) {
+  require is_permutation(a, b), a.sorted(comes_before), b.sorted(comes_before)
+  claim identical(a, b)
+
+  prove every i in 1..b.size { comes_before(b[i - 1], b[i]) or identical(b[i - 1], b[i]) } by {
+    only_twins_tie(b[i - 1], b[i])
+  }
+
+  permutation_sorted(a, b, comes_before)
+}
+
+pub proof fn marks_ignore_order(a: [Disk], b: [Disk], i: Int, j: Int, timing: Timing) {
+  require is_permutation(a, b), timing.is_in_range()
+  require every disk in a { disk.is_in_range() }
+  require every disk in b { disk.is_in_range() }
+  require 0 <= i < a.size, 0 <= j < b.size, identical(a[i], b[j])
+  claim if choices_for(a, timing) returns for_a and choices_for(b, timing) returns for_b {
+    for_a[i].is_safe == for_b[j].is_safe
+  }
+
+  (first, second) = (Ranking.of(a), Ranking.of(b))
+  permutation_transitive(first.sorted, a, b)
+  permutation_transitive(first.sorted, b, second.sorted)
+  one_sorted_order(first.sorted, second.sorted)
+  if first.ranks[i] != second.ranks[j] {
+    twins_are_marked(a, i, first.order[second.ranks[j]], timing)
+    twins_are_marked(b, j, second.order[first.ranks[i]], timing)
+  }
+}
+
+proof fn twins_are_marked(disks: [Disk], index: Int, twin: Int, timing: Timing) {
+  require timing.is_in_range(), every disk in disks { disk.is_in_range() }
+  require 0 <= index < disks.size, 0 <= twin < disks.size, index != twin
+  require identical(disks[index], disks[twin])
+  claim every velocity: Vector { not meets_all(disks, index, velocity, timing) }
+
+  twins_share_a_center(disks[index], timing)
+}

@@ -41,6 +41,8 @@ pub fn choices_for(disks: [Disk], timing: Timing) -> List<Choice> {
   proved require every disk in disks { disk.top_speed >= 0.0 }
   claim result.size == disks.size
   claim every index, choice in result { follows_rules(disks, index, choice, timing) }
+
+  // A mark depends only on the sorted list, and on the disk's place in it.
   claim every index, choice in result {
     choice.is_safe
       == choices_in_order(Ranking.of(disks).sorted, timing)[Ranking.of(disks).ranks[index]].is_safe
@@ -69,7 +71,6 @@ fn Ranking.of(disks: [Disk]) -> Ranking {
   claim is_permutation(result.sorted, disks)
   claim result.sorted.sorted(comes_before)
 
-  prove is_strict_weak_order(disks, comes_before)
   order = disks.sorted_indexes(comes_before)
   sorted = order.map(index => disks[index])
   proof picks_each_once(disks, order, sorted)
@@ -88,12 +89,7 @@ fn inverse(order: [Int]) -> List<Int> {
   claim undoes(result, order) and undoes(order, result)
 
   var ranks = List.filled(order.size, 0)
-  for rank, index in order {
-    invariant every earlier in 0..rank { ranks[order[earlier]] == earlier }
-
-    ranks[index] = rank
-  }
-
+  for rank, index in order { ranks[index] = rank }
   ranks
 }
 

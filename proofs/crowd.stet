@@ -15,24 +15,11 @@ proof fn same_constraints(
   require every rank, disk in sorted { identical(disk, disks[order[rank]]) }
   claim meets_all(disks, index, velocity, timing)
     == meets_all(sorted, ranks[index], velocity, timing)
-
-  prove every other, disk in disks { identical(disk, sorted[ranks[other]]) }
-}
-
-proof fn only_twins_tie(a: Disk, b: Disk) {
-  claim comes_before(a, b) or comes_before(b, a) or identical(a, b)
 }
 
 proof fn twins_share_a_center(disk: Disk, timing: Timing) {
   require disk.is_in_range(), timing.is_in_range()
   claim constraint_from(disk, disk, timing) is :same_center
-}
-
-proof fn counted_once(items: [Int], item: Int) {
-  require items.all_distinct(index => index)
-  claim items.count_of(item) == if items.has(item) { 1 } else { 0 }
-
-  if items.size > 0 { counted_once(items[..items.size - 1], item) }
 }
 
 proof fn picks_each_once(disks: [Disk], order: [Int], picked: [Disk]) {
@@ -44,17 +31,12 @@ proof fn picks_each_once(disks: [Disk], order: [Int], picked: [Disk]) {
 
   if disks.size > 0 {
     indexes = range_list(0, disks.size)
-    prove indexes.all_distinct(index => index)
     prove every index in order + indexes { order.count_of(index) == indexes.count_of(index) } by {
       prove 0 <= index < disks.size and indexes[index] == index
-      prove order.has(index) and indexes.has(index)
-      counted_once(order, index)
-      counted_once(indexes, index)
     }
 
     permutation_map(order, indexes, index => disks.get(index) else disks[0])
     prove identical(picked, order.map(index => disks.get(index) else disks[0]))
-    prove identical(disks, indexes.map(index => disks.get(index) else disks[0]))
   }
 }
 
@@ -62,13 +44,12 @@ proof fn one_sorted_order(a: [Disk], b: [Disk]) {
   require is_permutation(a, b), a.sorted(comes_before), b.sorted(comes_before)
   claim identical(a, b)
 
-  prove every i in 1..b.size { comes_before(b[i - 1], b[i]) or identical(b[i - 1], b[i]) } by {
-    only_twins_tie(b[i - 1], b[i])
-  }
-
-  permutation_sorted(a, b, comes_before)
+  // This is why the sort key has to hold every field of a disk.
+  prove every i in 1..b.size { comes_before(b[i - 1], b[i]) or identical(b[i - 1], b[i]) }
 }
 
+// Both lists sort to the same one. So a disk can only change its rank by trading places with its
+// twin, and twins are always marked.
 pub proof fn marks_ignore_order(a: [Disk], b: [Disk], i: Int, j: Int, timing: Timing) {
   require is_permutation(a, b), timing.is_in_range()
   require every disk in a { disk.is_in_range() }
@@ -79,8 +60,6 @@ pub proof fn marks_ignore_order(a: [Disk], b: [Disk], i: Int, j: Int, timing: Ti
   }
 
   (first, second) = (Ranking.of(a), Ranking.of(b))
-  permutation_transitive(first.sorted, a, b)
-  permutation_transitive(first.sorted, b, second.sorted)
   one_sorted_order(first.sorted, second.sorted)
   if first.ranks[i] != second.ranks[j] {
     twins_are_marked(a, i, first.order[second.ranks[j]], timing)

@@ -28,6 +28,11 @@ pub fn choose_velocities(all: [Disk], timing: Timing) -> List<Choice> fails BadI
     every index, choice in result { crowd.follows_rules(all, index, choice, timing) }
   }
 
+  // This repeats the rule on speed, without the helper that the solver uses to keep to it.
+  claim if succeeds {
+    every index, choice in result { choice.velocity.length() <= all[index].top_speed }
+  }
+
   check_disks(all)
   check_timing(timing)
   crowd.choices_for(all, timing)

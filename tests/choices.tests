@@ -1,7 +1,9 @@
 import random
-import sidestep { Choice, Disk, Timing, choose_velocities, closest_approach, constraint_on }
+import sidestep {
+  Choice, Disk, HalfPlane, Timing, Vector, choose_velocities, closest_approach, constraint_on,
+}
 import vectors { vec2 }
-import ./scenes { gap_after, random_crowd, walker }
+import ./scenes { gap_after, random_crowd, random_vector, walker }
 
 const timing = Timing { horizon: 2.0 }
 
@@ -132,6 +134,55 @@ test "two safe disks never run into each other" (seed: u32, count: Count, layout
       time = min(closest_approach(a, b).time, timing.horizon)
       expect gap_after(a, b, time) > min(gap_after(a, b, 0.0), 0.0) - 1e-9
     }
+  }
+}
+
+fn worst_violation(planes: [HalfPlane], velocity: Vector) -> F64 {
+  var worst = 0.0
+  for plane in planes {
+    worst = max(worst, plane.offset - plane.normal.dot(velocity))
+  }
+
+  worst
+}
+
+test "no other velocity would have been a better choice" (seed: u32) {
+  disks = random_crowd(seed, 12, 4.0)
+  var rng = random.new(seed)
+  for i, choice in choose_velocities(disks, timing) {
+    disk = disks[i]
+    planes = disks.filter_map(other => {
+      if constraint_on(disk, other, timing) is :keep_to(plane) { some(plane) } else { none }
+    })
+
+    for _ in 0..30 {
+      rival = choice.velocity + random_vector(edit rng, 3.0) / 10.0.powi(rng.below(5))
+      if rival.length() > disk.top_speed { continue }
+      expect worst_violation(planes, choice.velocity) <= worst_violation(planes, rival) + 1e-9
+      if planes.all(plane => plane.permits(rival)) {
+        expect choice.is_safe
+        expect (choice.velocity - disk.preferred).length()
+          <= (rival - disk.preferred).length() + 1e-9
+      }
+    }
+  }
+}
+
+test "the units make no difference" (seed: u32, count: Count, power: i8) {
+  scale = 2.0.powi(power)
+  disks = crowd_of(seed, count, :packed)
+  scaled = disks.map(disk => Disk {
+    position: disk.position * scale,
+    radius: disk.radius * scale,
+    velocity: disk.velocity * scale,
+    preferred: disk.preferred * scale,
+    top_speed: disk.top_speed * scale,
+  })
+
+  expected = choose_velocities(disks, timing)
+  for i, choice in choose_velocities(scaled, timing) {
+    expect Choice { ..choice, velocity: expected[i].velocity } == expected[i]
+    expect (choice.velocity / scale - expected[i].velocity).length() < 1e-9
   }
 }
 

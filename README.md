@@ -1,2 +1,74 @@
 # sidestep
-Predicts when moving disks will touch, and finds the velocity closest to a preferred one that avoids them all for a chosen time.
+Predicts when moving disks will touch, and finds the velocity closest to a preferred one that avoids them all for a chosen time. It's for crowd animations and floor robots. The method is optimal reciprocal collision avoidance (ORCA): each neighbor rules out a half-plane of velocities, and a small linear program picks from what's left.
+
+## Using it
+Add it with `stet add PATH/TO/THIS/FOLDER local/sidestep`. It needs no permissions.
+
+```stet
+import local/sidestep { Disk, Timing }
+import vectors { vec2 }
+
+fn robot(x: F64, speed: F64) -> Disk {
+  velocity = vec2(speed, 0.0)
+  Disk { position: vec2(x, 0.0), radius: 0.5, velocity, preferred: velocity, top_speed: 1.5 }
+}
+
+fn main() {
+  robots = [robot(0.0, 1.0), robot(4.0, -1.0)]
+  for course in sidestep.collision_courses(robots, 3.0) {
+    Console.print("{course.first} hits {course.second} in {course.time} s")
+  }
+
+  for i, choice in sidestep.choose_velocities(robots, Timing { horizon: 3.0 }) {
+    velocity = "({choice.velocity.x.to_fixed(2)}, {choice.velocity.y.to_fixed(2)})"
+    verdict = if choice.is_safe { "safe" } else { "UNSAFE" }
+    Console.print("{i} takes {velocity} to avoid {choice.constrained_by}: {verdict}")
+  }
+}
+```
+```text
+0 hits 1 in 1.5 s
+0 takes (0.94, -0.24) to avoid [1]: safe
+1 takes (-0.94, 0.24) to avoid [0]: safe
+```
+
+| Call | What it returns |
+|-|-|
+| `choose_velocities(disks, timing)` | For each disk, a velocity, whether it's safe, and the neighbors that constrained it |
+| `closest_approach(a, b)` | When two disks are closest, the gap then, and when they first touch |
+| `collision_courses(disks, horizon)` | The pairs that will touch if nobody turns, soonest first |
+| `constraint_on(disk, other, timing)` | The velocities that one neighbor leaves to a disk |
+
+Any units will do. A call fails with `BadInput`, which names the field, if a number is NaN or beyond ±1e50, a radius or top speed is negative, or a time is under 1e-50.
+
+- **Call it at every step,** with a horizon of several steps, and give all of the disks their new velocities together. Each counts on the others to do their share.
+- **A disk that's boxed in is marked unsafe.** It gets the velocity whose worst violation is smallest, and may hit any neighbor, even one that's called safe. Disks that share a center are marked too.
+- **Safe disks may graze,** so add the clearance that you want to each radius.
+- **An obstacle** is a disk with a top speed of 0. The others do all of the avoiding.
+- **Disks that overlap** have to part by the horizon. Set `Timing`'s `parting` to your step to hurry them.
+- **It doesn't plan routes.** Disks can come to a stop in a dead end, or in a perfectly symmetric crowd. For the second, have everyone bear right, by preferring `wish - wish.perpendicular() * 0.2`.
+
+## Demo and speed
+demo/main.stet is a whole animation loop to start from. Sixteen people cross a circle past a pillar, and it draws their paths. bench/main.stet times one call.
+```sh
+stet build demo/main.stet -o tmp/demo && tmp/demo > tmp/crossing.svg
+stet build bench/main.stet -o tmp/bench && tmp/bench 10000 4
+```
+With 4 m² for each walker, one core took 37 ms for 10,000 disks, and 6 s and 570 MB for a million. The time goes by the number of pairs that could reach each other within the horizon, so 5,000 disks in one heap take 2 s.
+
+## What's proved
+These hold for `choose_velocities` on every call that returns, in floating-point arithmetic and with no tolerance:
+- It accepts just the input described above, and returns a choice for each disk.
+- No velocity's `length()` exceeds its disk's top speed.
+- A preferred velocity that's within the top speed and meets every constraint comes back unchanged.
+- A choice is marked unsafe exactly when it violates a constraint. That covers every other disk, so the search for neighbors misses none.
+- Reordering the disks never changes which ones are marked.
+
+A constraint there is what `constraint_on` gives for a pair. That it's the right one is only tested.
+
+## What's only tested
+- Two safe disks that are apart don't run into each other within the horizon, up to rounding.
+- A choice is the closest permitted velocity, or the least bad one if there's no room. It's compared with a slow model, and with random rivals.
+- `constrained_by` names every neighbor that had a say.
+- Approaches and collision courses agree with moving the disks, and with trying every pair.
+- No call panics. A few indexes are checked at run time.

@@ -150,6 +150,12 @@ fn permitted_edge(plane: HalfPlane, others: [HalfPlane], top_speed: F64) -> Segm
   for other in others {
     needed = other.violation(edge.origin)
     gain = other.normal.dot(edge.direction)
+
+    // Opposite edges that are parallel but for rounding do cross somewhere. That's no way out, and
+    // a disk that made for it would bolt sideways for no reason.
+    is_opposite = gain.abs() <= noise and other.normal.dot(plane.normal) < 0.0
+    if is_opposite and needed > 0.0 { return none }
+
     if gain > 0.0 {
       edge.low = max(edge.low, needed / gain)
     } else if gain < 0.0 {

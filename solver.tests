@@ -82,6 +82,12 @@ test "a corridor with no width is still used" {
   expect solve(walls, vec2(3.0, 1.0), 5.0).velocity == vec2(0.0, 1.0)
 }
 
+test "a rounding error in a corridor's wall isn't a way out" {
+  walls = [at_least(1.0, 1e-16, 5e-17), at_least(-1.0, 0.0, 0.0)]
+  found = solve(walls, vec2(each(0.0, 1.0), 0.0), each(1.0, 1e50)).velocity
+  expect found.length() < 1e-15
+}
+
 test "a half-plane beyond the top speed is approached at top speed" {
   expect solve([at_least(0.0, 1.0, 9.0)], vec2(3.0, 1.0), 5.0).velocity == vec2(0.0, 5.0)
 }

@@ -186,13 +186,20 @@ test "the units make no difference" (seed: u32, count: Count, power: i8) {
   }
 }
 
-test "disks that aren't named had no say in a choice" (seed: u32, count: Count, layout: Layout) {
-  disks = crowd_of(seed, count, layout)
+fn expect_only_named_disks_matter(disks: [Disk]) {
   for i, choice in choose_velocities(disks, timing) {
     few = [disks[i]] + choice.constrained_by.map(j => disks[j])
     expect (choose_velocities(few, timing)[0].velocity - choice.velocity).length() < 1e-5
       or disks.count(other => other == disks[i]) > 1
   }
+}
+
+test "disks that aren't named had no say in a choice" (seed: u32, count: Count, layout: Layout) {
+  expect_only_named_disks_matter(crowd_of(seed, count, layout))
+}
+
+test "a disk between edges that are parallel but for rounding names all that had a say" {
+  expect_only_named_disks_matter(crowd_of(2694755752, 55, :on_a_grid))
 }
 
 test "reordering the disks only reorders the choices" (seed: u32, count: Count, layout: Layout) {

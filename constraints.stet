@@ -31,6 +31,10 @@ pub fn Constraint.permits(self, velocity: Vector) -> Bool {
 // nose. This one is in radians, and later steps amplify it.
 const head_on_lean = 1e-3
 
+// A course that's within this many radians of head-on counts as exactly that. Otherwise rounding
+// would pick the side for disks that don't meet along an axis.
+const head_on_tolerance = 1e-9
+
 // Swapping the two disks gives exactly the opposite normal, so they agree on how to pass.
 pub fn constraint_from(disk: Disk, other: Disk, timing: Timing) -> Constraint {
   // The test of distance below says nearly the same, but this one rounds just as the tree's does.
@@ -78,9 +82,11 @@ fn staying_clear(
   radii: F64,
   horizon: F64,
 ) -> HalfPlane {
-  // These are measured from the center of the tip's circle.
-  back = distance / horizon - toward.dot(relative)
+  // `back` and `leftward` are measured from the center of the tip's circle.
+  closing = toward.dot(relative)
+  back = distance / horizon - closing
   var leftward = toward.cross(relative)
+  if leftward.abs() < head_on_tolerance * closing { leftward = 0.0 }
   if back < radii / horizon and leftward.abs() < head_on_lean * back {
     leftward = -head_on_lean * back
   }

@@ -1,5 +1,7 @@
 import random
-import sidestep { Disk, HalfPlane, Timing, Vector, closest_approach, constraint_on }
+import sidestep {
+  Disk, HalfPlane, Timing, Vector, choose_velocities, closest_approach, constraint_on,
+}
 import vectors { vec2 }
 import ./scenes { gap_after, random_crowd, random_vector, walker }
 
@@ -54,6 +56,43 @@ test "disks that meet exactly head-on keep to their right" {
   distance = each(5.0, 9.0)  // The first meets the cone's side, and the second its tip.
   (a, b) = (walker(0.0, 0.0, 1.0), walker(distance, 0.0, -1.0))
   expect plane_on(a, b).normal.y < 0.0 and plane_on(b, a).normal.y > 0.0
+}
+
+// Whole numbers put the disks exactly in line, though the direction between them has to be rounded.
+test "head-on disks keep to their right in every direction" {
+  start = each(vec2(0.0, 0.0), vec2(-3e9, 7e9))
+  arrival = each(1.0, 2.5, 4.0, 4.25)  // When their centers would meet. The horizon is 4.
+  for x in -9..=9 {
+    for y in -9..=9 {
+      heading = vec2(F64(x), F64(y))
+      if x != 0 or y != 0 { expect_keep_right(start, heading, arrival) }
+    }
+  }
+}
+
+test "disks that are head-on but for rounding keep to their right" (seed: u32) {
+  var rng = random.new(seed)
+  heading = random_vector(edit rng, 1.0).normalize_or_zero()
+  expect_keep_right(random_vector(edit rng, 1000.0), heading, 0.6 + 3.8 * rng.float())
+}
+
+fn expect_keep_right(start: Vector, velocity: Vector, arrival: F64) {
+  speed = velocity.length()
+  a = Disk {
+    position: start,
+    radius: speed / 2.0,
+    velocity,
+    preferred: velocity,
+    top_speed: 2.0 * speed,
+  }
+
+  far_end = start + velocity * (2.0 * arrival)
+  b = Disk { ..a, position: far_end, velocity: -velocity, preferred: -velocity }
+  choices = choose_velocities([a, b], timing)
+  for i, disk in [a, b] {
+    expect disk.velocity.cross(plane_on(disk, [b, a][i]).normal) < -1e-4 * speed
+    expect disk.velocity.cross(choices[i].velocity) < -1e-9 * speed * speed
+  }
 }
 
 test "a time that can't be used is refused" {

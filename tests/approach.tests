@@ -1,6 +1,6 @@
 import sidestep { Approach, Collision, Disk, closest_approach, collision_courses }
 import vectors { vec2 }
-import ./scenes { gap_after, random_crowd, walker }
+import ./scenes { Count, Layout, gap_after, least_gap, random_crowd, scenes_of, walker }
 
 test "disks that meet head-on touch before their centers do" {
   expect closest_approach(walker(0.0, 0.0, 1.0), walker(10.0, 0.0, -1.0))
@@ -42,6 +42,23 @@ test "a prediction agrees with moving the disks" (seed: u32) {
   }
 }
 
+test "a prediction is right in other settings" (seed: u32, layout: Layout) {
+  for scene in scenes_of(seed, 12, layout) {
+    tolerance = 1e-12 * scene.meter
+    for i, a in scene.disks {
+      for b in scene.disks[..i] {
+        Approach { time, gap, contact } = closest_approach(a, b)
+        expect (gap - least_gap(a, b, F64.infinity())).abs() < tolerance
+        expect (gap - gap_after(a, b, time)).abs() < tolerance
+        if contact is some(first) {
+          expect first <= time and gap_after(a, b, first) < tolerance
+          expect first == 0.0 or least_gap(a, b, first) > -tolerance
+        }
+      }
+    }
+  }
+}
+
 test "a number that can't be used is refused by name" {
   bad = each(F64.nan(), F64.infinity(), -1e51, 1e51)
   good = walker(0.0, 0.0)
@@ -77,13 +94,23 @@ test "collision courses are those that trying every pair finds" (seed: u32, is_r
     }
   }
 
+  expect_every_pair_listed(disks, 3.0)
+}
+
+test "no course is missed in other settings" (seed: u32, count: Count, layout: Layout) {
+  for scene in scenes_of(seed, count, layout) {
+    expect_every_pair_listed(scene.disks, scene.timing.horizon)
+  }
+}
+
+fn expect_every_pair_listed(disks: [Disk], horizon: F64) {
   var expected = List<Collision>()
   for first, a in disks {
     for second in first + 1..disks.size {
       time = closest_approach(a, disks[second]).contact else continue
-      if time <= 3.0 { expected.push(Collision { first, second, time }) }
+      if time <= horizon { expected.push(Collision { first, second, time }) }
     }
   }
 
-  expect collision_courses(disks, 3.0) == expected.sorted_by(collision => collision.time)
+  expect collision_courses(disks, horizon) == expected.sorted_by(collision => collision.time)
 }

@@ -3,7 +3,10 @@ import sidestep {
   Choice, Disk, HalfPlane, Timing, Vector, choose_velocities, closest_approach, constraint_on,
 }
 import vectors { vec2 }
-import ./scenes { gap_after, random_crowd, random_vector, walker }
+import ./scenes {
+  Count, Layout, Scene, crowd_of, gap_after, least_gap, random_crowd, random_vector, scenes_of,
+  walker,
+}
 
 const timing = Timing { horizon: 2.0 }
 
@@ -48,24 +51,6 @@ test "identical disks are all marked, and go different ways" {
   }
 }
 
-type Count = Int where 0 <= it <= 60
-type Layout = packed | loose | on_a_grid
-
-// A grid has exact ties, disks that just touch, and disks that are identical.
-fn crowd_of(seed: u32, count: Count, layout: Layout) -> List<Disk> {
-  match layout {
-    :packed => random_crowd(seed, count, 6.0)
-    :loose => random_crowd(seed, count, 25.0)
-    :on_a_grid => random_crowd(seed, count, 5.0).map(disk => Disk {
-      position: disk.position.map(F64.round),
-      radius: 0.5,
-      velocity: (disk.velocity / 2.0).map(F64.round),
-      preferred: (disk.preferred / 2.0).map(F64.round),
-      top_speed: min(disk.top_speed.ceil(), 1.0),
-    })
-  }
-}
-
 // Checks each choice against every other disk, one pair at a time.
 fn expect_rules_hold(disks: [Disk], when: Timing) {
   choices = choose_velocities(disks, when)
@@ -96,7 +81,7 @@ fn expect_rules_hold(disks: [Disk], when: Timing) {
 }
 
 test "speeds, wishes and marks follow the rules" (seed: u32, count: Count, layout: Layout) {
-  expect_rules_hold(crowd_of(seed, count, layout), timing)
+  for scene in scenes_of(seed, count, layout) { expect_rules_hold(scene.disks, scene.timing) }
 }
 
 test "the rules hold at the ends of the range" (seed: u32) {
@@ -122,17 +107,40 @@ test "the rules hold at the ends of the range" (seed: u32) {
   expect [approach.time, approach.gap, approach.contact else 0.0].all(x => x.is_finite())
 }
 
-test "two safe disks never run into each other" (seed: u32, count: Count, layout: Layout) {
-  disks = crowd_of(seed, count, layout)
+// Returns the disks that are called safe, with their new velocities.
+fn safe_disks(scene: Scene) -> List<Disk> {
   var safe = List<Disk>()
-  for i, choice in choose_velocities(disks, timing) {
-    if choice.is_safe { safe.push(Disk { ..disks[i], velocity: choice.velocity }) }
+  for i, choice in choose_velocities(scene.disks, scene.timing) {
+    if choice.is_safe {
+      safe.push(Disk { ..scene.disks[i], velocity: choice.velocity })
+    }
   }
 
-  for i, a in safe {
-    for b in safe[..i] {
-      time = min(closest_approach(a, b).time, timing.horizon)
-      expect gap_after(a, b, time) > min(gap_after(a, b, 0.0), 0.0) - 1e-9
+  safe
+}
+
+test "two safe disks never run into each other" (seed: u32, count: Count, layout: Layout) {
+  for scene in scenes_of(seed, count, layout) {
+    safe = safe_disks(scene)
+    for i, a in safe {
+      for b in safe[..i] {
+        expect least_gap(a, b, scene.timing.horizon)
+          > min(gap_after(a, b, 0.0), 0.0) - 1e-9 * scene.meter
+      }
+    }
+  }
+}
+
+test "safe disks that overlap part in time, if either can move" (seed: u32, layout: Layout) {
+  for scene in scenes_of(seed, 30, layout) {
+    safe = safe_disks(scene)
+    deadline = scene.timing.parting else scene.timing.horizon
+    for i, a in safe {
+      for b in safe[..i] {
+        if gap_after(a, b, 0.0) < 0.0 and a.top_speed + b.top_speed > 0.0 {
+          expect gap_after(a, b, deadline) > -1e-9 * scene.meter
+        }
+      }
     }
   }
 }
@@ -146,26 +154,33 @@ fn worst_violation(planes: [HalfPlane], velocity: Vector) -> F64 {
   worst
 }
 
-test "no other velocity would have been a better choice" (seed: u32) {
-  disks = random_crowd(seed, 12, 4.0)
+fn expect_no_better_rival(scene: Scene, seed: u32) {
+  Scene { disks, pace, .. } = scene
   var rng = random.new(seed)
-  for i, choice in choose_velocities(disks, timing) {
+  for i, choice in choose_velocities(disks, scene.timing) {
     disk = disks[i]
+    if disks.count(other => other.position == disk.position) > 1 { continue }  // These fan out.
     planes = disks.filter_map(other => {
-      if constraint_on(disk, other, timing) is :keep_to(plane) { some(plane) } else { none }
+      if constraint_on(disk, other, scene.timing) is :keep_to(plane) { some(plane) } else { none }
     })
 
     for _ in 0..30 {
-      rival = choice.velocity + random_vector(edit rng, 3.0) / 10.0.powi(rng.below(5))
+      rival = choice.velocity + random_vector(edit rng, 3.0 * pace) / 10.0.powi(rng.below(5))
       if rival.length() > disk.top_speed { continue }
-      expect worst_violation(planes, choice.velocity) <= worst_violation(planes, rival) + 1e-9
+      expect worst_violation(planes, choice.velocity)
+        <= worst_violation(planes, rival) + 1e-9 * pace
       if planes.all(plane => plane.permits(rival)) {
         expect choice.is_safe
         expect (choice.velocity - disk.preferred).length()
-          <= (rival - disk.preferred).length() + 1e-9
+          <= (rival - disk.preferred).length() + 1e-9 * pace
       }
     }
   }
+}
+
+test "no other velocity would have been a better choice" (seed: u32, count: Count, layout: Layout) {
+  expect_no_better_rival(Scene { disks: random_crowd(seed, 12, 4.0), timing }, seed)
+  for scene in scenes_of(seed, count, layout) { expect_no_better_rival(scene, seed) }
 }
 
 test "the units make no difference" (seed: u32, count: Count, power: i8) {
@@ -186,20 +201,52 @@ test "the units make no difference" (seed: u32, count: Count, power: i8) {
   }
 }
 
-fn expect_only_named_disks_matter(disks: [Disk]) {
-  for i, choice in choose_velocities(disks, timing) {
+fn expect_only_named_disks_matter(scene: Scene) {
+  disks = scene.disks
+  for i, choice in choose_velocities(disks, scene.timing) {
     few = [disks[i]] + choice.constrained_by.map(j => disks[j])
-    expect (choose_velocities(few, timing)[0].velocity - choice.velocity).length() < 1e-5
+    among_few = choose_velocities(few, scene.timing)[0]
+    expect (among_few.velocity - choice.velocity).length() < 1e-5 * scene.pace
       or disks.count(other => other == disks[i]) > 1
   }
 }
 
 test "disks that aren't named had no say in a choice" (seed: u32, count: Count, layout: Layout) {
-  expect_only_named_disks_matter(crowd_of(seed, count, layout))
+  for scene in scenes_of(seed, count, layout) { expect_only_named_disks_matter(scene) }
 }
 
 test "a disk between edges that are parallel but for rounding names all that had a say" {
-  expect_only_named_disks_matter(crowd_of(2694755752, 55, :on_a_grid))
+  expect_only_named_disks_matter(Scene { disks: crowd_of(2694755752, 55, :on_a_grid), timing })
+}
+
+fn expect_right_names(scene: Scene, index: Int, choice: Choice) {
+  disk = scene.disks[index]
+  speed = choice.velocity.length()
+
+  // A wish that's granted may happen to lie on an edge, which then had no say.
+  wish = disk.preferred.normalize_or_zero() * min(disk.preferred.length(), disk.top_speed)
+  was_turned = (choice.velocity - wish).length() > 1e-14 * speed
+  for j, other in scene.disks {
+    if j == index { continue }
+    is_named = choice.constrained_by.has(j)
+    match constraint_on(disk, other, scene.timing) {
+      :out_of_reach => { expect not is_named }
+      :same_center => { expect is_named }
+      :keep_to(plane) => {
+        room = plane.normal.dot(choice.velocity) - plane.offset
+        if is_named { expect room < 1e-10 * (scene.pace + speed) }
+        if was_turned and not is_named { expect room >= 1e-14 * speed }
+      }
+    }
+  }
+}
+
+test "a choice names those it's up against or violates" (seed: u32, count: Count, layout: Layout) {
+  for scene in scenes_of(seed, count, layout) {
+    for i, choice in choose_velocities(scene.disks, scene.timing) {
+      expect_right_names(scene, i, choice)
+    }
+  }
 }
 
 test "reordering the disks only reorders the choices" (seed: u32, count: Count, layout: Layout) {

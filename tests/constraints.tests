@@ -1,9 +1,7 @@
 import random
-import sidestep {
-  Disk, HalfPlane, Timing, Vector, choose_velocities, closest_approach, constraint_on,
-}
+import sidestep { Disk, HalfPlane, Timing, Vector, choose_velocities, constraint_on }
 import vectors { vec2 }
-import ./scenes { gap_after, random_crowd, random_vector, walker }
+import ./scenes { Layout, gap_after, least_gap, random_crowd, random_vector, scenes_of, walker }
 
 const timing = Timing { horizon: 4.0 }
 
@@ -112,10 +110,6 @@ fn moved_onto(plane: HalfPlane, velocity: Vector) -> Vector {
   velocity + plane.normal * plane.violation(velocity)
 }
 
-fn least_gap(a: Disk, b: Disk) -> F64 {
-  gap_after(a, b, min(closest_approach(a, b).time, timing.horizon))
-}
-
 test "any two permitted velocities keep the disks apart, or part them" (seed: u32) {
   (a, b) = random_pair(seed)
   (on_a, on_b) = (plane_on(a, b), plane_on(b, a))
@@ -125,7 +119,7 @@ test "any two permitted velocities keep the disks apart, or part them" (seed: u3
   for _ in 0..20 {
     next_a = Disk { ..a, velocity: moved_onto(on_a, random_vector(edit rng, 3.0)) }
     next_b = Disk { ..b, velocity: moved_onto(on_b, random_vector(edit rng, 3.0)) }
-    expect least_gap(next_a, next_b) > min(gap_after(a, b, 0.0), 0.0) - 1e-9
+    expect least_gap(next_a, next_b, timing.horizon) > min(gap_after(a, b, 0.0), 0.0) - 1e-9
     expect gap_after(next_a, next_b, timing.horizon) > -1e-9
   }
 }
@@ -134,10 +128,26 @@ test "a half-plane asks for no more than it must" (seed: u32) {
   (a, b) = random_pair(seed)
   if gap_after(a, b, 0.0) <= 0.0 { return }
   (on_a, on_b) = (plane_on(a, b), plane_on(b, a))
-  expect on_a.permits(a.velocity) == (least_gap(a, b) >= 0.0)
+  expect on_a.permits(a.velocity) == (least_gap(a, b, timing.horizon) >= 0.0)
 
   // If each does just its share, they graze. The lean can leave them a little more room.
   next_a = Disk { ..a, velocity: moved_onto(on_a, a.velocity) }
   next_b = Disk { ..b, velocity: moved_onto(on_b, b.velocity) }
-  expect least_gap(next_a, next_b).abs() < 1e-5
+  expect least_gap(next_a, next_b, timing.horizon).abs() < 1e-5
+}
+
+test "a disk is out of reach just when a charge by both falls short" (seed: u32, layout: Layout) {
+  for scene in scenes_of(seed, 20, layout) {
+    for i, a in scene.disks {
+      for b in scene.disks[..i] {
+        charge = (a.top_speed + b.top_speed) * scene.timing.horizon
+        shortfall = (gap_after(a, b, 0.0) - charge) / scene.meter
+        if constraint_on(a, b, scene.timing) is :out_of_reach {
+          expect shortfall > -1e-12
+        } else {
+          expect shortfall < 1e-12
+        }
+      }
+    }
+  }
 }

@@ -1,7 +1,7 @@
 // Disks for the tests to use.
 
 import random
-import sidestep { Disk, Vector }
+import sidestep { Disk, Timing, Vector }
 import vectors { vec2 }
 
 // A disk of radius 1 and top speed 2, which would like to keep going as it is.
@@ -27,8 +27,82 @@ pub fn random_crowd(seed: u32, count: Size, spread: F64) -> List<Disk> {
   })
 }
 
+pub type Count = Int where 0 <= it <= 60
+pub type Layout = packed | loose | on_a_grid | mismatched
+
+// A grid has exact ties, disks that just touch, and disks that are identical. Mismatched disks
+// differ a thousandfold in size and speed, and some have a top speed that's as good as none.
+pub fn crowd_of(seed: u32, count: Count, layout: Layout) -> List<Disk> {
+  var rng = random.new(~seed)
+  match layout {
+    :packed => random_crowd(seed, count, 6.0)
+    :loose => random_crowd(seed, count, 25.0)
+    :on_a_grid => random_crowd(seed, count, 5.0).map(disk => Disk {
+      position: disk.position.map(F64.round),
+      radius: 0.5,
+      velocity: (disk.velocity / 2.0).map(F64.round),
+      preferred: (disk.preferred / 2.0).map(F64.round),
+      top_speed: min(disk.top_speed.ceil(), 1.0),
+    })
+    :mismatched => random_crowd(seed, count, 12.0).map(disk => {
+      pace = random_size(edit rng, -2.0, 1.0)
+      headroom = if rng.chance(0.2) { random_size(edit rng, 0.0, 9.0) } else { 1.0 }
+      Disk {
+        position: disk.position,
+        radius: if rng.chance(0.1) { 0.0 } else { disk.radius * random_size(edit rng, -2.0, 1.0) },
+        velocity: disk.velocity * pace,
+        preferred: disk.preferred * pace,
+        top_speed: disk.top_speed * pace * headroom,
+      }
+    })
+  }
+}
+
+// Returns a number between two powers of ten, and is as likely to pick from one decade as another.
+fn random_size(edit rng: random.Rng, low: F64, high: F64) -> F64 {
+  10.0.pow(low + (high - low) * rng.float())
+}
+
+// `meter` and `pace` are a typical distance and speed in the scene's units, to scale tolerances by.
+pub data Scene { disks: List<Disk>, timing: Timing, meter: F64 = 1.0, pace: F64 = 1.0 }
+
+// Returns one crowd twice: in an everyday setting, and in one that's drawn at random.
+pub fn scenes_of(seed: u32, count: Count, layout: Layout) -> List<Scene> {
+  crowd = crowd_of(seed, count, layout)
+  [Scene { disks: crowd, timing: Timing { horizon: 2.0 } }, random_setting(crowd, seed +% 1)]
+}
+
+// Gives a crowd its own horizon, parting time and units, and may move it far from the origin.
+fn random_setting(crowd: [Disk], seed: u32) -> Scene {
+  var rng = random.new(seed)
+
+  // Whole numbers and powers of two keep a grid's ties exact.
+  meter = 2.0.powi(rng.between(-50, 50))
+  second = 2.0.powi(rng.between(-50, 50))
+  pace = meter / second
+  center = random_vector(edit rng, random_size(edit rng, -3.0, 15.0)).map(F64.round)
+  disks = crowd.map(disk => Disk {
+    position: (center + disk.position) * meter,
+    radius: disk.radius * meter,
+    velocity: disk.velocity * pace,
+    preferred: disk.preferred * pace,
+    top_speed: disk.top_speed * pace,
+  })
+
+  horizon = if rng.chance(0.3) { F64(rng.between(1, 4)) } else { random_size(edit rng, -2.0, 3.0) }
+  parting = if rng.chance(0.3) { none } else { some(random_size(edit rng, -2.0, 3.0) * second) }
+  Scene { disks, timing: Timing { horizon: horizon * second, parting }, meter, pace }
+}
+
 // The distance between two disks' edges after they've kept their velocities for a time.
 pub fn gap_after(a: Disk, b: Disk, time: F64) -> F64 {
-  apart = (b.position + b.velocity * time) - (a.position + a.velocity * time)
+  apart = (b.position - a.position) + (b.velocity - a.velocity) * time
   apart.length() - a.radius - b.radius
+}
+
+// The smallest that the gap gets within a time. This doesn't rely on the package's own predictions.
+pub fn least_gap(a: Disk, b: Disk, horizon: F64) -> F64 {
+  closing = a.velocity - b.velocity
+  approach = (b.position - a.position).dot(closing)
+  gap_after(a, b, if approach > 0.0 { min(approach / closing.dot(closing), horizon) } else { 0.0 })
 }

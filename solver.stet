@@ -33,17 +33,30 @@ pub fn solve(planes: [HalfPlane], preferred: Vector, top_speed: F64) -> Solution
 
   // The top speed alone would be a poor scale, since a caller may set it far above any real speed.
   needed_change = most_violated(planes, wanted).violation(wanted)
-  margin = relative_margin * min(wanted.length() + needed_change, top_speed)
-  best = closest_permitted(planes, preferred, top_speed, margin)
-    else least_bad(planes, preferred, top_speed)
+  var margin = relative_margin * min(wanted.length() + needed_change, top_speed)
+  var velocity = best_velocity(planes, preferred, top_speed, margin)
 
-  velocity = limit_speed(best, top_speed)
+  // The way out of a narrow wedge can be far faster, and then rounding would use up that margin.
+  if relative_margin * velocity.length() > 10.0 * margin {
+    margin = relative_margin * velocity.length()
+    velocity = best_velocity(planes, preferred, top_speed, margin)
+  }
+
   var limiting = List<Int>()
   for index, plane in planes {
     if plane.violation(velocity) >= -2.0 * margin { limiting.push(index) }
   }
 
   Solution { velocity, limiting }
+}
+
+fn best_velocity(planes: [HalfPlane], preferred: Vector, top_speed: F64, margin: F64) -> Vector {
+  claim if top_speed >= 0.0 { is_within(result, top_speed) }
+
+  best = closest_permitted(planes, preferred, top_speed, margin)
+    else least_bad(planes, preferred, top_speed)
+
+  limit_speed(best, top_speed)
 }
 
 // Returns the velocity closest to `preferred` that's at least `margin` inside every half-plane, or

@@ -120,3 +120,23 @@ test "a solution is permitted if there's room, and otherwise the least bad" (see
   expected = problem.model(max(slack, 0.0)) else panic("the slack leaves room")
   expect (found - expected).length() < 1e-5
 }
+
+// Each problem is built around a velocity that has room, from edges that are nearly parallel.
+test "a narrow wedge or corridor is still room" (seed: u32) {
+  var rng = random.new(seed)
+  inside = vec2(rng.normal(), rng.normal())
+  along = inside.normalize_or_zero()
+  planes = List.filled_by(rng.between(2, 6), _ => {
+    side = if rng.chance(0.5) { 1.0 } else { -1.0 }
+    tilt = rng.normal() / 10.0.powi(rng.between(1, 16))
+    normal = (along.perpendicular() * side + along * tilt).normalize_or_zero()
+    room = inside.length() / 10.0.powi(rng.between(3, 10))
+    HalfPlane { normal, offset: normal.dot(inside) - room }
+  })
+
+  preferred = vec2(rng.normal(), rng.normal()) * inside.length() / 10.0.powi(rng.below(12))
+  top_speed = inside.length() * (1.0 + 10.0.powi(rng.between(-6, 12)))
+  found = solve(planes, preferred, top_speed).velocity
+  expect planes.all(plane => plane.permits(found))
+  expect (found - preferred).length() <= (inside - preferred).length() * (1.0 + 1e-9)
+}

@@ -37,6 +37,24 @@ test "a disk that's squeezed is marked, and those that can back off aren't" {
   expect choices[1].velocity == vec2(0.0, 1.0) and choices[1].constrained_by == [0, 2]
 }
 
+// The way out is up to a million times faster than the change that either post asks for.
+test "a disk that's pinched between two posts slips out safely, and names both" {
+  overlap = each(1e-7, 1e-9)
+  off_center = each(1e-5, 2e-6)
+  for degrees in 0..360 by 7 {
+    angle = F64(degrees).to_radians()
+    outward = vec2(angle.cos(), angle.sin())
+    posts = [1.0, -1.0].map(side => {
+      position = outward.perpendicular() * side * (2.0 - overlap) - outward * off_center
+      Disk { ..walker(0.0, 0.0), position, top_speed: 0.0 }
+    })
+
+    choice = choose_velocities([walker(0.0, 0.0)] + posts, timing)[0]
+    expect choice.is_safe and choice.constrained_by == [1, 2]
+    expect (choice.velocity * off_center / overlap - outward).length() < 0.1
+  }
+}
+
 test "a wall of overlapping posts stands still, and isn't marked" {
   posts = List.filled_by(4, i => Disk { ..walker(F64(i), 0.0), top_speed: 0.0 })
   expect choose_velocities(posts, timing).all(c => c.is_safe and c.velocity == vec2(0.0, 0.0))

@@ -43,7 +43,30 @@ pub spec fn Tree.leads_to(self, area: Bounds, index: Int) -> Bool {
   }
 }
 
+// How many entries the tree has for `index`.
+spec fn Tree.count_of(self, index: Int) -> Int {
+  claim result >= 0
+
+  match @below {
+    :leaf(entries) => entries.count(entry => entry.index == index)
+    :fork(first, second) => first.count_of(index) + second.count_of(index)
+  }
+}
+
+// Whether its entries all have different indexes, from 0 up to but not including `size`.
+pub spec fn Tree.is_numbered(self, size: Int) -> Bool {
+  every index: Int {
+    @count_of(index) <= if 0 <= index < size { 1 } else { 0 }
+  }
+}
+
+// Whether these are indexes into a list of the given size, with no repeats.
+pub spec fn are_indexes(indexes: [Int], size: Int) -> Bool {
+  indexes.all_distinct(index => index) and every index in indexes { 0 <= index < size }
+}
+
 pub fn Tree.of(all: [Bounds]) -> Tree {
+  claim result.is_numbered(all.size)
   claim every index, bounds in all {
     every area: Bounds {
       if bounds.overlaps(area) { result.leads_to(area, index) }
@@ -56,6 +79,10 @@ pub fn Tree.of(all: [Bounds]) -> Tree {
 // allow(deep-input): it splits the entries into equal halves, however they're placed.
 fn build(take entries: List<Entry>) -> Tree {
   claim terminates
+  claim every index: Int {
+    result.count_of(index) == (old entries).count(entry => entry.index == index)
+  }
+
   claim every entry in old entries {
     every area: Bounds {
       if entry.bounds.overlaps(area) { result.leads_to(area, entry.index) }
@@ -91,23 +118,45 @@ fn enclosing(parts: [Bounds]) -> Bounds {
 
 // Returns the indexes of the rectangles that overlap `area`, in the tree's own order.
 pub fn Tree.overlapping(self, area: Bounds) -> List<Int> {
+  claim every size: Int {
+    if @is_numbered(size) { are_indexes(result, size) }
+  }
+
   claim every index: Int {
     if @leads_to(area, index) { result.has(index) }
   }
 
   var found = List<Int>()
   @search(area, edit found)
+  prove every index in found { @count_of(index) > 0 } by { count_of_positive(found, index) }
+  prove every i in 0..found.size {
+    every j in 0..i {
+      if found[i] == found[j] { @count_of(found[i]) >= 2 }
+    }
+  } by {
+    count_of_repeated(found, j, i)
+  }
+
   found
 }
 
 fn Tree.search(self, area: Bounds, edit found: List<Int>) {
+  claim every index: Int {
+    found.count_of(index) <= (old found).count_of(index) + @count_of(index)
+  }
+
   claim every index: Int {
     if (old found).has(index) or @leads_to(area, index) { found.has(index) }
   }
 
   if not @bounds.overlaps(area) { return }
   match @below {
-    :leaf(entries) => for entry in entries {
+    :leaf(entries) => for at, entry in entries {
+      invariant every index: Int {
+        found.count_of(index)
+          <= (old found).count_of(index) + entries[..at].count(done => done.index == index)
+      }
+
       if entry.bounds.overlaps(area) { found.push(entry.index) }
     }
     :fork(first, second) => {

@@ -14,6 +14,11 @@ pub fn HalfPlane.permits(self, velocity: Vector) -> Bool { @normal.dot(velocity)
 // Returns how far outside the half-plane a velocity is, which is negative for one inside.
 pub fn HalfPlane.violation(self, velocity: Vector) -> F64 { @offset - @normal.dot(velocity) }
 
+// Whether a velocity is outside the half-plane, or inside by at most 2e-12 of the top speed.
+pub spec fn HalfPlane.presses_on(self, velocity: Vector, top_speed: F64) -> Bool {
+  not @permits(velocity) or @offset - @normal.dot(velocity) >= -2.0 * (1e-12 * top_speed)
+}
+
 pub type Constraint =
   | out_of_reach  // They can't touch within the horizon, even at top speed.
   | keep_to(HalfPlane)
@@ -24,6 +29,14 @@ pub fn Constraint.permits(self, velocity: Vector) -> Bool {
     :out_of_reach => true
     :keep_to(plane) => plane.permits(velocity)
     :same_center => false
+  }
+}
+
+pub spec fn Constraint.presses_on(self, velocity: Vector, top_speed: F64) -> Bool {
+  match self {
+    :out_of_reach => false
+    :keep_to(plane) => plane.presses_on(velocity, top_speed)
+    :same_center => true
   }
 }
 

@@ -11,8 +11,8 @@ import vectors { vec2 }
 import ./constraints { HalfPlane, constraint_from, reach_bounds }
 import ./disks { Disk, Timing, Vector }
 import ./solver { solve }
-import ./speed { is_within }
-import ./tree { Tree }
+import ./speed { is_within, limit_speed }
+import ./tree { Tree, are_indexes }
 
 pub data Choice {
   velocity: Vector,
@@ -30,6 +30,7 @@ spec fn meets_all(disks: [Disk], at: Int, velocity: Vector, timing: Timing) -> B
 // A choice is within its disk's top speed, is called safe just when it meets every constraint, and
 // is the preferred velocity if that would do.
 pub spec fn follows_rules(disks: [Disk], at: Int, choice: Choice, timing: Timing) -> Bool {
+  opaque
   Disk { preferred, top_speed, .. } = disks.get(at) else return false
   may_prefer = is_within(preferred, top_speed) and meets_all(disks, at, preferred, timing)
   is_within(choice.velocity, top_speed)
@@ -37,10 +38,32 @@ pub spec fn follows_rules(disks: [Disk], at: Int, choice: Choice, timing: Timing
     and (not may_prefer or identical(choice.velocity, preferred))
 }
 
+// A choice names each other disk whose constraint it violates, and only those that it violates or
+// is up against. It names none twice, and none at all if only its top speed had a say.
+pub spec fn names_its_causes(disks: [Disk], at: Int, choice: Choice, timing: Timing) -> Bool {
+  opaque
+  disk = disks.get(at) else return false
+  names = choice.constrained_by
+  are_indexes(names, disks.size)
+    and (names.is_empty()
+      or not meets_all(disks, at, limit_speed(disk.preferred, disk.top_speed), timing))
+    and every other in 0..disks.size {
+      if names.has(other) {
+        other != at
+          and constraint_from(disk, disks[other], timing)
+            .presses_on(choice.velocity, disk.top_speed)
+      } else {
+        other == at or constraint_from(disk, disks[other], timing).permits(choice.velocity)
+      }
+    }
+}
+
 pub fn choices_for(disks: [Disk], timing: Timing) -> List<Choice> {
   proved require every disk in disks { disk.top_speed >= 0.0 }
   claim result.size == disks.size
   claim every index, choice in result { follows_rules(disks, index, choice, timing) }
+  claim every index, choice in result { names_its_causes(disks, index, choice, timing) }
+  claim every choice in result { choice.constrained_by.is_sorted() }
 
   // A mark depends only on the sorted list, and on the disk's place in it.
   claim every index, choice in result {
@@ -51,11 +74,19 @@ pub fn choices_for(disks: [Disk], timing: Timing) -> List<Choice> {
   Ranking { sorted, order, ranks } = Ranking.of(disks)
   by_rank = choices_in_order(sorted, timing)
   choices = ranks.map(rank => by_rank[rank].renumbered(order))
-  prove every index, choice in choices { follows_rules(disks, index, choice, timing) } by {
-    prove follows_rules(sorted, ranks[index], by_rank[ranks[index]], timing)
-    prove identical(sorted[ranks[index]], disks[index])
-    same_constraints(disks, sorted, order, ranks, index, choice.velocity, timing)
-    same_constraints(disks, sorted, order, ranks, index, disks[index].preferred, timing)
+  prove every index, choice in choices {
+    follows_rules(disks, index, choice, timing) and names_its_causes(disks, index, choice, timing)
+  } by {
+    renumbering_keeps_the_rules(
+      disks,
+      sorted,
+      order,
+      ranks,
+      index,
+      by_rank[ranks[index]],
+      choice,
+      timing,
+    )
   }
 
   choices
@@ -68,6 +99,7 @@ fn Ranking.of(disks: [Disk]) -> Ranking {
   claim result.sorted.size == disks.size and result.order.size == disks.size
   claim undoes(result.ranks, result.order) and undoes(result.order, result.ranks)
   claim every rank, disk in result.sorted { identical(disk, disks[result.order[rank]]) }
+  claim are_indexes(result.order, disks.size)
   claim is_permutation(result.sorted, disks)
   claim result.sorted.sorted(comes_before)
 
@@ -94,6 +126,13 @@ fn inverse(order: [Int]) -> List<Int> {
 }
 
 fn Choice.renumbered(self, order: [Int]) -> Choice {
+  proved require are_indexes(@constrained_by, order.size) and are_indexes(order, order.size)
+  claim are_indexes(result.constrained_by, order.size) and result.constrained_by.is_sorted()
+  claim result.constrained_by.size == @constrained_by.size
+  claim every rank, index in order {
+    result.constrained_by.has(index) == @constrained_by.has(rank)
+  }
+
   Choice { ..self, constrained_by: @constrained_by.map(rank => order[rank]).sorted() }
 }
 
@@ -120,6 +159,7 @@ fn choices_in_order(disks: [Disk], timing: Timing) -> List<Choice> {
   proved require every disk in disks { disk.top_speed >= 0.0 }
   claim result.size == disks.size
   claim every rank, choice in result { follows_rules(disks, rank, choice, timing) }
+  claim every rank, choice in result { names_its_causes(disks, rank, choice, timing) }
 
   reaches = Tree.of(disks.map(disk => reach_bounds(disk, timing)))
   List.filled_by(disks.size, rank => {
@@ -139,23 +179,95 @@ spec fn Threats.permit(self, velocity: Vector) -> Bool {
   @stack.is_empty() and every plane in @planes { plane.permits(velocity) }
 }
 
+// Whether these are the constraints on `disks[rank]` from the disks in `nearby`, each of them once.
+spec fn Threats.come_from(self, disks: [Disk], rank: Int, nearby: [Int], timing: Timing) -> Bool {
+  disk = disks.get(rank) else return false
+  @planes.size == @sources.size
+    and are_indexes(@sources, disks.size)
+    and are_indexes(@stack, disks.size)
+    and (every at, other in @sources {
+      constraint_from(disk, disks[other], timing) is :keep_to(plane)
+        and identical(plane, @planes[at])
+    })
+    and every other in 0..disks.size {
+      counts = other != rank and nearby.has(other)
+      @sources.has(other) == (counts and constraint_from(disk, disks[other], timing) is :keep_to(_))
+        and @stack.has(other)
+          == (counts and constraint_from(disk, disks[other], timing) is :same_center)
+    }
+}
+
+// Whether each half-plane has a source, and no disk is among the threats twice.
+spec fn Threats.are_distinct(self) -> Bool {
+  @planes.size == @sources.size
+    and @sources.all_distinct(other => other)
+    and @stack.all_distinct(other => other)
+    and every other in @sources { not @stack.has(other) }
+}
+
+// Whether a choice names the whole stack and each violated half-plane's source, and nobody else
+// but those that it's up against.
+spec fn Threats.explain(self, choice: Choice, disk: Disk) -> Bool {
+  names = choice.constrained_by
+  @planes.size == @sources.size
+    and names.all_distinct(other => other)
+    and (names.is_empty() or not @permit(limit_speed(disk.preferred, disk.top_speed)))
+    and (every other in @stack { names.has(other) })
+    and (every at, other in @sources {
+      if names.has(other) {
+        @planes[at].presses_on(choice.velocity, disk.top_speed)
+      } else {
+        @planes[at].permits(choice.velocity)
+      }
+    })
+    and every other in names { @stack.has(other) or @sources.has(other) }
+}
+
+// Returns the disks that some of the half-planes come from. One that was added after them has none.
+fn Threats.sources_of(self, planes: [Int]) -> List<Int> {
+  proved require @sources.all_distinct(other => other) and planes.all_distinct(at => at)
+  claim result.all_distinct(other => other) and every other in result { @sources.has(other) }
+  claim every at, other in @sources { result.has(other) == planes.has(at) }
+
+  planes.filter_map(at => try @sources.get(at))
+}
+
 fn choice_for(disks: [Disk], rank: Int, nearby: [Int], timing: Timing) -> Choice {
   proved require 0 <= rank < disks.size and disks[rank].top_speed >= 0.0
+  proved require are_indexes(nearby, disks.size)
   proved require every other in 0..disks.size {
     nearby.has(other) or constraint_from(disks[rank], disks[other], timing) is :out_of_reach
   }
 
   claim follows_rules(disks, rank, result, timing)
+  claim names_its_causes(disks, rank, result, timing)
 
   disk = disks[rank]
   threats = threats_to(disks, rank, nearby, timing)
-  if not threats.stack.is_empty() { return fan_out(disk, rank, threats, timing) }
+  choice = if threats.stack.is_empty() {
+    steer(disk, threats)
+  } else {
+    fan_out(disk, rank, threats, timing)
+  }
+
+  proof explained_by_threats(disks, rank, nearby, threats, choice, timing)
+  choice
+}
+
+fn steer(disk: Disk, threats: Threats) -> Choice {
+  proved require disk.top_speed >= 0.0 and threats.are_distinct() and threats.stack.is_empty()
+  claim is_within(result.velocity, disk.top_speed)
+  claim result.is_safe == threats.permit(result.velocity)
+  claim threats.explain(result, disk)
+  claim if is_within(disk.preferred, disk.top_speed) and threats.permit(disk.preferred) {
+    identical(result.velocity, disk.preferred)
+  }
 
   solution = solve(threats.planes, disk.preferred, disk.top_speed)
   Choice {
     velocity: solution.velocity,
     is_safe: threats.planes.all(plane => plane.permits(solution.velocity)),
-    constrained_by: solution.limiting.map(at => threats.sources[at]),
+    constrained_by: threats.sources_of(solution.limiting),
   }
 }
 
@@ -163,6 +275,10 @@ fn choice_for(disks: [Disk], rank: Int, nearby: [Int], timing: Timing) -> Choice
 // Between identical disks, only the caller's order can say which goes where. So they're all marked,
 // or the marks could depend on that order.
 fn fan_out(disk: Disk, rank: Int, threats: Threats, timing: Timing) -> Choice {
+  proved require disk.top_speed >= 0.0 and threats.are_distinct() and not threats.stack.is_empty()
+  claim is_within(result.velocity, disk.top_speed) and not result.is_safe
+  claim threats.explain(result, disk)
+
   angle = tau * F64(threats.stack.count(other => other < rank)) / F64(threats.stack.size + 1)
   outward = HalfPlane {
     normal: vec2(angle.cos(), angle.sin()),
@@ -170,12 +286,13 @@ fn fan_out(disk: Disk, rank: Int, threats: Threats, timing: Timing) -> Choice {
   }
 
   solution = solve(threats.planes + [outward], disk.preferred, disk.top_speed)
-  neighbors = solution.limiting.filter_map(at => try threats.sources.get(at))
+  neighbors = threats.sources_of(solution.limiting)
   Choice { velocity: solution.velocity, is_safe: false, constrained_by: neighbors + threats.stack }
 }
 
 fn threats_to(disks: [Disk], rank: Int, nearby: [Int], timing: Timing) -> Threats {
-  proved require 0 <= rank < disks.size
+  proved require 0 <= rank < disks.size and are_indexes(nearby, disks.size)
+  claim result.come_from(disks, rank, nearby, timing)
   claim every velocity: Vector {
     result.permit(velocity) == every other in 0..disks.size {
       if nearby.has(other) and other != rank {
@@ -185,7 +302,9 @@ fn threats_to(disks: [Disk], rank: Int, nearby: [Int], timing: Timing) -> Threat
   }
 
   var threats = Threats {}
-  for other in nearby {
+  for done, other in nearby {
+    invariant threats.come_from(disks, rank, nearby[..done], timing)
+
     if other == rank { continue }
     match constraint_from(disks[rank], disks[other], timing) {
       :out_of_reach => {}

@@ -28,6 +28,12 @@ pub fn choose_velocities(all: [Disk], timing: Timing) -> List<Choice> fails BadI
     every index, choice in result { crowd.follows_rules(all, index, choice, timing) }
   }
 
+  claim if succeeds {
+    every index, choice in result {
+      crowd.names_its_causes(all, index, choice, timing) and choice.constrained_by.is_sorted()
+    }
+  }
+
   // This repeats the rule on speed, without the helper that the solver uses to keep to it.
   claim if succeeds {
     every index, choice in result { choice.velocity.length() <= all[index].top_speed }

@@ -4,9 +4,12 @@
 // They take in half-planes one at a time, always the one that's violated most. A few usually settle
 // the answer, however many there are.
 
+part proofs/solver
+
 import ./constraints { HalfPlane }
 import ./disks { Vector, length_and_direction }
 import ./speed { is_within, limit_speed }
+import ./tree { are_indexes }
 
 // A violation this small, as a fraction of the speed, is put down to rounding. Chasing one would
 // mean intersecting two lines that are really the same.
@@ -26,6 +29,19 @@ pub fn solve(planes: [HalfPlane], preferred: Vector, top_speed: F64) -> Solution
     identical(result.velocity, preferred) and result.limiting.is_empty()
   }
 
+  claim if planes.all(plane => plane.permits(limit_speed(preferred, top_speed))) {
+    result.limiting.is_empty()
+  }
+
+  claim are_indexes(result.limiting, planes.size)
+  claim every index, plane in planes {
+    plane.permits(result.velocity) or result.limiting.has(index)
+  }
+
+  claim if top_speed >= 0.0 {
+    every index in result.limiting { planes[index].presses_on(result.velocity, top_speed) }
+  }
+
   wanted = limit_speed(preferred, top_speed)
   if planes.all(plane => plane.permits(wanted)) {
     return Solution { velocity: wanted, limiting: [] }
@@ -33,21 +49,44 @@ pub fn solve(planes: [HalfPlane], preferred: Vector, top_speed: F64) -> Solution
 
   // The top speed alone would be a poor scale, since a caller may set it far above any real speed.
   needed_change = most_violated(planes, wanted).violation(wanted)
-  var margin = relative_margin * min(wanted.length() + needed_change, top_speed)
-  var velocity = best_velocity(planes, preferred, top_speed, margin)
+  var scale = min(wanted.length() + needed_change, top_speed)
+  var velocity = best_velocity(planes, preferred, top_speed, relative_margin * scale)
 
-  // The way out of a narrow wedge can be far faster, and then rounding would use up that margin.
-  if relative_margin * velocity.length() > 10.0 * margin {
-    margin = relative_margin * velocity.length()
-    velocity = best_velocity(planes, preferred, top_speed, margin)
+  // The way out of a narrow wedge can be far faster, and then rounding would use up the margin.
+  if velocity.length() > 10.0 * scale {
+    scale = velocity.length()
+    velocity = best_velocity(planes, preferred, top_speed, relative_margin * scale)
   }
+
+  margin = relative_margin * scale
+  prove every plane in planes {
+    if top_speed >= 0.0 and is_limiting(plane, velocity, margin) {
+      plane.presses_on(velocity, top_speed)
+    }
+  } by {
+    margin_is_small(plane, velocity, scale, top_speed)
+  }
+
+  Solution { velocity, limiting: limiting_planes(planes, velocity, margin) }
+}
+
+fn limiting_planes(planes: [HalfPlane], velocity: Vector, margin: F64) -> List<Int> {
+  claim are_indexes(result, planes.size)
+  claim every index, plane in planes { result.has(index) == is_limiting(plane, velocity, margin) }
 
   var limiting = List<Int>()
   for index, plane in planes {
-    if plane.violation(velocity) >= -2.0 * margin { limiting.push(index) }
+    invariant are_indexes(limiting, index)
+
+    if is_limiting(plane, velocity, margin) { limiting.push(index) }
   }
 
-  Solution { velocity, limiting }
+  limiting
+}
+
+// The first test is the one that marks a disk, so a mark always comes with a name.
+fn is_limiting(plane: HalfPlane, velocity: Vector, margin: F64) -> Bool {
+  not plane.permits(velocity) or plane.violation(velocity) >= -2.0 * margin
 }
 
 fn best_velocity(planes: [HalfPlane], preferred: Vector, top_speed: F64, margin: F64) -> Vector {

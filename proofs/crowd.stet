@@ -1,5 +1,39 @@
 part of crowd
 
+// A disk that isn't among the threats is out of reach, so there's no cause to name it.
+proof fn explained_by_threats(
+  disks: [Disk],
+  rank: Int,
+  nearby: [Int],
+  threats: Threats,
+  choice: Choice,
+  timing: Timing,
+) {
+  require 0 <= rank < disks.size, threats.come_from(disks, rank, nearby, timing)
+  require threats.explain(choice, disks[rank])
+  require every other in 0..disks.size {
+    nearby.has(other) or constraint_from(disks[rank], disks[other], timing) is :out_of_reach
+  }
+
+  claim names_its_causes(disks, rank, choice, timing)
+
+  disk = disks[rank]
+  wish = limit_speed(disk.preferred, disk.top_speed)
+  prove are_indexes(choice.constrained_by, disks.size)
+  prove if meets_all(disks, rank, wish, timing) { threats.permit(wish) } by {
+    prove every other in threats.stack { false }
+    prove every at, other in threats.sources { threats.planes[at].permits(wish) }
+  }
+
+  prove every other in threats.sources {
+    if choice.constrained_by.has(other) {
+      constraint_from(disk, disks[other], timing).presses_on(choice.velocity, disk.top_speed)
+    } else {
+      constraint_from(disk, disks[other], timing).permits(choice.velocity)
+    }
+  }
+}
+
 // Sorting the disks changes nobody's constraints.
 proof fn same_constraints(
   disks: [Disk],
@@ -15,6 +49,44 @@ proof fn same_constraints(
   require every rank, disk in sorted { identical(disk, disks[order[rank]]) }
   claim meets_all(disks, index, velocity, timing)
     == meets_all(sorted, ranks[index], velocity, timing)
+}
+
+// A choice that's right among the sorted disks is right among the caller's, once it's renumbered.
+proof fn renumbering_keeps_the_rules(
+  disks: [Disk],
+  sorted: [Disk],
+  order: [Int],
+  ranks: [Int],
+  index: Int,
+  by_rank: Choice,
+  choice: Choice,
+  timing: Timing,
+) {
+  require undoes(ranks, order), undoes(order, ranks)
+  require 0 <= index < disks.size, disks.size == sorted.size, disks.size == order.size
+  require every rank, disk in sorted { identical(disk, disks[order[rank]]) }
+  require names_its_causes(sorted, ranks[index], by_rank, timing)
+  require follows_rules(sorted, ranks[index], by_rank, timing)
+  require identical(choice.velocity, by_rank.velocity), choice.is_safe == by_rank.is_safe
+  require are_indexes(choice.constrained_by, order.size)
+  require choice.constrained_by.size == by_rank.constrained_by.size
+  require every rank, other in order {
+    choice.constrained_by.has(other) == by_rank.constrained_by.has(rank)
+  }
+
+  claim follows_rules(disks, index, choice, timing)
+  claim names_its_causes(disks, index, choice, timing)
+
+  prove identical(sorted[ranks[index]], disks[index])
+  prove every other in 0..disks.size {
+    identical(sorted[ranks[other]], disks[other])
+      and choice.constrained_by.has(other) == by_rank.constrained_by.has(ranks[other])
+  }
+
+  wish = limit_speed(disks[index].preferred, disks[index].top_speed)
+  same_constraints(disks, sorted, order, ranks, index, wish, timing)
+  same_constraints(disks, sorted, order, ranks, index, choice.velocity, timing)
+  same_constraints(disks, sorted, order, ranks, index, disks[index].preferred, timing)
 }
 
 proof fn twins_share_a_center(disk: Disk, timing: Timing) {

@@ -3,6 +3,9 @@
 
 pub module
 
+must not panic
+must terminate
+
 import ./approach
 import ./constraints
 import ./crowd

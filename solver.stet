@@ -171,7 +171,9 @@ fn furthest_along(
 }
 
 fn most_violated(planes: [HalfPlane], velocity: Vector) -> HalfPlane {
-  planes.max_by(plane => plane.violation(velocity)) else panic("there's at least one half-plane")
+  require not planes.is_empty()
+
+  planes.max_by(plane => plane.violation(velocity)) else never
 }
 
 fn exceeds(plane: HalfPlane, velocity: Vector, allowed: F64) -> Bool {

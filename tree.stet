@@ -29,8 +29,14 @@ pub fn Bounds.joined(self, other: Bounds) -> Bounds {
 
 data Entry { bounds: Bounds, index: Int }
 
-// Each node's bounds enclose all of the entries under it.
-pub type Tree { bounds: Bounds, below: Below }
+// No list is long enough to be halved this often. The limit shows that the stack can't run out.
+const max_height = 56
+type Height = Int where 0 <= it <= max_height
+
+// Each node's bounds enclose all of the entries under it, which are at most `height` forks down.
+pub type Tree { bounds: Bounds, height: Height, below: Below }
+  where if below is :fork(first, second) { first.height < height and second.height < height }
+
 type Below = leaf(List<Entry>) | fork(Tree, Tree)
 
 const leaf_size = 16
@@ -73,11 +79,12 @@ pub fn Tree.of(all: [Bounds]) -> Tree {
     }
   }
 
-  build(List.filled_by(all.size, index => Entry { bounds: all[index], index }))
+  build(List.filled_by(all.size, index => Entry { bounds: all[index], index }), max_height)
 }
 
-// allow(deep-input): it splits the entries into equal halves, however they're placed.
-fn build(take entries: List<Entry>) -> Tree {
+fn build(take entries: List<Entry>, height: Height) -> Tree {
+  decreases height
+  claim result.height == height
   claim terminates
   claim every index: Int {
     result.count_of(index) == (old entries).count(entry => entry.index == index)
@@ -89,16 +96,20 @@ fn build(take entries: List<Entry>) -> Tree {
     }
   }
 
-  if entries.size <= leaf_size {
-    return Tree { bounds: enclosing(entries.map(entry => entry.bounds)), below: :leaf(entries) }
+  if entries.size <= leaf_size or height == 0 {
+    return Tree {
+      bounds: enclosing(entries.map(entry => entry.bounds)),
+      height,
+      below: :leaf(entries),
+    }
   }
 
   centers = enclosing(entries.map(entry => Bounds.around(entry.center(), 0.0)))
   is_wide = centers.high.x - centers.low.x >= centers.high.y - centers.low.y
   entries.sort_by(entry => if is_wide { entry.center().x } else { entry.center().y })
-  second = build(entries.split_off(entries.size / 2))
-  first = build(entries)
-  Tree { bounds: first.bounds.joined(second.bounds), below: :fork(first, second) }
+  second = build(entries.split_off(entries.size / 2), height - 1)
+  first = build(entries, height - 1)
+  Tree { bounds: first.bounds.joined(second.bounds), height, below: :fork(first, second) }
 }
 
 fn Entry.center(self) -> Vector { (@bounds.low + @bounds.high) / 2.0 }
@@ -141,6 +152,7 @@ pub fn Tree.overlapping(self, area: Bounds) -> List<Int> {
 }
 
 fn Tree.search(self, area: Bounds, edit found: List<Int>) {
+  decreases @height
   claim every index: Int {
     found.count_of(index) <= (old found).count_of(index) + @count_of(index)
   }

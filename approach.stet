@@ -1,7 +1,6 @@
 // Predicts what happens to disks that keep their present velocities.
 
 import ./disks { Disk, length_and_direction }
-import ./tree { Bounds, Tree }
 
 // Times count from now, and are never negative.
 pub data Approach {
@@ -30,31 +29,4 @@ pub fn approach_of(a: Disk, b: Disk) -> Approach {
   }
 
   closest
-}
-
-// `first` and `second` are indexes of disks, and `first` is the smaller.
-pub data Collision { first: Int, second: Int, time: F64 }
-
-pub fn collisions_among(disks: [Disk], horizon: F64) -> List<Collision> {
-  paths = disks.map(disk => path_bounds(disk, horizon))
-  tree = Tree.of(paths)
-  var found = List<Collision>()
-  for first, path in paths {
-    for second in tree.overlapping(path) {
-      if second <= first { continue }
-      time = approach_of(disks[first], disks[second]).contact else continue
-      if time <= horizon { found.push(Collision { first, second, time }) }
-    }
-  }
-
-  found.sort_by(collision => (collision.time, collision.first, collision.second))
-  found
-}
-
-// Encloses all that a disk covers within the horizon. It's padded, so that rounding can't hide a
-// graze that `approach_of` would report.
-fn path_bounds(disk: Disk, horizon: F64) -> Bounds {
-  travel = disk.velocity * horizon
-  padded = disk.radius + 1e-12 * (disk.radius + travel.length() + disk.position.length())
-  Bounds.around(disk.position, padded).joined(Bounds.around(disk.position + travel, padded))
 }

@@ -8,6 +8,7 @@ must terminate
 
 import ./approach
 import ./constraints
+import ./courses
 import ./crowd
 import ./disks { check_disks, check_timing }
 
@@ -17,7 +18,7 @@ pub type Timing = disks.Timing
 pub type Field = disks.Field
 pub type BadInput = disks.BadInput
 pub type Approach = approach.Approach
-pub type Collision = approach.Collision
+pub type Collision = courses.Collision
 pub type HalfPlane = constraints.HalfPlane
 pub type Constraint = constraints.Constraint
 pub type Choice = crowd.Choice
@@ -49,6 +50,9 @@ pub fn choose_velocities(all: [Disk], timing: Timing) -> List<Choice> fails BadI
 
 // Says when two disks will be closest, and when they'll touch, if both keep their velocities.
 pub fn closest_approach(a: Disk, b: Disk) -> Approach fails BadInput {
+  claim succeeds == (a.is_in_range() and b.is_in_range())
+  claim if succeeds { identical(result, approach.approach_of(a, b)) }
+
   check_disks([a, b])
   approach.approach_of(a, b)
 }
@@ -56,13 +60,28 @@ pub fn closest_approach(a: Disk, b: Disk) -> Approach fails BadInput {
 // Lists the pairs that will touch within the horizon if every disk keeps its velocity, soonest
 // first. Each pair is judged as if the other disks weren't there.
 pub fn collision_courses(all: [Disk], horizon: F64) -> List<Collision> fails BadInput {
+  claim succeeds == (Timing { horizon }.is_in_range() and every disk in all { disk.is_in_range() })
+  claim if succeeds { courses.are_in_order(result) }
+  claim if succeeds {
+    every course in result { course.is_predicted(all, horizon) }
+  }
+
+  claim if succeeds {
+    every first in 0..all.size { courses.lists_all_from(result, all, first, horizon) }
+  }
+
   check_disks(all)
   check_timing(Timing { horizon })
-  approach.collisions_among(all, horizon)
+  courses.collisions_among(all, horizon)
 }
 
 // Says which velocities `disk` may take, if `other` does its own share of the avoiding.
 pub fn constraint_on(disk: Disk, other: Disk, timing: Timing) -> Constraint fails BadInput {
+  claim succeeds == (disk.is_in_range() and other.is_in_range() and timing.is_in_range())
+  claim if succeeds {
+    identical(result, constraints.constraint_from(disk, other, timing))
+  }
+
   check_disks([disk, other])
   check_timing(timing)
   constraints.constraint_from(disk, other, timing)

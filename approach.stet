@@ -1,12 +1,35 @@
 // Predicts what happens to disks that keep their present velocities.
 
-import ./disks { Disk, length_and_direction }
+part proofs/approach
+
+import vectors { vec2 }
+import ./disks { Disk, Vector, length_and_direction }
+import ./motion { are_ordinary, extent, gap_after, have_clear_motion, slack }
+import ./proofs/geometry { fits, is_unit, near, norm, seen_along }
 
 // Times count from now, and are never negative.
 pub data Approach {
   time: F64,      // When they're closest. It's 0 unless they're closing in.
   gap: F64,       // The distance between their edges then. It's negative if they overlap.
   contact: F64?,  // When they first touch, if they ever do. It's 0 if they touch already.
+}
+
+// Whether moving the disks bears an approach out, to within rounding. They have its gap at its
+// time, and they touch at its contact. At any other `time` they're no closer, and haven't touched
+// early.
+pub spec fn Approach.agrees_with(self, a: Disk, b: Disk, time: F64) -> Bool {
+  opaque
+  error = slack(a, b, time)
+  @time >= 0.0
+    and near(gap_after(a, b, @time), @gap, error)
+    and @gap <= gap_after(a, b, time) + error
+    and match @contact {
+      none => @gap > 0.0
+      some(contact) => @gap <= 0.0
+        and 0.0 <= contact <= @time
+        and gap_after(a, b, contact) <= error
+        and (time >= contact or gap_after(a, b, time) + error >= 0.0)
+    }
 }
 
 pub fn approach_of(a: Disk, b: Disk) -> Approach {

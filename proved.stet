@@ -1,7 +1,9 @@
-// Rules that compare one call with another.
+// Rules that compare one call with another, or with what happens when the disks move.
 
+import ./approach
 import ./crowd
-import ./sidestep { Disk, Timing, choose_velocities }
+import ./motion { are_ordinary, have_clear_motion }
+import ./sidestep { Disk, Timing, choose_velocities, closest_approach }
 
 // If `b` is `a` in another order, then a disk gets the same mark wherever it stands in either.
 pub proof fn reordering_changes_no_mark(a: [Disk], b: [Disk], i: Int, j: Int, timing: Timing) {
@@ -16,4 +18,12 @@ pub proof fn reordering_changes_no_mark(a: [Disk], b: [Disk], i: Int, j: Int, ti
       and (every disk in b { disk.is_in_range() }) {
     crowd.marks_ignore_order(a, b, i, j, timing)
   }
+}
+
+// Two disks are closest when it says, are as close as it says, and first touch when it says.
+pub proof fn approaches_come_true(a: Disk, b: Disk, time: F64) {
+  require are_ordinary(a, b), have_clear_motion(a, b), 0.0 <= time <= 1e9
+  claim if closest_approach(a, b) returns found { found.agrees_with(a, b, time) }
+
+  approach.approach_is_right(a, b, time)
 }

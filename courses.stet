@@ -1,7 +1,11 @@
 // Lists the pairs in a crowd that will touch if they keep their present velocities.
 
+part proofs/courses
+
 import ./approach { approach_of }
 import ./disks { Disk }
+import ./motion { are_ordinary, extent, gap_after, have_clear_motion, is_ordinary, slack }
+import ./proofs/geometry { fits, near }
 import ./tree { Bounds, Tree, are_indexes }
 
 // `first` and `second` are indexes of disks, and `first` is the smaller.
@@ -91,6 +95,11 @@ fn courses_from(disks: [Disk], first: Int, nearby: [Int], horizon: F64) -> List<
 // graze that `approach_of` would report.
 fn path_bounds(disk: Disk, horizon: F64) -> Bounds {
   travel = disk.velocity * horizon
-  padded = disk.radius + 1e-12 * (disk.radius + travel.length() + disk.position.length())
+  padded = padded_radius(disk.radius, travel.length(), disk.position.length())
   Bounds.around(disk.position, padded).joined(Bounds.around(disk.position + travel, padded))
+}
+
+// The last term covers a distance whose square underflows, which `approach_of` takes for none.
+fn padded_radius(radius: F64, travel: F64, from_origin: F64) -> F64 {
+  radius + 1e-9 * (radius + travel) + 1e-12 * from_origin + 1e-150
 }

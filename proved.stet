@@ -1,9 +1,10 @@
 // Rules that compare one call with another, or with what happens when the disks move.
 
 import ./approach
+import ./courses
 import ./crowd
 import ./motion { are_ordinary, have_clear_motion }
-import ./sidestep { Disk, Timing, choose_velocities, closest_approach }
+import ./sidestep { Disk, Timing, choose_velocities, closest_approach, collision_courses }
 
 // If `b` is `a` in another order, then a disk gets the same mark wherever it stands in either.
 pub proof fn reordering_changes_no_mark(a: [Disk], b: [Disk], i: Int, j: Int, timing: Timing) {
@@ -26,4 +27,16 @@ pub proof fn approaches_come_true(a: Disk, b: Disk, time: F64) {
   claim if closest_approach(a, b) returns found { found.agrees_with(a, b, time) }
 
   approach.approach_is_right(a, b, time)
+}
+
+// A pair is listed just when it's predicted to touch within the horizon, whoever else is there.
+pub proof fn no_course_is_missed(all: [Disk], first: Int, second: Int, horizon: F64) {
+  require 0 <= first < second < all.size, 0.0 <= horizon <= 1e9
+  require are_ordinary(all[first], all[second]), have_clear_motion(all[first], all[second])
+  claim if collision_courses(all, horizon) returns listed
+      and closest_approach(all[first], all[second]) returns found {
+    courses.lists(listed, first, second) == (found.contact is some(time) and time <= horizon)
+  }
+
+  courses.touching_paths_are_near(all[first], all[second], horizon)
 }

@@ -242,3 +242,10 @@ pub proof fn fits_its_length(v: Vector, limit: F64) {
 
   length_bounds(v, 1e-27)
 }
+
+pub proof fn fits_any_length(v: Vector) {
+  require fits(v, 1e28)
+  claim fits(v, 1.01 * v.length() + 1e-26)
+
+  length_bounds(v, 1e-27)
+}

@@ -1,6 +1,8 @@
 import sidestep { Approach, Collision, Disk, closest_approach, collision_courses }
 import vectors { vec2 }
-import ./scenes { Count, Layout, gap_after, least_gap, random_crowd, scenes_of, walker }
+import ./scenes {
+  Count, Layout, extreme_scene, gap_after, least_gap, random_crowd, scenes_of, walker,
+}
 
 test "disks that meet head-on touch before their centers do" {
   expect closest_approach(walker(0.0, 0.0, 1.0), walker(10.0, 0.0, -1.0))
@@ -101,6 +103,16 @@ test "no course is missed in other settings" (seed: u32, count: Count, layout: L
   for scene in scenes_of(seed, count, layout) {
     expect_every_pair_listed(scene.disks, scene.timing.horizon)
   }
+}
+
+test "points too close for their distance to be measured are listed, as they're predicted" {
+  points = [0.0, 1e-170].map(x => Disk { ..walker(x, 0.0), radius: 0.0 })
+  expect_every_pair_listed(points, 1.0)
+}
+
+test "no course is missed at the ends of the range" (seed: u32) {
+  scene = extreme_scene(seed)
+  expect_every_pair_listed(scene.disks, scene.timing.horizon)
 }
 
 fn expect_every_pair_listed(disks: [Disk], horizon: F64) {

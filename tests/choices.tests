@@ -4,8 +4,8 @@ import sidestep {
 }
 import vectors { vec2 }
 import ./scenes {
-  Count, Layout, Scene, crowd_of, gap_after, least_gap, random_crowd, random_vector, scenes_of,
-  walker,
+  Count, Layout, Scene, crowd_of, extreme_scene, gap_after, least_gap, random_crowd, random_vector,
+  scenes_of, walker,
 }
 
 const timing = Timing { horizon: 2.0 }
@@ -103,23 +103,7 @@ test "speeds, wishes and marks follow the rules" (seed: u32, count: Count, layou
 }
 
 test "the rules hold at the ends of the range" (seed: u32) {
-  var rng = random.new(seed)
-  sizes = [0.0, 5e-324, 1e-160, 1e-100, 1e-50, 1e-9, 1.0, 3.0, 1e9, 1e50]
-  disks = List.filled_by(6, _ => {
-    n = List.filled_by(
-      8,
-      i => sizes[rng.below(10)] * if i < 6 and rng.chance(0.5) { -1.0 } else { 1.0 },
-    )
-    Disk {
-      position: vec2(n[0], n[1]),
-      velocity: vec2(n[2], n[3]),
-      preferred: vec2(n[4], n[5]),
-      radius: n[6],
-      top_speed: n[7],
-    }
-  })
-
-  when = Timing { horizon: sizes[4 + rng.below(6)], parting: sizes[4 + rng.below(6)] }
+  Scene { disks, timing: when, .. } = extreme_scene(seed)
   expect_rules_hold(disks, when)
   approach = closest_approach(disks[0], disks[1])
   expect [approach.time, approach.gap, approach.contact else 0.0].all(x => x.is_finite())

@@ -94,6 +94,28 @@ fn random_setting(crowd: [Disk], seed: u32) -> Scene {
   Scene { disks, timing: Timing { horizon: horizon * second, parting }, meter, pace }
 }
 
+// A few disks whose numbers come from all over the accepted range.
+pub fn extreme_scene(seed: u32) -> Scene {
+  var rng = random.new(seed)
+  sizes = [0.0, 5e-324, 1e-160, 1e-100, 1e-50, 1e-9, 1.0, 3.0, 1e9, 1e50]
+  disks = List.filled_by(6, _ => {
+    n = List.filled_by(
+      8,
+      i => sizes[rng.below(10)] * if i < 6 and rng.chance(0.5) { -1.0 } else { 1.0 },
+    )
+    Disk {
+      position: vec2(n[0], n[1]),
+      velocity: vec2(n[2], n[3]),
+      preferred: vec2(n[4], n[5]),
+      radius: n[6],
+      top_speed: n[7],
+    }
+  })
+
+  timing = Timing { horizon: sizes[4 + rng.below(6)], parting: sizes[4 + rng.below(6)] }
+  Scene { disks, timing }
+}
+
 // The distance between two disks' edges after they've kept their velocities for a time.
 pub fn gap_after(a: Disk, b: Disk, time: F64) -> F64 {
   apart = (b.position - a.position) + (b.velocity - a.velocity) * time

@@ -106,7 +106,12 @@ fn staying_clear(
 
   left = toward.perpendicular()
   sine = radii / distance  // This is of half the cone's angle.
-  if length_and_direction(vec2(back, leftward)) is some((_, outward)) and outward.x > sine {
+
+  // From the very center of the circle, only rounding would say which way is out.
+  is_short = back > head_on_tolerance * (distance / horizon)
+  if is_short
+      and length_and_direction(vec2(back, leftward)) is some((_, outward))
+      and outward.x > sine {
     return HalfPlane {
       normal: left * outward.y - toward * outward.x,
       offset: (radii - distance * outward.x) / horizon,

@@ -74,6 +74,24 @@ test "disks that are head-on but for rounding keep to their right" (seed: u32) {
   expect_keep_right(random_vector(edit rng, 1000.0), heading, 0.6 + 3.8 * rng.float())
 }
 
+test "turning a head-on meeting only turns its half-plane" {
+  speed = each(1.0, 1.25)
+  distance = speed * each(5.0, 8.0, 9.0, 12.0)  // At 8, their centers would meet at the horizon.
+  (a, b) = (walker(0.0, 0.0, speed), walker(distance, 0.0, -speed))
+  expected = plane_on(a, b)
+  for degrees in 0..360 {
+    angle = F64(degrees).to_radians()
+    heading = vec2(angle.cos(), angle.sin())
+    found = plane_on(
+      Disk { ..a, velocity: heading * speed },
+      Disk { ..b, position: heading * distance, velocity: -heading * speed },
+    )
+
+    expect (found.normal - expected.normal.rotate(heading)).length() < 1e-12
+    expect (found.offset - expected.offset).abs() < 1e-12
+  }
+}
+
 fn expect_keep_right(start: Vector, velocity: Vector, arrival: F64) {
   speed = velocity.length()
   a = Disk {

@@ -48,29 +48,52 @@ const head_on_lean = 1e-3
 // would pick the side for disks that don't meet along an axis.
 const head_on_tolerance = 1e-9
 
-// Swapping the two disks gives exactly the opposite normal, so they agree on how to pass.
 pub fn constraint_from(disk: Disk, other: Disk, timing: Timing) -> Constraint {
   // The test of distance below says nearly the same, but this one rounds just as the tree's does.
   if not reach_bounds(other, timing).overlaps(reach_bounds(disk, timing)) { return :out_of_reach }
 
-  (distance, toward) = length_and_direction(other.position - disk.position) else return :same_center
-  if distance > reach(disk, timing) + reach(other, timing) { return :out_of_reach }
+  // Both disks take the pair in the same order, so they agree on how to pass, to the last bit.
+  if goes_first(disk, other) {
+    constraints_between(disk, other, timing).0
+  } else {
+    constraints_between(other, disk, timing).1
+  }
+}
+
+fn goes_first(a: Disk, b: Disk) -> Bool {
+  (a.position.x, a.position.y) < (b.position.x, b.position.y)
+}
+
+// Returns the constraint on `a`, and the one on `b`.
+inline fn constraints_between(a: Disk, b: Disk, timing: Timing) -> (Constraint, Constraint) {
+  (distance, toward) =
+    length_and_direction(b.position - a.position) else return (:same_center, :same_center)
+
+  if distance > reach(a, timing) + reach(b, timing) { return (:out_of_reach, :out_of_reach) }
 
   // A disk that's over its top speed is about to slow down, so nobody may count on that speed.
-  mine = limit_speed(disk.velocity, disk.top_speed)
-  theirs = limit_speed(other.velocity, other.top_speed)
-  radii = disk.radius + other.radius
+  of_a = limit_speed(a.velocity, a.top_speed)
+  of_b = limit_speed(b.velocity, b.top_speed)
+  radii = a.radius + b.radius
   joint = if distance > radii {
-    staying_clear(mine - theirs, toward, distance, radii, timing.horizon)
+    staying_clear(of_a - of_b, toward, distance, radii, timing.horizon)
   } else {
     HalfPlane { normal: -toward, offset: (radii - distance) / timing.parting_time() }
   }
 
-  // The disk's limit lies between carrying on as it is, and making the whole change by itself.
+  seen_from_b = HalfPlane { ..joint, normal: -joint.normal }
+  (
+    :keep_to(own_part(joint, of_a, of_b, share_of_effort(a, b))),
+    :keep_to(own_part(seen_from_b, of_b, of_a, share_of_effort(b, a))),
+  )
+}
+
+// Turns a half-plane of relative velocities into one for a single disk. Its limit lies between
+// carrying on as it is, and making the whole change by itself.
+fn own_part(joint: HalfPlane, mine: Vector, theirs: Vector, share: F64) -> HalfPlane {
   carrying_on = joint.normal.dot(mine)
   by_itself = joint.offset + joint.normal.dot(theirs)
-  share = share_of_effort(disk, other)
-  :keep_to(HalfPlane { ..joint, offset: (1.0 - share) * carrying_on + share * by_itself })
+  HalfPlane { ..joint, offset: (1.0 - share) * carrying_on + share * by_itself }
 }
 
 // How far from its present center any part of a disk can get within the horizon.
@@ -120,6 +143,6 @@ fn staying_clear(
 
   // The nearest point is on one of the cone's sides, and a tie goes to the right.
   cosine = ((1.0 - sine) * (1.0 + sine)).sqrt()
-  side = if leftward > 0.0 { left } else { -left }
-  HalfPlane { normal: side * cosine - toward * sine, offset: 0.0 }
+  sideways = if leftward > 0.0 { cosine } else { -cosine }
+  HalfPlane { normal: left * sideways - toward * sine, offset: 0.0 }
 }

@@ -1,9 +1,13 @@
 // Turns a neighbor into a half-plane of permitted velocities. This is optimal reciprocal collision
 // avoidance, or ORCA (van den Berg, Guy, Lin and Manocha, "Reciprocal n-body Collision Avoidance").
 
+part proofs/constraints
+
 import vectors { vec2 }
 import ./disks { Disk, Timing, Vector, length_and_direction }
-import ./speed { limit_speed }
+import ./motion { gap_after, is_ordinary }
+import ./proofs/geometry { fits, is_unit, near, norm }
+import ./speed { is_within, limit_speed }
 import ./tree { Bounds }
 
 // The velocities v for which `normal.dot(v) >= offset`. The normal is a unit vector.

@@ -25,7 +25,7 @@ pub spec fn norm(v: Vector) -> F64 {
 pub spec fn seen_along(v: Vector, axis: Vector) -> Vector { vec2(v.dot(axis), v.cross(axis)) }
 
 pub proof fn direction_is_right(v: Vector) {
-  require fits(v, 1e28), v.length() >= 1e-27
+  require fits(v, 1e28), v.length() >= 1e-28
 
   spec length = v.length()
   spec direction = v / length
@@ -35,21 +35,21 @@ pub proof fn direction_is_right(v: Vector) {
   claim near(direction.dot(v), length, 1.1 * (2e-14 * length))
   claim near(direction.cross(v), 0.0, 1e-14 * length)
 
-  length_bounds(v, 1e-27)
+  length_bounds(v, 1e-28)
   quotients_are_right(v, length)
   prove (direction.dot(v) - length).abs() <= 2e-14 * length
   near_by_difference(direction.dot(v), length, 2e-14 * length)
 }
 
 proof fn quotients_are_right(v: Vector, length: F64) {
-  require 1e-27 <= length <= 1e29, fits(v, 1.01 * length)
+  require 1e-28 <= length <= 1e29, fits(v, 1.01 * length)
   claim near(v.x / length * length, v.x, 1e-15 * length)
   claim near(v.y / length * length, v.y, 1e-15 * length)
   claim near((v / length).cross(v), 0.0, 1e-14 * length)
 }
 
 pub proof fn length_bounds(v: Vector, floor: F64) {
-  require fits(v, 1e28), 1e-27 <= floor <= 1.0
+  require fits(v, 1e28), 1e-28 <= floor <= 1.0
 
   spec length = max(v.length(), floor)
   claim 0.0 <= v.length() <= 2e28
@@ -71,7 +71,7 @@ pub proof fn length_within_sum(v: Vector, x: F64, y: F64) {
 }
 
 pub proof fn root_of_square(a: F64, b: F64) {
-  require a.abs() <= 1e29, 1e-27 <= b <= 1e29, a * a <= b * b * (1.0 + 2e-13)
+  require a.abs() <= 1e29, 1e-28 <= b <= 1e29, a * a <= b * b * (1.0 + 2e-13)
   claim a <= b * (1.0 + 2e-13)
 
   if a > b * (1.0 + 2e-13) {
@@ -81,7 +81,7 @@ pub proof fn root_of_square(a: F64, b: F64) {
 }
 
 pub proof fn length_from_square(v: Vector, limit: F64) {
-  require fits(v, 1e28), 1e-27 <= limit <= 1e29, v.dot(v) <= limit * limit * (1.0 + 1.9e-13)
+  require fits(v, 1e28), 1e-28 <= limit <= 1e29, v.dot(v) <= limit * limit * (1.0 + 1.9e-13)
   claim v.length() <= limit * (1.0 + 2e-13)
 
   root_of_square(v.length(), limit)

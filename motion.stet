@@ -2,7 +2,7 @@
 
 part proofs/motion
 
-import ./disks { Disk }
+import ./disks { Disk, Vector }
 import ./proofs/geometry { fits }
 
 // The distance between two disks' edges after they've kept their velocities for a time.
@@ -20,6 +20,25 @@ pub spec fn extent(a: Disk, b: Disk, time: F64) -> F64 {
 
 // How much of a gap the claims put down to rounding.
 pub spec fn slack(a: Disk, b: Disk, time: F64) -> F64 { 1e-10 * extent(a, b, time) }
+
+// Two disks' distance, and all that their old and new velocities would cover within the horizon.
+pub spec fn sweep(a: Disk, b: Disk, new_a: Vector, new_b: Vector, horizon: F64) -> F64 {
+  opaque
+  speeds = a.velocity.length() + b.velocity.length() + new_a.length() + new_b.length()
+  (b.position - a.position).length() + speeds * horizon
+}
+
+// Whether two disks that are apart now stay apart until the horizon, if they take new velocities.
+pub spec fn stay_apart(a: Disk, b: Disk, new_a: Vector, new_b: Vector, horizon: F64) -> Bool {
+  opaque
+  error = 1e-10 * sweep(a, b, new_a, new_b, horizon)
+  gap_now = (b.position - a.position).length() - (a.radius + b.radius)
+  gap_now <= error or every time: F64 {
+    if 0.0 <= time <= horizon {
+      gap_after(Disk { ..a, velocity: new_a }, Disk { ..b, velocity: new_b }, time) >= -error
+    }
+  }
+}
 
 // The prover can't follow rounding over the whole range that's accepted, so those claims keep to
 // the ordinary numbers below.
@@ -40,4 +59,8 @@ pub spec fn are_ordinary(a: Disk, b: Disk) -> Bool {
 // Whether two disks keep pace exactly, or differ by enough to have a direction.
 pub spec fn have_clear_motion(a: Disk, b: Disk) -> Bool {
   a.velocity == b.velocity or (a.velocity - b.velocity).length() >= 1e-20
+}
+
+pub spec fn has_ordinary_top_speed(disk: Disk) -> Bool {
+  disk.top_speed == 0.0 or 1e-9 <= disk.top_speed <= 1e9
 }

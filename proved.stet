@@ -1,9 +1,10 @@
 // Rules that compare one call with another, or with what happens when the disks move.
 
 import ./approach
+import ./constraints
 import ./courses
 import ./crowd
-import ./motion { are_ordinary, have_clear_motion }
+import ./motion { are_ordinary, has_ordinary_top_speed, have_clear_motion, stay_apart }
 import ./sidestep { Disk, Timing, choose_velocities, closest_approach, collision_courses }
 
 // If `b` is `a` in another order, then a disk gets the same mark wherever it stands in either.
@@ -39,4 +40,29 @@ pub proof fn no_course_is_missed(all: [Disk], first: Int, second: Int, horizon: 
   }
 
   courses.touching_paths_are_near(all[first], all[second], horizon)
+}
+
+// Two disks that are apart, and are both called safe, don't run into each other within the horizon.
+pub proof fn safe_disks_stay_apart(all: [Disk], i: Int, j: Int, timing: Timing) {
+  require 0 <= i < all.size, 0 <= j < all.size, i != j, 1e-9 <= timing.horizon <= 1e9
+  require are_ordinary(all[i], all[j]),
+    has_ordinary_top_speed(all[i]),
+    has_ordinary_top_speed(all[j])
+  claim if choose_velocities(all, timing) returns choices
+      and choices[i].is_safe
+      and choices[j].is_safe {
+    stay_apart(all[i], all[j], choices[i].velocity, choices[j].velocity, timing.horizon)
+  }
+
+  if choose_velocities(all, timing) returns choices and choices[i].is_safe and choices[j].is_safe {
+    crowd.safe_choice_is_permitted(all, i, j, choices[i], timing)
+    crowd.safe_choice_is_permitted(all, j, i, choices[j], timing)
+    constraints.permitted_velocities_are_safe(
+      all[i],
+      all[j],
+      choices[i].velocity,
+      choices[j].velocity,
+      timing,
+    )
+  }
 }

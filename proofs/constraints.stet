@@ -2,14 +2,14 @@ part of constraints
 
 // Whether a half-plane of relative velocities keeps two disks apart. Measured along its normal,
 // they're at least `radii` apart now, and still are at the horizon if they move on its edge.
-pub spec fn HalfPlane.separates(self, apart: Vector, radii: F64, horizon: F64, size: F64) -> Bool {
+spec fn HalfPlane.separates(self, apart: Vector, radii: F64, horizon: F64, size: F64) -> Bool {
   is_unit(@normal, 5e-14)
     and @offset.abs() <= 0.5 * (size / horizon)
     and radii + @normal.dot(apart) <= 1e-12 * size
     and radii + @normal.dot(apart) <= @offset * horizon + 1e-12 * size
 }
 
-pub proof fn staying_clear_separates(
+proof fn staying_clear_separates(
   relative: Vector,
   apart: Vector,
   radii: F64,

@@ -63,15 +63,8 @@ proof fn between_the_ends(start: F64, speed: F64, time: F64, horizon: F64, radiu
   claim (start - radius).min_ignoring_nan(last - radius) <= now - radius
   claim now + radius <= (start + radius).max_ignoring_nan(last + radius)
 
-  part_way(speed, time, horizon)
+  geometry.part_way(speed, time, horizon)
   prove start <= now <= last or last <= now <= start
-}
-
-proof fn part_way(speed: F64, time: F64, horizon: F64) {
-  require speed.abs() <= 1e9, 0.0 <= time <= horizon <= 1e9
-  claim 0.0 <= speed * time <= speed * horizon or speed * horizon <= speed * time <= 0.0 by {
-    cases speed >= 0.0
-  }
 }
 
 proof fn lengths_cover(disk: Disk, time: F64, horizon: F64) {
@@ -86,8 +79,8 @@ proof fn lengths_cover(disk: Disk, time: F64, horizon: F64) {
   geometry.length_within_sum(disk.position, 1e9, 1e9)
   geometry.fits_any_length(disk.velocity * horizon)
   geometry.fits_any_length(disk.position)
-  part_way(disk.velocity.x, time, horizon)
-  part_way(disk.velocity.y, time, horizon)
+  geometry.part_way(disk.velocity.x, time, horizon)
+  geometry.part_way(disk.velocity.y, time, horizon)
 }
 
 // What's known of one disk along one axis.

@@ -147,3 +147,16 @@ proof fn twins_are_marked(disks: [Disk], index: Int, twin: Int, timing: Timing) 
 
   twins_share_a_center(disks[index], timing)
 }
+
+pub proof fn safe_choice_is_permitted(
+  disks: [Disk],
+  at: Int,
+  other: Int,
+  choice: Choice,
+  timing: Timing,
+) {
+  require 0 <= at < disks.size, 0 <= other < disks.size, at != other
+  require follows_rules(disks, at, choice, timing), choice.is_safe
+  claim is_within(choice.velocity, disks[at].top_speed)
+  claim constraint_from(disks[at], disks[other], timing).permits(choice.velocity)
+}

@@ -249,3 +249,10 @@ pub proof fn fits_any_length(v: Vector) {
 
   length_bounds(v, 1e-27)
 }
+
+pub proof fn part_way(speed: F64, time: F64, horizon: F64) {
+  require speed.abs() <= 1e40, 0.0 <= time <= horizon <= 1e9
+  claim 0.0 <= speed * time <= speed * horizon or speed * horizon <= speed * time <= 0.0 by {
+    cases speed >= 0.0
+  }
+}

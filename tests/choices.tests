@@ -69,6 +69,20 @@ test "identical disks are all marked, and go different ways" {
   }
 }
 
+test "a stack fans out evenly, and each disk moves its radius in the parting time" {
+  stack = List.filled(each(2, 3, 7), walker(4.0, 4.0))
+  choices = choose_velocities(stack, Timing { ..timing, parting: 0.8 })
+  expect choices.all(choice => (choice.velocity.length() - 1.25).abs() < 1e-9)
+  expect choices.sum(choice => choice.velocity.x).abs() < 1e-9
+  expect choices.sum(choice => choice.velocity.y).abs() < 1e-9
+}
+
+test "obstacles that share a center are marked, and stay put" {
+  post = Disk { ..walker(4.0, 4.0), top_speed: 0.0 }
+  choices = choose_velocities([post, Disk { ..post, radius: 3.0 }], timing)
+  expect choices.all(choice => not choice.is_safe and choice.velocity == vec2(0.0, 0.0))
+}
+
 // Checks each choice against every other disk, one pair at a time.
 fn expect_rules_hold(disks: [Disk], when: Timing) {
   choices = choose_velocities(disks, when)

@@ -1,7 +1,9 @@
 import random
 import sidestep { Disk, HalfPlane, Timing, Vector, choose_velocities, constraint_on }
 import vectors { vec2 }
-import ./scenes { Layout, gap_after, least_gap, random_crowd, random_vector, scenes_of, walker }
+import ./scenes {
+  Layout, Scene, gap_after, least_gap, random_crowd, random_vector, scenes_of, walker,
+}
 
 const timing = Timing { horizon: 4.0 }
 
@@ -168,4 +170,55 @@ test "a disk is out of reach just when a charge by both falls short" (seed: u32,
       }
     }
   }
+}
+
+fn slowed(disk: Disk) -> Disk {
+  speed = min(disk.velocity.length(), disk.top_speed)
+  Disk { ..disk, velocity: disk.velocity.normalize_or_zero() * speed }
+}
+
+// The change that each disk has to make is measured from its velocity within its top speed.
+fn expect_fair_and_no_stricter_than_needed(a: Disk, b: Disk, scene: Scene) {
+  when = scene.timing
+  (on_a, on_b) = (plane_on(a, b, when), plane_on(b, a, when))
+  (from_a, from_b) = (slowed(a).velocity, slowed(b).velocity)
+  change = on_a.violation(from_a) + on_b.violation(from_b)
+  share = a.top_speed / (a.top_speed + b.top_speed)
+  expect (on_a.violation(from_a) - share * change).abs() < 1e-9 * scene.pace
+
+  next_a = Disk { ..a, velocity: moved_onto(on_a, from_a) }
+  next_b = Disk { ..b, velocity: moved_onto(on_b, from_b) }
+  if gap_after(a, b, 0.0) > 1e-9 * scene.meter {
+    expect least_gap(next_a, next_b, when.horizon).abs() < 1e-4 * scene.meter
+    if least_gap(slowed(a), slowed(b), when.horizon) > 1e-6 * scene.meter { expect change < 0.0 }
+  } else if gap_after(a, b, 0.0) < -1e-9 * scene.meter {
+    parted = on_a.normal.dot(next_a.velocity - next_b.velocity) * (when.parting else when.horizon)
+    expect (gap_after(a, b, 0.0) + parted).abs() < 1e-9 * scene.meter
+  }
+}
+
+test "effort is shared by top speed, and none is wasted, in any setting" (
+  seed: u32,
+  layout: Layout,
+) {
+  for scene in scenes_of(seed, 20, layout) {
+    for i, a in scene.disks {
+      for b in scene.disks[..i] {
+        if a.top_speed + b.top_speed > 0.0 and constraint_on(a, b, scene.timing) is :keep_to(_) {
+          expect_fair_and_no_stricter_than_needed(a, b, scene)
+        }
+      }
+    }
+  }
+}
+
+test "small disks that would just miss each other may keep to their left" {
+  a = Disk { ..walker(0.0, 1e-6, 1.0), radius: 1e-7 }
+  b = Disk { ..walker(5.0, 0.0, -1.0), radius: 1e-7 }
+  expect plane_on(a, b).permits(a.velocity) and plane_on(b, a).permits(b.velocity)
+}
+
+test "centers are the same just when they're within 1e-100" {
+  expect constraint_on(walker(0.0, 0.0), walker(0.0, 0.9e-100), timing) == :same_center
+  expect constraint_on(walker(0.0, 0.0), walker(0.0, 1.1e-100), timing) is :keep_to(_)
 }

@@ -76,8 +76,6 @@ fn limiting_planes(planes: [HalfPlane], velocity: Vector, margin: F64) -> List<I
 
   var limiting = List<Int>()
   for index, plane in planes {
-    invariant are_indexes(limiting, index)
-
     if is_limiting(plane, velocity, margin) { limiting.push(index) }
   }
 

@@ -139,14 +139,6 @@ pub fn Tree.overlapping(self, area: Bounds) -> List<Int> {
 
   var found = List<Int>()
   @search(area, edit found)
-  prove every index in found { @count_of(index) > 0 } by { count_of_positive(found, index) }
-  prove every i in 0..found.size {
-    every j in 0..i {
-      if found[i] == found[j] { @count_of(found[i]) >= 2 }
-    }
-  } by {
-    count_of_repeated(found, j, i)
-  }
 
   found
 }

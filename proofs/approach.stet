@@ -1,3 +1,6 @@
+// Seen along the relative velocity, one disk is some way ahead of the other and some way aside, and
+// only the first changes with time. So of two moments, the one that's more nearly level is closer.
+
 part of approach
 
 pub proof fn approach_is_right(a: Disk, b: Disk, time: F64) {
@@ -5,12 +8,10 @@ pub proof fn approach_is_right(a: Disk, b: Disk, time: F64) {
   claim approach_of(a, b).agrees_with(a, b, time)
 
   (apart, relative) = (b.position - a.position, a.velocity - b.velocity)
-  motion.extent_covers(a, b, time)
   if a.velocity == b.velocity {
     standing_still(a, b, time)
   } else {
     heading = relative / relative.length()
-    on_course(apart, relative, time, 8.0 * extent(a, b, time))
     if apart.dot(heading) <= 0.0 { moving_away(a, b, time) } else { closing_in(a, b, time) }
   }
 }
@@ -349,8 +350,6 @@ proof fn step_seen_along(apart: Vector, heading: Vector, travel: F64, size: F64)
 proof fn level_with(aside: F64, size: F64) {
   require 5e-9 <= size <= 1e21, aside.abs() <= size
   claim spans(aside.abs(), 0.0, aside, size)
-
-  on_a_circle(vec2(0.0, aside), aside.abs(), size)
 }
 
 proof fn end_of_chord(aside: F64, radii: F64, size: F64) {
@@ -404,7 +403,6 @@ proof fn on_a_circle(v: Vector, radius: F64, size: F64) {
   geometry.length_bounds(v, 1e-23)
   root_is_near(v.dot(v), radius, size)
   within_radius(v.x.abs(), v.length(), radius, size)
-  within_radius(v.y.abs(), v.length(), radius, size)
 }
 
 proof fn within_radius(x: F64, length: F64, radius: F64, size: F64) {
@@ -417,7 +415,4 @@ proof fn root_is_near(square: F64, radius: F64, size: F64) {
   require 5e-9 <= size <= 1e21, 0.0 <= radius <= size, 0.0 <= square <= 1e50
   require near(square, radius * radius, 1e-14 * radius * radius + 1e-55)
   claim near(square.sqrt(), radius, 1e-12 * size)
-
-  geometry.root_of_square(square.sqrt(), max(radius, 2e-21))
-  geometry.root_of_square(radius, max(square.sqrt(), 2e-21))
 }

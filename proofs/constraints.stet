@@ -1,3 +1,6 @@
+// The half-plane that `staying_clear` picks has no colliding velocity in it, whether it touches the
+// cone's tip or a side.
+
 part of constraints
 
 // Whether a half-plane of relative velocities keeps two disks apart. Measured along its normal,
@@ -55,9 +58,7 @@ proof fn either_way_separates(
 
   closing = toward.dot(relative)
   back = distance / horizon - closing
-  prove back.abs() <= 1e20 and toward.cross(relative).abs() <= 1e20
   if back > head_on_tolerance * (distance / horizon) {
-    prove back >= 3e-28
     tip_separates(vec2(back, toward.cross(relative)), apart, toward, distance, radii, horizon, size)
     tip_separates(vec2(back, 0.0), apart, toward, distance, radii, horizon, size)
     tip_separates(vec2(back, -head_on_lean * back), apart, toward, distance, radii, horizon, size)
@@ -77,16 +78,7 @@ proof fn sine_and_cosine(radii: F64, distance: F64) {
   spec cosine = ((1.0 - sine) * (1.0 + sine)).sqrt()
   claim is_unit(vec2(sine, cosine), 5e-15) and is_unit(vec2(sine, -cosine), 5e-15)
 
-  prove sine <= distance / distance
   prove 0.0 <= sine <= 1.0
-  on_unit_circle(sine)
-}
-
-proof fn on_unit_circle(sine: F64) {
-  require 0.0 <= sine <= 1.0
-
-  spec cosine = ((1.0 - sine) * (1.0 + sine)).sqrt()
-  claim is_unit(vec2(sine, cosine), 5e-15) and is_unit(vec2(sine, -cosine), 5e-15)
 }
 
 proof fn tip_separates(
@@ -110,7 +102,6 @@ proof fn tip_separates(
 
   claim if outward.x > radii / distance { plane.separates(apart, radii, horizon, size) }
 
-  geometry.length_bounds(from_center, 1e-28)
   geometry.direction_is_right(from_center)
   if outward.x > radii / distance {
     normal_is_right(outward, apart, toward, distance)
@@ -179,11 +170,6 @@ proof fn normal_is_unit(outward: Vector, toward: Vector) {
 
   spec normal = toward.perpendicular() * outward.y - toward * outward.x
   claim is_unit(normal, 5e-14)
-
-  prove (normal.dot(normal) - outward.dot(outward) * toward.dot(toward)).abs() <= 2e-14
-  prove (normal.dot(normal) - 1.0).abs() <= 5e-14
-  geometry.root_of_square(normal.x.abs(), 1.0)
-  geometry.root_of_square(normal.y.abs(), 1.0)
 }
 
 proof fn shadow_in_parts(outward: Vector, apart: Vector, toward: Vector, distance: F64) {

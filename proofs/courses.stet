@@ -7,22 +7,10 @@ pub proof fn touching_paths_are_near(a: Disk, b: Disk, horizon: F64) {
 
   if approach_of(a, b).contact is some(time) and time <= horizon {
     approach.approach_is_right(a, b, 0.0)
-    contact_is_real(approach_of(a, b), a, b, time)
     squares_overlap(a, b, time, horizon)
     path_covers_square(a, time, horizon)
-    path_covers_square(b, time, horizon)
-    covers_overlap(
-      path_bounds(a, horizon),
-      square_at(a, time, horizon),
-      path_bounds(b, horizon),
-      square_at(b, time, horizon),
-    )
+    path_covers_square(b, time, horizon)  // The same goes for the other disk.
   }
-}
-
-proof fn contact_is_real(found: approach.Approach, a: Disk, b: Disk, time: F64) {
-  require found.agrees_with(a, b, 0.0), identical(found.contact, some(time))
-  claim time >= 0.0 and gap_after(a, b, time) <= slack(a, b, 0.0)
 }
 
 spec fn square_at(disk: Disk, time: F64, horizon: F64) -> Bounds {
@@ -37,16 +25,10 @@ spec fn covers(outer: Bounds, inner: Bounds) -> Bool {
     and inner.high.y <= outer.high.y
 }
 
-proof fn covers_overlap(a: Bounds, in_a: Bounds, b: Bounds, in_b: Bounds) {
-  require covers(a, in_a), covers(b, in_b), in_b.overlaps(in_a)
-  claim b.overlaps(a)
-}
-
 proof fn path_covers_square(disk: Disk, time: F64, horizon: F64) {
   require is_ordinary(disk), 0.0 <= time <= horizon <= 1e9
   claim covers(path_bounds(disk, horizon), square_at(disk, time, horizon))
 
-  lengths_cover(disk, time, horizon)
   padded = padded_radius(disk.radius, (disk.velocity * horizon).length(), disk.position.length())
   between_the_ends(disk.position.x, disk.velocity.x, time, horizon, padded)
   between_the_ends(disk.position.y, disk.velocity.y, time, horizon, padded)
@@ -75,10 +57,7 @@ proof fn lengths_cover(disk: Disk, time: F64, horizon: F64) {
   claim 0.0 <= travel <= 1e19 and fits(disk.velocity * time, 1.01 * travel + 1e-26)
   claim 0.0 <= from_origin <= 1e10 and fits(disk.position, 1.01 * from_origin + 1e-26)
 
-  geometry.length_within_sum(disk.velocity * horizon, 2e18, 2e18)
-  geometry.length_within_sum(disk.position, 1e9, 1e9)
   geometry.fits_any_length(disk.velocity * horizon)
-  geometry.fits_any_length(disk.position)
   geometry.part_way(disk.velocity.x, time, horizon)
   geometry.part_way(disk.velocity.y, time, horizon)
 }
@@ -183,9 +162,6 @@ proof fn close_on_an_axis(apart: F64, closed: F64, distance: F64, radii: F64, wh
   require 0.0 <= distance <= 2e28, distance - radii <= 1e-10 * whole
   require (apart - closed).abs() <= max(distance, 1e-27) * (1.0 + 2e-13)
   claim near(apart, closed, radii + 1.1e-10 * whole) by { cases apart - closed >= 0.0 }
-
-  prove distance <= radii + 1.01e-10 * whole by { cases distance - radii >= 0.0 }
-  prove (apart - closed).abs() <= radii + 1.05e-10 * whole
 }
 
 proof fn started_within(

@@ -7,6 +7,7 @@
 import vectors { vec2 }
 import ../disks { Vector }
 
+// The prover can chain facts in this form, but not in the form `(a - b).abs() <= error`.
 pub spec fn near(a: F64, b: F64, error: F64) -> Bool { a <= b + error and b <= a + error }
 
 pub spec fn fits(v: Vector, size: F64) -> Bool { v.x.abs() <= size and v.y.abs() <= size }
@@ -48,6 +49,7 @@ proof fn quotients_are_right(v: Vector, length: F64) {
   claim near((v / length).cross(v), 0.0, 1e-14 * length)
 }
 
+// The floor keeps the length clear of underflow.
 pub proof fn length_bounds(v: Vector, floor: F64) {
   require fits(v, 1e28), 1e-28 <= floor <= 1.0
 
@@ -56,18 +58,12 @@ pub proof fn length_bounds(v: Vector, floor: F64) {
   claim fits(v, length * (1.0 + 2e-13))
   claim 0.0 <= v.dot(v) <= length * length * (1.0 + 1e-14)
 
-  prove v.dot(v) <= length * length * (1.0 + 1e-14)
   root_of_square(v.x.abs(), length)
-  root_of_square(v.y.abs(), length)
 }
 
 pub proof fn length_within_sum(v: Vector, x: F64, y: F64) {
   require v.x.abs() <= x, v.y.abs() <= y, 1e-25 <= x <= 1e27, 0.0 <= y <= 1e27
   claim 0.0 <= v.length() <= (x + y) * (1.0 + 2e-13)
-
-  prove v.dot(v) <= (x * x + y * y) * (1.0 + 1e-14)
-
-  length_from_square(v, x + y)
 }
 
 pub proof fn root_of_square(a: F64, b: F64) {
@@ -83,8 +79,6 @@ pub proof fn root_of_square(a: F64, b: F64) {
 pub proof fn length_from_square(v: Vector, limit: F64) {
   require fits(v, 1e28), 1e-28 <= limit <= 1e29, v.dot(v) <= limit * limit * (1.0 + 1.9e-13)
   claim v.length() <= limit * (1.0 + 2e-13)
-
-  root_of_square(v.length(), limit)
 }
 
 pub proof fn near_by_difference(a: F64, b: F64, error: F64) {
@@ -123,11 +117,7 @@ proof fn lengths_by_squares(a: Vector, b: Vector, long_a: F64, long_b: F64) {
   claim b.length() <= long_a * (1.0 + 2e-13) or long_b != b.length()
 
   square_is_within(a.dot(a), b.dot(b), long_b)
-  length_from_square(a, long_b)
-  if long_b == b.length() {
-    prove long_b * long_b <= b.dot(b) * (1.0 + 1e-14)
-    shorter_by_squares(long_b, long_a, b.dot(b), a.dot(a))
-  }
+  if long_b == b.length() { shorter_by_squares(long_b, long_a, b.dot(b), a.dot(a)) }
 }
 
 proof fn square_is_within(a: F64, b: F64, length: F64) {
@@ -141,9 +131,6 @@ proof fn shorter_by_squares(b: F64, a: F64, square_b: F64, square_a: F64) {
   require b * b <= square_b * (1.0 + 1e-14), square_a <= a * a * (1.0 + 1e-14)
   require square_b <= square_a + 1.1 * (1.5e-13 * b * b)
   claim b <= a * (1.0 + 2e-13)
-
-  prove square_b <= a * a * (1.0 + 1e-14) + 1.1 * (1.5e-13 * b * b)
-  prove b * b <= (a * a * (1.0 + 1e-14) + 1.1 * (1.5e-13 * b * b)) * (1.0 + 1e-14)
 
   root_of_square(b, a)
 }
@@ -185,13 +172,12 @@ proof fn padded_square(a: Vector, b: Vector, length: F64, pad: F64) {
   claim a.dot(a) <= (length + 3.0 * pad) * (length + 3.0 * pad) * (1.0 + 1.9e-13)
 }
 
+// A vector's shadow is its part along a unit vector. This is the Cauchy-Schwarz inequality.
 pub proof fn shadow_is_shorter(v: Vector, axis: Vector, size: F64) {
   require is_unit(axis, 5e-14), 1e-10 <= size <= 1e27, fits(v, size)
   claim v.dot(axis) <= v.length() + 2e-12 * size
 
   turning_keeps_length(v, axis, size)
-  length_bounds(seen_along(v, axis), 1e-23)
-  length_within_sum(v, size, size)
   shadow_sum(v.dot(axis), seen_along(v, axis).length(), v.length(), size)
 }
 
@@ -204,8 +190,6 @@ proof fn shadow_sum(shadow: F64, turned: F64, length: F64, size: F64) {
 pub proof fn norm_bounds(v: Vector, size: F64) {
   require 1e-10 <= size <= 1e27, fits(v, size)
   claim 0.0 <= norm(v) <= 2.1 * size
-
-  length_within_sum(v, size, size)
 }
 
 pub proof fn smaller_norm(a: Vector, b: Vector, size: F64) {
@@ -215,8 +199,6 @@ pub proof fn smaller_norm(a: Vector, b: Vector, size: F64) {
   claim 0.0 <= norm(a) <= 2.1 * size and 0.0 <= norm(b) <= 2.1 * size
 
   smaller_is_shorter(a, b, size)
-  norm_bounds(a, size)
-  norm_bounds(b, size)
 }
 
 pub proof fn near_norms(a: Vector, b: Vector, size: F64) {
@@ -246,13 +228,9 @@ pub proof fn fits_its_length(v: Vector, limit: F64) {
 pub proof fn fits_any_length(v: Vector) {
   require fits(v, 1e28)
   claim fits(v, 1.01 * v.length() + 1e-26)
-
-  length_bounds(v, 1e-27)
 }
 
 pub proof fn part_way(speed: F64, time: F64, horizon: F64) {
   require speed.abs() <= 1e40, 0.0 <= time <= horizon <= 1e9
-  claim 0.0 <= speed * time <= speed * horizon or speed * horizon <= speed * time <= 0.0 by {
-    cases speed >= 0.0
-  }
+  claim 0.0 <= speed * time <= speed * horizon or speed * horizon <= speed * time <= 0.0
 }

@@ -12,8 +12,6 @@ pub proof fn extent_covers(a: Disk, b: Disk, time: F64) {
   claim 0.0 <= relative.length() <= 1e10 and fits(relative, 1e10)
   claim 0.0 <= relative.length() * time <= whole
 
-  geometry.length_within_sum(apart, 2e9, 2e9)
-  geometry.length_within_sum(relative, 2e9, 2e9)
   sum_covers(apart.length(), a.radius + b.radius, relative.length() * time)
   geometry.fits_its_length(apart, whole)
 }

@@ -1,3 +1,6 @@
+// Two disks that keep to their constraints stay apart. Their two half-planes add up to the joint
+// one, and along its normal they never come closer than their radii. The rest adds up rounding.
+
 part of constraints
 
 // This covers `:out_of_reach` too, which permits everything.
@@ -83,20 +86,16 @@ proof fn clear_in_either_order(pair: Pair, time: F64) {
   } else if goes_first(a, b) {
     clear_in_order(pair, time)
   } else {
+    // Both constraints were worked out from b's side.
     clear_in_order(pair.swapped(), time)
   }
 
-  prove pair.is_clear_at(time) or pair.swapped().is_clear_at(time)
   either_side_will_do(pair, time)
 }
 
 proof fn one_goes_first(a: Disk, b: Disk) {
   require is_ordinary(a), is_ordinary(b), norm(b.position - a.position) >= 4e-10
   claim goes_first(a, b) != goes_first(b, a)
-
-  if a.position == b.position {
-    geometry.length_within_sum(b.position - a.position, 1e-20, 0.0)
-  }
 }
 
 proof fn clear_in_order(pair: Pair, time: F64) {
@@ -150,6 +149,7 @@ spec fn HalfPlane.is_met_by(self, a: Vector, b: Vector, pace: F64) -> Bool {
   @offset + @normal.dot(b) <= @normal.dot(a) + 1e-12 * pace
 }
 
+// The disks' present velocities cancel out of the sum of their offsets.
 proof fn parts_add_up(
   joint: HalfPlane,
   of_a: Vector,
@@ -170,8 +170,6 @@ proof fn parts_add_up(
   claim joint.is_met_by(new_a, new_b, pace)
 
   HalfPlane { normal, offset } = joint
-  opposite_shadows(normal, of_a, pace)
-  opposite_shadows(normal, of_b, pace)
   opposite_shadows(normal, new_a, pace)
   opposite_shadows(normal, new_b, pace)
   offsets_add_up(offset, shadows(normal, of_a), shadows(normal, of_b), share_a, share_b, pace)
@@ -261,22 +259,6 @@ proof fn facing_away(apart: Vector) {
   claim is_unit(away, 5e-15) and near(away.dot(apart), -distance, 1e-13 * distance)
 
   geometry.direction_is_right(apart)
-  turning_around(apart / distance, distance, apart)
-}
-
-proof fn turning_around(toward: Vector, distance: F64, apart: Vector) {
-  require points_along(toward, distance, apart), 4e-10 <= distance <= 1e10
-  claim is_unit(-toward, 5e-15) and near((-toward).dot(apart), -distance, 1e-13 * distance)
-
-  opposite_shadows(toward, apart, 8.0 * distance)
-  opposite_of_near(shadows(toward, apart), distance)
-}
-
-proof fn opposite_of_near(both: Shadows, distance: F64) {
-  require 4e-10 <= distance <= 1e10,
-    both.cancel(8.0 * distance),
-    near(both.along, distance, 1.1 * (2e-14 * distance))
-  claim near(both.against, -distance, 1e-13 * distance)
 }
 
 proof fn charge_falls_short(
@@ -301,9 +283,6 @@ proof fn charge_falls_short(
   claim (a.radius + b.radius) + shadow <= 1e-12 * size
   claim (a.radius + b.radius) + shadow <= offset * timing.horizon + 1e-12 * size
 
-  charge = (a.top_speed + b.top_speed) * timing.horizon
-  prove (a.radius + b.radius) + charge
-    <= (reach(a, timing) + reach(b, timing)) * (1.0 + 1e-14) + 1e-30
   charge_is_short(
     a.radius + b.radius,
     a.top_speed + b.top_speed,
@@ -365,17 +344,6 @@ proof fn shadow_within(axis: Vector, v: Vector, limit: F64) {
   claim axis.dot(v) <= limit + 2.5e-12 * limit
 
   geometry.shadow_is_shorter(v, axis, limit)
-  geometry.length_within_sum(v, limit, limit)
-  shadow_either_way(axis, v, v.length(), limit)
-}
-
-proof fn shadow_either_way(axis: Vector, v: Vector, length: F64, limit: F64) {
-  require fits(axis, 1.001), 1e-9 <= limit <= 1e9, fits(v, limit), 0.0 <= length <= limit
-  require v.dot(axis) <= length + 2e-12 * limit
-  claim axis.dot(v) <= limit + 2.5e-12 * limit
-
-  prove v.dot(axis) <= limit + 2e-12 * limit
-  prove v.dot(axis) == axis.dot(v)
 }
 
 proof fn both_are_short(both: Shadows, limit: F64) {
@@ -419,7 +387,6 @@ proof fn apart_on_an_axis(a: F64, b: F64, reach_a: F64, reach_b: F64, distance: 
   if a + reach_a < b - reach_b or b + reach_b < a - reach_a {
     prove b - reach_b == b + (-reach_b) and a - reach_a == a + (-reach_a)
     rounding_keeps_order(a, b, reach_a, reach_b)
-    prove (reach_a + reach_b) * (1.0 - 1e-14) - 1e-30 <= distance * (1.0 + 2e-13)
   }
 }
 
@@ -430,6 +397,8 @@ proof fn rounding_keeps_order(a: F64, b: F64, reach_a: F64, reach_b: F64) {
   claim (b - a).abs() >= (reach_a + reach_b) * (1.0 - 1e-14) - 1e-30 by { cases b - a >= 0.0 }
 }
 
+// Their distance along the normal changes steadily, so it's least now or at the horizon. Their
+// whole distance is at least that.
 proof fn clear_if_separated(pair: Pair, joint: HalfPlane, time: F64) {
   require pair.starts_apart(), 0.0 <= time <= pair.timing.horizon
   require joint.separates(pair.apart(), pair.radii(), pair.timing.horizon, pair.size)
@@ -472,7 +441,6 @@ proof fn gains_enough(offset: F64, a: F64, b: F64, time: F64, horizon: F64, size
   claim (offset * horizon).abs() <= size and ((a - b) * time).abs() <= size
   claim min(offset * horizon, 0.0) <= (a - b) * time + 2e-12 * size
 
-  prove offset <= (a - b) + 1.5e-12 * pace and (a - b).abs() <= 0.7 * pace
   worst_at_an_end(offset, a - b, time, horizon, size)
 }
 
@@ -485,8 +453,6 @@ proof fn worst_at_an_end(offset: F64, speed: F64, time: F64, horizon: F64, size:
   claim (offset * horizon).abs() <= size and (speed * time).abs() <= size
   claim min(offset * horizon, 0.0) <= speed * time + 2e-12 * size
 
-  prove (speed * horizon).abs() <= size
-  prove offset * horizon <= speed * horizon + 2e-12 * size
   geometry.part_way(speed, time, horizon)
 }
 
@@ -525,7 +491,7 @@ proof fn clear_along(
   require radii + now <= 1e-12 * size, radii + now <= needed + 1e-12 * size
   require min(needed, 0.0) <= gained + 2e-12 * size, gained <= moved + 1e-13 * size
   require moved <= later + now + 1e-13 * size
-  claim radii <= later + 4e-12 * size by { cases radii + now >= 0.0 }
+  claim radii <= later + 4e-12 * size
 }
 
 proof fn clear_in_length(radii: F64, shadow: F64, reversed: F64, length: F64, size: F64) {
@@ -596,7 +562,7 @@ proof fn reversed_on_an_axis(
 
 proof fn reversed_difference(a: F64, b: F64, size: F64) {
   require 3e-9 <= size <= 1e21, a.abs() <= 1e9, b.abs() <= 1e9, (b - a).abs() <= 0.14 * size
-  claim Shadows { along: b - a, against: a - b }.cancel(size) by { cases b >= a }
+  claim Shadows { along: b - a, against: a - b }.cancel(size)
 }
 
 proof fn reversed_step(a: F64, b: F64, time: F64, horizon: F64, size: F64) {
@@ -613,6 +579,7 @@ proof fn reversed_sum(a: Shadows, b: Shadows, size: F64) {
   claim forth.abs() <= size and back.abs() <= size and back.abs() <= forth.abs() + 1e-13 * size
 }
 
+// The tolerance in `stay_apart` is large enough to measure every error against, from either side.
 proof fn sweep_covers(pair: Pair) {
   spec whole = sweep(pair.a, pair.b, pair.new_a, pair.new_b, pair.timing.horizon)
 
@@ -674,9 +641,6 @@ proof fn sweep_in_numbers(distance: F64, radii: F64, speeds: F64, horizon: F64) 
 
   claim 4.9e-10 <= distance <= whole <= 1e20 and distance - radii > 1e-10 * whole
   claim speeds <= 0.13 * (8.0 * whole / horizon)
-
-  prove radii <= distance
-  prove 4.9e-10 <= distance
 }
 
 proof fn paced_by(disk: Disk, new: Vector, speeds: F64, pace: F64) {
@@ -719,9 +683,6 @@ proof fn still_apart(distance: F64, back: F64, radii: F64, whole: F64) {
   require distance - radii > 1e-10 * whole, near(back, distance, 1e-12 * (8.0 * whole))
   claim radii < distance <= 0.13 * (8.0 * whole)
   claim radii < back and 4e-10 <= back <= 0.13 * (8.0 * whole)
-
-  prove radii <= distance
-  prove radii + 0.9e-10 * whole <= distance
 }
 
 proof fn gap_from_distance(distance: F64, radii: F64, whole: F64) {

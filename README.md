@@ -57,18 +57,38 @@ stet build bench/main.stet -o tmp/bench && tmp/bench 10000 4
 With 4 m² for each walker, one core took 37 ms for 10,000 disks, and 6 s and 570 MB for a million. The time goes by the number of pairs that could reach each other within the horizon, so 5,000 disks in one heap take 2 s.
 
 ## What's proved
-These hold for `choose_velocities` on every call that returns, in floating-point arithmetic and with no tolerance:
-- It accepts just the input described above, and returns a choice for each disk.
-- No velocity's `length()` exceeds its disk's top speed.
-- A preferred velocity that's within the top speed and meets every constraint comes back unchanged.
+The main claims are in sidestep.stet and proved.stet. All of them are about the real floating-point arithmetic.
+
+### For all input
+- Every call ends, and none panics. That leaves out running out of memory.
+- Each call accepts just the input described above.
+
+Of `choose_velocities`, where a constraint is what `constraint_on` gives for a pair:
+- It returns a choice for each disk, and no velocity's `length()` exceeds its disk's top speed.
+- A preferred velocity that's within the top speed and meets every constraint comes back unchanged, and names no neighbors.
 - A choice is marked unsafe exactly when it violates a constraint. That covers every other disk, so the search for neighbors misses none.
 - Reordering the disks never changes which ones are marked.
+- `constrained_by` is in rising order with no repeats, and has every neighbor whose constraint is violated. For any other that it names, the velocity is within 2e-12 of the top speed from that half-plane's edge. That says little if the top speed is enormous.
 
-A constraint there is what `constraint_on` gives for a pair. That it's the right one is only tested.
+Of `collision_courses`:
+- Each course has the time of contact that `closest_approach` gives, which is within the horizon.
+- No pair is listed twice. They come soonest first, and then by their indexes.
+
+### For ordinary numbers, up to rounding
+- **Two safe disks that are apart don't run into each other within the horizon.** Nor do they at any other velocities that their top speeds and `constraint_on` permit, so no real threat is called out of reach. The tolerance is 1e-10 of the sum of their distance and all that their old and new velocities would cover in the horizon. They have to start further apart than that.
+- **`closest_approach` comes true.** The disks have its gap at its time, and are no closer at any time up to 1e9. It gives a contact just when that gap isn't positive. They touch then, and don't overlap earlier. The tolerance is 1e-10 of the sum of their distance, their radii and how far one has moved as seen from the other.
+- **`collision_courses` lists every pair** that `closest_approach` says will touch within the horizon. This has no tolerance.
+
+These are proved for each pair whose numbers are ordinary, whatever the other disks are like. motion.stet defines the terms.
+- Their radii, and the coordinates of their positions and velocities, are within ±1e9, and the horizon is at most 1e9. Their distance and radii add up to at least 1e-9.
+- For the first rule, the horizon is at least 1e-9, and each top speed is 0 or from 1e-9 to 1e9.
+- For the other two, their velocities are equal, or differ by at least 1e-20.
 
 ## What's only tested
-- Two safe disks that are apart don't run into each other within the horizon, up to rounding.
-- A choice is the closest permitted velocity, or the least bad one if there's no room. It's compared with a slow model, and with random rivals.
-- `constrained_by` names every neighbor that had a say.
-- Approaches and collision courses agree with moving the disks, and with trying every pair.
-- No call panics. A few indexes are checked at run time.
+The drawn crowds have their own horizons, parting times and units, and lie up to 1e15 disk widths from the origin.
+- A choice is the closest permitted velocity, or the least bad one if there's no room, so a disk that has room isn't marked. It's compared with a slow model, and with random rivals.
+- A constraint asks for no more than it must, and shares the effort by top speed. The proofs would pass one that was too strict.
+- Safe disks that touch or overlap come no closer, and part in time if either can move. Disks that share a center fan out.
+- `constrained_by` names every neighbor that had a say without being violated, and no bystanders when the top speed is far above the real speeds.
+- Head-on disks keep to their right, in any direction.
+- The three rules on geometry, for numbers that aren't ordinary. At the very ends of the accepted range, only the third is tested.

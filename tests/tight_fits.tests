@@ -1,8 +1,9 @@
 // Disks that have next to no room to spare, so that rounding matters.
 
-import sidestep { Disk, Timing, choose_velocities }
+import random
+import sidestep { Disk, Timing, Vector, choose_velocities, constraint_on }
 import vectors { vec2 }
-import ./scenes { walker }
+import ./scenes { random_vector, walker }
 
 const timing = Timing { horizon: 3.0 }
 
@@ -14,4 +15,46 @@ test "a disk stops for a door that's a hair too narrow, and doesn't back away" {
   choice = choose_velocities(disks, timing)[0]
   expect choice.velocity.length() < 1e-8
   expect choice.is_safe and choice.constrained_by == [1, 2]
+}
+
+// Disks and posts that stand still on some of a floor's tiles. Those on adjacent tiles just touch.
+fn tiled_crowd(edit rng: random.Rng) -> List<Disk> {
+  var disks = List<Disk>()
+  for column in 0..6 {
+    for row in 0..6 {
+      if rng.chance(0.4) { continue }
+      disks.push(Disk {
+        ..walker(2.0 * F64(column), 2.0 * F64(row)),
+        preferred: random_vector(edit rng, 1.5),
+        top_speed: if rng.chance(0.3) { 0.0 } else { 0.5 + 2.0 * rng.float() },
+      })
+    }
+  }
+
+  disks
+}
+
+fn is_permitted(disks: [Disk], index: Int, velocity: Vector) -> Bool {
+  others = disks[..index] + disks[index + 1..]
+  velocity.length() <= disks[index].top_speed
+    and others.all(other => constraint_on(disks[index], other, timing).permits(velocity))
+}
+
+// Turning and moving the floor bends each row by a rounding error, which leaves wedges of every
+// narrowness. A rival that's drawn at random would never land in one.
+test "no choice is further from its wish than a slower one that's permitted" (seed: u32) {
+  var rng = random.new(seed)
+  turn = random_vector(edit rng, 1.0).normalize_or_zero()
+  corner = random_vector(edit rng, 10.0.powi(rng.below(10)))
+  disks = tiled_crowd(edit rng)
+    .map(disk => Disk { ..disk, position: corner + disk.position.rotate(turn) })
+
+  for i, choice in choose_velocities(disks, timing) {
+    wish = disks[i].preferred
+    for rival in [vec2(0.0, 0.0), choice.velocity / 2.0] {
+      if is_permitted(disks, i, rival) {
+        expect (choice.velocity - wish).length() <= (rival - wish).length() + 1e-8
+      }
+    }
+  }
 }

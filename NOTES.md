@@ -18,7 +18,7 @@
 - Disks whose present velocities would bring them together head-on within the horizon keep to their right, where x is to the right and y is up. A course within 1e-9 radians of head-on counts as that, whichever way it points.
 - Disks that share a center, to within 1e-100, are all marked unsafe, even obstacles, and are sent in different directions. Between identical disks, the caller's order says which goes where. The exception is disks so small and slow that they're still out of each other's reach.
 - A disk that's over its top speed is taken to be at that speed when velocities are chosen. Predictions use its velocity as it was given, and take two velocities within 1e-100 of each other to be the same.
-- A velocity that has to change lands inside its constraints by about 1e-12 of the speeds involved, so that rounding doesn't mark it. A disk with less room than that counts as boxed in, and is safe only if its least bad velocity meets every constraint.
+- A velocity that has to change lands inside its constraints by about 1e-12 of the speeds involved, so that rounding doesn't mark it. It gives that margin up where keeping it would move the velocity by more than 1e-9 of those speeds, as in a narrow wedge.
 - A violation is measured as a speed: how far the velocity is from the half-plane. An obstacle's counts the same as any other's. Of velocities that are equally bad, the closest to the preferred one wins.
 - `constrained_by` lists, by rising index, the neighbors whose constraint the velocity is up against or violates. It's empty if only the top speed had a say.
 - A graze counts as a contact, and so does one exactly at the horizon. Disks that already touch are on a collision course at time 0, even if they're parting. Courses with the same time are ordered by their indexes.

@@ -19,6 +19,9 @@ const noise = 1e-14
 // this far inside, as a fraction of the speeds involved.
 const relative_margin = 1e-12
 
+// The margin may move an answer by this many times its own width, and no further.
+const largest_detour = 1e3
+
 // `limiting` has the indexes of the half-planes that the velocity is up against, or outside.
 pub data Solution { velocity: Vector, limiting: List<Int> }
 
@@ -90,10 +93,35 @@ fn is_limiting(plane: HalfPlane, velocity: Vector, margin: F64) -> Bool {
 fn best_velocity(planes: [HalfPlane], preferred: Vector, top_speed: F64, margin: F64) -> Vector {
   claim if top_speed >= 0.0 { is_within(result, top_speed) }
 
-  best = closest_permitted(planes, preferred, top_speed, margin)
+  aim = closest_permitted(planes, preferred, top_speed, margin)
     else least_bad(planes, preferred, top_speed)
 
-  limit_speed(best, top_speed)
+  velocity = limit_speed(aim, top_speed)
+  if not all_permit(planes, velocity) { return velocity }
+
+  // A narrow wedge only has room for the margin a long way from its tip, if at all.
+  closest = closest_permitted(planes, preferred, top_speed, 0.0) else return velocity
+  if (closest - velocity).length() <= largest_detour * margin { return velocity }
+  as_far_as_permitted(planes, velocity, closest, top_speed)
+}
+
+fn all_permit(planes: [HalfPlane], velocity: Vector) -> Bool {
+  planes.all(plane => plane.permits(velocity))
+}
+
+// Moves a permitted velocity toward `goal`, by bisection.
+fn as_far_as_permitted(planes: [HalfPlane], start: Vector, goal: Vector, top_speed: F64) -> Vector {
+  claim if top_speed >= 0.0 and is_within(start, top_speed) { is_within(result, top_speed) }
+  claim if all_permit(planes, start) { all_permit(planes, result) }
+
+  var inside = start, outside = limit_speed(goal, top_speed)
+  if all_permit(planes, outside) { return outside }
+  for _ in 0..53 {  // That's one for each bit of an F64.
+    middle = limit_speed((inside + outside) / 2.0, top_speed)
+    if all_permit(planes, middle) { inside = middle } else { outside = middle }
+  }
+
+  inside
 }
 
 // Returns the velocity closest to `preferred` that's at least `margin` inside every half-plane, or

@@ -140,3 +140,19 @@ test "a narrow wedge or corridor is still room" (seed: u32) {
   expect planes.all(plane => plane.permits(found))
   expect (found - preferred).length() <= (inside - preferred).length() * (1.0 + 1e-9)
 }
+
+// Rounding an edge by a part in 1e16 moves the tip by that much over the tilt.
+test "a wish beyond a wedge's tip is answered with the tip" (seed: u32) {
+  var rng = random.new(seed)
+  tip = vec2(rng.float(), rng.float())
+  inward = vec2(rng.normal(), rng.normal()).normalize_or_zero()
+  tilt = 1.0 / 10.0.powi(rng.between(1, 12))
+  planes = [1.0, -1.0].map(side => {
+    normal = (inward.perpendicular() * side + inward * tilt).normalize_or_zero()
+    HalfPlane { normal, offset: normal.dot(tip) }
+  })
+
+  Solution { velocity, limiting } = solve(planes, tip - inward, 3.0)
+  expect planes.all(plane => plane.permits(velocity)) and limiting == [0, 1]
+  expect (velocity - tip).length() < 1e-8 + 1e-15 / tilt
+}

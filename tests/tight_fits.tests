@@ -1,7 +1,7 @@
 // Disks that have next to no room to spare, so that rounding matters.
 
 import random
-import sidestep { Disk, Timing, Vector, choose_velocities, constraint_on }
+import sidestep { Choice, Disk, Timing, Vector, choose_velocities, constraint_on }
 import vectors { vec2 }
 import ./scenes { random_vector, walker }
 
@@ -56,5 +56,13 @@ test "no choice is further from its wish than a slower one that's permitted" (se
         expect (choice.velocity - wish).length() <= (rival - wish).length() + 1e-8
       }
     }
+  }
+}
+
+test "a disk at its top speed isn't marked for being touched by one that keeps pace" {
+  follower = Disk { ..walker(0.0, 0.0, 1.3), top_speed: 2.5 }
+  leader = Disk { ..walker(2.0, 0.0, 1.3), top_speed: 1.3 }
+  for choice in choose_velocities([follower, leader], timing) {
+    expect choice == Choice { velocity: vec2(1.3, 0.0), is_safe: true, constrained_by: [] }
   }
 }

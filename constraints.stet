@@ -95,6 +95,12 @@ inline fn constraints_between(a: Disk, b: Disk, timing: Timing) -> (Constraint, 
 // Turns a half-plane of relative velocities into one for a single disk. Its limit lies between
 // carrying on as it is, and making the whole change by itself.
 fn own_part(joint: HalfPlane, mine: Vector, theirs: Vector, share: F64) -> HalfPlane {
+  // A pair that's doing enough already isn't asked for more, not even by a rounding error.
+  claim if 0.0 <= share <= 1.0
+      and joint.offset + joint.normal.dot(theirs) <= joint.normal.dot(mine) {
+    result.permits(mine)
+  }
+
   carrying_on = joint.normal.dot(mine)
   by_itself = joint.offset + joint.normal.dot(theirs)
   HalfPlane { ..joint, offset: (1.0 - share) * carrying_on + share * by_itself }

@@ -66,3 +66,18 @@ test "a disk at its top speed isn't marked for being touched by one that keeps p
     expect choice == Choice { velocity: vec2(1.3, 0.0), is_safe: true, constrained_by: [] }
   }
 }
+
+// A tiled crowd whose disks all have one velocity, which is the top speed of some of them.
+fn marching_crowd(edit rng: random.Rng) -> List<Disk> {
+  velocity = random_vector(edit rng, 1.0)
+  tiled_crowd(edit rng)
+    .map(disk => Disk { ..disk, velocity, top_speed: velocity.length() + disk.top_speed })
+}
+
+test "disks that keep pace and don't overlap may all carry on" (seed: u32) {
+  var rng = random.new(seed)
+  disks = marching_crowd(edit rng).map(disk => Disk { ..disk, preferred: disk.velocity })
+  for i, choice in choose_velocities(disks, Timing { horizon: 10.0.powi(rng.between(-2, 20)) }) {
+    expect choice == Choice { velocity: disks[i].velocity, is_safe: true, constrained_by: [] }
+  }
+}

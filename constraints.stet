@@ -103,7 +103,12 @@ fn own_part(joint: HalfPlane, mine: Vector, theirs: Vector, share: F64) -> HalfP
 
   carrying_on = joint.normal.dot(mine)
   by_itself = joint.offset + joint.normal.dot(theirs)
-  HalfPlane { ..joint, offset: (1.0 - share) * carrying_on + share * by_itself }
+  HalfPlane { ..joint, offset: blend(carrying_on, by_itself, share) }
+}
+
+// Goes a share of the way from one number to another. Rounding can't take it above both.
+fn blend(from: F64, to: F64, share: F64) -> F64 {
+  ((1.0 - share) * from + share * to).min_ignoring_nan(max(from, to))
 }
 
 // How far from its present center any part of a disk can get within the horizon.

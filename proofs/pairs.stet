@@ -141,7 +141,7 @@ proof fn shares_add_up(a: Disk, b: Disk, timing: Timing) {
 }
 
 spec fn are_shares(a: F64, b: F64) -> Bool {
-  0.0 <= a <= 1.001 and 0.0 <= b <= 1.001 and near(b, 1.0 - a, 1e-14)
+  0.0 <= a <= 1.0 + 1e-15 and 0.0 <= b <= 1.0 + 1e-15 and near(b, 1.0 - a, 1e-14)
 }
 
 // Whether two velocities' difference is in a half-plane, but for rounding.
@@ -212,16 +212,38 @@ proof fn offsets_add_up(
   require 1e-18 <= pace <= 1e31, offset.abs() <= 0.5 * pace
   require a.cancel(pace), b.cancel(pace), are_shares(share_a, share_b)
 
-  spec on_a = (1.0 - share_a) * a.along + share_a * (offset + b.along)
-  spec on_b = (1.0 - share_b) * b.against + share_b * (offset + a.against)
+  spec on_a = blend(a.along, offset + b.along, share_a)
+  spec on_b = blend(b.against, offset + a.against, share_b)
   claim on_a.abs() <= 2.0 * pace and on_b.abs() <= 2.0 * pace
-  claim offset <= on_a + on_b + 1e-13 * pace
+  claim offset <= on_a + on_b + 2e-13 * pace
+
+  sum_a = (1.0 - share_a) * a.along + share_a * (offset + b.along)
+  sum_b = (1.0 - share_b) * b.against + share_b * (offset + a.against)
+  prove offset <= sum_a + sum_b + 1e-13 * pace
+  cap_takes_little(a.along, offset + b.along, share_a, pace)
+  cap_takes_little(b.against, offset + a.against, share_b, pace)
+  still_enough(offset, sum_a, sum_b, on_a, on_b, pace)
+}
+
+proof fn cap_takes_little(from: F64, to: F64, share: F64, pace: F64) {
+  require 1e-18 <= pace <= 1e31, from.abs() <= pace, to.abs() <= pace, 0.0 <= share <= 1.0 + 1e-15
+
+  spec sum = (1.0 - share) * from + share * to
+  claim sum.abs() <= 2.0 * pace and blend(from, to, share).abs() <= 2.0 * pace
+  claim sum <= blend(from, to, share) + 2e-14 * pace
+}
+
+proof fn still_enough(offset: F64, sum_a: F64, sum_b: F64, on_a: F64, on_b: F64, pace: F64) {
+  require 1e-18 <= pace <= 1e31, offset <= sum_a + sum_b + 1e-13 * pace
+  require fits(vec2(sum_a, sum_b), 2.0 * pace), fits(vec2(on_a, on_b), 2.0 * pace)
+  require sum_a <= on_a + 2e-14 * pace, sum_b <= on_b + 2e-14 * pace
+  claim offset <= on_a + on_b + 2e-13 * pace
 }
 
 proof fn both_do_their_part(offset: F64, on_a: F64, on_b: F64, a: Shadows, b: Shadows, pace: F64) {
   require 1e-18 <= pace <= 1e31, offset.abs() <= 0.5 * pace, a.cancel(pace), b.cancel(pace)
   require on_a.abs() <= 2.0 * pace, on_b.abs() <= 2.0 * pace
-  require offset <= on_a + on_b + 1e-13 * pace, a.along >= on_a, b.against >= on_b
+  require offset <= on_a + on_b + 2e-13 * pace, a.along >= on_a, b.against >= on_b
   claim offset + b.along <= a.along + 1e-12 * pace
 }
 

@@ -81,3 +81,11 @@ test "disks that keep pace and don't overlap may all carry on" (seed: u32) {
     expect choice == Choice { velocity: disks[i].velocity, is_safe: true, constrained_by: [] }
   }
 }
+
+test "a disk that just fits its aisle follows another along it, and isn't marked" {
+  eager = Disk { ..walker(0.0, 0.0), preferred: vec2(1.0, 0.0) }
+  ahead = walker(each(3.0, 4.0, 5.0), each(0.5, 1.0))
+  choice = choose_velocities([eager, post(0.0, 2.0), post(0.0, -2.0), ahead], timing)[0]
+  expect choice.is_safe and choice.constrained_by == [1, 2, 3]
+  expect choice.velocity.x > 0.1 and choice.velocity.y == 0.0
+}

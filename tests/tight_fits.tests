@@ -89,3 +89,21 @@ test "a disk that just fits its aisle follows another along it, and isn't marked
   expect choice.is_safe and choice.constrained_by == [1, 2, 3]
   expect choice.velocity.x > 0.1 and choice.velocity.y == 0.0
 }
+
+test "nobody is marked in a crowd that could carry on, whatever they wish for" (seed: u32) {
+  var rng = random.new(seed)
+  for disks in [tiled_crowd(edit rng), marching_crowd(edit rng)] {
+    for i, choice in choose_velocities(disks, timing) {
+      expect choice.is_safe
+
+      // The aisles run along the axes, and a disk has to use all that it can of one.
+      wish = disks[i].preferred
+      for step in [vec2(1e-4, 0.0), vec2(-1e-4, 0.0), vec2(0.0, 1e-4), vec2(0.0, -1e-4)] {
+        rival = choice.velocity + step
+        if (rival - wish).length() < (choice.velocity - wish).length() {
+          expect not is_permitted(disks, i, rival)
+        }
+      }
+    }
+  }
+}

@@ -263,7 +263,7 @@ fn steer(disk: Disk, threats: Threats) -> Choice {
     identical(result.velocity, disk.preferred)
   }
 
-  solution = solve(threats.planes, disk.preferred, disk.top_speed)
+  solution = solve(threats.planes, disk.preferred, disk.top_speed, disk.velocity)
   Choice {
     velocity: solution.velocity,
     is_safe: threats.planes.all(plane => plane.permits(solution.velocity)),

@@ -6,6 +6,7 @@
 
 part proofs/solver
 
+import vectors { vec2 }
 import ./constraints { HalfPlane }
 import ./disks { Vector, length_and_direction }
 import ./speed { is_within, limit_speed }
@@ -22,11 +23,20 @@ const relative_margin = 1e-12
 // The margin may move an answer by this many times its own width, and no further.
 const largest_detour = 1e3
 
+// How often to try sliding an answer that only rounding leaves outside a half-plane.
+const attempts = 32
+
 // `limiting` has the indexes of the half-planes that the velocity is up against, or outside.
 pub data Solution { velocity: Vector, limiting: List<Int> }
 
 // Finds the permitted velocity closest to `preferred`, or the least bad one if none is permitted.
-pub fn solve(planes: [HalfPlane], preferred: Vector, top_speed: F64) -> Solution {
+// `present` is the velocity that the disk has now.
+pub fn solve(
+  planes: [HalfPlane],
+  preferred: Vector,
+  top_speed: F64,
+  present: Vector = vec2(0.0, 0.0),
+) -> Solution {
   claim if top_speed >= 0.0 { is_within(result.velocity, top_speed) }
   claim if is_within(preferred, top_speed) and planes.all(plane => plane.permits(preferred)) {
     identical(result.velocity, preferred) and result.limiting.is_empty()
@@ -62,6 +72,7 @@ pub fn solve(planes: [HalfPlane], preferred: Vector, top_speed: F64) -> Solution
   }
 
   margin = relative_margin * scale
+  velocity = permitted_near(planes, velocity, present, top_speed, margin) else velocity
   prove every plane in planes {
     if top_speed >= 0.0 and is_limiting(plane, velocity, margin) {
       plane.presses_on(velocity, top_speed)
@@ -122,6 +133,42 @@ fn as_far_as_permitted(planes: [HalfPlane], start: Vector, goal: Vector, top_spe
   }
 
   inside
+}
+
+// Where there's no room for a margin, as between two disks that it touches, an answer is only
+// permitted if it's right to the last bit. This looks for such a one within the margin.
+fn permitted_near(
+  planes: [HalfPlane],
+  answer: Vector,
+  present: Vector,
+  top_speed: F64,
+  margin: F64,
+) -> Vector? {
+  claim if result is some(found) and top_speed >= 0.0 and is_within(answer, top_speed) {
+    all_permit(planes, found) and is_within(found, top_speed)
+  }
+
+  if all_permit(planes, answer) { return answer }
+  if planes.any(plane => plane.violation(answer) > margin) { return none }
+
+  // A disk that's hemmed in by others that keep pace with it can do nothing but carry on. One in an
+  // aisle has to be right on an edge, and a little back from whatever is ahead.
+  var candidates: List<Vector> = [present]
+  edges = limiting_planes(planes, answer, margin)
+  for attempt in 0..attempts {
+    edge = planes[edges[attempt % edges.size]]
+    along = edge.normal.perpendicular()
+    on_edge = edge.normal * edge.offset + along * along.dot(answer)
+    slide = along * (margin * F64(attempt) / F64(attempts))
+    candidates.extend([on_edge + slide, on_edge - slide])
+  }
+
+  for candidate in candidates {
+    nearby = limit_speed(candidate, top_speed)
+    if (nearby - answer).length() <= margin and all_permit(planes, nearby) { return nearby }
+  }
+
+  none
 }
 
 // Returns the velocity closest to `preferred` that's at least `margin` inside every half-plane, or

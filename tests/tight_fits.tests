@@ -90,7 +90,7 @@ test "a disk that just fits its aisle follows another along it, and isn't marked
   expect choice.velocity.x > 0.1 and choice.velocity.y == 0.0
 }
 
-test "nobody is marked in a crowd that could carry on, whatever they wish for" (seed: u32) {
+fn expect_nobody_marked(seed: u32) {
   var rng = random.new(seed)
   for disks in [tiled_crowd(edit rng), marching_crowd(edit rng)] {
     for i, choice in choose_velocities(disks, timing) {
@@ -106,4 +106,12 @@ test "nobody is marked in a crowd that could carry on, whatever they wish for" (
       }
     }
   }
+}
+
+test "nobody is marked in a crowd that could carry on, whatever they wish for" (seed: u32) {
+  expect_nobody_marked(seed)
+}
+
+test "a disk isn't marked where two edges cross its aisle at the same point" {
+  expect_nobody_marked(3033396202)
 }

@@ -77,6 +77,29 @@ test "a stack fans out evenly, and each disk moves its radius in the parting tim
   expect choices.sum(choice => choice.velocity.y).abs() < 1e-9
 }
 
+test "a stack that wants to walk on still fans out" {
+  disk = Disk { ..walker(4.0, 4.0, 0.0, 1.0), radius: each(1.0, 0.0) }
+  choices = choose_velocities(List.filled(each(7, 2), disk), timing)
+  for i, choice in choices {
+    expect choices[..i].all(other => (other.velocity - choice.velocity).length() > 0.1)
+  }
+}
+
+test "a stack doesn't fan out into a post" {
+  post = Disk { ..walker(2.1, 0.0), top_speed: 0.0 }
+  disks = [walker(0.0, 0.0), walker(0.0, 0.0), post]
+  for i, choice in choose_velocities(disks, Timing { ..timing, parting: 0.1 })[..2] {
+    expect least_gap(Disk { ..disks[i], velocity: choice.velocity }, post, timing.horizon) >= 0.0
+  }
+}
+
+test "a point at the center of an obstacle gets out in time" {
+  point = Disk { ..walker(4.0, 4.0), radius: 0.0 }
+  post = Disk { ..point, radius: 3.0, top_speed: 0.0 }
+  velocity = choose_velocities([point, post], timing)[0].velocity
+  expect gap_after(Disk { ..point, velocity }, post, timing.horizon).abs() < 1e-9
+}
+
 test "obstacles that share a center are marked, and stay put" {
   post = Disk { ..walker(4.0, 4.0), top_speed: 0.0 }
   choices = choose_velocities([post, Disk { ..post, radius: 3.0 }], timing)

@@ -193,16 +193,19 @@ fn worst_violation(planes: [HalfPlane], velocity: Vector) -> F64 {
   worst
 }
 
+fn half_planes_on(disk: Disk, scene: Scene) -> List<HalfPlane> {
+  scene.disks.filter_map(other => {
+    if constraint_on(disk, other, scene.timing) is :keep_to(plane) { some(plane) } else { none }
+  })
+}
+
 fn expect_no_better_rival(scene: Scene, seed: u32) {
   Scene { disks, pace, .. } = scene
   var rng = random.new(seed)
   for i, choice in choose_velocities(disks, scene.timing) {
     disk = disks[i]
     if disks.count(other => other.position == disk.position) > 1 { continue }  // These fan out.
-    planes = disks.filter_map(other => {
-      if constraint_on(disk, other, scene.timing) is :keep_to(plane) { some(plane) } else { none }
-    })
-
+    planes = half_planes_on(disk, scene)
     for _ in 0..30 {
       rival = choice.velocity + random_vector(edit rng, 3.0 * pace) / 10.0.powi(rng.below(5))
       if rival.length() > disk.top_speed { continue }
@@ -220,6 +223,31 @@ fn expect_no_better_rival(scene: Scene, seed: u32) {
 test "no other velocity would have been a better choice" (seed: u32, count: Count, layout: Layout) {
   expect_no_better_rival(Scene { disks: random_crowd(seed, 12, 4.0), timing }, seed)
   for scene in scenes_of(seed, count, layout) { expect_no_better_rival(scene, seed) }
+}
+
+test "sharing a center makes a disk no worse to its other neighbors" (seed: u32, layout: Layout) {
+  for scene in scenes_of(seed, 12, layout) {
+    disk = scene.disks[0]
+    planes = half_planes_on(disk, scene)
+    alone = choose_velocities(scene.disks, scene.timing)[0]
+    for choice in choose_velocities([disk, disk] + scene.disks, scene.timing)[..3] {
+      expect worst_violation(planes, choice.velocity)
+        <= worst_violation(planes, alone.velocity) + 1e-9 * scene.pace
+    }
+  }
+}
+
+test "on an empty floor, no two disks of a stack go the same way" (seed: u32, count: Count) {
+  var rng = random.new(seed)
+  kinds = crowd_of(seed, 3, :mismatched).map(disk => Disk { ..disk, position: vec2(4.0, 4.0) })
+  stack = List.filled_by(count + 2, _ => kinds[rng.below(3)])
+  var headings = List<Vector>()
+  for i, choice in choose_velocities(stack, timing) {
+    if stack[i].top_speed == 0.0 { continue }
+    heading = choice.velocity.normalize_or_zero()
+    expect heading.length() > 0.5 and headings.all(other => (other - heading).length() > 0.05)
+    headings.push(heading)
+  }
 }
 
 test "the units make no difference" (seed: u32, count: Count, power: i8) {

@@ -223,13 +223,13 @@ spec fn Threats.explain(self, choice: Choice, disk: Disk) -> Bool {
     and every other in names { @stack.has(other) or @sources.has(other) }
 }
 
-// Returns the disks that some of the half-planes come from. One that was added after them has none.
+// Returns the disks that some of the half-planes come from.
 fn Threats.sources_of(self, planes: [Int]) -> List<Int> {
-  proved require @sources.all_distinct(other => other) and planes.all_distinct(at => at)
+  proved require @sources.all_distinct(other => other) and are_indexes(planes, @sources.size)
   claim result.all_distinct(other => other) and every other in result { @sources.has(other) }
   claim every at, other in @sources { result.has(other) == planes.has(at) }
 
-  planes.filter_map(at => try @sources.get(at))
+  planes.map(at => @sources[at])
 }
 
 fn choice_for(disks: [Disk], rank: Int, nearby: [Int], timing: Timing) -> Choice {
@@ -247,7 +247,7 @@ fn choice_for(disks: [Disk], rank: Int, nearby: [Int], timing: Timing) -> Choice
   choice = if threats.stack.is_empty() {
     steer(disk, threats)
   } else {
-    fan_out(disk, rank, threats, timing)
+    fan_out(disks, rank, threats, timing)
   }
 
   proof explained_by_threats(disks, rank, nearby, threats, choice, timing)
@@ -274,18 +274,25 @@ fn steer(disk: Disk, threats: Threats) -> Choice {
 // Disks that share a center each get a direction of their own, as if they stood around a ring.
 // Between identical disks, only the caller's order can say which goes where. So they're all marked,
 // or the marks could depend on that order.
-fn fan_out(disk: Disk, rank: Int, threats: Threats, timing: Timing) -> Choice {
-  proved require disk.top_speed >= 0.0 and threats.are_distinct() and not threats.stack.is_empty()
-  claim is_within(result.velocity, disk.top_speed) and not result.is_safe
-  claim threats.explain(result, disk)
+fn fan_out(disks: [Disk], rank: Int, threats: Threats, timing: Timing) -> Choice {
+  proved require 0 <= rank < disks.size and disks[rank].top_speed >= 0.0
+  proved require threats.are_distinct() and not threats.stack.is_empty()
+  proved require are_indexes(threats.stack, disks.size)
+  claim is_within(result.velocity, disks[rank].top_speed) and not result.is_safe
+  claim threats.explain(result, disks[rank])
 
-  angle = tau * F64(threats.stack.count(other => other < rank)) / F64(threats.stack.size + 1)
-  outward = HalfPlane {
-    normal: vec2(angle.cos(), angle.sin()),
-    offset: disk.radius / timing.parting_time(),
-  }
+  disk = disks[rank]
+  var widest = disk.radius
+  for other in threats.stack { widest = max(widest, disks[other].radius) }
+  pace = min(max(widest / timing.parting_time(), disk.preferred.length()), disk.top_speed)
 
-  solution = solve(threats.planes + [outward], disk.preferred, disk.top_speed)
+  // The ring starts off the axes, so that an aisle along one can't block both of a pair.
+  place = F64(threats.stack.count(other => other < rank)) / F64(threats.stack.size + 1)
+  angle = 1.0 + tau * place
+
+  // The direction is arbitrary, so it's only a wish, and gives way to the other neighbors.
+  outward = vec2(angle.cos(), angle.sin()) * pace
+  solution = solve(threats.planes, outward, disk.top_speed, disk.velocity)
   neighbors = threats.sources_of(solution.limiting)
   Choice { velocity: solution.velocity, is_safe: false, constrained_by: neighbors + threats.stack }
 }

@@ -17,6 +17,14 @@ test "a graze is a contact, and a near miss isn't" {
     == Approach { time: 5.0, gap: 0.5, contact: none }
 }
 
+test "a point that heads straight for another hits it" {
+  point = Disk { ..walker(0.0, 0.0, 1.0, 3.0), radius: 0.0 }
+  time = F64(each(1..10))
+  target = Disk { ..walker(time, 3.0 * time), radius: 0.0 }
+  expect closest_approach(point, target).contact is some(found) and (found - time).abs() < 1e-12
+  expect collision_courses([point, target], 10.0).size == 1
+}
+
 test "disks that aren't closing in are closest now" {
   expect closest_approach(walker(0.0, 0.0, each(0.0, -1.0, 1e-200)), walker(5.0, 0.0))
     == Approach { time: 0.0, gap: 3.0, contact: none }

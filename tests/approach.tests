@@ -25,6 +25,17 @@ test "a point that heads straight for another hits it" {
   expect collision_courses([point, target], 10.0).size == 1
 }
 
+// Euclid's formula gives a velocity whose speed is a whole number too.
+test "a graze in whole numbers is exact, in any direction" (m: i8, n: i8, time: u8, aside: i8) {
+  (p, q) = (F64(m), F64(n))
+  velocity = vec2(p * p - q * q, 2.0 * p * q)
+  radius = (p * p + q * q) * F64(aside).abs() / 2.0
+  mover = Disk { ..walker(0.0, 0.0), velocity, radius }
+  position = velocity * (F64(time) + 1.0) + velocity.perpendicular() * F64(aside)
+  approach = closest_approach(mover, Disk { ..walker(0.0, 0.0), position, radius })
+  expect approach.gap == 0.0 and approach.contact == approach.time
+}
+
 test "disks that aren't closing in are closest now" {
   expect closest_approach(walker(0.0, 0.0, each(0.0, -1.0, 1e-200)), walker(5.0, 0.0))
     == Approach { time: 0.0, gap: 3.0, contact: none }

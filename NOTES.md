@@ -21,4 +21,4 @@
 - A velocity that has to change lands inside its constraints by about 1e-12 of the speeds involved, so that rounding doesn't mark it. It gives that margin up where keeping it would move the velocity by more than 1e-9 of those speeds, as in a narrow wedge.
 - A violation is measured as a speed: how far the velocity is from the half-plane. An obstacle's counts the same as any other's. Of velocities that are equally bad, the closest to the preferred one wins.
 - `constrained_by` lists, by rising index, the neighbors whose constraint the velocity is up against or violates. It's empty if only the top speed had a say.
-- A graze counts as a contact, and so does one exactly at the horizon. Disks that already touch are on a collision course at time 0, even if they're parting. Courses with the same time are ordered by their indexes.
+- A graze counts as a contact, and so does one exactly at the horizon. Rounding can tip either, except for a graze whose numbers are small and whole. Disks that already touch are on a collision course at time 0, even if they're parting. Courses with the same time are ordered by their indexes.

@@ -40,10 +40,13 @@ pub fn approach_of(a: Disk, b: Disk) -> Approach {
 
   // Seen from b, a goes straight on for `ahead`, and then passes b's center at a distance of
   // `miss`.
-  (speed, heading) = length_and_direction(a.velocity - b.velocity) else return now
+  relative = a.velocity - b.velocity
+  (speed, heading) = length_and_direction(relative) else return now
   ahead = apart.dot(heading)
   if ahead <= 0.0 { return now }
-  miss = apart.cross(heading).abs()
+
+  // Dividing last keeps a hit or a graze in whole numbers exact, which `heading` would not.
+  miss = (apart.cross(relative) / speed).abs()
 
   var closest = Approach { ..now, time: ahead / speed, gap: min(miss - radii, gap_now) }
   if gap_now > 0.0 and miss <= radii {

@@ -49,7 +49,8 @@ proof fn moving_away(a: Disk, b: Disk, time: F64) {
 
   claim approach_of(a, b).agrees_with(a, b, time)
 
-  (ahead, aside, speed) = (apart.dot(heading), apart.cross(heading), relative.length())
+  speed = relative.length()
+  (ahead, aside) = (apart.dot(heading), apart.cross(relative) / speed)
   (radii, whole) = (a.radius + b.radius, extent(a, b, time))
   motion.extent_covers(a, b, time)
   on_course(apart, relative, time, 8.0 * whole)
@@ -71,7 +72,8 @@ proof fn closing_in(a: Disk, b: Disk, time: F64) {
 
   claim approach_of(a, b).agrees_with(a, b, time)
 
-  (ahead, aside, speed) = (apart.dot(heading), apart.cross(heading), relative.length())
+  speed = relative.length()
+  (ahead, aside) = (apart.dot(heading), apart.cross(relative) / speed)
   (radii, whole) = (a.radius + b.radius, extent(a, b, time))
   (now, later) = (apart.length(), (apart - relative * time).length())
   motion.extent_covers(a, b, time)
@@ -230,34 +232,47 @@ proof fn gaps_compare(a: F64, b: F64, radii: F64, whole: F64) {
 proof fn on_course(apart: Vector, relative: Vector, time: F64, size: F64) {
   spec speed = relative.length()
   spec heading = relative / speed
+  spec aside = apart.cross(relative) / speed
 
   require 5e-9 <= size <= 1e21, fits(apart, 0.13 * size), fits(relative, 1e10)
   require 1e-20 <= speed <= 1e10, 0.0 <= time <= 1e41, speed * time <= 0.3 * size
 
-  claim fits(seen_along(apart, heading), 0.27 * size)
-  claim spans(apart.length(), apart.dot(heading), apart.cross(heading), size)
-  claim spans(
-    (apart - relative * time).length(),
-    apart.dot(heading) - speed * time,
-    apart.cross(heading),
-    size,
-  )
+  claim fits(vec2(apart.dot(heading), aside), 0.27 * size)
+  claim spans(apart.length(), apart.dot(heading), aside, size)
+  claim spans((apart - relative * time).length(), apart.dot(heading) - speed * time, aside, size)
 
   geometry.direction_is_right(relative)
-  starting_out(apart, heading, size)
-  moving_along(apart, relative, heading, speed, time, size)
+  dividing_last(apart, relative, speed, size)
+  starting_out(apart, heading, aside, size)
+  moving_along(apart, relative, heading, aside, speed, time, size)
 }
 
-proof fn starting_out(apart: Vector, heading: Vector, size: F64) {
+// Whether `aside` is how far `apart` lies to one side of the heading, but for rounding.
+spec fn is_aside(aside: F64, apart: Vector, heading: Vector, size: F64) -> Bool {
+  aside.abs() <= 0.27 * size and near(apart.cross(heading), aside, 1e-14 * size)
+}
+
+proof fn dividing_last(apart: Vector, relative: Vector, speed: F64, size: F64) {
+  require 5e-9 <= size <= 1e21, fits(apart, 0.13 * size)
+  require 1e-20 <= speed <= 1e10, fits(relative, 1.01 * speed)
+  claim is_aside(apart.cross(relative) / speed, apart, relative / speed, size)
+}
+
+proof fn starting_out(apart: Vector, heading: Vector, aside: F64, size: F64) {
   require 5e-9 <= size <= 1e21, fits(apart, 0.13 * size), is_unit(heading, 2e-15)
+  require is_aside(aside, apart, heading, size)
   claim fits(seen_along(apart, heading), 0.27 * size)
-  claim spans(norm(apart), apart.dot(heading), apart.cross(heading), size)
+  claim spans(norm(apart), apart.dot(heading), aside, size)
 
   prove fits(seen_along(apart, heading), 0.27 * size)
 
   geometry.norm_bounds(apart, size)
   geometry.norm_bounds(seen_along(apart, heading), size)
   geometry.turned_norm(apart, heading, size)
+
+  seen = vec2(apart.dot(heading), aside)
+  geometry.near_norms(seen_along(apart, heading), seen, size)
+  three_errors(norm(apart), norm(apart), norm(seen_along(apart, heading)), norm(seen), size)
 }
 
 // Seen along the heading, moving only changes how far ahead the other disk is.
@@ -265,17 +280,18 @@ proof fn moving_along(
   apart: Vector,
   relative: Vector,
   heading: Vector,
+  aside: F64,
   speed: F64,
   time: F64,
   size: F64,
 ) {
   require 5e-9 <= size <= 1e21, fits(apart, 0.13 * size), is_unit(heading, 2e-15)
   require 1e-20 <= speed <= 1e10, 0.0 <= time <= 1e41, speed * time <= 0.3 * size
-  require fits(relative, 1.01 * speed)
+  require fits(relative, 1.01 * speed), is_aside(aside, apart, heading, size)
   require near(heading.x * speed, relative.x, 1e-15 * speed),
     near(heading.y * speed, relative.y, 1e-15 * speed)
 
-  spec seen = vec2(apart.dot(heading) - speed * time, apart.cross(heading))
+  spec seen = vec2(apart.dot(heading) - speed * time, aside)
   claim spans(norm(apart - relative * time), seen.x, seen.y, size)
 
   travel = speed * time
@@ -284,7 +300,7 @@ proof fn moving_along(
   same_step(apart.y, relative.y, heading.y, speed, time, size)
   geometry.near_norms(apart - relative * time, moved, size)
   geometry.turned_norm(moved, heading, size)
-  step_seen_along(apart, heading, travel, size)
+  step_seen_along(apart, heading, aside, travel, size)
   geometry.near_norms(seen_along(moved, heading), seen, size)
   three_errors(
     norm(apart - relative * time),
@@ -333,17 +349,18 @@ proof fn same_remainder(apart: F64, a: F64, b: F64, travel: F64, size: F64) {
   claim (apart - a).abs() <= size and (apart - b).abs() <= size
 }
 
-proof fn step_seen_along(apart: Vector, heading: Vector, travel: F64, size: F64) {
+proof fn step_seen_along(apart: Vector, heading: Vector, aside: F64, travel: F64, size: F64) {
   require 5e-9 <= size <= 1e21,
     fits(apart, 0.13 * size),
     is_unit(heading, 2e-15),
     0.0 <= travel <= 0.3 * size
+  require is_aside(aside, apart, heading, size)
 
   spec seen = seen_along(apart - heading * travel, heading)
   claim near(seen.x, apart.dot(heading) - travel, 5e-14 * size)
-  claim near(seen.y, apart.cross(heading), 5e-14 * size)
+  claim near(seen.y, aside, 5e-14 * size)
   claim fits(seen, size)
-  claim fits(vec2(apart.dot(heading) - travel, apart.cross(heading)), size)
+  claim fits(vec2(apart.dot(heading) - travel, aside), size)
 }
 
 // Where a straight path is nearest to a point, the distance is how far it passes to one side.

@@ -12,3 +12,8 @@ test "a fast velocity keeps its direction, and loses no more speed than it must"
 }
 
 expect limit_speed(vec2(1e-200, 0.0), 0.0) == vec2(0.0, 0.0)
+
+test "a top speed whose square underflows still holds on the diagonal" {
+  limited = limit_speed(vec2(1e-170, 1e-170), 1e-170)
+  expect limited.x.hypot(limited.y) <= 1e-170
+}

@@ -3,9 +3,11 @@
 import vectors { vec2 }
 import ./disks { Vector }
 
-// The second test catches a velocity so small that its length underflows to 0.
+// The later tests catch a velocity so small that its square underflows, which spoils `length`.
 pub fn is_within(velocity: Vector, top_speed: F64) -> Bool {
-  velocity.length() <= top_speed and velocity.max_abs_component() <= top_speed
+  velocity.length() <= top_speed
+    and velocity.max_abs_component() <= top_speed
+    and (top_speed >= 1e-150 or velocity.x.hypot(velocity.y) <= top_speed)
 }
 
 // Slows a velocity down to the top speed, if it's faster.

@@ -72,7 +72,7 @@ pub fn solve(
   }
 
   margin = relative_margin * scale
-  velocity = permitted_near(planes, velocity, present, top_speed, margin) else velocity
+  velocity = nudged_inside(planes, velocity, present, top_speed, margin)
   prove every plane in planes {
     if top_speed >= 0.0 and is_limiting(plane, velocity, margin) {
       plane.presses_on(velocity, top_speed)
@@ -136,20 +136,20 @@ fn as_far_as_permitted(planes: [HalfPlane], start: Vector, goal: Vector, top_spe
 }
 
 // Where there's no room for a margin, as between two disks that it touches, an answer is only
-// permitted if it's right to the last bit. This looks for such a one within the margin.
-fn permitted_near(
+// permitted if it's right to the last bit. This looks for such a one within the margin, and
+// otherwise returns the answer as it is.
+fn nudged_inside(
   planes: [HalfPlane],
   answer: Vector,
   present: Vector,
   top_speed: F64,
   margin: F64,
-) -> Vector? {
-  claim if result is some(found) and top_speed >= 0.0 and is_within(answer, top_speed) {
-    all_permit(planes, found) and is_within(found, top_speed)
-  }
+) -> Vector {
+  claim if top_speed >= 0.0 and is_within(answer, top_speed) { is_within(result, top_speed) }
+  claim all_permit(planes, result) or identical(result, answer)
 
   if all_permit(planes, answer) { return answer }
-  if planes.any(plane => plane.violation(answer) > margin) { return none }
+  if planes.any(plane => plane.violation(answer) > margin) { return answer }
 
   // A disk that's hemmed in by others that keep pace with it can do nothing but carry on. One in an
   // aisle has to be right on an edge, and a little back from whatever is ahead.
@@ -168,7 +168,7 @@ fn permitted_near(
     if (nearby - answer).length() <= margin and all_permit(planes, nearby) { return nearby }
   }
 
-  none
+  answer
 }
 
 // Returns the velocity closest to `preferred` that's at least `margin` inside every half-plane, or

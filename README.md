@@ -61,7 +61,7 @@ The main claims are in sidestep.stet and proved.stet. All of them are about the 
 
 ### For all input
 - Every call ends, and none panics. That leaves out running out of memory.
-- Each call accepts just the input described above.
+- Each call accepts just the input described above, and a refusal names a disk or a time that's at fault. Which of the disk's fields it names is only tested.
 
 Of `choose_velocities`, where a constraint is what `constraint_on` gives for a pair:
 - It returns a choice for each disk, and no velocity's `length()` exceeds its disk's top speed.

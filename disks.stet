@@ -58,6 +58,17 @@ pub spec fn Timing.is_in_range(self) -> Bool {
   1e-50 <= @horizon <= 1e50 and 1e-50 <= (@parting else @horizon) <= 1e50
 }
 
+// Whether a refusal blames a disk or a time that really is out of range.
+pub spec fn BadInput.is_true_of(self, disks: [Disk], timing: Timing?) -> Bool {
+  match self {
+    :disk(index, _) => disks.get(index) is some(disk) and not disk.is_in_range()
+    :horizon => timing is some(given) and not Timing { horizon: given.horizon }.is_in_range()
+    :parting => timing is some(given)
+      and given.parting is some(time)
+      and not Timing { horizon: time }.is_in_range()
+  }
+}
+
 pub fn check_disks(disks: [Disk]) fails BadInput {
   for index, disk in disks {
     if disk.bad_field() is some(field) { fail :disk(index, field) }

@@ -5,7 +5,28 @@ import ./constraints
 import ./courses
 import ./crowd
 import ./motion { are_ordinary, has_ordinary_top_speed, have_clear_motion, stay_apart }
-import ./sidestep { Disk, Timing, choose_velocities, closest_approach, collision_courses }
+import ./sidestep {
+  Disk, Timing, Vector, choose_velocities, closest_approach, collision_courses, constraint_on,
+}
+import ./speed
+
+// The claims on marks and wishes use `permits` and `is_within`, as the code does. These two laws
+// say what those mean, so that a slip in either can't loosen the claims along with the code.
+pub proof fn permits_has_no_tolerance(disk: Disk, other: Disk, velocity: Vector, timing: Timing) {
+  claim if constraint_on(disk, other, timing) returns constraint {
+    constraint.permits(velocity) == match constraint {
+      :out_of_reach => true
+      :keep_to(plane) => plane.normal.dot(velocity) >= plane.offset
+      :same_center => false
+    }
+  }
+}
+
+pub proof fn all_of_a_top_speed_may_be_used(velocity: Vector, top_speed: F64) {
+  require top_speed >= 1e-150, velocity.length() <= top_speed
+  require velocity.x.abs() <= top_speed, velocity.y.abs() <= top_speed
+  claim speed.is_within(velocity, top_speed)
+}
 
 // If `b` is `a` in another order, then a disk gets the same mark wherever it stands in either.
 pub proof fn reordering_changes_no_mark(a: [Disk], b: [Disk], i: Int, j: Int, timing: Timing) {

@@ -27,6 +27,7 @@ pub type Choice = crowd.Choice
 // velocities together, since each counts on its neighbors to do their share.
 pub fn choose_velocities(all: [Disk], timing: Timing) -> List<Choice> fails BadInput {
   claim succeeds == (timing.is_in_range() and every disk in all { disk.is_in_range() })
+  claim if fails problem { problem.is_true_of(all, timing) }
   claim if succeeds { result.size == all.size }
   claim if succeeds {
     every index, choice in result { crowd.follows_rules(all, index, choice, timing) }
@@ -51,6 +52,7 @@ pub fn choose_velocities(all: [Disk], timing: Timing) -> List<Choice> fails BadI
 // Says when two disks will be closest, and when they'll touch, if both keep their velocities.
 pub fn closest_approach(a: Disk, b: Disk) -> Approach fails BadInput {
   claim succeeds == (a.is_in_range() and b.is_in_range())
+  claim if fails problem { problem.is_true_of([a, b], none) }
   claim if succeeds { identical(result, approach.approach_of(a, b)) }
 
   check_disks([a, b])
@@ -61,6 +63,7 @@ pub fn closest_approach(a: Disk, b: Disk) -> Approach fails BadInput {
 // first. Each pair is judged as if the other disks weren't there.
 pub fn collision_courses(all: [Disk], horizon: F64) -> List<Collision> fails BadInput {
   claim succeeds == (Timing { horizon }.is_in_range() and every disk in all { disk.is_in_range() })
+  claim if fails problem { problem.is_true_of(all, Timing { horizon }) }
   claim if succeeds { courses.are_in_order(result) }
   claim if succeeds {
     every course in result { course.is_predicted(all, horizon) }
@@ -78,6 +81,7 @@ pub fn collision_courses(all: [Disk], horizon: F64) -> List<Collision> fails Bad
 // Says which velocities `disk` may take, if `other` does its own share of the avoiding.
 pub fn constraint_on(disk: Disk, other: Disk, timing: Timing) -> Constraint fails BadInput {
   claim succeeds == (disk.is_in_range() and other.is_in_range() and timing.is_in_range())
+  claim if fails problem { problem.is_true_of([disk, other], timing) }
   claim if succeeds {
     identical(result, constraints.constraint_from(disk, other, timing))
   }

@@ -345,15 +345,22 @@ proof fn within_top_speed(axis: Vector, v: Vector, top_speed: F64) {
     top_speed == 0.0 or 1e-9 <= top_speed <= 1e9
   claim axis.dot(v).abs() <= top_speed * (1.0 + 3e-12)
 
+  within_fits(v, top_speed)
   if top_speed == 0.0 {
-    prove v.x == 0.0 and v.y == 0.0
+    no_shadow(axis, v, top_speed)
   } else {
-    within_fits(v, top_speed)
     shadow_within(axis, v, top_speed)
     shadow_within(-axis, v, top_speed)
     opposite_shadows(axis, v, 8.0 * top_speed)
     both_are_short(shadows(axis, v), top_speed)
   }
+}
+
+proof fn no_shadow(axis: Vector, v: Vector, limit: F64) {
+  require limit == 0.0, fits(axis, 1.001), fits(v, limit)
+  claim axis.dot(v).abs() <= limit * (1.0 + 3e-12)
+
+  prove v.x == 0.0 and v.y == 0.0
 }
 
 proof fn within_fits(v: Vector, limit: F64) {

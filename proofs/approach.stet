@@ -22,7 +22,6 @@ proof fn standing_still(a: Disk, b: Disk, time: F64) {
 
   (apart, relative) = (b.position - a.position, a.velocity - b.velocity)
   motion.extent_covers(a, b, time)
-  prove relative.x == 0.0 and relative.y == 0.0
   going_nowhere(apart, relative, time, a.radius + b.radius, extent(a, b, time))
   going_nowhere(apart, relative, 0.0, a.radius + b.radius, extent(a, b, time))
 }

@@ -132,7 +132,7 @@ pub proof fn marks_ignore_order(a: [Disk], b: [Disk], i: Int, j: Int, timing: Ti
   }
 
   (first, second) = (Ranking.of(a), Ranking.of(b))
-  one_sorted_order(first.sorted, second.sorted)
+  one_sorted_order(first.sorted, second.sorted)  // So both calls work on the very same list.
   if first.ranks[i] != second.ranks[j] {
     twins_are_marked(a, i, first.order[second.ranks[j]], timing)
     twins_are_marked(b, j, second.order[first.ranks[i]], timing)

@@ -359,8 +359,6 @@ proof fn within_top_speed(axis: Vector, v: Vector, top_speed: F64) {
 proof fn no_shadow(axis: Vector, v: Vector, limit: F64) {
   require limit == 0.0, fits(axis, 1.001), fits(v, limit)
   claim axis.dot(v).abs() <= limit * (1.0 + 3e-12)
-
-  prove v.x == 0.0 and v.y == 0.0
 }
 
 proof fn within_fits(v: Vector, limit: F64) {
@@ -481,8 +479,6 @@ proof fn worst_at_an_end(offset: F64, speed: F64, time: F64, horizon: F64, size:
 
   claim (offset * horizon).abs() <= size and (speed * time).abs() <= size
   claim min(offset * horizon, 0.0) <= speed * time + 2e-12 * size
-
-  geometry.part_way(speed, time, horizon)
 }
 
 proof fn step_along(normal: Vector, a: Vector, b: Vector, time: F64, horizon: F64, size: F64) {

@@ -44,9 +44,10 @@ Any units will do. A call fails with `BadInput`, which names the field, if a num
 - **Call it at every step,** with a horizon of several steps, and give all of the disks their new velocities together. Each counts on the others to do their share.
 - **A disk that's boxed in is marked unsafe.** It gets the velocity whose worst violation is smallest, and may hit any neighbor, even one that's called safe. Disks that share a center are marked too.
 - **Safe disks may graze,** so add the clearance that you want to each radius.
+- **Leave doors and aisles a little wider than the disks.** In an exact fit, rounding can stop a disk or mark it.
 - **An obstacle** is a disk with a top speed of 0. The others do all of the avoiding.
 - **Disks that overlap** have to part by the horizon. Set `Timing`'s `parting` to your step to hurry them.
-- **It doesn't plan routes.** Disks can come to a stop in a dead end, or in a perfectly symmetric crowd. For the second, have everyone bear right, by preferring `wish - wish.perpendicular() * 0.2`.
+- **It doesn't plan routes.** Disks can come to a stop in a dead end, in a perfectly symmetric crowd, or if they start out touching nose to nose. For the last two, have everyone bear right, by preferring `wish - wish.perpendicular() * 0.2`.
 
 ## Demo and speed
 demo/main.stet is a whole animation loop to start from. Sixteen people cross a circle past a pillar, and it draws their paths. bench/main.stet times one call.
@@ -76,7 +77,7 @@ Of `collision_courses`:
 
 ### For ordinary numbers, up to rounding
 - **Two safe disks that are apart don't run into each other within the horizon.** Nor do they at any other velocities that their top speeds and `constraint_on` permit, so no real threat is called out of reach. The tolerance is 1e-10 of the sum of their distance and all that their old and new velocities would cover in the horizon. They have to start further apart than that.
-- **`closest_approach` comes true.** The disks have its gap at its time, and are no closer at any time up to 1e9. It gives a contact just when that gap isn't positive. They touch then, and don't overlap earlier. The tolerance is 1e-10 of the sum of their distance, their radii and how far one has moved as seen from the other.
+- **`closest_approach` comes true.** The disks have its gap at its time, and are no closer at any time up to 1e9. It gives a contact just when that gap isn't positive. They touch then, and don't overlap at an earlier one of those times. The tolerance is 1e-10 of the sum of their distance, their radii and how far one has moved as seen from the other.
 - **`collision_courses` lists every pair** that `closest_approach` says will touch within the horizon. This has no tolerance.
 
 These are proved for each pair whose numbers are ordinary, whatever the other disks are like. motion.stet defines the terms.
@@ -86,9 +87,12 @@ These are proved for each pair whose numbers are ordinary, whatever the other di
 
 ## What's only tested
 The drawn crowds have their own horizons, parting times and units, and lie up to 1e15 disk widths from the origin.
-- A choice is the closest permitted velocity, or the least bad one if there's no room, so a disk that has room isn't marked. It's compared with a slow model, and with random rivals.
+- A choice is the closest permitted velocity, or the least bad one if there's no room. It's compared with a slow model, with random rivals and with the tips of narrow wedges.
+- A disk that has room isn't marked, and nor are disks that touch along the axes and keep pace. The proofs would pass a solver that marked every disk that it had to turn.
 - A constraint asks for no more than it must, and shares the effort by top speed. The proofs would pass one that was too strict.
-- Safe disks that touch or overlap come no closer, and part in time if either can move. Disks that share a center fan out.
+- Safe disks that touch or overlap come no closer, and part in time if either can move. Disks that share a center fan out, and still avoid their other neighbors.
 - `constrained_by` names every neighbor that had a say without being violated, and no bystanders when the top speed is far above the real speeds.
 - Head-on disks keep to their right, in any direction.
+- A graze in small whole numbers counts as a contact, in any direction.
+- A top speed under 1e-150 holds too, though `length()` underflows there.
 - The three rules on geometry, for numbers that aren't ordinary. At the very ends of the accepted range, only the third is tested.

@@ -87,3 +87,12 @@ pub proof fn safe_disks_stay_apart(all: [Disk], i: Int, j: Int, timing: Timing) 
     )
   }
 }
+
+// Two disks that are apart, and have the floor to themselves, are both called safe.
+pub proof fn a_lone_pair_is_safe(a: Disk, b: Disk, timing: Timing) {
+  require are_ordinary(a, b), has_ordinary_top_speed(a), has_ordinary_top_speed(b)
+  require 1e-9 <= timing.horizon <= 1e9, (b.position - a.position).length() > a.radius + b.radius
+  claim if choose_velocities([a, b], timing) returns choices {
+    choices[0].is_safe and choices[1].is_safe
+  }
+}

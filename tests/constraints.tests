@@ -177,6 +177,15 @@ fn slowed(disk: Disk) -> Disk {
   Disk { ..disk, velocity: disk.velocity.normalize_or_zero() * speed }
 }
 
+// What `a` should be asked for along its normal, if the pair needs `needed` between them and its
+// share would be `fair`.
+fn part_for(a: Disk, b: Disk, fair: F64, needed: F64) -> F64 {
+  both = a.top_speed + b.top_speed
+  if needed > both { return needed * (a.top_speed / both) }
+  if fair > a.top_speed { return a.top_speed }
+  if needed - fair > b.top_speed { needed - b.top_speed } else { fair }
+}
+
 // The change that each disk has to make is measured from its velocity within its top speed.
 fn expect_fair_and_no_stricter_than_needed(a: Disk, b: Disk, scene: Scene) {
   when = scene.timing
@@ -184,7 +193,8 @@ fn expect_fair_and_no_stricter_than_needed(a: Disk, b: Disk, scene: Scene) {
   (from_a, from_b) = (slowed(a).velocity, slowed(b).velocity)
   change = on_a.violation(from_a) + on_b.violation(from_b)
   share = a.top_speed / (a.top_speed + b.top_speed)
-  expect (on_a.violation(from_a) - share * change).abs() < 1e-9 * scene.pace
+  fair = on_a.normal.dot(from_a) + share * change
+  expect (on_a.offset - part_for(a, b, fair, on_a.offset + on_b.offset)).abs() < 1e-9 * scene.pace
 
   next_a = Disk { ..a, velocity: moved_onto(on_a, from_a) }
   next_b = Disk { ..b, velocity: moved_onto(on_b, from_b) }
@@ -197,7 +207,7 @@ fn expect_fair_and_no_stricter_than_needed(a: Disk, b: Disk, scene: Scene) {
   }
 }
 
-test "effort is shared by top speed, and none is wasted, in any setting" (
+test "effort is shared by top speed, as far as each can manage, and none is wasted" (
   seed: u32,
   layout: Layout,
 ) {

@@ -1,8 +1,11 @@
 // Two disks on an empty floor, one of which may be too slow to do its share.
 
+import random
 import sidestep { Choice, Disk, Timing, Vector, choose_velocities, constraint_on }
 import vectors { vec2 }
-import ./scenes { walker }
+import ./scenes {
+  Layout, Scene, gap_after, least_gap, random_size, random_vector, scenes_of, walker,
+}
 
 const timing = Timing { horizon: 2.0 }
 
@@ -72,4 +75,82 @@ test "a disk that needs all of its top speed to keep pace hands nothing over" {
   for choice in choose_velocities([follower, leader], timing) {
     expect choice == Choice { velocity: vec2(1.3, 0.0), is_safe: true, constrained_by: [] }
   }
+}
+
+fn random_heading(edit rng: random.Rng) -> Vector {
+  random_vector(edit rng, 1.0).normalize_or_zero()
+}
+
+// Two disks that are apart and in reach, from all over the ordinary numbers. Most of them are at
+// their top speeds or over, and many are in a chase.
+fn lone_pair(edit rng: random.Rng) -> Scene {
+  (meter, pace) = (random_size(edit rng, -8.0, 7.0), random_size(edit rng, -8.0, 8.0))
+  horizon = (meter / pace * random_size(edit rng, 0.0, 3.0)).clamp(1e-9, 1e9)
+  ahead = random_heading(edit rng)
+  gap = random_size(edit rng, -14.0, 1.0)
+  split = rng.float()
+  var disks = List<Disk>()
+  for (place, size) in [(0.0, split), (1.0 + gap, 1.0 - split)] {
+    top_speed = if rng.chance(0.3) {
+      random_size(edit rng, -9.0, 8.5)
+    } else {
+      pace * random_size(edit rng, -0.5, 0.5)
+    }
+
+    heading = if rng.chance(0.5) { ahead } else { random_heading(edit rng) }
+    velocity = heading * top_speed * [rng.float(), 1.0, 2.0][rng.below(3)]
+    preferred = if rng.chance(0.5) { velocity } else { random_vector(edit rng, top_speed) }
+    position = ahead * place * meter
+    disks.push(Disk { position, radius: size * meter, velocity, preferred, top_speed })
+  }
+
+  Scene { disks, timing: Timing { horizon }, meter, pace }
+}
+
+test "two disks that are apart and alone are both safe, and don't collide" (seed: u32) {
+  var rng = random.new(seed)
+  for _ in 0..100 {
+    Scene { disks, timing: when, meter, .. } = lone_pair(edit rng)
+    choices = choose_velocities(disks, when)
+    expect choices.all(choice => choice.is_safe)
+
+    moved = [0, 1].map(i => Disk { ..disks[i], velocity: choices[i].velocity })
+    travel = (disks + moved).sum(disk => disk.velocity.length()) * when.horizon
+    expect least_gap(moved[0], moved[1], when.horizon) > -1e-14 * (meter + travel)
+  }
+}
+
+fn expect_marked_only_if_too_slow(a: Disk, b: Disk, scene: Scene) {
+  deadline = scene.timing.parting else scene.timing.horizon
+  spare = gap_after(a, b, 0.0) + (a.top_speed + b.top_speed) * deadline
+  for i, choice in choose_velocities([a, b], scene.timing) {
+    if spare > 1e-12 * scene.meter { expect choice.is_safe }
+    if spare < -1e-12 * scene.meter { expect choice.is_safe == ([a, b][i].top_speed == 0.0) }
+  }
+}
+
+test "a lone pair is marked just when it can't part in time" (seed: u32, layout: Layout) {
+  for scene in scenes_of(seed, 20, layout) {
+    for i, a in scene.disks {
+      for b in scene.disks[..i] {
+        if a.position != b.position { expect_marked_only_if_too_slow(a, b, scene) }
+      }
+    }
+  }
+}
+
+test "disks that can just part in time are both safe, and any later both marked" {
+  parting = each(0.125, 0.125 + 1e-16, 0.125 + 1e-14, 0.125 - 2e-17)
+  top_speed = each(0.25, 1.0, 2.0, 3.0)
+  disks = [robot(0.0, each(0.0, 1.0, 3.0), 4.0 - top_speed), robot(0.5, each(1.0, -3.0), top_speed)]
+  choices = choose_velocities(disks, Timing { ..timing, parting })
+  expect choices.all(choice => choice.is_safe == (parting >= 0.125))
+}
+
+test "nobody takes on more because a third disk boxes its neighbor in" {
+  pair = [fast, robot(1.25, 0.0, top_speed: 1.0)]
+  post = Disk { ..robot(0.0, 0.0, top_speed: 0.0), position: vec2(2.05, 0.6) }
+  choices = choose_velocities(pair + [post], timing)
+  expect not choices[1].is_safe
+  expect choices[0] == choose_velocities(pair, timing)[0]
 }

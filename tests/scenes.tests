@@ -59,7 +59,7 @@ pub fn crowd_of(seed: u32, count: Count, layout: Layout) -> List<Disk> {
 }
 
 // Returns a number between two powers of ten, and is as likely to pick from one decade as another.
-fn random_size(edit rng: random.Rng, low: F64, high: F64) -> F64 {
+pub fn random_size(edit rng: random.Rng, low: F64, high: F64) -> F64 {
   10.0.pow(low + (high - low) * rng.float())
 }
 

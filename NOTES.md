@@ -23,6 +23,7 @@ The owner has settled these:
 - **The least bad velocity is worth any detour.** A disk that's squeezed from two sides darts out at top speed if the three are out of line by even 1e-13.
 
 These fill in the details:
+- A disk that can't meet its share is asked for all but 1e-13 of its top speed, so that rounding doesn't mark it, and the other makes that up. The hair is less where the other couldn't. Disks that overlap and need all of both top speeds are an exact fit, so rounding can mark either.
 - Disks that are apart, and whose present velocities would bring them together head-on within the horizon, keep to their right, where x is to the right and y is up. A course within 1e-9 radians of head-on counts as that, whichever way it points. Two points only graze, so they needn't turn.
 - Disks that share a center, to within 1e-100, are all marked unsafe, even obstacles, and are sent in different directions, as far as their other neighbors permit. Each aims to cover the stack's largest radius in the parting time, or goes at its preferred speed if that's faster. Between identical disks, the caller's order says which goes where. Disks so small and slow that they're still out of each other's reach don't count as sharing a center.
 - A disk that's over its top speed is taken to be at that speed when velocities are chosen. Predictions use its velocity as it was given, and take two velocities within 1e-100 of each other to be the same.

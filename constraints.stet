@@ -18,6 +18,11 @@ pub fn HalfPlane.permits(self, velocity: Vector) -> Bool { @normal.dot(velocity)
 // Returns how far outside the half-plane a velocity is, which is negative for one inside.
 pub fn HalfPlane.violation(self, velocity: Vector) -> F64 { @offset - @normal.dot(velocity) }
 
+// Whether it's enough to head straight into the half-plane at top speed.
+internal fn HalfPlane.permits_a_sprint(self, top_speed: F64) -> Bool {
+  @permits(limit_speed(@normal * top_speed, top_speed))
+}
+
 // Whether a velocity is outside the half-plane, or inside by at most 2e-12 of the top speed.
 pub spec fn HalfPlane.presses_on(self, velocity: Vector, top_speed: F64) -> Bool {
   not @permits(velocity) or @offset - @normal.dot(velocity) >= -2.0 * (1e-12 * top_speed)
@@ -52,6 +57,10 @@ const head_on_lean = 1e-3
 // would pick the side for disks that don't meet along an axis.
 const head_on_tolerance = 1e-9
 
+// A disk that can't do its share is asked for all but this fraction of its top speed, so that
+// rounding doesn't mark it.
+const hair = 1e-13
+
 pub fn constraint_from(disk: Disk, other: Disk, timing: Timing) -> Constraint {
   // The test of distance below says nearly the same, but this one rounds just as the tree's does.
   if not reach_bounds(other, timing).overlaps(reach_bounds(disk, timing)) { return :out_of_reach }
@@ -85,11 +94,47 @@ inline fn constraints_between(a: Disk, b: Disk, timing: Timing) -> (Constraint, 
     HalfPlane { normal: -toward, offset: (radii - distance) / timing.parting_time() }
   }
 
-  seen_from_b = HalfPlane { ..joint, normal: -joint.normal }
+  (on_a, on_b) = split(joint, a, b, of_a, of_b)
   (
-    :keep_to(own_part(joint, of_a, of_b, share_of_effort(a, b))),
-    :keep_to(own_part(seen_from_b, of_b, of_a, share_of_effort(b, a))),
+    :keep_to(HalfPlane { normal: joint.normal, offset: on_a }),
+    :keep_to(HalfPlane { normal: -joint.normal, offset: on_b }),
   )
+}
+
+// Returns the speed that's asked of `a` along the joint normal, and of `b` against it. They add up
+// to the joint offset, unless neither disk can move.
+inline fn split(joint: HalfPlane, a: Disk, b: Disk, of_a: Vector, of_b: Vector) -> (F64, F64) {
+  (share_a, share_b) = (share_of_effort(a, b), share_of_effort(b, a))
+  on_a = own_part(joint, of_a, of_b, share_a)
+  on_b = own_part(HalfPlane { ..joint, normal: -joint.normal }, of_b, of_a, share_b)
+  fair = (on_a.offset, on_b.offset)
+
+  // Most pairs are nowhere near their limits, and this only saves them time.
+  if on_a.offset < 0.99 * a.top_speed and on_b.offset < 0.99 * b.top_speed { return fair }
+
+  // An obstacle is handed nothing, since even a rounding error would mark it.
+  if a.top_speed == 0.0 or b.top_speed == 0.0 { return fair }
+
+  // Only disks that overlap can need more than both top speeds. They share the shortfall.
+  spare = a.top_speed + b.top_speed - joint.offset
+  if spare < 0.0 {
+    return (a.top_speed - spare * share_a, b.top_speed - spare * share_b)
+  }
+
+  if eased(on_a, of_a, a.top_speed, spare) is some(most) { return (most, joint.offset - most) }
+  if eased(on_b, of_b, b.top_speed, spare) is some(most) { return (joint.offset - most, most) }
+  fair
+}
+
+// Returns the most to ask of a disk that can't do its part, or none if it can. The other disk has
+// to make up the hair, so that's at most half of the speed that the pair has to spare.
+fn eased(part: HalfPlane, present: Vector, top_speed: F64, spare: F64) -> F64? {
+  most = top_speed - min(hair * top_speed, spare / 2.0)
+  if part.offset <= most or part.permits(present) or part.permits_a_sprint(top_speed) {
+    return none
+  }
+
+  most
 }
 
 // Turns a half-plane of relative velocities into one for a single disk. Its limit lies between

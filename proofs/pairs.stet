@@ -115,16 +115,8 @@ proof fn clear_in_order(pair: Pair, time: F64) {
       staying_clear(of_a - of_b, pair.apart() / distance, distance, pair.radii(), timing.horizon)
     staying_clear_separates(of_a - of_b, pair.apart(), pair.radii(), timing.horizon, size)
     shares_add_up(a, b, timing)
-    parts_add_up(
-      joint,
-      of_a,
-      of_b,
-      new_a,
-      new_b,
-      share_of_effort(a, b),
-      share_of_effort(b, a),
-      size / timing.horizon,
-    )
+    split_adds_up(joint, a, b, of_a, of_b, size / timing.horizon)
+    parts_add_up(joint, split(joint, a, b, of_a, of_b), new_a, new_b, size / timing.horizon)
     clear_if_separated(pair, joint, time)
   }
 }
@@ -149,38 +141,91 @@ spec fn HalfPlane.is_met_by(self, a: Vector, b: Vector, pace: F64) -> Bool {
   @offset + @normal.dot(b) <= @normal.dot(a) + 1e-12 * pace
 }
 
-// The disks' present velocities cancel out of the sum of their offsets.
-proof fn parts_add_up(
-  joint: HalfPlane,
-  of_a: Vector,
-  of_b: Vector,
-  new_a: Vector,
-  new_b: Vector,
+// Whether the offsets of two disks' half-planes add up to the joint one, but for rounding.
+spec fn make_up(parts: (F64, F64), offset: F64, pace: F64) -> Bool {
+  parts.0.abs() <= 3.0 * pace
+    and parts.1.abs() <= 3.0 * pace
+    and offset <= parts.0 + parts.1 + 2e-13 * pace
+}
+
+proof fn split_adds_up(joint: HalfPlane, a: Disk, b: Disk, of_a: Vector, of_b: Vector, pace: F64) {
+  require 1e-18 <= pace <= 1e31, fits(joint.normal, 1.001), joint.offset.abs() <= 0.5 * pace
+  require fits(of_a, 0.14 * pace), fits(of_b, 0.14 * pace)
+  require has_ordinary_top_speed(a), has_ordinary_top_speed(b)
+  require are_shares(share_of_effort(a, b), share_of_effort(b, a))
+  claim make_up(split(joint, a, b, of_a, of_b), joint.offset, pace)
+
+  HalfPlane { normal, offset } = joint
+  (share_a, share_b) = (share_of_effort(a, b), share_of_effort(b, a))
+  offsets_add_up(offset, shadows(normal, of_a), shadows(normal, of_b), share_a, share_b, pace)
+  spare = a.top_speed + b.top_speed - offset
+  if spare < 0.0 {
+    shortfalls_add_up(offset, a.top_speed, b.top_speed, share_a, share_b, pace)
+  } else {
+    on_a = own_part(joint, of_a, of_b, share_a)
+    on_b = own_part(HalfPlane { ..joint, normal: -normal }, of_b, of_a, share_b)
+    the_rest_adds_up(offset, on_a, of_a, a.top_speed, spare, pace)
+    the_rest_adds_up(offset, on_b, of_b, b.top_speed, spare, pace)
+  }
+}
+
+proof fn shortfalls_add_up(
+  offset: F64,
+  top_a: F64,
+  top_b: F64,
   share_a: F64,
   share_b: F64,
   pace: F64,
 ) {
+  spec spare = top_a + top_b - offset
+
+  require 1e-18 <= pace <= 1e31, offset.abs() <= 0.5 * pace, are_shares(share_a, share_b)
+  require 0.0 <= top_a <= 1e9, 0.0 <= top_b <= 1e9, spare < 0.0
+
+  claim make_up((top_a - spare * share_a, top_b - spare * share_b), offset, pace)
+
+  prove top_a <= 0.51 * pace and top_b <= 0.51 * pace and spare.abs() <= 0.51 * pace
+}
+
+proof fn the_rest_adds_up(
+  offset: F64,
+  part: HalfPlane,
+  present: Vector,
+  top_speed: F64,
+  spare: F64,
+  pace: F64,
+) {
+  require 1e-18 <= pace <= 1e31, offset.abs() <= 0.5 * pace, part.offset.abs() <= 2.0 * pace
+  require 0.0 <= top_speed <= 1e9, 0.0 <= spare <= 1e32
+  claim if eased(part, present, top_speed, spare) is some(most) {
+    make_up((most, offset - most), offset, pace) and make_up((offset - most, most), offset, pace)
+  }
+
+  if eased(part, present, top_speed, spare) is some(most) { difference_adds_up(offset, most, pace) }
+}
+
+proof fn difference_adds_up(offset: F64, most: F64, pace: F64) {
+  require 1e-18 <= pace <= 1e31, offset.abs() <= 0.5 * pace, most.abs() <= 2.0 * pace
+  claim make_up((most, offset - most), offset, pace)
+    and make_up((offset - most, most), offset, pace)
+}
+
+proof fn parts_add_up(
+  joint: HalfPlane,
+  parts: (F64, F64),
+  new_a: Vector,
+  new_b: Vector,
+  pace: F64,
+) {
   require 1e-18 <= pace <= 1e31, fits(joint.normal, 1.001), joint.offset.abs() <= 0.5 * pace
-  require fits(of_a, 0.14 * pace),
-    fits(of_b, 0.14 * pace),
-    fits(new_a, 0.14 * pace),
-    fits(new_b, 0.14 * pace)
-  require are_shares(share_a, share_b), own_part(joint, of_a, of_b, share_a).permits(new_a)
-  require own_part(HalfPlane { ..joint, normal: -joint.normal }, of_b, of_a, share_b).permits(new_b)
+  require fits(new_a, 0.14 * pace), fits(new_b, 0.14 * pace), make_up(parts, joint.offset, pace)
+  require joint.normal.dot(new_a) >= parts.0, (-joint.normal).dot(new_b) >= parts.1
   claim joint.is_met_by(new_a, new_b, pace)
 
   HalfPlane { normal, offset } = joint
   opposite_shadows(normal, new_a, pace)
   opposite_shadows(normal, new_b, pace)
-  offsets_add_up(offset, shadows(normal, of_a), shadows(normal, of_b), share_a, share_b, pace)
-  both_do_their_part(
-    offset,
-    own_part(joint, of_a, of_b, share_a).offset,
-    own_part(HalfPlane { ..joint, normal: -normal }, of_b, of_a, share_b).offset,
-    shadows(normal, new_a),
-    shadows(normal, new_b),
-    pace,
-  )
+  both_do_their_part(offset, parts.0, parts.1, shadows(normal, new_a), shadows(normal, new_b), pace)
 }
 
 // A velocity's part along a normal, and along the opposite one.
@@ -201,6 +246,7 @@ proof fn opposite_shadows(normal: Vector, v: Vector, pace: F64) {
   claim shadows(normal, v).cancel(pace)
 }
 
+// The disks' present velocities cancel out of the sum of their offsets.
 proof fn offsets_add_up(
   offset: F64,
   a: Shadows,
@@ -242,7 +288,7 @@ proof fn still_enough(offset: F64, sum_a: F64, sum_b: F64, on_a: F64, on_b: F64,
 
 proof fn both_do_their_part(offset: F64, on_a: F64, on_b: F64, a: Shadows, b: Shadows, pace: F64) {
   require 1e-18 <= pace <= 1e31, offset.abs() <= 0.5 * pace, a.cancel(pace), b.cancel(pace)
-  require on_a.abs() <= 2.0 * pace, on_b.abs() <= 2.0 * pace
+  require on_a.abs() <= 3.0 * pace, on_b.abs() <= 3.0 * pace
   require offset <= on_a + on_b + 2e-13 * pace, a.along >= on_a, b.against >= on_b
   claim offset + b.along <= a.along + 1e-12 * pace
 }

@@ -154,3 +154,23 @@ test "nobody takes on more because a third disk boxes its neighbor in" {
   expect not choices[1].is_safe
   expect choices[0] == choose_velocities(pair, timing)[0]
 }
+
+// The leader's share is all of its top speed, and hardly any other velocity rounds the right way.
+test "a disk that can only do its share by carrying on isn't marked" {
+  follower = Disk {
+    ..walker(0.0, 0.0, 13758772.560990129, -19759795.229481224),
+    radius: 2.0765680339782105e-8,
+    top_speed: 37825785.523195125,
+  }
+
+  leader = Disk {
+    position: vec2(1.801640840930414e-7, -2.587444042413434e-7),
+    radius: 2.94524287663101e-7,
+    velocity: vec2(13758772.560990132, -19759795.229481228),
+    preferred: vec2(-1410798.8533281875, 12083487.982032195),
+    top_speed: 24078067.403678477,
+  }
+
+  expect choose_velocities([follower, leader], Timing { horizon: 1e-9 })[1]
+    == Choice { velocity: leader.velocity, is_safe: true, constrained_by: [0] }
+}

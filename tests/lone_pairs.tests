@@ -107,16 +107,33 @@ fn lone_pair(edit rng: random.Rng) -> Scene {
   Scene { disks, timing: Timing { horizon }, meter, pace }
 }
 
+fn expect_safe_and_clear(scene: Scene) {
+  Scene { disks, timing: when, meter, .. } = scene
+  choices = choose_velocities(disks, when)
+  expect choices.all(choice => choice.is_safe)
+
+  moved = [0, 1].map(i => Disk { ..disks[i], velocity: choices[i].velocity })
+  travel = (disks + moved).sum(disk => disk.velocity.length()) * when.horizon
+  expect least_gap(moved[0], moved[1], when.horizon) > -1e-14 * (meter + travel)
+}
+
 test "two disks that are apart and alone are both safe, and don't collide" (seed: u32) {
   var rng = random.new(seed)
-  for _ in 0..100 {
-    Scene { disks, timing: when, meter, .. } = lone_pair(edit rng)
-    choices = choose_velocities(disks, when)
-    expect choices.all(choice => choice.is_safe)
+  for _ in 0..100 { expect_safe_and_clear(lone_pair(edit rng)) }
+}
 
-    moved = [0, 1].map(i => Disk { ..disks[i], velocity: choices[i].velocity })
-    travel = (disks + moved).sum(disk => disk.velocity.length()) * when.horizon
-    expect least_gap(moved[0], moved[1], when.horizon) > -1e-14 * (meter + travel)
+// The leader's share then comes to all of its top speed, give or take a rounding error.
+test "a lone pair is safe when the leader can only just keep ahead" (seed: u32) {
+  var rng = random.new(seed)
+  for _ in 0..100 {
+    var scene = lone_pair(edit rng)
+    velocity = scene.disks[1].position.normalize_or_zero() * scene.pace
+    gain = if rng.chance(0.5) { 0.0 } else { rng.normal() * random_size(edit rng, -16.0, -10.0) }
+    scene.disks[0].velocity = velocity * (1.0 + gain)
+    scene.disks[1].velocity = velocity
+    scene.disks[1].top_speed = velocity.length()
+    if rng.chance(0.3) { scene.disks[0].top_speed = velocity.length() }
+    expect_safe_and_clear(scene)
   }
 }
 

@@ -73,6 +73,7 @@ pub fn solve(
 
   margin = relative_margin * scale
   velocity = nudged_inside(planes, velocity, present, top_speed, margin)
+  velocity = or_carrying_on(planes, velocity, limit_speed(present, top_speed), top_speed)
   prove every plane in planes {
     if top_speed >= 0.0 and is_limiting(plane, velocity, margin) {
       plane.presses_on(velocity, top_speed)
@@ -169,6 +170,13 @@ fn nudged_inside(
   }
 
   answer
+}
+
+// An edge that only grazes the top speed leaves a sliver, in which the present velocity may be the
+// only one that rounds the right way. The sliver is too small for that to be a detour.
+fn or_carrying_on(planes: [HalfPlane], answer: Vector, present: Vector, top_speed: F64) -> Vector {
+  if not all_permit(planes, present) or all_permit(planes, answer) { return answer }
+  if planes.all(plane => plane.permits_a_sprint(top_speed)) { answer } else { present }
 }
 
 // Returns the velocity closest to `preferred` that's at least `margin` inside every half-plane, or

@@ -191,3 +191,10 @@ test "a disk that can only do its share by carrying on isn't marked" {
   expect choose_velocities([follower, leader], Timing { horizon: 1e-9 })[1]
     == Choice { velocity: leader.velocity, is_safe: true, constrained_by: [0] }
 }
+
+test "a disk that has all but stopped isn't marked beside a post" {
+  arriving = Disk { ..walker(0.0, 0.0, 5.0, 2.0), preferred: vec2(each(1e-170, 1e-300), 0.0) }
+  post = Disk { ..walker(5.0, 2.0), top_speed: 0.0 }
+  choice = choose_velocities([arriving, post], Timing { horizon: 4.0 })[0]
+  expect choice.is_safe and choice.constrained_by == [1] and choice.velocity.length() < 1e-150
+}

@@ -28,7 +28,7 @@ These fill in the details:
 - Disks that share a center, to within 1e-100, are all marked unsafe, even obstacles, and are sent in different directions, as far as their other neighbors permit. Each aims to cover the stack's largest radius in the parting time, or goes at its preferred speed if that's faster. Between identical disks, the caller's order says which goes where. Disks so small and slow that they're still out of each other's reach don't count as sharing a center.
 - A disk that's over its top speed is taken to be at that speed when velocities are chosen. Predictions use its velocity as it was given, and take two velocities within 1e-100 of each other to be the same.
 - A disk whose top speed is under 1e-150 may be stopped instead of slowed.
-- A velocity that has to change lands inside its constraints by about 1e-12 of the speeds involved, so that rounding doesn't mark it. It gives that margin up where keeping it would move the velocity by more than 1e-9 of those speeds, as in a narrow wedge.
+- A velocity that has to change lands inside its constraints by about 1e-12 of the speeds involved, so that rounding doesn't mark it. Speeds under 1e-150 count as that much, if the top speed allows. It gives that margin up where keeping it would move the velocity by more than 1e-9 of those speeds, as in a narrow wedge.
 - A violation is measured as a speed: how far the velocity is from the half-plane. An obstacle's counts the same as any other's. Of velocities that are equally bad, the closest to the preferred one wins.
 - `constrained_by` lists, by rising index, the neighbors whose constraint the velocity is up against or violates. It's empty if only the top speed had a say.
 - A graze counts as a contact, and so does one exactly at the horizon. Rounding can tip either, except for a graze whose numbers are small and whole. Disks that already touch are on a collision course at time 0, even if they're parting. Courses with the same time are ordered by their indexes.

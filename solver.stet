@@ -20,6 +20,9 @@ const noise = 1e-14
 // this far inside, as a fraction of the speeds involved.
 const relative_margin = 1e-12
 
+// Slower speeds count as this one, since their lengths underflow and would leave no margin.
+const smallest_scale = 1e-150
+
 // The margin may move an answer by this many times its own width, and no further.
 const largest_detour = 1e3
 
@@ -62,7 +65,7 @@ pub fn solve(
 
   // The top speed alone would be a poor scale, since a caller may set it far above any real speed.
   needed_change = most_violated(planes, wanted).violation(wanted)
-  var scale = min(wanted.length() + needed_change, top_speed)
+  var scale = min(max(wanted.length() + needed_change, smallest_scale), top_speed)
   var velocity = best_velocity(planes, preferred, top_speed, relative_margin * scale)
 
   // The way out of a narrow wedge can be far faster, and then rounding would use up the margin.

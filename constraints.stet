@@ -1,11 +1,11 @@
 // Turns a neighbor into a half-plane of permitted velocities. This is optimal reciprocal collision
 // avoidance, or ORCA (van den Berg, Guy, Lin and Manocha, "Reciprocal n-body Collision Avoidance").
 
-part proofs/constraints, proofs/pairs
+part proofs/constraints, proofs/pairs, proofs/room
 
 import vectors { vec2 }
 import ./disks { Disk, Timing, Vector, length_and_direction }
-import ./motion { are_ordinary, has_ordinary_top_speed, is_ordinary, stay_apart, sweep }
+import ./motion { are_apart, are_ordinary, has_ordinary_top_speed, is_ordinary, stay_apart, sweep }
 import ./proofs/geometry { fits, is_unit, near, norm }
 import ./speed { is_within, limit_speed }
 import ./tree { Bounds }

@@ -56,6 +56,13 @@ pub spec fn are_ordinary(a: Disk, b: Disk) -> Bool {
     and (b.position - a.position).length() + (a.radius + b.radius) >= 1e-9
 }
 
+// Whether two ordinary disks are apart. The two halves say the same, but the prover doesn't know
+// that rounding is symmetric.
+pub spec fn are_apart(a: Disk, b: Disk) -> Bool {
+  (are_ordinary(a, b) and (b.position - a.position).length() > a.radius + b.radius)
+    and (are_ordinary(b, a) and (a.position - b.position).length() > b.radius + a.radius)
+}
+
 // Whether two disks keep pace exactly, or differ by enough to have a direction.
 pub spec fn have_clear_motion(a: Disk, b: Disk) -> Bool {
   a.velocity == b.velocity or (a.velocity - b.velocity).length() >= 1e-20

@@ -4,7 +4,7 @@ import ./approach
 import ./constraints
 import ./courses
 import ./crowd
-import ./motion { are_ordinary, has_ordinary_top_speed, have_clear_motion, stay_apart }
+import ./motion { are_apart, are_ordinary, has_ordinary_top_speed, have_clear_motion, stay_apart }
 import ./sidestep {
   Disk, Timing, Vector, choose_velocities, closest_approach, collision_courses, constraint_on,
 }
@@ -86,6 +86,20 @@ pub proof fn safe_disks_stay_apart(all: [Disk], i: Int, j: Int, timing: Timing) 
       timing,
     )
   }
+}
+
+// A disk is never asked for more than it can do by one that it's apart from.
+pub proof fn no_share_is_too_much(disk: Disk, other: Disk, timing: Timing) {
+  require are_apart(disk, other), has_ordinary_top_speed(disk), has_ordinary_top_speed(other)
+  require 1e-9 <= timing.horizon <= 1e9
+  claim if constraint_on(disk, other, timing) returns constraint {
+    any velocity: Vector {
+      velocity.length() <= disk.top_speed and constraint.permits(velocity)
+    }
+  }
+
+  constraints.a_neighbor_leaves_room(disk, other, timing)
+  constraints.room_holds_a_velocity(constraints.constraint_from(disk, other, timing), disk)
 }
 
 // Two disks that are apart, and have the floor to themselves, are both called safe.

@@ -1,7 +1,10 @@
 // Keeps a velocity within a top speed, to the last bit.
 
+part proofs/speed
+
 import vectors { vec2 }
 import ./disks { Vector }
+import ./proofs/geometry { fits }
 
 // The later tests catch a velocity so small that its square underflows, which spoils `length`.
 pub fn is_within(velocity: Vector, top_speed: F64) -> Bool {

@@ -4,9 +4,11 @@
 part of constraints
 
 // Whether a half-plane of relative velocities keeps two disks apart. Measured along its normal,
-// they're at least `radii` apart now, and still are at the horizon if they move on its edge.
+// they're at least `radii` apart now, and still are at the horizon if they move on its edge. It
+// also lets them both stop.
 spec fn HalfPlane.separates(self, apart: Vector, radii: F64, horizon: F64, size: F64) -> Bool {
-  is_unit(@normal, 5e-14)
+  is_unit(@normal, 4e-14)
+    and @offset <= 0.0
     and @offset.abs() <= 0.5 * (size / horizon)
     and radii + @normal.dot(apart) <= 1e-12 * size
     and radii + @normal.dot(apart) <= @offset * horizon + 1e-12 * size
@@ -147,6 +149,7 @@ proof fn tip_is_clear(
   claim radii + shadow <= 1e-12 * size
   claim radii + shadow <= offset * horizon + 1e-12 * size
   claim offset.abs() <= 0.5 * (size / horizon)
+  claim if facing > radii / distance { offset <= 0.0 } by { prove radii <= distance * facing }
   claim 0.0 * horizon + 1e-12 * size == 1e-12 * size
 
   prove facing >= 0.0
@@ -157,7 +160,7 @@ proof fn normal_is_right(outward: Vector, apart: Vector, toward: Vector, distanc
   require is_unit(outward, 5e-15), points_along(toward, distance, apart), 4e-10 <= distance <= 1e10
 
   spec normal = toward.perpendicular() * outward.y - toward * outward.x
-  claim is_unit(normal, 5e-14)
+  claim is_unit(normal, 4e-14)
   claim near(normal.dot(apart), -(distance * outward.x), 1e-13 * distance)
 
   normal_is_unit(outward, toward)
@@ -169,7 +172,7 @@ proof fn normal_is_unit(outward: Vector, toward: Vector) {
   require is_unit(outward, 5e-15), is_unit(toward, 2e-15)
 
   spec normal = toward.perpendicular() * outward.y - toward * outward.x
-  claim is_unit(normal, 5e-14)
+  claim is_unit(normal, 4e-14)
 }
 
 proof fn shadow_in_parts(outward: Vector, apart: Vector, toward: Vector, distance: F64) {

@@ -71,3 +71,8 @@ pub spec fn have_clear_motion(a: Disk, b: Disk) -> Bool {
 pub spec fn has_ordinary_top_speed(disk: Disk) -> Bool {
   disk.top_speed == 0.0 or 1e-9 <= disk.top_speed <= 1e9
 }
+
+// Whether a preferred velocity is ordinary, for a disk that a neighbor asks for a speed of `asked`.
+pub spec fn is_ordinary_wish(preferred: Vector, asked: F64) -> Bool {
+  fits(preferred, 1e9) and (preferred.length() >= 1e-20 or asked >= 1e-20)
+}

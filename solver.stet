@@ -4,11 +4,13 @@
 // They take in half-planes one at a time, always the one that's violated most. A few usually settle
 // the answer, however many there are.
 
-part proofs/solver
+part proofs/one_plane, proofs/solver
 
 import vectors { vec2 }
 import ./constraints { HalfPlane }
 import ./disks { Vector, length_and_direction }
+import ./motion { is_ordinary_wish }
+import ./proofs/geometry { fits, is_unit }
 import ./speed { is_within, limit_speed }
 import ./tree { are_indexes }
 

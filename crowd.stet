@@ -10,6 +10,7 @@ import math { tau }
 import vectors { vec2 }
 import ./constraints { HalfPlane, constraint_from, reach_bounds }
 import ./disks { Disk, Timing, Vector }
+import ./motion { is_ordinary_wish }
 import ./solver { solve }
 import ./speed { is_within, limit_speed }
 import ./tree { Tree, are_indexes }
@@ -27,8 +28,28 @@ spec fn meets_all(disks: [Disk], at: Int, velocity: Vector, timing: Timing) -> B
   }
 }
 
+// Whether no disk but `other` is in reach of `disks[at]`.
+pub spec fn is_alone_with(disks: [Disk], at: Int, other: Int, timing: Timing) -> Bool {
+  0 <= at < disks.size and at != other and every third in 0..disks.size {
+    third == at
+      or third == other
+      or constraint_from(disks[at], disks[third], timing) is :out_of_reach
+  }
+}
+
+// Whether `other` is the only neighbor of `disks[at]`, and gives it a constraint that it can meet.
+spec fn has_room(disks: [Disk], at: Int, other: Int, timing: Timing) -> Bool {
+  opaque
+  0 <= other < disks.size
+    and is_alone_with(disks, at, other, timing)
+    and constraint_from(disks[at], disks[other], timing) is :keep_to(plane)
+    and plane.leaves_room(disks[at].velocity, disks[at].top_speed)
+    and is_ordinary_wish(disks[at].preferred, plane.offset)
+}
+
 // A choice is within its disk's top speed, is called safe just when it meets every constraint, and
-// is the preferred velocity if that would do.
+// is the preferred velocity if that would do. It's safe if its disk has room beside a single
+// neighbor.
 pub spec fn follows_rules(disks: [Disk], at: Int, choice: Choice, timing: Timing) -> Bool {
   opaque
   Disk { preferred, top_speed, .. } = disks.get(at) else return false
@@ -36,6 +57,7 @@ pub spec fn follows_rules(disks: [Disk], at: Int, choice: Choice, timing: Timing
   is_within(choice.velocity, top_speed)
     and choice.is_safe == meets_all(disks, at, choice.velocity, timing)
     and (not may_prefer or identical(choice.velocity, preferred))
+    and (choice.is_safe or every other in 0..disks.size { not has_room(disks, at, other, timing) })
 }
 
 // A choice names each other disk whose constraint it violates, and only those that it violates or
@@ -248,6 +270,12 @@ fn choice_for(disks: [Disk], rank: Int, nearby: [Int], timing: Timing) -> Choice
     steer(disk, threats)
   } else {
     fan_out(disks, rank, threats, timing)
+  }
+
+  prove every other in 0..disks.size {
+    if has_room(disks, rank, other, timing) { choice.is_safe }
+  } by {
+    room_is_found(disks, rank, other, nearby, threats, timing)
   }
 
   proof explained_by_threats(disks, rank, nearby, threats, choice, timing)

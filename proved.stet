@@ -4,7 +4,9 @@ import ./approach
 import ./constraints
 import ./courses
 import ./crowd
-import ./motion { are_apart, are_ordinary, has_ordinary_top_speed, have_clear_motion, stay_apart }
+import ./motion {
+  are_apart, are_ordinary, has_ordinary_top_speed, have_clear_motion, is_ordinary_wish, stay_apart,
+}
 import ./sidestep {
   Disk, Timing, Vector, choose_velocities, closest_approach, collision_courses, constraint_on,
 }
@@ -102,11 +104,20 @@ pub proof fn no_share_is_too_much(disk: Disk, other: Disk, timing: Timing) {
   constraints.room_holds_a_velocity(constraints.constraint_from(disk, other, timing), disk)
 }
 
-// Two disks that are apart, and have the floor to themselves, are both called safe.
-pub proof fn a_lone_pair_is_safe(a: Disk, b: Disk, timing: Timing) {
-  require are_ordinary(a, b), has_ordinary_top_speed(a), has_ordinary_top_speed(b)
-  require 1e-9 <= timing.horizon <= 1e9, (b.position - a.position).length() > a.radius + b.radius
-  claim if choose_velocities([a, b], timing) returns choices {
-    choices[0].is_safe and choices[1].is_safe
+// Two disks that are apart, with nothing else in reach, are both called safe. This says so of the
+// first, whatever is near the second.
+pub proof fn a_lone_pair_is_safe(all: [Disk], i: Int, j: Int, timing: Timing) {
+  require 0 <= i < all.size, 0 <= j < all.size, crowd.is_alone_with(all, i, j, timing)
+  require are_apart(all[i], all[j]), has_ordinary_top_speed(all[i]), has_ordinary_top_speed(all[j])
+  require 1e-9 <= timing.horizon <= 1e9
+  require if constraints.constraint_from(all[i], all[j], timing) is :keep_to(plane) {
+    is_ordinary_wish(all[i].preferred, plane.offset)
+  }
+
+  claim if choose_velocities(all, timing) returns choices { choices[i].is_safe }
+
+  constraints.a_neighbor_leaves_room(all[i], all[j], timing)
+  if choose_velocities(all, timing) returns choices {
+    crowd.safe_beside_one(all, i, j, choices[i], timing)
   }
 }

@@ -34,6 +34,71 @@ proof fn explained_by_threats(
   }
 }
 
+proof fn room_is_found(
+  disks: [Disk],
+  rank: Int,
+  other: Int,
+  nearby: [Int],
+  threats: Threats,
+  timing: Timing,
+) {
+  require has_room(disks, rank, other, timing), threats.come_from(disks, rank, nearby, timing)
+  require nearby.has(other) or constraint_from(disks[rank], disks[other], timing) is :out_of_reach
+
+  spec disk = disks[rank]
+  claim threats.permit(
+    solve(threats.planes, disk.preferred, disk.top_speed, disk.velocity).velocity
+  )
+
+  one_threat(disks, rank, other, nearby, threats, timing)
+  solver.one_plane_is_met(threats.planes, disk.preferred, disk.top_speed, disk.velocity)
+}
+
+proof fn one_threat(
+  disks: [Disk],
+  rank: Int,
+  other: Int,
+  nearby: [Int],
+  threats: Threats,
+  timing: Timing,
+) {
+  require 0 <= other < disks.size, is_alone_with(disks, rank, other, timing), nearby.has(other)
+  require threats.come_from(disks, rank, nearby, timing)
+  require constraint_from(disks[rank], disks[other], timing) is :keep_to(_)
+  claim threats.stack.is_empty() and threats.sources.size == 1 and threats.sources[0] == other
+
+  prove every third in threats.stack {
+    0 <= third < disks.size
+      and third != rank
+      and constraint_from(disks[rank], disks[third], timing) is :same_center
+  }
+
+  if threats.stack.size > 0 { prove threats.stack.has(threats.stack[0]) }
+  prove every third in threats.sources { third == other }
+  prove threats.sources.has(other)
+
+  if threats.sources.size > 1 { prove threats.sources[0] == threats.sources[1] }
+}
+
+proof fn same_room(
+  disks: [Disk],
+  sorted: [Disk],
+  order: [Int],
+  ranks: [Int],
+  index: Int,
+  other: Int,
+  timing: Timing,
+) {
+  require undoes(ranks, order), undoes(order, ranks), has_room(disks, index, other, timing)
+  require disks.size == sorted.size, disks.size == order.size
+  require every rank, disk in sorted { identical(disk, disks[order[rank]]) }
+  claim has_room(sorted, ranks[index], ranks[other], timing)
+
+  prove identical(sorted[ranks[index]], disks[index])
+    and identical(sorted[ranks[other]], disks[other])
+  prove is_alone_with(sorted, ranks[index], ranks[other], timing)
+}
+
 // Sorting the disks changes nobody's constraints.
 proof fn same_constraints(
   disks: [Disk],
@@ -81,6 +146,12 @@ proof fn renumbering_keeps_the_rules(
   prove every other in 0..disks.size {
     identical(sorted[ranks[other]], disks[other])
       and choice.constrained_by.has(other) == by_rank.constrained_by.has(ranks[other])
+  }
+
+  prove every other in 0..disks.size {
+    if has_room(disks, index, other, timing) { choice.is_safe }
+  } by {
+    same_room(disks, sorted, order, ranks, index, other, timing)
   }
 
   wish = limit_speed(disks[index].preferred, disks[index].top_speed)
@@ -159,4 +230,16 @@ pub proof fn safe_choice_is_permitted(
   require follows_rules(disks, at, choice, timing), choice.is_safe
   claim is_within(choice.velocity, disks[at].top_speed)
   claim constraint_from(disks[at], disks[other], timing).permits(choice.velocity)
+}
+
+pub proof fn safe_beside_one(disks: [Disk], at: Int, other: Int, choice: Choice, timing: Timing) {
+  require 0 <= other < disks.size, is_alone_with(disks, at, other, timing)
+  require follows_rules(disks, at, choice, timing)
+
+  spec constraint = constraint_from(disks[at], disks[other], timing)
+
+  require constraints.leaves_room_for(constraint, disks[at])
+  require if constraint is :keep_to(plane) { is_ordinary_wish(disks[at].preferred, plane.offset) }
+
+  claim choice.is_safe
 }

@@ -151,6 +151,18 @@ test "a lone pair is safe however slowly it moves, or would like to" (seed: u32)
   }
 }
 
+test "a lone pair is safe however fast it would like to go" (seed: u32) {
+  var rng = random.new(seed)
+  for _ in 0..100 {
+    var scene = lone_pair(edit rng)
+    for edit disk in scene.disks {
+      disk.preferred = random_vector(edit rng, random_size(edit rng, 0.0, 50.0))
+    }
+
+    expect_safe_and_clear(scene)
+  }
+}
+
 fn expect_marked_only_if_too_slow(a: Disk, b: Disk, scene: Scene) {
   deadline = scene.timing.parting else scene.timing.horizon
   spare = gap_after(a, b, 0.0) + (a.top_speed + b.top_speed) * deadline

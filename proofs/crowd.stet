@@ -72,12 +72,6 @@ proof fn one_threat(
       and third != rank
       and constraint_from(disks[rank], disks[third], timing) is :same_center
   }
-
-  if threats.stack.size > 0 { prove threats.stack.has(threats.stack[0]) }
-  prove every third in threats.sources { third == other }
-  prove threats.sources.has(other)
-
-  if threats.sources.size > 1 { prove threats.sources[0] == threats.sources[1] }
 }
 
 proof fn same_room(
@@ -93,10 +87,6 @@ proof fn same_room(
   require disks.size == sorted.size, disks.size == order.size
   require every rank, disk in sorted { identical(disk, disks[order[rank]]) }
   claim has_room(sorted, ranks[index], ranks[other], timing)
-
-  prove identical(sorted[ranks[index]], disks[index])
-    and identical(sorted[ranks[other]], disks[other])
-  prove is_alone_with(sorted, ranks[index], ranks[other], timing)
 }
 
 // Sorting the disks changes nobody's constraints.

@@ -16,10 +16,7 @@ pub proof fn one_plane_is_met(
   plane = planes[0]
   wanted = limit_speed(preferred, top_speed)
   sprint = limit_speed(plane.normal * top_speed, top_speed)
-  if top_speed == 0.0 {
-    all_the_same_at_rest(plane, wanted, limit_speed(present, top_speed), top_speed)
-    all_the_same_at_rest(plane, wanted, sprint, top_speed)
-  }
+  if top_speed == 0.0 { all_the_same_at_rest(plane, wanted, sprint, top_speed) }
 
   if not plane.permits(wanted) and plane.permits(sprint) {
     first = Attempt.first(plane, preferred, top_speed)
@@ -146,7 +143,6 @@ proof fn scale_in_numbers(length: F64, shadow: F64, offset: F64, top_speed: F64)
 
   sum = length + (offset - shadow)
   prove length <= sum and 1e-21 <= sum
-  prove offset.abs() <= 3.2 * sum
 }
 
 proof fn larger_scale_covers(attempt: Attempt, scale: F64) {
@@ -258,7 +254,7 @@ proof fn along_the_chord(offset: F64, wish: F64, top_speed: F64, scale: F64) {
 
 proof fn shorter_square(a: F64, b: F64) {
   require 0.0 <= b <= 1e10, -b <= a <= b
-  claim a * a <= b * b * (1.0 + 5e-16) + 1e-40 by { cases a >= 0.0 }
+  claim a * a <= b * b * (1.0 + 5e-16) + 1e-40
 }
 
 proof fn aim_is_on_the_edge(normal: Vector, offset: F64, along: F64, scale: F64) {
@@ -277,8 +273,6 @@ proof fn aim_is_in_the_circle(normal: Vector, offset: F64, along: F64, top_speed
 
   spec aim = normal * offset + normal.perpendicular() * along
   claim aim.length() <= top_speed * (1.0 + 3e-14)
-
-  prove aim.dot(aim) <= top_speed * top_speed * (1.0 + 5.8e-14)
 }
 
 proof fn margin_covers_it(offset: F64, aimed: F64, reached: F64, scale: F64) {
@@ -286,8 +280,6 @@ proof fn margin_covers_it(offset: F64, aimed: F64, reached: F64, scale: F64) {
   require offset + relative_margin * scale <= aimed + 3e-13 * scale
   require reached.abs() <= 2.0 * (6.0 * scale), aimed <= reached + 4e-14 * (6.0 * scale)
   claim reached >= offset
-
-  prove offset + 6e-13 * scale <= aimed
 
   prove offset + 1e-13 * scale <= reached
   prove offset <= offset + 1e-13 * scale

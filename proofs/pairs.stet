@@ -224,7 +224,7 @@ proof fn parts_add_up(
 
   HalfPlane { normal, offset } = joint
   opposite_shadows(normal, new_a, pace)
-  opposite_shadows(normal, new_b, pace)
+  opposite_shadows(normal, new_b, pace)  // b's part is measured against the normal.
   both_do_their_part(offset, parts.0, parts.1, shadows(normal, new_a), shadows(normal, new_b), pace)
 }
 

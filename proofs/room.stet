@@ -99,8 +99,6 @@ proof fn the_other_may_stop(offset: F64, top_speed: F64, spare: F64) {
 
   spec most = top_speed - min(hair * top_speed, spare / 2.0)
   claim most <= top_speed - hair * top_speed and offset - most <= 0.0
-
-  prove hair * top_speed < spare / 2.0
 }
 
 proof fn stopping_suits_an_obstacle(
@@ -130,7 +128,6 @@ proof fn sprint_is_enough(normal: Vector, top_speed: F64) {
 
   if top_speed == 0.0 {
     within_fits(sprint, top_speed)
-    no_shadow(normal, sprint, top_speed)
   } else {
     sprint_is_near(normal, top_speed)
     speed.slowing_is_slight(normal * top_speed, normal, top_speed, 1.01 * top_speed)

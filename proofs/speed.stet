@@ -31,10 +31,9 @@ proof fn scaled_length(v: Vector, top_speed: F64) {
   spec scaled = v * (top_speed / v.length())
   claim scaled.length() >= 0.6 * top_speed and (scaled * (1.0 - 1e-15)).length() >= 0.6 * top_speed
 
-  prove v.length() <= 2e9
   prove v.x.abs() >= 0.7 * v.length() or v.y.abs() >= 0.7 * v.length()
   scaled_coordinate(v.x, v.length(), top_speed)
-  scaled_coordinate(v.y, v.length(), top_speed)
+  scaled_coordinate(v.y, v.length(), top_speed)  // Either may be the long one.
   long_on_an_axis(scaled, top_speed)
   long_on_an_axis(scaled * (1.0 - 1e-15), top_speed)
 }
@@ -53,8 +52,6 @@ proof fn scaled_coordinate(x: F64, length: F64, top_speed: F64) {
 proof fn long_on_an_axis(v: Vector, size: F64) {
   require 1e-9 <= size <= 1e9, fits(v, 1e10), v.x.abs() >= 0.69 * size or v.y.abs() >= 0.69 * size
   claim v.length() >= 0.6 * size
-
-  geometry.fits_any_length(v)
 }
 
 proof fn factor_is_near_one(v: Vector, top_speed: F64) {

@@ -93,7 +93,7 @@ These are proved for each pair whose numbers are ordinary, whatever the other di
 The drawn crowds have their own horizons, parting times and units, and lie up to 1e15 disk widths from the origin.
 - A choice is the closest permitted velocity, or the least bad one if there's no room. It's compared with a slow model, with random rivals and with the tips of narrow wedges.
 - A disk that has room among several neighbors isn't marked, and nor are disks that touch along the axes and keep pace. The proofs would pass a solver that marked every such disk that it had to turn.
-- A lone pair is safe with smaller or larger preferred velocities than the proof covers. One that touches or overlaps is marked just when it can't part in time.
+- A lone pair is safe with smaller or larger preferred velocities than the proof covers. One that touches or overlaps is marked just when it shares a center or can't part in time, up to rounding.
 - A constraint asks for no more than it must, shares the effort and any shortfall by top speed, and hands over only what a disk can't manage. The proofs would pass one that was too strict, so long as it could be met.
 - Safe disks that touch or overlap come no closer, and part in time if either can move. Disks that share a center fan out, and still avoid their other neighbors.
 - `constrained_by` names every neighbor that had a say without being violated, and no bystanders when the top speed is far above the real speeds.

@@ -93,7 +93,7 @@ fn courses_from(disks: [Disk], first: Int, nearby: [Int], horizon: F64) -> List<
 
 // Encloses all that a disk covers within the horizon. It's padded, so that rounding can't hide a
 // graze that `approach_of` would report.
-fn path_bounds(disk: Disk, horizon: F64) -> Bounds {
+pub fn path_bounds(disk: Disk, horizon: F64) -> Bounds {
   travel = disk.velocity * horizon
   padded = padded_radius(disk.radius, travel.length(), disk.position.length())
   Bounds.around(disk.position, padded).joined(Bounds.around(disk.position + travel, padded))

@@ -18,6 +18,9 @@ pub data Disk {
   top_speed: F64,
 }
 
+// A straight segment with no thickness, which never moves and blocks from both sides.
+pub data Wall { start: Vector, end: Vector }
+
 pub data Timing {
   horizon: F64,          // How long the disks have to stay clear of each other.
   parting: F64? = none,  // How soon disks that already overlap have to part, if not by the horizon.
@@ -27,8 +30,8 @@ pub fn Timing.parting_time(self) -> F64 { @parting else @horizon }
 
 pub type Field = position | radius | velocity | preferred | top_speed
 
-// A disk is named by its index among those that were passed.
-pub type BadInput = disk(Int, Field) | horizon | parting
+// A disk or a wall is named by its index among those that were passed.
+pub type BadInput = disk(Int, Field) | horizon | parting | wall(Int)
 
 BadInput is Shown {
   fn text(self) -> Text {
@@ -36,6 +39,7 @@ BadInput is Shown {
       :disk(index, field) => "disk {index}: {field.name} must {field.allowed()}"
       :horizon => "the horizon must be from 1e-50 to 1e50"
       :parting => "the parting time must be from 1e-50 to 1e50"
+      :wall(index) => "wall {index}: its ends must have coordinates from -1e50 to 1e50"
     }
   }
 }
@@ -47,31 +51,42 @@ fn Field.allowed(self) -> Str {
   }
 }
 
-// These two say which input is accepted, apart from the code that checks it.
+// These three say which input is accepted, apart from the code that checks it.
 pub spec fn Disk.is_in_range(self) -> Bool {
   0.0 <= @radius <= 1e50
     and 0.0 <= @top_speed <= 1e50
     and every v in [@position, @velocity, @preferred] { v.x.abs() <= 1e50 and v.y.abs() <= 1e50 }
 }
 
+pub spec fn Wall.is_in_range(self) -> Bool {
+  every v in [@start, @end] { v.x.abs() <= 1e50 and v.y.abs() <= 1e50 }
+}
+
 pub spec fn Timing.is_in_range(self) -> Bool {
   1e-50 <= @horizon <= 1e50 and 1e-50 <= (@parting else @horizon) <= 1e50
 }
 
-// Whether a refusal blames a disk or a time that really is out of range.
-pub spec fn BadInput.is_true_of(self, disks: [Disk], timing: Timing?) -> Bool {
+// Whether a refusal blames a disk, a wall or a time that really is out of range.
+pub spec fn BadInput.is_true_of(self, disks: [Disk], walls: [Wall], timing: Timing?) -> Bool {
   match self {
     :disk(index, _) => disks.get(index) is some(disk) and not disk.is_in_range()
     :horizon => timing is some(given) and not Timing { horizon: given.horizon }.is_in_range()
     :parting => timing is some(given)
       and given.parting is some(time)
       and not Timing { horizon: time }.is_in_range()
+    :wall(index) => walls.get(index) is some(wall) and not wall.is_in_range()
   }
 }
 
 pub fn check_disks(disks: [Disk]) fails BadInput {
   for index, disk in disks {
     if disk.bad_field() is some(field) { fail :disk(index, field) }
+  }
+}
+
+pub fn check_walls(walls: [Wall]) fails BadInput {
+  for index, wall in walls {
+    if not is_vector(wall.start) or not is_vector(wall.end) { fail :wall(index) }
   }
 }
 

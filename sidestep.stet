@@ -8,17 +8,20 @@ must terminate
 
 import ./approach
 import ./constraints
+import ./contacts
 import ./courses
 import ./crowd
-import ./disks { check_disks, check_timing }
+import ./disks { check_disks, check_timing, check_walls }
 
 pub type Vector = disks.Vector
 pub type Disk = disks.Disk
+pub type Wall = disks.Wall
 pub type Timing = disks.Timing
 pub type Field = disks.Field
 pub type BadInput = disks.BadInput
 pub type Approach = approach.Approach
 pub type Collision = courses.Collision
+pub type WallContact = contacts.WallContact
 pub type HalfPlane = constraints.HalfPlane
 pub type Constraint = constraints.Constraint
 pub type Choice = crowd.Choice
@@ -27,7 +30,7 @@ pub type Choice = crowd.Choice
 // velocities together, since each counts on its neighbors to do their share.
 pub fn choose_velocities(all: [Disk], timing: Timing) -> List<Choice> fails BadInput {
   claim succeeds == (timing.is_in_range() and every disk in all { disk.is_in_range() })
-  claim if fails problem { problem.is_true_of(all, timing) }
+  claim if fails problem { problem.is_true_of(all, [], timing) }
   claim if succeeds { result.size == all.size }
   claim if succeeds {
     every index, choice in result { crowd.follows_rules(all, index, choice, timing) }
@@ -52,7 +55,7 @@ pub fn choose_velocities(all: [Disk], timing: Timing) -> List<Choice> fails BadI
 // Says when two disks will be closest, and when they'll touch, if both keep their velocities.
 pub fn closest_approach(a: Disk, b: Disk) -> Approach fails BadInput {
   claim succeeds == (a.is_in_range() and b.is_in_range())
-  claim if fails problem { problem.is_true_of([a, b], none) }
+  claim if fails problem { problem.is_true_of([a, b], [], none) }
   claim if succeeds { identical(result, approach.approach_of(a, b)) }
 
   check_disks([a, b])
@@ -63,7 +66,7 @@ pub fn closest_approach(a: Disk, b: Disk) -> Approach fails BadInput {
 // first. Each pair is judged as if the other disks weren't there.
 pub fn collision_courses(all: [Disk], horizon: F64) -> List<Collision> fails BadInput {
   claim succeeds == (Timing { horizon }.is_in_range() and every disk in all { disk.is_in_range() })
-  claim if fails problem { problem.is_true_of(all, Timing { horizon }) }
+  claim if fails problem { problem.is_true_of(all, [], Timing { horizon }) }
   claim if succeeds { courses.are_in_order(result) }
   claim if succeeds {
     every course in result { course.is_predicted(all, horizon) }
@@ -78,10 +81,34 @@ pub fn collision_courses(all: [Disk], horizon: F64) -> List<Collision> fails Bad
   courses.collisions_among(all, horizon)
 }
 
+// Lists the disks that will touch a wall within the horizon if they keep their velocities, soonest
+// first. Each disk and wall are judged as if the others weren't there.
+pub fn wall_contacts(all: [Disk], horizon: F64, walls: [Wall]) -> List<WallContact> fails BadInput {
+  claim succeeds
+    == (Timing { horizon }.is_in_range()
+      and (every disk in all { disk.is_in_range() })
+      and (every wall in walls { wall.is_in_range() }))
+
+  claim if fails problem { problem.is_true_of(all, walls, Timing { horizon }) }
+  claim if succeeds { contacts.are_in_order(result) }
+  claim if succeeds {
+    every contact in result { contact.is_predicted(all, walls, horizon) }
+  }
+
+  claim if succeeds {
+    every disk in 0..all.size { contacts.lists_all_of(result, all, disk, walls, horizon) }
+  }
+
+  check_disks(all)
+  check_walls(walls)
+  check_timing(Timing { horizon })
+  contacts.contacts_among(all, walls, horizon)
+}
+
 // Says which velocities `disk` may take, if `other` does its own share of the avoiding.
 pub fn constraint_on(disk: Disk, other: Disk, timing: Timing) -> Constraint fails BadInput {
   claim succeeds == (disk.is_in_range() and other.is_in_range() and timing.is_in_range())
-  claim if fails problem { problem.is_true_of([disk, other], timing) }
+  claim if fails problem { problem.is_true_of([disk, other], [], timing) }
   claim if succeeds {
     identical(result, constraints.constraint_from(disk, other, timing))
   }

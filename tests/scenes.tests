@@ -1,7 +1,7 @@
-// Disks for the tests to use.
+// Disks and walls for the tests to use.
 
 import random
-import sidestep { Disk, Timing, Vector }
+import sidestep { Disk, Timing, Vector, Wall }
 import vectors { vec2 }
 
 // A disk of radius 1 and top speed 2, which would like to keep going as it is.
@@ -127,4 +127,69 @@ pub fn least_gap(a: Disk, b: Disk, horizon: F64) -> F64 {
   closing = a.velocity - b.velocity
   approach = (b.position - a.position).dot(closing)
   gap_after(a, b, if approach > 0.0 { min(approach / closing.dot(closing), horizon) } else { 0.0 })
+}
+
+// A disk of radius 0.5 and top speed 2 at the origin, which would like to keep going as it is.
+pub fn robot(speed_x: F64, speed_y: F64) -> Disk {
+  Disk { ..walker(0.0, 0.0, speed_x, speed_y), radius: 0.5 }
+}
+
+pub fn wall(x: F64, y: F64, to_x: F64, to_y: F64) -> Wall {
+  Wall { start: vec2(x, y), end: vec2(to_x, to_y) }
+}
+
+// Walls among a scene's disks. Some meet, repeat or have no length, and some run along an axis or
+// through a center. Half have their ends on a grid, where a grid's disks just touch them.
+pub fn walls_among(scene: Scene, seed: u32) -> List<Wall> {
+  var rng = random.new(seed +% 2), walls = List<Wall>()
+  for _ in 0..rng.below(12) {
+    center = (rng.choice(scene.disks) else break).position
+    is_on_grid = rng.chance(0.5)
+    [from, to] = List.filled_by(2, _ => {
+      step = random_vector(edit rng, 4.0)
+      center + scene.meter * if is_on_grid { step.map(F64.round) / 2.0 } else { step }
+    }) else panic("two ends were asked for")
+
+    last = walls.last() else Wall { start: from, end: to }
+    walls.push(match rng.below(8) {
+      0 => Wall { start: from, end: from }
+      1 => Wall { start: last.end, end: last.start }
+      2 => Wall { start: last.end, end: to }
+      3 => Wall { start: from, end: vec2(from.x, to.y) }
+      4 => Wall { start: from, end: vec2(to.x, from.y) }
+      else => Wall { start: from, end: to }
+    })
+  }
+
+  walls
+}
+
+// A few walls whose ends come from all over the accepted range.
+pub fn extreme_walls(seed: u32) -> List<Wall> {
+  extreme_scene(~seed).disks.map(disk => Wall { start: disk.position, end: disk.velocity })
+}
+
+fn distance_to_segment(point: Vector, from: Vector, to: Vector) -> F64 {
+  along = to - from
+  share = if from == to { 0.0 } else { (point - from).dot(along) / along.dot(along) }
+  (from + along * share.clamp(0.0, 1.0) - point).length()
+}
+
+// The least distance from a disk's edge to a wall, if it keeps its velocity for a time. This
+// doesn't rely on the package's own geometry.
+pub fn least_gap_to(disk: Disk, barrier: Wall, time: F64) -> F64 {
+  (a, b) = (barrier.start - disk.position, barrier.end - disk.position)
+  (here, there) = (vec2(0.0, 0.0), disk.velocity * time)
+  var least = min(
+    min(distance_to_segment(here, a, b), distance_to_segment(there, a, b)),
+    min(distance_to_segment(a, here, there), distance_to_segment(b, here, there)),
+  )
+
+  // If its path crosses the wall's line, that may be nearer still.
+  (before, after) = ((b - a).cross(here - a), (b - a).cross(there - a))
+  if before * after < 0.0 {
+    least = min(least, distance_to_segment(there * (before / (before - after)), a, b))
+  }
+
+  least - disk.radius
 }

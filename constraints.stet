@@ -28,6 +28,7 @@ pub spec fn HalfPlane.presses_on(self, velocity: Vector, top_speed: F64) -> Bool
   not @permits(velocity) or @offset - @normal.dot(velocity) >= -2.0 * (1e-12 * top_speed)
 }
 
+// A wall gives `same_center` to a disk whose center is on it, and `out_of_reach` to any obstacle.
 pub type Constraint =
   | out_of_reach  // They can't touch within the horizon, even at top speed.
   | keep_to(HalfPlane)
@@ -171,7 +172,7 @@ fn share_of_effort(disk: Disk, other: Disk) -> F64 {
 //
 // Those that collide form a cone with a rounded tip, which is the circle of velocities that collide
 // just at the horizon. The half-plane touches that shape at its nearest point to `relative`.
-fn staying_clear(
+pub fn staying_clear(
   relative: Vector,
   toward: Vector,
   distance: F64,
@@ -202,7 +203,11 @@ fn staying_clear(
   }
 
   // The nearest point is on one of the cone's sides, and a tie goes to the right.
+  side_of_cone(toward, sine, is_left: leftward > 0.0)
+}
+
+pub fn side_of_cone(toward: Vector, sine: F64, is_left: Bool) -> HalfPlane {
   cosine = ((1.0 - sine) * (1.0 + sine)).sqrt()
-  sideways = if leftward > 0.0 { cosine } else { -cosine }
-  HalfPlane { normal: left * sideways - toward * sine, offset: 0.0 }
+  sideways = if is_left { cosine } else { -cosine }
+  HalfPlane { normal: toward.perpendicular() * sideways - toward * sine, offset: 0.0 }
 }

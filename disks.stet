@@ -22,16 +22,19 @@ pub data Disk {
 pub data Wall { start: Vector, end: Vector }
 
 pub data Timing {
-  horizon: F64,          // How long the disks have to stay clear of each other.
+  horizon: F64,  // How long the disks have to stay clear of each other.
   parting: F64? = none,  // How soon disks that already overlap have to part, if not by the horizon.
+  wall_horizon: F64? = none,  // How long they have to stay clear of walls, if not for the horizon.
 }
 
 pub fn Timing.parting_time(self) -> F64 { @parting else @horizon }
 
+pub fn Timing.wall_time(self) -> F64 { @wall_horizon else @horizon }
+
 pub type Field = position | radius | velocity | preferred | top_speed
 
 // A disk or a wall is named by its index among those that were passed.
-pub type BadInput = disk(Int, Field) | horizon | parting | wall(Int)
+pub type BadInput = disk(Int, Field) | horizon | parting | wall(Int) | wall_horizon
 
 BadInput is Shown {
   fn text(self) -> Text {
@@ -40,6 +43,7 @@ BadInput is Shown {
       :horizon => "the horizon must be from 1e-50 to 1e50"
       :parting => "the parting time must be from 1e-50 to 1e50"
       :wall(index) => "wall {index}: its ends must have coordinates from -1e50 to 1e50"
+      :wall_horizon => "the wall horizon must be from 1e-50 to 1e50"
     }
   }
 }
@@ -63,7 +67,9 @@ pub spec fn Wall.is_in_range(self) -> Bool {
 }
 
 pub spec fn Timing.is_in_range(self) -> Bool {
-  1e-50 <= @horizon <= 1e50 and 1e-50 <= (@parting else @horizon) <= 1e50
+  1e-50 <= @horizon <= 1e50
+    and 1e-50 <= (@parting else @horizon) <= 1e50
+    and 1e-50 <= (@wall_horizon else @horizon) <= 1e50
 }
 
 // Whether a refusal blames a disk, a wall or a time that really is out of range.
@@ -75,6 +81,9 @@ pub spec fn BadInput.is_true_of(self, disks: [Disk], walls: [Wall], timing: Timi
       and given.parting is some(time)
       and not Timing { horizon: time }.is_in_range()
     :wall(index) => walls.get(index) is some(wall) and not wall.is_in_range()
+    :wall_horizon => timing is some(given)
+      and given.wall_horizon is some(time)
+      and not Timing { horizon: time }.is_in_range()
   }
 }
 
@@ -93,6 +102,7 @@ pub fn check_walls(walls: [Wall]) fails BadInput {
 pub fn check_timing(timing: Timing) fails BadInput {
   if not is_time(timing.horizon) { fail :horizon }
   if not is_time(timing.parting_time()) { fail :parting }
+  if not is_time(timing.wall_time()) { fail :wall_horizon }
 }
 
 fn Disk.bad_field(self) -> Field? {

@@ -12,6 +12,7 @@ import ./contacts
 import ./courses
 import ./crowd
 import ./disks { check_disks, check_timing, check_walls }
+import ./wall_constraints
 
 pub type Vector = disks.Vector
 pub type Disk = disks.Disk
@@ -116,4 +117,18 @@ pub fn constraint_on(disk: Disk, other: Disk, timing: Timing) -> Constraint fail
   check_disks([disk, other])
   check_timing(timing)
   constraints.constraint_from(disk, other, timing)
+}
+
+// Says which velocities a wall leaves to a disk, which does all of the avoiding.
+pub fn wall_constraint_on(disk: Disk, wall: Wall, timing: Timing) -> Constraint fails BadInput {
+  claim succeeds == (disk.is_in_range() and wall.is_in_range() and timing.is_in_range())
+  claim if fails problem { problem.is_true_of([disk], [wall], timing) }
+  claim if succeeds {
+    identical(result, wall_constraints.constraint_from_wall(disk, wall, timing))
+  }
+
+  check_disks([disk])
+  check_walls([wall])
+  check_timing(timing)
+  wall_constraints.constraint_from_wall(disk, wall, timing)
 }

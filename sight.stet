@@ -57,3 +57,10 @@ pub fn Sight.distance(self) -> F64 {
 pub fn Sight.toward_line(self) -> Vector {
   if @height > 0.0 { @direction.perpendicular() } else { -@direction.perpendicular() }
 }
+
+// The unit vector that leads to the wall's nearest point, for a center that isn't on the wall.
+pub fn Sight.toward(self) -> Vector {
+  if @is_alongside() { return @toward_line() }
+  nearest = if @direction.dot(@start) >= 0.0 { @start } else { @end }
+  nearest / nearest.length()
+}

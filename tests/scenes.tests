@@ -72,7 +72,7 @@ pub fn scenes_of(seed: u32, count: Count, layout: Layout) -> List<Scene> {
   [Scene { disks: crowd, timing: Timing { horizon: 2.0 } }, random_setting(crowd, seed +% 1)]
 }
 
-// Gives a crowd its own horizon, parting time and units, and may move it far from the origin.
+// Gives a crowd its own horizons, parting time and units, and may move it far from the origin.
 fn random_setting(crowd: [Disk], seed: u32) -> Scene {
   var rng = random.new(seed)
 
@@ -91,7 +91,13 @@ fn random_setting(crowd: [Disk], seed: u32) -> Scene {
 
   horizon = if rng.chance(0.3) { F64(rng.between(1, 4)) } else { random_size(edit rng, -2.0, 3.0) }
   parting = if rng.chance(0.3) { none } else { some(random_size(edit rng, -2.0, 3.0) * second) }
-  Scene { disks, timing: Timing { horizon: horizon * second, parting }, meter, pace }
+  wall_horizon = if rng.chance(0.3) {
+    none
+  } else {
+    some(random_size(edit rng, -2.0, 3.0) * second)
+  }
+
+  Scene { disks, timing: Timing { horizon: horizon * second, parting, wall_horizon }, meter, pace }
 }
 
 // A few disks whose numbers come from all over the accepted range.
@@ -112,7 +118,12 @@ pub fn extreme_scene(seed: u32) -> Scene {
     }
   })
 
-  timing = Timing { horizon: sizes[4 + rng.below(6)], parting: sizes[4 + rng.below(6)] }
+  timing = Timing {
+    horizon: sizes[4 + rng.below(6)],
+    parting: sizes[4 + rng.below(6)],
+    wall_horizon: sizes[4 + rng.below(6)],
+  }
+
   Scene { disks, timing }
 }
 

@@ -23,6 +23,17 @@ internal fn HalfPlane.permits_a_sprint(self, top_speed: F64) -> Bool {
   @permits(limit_speed(@normal * top_speed, top_speed))
 }
 
+// What a disk never gives up of a wall's half-plane. That's all of it, unless it overlaps the wall,
+// and then it's going no deeper. So it may always stop.
+internal fn HalfPlane.firm_part(self) -> HalfPlane {
+  HalfPlane { ..self, offset: min(@offset, 0.0) }
+}
+
+// Whether a velocity is in the firm part, but for 1e-12 of its own size.
+internal fn HalfPlane.holds_back(self, velocity: Vector) -> Bool {
+  @firm_part().violation(velocity) <= 1e-12 * velocity.max_abs_component()
+}
+
 // Whether a velocity is outside the half-plane, or inside by at most 2e-12 of the top speed.
 pub spec fn HalfPlane.presses_on(self, velocity: Vector, top_speed: F64) -> Bool {
   not @permits(velocity) or @offset - @normal.dot(velocity) >= -2.0 * (1e-12 * top_speed)

@@ -35,12 +35,14 @@ const attempts = 32
 pub data Solution { velocity: Vector, limiting: List<Int> }
 
 // Finds the permitted velocity closest to `preferred`, or the least bad one if none is permitted.
-// `present` is the velocity that the disk has now.
+// `present` is the velocity that the disk has now. `walls` repeats the half-planes that come from
+// walls, and even the least bad velocity keeps to their firm parts.
 pub fn solve(
   planes: [HalfPlane],
   preferred: Vector,
   top_speed: F64,
   present: Vector = vec2(0.0, 0.0),
+  walls: [HalfPlane] = [],
 ) -> Solution {
   claim if top_speed >= 0.0 { is_within(result.velocity, top_speed) }
   claim if is_within(preferred, top_speed) and planes.all(plane => plane.permits(preferred)) {
@@ -60,6 +62,10 @@ pub fn solve(
     every index in result.limiting { planes[index].presses_on(result.velocity, top_speed) }
   }
 
+  claim all_permit(planes, result.velocity)
+    or result.velocity == vec2(0.0, 0.0)
+    or every wall in walls { wall.holds_back(result.velocity) }
+
   wanted = limit_speed(preferred, top_speed)
   if planes.all(plane => plane.permits(wanted)) {
     return Solution { velocity: wanted, limiting: [] }
@@ -68,17 +74,18 @@ pub fn solve(
   // The top speed alone would be a poor scale, since a caller may set it far above any real speed.
   needed_change = most_violated(planes, wanted).violation(wanted)
   var scale = min(max(wanted.length() + needed_change, smallest_scale), top_speed)
-  var velocity = best_velocity(planes, preferred, top_speed, relative_margin * scale)
+  var velocity = best_velocity(planes, walls, preferred, top_speed, relative_margin * scale)
 
   // The way out of a narrow wedge can be far faster, and then rounding would use up the margin.
   if velocity.length() > 10.0 * scale {
     scale = velocity.length()
-    velocity = best_velocity(planes, preferred, top_speed, relative_margin * scale)
+    velocity = best_velocity(planes, walls, preferred, top_speed, relative_margin * scale)
   }
 
   margin = relative_margin * scale
   velocity = nudged_inside(planes, velocity, present, top_speed, margin)
   velocity = or_carrying_on(planes, velocity, limit_speed(present, top_speed), top_speed)
+  velocity = or_stopping(planes, walls, velocity)
   prove every plane in planes {
     if top_speed >= 0.0 and is_limiting(plane, velocity, margin) {
       plane.presses_on(velocity, top_speed)
@@ -107,11 +114,17 @@ fn is_limiting(plane: HalfPlane, velocity: Vector, margin: F64) -> Bool {
   not plane.permits(velocity) or plane.violation(velocity) >= -2.0 * margin
 }
 
-fn best_velocity(planes: [HalfPlane], preferred: Vector, top_speed: F64, margin: F64) -> Vector {
+fn best_velocity(
+  planes: [HalfPlane],
+  walls: [HalfPlane],
+  preferred: Vector,
+  top_speed: F64,
+  margin: F64,
+) -> Vector {
   claim if top_speed >= 0.0 { is_within(result, top_speed) }
 
   aim = closest_permitted(planes, preferred, top_speed, margin)
-    else least_bad(planes, preferred, top_speed)
+    else least_bad_within(walls, planes, preferred, top_speed)
 
   velocity = limit_speed(aim, top_speed)
   if not all_permit(planes, velocity) { return velocity }
@@ -184,6 +197,12 @@ fn or_carrying_on(planes: [HalfPlane], answer: Vector, present: Vector, top_spee
   if planes.all(plane => plane.permits_a_sprint(top_speed)) { answer } else { present }
 }
 
+// Rounding can defeat the search in a very tight spot. A wall has to hold even then.
+fn or_stopping(planes: [HalfPlane], walls: [HalfPlane], answer: Vector) -> Vector {
+  if walls.all(wall => wall.holds_back(answer)) or all_permit(planes, answer) { return answer }
+  vec2(0.0, 0.0)
+}
+
 // Returns the velocity closest to `preferred` that's at least `margin` inside every half-plane, or
 // none if there isn't one.
 fn closest_permitted(
@@ -207,8 +226,37 @@ fn closest_permitted(
   velocity
 }
 
-// Returns the velocity whose worst violation is smallest, and of those the closest to `preferred`.
-fn least_bad(planes: [HalfPlane], preferred: Vector, top_speed: F64) -> Vector {
+// Returns the least bad of the velocities that the walls' firm parts permit.
+fn least_bad_within(
+  walls: [HalfPlane],
+  planes: [HalfPlane],
+  preferred: Vector,
+  top_speed: F64,
+) -> Vector {
+  firm = walls.map(wall => wall.firm_part())
+  var velocity = least_bad(planes, [], preferred, top_speed), taken = List<HalfPlane>()
+  for _ in firm {
+    worst = squared_up(most_violated(firm, velocity), taken)
+    if not exceeds(worst, velocity, 0.0) or taken.has(worst) { break }
+    taken.push(worst)
+    velocity = least_bad(planes, taken, preferred, top_speed)
+  }
+
+  velocity
+}
+
+// Makes a half-plane exactly opposite to another, if it's so but for rounding. Otherwise the two
+// would cross, and a disk that's wedged between parallel walls could slide only one way.
+fn squared_up(plane: HalfPlane, others: [HalfPlane]) -> HalfPlane {
+  opposite =
+    others.first_where(other => (other.normal + plane.normal).length() <= noise) else return plane
+
+  HalfPlane { ..plane, normal: -opposite.normal }
+}
+
+// Of the velocities that `firm` permits, returns the one whose worst violation is smallest, and of
+// those the closest to `preferred`.
+fn least_bad(planes: [HalfPlane], firm: [HalfPlane], preferred: Vector, top_speed: F64) -> Vector {
   var velocity = limit_speed(preferred, top_speed), allowed = -F64.infinity()
   var taken = List<HalfPlane>()
   for _ in planes {
@@ -218,7 +266,7 @@ fn least_bad(planes: [HalfPlane], preferred: Vector, top_speed: F64) -> Vector {
     // This half-plane is the worst at the new best velocity too. So go as far into it as can be
     // done without making another one worse than it. The present velocity shows that there's room,
     // so only rounding can find none, and then there's nothing left to gain.
-    limits = taken.filter_map(plane => no_worse_than(plane, worst))
+    limits = firm + taken.filter_map(plane => no_worse_than(plane, worst))
     velocity = furthest_along(worst.normal, limits, preferred, top_speed) else break
     allowed = worst.violation(velocity)
     taken.push(worst)

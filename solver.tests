@@ -18,7 +18,12 @@ test "there's no answer past the top speed, or between half-planes that don't me
   expect closest_permitted(opposed, vec2(0.0, 0.0), 5.0, 0.0) is none
 }
 
-data Problem { planes: List<HalfPlane>, preferred: Vector, top_speed: F64 }
+data Problem {
+  planes: List<HalfPlane>,
+  preferred: Vector,
+  top_speed: F64,
+  walls: List<HalfPlane> = [],
+}
 
 // Half of these have a few round angles and offsets, so that edges coincide, are parallel or meet
 // three at a point.
@@ -44,22 +49,31 @@ fn Problem.worst(self, v: Vector) -> F64 {
   @planes.map(p => p.offset - p.normal.x * v.x - p.normal.y * v.y).max() else panic("no planes")
 }
 
+fn Problem.is_within_walls(self, v: Vector) -> Bool {
+  @walls.all(p => p.normal.x * v.x + p.normal.y * v.y >= min(p.offset, 0.0) - 1e-12)
+}
+
 // The model tries every point where the answer could be, with each half-plane widened by `slack`.
+// A wall can be widened only until it lets the disk stand still.
 fn Problem.model(self, slack: F64) -> Vector? {
+  edges = @planes.map(p => HalfPlane { ..p, offset: p.offset - slack })
+    + @walls.map(p => HalfPlane { ..p, offset: min(p.offset, 0.0) })
+
   var points: List<Vector> = [@preferred, @preferred.normalize_or_zero() * @top_speed]
-  for a in @planes {
-    offset = a.offset - slack
+  for a in edges {
+    offset = a.offset
     points.push(@preferred + a.normal * (offset - a.normal.dot(@preferred)))
     along = vec2(a.normal.y, -a.normal.x) * (@top_speed * @top_speed - offset * offset).sqrt()
     points.extend([a.normal * offset + along, a.normal * offset - along])
-    for b in @planes {
-      x = offset * b.normal.y - (b.offset - slack) * a.normal.y
-      y = (b.offset - slack) * a.normal.x - offset * b.normal.x
+    for b in edges {
+      x = offset * b.normal.y - b.offset * a.normal.y
+      y = b.offset * a.normal.x - offset * b.normal.x
       points.push(vec2(x, y) / a.normal.cross(b.normal))
     }
   }
 
   points.retain(v => v.length() <= @top_speed + 1e-12 and @worst(v) <= slack + 1e-12)
+  points.retain(v => @is_within_walls(v))
   try points.min_by(v => (v - @preferred).length())
 }
 
@@ -105,20 +119,56 @@ fn Problem.least_slack(self) -> F64 {
     if @model(middle) is none { low = middle } else { high = middle }
   }
 
-  high
+  // The model's tolerances for a wall and for the rest add up, and leave it just a corner at first.
+  if @walls.is_empty() { high } else { high + 2e-12 }
 }
 
-test "a solution is permitted if there's room, and otherwise the least bad" (seed: u32) {
-  problem = random_problem(seed)
-  found = solve(problem.planes, problem.preferred, problem.top_speed).velocity
+fn expect_best_solution(problem: Problem) {
+  found = solve(problem.planes, problem.preferred, problem.top_speed, walls: problem.walls).velocity
   slack = problem.least_slack()
-  expect found.length() <= problem.top_speed
+  expect found.length() <= problem.top_speed and problem.is_within_walls(found)
   if slack < -1e-9 { expect problem.planes.all(plane => plane.permits(found)) }
   expect problem.worst(found) <= max(slack, 0.0) + 1e-9
 
   // Where an edge just touches the top speed's circle, the model's own slack moves its answer most.
   expected = problem.model(max(slack, 0.0)) else panic("the slack leaves room")
   expect (found - expected).length() < 1e-5
+}
+
+test "a solution is permitted if there's room, and otherwise the least bad" (seed: u32) {
+  expect_best_solution(random_problem(seed))
+}
+
+fn walled_problem(seed: u32) -> Problem {
+  var rng = random.new(~seed)
+  problem = random_problem(seed)
+  Problem { ..problem, walls: problem.planes.filter(_ => rng.chance(0.6)) }
+}
+
+test "with walls, it's the least bad of the velocities that they permit" (seed: u32) {
+  expect_best_solution(walled_problem(seed))
+}
+
+test "a disk that's pressed flat against a wall keeps the rest of its wish" {
+  expect_best_solution(walled_problem(430849530))
+}
+
+test "a wall doesn't give way, but being too slow to leave one is weighed like the rest" {
+  pushing = at_least(1.0, 0.0, 2.0)
+  for (wall, x) in [
+    (at_least(-1.0, 0.0, -0.25), 0.25),
+    (at_least(-1.0, 0.0, 1.0), 0.0),
+    (at_least(-1.0, 0.0, 3.0), -0.5),
+  ] {
+    expect solve([pushing, wall], vec2(3.0, 1.0), 5.0, walls: [wall])
+      == Solution { velocity: vec2(x, 1.0), limiting: [0, 1] }
+  }
+}
+
+test "a disk that's wedged between walls that are parallel but for rounding slides either way" {
+  walls = [at_least(1.0, each(1e-16, -1e-16), 0.5), at_least(-1.0, 0.0, each(0.2, 0.5, 0.9))]
+  wish = vec2(each(-1.0, 1.0), each(-1.0, 1.0))
+  expect (solve(walls, wish, 5.0, walls: walls).velocity - vec2(0.0, wish.y)).length() < 1e-14
 }
 
 // Each problem is built around a velocity that has room, from edges that are nearly parallel.

@@ -91,7 +91,7 @@ spec fn Attempt.retried(self, planes: [HalfPlane]) -> Attempt {
 }
 
 spec fn Attempt.best(self, planes: [HalfPlane]) -> Vector {
-  best_velocity(planes, @preferred, @top_speed, relative_margin * @scale)
+  best_velocity(planes, [], @preferred, @top_speed, relative_margin * @scale)
 }
 
 spec fn Attempt.wanted(self) -> Vector { limit_speed(@preferred, @top_speed) }
@@ -163,7 +163,7 @@ proof fn best_is_permitted(planes: [HalfPlane], attempt: Attempt) {
 
   spec margin = relative_margin * attempt.scale
   claim if attempt.plane.permits_a_sprint(attempt.top_speed) {
-    all_permit(planes, best_velocity(planes, attempt.preferred, attempt.top_speed, margin))
+    all_permit(planes, best_velocity(planes, [], attempt.preferred, attempt.top_speed, margin))
   }
 
   Attempt { plane, preferred, top_speed, scale } = attempt
@@ -209,7 +209,7 @@ proof fn closest_of_one(planes: [HalfPlane], preferred: Vector, top_speed: F64, 
 
 proof fn least_bad_of_one(planes: [HalfPlane], preferred: Vector, top_speed: F64) {
   require planes.size == 1, exceeds(planes[0], limit_speed(preferred, top_speed), -F64.infinity())
-  claim identical(least_bad(planes, preferred, top_speed), planes[0].normal * top_speed)
+  claim identical(least_bad_within([], planes, preferred, top_speed), planes[0].normal * top_speed)
 }
 
 proof fn edge_is_inside(attempt: Attempt, edge: Segment) {

@@ -34,6 +34,14 @@ internal fn HalfPlane.holds_back(self, velocity: Vector) -> Bool {
   @firm_part().violation(velocity) <= 1e-12 * velocity.max_abs_component()
 }
 
+// Whether a velocity keeps to a wall's half-plane, as even a marked disk's has to. This says what
+// `holds_back` is for, without using it.
+pub spec fn HalfPlane.is_kept_by(self, velocity: Vector) -> Bool {
+  @normal.dot(velocity) >= @offset
+    or velocity == vec2(0.0, 0.0)
+    or min(@offset, 0.0) - @normal.dot(velocity) <= 1e-12 * velocity.max_abs_component()
+}
+
 // Whether a velocity is outside the half-plane, or inside by at most 2e-12 of the top speed.
 pub spec fn HalfPlane.presses_on(self, velocity: Vector, top_speed: F64) -> Bool {
   not @permits(velocity) or @offset - @normal.dot(velocity) >= -2.0 * (1e-12 * top_speed)

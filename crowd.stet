@@ -1,47 +1,66 @@
 // Chooses a velocity for every disk.
 //
-// The work is done on the disks in an order that depends only on their values. Sums and ties then
-// come out the same, to the last bit, however the caller listed them. A disk's place in that order
-// is its rank.
+// The work is done on the disks and walls in an order that depends only on their values. Sums and
+// ties then come out the same, to the last bit, however the caller listed them. A place in that
+// order is a rank.
 
 part proofs/crowd
 
 import math { tau }
 import vectors { vec2 }
-import ./constraints { HalfPlane, constraint_from, reach_bounds }
-import ./disks { Disk, Timing, Vector }
+import ./constraints { Constraint, HalfPlane, constraint_from, reach_bounds }
+import ./disks { Disk, Timing, Vector, Wall }
 import ./motion { is_ordinary_wish }
-import ./solver { solve }
+import ./sight { wall_bounds, with_ends_in_order }
+import ./solver { Solution, solve }
 import ./speed { is_within, limit_speed }
 import ./tree { Tree, are_indexes }
+import ./wall_constraints { constraint_from_wall, wall_reach_bounds }
 
 pub data Choice {
   velocity: Vector,
   is_safe: Bool,  // Whether it meets every constraint. If not, it's the least bad velocity.
   constrained_by: List<Int>,  // The neighbors that it's up against or fails to avoid, in order.
+  walls: List<Int> = [],  // The same for walls.
 }
 
-// Whether a velocity for `disks[at]` meets the constraint from every other disk, near or far.
-spec fn meets_all(disks: [Disk], at: Int, velocity: Vector, timing: Timing) -> Bool {
-  0 <= at < disks.size and every other in 0..disks.size {
-    other == at or constraint_from(disks[at], disks[other], timing).permits(velocity)
-  }
+// Whether a velocity for `disks[at]` meets the constraint from every other disk and every wall,
+// near or far.
+spec fn meets_all(disks: [Disk], walls: [Wall], at: Int, velocity: Vector, timing: Timing) -> Bool {
+  0 <= at < disks.size
+    and (every other in 0..disks.size {
+      other == at or constraint_from(disks[at], disks[other], timing).permits(velocity)
+    })
+    and every wall in walls {
+      constraint_from_wall(disks[at], wall, timing).permits(velocity)
+    }
 }
 
-// Whether no disk but `other` is in reach of `disks[at]`.
-pub spec fn is_alone_with(disks: [Disk], at: Int, other: Int, timing: Timing) -> Bool {
-  0 <= at < disks.size and at != other and every third in 0..disks.size {
-    third == at
-      or third == other
-      or constraint_from(disks[at], disks[third], timing) is :out_of_reach
-  }
+// Whether no wall, and no disk but `other`, is in reach of `disks[at]`.
+pub spec fn is_alone_with(
+  disks: [Disk],
+  walls: [Wall],
+  at: Int,
+  other: Int,
+  timing: Timing,
+) -> Bool {
+  0 <= at < disks.size
+    and at != other
+    and (every third in 0..disks.size {
+      third == at
+        or third == other
+        or constraint_from(disks[at], disks[third], timing) is :out_of_reach
+    })
+    and every wall in walls {
+      constraint_from_wall(disks[at], wall, timing) is :out_of_reach
+    }
 }
 
-// Whether `other` is the only neighbor of `disks[at]`, and gives it a constraint that it can meet.
-spec fn has_room(disks: [Disk], at: Int, other: Int, timing: Timing) -> Bool {
+// Whether `other` is all that's near `disks[at]`, and gives it a constraint that it can meet.
+spec fn has_room(disks: [Disk], walls: [Wall], at: Int, other: Int, timing: Timing) -> Bool {
   opaque
   0 <= other < disks.size
-    and is_alone_with(disks, at, other, timing)
+    and is_alone_with(disks, walls, at, other, timing)
     and constraint_from(disks[at], disks[other], timing) is :keep_to(plane)
     and plane.leaves_room(disks[at].velocity, disks[at].top_speed)
     and is_ordinary_wish(disks[at].preferred, plane.offset)
@@ -49,26 +68,45 @@ spec fn has_room(disks: [Disk], at: Int, other: Int, timing: Timing) -> Bool {
 
 // A choice is within its disk's top speed, is called safe just when it meets every constraint, and
 // is the preferred velocity if that would do. It's safe if its disk has room beside a single
-// neighbor.
-pub spec fn follows_rules(disks: [Disk], at: Int, choice: Choice, timing: Timing) -> Bool {
+// neighbor. Safe or not, it gives up no wall.
+pub spec fn follows_rules(
+  disks: [Disk],
+  walls: [Wall],
+  at: Int,
+  choice: Choice,
+  timing: Timing,
+) -> Bool {
   opaque
   Disk { preferred, top_speed, .. } = disks.get(at) else return false
-  may_prefer = is_within(preferred, top_speed) and meets_all(disks, at, preferred, timing)
+  may_prefer = is_within(preferred, top_speed) and meets_all(disks, walls, at, preferred, timing)
   is_within(choice.velocity, top_speed)
-    and choice.is_safe == meets_all(disks, at, choice.velocity, timing)
+    and choice.is_safe == meets_all(disks, walls, at, choice.velocity, timing)
     and (not may_prefer or identical(choice.velocity, preferred))
-    and (choice.is_safe or every other in 0..disks.size { not has_room(disks, at, other, timing) })
+    and (choice.is_safe
+      or every other in 0..disks.size { not has_room(disks, walls, at, other, timing) })
+    and every wall in walls {
+      if constraint_from_wall(disks[at], wall, timing) is :keep_to(plane) {
+        plane.is_kept_by(choice.velocity)
+      }
+    }
 }
 
-// A choice names each other disk whose constraint it violates, and only those that it violates or
-// is up against. It names none twice, and none at all if only its top speed had a say.
-pub spec fn names_its_causes(disks: [Disk], at: Int, choice: Choice, timing: Timing) -> Bool {
+// A choice names each other disk and each wall whose constraint it violates, and only those that it
+// violates or is up against. It names none twice, and none at all if only its top speed had a say.
+pub spec fn names_its_causes(
+  disks: [Disk],
+  walls: [Wall],
+  at: Int,
+  choice: Choice,
+  timing: Timing,
+) -> Bool {
   opaque
   disk = disks.get(at) else return false
   names = choice.constrained_by
   are_indexes(names, disks.size)
-    and (names.is_empty()
-      or not meets_all(disks, at, limit_speed(disk.preferred, disk.top_speed), timing))
+    and ((names.is_empty() and choice.walls.is_empty())
+      or not meets_all(disks, walls, at, limit_speed(disk.preferred, disk.top_speed), timing))
+    and names_its_walls(disk, walls, choice, timing)
     and every other in 0..disks.size {
       if names.has(other) {
         other != at
@@ -80,54 +118,61 @@ pub spec fn names_its_causes(disks: [Disk], at: Int, choice: Choice, timing: Tim
     }
 }
 
-pub fn choices_for(disks: [Disk], timing: Timing) -> List<Choice> {
+spec fn names_its_walls(disk: Disk, walls: [Wall], choice: Choice, timing: Timing) -> Bool {
+  opaque
+  are_indexes(choice.walls, walls.size) and every index, wall in walls {
+    if choice.walls.has(index) {
+      constraint_from_wall(disk, wall, timing).presses_on(choice.velocity, disk.top_speed)
+    } else {
+      constraint_from_wall(disk, wall, timing).permits(choice.velocity)
+    }
+  }
+}
+
+pub fn choices_for(disks: [Disk], walls: [Wall], timing: Timing) -> List<Choice> {
   proved require every disk in disks { disk.top_speed >= 0.0 }
   claim result.size == disks.size
-  claim every index, choice in result { follows_rules(disks, index, choice, timing) }
-  claim every index, choice in result { names_its_causes(disks, index, choice, timing) }
-  claim every choice in result { choice.constrained_by.is_sorted() }
+  claim every index, choice in result { follows_rules(disks, walls, index, choice, timing) }
+  claim every index, choice in result { names_its_causes(disks, walls, index, choice, timing) }
+  claim every choice in result {
+    choice.constrained_by.is_sorted() and choice.walls.is_sorted()
+  }
 
-  // A mark depends only on the sorted list, and on the disk's place in it.
+  // A mark depends only on the sorted lists, and on the disk's place in its own.
   claim every index, choice in result {
     choice.is_safe
-      == choices_in_order(Ranking.of(disks).sorted, timing)[Ranking.of(disks).ranks[index]].is_safe
+      == choices_in_order(
+        ranked_disks(disks).sorted,
+        ranked_walls(walls).sorted,
+        timing,
+      )[ranked_disks(disks).ranks[index]].is_safe
   }
 
-  Ranking { sorted, order, ranks } = Ranking.of(disks)
-  by_rank = choices_in_order(sorted, timing)
-  choices = ranks.map(rank => by_rank[rank].renumbered(order))
-  prove every index, choice in choices {
-    follows_rules(disks, index, choice, timing) and names_its_causes(disks, index, choice, timing)
-  } by {
-    renumbering_keeps_the_rules(
-      disks,
-      sorted,
-      order,
-      ranks,
-      index,
-      by_rank[ranks[index]],
-      choice,
-      timing,
-    )
-  }
-
-  choices
+  (crowd, floor) = (ranked_disks(disks), ranked_walls(walls))
+  by_rank = choices_in_order(crowd.sorted, floor.sorted, timing)
+  crowd.ranks.map(rank => by_rank[rank].renumbered(crowd.order, floor.order))
 }
 
 // `order` leads from a rank to the caller's index, and `ranks` leads back.
-data Ranking { sorted: List<Disk>, order: List<Int>, ranks: List<Int> }
+data Ranking<T> { sorted: List<T>, order: List<Int>, ranks: List<Int> }
 
-fn Ranking.of(disks: [Disk]) -> Ranking {
-  claim result.sorted.size == disks.size and result.order.size == disks.size
+fn ranked_disks(disks: [Disk]) -> Ranking<Disk> { Ranking.of(disks, comes_before) }
+
+fn ranked_walls(walls: [Wall]) -> Ranking<Wall> {
+  Ranking.of(walls.map(with_ends_in_order), wall_comes_before)
+}
+
+fn Ranking.of<T: Plain + Copy>(items: [T], before: pure fn(T, T) -> Bool) -> Ranking<T> {
+  claim result.sorted.size == items.size and result.order.size == items.size
   claim undoes(result.ranks, result.order) and undoes(result.order, result.ranks)
-  claim every rank, disk in result.sorted { identical(disk, disks[result.order[rank]]) }
-  claim are_indexes(result.order, disks.size)
-  claim is_permutation(result.sorted, disks)
-  claim result.sorted.sorted(comes_before)
+  claim every rank, item in result.sorted { identical(item, items[result.order[rank]]) }
+  claim are_indexes(result.order, items.size)
+  claim is_permutation(result.sorted, items)
+  claim result.sorted.sorted(before)
 
-  order = disks.sorted_indexes(comes_before)
-  sorted = order.map(index => disks[index])
-  proof picks_each_once(disks, order, sorted)
+  order = items.sorted_indexes(before)
+  sorted = order.map(index => items[index])
+  proof picks_each_once(items, order, sorted)
   Ranking { sorted, ranks: inverse(order), order }
 }
 
@@ -147,15 +192,20 @@ fn inverse(order: [Int]) -> List<Int> {
   ranks
 }
 
-fn Choice.renumbered(self, order: [Int]) -> Choice {
-  proved require are_indexes(@constrained_by, order.size) and are_indexes(order, order.size)
-  claim are_indexes(result.constrained_by, order.size) and result.constrained_by.is_sorted()
-  claim result.constrained_by.size == @constrained_by.size
-  claim every rank, index in order {
-    result.constrained_by.has(index) == @constrained_by.has(rank)
+fn Choice.renumbered(self, disk_order: [Int], wall_order: [Int]) -> Choice {
+  Choice {
+    ..self,
+    constrained_by: indexes_of(@constrained_by, disk_order),
+    walls: indexes_of(@walls, wall_order),
   }
+}
 
-  Choice { ..self, constrained_by: @constrained_by.map(rank => order[rank]).sorted() }
+fn indexes_of(ranks: [Int], order: [Int]) -> List<Int> {
+  proved require are_indexes(ranks, order.size) and are_indexes(order, order.size)
+  claim are_indexes(result, order.size) and result.is_sorted() and result.size == ranks.size
+  claim every rank, index in order { result.has(index) == ranks.has(rank) }
+
+  ranks.map(rank => order[rank]).sorted()
 }
 
 fn comes_before(a: Disk, b: Disk) -> Bool { sort_key(a) < sort_key(b) }
@@ -176,25 +226,33 @@ fn sort_key(disk: Disk) -> (u64, u64, u64, u64, u64, u64, u64, u64) {
   )
 }
 
-// From here on, a disk is named by its rank.
-fn choices_in_order(disks: [Disk], timing: Timing) -> List<Choice> {
+fn wall_comes_before(a: Wall, b: Wall) -> Bool { wall_key(a) < wall_key(b) }
+
+fn wall_key(wall: Wall) -> (u64, u64, u64, u64) {
+  (wall.start.x.bits(), wall.start.y.bits(), wall.end.x.bits(), wall.end.y.bits())
+}
+
+// From here on, a disk or a wall is named by its rank.
+fn choices_in_order(disks: [Disk], walls: [Wall], timing: Timing) -> List<Choice> {
   proved require every disk in disks { disk.top_speed >= 0.0 }
   claim result.size == disks.size
-  claim every rank, choice in result { follows_rules(disks, rank, choice, timing) }
-  claim every rank, choice in result { names_its_causes(disks, rank, choice, timing) }
+  claim every rank, choice in result { follows_rules(disks, walls, rank, choice, timing) }
+  claim every rank, choice in result { names_its_causes(disks, walls, rank, choice, timing) }
 
   reaches = Tree.of(disks.map(disk => reach_bounds(disk, timing)))
+  floor = Tree.of(walls.map(wall => wall_bounds(with_ends_in_order(wall))))
   List.filled_by(disks.size, rank => {
     nearby = reaches.overlapping(reach_bounds(disks[rank], timing))
-    choice_for(disks, rank, nearby, timing)
+    near_walls = floor.overlapping(wall_reach_bounds(disks[rank], timing))
+    choice_for(disks, walls, rank, nearby, near_walls, timing)
   })
 }
 
-// What one disk has to avoid. `planes[i]` comes from the disk `sources[i]`.
+// The neighbors, or the walls, that one disk has to avoid. `planes[i]` comes from `sources[i]`.
 data Threats {
   planes: List<HalfPlane> = [],
   sources: List<Int> = [],
-  stack: List<Int> = [],  // The other disks that share its center.
+  stack: List<Int> = [],  // The other disks that share its center, or the walls that it's on.
 }
 
 spec fn Threats.permit(self, velocity: Vector) -> Bool {
@@ -219,7 +277,29 @@ spec fn Threats.come_from(self, disks: [Disk], rank: Int, nearby: [Int], timing:
     }
 }
 
-// Whether each half-plane has a source, and no disk is among the threats twice.
+// The same for the walls in `nearby`.
+spec fn Threats.come_from_walls(
+  self,
+  disk: Disk,
+  walls: [Wall],
+  nearby: [Int],
+  timing: Timing,
+) -> Bool {
+  @planes.size == @sources.size
+    and are_indexes(@sources, walls.size)
+    and are_indexes(@stack, walls.size)
+    and (every at, index in @sources {
+      constraint_from_wall(disk, walls[index], timing) is :keep_to(plane)
+        and identical(plane, @planes[at])
+    })
+    and every index in 0..walls.size {
+      constraint = constraint_from_wall(disk, walls[index], timing)
+      @sources.has(index) == (nearby.has(index) and constraint is :keep_to(_))
+        and @stack.has(index) == (nearby.has(index) and constraint is :same_center)
+    }
+}
+
+// Whether each half-plane has a source, and nothing is among the threats twice.
 spec fn Threats.are_distinct(self) -> Bool {
   @planes.size == @sources.size
     and @sources.all_distinct(other => other)
@@ -227,102 +307,111 @@ spec fn Threats.are_distinct(self) -> Bool {
     and every other in @sources { not @stack.has(other) }
 }
 
-// Whether a choice names the whole stack and each violated half-plane's source, and nobody else
-// but those that it's up against.
-spec fn Threats.explain(self, choice: Choice, disk: Disk) -> Bool {
-  names = choice.constrained_by
+// Whether `names` has the whole stack and each violated half-plane's source, and nothing else but
+// those that the velocity is up against.
+spec fn Threats.explain(self, names: [Int], velocity: Vector, top_speed: F64) -> Bool {
   @planes.size == @sources.size
     and names.all_distinct(other => other)
-    and (names.is_empty() or not @permit(limit_speed(disk.preferred, disk.top_speed)))
     and (every other in @stack { names.has(other) })
     and (every at, other in @sources {
       if names.has(other) {
-        @planes[at].presses_on(choice.velocity, disk.top_speed)
+        @planes[at].presses_on(velocity, top_speed)
       } else {
-        @planes[at].permits(choice.velocity)
+        @planes[at].permits(velocity)
       }
     })
     and every other in names { @stack.has(other) or @sources.has(other) }
 }
 
-// Returns the disks that some of the half-planes come from.
-fn Threats.sources_of(self, planes: [Int]) -> List<Int> {
-  proved require @sources.all_distinct(other => other) and are_indexes(planes, @sources.size)
-  claim result.all_distinct(other => other) and every other in result { @sources.has(other) }
-  claim every at, other in @sources { result.has(other) == planes.has(at) }
+// Returns the stack, and the sources of the half-planes in `limiting`. That numbers these ones from
+// `first`, and may have others.
+fn Threats.names(self, limiting: [Int], first: Size) -> List<Int> {
+  proved require @are_distinct() and limiting.all_distinct(at => at)
+  claim result.all_distinct(other => other)
+  claim every other in result { @stack.has(other) or @sources.has(other) }
+  claim every other in @stack { result.has(other) }
+  claim every at, other in @sources { result.has(other) == limiting.has(first + at) }
 
-  planes.map(at => @sources[at])
+  limiting.filter_map(at => if at >= first { @sources.get(at - first) } else { none }) + @stack
 }
 
-fn choice_for(disks: [Disk], rank: Int, nearby: [Int], timing: Timing) -> Choice {
+fn choice_for(
+  disks: [Disk],
+  walls: [Wall],
+  rank: Int,
+  nearby: [Int],
+  near_walls: [Int],
+  timing: Timing,
+) -> Choice {
   proved require 0 <= rank < disks.size and disks[rank].top_speed >= 0.0
-  proved require are_indexes(nearby, disks.size)
+  proved require are_indexes(nearby, disks.size) and are_indexes(near_walls, walls.size)
   proved require every other in 0..disks.size {
     nearby.has(other) or constraint_from(disks[rank], disks[other], timing) is :out_of_reach
   }
 
-  claim follows_rules(disks, rank, result, timing)
-  claim names_its_causes(disks, rank, result, timing)
+  proved require every index, wall in walls {
+    near_walls.has(index) or constraint_from_wall(disks[rank], wall, timing) is :out_of_reach
+  }
+
+  claim follows_rules(disks, walls, rank, result, timing)
+  claim names_its_causes(disks, walls, rank, result, timing)
 
   disk = disks[rank]
   threats = threats_to(disks, rank, nearby, timing)
-  choice = if threats.stack.is_empty() {
-    steer(disk, threats)
+  barriers = barriers_to(disk, walls, near_walls, timing)
+  wish = if threats.stack.is_empty() {
+    disk.preferred
   } else {
-    fan_out(disks, rank, threats, timing)
+    way_out(disks, rank, threats.stack, timing)
   }
 
-  prove every other in 0..disks.size {
-    if has_room(disks, rank, other, timing) { choice.is_safe }
-  } by {
-    room_is_found(disks, rank, other, nearby, threats, timing)
-  }
-
-  proof explained_by_threats(disks, rank, nearby, threats, choice, timing)
-  choice
+  steer(disk, wish, threats, barriers)
 }
 
-fn steer(disk: Disk, threats: Threats) -> Choice {
-  proved require disk.top_speed >= 0.0 and threats.are_distinct() and threats.stack.is_empty()
+fn steer(disk: Disk, wish: Vector, threats: Threats, barriers: Threats) -> Choice {
+  proved require disk.top_speed >= 0.0 and threats.are_distinct() and barriers.are_distinct()
   claim is_within(result.velocity, disk.top_speed)
-  claim result.is_safe == threats.permit(result.velocity)
-  claim threats.explain(result, disk)
-  claim if is_within(disk.preferred, disk.top_speed) and threats.permit(disk.preferred) {
-    identical(result.velocity, disk.preferred)
+  claim result.is_safe == (threats.permit(result.velocity) and barriers.permit(result.velocity))
+  claim threats.explain(result.constrained_by, result.velocity, disk.top_speed)
+  claim barriers.explain(result.walls, result.velocity, disk.top_speed)
+  claim every plane in barriers.planes { plane.is_kept_by(result.velocity) }
+  claim if is_within(wish, disk.top_speed) and threats.permit(wish) and barriers.permit(wish) {
+    identical(result.velocity, wish)
   }
 
-  solution = solve(threats.planes, disk.preferred, disk.top_speed, disk.velocity)
+  spec wanted = limit_speed(wish, disk.top_speed)
+  claim if threats.permit(wanted) and barriers.permit(wanted) {
+    result.constrained_by.is_empty() and result.walls.is_empty()
+  }
+
+  planes = threats.planes + barriers.planes
+  Solution { velocity, limiting } =
+    solve(planes, wish, disk.top_speed, disk.velocity, barriers.planes)
+  has_a_side = threats.stack.is_empty() and barriers.stack.is_empty()
   Choice {
-    velocity: solution.velocity,
-    is_safe: threats.planes.all(plane => plane.permits(solution.velocity)),
-    constrained_by: threats.sources_of(solution.limiting),
+    velocity,
+    is_safe: has_a_side and planes.all(plane => plane.permits(velocity)),
+    constrained_by: threats.names(limiting, 0),
+    walls: barriers.names(limiting, threats.planes.size),
   }
 }
 
 // Disks that share a center each get a direction of their own, as if they stood around a ring.
 // Between identical disks, only the caller's order can say which goes where. So they're all marked,
-// or the marks could depend on that order.
-fn fan_out(disks: [Disk], rank: Int, threats: Threats, timing: Timing) -> Choice {
-  proved require 0 <= rank < disks.size and disks[rank].top_speed >= 0.0
-  proved require threats.are_distinct() and not threats.stack.is_empty()
-  proved require are_indexes(threats.stack, disks.size)
-  claim is_within(result.velocity, disks[rank].top_speed) and not result.is_safe
-  claim threats.explain(result, disks[rank])
+// or the marks could depend on that order. The direction is arbitrary, so it's only a wish, and
+// gives way to the other neighbors and the walls.
+fn way_out(disks: [Disk], rank: Int, stack: [Int], timing: Timing) -> Vector {
+  proved require 0 <= rank < disks.size and are_indexes(stack, disks.size)
 
   disk = disks[rank]
   var widest = disk.radius
-  for other in threats.stack { widest = max(widest, disks[other].radius) }
+  for other in stack { widest = max(widest, disks[other].radius) }
   pace = min(max(widest / timing.parting_time(), disk.preferred.length()), disk.top_speed)
 
   // The ring starts off the axes, so that an aisle along one can't block both of a pair.
-  place = F64(threats.stack.count(other => other < rank)) / F64(threats.stack.size + 1)
+  place = F64(stack.count(other => other < rank)) / F64(stack.size + 1)
   angle = 1.0 + tau * place
-
-  // The direction is arbitrary, so it's only a wish, and gives way to the other neighbors.
-  outward = vec2(angle.cos(), angle.sin()) * pace
-  solution = solve(threats.planes, outward, disk.top_speed, disk.velocity)
-  neighbors = threats.sources_of(solution.limiting)
-  Choice { velocity: solution.velocity, is_safe: false, constrained_by: neighbors + threats.stack }
+  vec2(angle.cos(), angle.sin()) * pace
 }
 
 fn threats_to(disks: [Disk], rank: Int, nearby: [Int], timing: Timing) -> Threats {
@@ -340,16 +429,35 @@ fn threats_to(disks: [Disk], rank: Int, nearby: [Int], timing: Timing) -> Threat
   for done, other in nearby {
     invariant threats.come_from(disks, rank, nearby[..done], timing)
 
-    if other == rank { continue }
-    match constraint_from(disks[rank], disks[other], timing) {
-      :out_of_reach => {}
-      :same_center => threats.stack.push(other)
-      :keep_to(plane) => {
-        threats.planes.push(plane)
-        threats.sources.push(other)
-      }
+    if other != rank {
+      threats.add(other, constraint_from(disks[rank], disks[other], timing))
     }
   }
 
   threats
+}
+
+fn barriers_to(disk: Disk, walls: [Wall], nearby: [Int], timing: Timing) -> Threats {
+  proved require are_indexes(nearby, walls.size)
+  claim result.come_from_walls(disk, walls, nearby, timing)
+
+  var barriers = Threats {}
+  for done, index in nearby {
+    invariant barriers.come_from_walls(disk, walls, nearby[..done], timing)
+
+    barriers.add(index, constraint_from_wall(disk, walls[index], timing))
+  }
+
+  barriers
+}
+
+inline fn Threats.add(edit self, source: Int, constraint: Constraint) {
+  match constraint {
+    :out_of_reach => {}
+    :same_center => @stack.push(source)
+    :keep_to(plane) => {
+      @planes.push(plane)
+      @sources.push(source)
+    }
+  }
 }

@@ -8,7 +8,7 @@ import ./motion {
   are_apart, are_ordinary, has_ordinary_top_speed, have_clear_motion, is_ordinary_wish, stay_apart,
 }
 import ./sidestep {
-  Disk, Timing, Vector, choose_velocities, closest_approach, collision_courses, constraint_on,
+  Disk, Timing, Vector, Wall, choose_velocities, closest_approach, collision_courses, constraint_on,
 }
 import ./speed
 
@@ -30,18 +30,28 @@ pub proof fn all_of_a_top_speed_may_be_used(velocity: Vector, top_speed: F64) {
   claim speed.is_within(velocity, top_speed)
 }
 
-// If `b` is `a` in another order, then a disk gets the same mark wherever it stands in either.
-pub proof fn reordering_changes_no_mark(a: [Disk], b: [Disk], i: Int, j: Int, timing: Timing) {
+// If `b` is `a` in another order, then a disk gets the same mark wherever it stands in either. The
+// walls may be in another order too.
+pub proof fn reordering_changes_no_mark(
+  a: [Disk],
+  b: [Disk],
+  i: Int,
+  j: Int,
+  timing: Timing,
+  walls_a: [Wall],
+  walls_b: [Wall],
+) {
   require is_permutation(a, b), 0 <= i < a.size, 0 <= j < b.size, identical(a[i], b[j])
-  claim if choose_velocities(a, timing) returns for_a
-      and choose_velocities(b, timing) returns for_b {
+  require is_permutation(walls_a, walls_b)
+  claim if choose_velocities(a, timing, walls_a) returns for_a
+      and choose_velocities(b, timing, walls_b) returns for_b {
     for_a[i].is_safe == for_b[j].is_safe
   }
 
   if timing.is_in_range()
       and (every disk in a { disk.is_in_range() })
       and (every disk in b { disk.is_in_range() }) {
-    crowd.marks_ignore_order(a, b, i, j, timing)
+    crowd.marks_ignore_order(a, b, i, j, timing, walls_a, walls_b)
   }
 }
 
@@ -66,20 +76,22 @@ pub proof fn no_course_is_missed(all: [Disk], first: Int, second: Int, horizon: 
 }
 
 // Two disks that are apart, and are both called safe, don't run into each other within the horizon.
-pub proof fn safe_disks_stay_apart(all: [Disk], i: Int, j: Int, timing: Timing) {
+pub proof fn safe_disks_stay_apart(all: [Disk], walls: [Wall], i: Int, j: Int, timing: Timing) {
   require 0 <= i < all.size, 0 <= j < all.size, i != j, 1e-9 <= timing.horizon <= 1e9
   require are_ordinary(all[i], all[j]),
     has_ordinary_top_speed(all[i]),
     has_ordinary_top_speed(all[j])
-  claim if choose_velocities(all, timing) returns choices
+  claim if choose_velocities(all, timing, walls) returns choices
       and choices[i].is_safe
       and choices[j].is_safe {
     stay_apart(all[i], all[j], choices[i].velocity, choices[j].velocity, timing.horizon)
   }
 
-  if choose_velocities(all, timing) returns choices and choices[i].is_safe and choices[j].is_safe {
-    crowd.safe_choice_is_permitted(all, i, j, choices[i], timing)
-    crowd.safe_choice_is_permitted(all, j, i, choices[j], timing)
+  if choose_velocities(all, timing, walls) returns choices
+      and choices[i].is_safe
+      and choices[j].is_safe {
+    crowd.safe_choice_is_permitted(all, walls, i, j, choices[i], timing)
+    crowd.safe_choice_is_permitted(all, walls, j, i, choices[j], timing)
     constraints.permitted_velocities_are_safe(
       all[i],
       all[j],
@@ -106,18 +118,18 @@ pub proof fn no_share_is_too_much(disk: Disk, other: Disk, timing: Timing) {
 
 // Two disks that are apart, with nothing else in reach, are both called safe. This says so of the
 // first, whatever is near the second.
-pub proof fn a_lone_pair_is_safe(all: [Disk], i: Int, j: Int, timing: Timing) {
-  require 0 <= i < all.size, 0 <= j < all.size, crowd.is_alone_with(all, i, j, timing)
+pub proof fn a_lone_pair_is_safe(all: [Disk], walls: [Wall], i: Int, j: Int, timing: Timing) {
+  require 0 <= i < all.size, 0 <= j < all.size, crowd.is_alone_with(all, walls, i, j, timing)
   require are_apart(all[i], all[j]), has_ordinary_top_speed(all[i]), has_ordinary_top_speed(all[j])
   require 1e-9 <= timing.horizon <= 1e9
   require if constraints.constraint_from(all[i], all[j], timing) is :keep_to(plane) {
     is_ordinary_wish(all[i].preferred, plane.offset)
   }
 
-  claim if choose_velocities(all, timing) returns choices { choices[i].is_safe }
+  claim if choose_velocities(all, timing, walls) returns choices { choices[i].is_safe }
 
   constraints.a_neighbor_leaves_room(all[i], all[j], timing)
-  if choose_velocities(all, timing) returns choices {
-    crowd.safe_beside_one(all, i, j, choices[i], timing)
+  if choose_velocities(all, timing, walls) returns choices {
+    crowd.safe_beside_one(all, walls, i, j, choices[i], timing)
   }
 }

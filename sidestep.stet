@@ -29,17 +29,24 @@ pub type Choice = crowd.Choice
 
 // Returns a choice for each disk, in the same order. The disks are meant to take up their new
 // velocities together, since each counts on its neighbors to do their share.
-pub fn choose_velocities(all: [Disk], timing: Timing) -> List<Choice> fails BadInput {
-  claim succeeds == (timing.is_in_range() and every disk in all { disk.is_in_range() })
-  claim if fails problem { problem.is_true_of(all, [], timing) }
+pub fn choose_velocities(all: [Disk], timing: Timing, walls: [Wall] = []) -> List<Choice>
+    fails BadInput {
+  claim succeeds
+    == (timing.is_in_range()
+      and (every disk in all { disk.is_in_range() })
+      and (every wall in walls { wall.is_in_range() }))
+
+  claim if fails problem { problem.is_true_of(all, walls, timing) }
   claim if succeeds { result.size == all.size }
   claim if succeeds {
-    every index, choice in result { crowd.follows_rules(all, index, choice, timing) }
+    every index, choice in result { crowd.follows_rules(all, walls, index, choice, timing) }
   }
 
   claim if succeeds {
     every index, choice in result {
-      crowd.names_its_causes(all, index, choice, timing) and choice.constrained_by.is_sorted()
+      crowd.names_its_causes(all, walls, index, choice, timing)
+        and choice.constrained_by.is_sorted()
+        and choice.walls.is_sorted()
     }
   }
 
@@ -49,8 +56,9 @@ pub fn choose_velocities(all: [Disk], timing: Timing) -> List<Choice> fails BadI
   }
 
   check_disks(all)
+  check_walls(walls)
   check_timing(timing)
-  crowd.choices_for(all, timing)
+  crowd.choices_for(all, walls, timing)
 }
 
 // Says when two disks will be closest, and when they'll touch, if both keep their velocities.

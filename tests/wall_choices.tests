@@ -1,0 +1,272 @@
+import random
+import sidestep {
+  Choice, Constraint, Disk, HalfPlane, Timing, Vector, Wall, choose_velocities, constraint_on,
+  wall_constraint_on,
+}
+import vectors { vec2 }
+import ./scenes {
+  Count, Layout, Scene, extreme_scene, extreme_walls, least_gap, least_gap_to, random_vector, robot,
+  scenes_of, wall, walls_among,
+}
+
+const timing = Timing { horizon: 2.0 }
+const hurried = Timing { horizon: 2.0, parting: 0.5 }
+
+fn safe(x: F64, y: F64, take walls: List<Int>) -> Choice {
+  Choice { velocity: vec2(x, y), is_safe: true, constrained_by: [], walls }
+}
+
+fn marked(x: F64, y: F64, take walls: List<Int>) -> Choice {
+  Choice { ..safe(x, y, walls), is_safe: false }
+}
+
+fn expect_first(choices: [Choice], expected: Choice) {
+  expect Choice { ..choices[0], velocity: expected.velocity } == expected
+  expect (choices[0].velocity - expected.velocity).length() < 1e-5
+}
+
+test "a disk slows for a wall, unless the wall horizon is short" {
+  shelf = wall(-10.0, 1.5, 10.0, 1.5)
+  expect_first(choose_velocities([robot(1.0, 1.0)], timing, [shelf]), safe(1.0, 0.5, [0]))
+
+  brisk = Timing { ..timing, wall_horizon: each(0.5, 0.25) }
+  expect choose_velocities([robot(1.0, 1.0)], brisk, [shelf]) == [safe(1.0, 1.0, [])]
+}
+
+test "a disk that heads into a corner names both walls" {
+  walls = [wall(-10.0, 1.5, 10.0, 1.5), wall(1.0, -10.0, 1.0, 10.0)]
+  expect_first(choose_velocities([robot(1.0, 1.0)], timing, walls), safe(0.25, 0.5, [0, 1]))
+}
+
+test "a disk goes round a wall's end, and to the right of a wall of no length" {
+  (to_y, y) = each((10.0, -0.35503), (0.0, -0.35503), (-10.0, 0.35503))
+  choices = choose_velocities([robot(1.0, 0.0)], timing, [wall(1.3, 0.0, 1.3, to_y)])
+  expect_first(choices, safe(0.85207, y, [0]))
+}
+
+test "a disk that fits through a door carries on" {
+  walls = [wall(1.0, 0.6, 1.0, 5.0), wall(1.0, -0.6, 1.0, -5.0)]
+  expect choose_velocities([robot(1.0, 0.0)], timing, walls) == [safe(1.0, 0.0, [])]
+}
+
+test "a wall doesn't give way to a neighbor, as an obstacle does" {
+  post = Disk { ..robot(0.0, 0.0), position: vec2(-0.75, 0.0), top_speed: 0.0 }
+  expect choose_velocities([robot(0.0, 1.0), post], hurried, [wall(0.5, -10.0, 0.5, 10.0)])[0]
+    == Choice { ..marked(0.0, 1.0, [0]), constrained_by: [1] }
+
+  disks = [robot(0.0, 1.0), post, Disk { ..post, position: vec2(1.0, 0.0) }]
+  expect choose_velocities(disks, hurried)[0].velocity == vec2(0.25, 1.0)
+}
+
+test "a disk backs out of a wall, but not deeper into another" {
+  (above, below) = (wall(-10.0, 0.25, 10.0, 0.25), wall(-10.0, -0.4, 10.0, -0.4))
+  expect_first(choose_velocities([robot(0.0, 0.0)], hurried, [above]), safe(0.0, -0.5, [0]))
+  expect choose_velocities([robot(0.0, 0.0)], hurried, [above, below]) == [marked(0.0, 0.0, [0, 1])]
+}
+
+test "a wall through a disk's center marks it and doesn't steer it, and leaves an obstacle alone" {
+  (disk, through) = (robot(1.0, 0.0), wall(0.0, -1.0, 0.0, 1.0))
+  expect choose_velocities([disk], timing, [through]) == [marked(1.0, 0.0, [0])]
+  expect choose_velocities([Disk { ..disk, top_speed: 0.0 }], timing, [through])
+    == [safe(0.0, 0.0, [])]
+
+  walls = [wall(1.0, -10.0, 1.0, 10.0), through]
+  expect_first(choose_velocities([disk], timing, walls), marked(0.25, 0.0, [0, 1]))
+}
+
+test "a wall or a wall horizon that can't be used is refused" {
+  (disks, good) = ([robot(1.0, 0.0)], wall(1.0, 0.0, 1.0, 1.0))
+  expect choose_velocities(disks, timing, [good, wall(1.0, F64.nan(), 1.0, 1.0)]) fails :wall(1)
+  expect choose_velocities(disks, Timing { ..timing, wall_horizon: 0.0 }, [
+    good,
+  ]) fails :wall_horizon
+}
+
+test "a disk slides either way along a slanted aisle that's too narrow for it" {
+  speed = each(1.0, -1.0)
+  for degrees in 0..360 {
+    along = vec2(F64(degrees).to_radians().cos(), F64(degrees).to_radians().sin())
+    (left, right) = (along.perpendicular() * 0.3, along.perpendicular() * -0.45)
+    walls = [
+      Wall { start: left - along * 7.0, end: left + along * 5.0 },
+      Wall { start: right - along * 3.0, end: right + along * 11.0 },
+    ]
+
+    wish = along * speed
+    choices = choose_velocities([robot(wish.x, wish.y)], hurried, walls)
+    expect_first(choices, marked(wish.x, wish.y, [0, 1]))
+  }
+}
+
+// Each drawn scene has some of its disks twice, so that stacks meet walls too.
+fn stacked_scenes(seed: u32, count: Count, layout: Layout) -> List<Scene> {
+  scenes_of(seed, count, layout)
+    .map(scene => Scene { ..scene, disks: scene.disks + scene.disks.first_items(Int(seed % 3)) })
+}
+
+test "no disk, safe or not, is sent into a wall or deeper into one" (
+  seed: u32,
+  count: Count,
+  layout: Layout,
+) {
+  for scene in stacked_scenes(seed, count, layout) {
+    walls = walls_among(scene, seed)
+    horizon = scene.timing.wall_horizon else scene.timing.horizon
+    for i, choice in choose_velocities(scene.disks, scene.timing, walls) {
+      disk = Disk { ..scene.disks[i], velocity: choice.velocity }
+      tolerance = 1e-11 * (scene.meter + choice.velocity.length() * horizon)
+      for barrier in walls {
+        expect least_gap_to(disk, barrier, horizon)
+            > min(least_gap_to(disk, barrier, 0.0), 0.0) - tolerance
+          or wall_constraint_on(disk, barrier, scene.timing) is :same_center
+      }
+    }
+  }
+}
+
+test "two safe disks don't run into each other among walls" (seed: u32, layout: Layout) {
+  for scene in scenes_of(seed, 20, layout) {
+    choices = choose_velocities(scene.disks, scene.timing, walls_among(scene, seed))
+    moved = List.filled_by(20, i => Disk { ..scene.disks[i], velocity: choices[i].velocity })
+    for i, a in moved {
+      for j, b in moved[..i] {
+        if choices[i].is_safe and choices[j].is_safe {
+          expect least_gap(a, b, scene.timing.horizon)
+            > min(least_gap(a, b, 0.0), 0.0) - 1e-9 * scene.meter
+        }
+      }
+    }
+  }
+}
+
+// The constraints on one disk from each other disk, and from each wall.
+fn constraints_on(index: Int, scene: Scene, walls: [Wall]) -> (List<Constraint>, List<Constraint>) {
+  disk = scene.disks[index]
+  var from_disks = scene.disks.map(other => constraint_on(disk, other, scene.timing))
+  from_disks[index] = :out_of_reach
+  (from_disks, walls.map(barrier => wall_constraint_on(disk, barrier, scene.timing)))
+}
+
+fn expect_right_names(
+  names: [Int],
+  constraints: [Constraint],
+  velocity: Vector,
+  pace: F64,
+  was_turned: Bool,
+) {
+  expect names.is_sorted() and Set.of(names).size == names.size
+  for index, constraint in constraints {
+    match constraint {
+      :out_of_reach => { expect not names.has(index) }
+      :same_center => { expect names.has(index) }
+      :keep_to(plane) => {
+        (room, speed) = (-plane.violation(velocity), velocity.length())
+        if names.has(index) {
+          expect room <= 1e-10 * (pace + speed)
+        } else {
+          expect room >= if was_turned { 1e-14 * speed } else { 0.0 }
+        }
+      }
+    }
+  }
+}
+
+fn expect_rules_hold(scene: Scene, walls: [Wall]) {
+  for i, choice in choose_velocities(scene.disks, scene.timing, walls) {
+    Disk { preferred, top_speed, .. } = scene.disks[i]
+    (from_disks, from_walls) = constraints_on(i, scene, walls)
+    all = from_disks + from_walls
+    expect choice.velocity.length() <= top_speed
+    expect choice.is_safe == all.all(constraint => constraint.permits(choice.velocity))
+    if preferred.x.hypot(preferred.y) <= top_speed and all.all(c => c.permits(preferred)) {
+      expect choice == safe(preferred.x, preferred.y, [])
+    }
+
+    // A wish that's granted may happen to lie on an edge, which then had no say.
+    wish = preferred.normalize_or_zero() * min(preferred.length(), top_speed)
+    was_turned = (choice.velocity - wish).length() > 1e-14 * choice.velocity.length()
+      and not from_disks.has(:same_center)
+
+    expect_right_names(choice.constrained_by, from_disks, choice.velocity, scene.pace, was_turned)
+    expect_right_names(choice.walls, from_walls, choice.velocity, scene.pace, was_turned)
+  }
+}
+
+test "speeds, wishes, marks and names follow the rules" (seed: u32, count: Count, layout: Layout) {
+  for scene in stacked_scenes(seed, count, layout) {
+    expect_rules_hold(scene, walls_among(scene, seed))
+  }
+}
+
+test "the rules hold at the ends of the range" (seed: u32) {
+  expect_rules_hold(Scene { ..extreme_scene(seed), pace: 1e50 }, extreme_walls(seed))
+}
+
+fn half_planes(constraints: [Constraint]) -> List<HalfPlane> {
+  constraints.filter_map(constraint => if constraint is :keep_to(plane) {
+    some(plane)
+  } else {
+    none
+  })
+}
+
+fn worst_violation(planes: [HalfPlane], velocity: Vector) -> F64 {
+  max(planes.map(plane => plane.violation(velocity)).max() else 0.0, 0.0)
+}
+
+fn expect_no_better_rival(scene: Scene, seed: u32) {
+  var rng = random.new(seed)
+  (walls, tolerance) = (walls_among(scene, seed), 1e-9 * scene.pace)
+  for i, choice in choose_velocities(scene.disks, scene.timing, walls) {
+    disk = scene.disks[i]
+    (from_disks, from_walls) = constraints_on(i, scene, walls)
+    (planes, firm) = (half_planes(from_disks + from_walls), half_planes(from_walls))
+    for _ in 0..30 {
+      rival = choice.velocity + random_vector(edit rng, 3.0 * scene.pace) / 10.0.powi(rng.below(5))
+      if rival.length() > disk.top_speed { continue }
+      if firm.any(plane => plane.normal.dot(rival) < min(plane.offset, 0.0)) { continue }
+      expect worst_violation(planes, choice.velocity) <= worst_violation(planes, rival) + tolerance
+      if planes.all(plane => plane.permits(rival)) and not from_disks.has(:same_center) {
+        expect choice.is_safe or from_walls.has(:same_center)
+        expect (choice.velocity - disk.preferred).length()
+          <= (rival - disk.preferred).length() + tolerance
+      }
+    }
+  }
+}
+
+test "nothing else that the walls permit would have been better" (
+  seed: u32,
+  count: Count,
+  layout: Layout,
+) {
+  for scene in stacked_scenes(seed, count, layout) { expect_no_better_rival(scene, seed) }
+}
+
+test "reordering the walls or swapping their ends only renumbers them" (
+  seed: u32,
+  count: Count,
+  layout: Layout,
+) {
+  for scene in scenes_of(seed, count, layout) {
+    walls = walls_among(scene, seed)
+    var order = List.filled_by(walls.size, i => i), rng = random.new(seed)
+    rng.shuffle(edit order)
+    shuffled = order.map(i => if rng.chance(0.5) {
+      walls[i]
+    } else {
+      Wall { start: walls[i].end, end: walls[i].start }
+    })
+
+    before = choose_velocities(scene.disks, scene.timing, walls)
+    for i, after in choose_velocities(scene.disks, scene.timing, shuffled) {
+      expect Choice { ..after, walls: after.walls.map(j => order[j]).sorted() } == before[i]
+    }
+  }
+}
+
+test "walls that are out of reach change nothing" (seed: u32, count: Count) {
+  scene = scenes_of(seed, count, :packed)[0]
+  far = List.filled_by(40, i => wall(F64(i), 20.0, F64(i) - 9.0, 21.0))
+  expect choose_velocities(scene.disks, timing, far) == choose_velocities(scene.disks, timing)
+}

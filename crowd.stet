@@ -425,7 +425,13 @@ fn threats_to(disks: [Disk], rank: Int, nearby: [Int], timing: Timing) -> Threat
     }
   }
 
+  // The disk itself is among those nearby, and often it's the only one.
   var threats = Threats {}
+  if nearby.size > 1 {
+    threats.planes.reserve(nearby.size)
+    threats.sources.reserve(nearby.size)
+  }
+
   for done, other in nearby {
     invariant threats.come_from(disks, rank, nearby[..done], timing)
 

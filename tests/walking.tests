@@ -1,14 +1,15 @@
 // These follow disks over many steps, as an animation would.
 
 import math { tau }
-import sidestep { Disk, Timing, choose_velocities }
+import random
+import sidestep { Disk, Timing, Wall, choose_velocities }
 import vectors { vec2 }
-import ./scenes { gap_after, walker }
+import ./scenes { gap_after, least_gap_to, random_vector, wall, walker }
 
 const step = 0.1
 
-fn take_step(edit disks: [Disk]) -> Bool {
-  choices = choose_velocities(disks, Timing { horizon: 3.0, parting: step })
+fn take_step(edit disks: [Disk], walls: [Wall] = []) -> Bool {
+  choices = choose_velocities(disks, Timing { horizon: 3.0, parting: step }, walls)
   for i, choice in choices {
     disks[i].velocity = choice.velocity
     disks[i].position += choice.velocity * step
@@ -64,4 +65,54 @@ test "a perfect ring gets across if everyone bears right" {
   }
 
   for i, goal in goals { expect (goal - disks[i].position).length() < 0.1 }
+}
+
+test "a disk that heads straight at the end of a wall gets past it" {
+  heading = each(vec2(1.0, 0.0), vec2(0.0, -1.0), vec2(0.6, 0.8))
+  divider = Wall { start: heading * each(1.5, 8.0), end: heading * 12.0 }
+  var disks = [Disk { ..walker(0.0, 0.0), preferred: heading }]
+  for _ in 0..400 { expect take_step(edit disks, [divider]) }
+  expect disks[0].position.dot(heading) > 13.0
+}
+
+test "a disk that leans on a row of walls slides along it, and doesn't catch on the joints" {
+  along = each(vec2(1.0, 0.0), vec2(0.6, 0.8), vec2(1.0, 3.0).normalize_or_zero())
+  beside = along.perpendicular()
+  walls = List.filled_by(40, i => Wall {
+    start: beside + along * F64(i),
+    end: beside + along * F64(i + 1),
+  })
+
+  // From rest it would start slowly, since the nearest way into the next wall is then ahead of it.
+  var disks = [Disk { ..walker(0.0, 0.0), velocity: along, preferred: along + beside }]
+  for _ in 0..300 { expect take_step(edit disks, walls) }
+  expect (disks[0].position - along * 30.0).length() < 1e-3
+}
+
+// Everyone pushes toward a door, which may be too narrow for them.
+test "a crowd at a door is never pressed into the walls" (seed: u32) {
+  var rng = random.new(seed)
+  turn = random_vector(edit rng, 1.0).normalize_or_zero()
+  half = 0.8 + 1.2 * rng.float()
+  walls = [wall(0.0, half, -6.0, 9.0), wall(0.0, -half, 0.0, -9.0)].map(barrier => Wall {
+    start: barrier.start.rotate(turn),
+    end: barrier.end.rotate(turn),
+  })
+
+  // They start out overlapping each other, so that many are boxed in.
+  var disks = List.filled_by(12, _ => {
+    position = (vec2(-4.5, -2.0) + random_vector(edit rng, 2.5)).rotate(turn)
+    Disk { ..walker(0.0, 0.0), position }
+  })
+
+  for _ in 0..60 {
+    for edit disk in disks {
+      disk.preferred = (turn * 3.0 - disk.position).normalize_or_zero() * 2.0
+    }
+
+    _ = take_step(edit disks, walls)
+    for disk in disks {
+      expect walls.all(barrier => least_gap_to(disk, barrier, -step) > -1e-12)
+    }
+  }
 }

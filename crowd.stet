@@ -27,13 +27,27 @@ pub data Choice {
 // Whether a velocity for `disks[at]` meets the constraint from every other disk and every wall,
 // near or far.
 spec fn meets_all(disks: [Disk], walls: [Wall], at: Int, velocity: Vector, timing: Timing) -> Bool {
-  0 <= at < disks.size
-    and (every other in 0..disks.size {
-      other == at or constraint_from(disks[at], disks[other], timing).permits(velocity)
-    })
-    and every wall in walls {
-      constraint_from_wall(disks[at], wall, timing).permits(velocity)
-    }
+  meets_neighbors(disks, at, velocity, timing) and meets_walls(disks[at], walls, velocity, timing)
+}
+
+spec fn meets_neighbors(disks: [Disk], at: Int, velocity: Vector, timing: Timing) -> Bool {
+  0 <= at < disks.size and every other in 0..disks.size {
+    other == at or constraint_from(disks[at], disks[other], timing).permits(velocity)
+  }
+}
+
+spec fn meets_walls(disk: Disk, walls: [Wall], velocity: Vector, timing: Timing) -> Bool {
+  every wall in walls { constraint_from_wall(disk, wall, timing).permits(velocity) }
+}
+
+spec fn keeps_to_walls(disk: Disk, walls: [Wall], velocity: Vector, timing: Timing) -> Bool {
+  every wall in walls {
+    if constraint_from_wall(disk, wall, timing) is :keep_to(plane) { plane.is_kept_by(velocity) }
+  }
+}
+
+spec fn is_far_from(disk: Disk, walls: [Wall], timing: Timing) -> Bool {
+  every wall in walls { constraint_from_wall(disk, wall, timing) is :out_of_reach }
 }
 
 // Whether no wall, and no disk but `other`, is in reach of `disks[at]`.
@@ -51,9 +65,7 @@ pub spec fn is_alone_with(
         or third == other
         or constraint_from(disks[at], disks[third], timing) is :out_of_reach
     })
-    and every wall in walls {
-      constraint_from_wall(disks[at], wall, timing) is :out_of_reach
-    }
+    and is_far_from(disks[at], walls, timing)
 }
 
 // Whether `other` is all that's near `disks[at]`, and gives it a constraint that it can meet.
@@ -84,11 +96,7 @@ pub spec fn follows_rules(
     and (not may_prefer or identical(choice.velocity, preferred))
     and (choice.is_safe
       or every other in 0..disks.size { not has_room(disks, walls, at, other, timing) })
-    and every wall in walls {
-      if constraint_from_wall(disks[at], wall, timing) is :keep_to(plane) {
-        plane.is_kept_by(choice.velocity)
-      }
-    }
+    and keeps_to_walls(disks[at], walls, choice.velocity, timing)
 }
 
 // A choice names each other disk and each wall whose constraint it violates, and only those that it
@@ -102,20 +110,24 @@ pub spec fn names_its_causes(
 ) -> Bool {
   opaque
   disk = disks.get(at) else return false
-  names = choice.constrained_by
-  are_indexes(names, disks.size)
-    and ((names.is_empty() and choice.walls.is_empty())
-      or not meets_all(disks, walls, at, limit_speed(disk.preferred, disk.top_speed), timing))
+  names_its_neighbors(disks, at, choice, timing)
     and names_its_walls(disk, walls, choice, timing)
-    and every other in 0..disks.size {
-      if names.has(other) {
-        other != at
-          and constraint_from(disk, disks[other], timing)
-            .presses_on(choice.velocity, disk.top_speed)
-      } else {
-        other == at or constraint_from(disk, disks[other], timing).permits(choice.velocity)
-      }
+    and ((choice.constrained_by.is_empty() and choice.walls.is_empty())
+      or not meets_all(disks, walls, at, limit_speed(disk.preferred, disk.top_speed), timing))
+}
+
+spec fn names_its_neighbors(disks: [Disk], at: Int, choice: Choice, timing: Timing) -> Bool {
+  opaque
+  disk = disks.get(at) else return false
+  names = choice.constrained_by
+  are_indexes(names, disks.size) and every other in 0..disks.size {
+    if names.has(other) {
+      other != at
+        and constraint_from(disk, disks[other], timing).presses_on(choice.velocity, disk.top_speed)
+    } else {
+      other == at or constraint_from(disk, disks[other], timing).permits(choice.velocity)
     }
+  }
 }
 
 spec fn names_its_walls(disk: Disk, walls: [Wall], choice: Choice, timing: Timing) -> Bool {
@@ -150,7 +162,25 @@ pub fn choices_for(disks: [Disk], walls: [Wall], timing: Timing) -> List<Choice>
 
   (crowd, floor) = (ranked_disks(disks), ranked_walls(walls))
   by_rank = choices_in_order(crowd.sorted, floor.sorted, timing)
-  crowd.ranks.map(rank => by_rank[rank].renumbered(crowd.order, floor.order))
+  choices = crowd.ranks.map(rank => by_rank[rank].renumbered(crowd.order, floor.order))
+  prove every index, choice in choices {
+    follows_rules(disks, walls, index, choice, timing)
+      and names_its_causes(disks, walls, index, choice, timing)
+  } by {
+    walls_are_ranked(walls, disks[index], timing)
+    renumbering_keeps_the_rules(
+      crowd,
+      disks,
+      floor,
+      walls,
+      index,
+      by_rank[crowd.ranks[index]],
+      choice,
+      timing,
+    )
+  }
+
+  choices
 }
 
 // `order` leads from a rank to the caller's index, and `ranks` leads back.
@@ -193,6 +223,10 @@ fn inverse(order: [Int]) -> List<Int> {
 }
 
 fn Choice.renumbered(self, disk_order: [Int], wall_order: [Int]) -> Choice {
+  proved require are_indexes(@constrained_by, disk_order.size)
+    and are_indexes(disk_order, disk_order.size)
+  proved require are_indexes(@walls, wall_order.size) and are_indexes(wall_order, wall_order.size)
+
   Choice {
     ..self,
     constrained_by: indexes_of(@constrained_by, disk_order),
@@ -200,10 +234,16 @@ fn Choice.renumbered(self, disk_order: [Int], wall_order: [Int]) -> Choice {
   }
 }
 
+// Whether `indexes` name the same things as `ranks`.
+spec fn renames(indexes: [Int], ranks: [Int], order: [Int]) -> Bool {
+  are_indexes(indexes, order.size)
+    and indexes.size == ranks.size
+    and every rank, index in order { indexes.has(index) == ranks.has(rank) }
+}
+
 fn indexes_of(ranks: [Int], order: [Int]) -> List<Int> {
   proved require are_indexes(ranks, order.size) and are_indexes(order, order.size)
-  claim are_indexes(result, order.size) and result.is_sorted() and result.size == ranks.size
-  claim every rank, index in order { result.has(index) == ranks.has(rank) }
+  claim renames(result, ranks, order) and result.is_sorted()
 
   ranks.map(rank => order[rank]).sorted()
 }
@@ -335,6 +375,13 @@ fn Threats.names(self, limiting: [Int], first: Size) -> List<Int> {
   limiting.filter_map(at => if at >= first { @sources.get(at - first) } else { none }) + @stack
 }
 
+// Whether `nearby` has every wall that's in a disk's reach.
+spec fn finds_walls(nearby: [Int], disk: Disk, walls: [Wall], timing: Timing) -> Bool {
+  every index, wall in walls {
+    nearby.has(index) or constraint_from_wall(disk, wall, timing) is :out_of_reach
+  }
+}
+
 fn choice_for(
   disks: [Disk],
   walls: [Wall],
@@ -349,10 +396,7 @@ fn choice_for(
     nearby.has(other) or constraint_from(disks[rank], disks[other], timing) is :out_of_reach
   }
 
-  proved require every index, wall in walls {
-    near_walls.has(index) or constraint_from_wall(disks[rank], wall, timing) is :out_of_reach
-  }
-
+  proved require finds_walls(near_walls, disks[rank], walls, timing)
   claim follows_rules(disks, walls, rank, result, timing)
   claim names_its_causes(disks, walls, rank, result, timing)
 
@@ -365,7 +409,30 @@ fn choice_for(
     way_out(disks, rank, threats.stack, timing)
   }
 
-  steer(disk, wish, threats, barriers)
+  choice = steer(disk, wish, threats, barriers)
+  proof barriers_stand_for_walls(disk, walls, near_walls, barriers, choice.velocity, timing)
+  proof barriers_stand_for_walls(disk, walls, near_walls, barriers, disk.preferred, timing)
+  proof barriers_stand_for_walls(
+    disk,
+    walls,
+    near_walls,
+    barriers,
+    limit_speed(disk.preferred, disk.top_speed),
+    timing,
+  )
+  prove every velocity: Vector {
+    threats.permit(velocity) == meets_neighbors(disks, rank, velocity, timing)
+  }
+
+  prove every other in 0..disks.size {
+    if has_room(disks, walls, rank, other, timing) { choice.is_safe }
+  } by {
+    room_is_found(disks, walls, rank, other, nearby, near_walls, threats, barriers, timing)
+  }
+
+  proof explained_by_threats(disks, rank, nearby, threats, choice, timing)
+  proof explained_by_barriers(disk, walls, near_walls, barriers, choice, timing)
+  choice
 }
 
 fn steer(disk: Disk, wish: Vector, threats: Threats, barriers: Threats) -> Choice {

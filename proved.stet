@@ -10,6 +10,7 @@ import ./motion {
 import ./sidestep {
   Disk, Timing, Vector, Wall, choose_velocities, closest_approach, collision_courses, constraint_on,
 }
+import ./sight
 import ./speed
 
 // The claims on marks and wishes use `permits` and `is_within`, as the code does. These two laws
@@ -51,7 +52,32 @@ pub proof fn reordering_changes_no_mark(
   if timing.is_in_range()
       and (every disk in a { disk.is_in_range() })
       and (every disk in b { disk.is_in_range() }) {
+    permutation_map(walls_a, walls_b, sight.with_ends_in_order)
     crowd.marks_ignore_order(a, b, i, j, timing, walls_a, walls_b)
+  }
+}
+
+// If `b` is `a` with some of the walls' ends swapped, then each disk gets the same mark.
+pub proof fn swapping_ends_changes_no_mark(
+  all: [Disk],
+  i: Int,
+  timing: Timing,
+  a: [Wall],
+  b: [Wall],
+) {
+  require 0 <= i < all.size, a.size == b.size
+  require every index, wall in a {
+    identical(b[index], wall) or identical(b[index], Wall { start: wall.end, end: wall.start })
+  }
+
+  claim if choose_velocities(all, timing, a) returns for_a
+      and choose_velocities(all, timing, b) returns for_b {
+    for_a[i].is_safe == for_b[i].is_safe
+  }
+
+  if timing.is_in_range() and (every disk in all { disk.is_in_range() }) {
+    prove identical(a.map(sight.with_ends_in_order), b.map(sight.with_ends_in_order))
+    crowd.marks_ignore_order(all, all, i, i, timing, a, b)
   }
 }
 

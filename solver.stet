@@ -85,7 +85,12 @@ pub fn solve(
   margin = relative_margin * scale
   velocity = nudged_inside(planes, velocity, present, top_speed, margin)
   velocity = or_carrying_on(planes, velocity, limit_speed(present, top_speed), top_speed)
+  prove if top_speed >= 0.0 { is_within(velocity, top_speed) }
   velocity = or_stopping(planes, walls, velocity)
+  prove if top_speed >= 0.0 { is_within(velocity, top_speed) } by {
+    speed.stopping_is_within(top_speed)
+  }
+
   prove every plane in planes {
     if top_speed >= 0.0 and is_limiting(plane, velocity, margin) {
       plane.presses_on(velocity, top_speed)

@@ -1,5 +1,7 @@
 // Turns a wall into a half-plane of permitted velocities.
 
+part proofs/wall_constraints
+
 import ./constraints { Constraint, HalfPlane, side_of_cone, staying_clear }
 import ./disks { Disk, Timing, Vector, Wall }
 import ./sight { Sight, wall_bounds, with_ends_in_order }

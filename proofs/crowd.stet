@@ -1,9 +1,61 @@
 part of crowd
 
+// A wall that isn't among the barriers is out of reach, so it permits everything.
+proof fn barriers_stand_for_walls(
+  disk: Disk,
+  walls: [Wall],
+  nearby: [Int],
+  barriers: Threats,
+  velocity: Vector,
+  timing: Timing,
+) {
+  require barriers.come_from_walls(disk, walls, nearby, timing),
+    finds_walls(nearby, disk, walls, timing)
+  claim barriers.permit(velocity) == meets_walls(disk, walls, velocity, timing)
+  claim if (every plane in barriers.planes { plane.is_kept_by(velocity) }) {
+    keeps_to_walls(disk, walls, velocity, timing)
+  }
+
+  prove every index in barriers.stack {
+    0 <= index < walls.size and constraint_from_wall(disk, walls[index], timing) is :same_center
+  }
+
+  if barriers.permit(velocity) {
+    prove every index, wall in walls { constraint_from_wall(disk, wall, timing).permits(velocity) }
+  }
+
+  if meets_walls(disk, walls, velocity, timing) {
+    prove barriers.stack.is_empty()
+    prove every at, index in barriers.sources { barriers.planes[at].permits(velocity) }
+  }
+}
+
+proof fn explained_by_barriers(
+  disk: Disk,
+  walls: [Wall],
+  nearby: [Int],
+  barriers: Threats,
+  choice: Choice,
+  timing: Timing,
+) {
+  require barriers.come_from_walls(disk, walls, nearby, timing),
+    finds_walls(nearby, disk, walls, timing)
+  require barriers.explain(choice.walls, choice.velocity, disk.top_speed)
+  claim names_its_walls(disk, walls, choice, timing)
+
+  prove are_indexes(choice.walls, walls.size)
+  prove every index in barriers.sources {
+    if choice.walls.has(index) {
+      constraint_from_wall(disk, walls[index], timing).presses_on(choice.velocity, disk.top_speed)
+    } else {
+      constraint_from_wall(disk, walls[index], timing).permits(choice.velocity)
+    }
+  }
+}
+
 // A disk that isn't among the threats is out of reach, so there's no cause to name it.
 proof fn explained_by_threats(
   disks: [Disk],
-  walls: [Wall],
   rank: Int,
   nearby: [Int],
   threats: Threats,
@@ -16,16 +68,10 @@ proof fn explained_by_threats(
     nearby.has(other) or constraint_from(disks[rank], disks[other], timing) is :out_of_reach
   }
 
-  claim names_its_causes(disks, walls, rank, choice, timing)
+  claim names_its_neighbors(disks, rank, choice, timing)
 
   disk = disks[rank]
-  wish = limit_speed(disk.preferred, disk.top_speed)
   prove are_indexes(choice.constrained_by, disks.size)
-  prove if meets_all(disks, walls, rank, wish, timing) { threats.permit(wish) } by {
-    prove every other in threats.stack { false }
-    prove every at, other in threats.sources { threats.planes[at].permits(wish) }
-  }
-
   prove every other in threats.sources {
     if choice.constrained_by.has(other) {
       constraint_from(disk, disks[other], timing).presses_on(choice.velocity, disk.top_speed)
@@ -41,20 +87,38 @@ proof fn room_is_found(
   rank: Int,
   other: Int,
   nearby: [Int],
+  near_walls: [Int],
   threats: Threats,
+  barriers: Threats,
   timing: Timing,
 ) {
   require has_room(disks, walls, rank, other, timing),
     threats.come_from(disks, rank, nearby, timing)
+  require barriers.come_from_walls(disks[rank], walls, near_walls, timing)
   require nearby.has(other) or constraint_from(disks[rank], disks[other], timing) is :out_of_reach
 
   spec disk = disks[rank]
+  claim threats.stack.is_empty() and barriers.stack.is_empty() and barriers.planes.is_empty()
   claim threats.permit(
     solve(threats.planes, disk.preferred, disk.top_speed, disk.velocity).velocity
   )
 
   one_threat(disks, walls, rank, other, nearby, threats, timing)
+  no_barriers(disk, walls, near_walls, barriers, timing)
   solver.one_plane_is_met(threats.planes, disk.preferred, disk.top_speed, disk.velocity)
+}
+
+proof fn no_barriers(disk: Disk, walls: [Wall], nearby: [Int], barriers: Threats, timing: Timing) {
+  require barriers.come_from_walls(disk, walls, nearby, timing), is_far_from(disk, walls, timing)
+  claim barriers.stack.is_empty() and barriers.planes.is_empty()
+
+  prove every index in barriers.stack {
+    0 <= index < walls.size and constraint_from_wall(disk, walls[index], timing) is :same_center
+  }
+
+  prove every index in barriers.sources {
+    0 <= index < walls.size and constraint_from_wall(disk, walls[index], timing) is :keep_to(_)
+  }
 }
 
 proof fn one_threat(
@@ -80,83 +144,175 @@ proof fn one_threat(
   }
 }
 
-proof fn same_room(
-  disks: [Disk],
-  walls: [Wall],
-  sorted: [Disk],
-  order: [Int],
-  ranks: [Int],
-  index: Int,
-  other: Int,
-  timing: Timing,
-) {
-  require undoes(ranks, order), undoes(order, ranks), has_room(disks, walls, index, other, timing)
-  require disks.size == sorted.size, disks.size == order.size
-  require every rank, disk in sorted { identical(disk, disks[order[rank]]) }
-  claim has_room(sorted, walls, ranks[index], ranks[other], timing)
+// Whether a ranking holds the caller's disks.
+spec fn ranks_disks(crowd: Ranking<Disk>, disks: [Disk]) -> Bool {
+  undoes(crowd.ranks, crowd.order)
+    and undoes(crowd.order, crowd.ranks)
+    and disks.size == crowd.sorted.size
+    and disks.size == crowd.order.size
+    and every rank, disk in crowd.sorted { identical(disk, disks[crowd.order[rank]]) }
 }
 
-// Sorting the disks changes nobody's constraints.
-proof fn same_constraints(
-  disks: [Disk],
+// Whether a ranking holds walls that give a disk the same constraints as the caller's.
+spec fn ranks_walls(floor: Ranking<Wall>, walls: [Wall], disk: Disk, timing: Timing) -> Bool {
+  undoes(floor.ranks, floor.order)
+    and undoes(floor.order, floor.ranks)
+    and walls.size == floor.sorted.size
+    and walls.size == floor.order.size
+    and (every rank, wall in floor.sorted {
+      identical(
+        constraint_from_wall(disk, wall, timing),
+        constraint_from_wall(disk, walls[floor.order[rank]], timing),
+      )
+    })
+    and every index, wall in walls {
+      identical(
+        constraint_from_wall(disk, wall, timing),
+        constraint_from_wall(disk, floor.sorted[floor.ranks[index]], timing),
+      )
+    }
+}
+
+proof fn walls_are_ranked(walls: [Wall], disk: Disk, timing: Timing) {
+  claim if ranked_walls(walls) returns floor { ranks_walls(floor, walls, disk, timing) }
+
+  prove every wall in walls {
+    identical(
+      constraint_from_wall(disk, with_ends_in_order(wall), timing),
+      constraint_from_wall(disk, wall, timing),
+    )
+  } by {
+    wall_constraints.ends_may_be_put_in_order(disk, wall, timing)
+  }
+}
+
+// Sorting the walls changes nobody's constraints.
+proof fn same_walls(
+  floor: Ranking<Wall>,
   walls: [Wall],
-  sorted: [Disk],
-  order: [Int],
-  ranks: [Int],
+  disk: Disk,
+  velocity: Vector,
+  timing: Timing,
+) {
+  require ranks_walls(floor, walls, disk, timing)
+  claim meets_walls(disk, walls, velocity, timing)
+    == meets_walls(disk, floor.sorted, velocity, timing)
+  claim if keeps_to_walls(disk, floor.sorted, velocity, timing) {
+    keeps_to_walls(disk, walls, velocity, timing)
+  }
+
+  claim if is_far_from(disk, walls, timing) { is_far_from(disk, floor.sorted, timing) }
+}
+
+// Nor does sorting the disks.
+proof fn same_neighbors(
+  crowd: Ranking<Disk>,
+  disks: [Disk],
   index: Int,
   velocity: Vector,
   timing: Timing,
 ) {
-  require undoes(ranks, order), undoes(order, ranks)
-  require 0 <= index < disks.size, disks.size == sorted.size, disks.size == order.size
-  require every rank, disk in sorted { identical(disk, disks[order[rank]]) }
-  claim meets_all(disks, walls, index, velocity, timing)
-    == meets_all(sorted, walls, ranks[index], velocity, timing)
+  require ranks_disks(crowd, disks), 0 <= index < disks.size
+  claim meets_neighbors(disks, index, velocity, timing)
+    == meets_neighbors(crowd.sorted, crowd.ranks[index], velocity, timing)
 }
 
-// A choice that's right among the sorted disks is right among the caller's, once it's renumbered.
-proof fn renumbering_keeps_the_rules(
+proof fn same_room(
+  crowd: Ranking<Disk>,
   disks: [Disk],
+  sorted_walls: [Wall],
   walls: [Wall],
-  sorted: [Disk],
-  order: [Int],
-  ranks: [Int],
+  index: Int,
+  other: Int,
+  timing: Timing,
+) {
+  require ranks_disks(crowd, disks), has_room(disks, walls, index, other, timing)
+  require if is_far_from(disks[index], walls, timing) {
+    is_far_from(disks[index], sorted_walls, timing)
+  }
+
+  claim has_room(crowd.sorted, sorted_walls, crowd.ranks[index], crowd.ranks[other], timing)
+}
+
+proof fn same_neighbors_named(
+  crowd: Ranking<Disk>,
+  disks: [Disk],
   index: Int,
   by_rank: Choice,
   choice: Choice,
   timing: Timing,
 ) {
-  require undoes(ranks, order), undoes(order, ranks)
-  require 0 <= index < disks.size, disks.size == sorted.size, disks.size == order.size
-  require every rank, disk in sorted { identical(disk, disks[order[rank]]) }
-  require names_its_causes(sorted, walls, ranks[index], by_rank, timing)
-  require follows_rules(sorted, walls, ranks[index], by_rank, timing)
-  require identical(choice.velocity, by_rank.velocity), choice.is_safe == by_rank.is_safe
-  require are_indexes(choice.constrained_by, order.size)
-  require choice.constrained_by.size == by_rank.constrained_by.size
-  require every rank, other in order {
-    choice.constrained_by.has(other) == by_rank.constrained_by.has(rank)
-  }
+  require ranks_disks(crowd, disks), 0 <= index < disks.size
+  require names_its_neighbors(crowd.sorted, crowd.ranks[index], by_rank, timing)
+  require identical(choice.velocity, by_rank.velocity)
+  require renames(choice.constrained_by, by_rank.constrained_by, crowd.order)
+  claim names_its_neighbors(disks, index, choice, timing)
 
+  prove identical(crowd.sorted[crowd.ranks[index]], disks[index])
+  prove every other in 0..disks.size {
+    identical(crowd.sorted[crowd.ranks[other]], disks[other])
+      and choice.constrained_by.has(other) == by_rank.constrained_by.has(crowd.ranks[other])
+  }
+}
+
+proof fn same_walls_named(
+  floor: Ranking<Wall>,
+  walls: [Wall],
+  disk: Disk,
+  by_rank: Choice,
+  choice: Choice,
+  timing: Timing,
+) {
+  require ranks_walls(floor, walls, disk, timing),
+    names_its_walls(disk, floor.sorted, by_rank, timing)
+  require identical(choice.velocity, by_rank.velocity),
+    renames(choice.walls, by_rank.walls, floor.order)
+  claim names_its_walls(disk, walls, choice, timing)
+
+  prove every index in 0..walls.size {
+    choice.walls.has(index) == by_rank.walls.has(floor.ranks[index])
+  }
+}
+
+// A choice that's right among the sorted disks and walls is right among the caller's, once it's
+// renumbered.
+proof fn renumbering_keeps_the_rules(
+  crowd: Ranking<Disk>,
+  disks: [Disk],
+  floor: Ranking<Wall>,
+  walls: [Wall],
+  index: Int,
+  by_rank: Choice,
+  choice: Choice,
+  timing: Timing,
+) {
+  require 0 <= index < disks.size,
+    ranks_disks(crowd, disks),
+    ranks_walls(floor, walls, disks[index], timing)
+  require names_its_causes(crowd.sorted, floor.sorted, crowd.ranks[index], by_rank, timing)
+  require follows_rules(crowd.sorted, floor.sorted, crowd.ranks[index], by_rank, timing)
+  require identical(choice.velocity, by_rank.velocity), choice.is_safe == by_rank.is_safe
+  require renames(choice.constrained_by, by_rank.constrained_by, crowd.order)
+  require renames(choice.walls, by_rank.walls, floor.order)
   claim follows_rules(disks, walls, index, choice, timing)
   claim names_its_causes(disks, walls, index, choice, timing)
 
-  prove identical(sorted[ranks[index]], disks[index])
-  prove every other in 0..disks.size {
-    identical(sorted[ranks[other]], disks[other])
-      and choice.constrained_by.has(other) == by_rank.constrained_by.has(ranks[other])
-  }
-
+  disk = disks[index]
+  prove identical(crowd.sorted[crowd.ranks[index]], disk)
+  wish = limit_speed(disk.preferred, disk.top_speed)
+  same_neighbors(crowd, disks, index, wish, timing)
+  same_neighbors(crowd, disks, index, choice.velocity, timing)
+  same_neighbors(crowd, disks, index, disk.preferred, timing)
+  same_walls(floor, walls, disk, wish, timing)
+  same_walls(floor, walls, disk, choice.velocity, timing)
+  same_walls(floor, walls, disk, disk.preferred, timing)
+  same_neighbors_named(crowd, disks, index, by_rank, choice, timing)
+  same_walls_named(floor, walls, disk, by_rank, choice, timing)
   prove every other in 0..disks.size {
     if has_room(disks, walls, index, other, timing) { choice.is_safe }
   } by {
-    same_room(disks, walls, sorted, order, ranks, index, other, timing)
+    same_room(crowd, disks, floor.sorted, walls, index, other, timing)
   }
-
-  wish = limit_speed(disks[index].preferred, disks[index].top_speed)
-  same_constraints(disks, walls, sorted, order, ranks, index, wish, timing)
-  same_constraints(disks, walls, sorted, order, ranks, index, choice.velocity, timing)
-  same_constraints(disks, walls, sorted, order, ranks, index, disks[index].preferred, timing)
 }
 
 proof fn twins_share_a_center(disk: Disk, timing: Timing) {
@@ -190,6 +346,15 @@ proof fn one_sorted_order(a: [Disk], b: [Disk]) {
   prove every i in 1..b.size { comes_before(b[i - 1], b[i]) or identical(b[i - 1], b[i]) }
 }
 
+proof fn one_order_of_walls(a: [Wall], b: [Wall]) {
+  require is_permutation(a, b), a.sorted(wall_comes_before), b.sorted(wall_comes_before)
+  claim identical(a, b)
+
+  prove every i in 1..b.size {
+    wall_comes_before(b[i - 1], b[i]) or identical(b[i - 1], b[i])
+  }
+}
+
 // Both lists sort to the same one. So a disk can only change its rank by trading places with its
 // twin, and twins are always marked.
 pub proof fn marks_ignore_order(
@@ -201,7 +366,8 @@ pub proof fn marks_ignore_order(
   walls_a: [Wall],
   walls_b: [Wall],
 ) {
-  require is_permutation(a, b), is_permutation(walls_a, walls_b), timing.is_in_range()
+  require is_permutation(a, b), timing.is_in_range()
+  require is_permutation(walls_a.map(with_ends_in_order), walls_b.map(with_ends_in_order))
   require every disk in a { disk.is_in_range() }
   require every disk in b { disk.is_in_range() }
   require 0 <= i < a.size, 0 <= j < b.size, identical(a[i], b[j])
@@ -212,6 +378,7 @@ pub proof fn marks_ignore_order(
 
   (first, second) = (ranked_disks(a), ranked_disks(b))
   one_sorted_order(first.sorted, second.sorted)  // So both calls work on the very same list.
+  one_order_of_walls(ranked_walls(walls_a).sorted, ranked_walls(walls_b).sorted)
   if first.ranks[i] != second.ranks[j] {
     twins_are_marked(a, walls_a, i, first.order[second.ranks[j]], timing)
     twins_are_marked(b, walls_b, j, second.order[first.ranks[i]], timing)

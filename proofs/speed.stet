@@ -82,3 +82,8 @@ proof fn scaling_is_slight(v: Vector, axis: Vector, factor: F64, size: F64) {
   claim axis.dot(v * factor).abs() <= 2.0 * size
   claim axis.dot(v * factor * (1.0 - 1e-15)).abs() <= 2.0 * size
 }
+
+pub proof fn stopping_is_within(top_speed: F64) {
+  require top_speed >= 0.0
+  claim is_within(vec2(0.0, 0.0), top_speed)
+}

@@ -2,7 +2,7 @@
 
 part proofs/motion
 
-import ./disks { Disk, Vector }
+import ./disks { Disk, Vector, Wall }
 import ./proofs/geometry { fits }
 
 // The distance between two disks' edges after they've kept their velocities for a time.
@@ -40,6 +40,45 @@ pub spec fn stay_apart(a: Disk, b: Disk, new_a: Vector, new_b: Vector, horizon: 
   }
 }
 
+// The distance from a disk's center, after it has moved for a time, to the point that's a share of
+// the way along a wall.
+pub spec fn distance_after(disk: Disk, velocity: Vector, time: F64, wall: Wall, share: F64) -> F64 {
+  (part_way(wall.start - disk.position, wall.end - disk.position, share) - velocity * time).length()
+}
+
+pub spec fn part_way(from: Vector, to: Vector, share: F64) -> Vector {
+  from * (1.0 - share) + to * share
+}
+
+// A disk's radius, its distances to a wall's ends, and all that a velocity covers in the horizon.
+pub spec fn wall_sweep(disk: Disk, velocity: Vector, wall: Wall, horizon: F64) -> F64 {
+  opaque
+  (wall.start - disk.position).length()
+    + (wall.end - disk.position).length()
+    + disk.radius
+    + velocity.length() * horizon
+}
+
+// Whether a velocity takes a disk neither into a wall, nor deeper into it. No point of the wall
+// gets nearer to the center than the radius, or than some point of it is already.
+pub spec fn stays_out_of(
+  disk: Disk,
+  velocity: Vector,
+  wall: Wall,
+  horizon: F64,
+  time: F64,
+  share: F64,
+) -> Bool {
+  opaque
+  error = 1e-10 * wall_sweep(disk, velocity, wall, horizon)
+  later = distance_after(disk, velocity, time, wall, share)
+  disk.radius <= later + error or any nearest: F64 {
+    0.0 <= nearest <= 1.0
+      and part_way(wall.start - disk.position, wall.end - disk.position, nearest).length()
+        <= later + error
+  }
+}
+
 // The prover can't follow rounding over the whole range that's accepted, so those claims keep to
 // the ordinary numbers below.
 pub spec fn is_ordinary(disk: Disk) -> Bool {
@@ -54,6 +93,13 @@ pub spec fn are_ordinary(a: Disk, b: Disk) -> Bool {
   is_ordinary(a)
     and is_ordinary(b)
     and (b.position - a.position).length() + (a.radius + b.radius) >= 1e-9
+}
+
+pub spec fn is_ordinary_wall(wall: Wall) -> Bool {
+  span = wall.end - wall.start
+  fits(wall.start, 1e9)
+    and fits(wall.end, 1e9)
+    and (wall.start == wall.end or span.x.abs() >= 1e-9 or span.y.abs() >= 1e-9)
 }
 
 // Whether two ordinary disks are apart. The two halves say the same, but the prover doesn't know

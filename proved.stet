@@ -5,13 +5,15 @@ import ./constraints
 import ./courses
 import ./crowd
 import ./motion {
-  are_apart, are_ordinary, has_ordinary_top_speed, have_clear_motion, is_ordinary_wish, stay_apart,
+  are_apart, are_ordinary, has_ordinary_top_speed, have_clear_motion, is_ordinary, is_ordinary_wall,
+  is_ordinary_wish, stay_apart, stays_out_of,
 }
 import ./sidestep {
   Disk, Timing, Vector, Wall, choose_velocities, closest_approach, collision_courses, constraint_on,
 }
 import ./sight
 import ./speed
+import ./wall_constraints
 
 // The claims on marks and wishes use `permits` and `is_within`, as the code does. These two laws
 // say what those mean, so that a slip in either can't loosen the claims along with the code.
@@ -124,6 +126,40 @@ pub proof fn safe_disks_stay_apart(all: [Disk], walls: [Wall], i: Int, j: Int, t
       choices[i].velocity,
       choices[j].velocity,
       timing,
+    )
+  }
+}
+
+// No disk, safe or not, is sent into a wall within the wall horizon, or deeper into one. This says
+// so of any time, and of the point that's any share of the way along the wall.
+pub proof fn walls_hold(
+  all: [Disk],
+  walls: [Wall],
+  i: Int,
+  j: Int,
+  timing: Timing,
+  time: F64,
+  share: F64,
+) {
+  spec horizon = timing.wall_horizon else timing.horizon
+
+  require 0 <= i < all.size, 0 <= j < walls.size, is_ordinary_wall(walls[j])
+  require is_ordinary(all[i]), all[i].radius >= 1e-9, has_ordinary_top_speed(all[i])
+  require 1e-9 <= horizon <= 1e9, 0.0 <= time <= horizon, 0.0 <= share <= 1.0
+
+  claim if choose_velocities(all, timing, walls) returns choices {
+    stays_out_of(all[i], choices[i].velocity, walls[j], horizon, time, share)
+  }
+
+  if choose_velocities(all, timing, walls) returns choices {
+    crowd.any_choice_keeps_to_a_wall(all, walls, i, j, choices[i], timing)
+    wall_constraints.kept_velocities_stay_out(
+      all[i],
+      choices[i].velocity,
+      walls[j],
+      timing,
+      time,
+      share,
     )
   }
 }

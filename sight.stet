@@ -1,7 +1,11 @@
 // Works out where a wall is, as seen from a disk's center.
 
+part proofs/sight
+
 import vectors { vec2 }
 import ./disks { Vector, Wall, length_and_direction }
+import ./motion { part_way }
+import ./proofs/geometry { fits, is_unit, near, norm }
 import ./tree { Bounds }
 
 // Puts the ends in an order that depends only on their values, so that swapping them can't change

@@ -1,11 +1,19 @@
 // Turns a wall into a half-plane of permitted velocities.
 
-part proofs/wall_constraints
+part proofs/fences, proofs/wall_constraints
 
+import vectors { vec2 }
 import ./constraints { Constraint, HalfPlane, side_of_cone, staying_clear }
 import ./disks { Disk, Timing, Vector, Wall }
-import ./sight { Sight, wall_bounds, with_ends_in_order }
-import ./speed { limit_speed }
+import ./motion {
+  distance_after, has_ordinary_top_speed, is_ordinary, is_ordinary_wall, part_way, stays_out_of,
+  wall_sweep,
+}
+import ./proofs/geometry { fits, is_unit, near, norm }
+import ./sight {
+  Sight, has_a_point_within, has_clear_length, leads, wall_bounds, with_ends_in_order,
+}
+import ./speed { is_within, limit_speed }
 import ./tree { Bounds }
 
 // A wall that slopes into a half-plane by no more than this is taken to run along its edge.

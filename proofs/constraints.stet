@@ -6,7 +6,13 @@ part of constraints
 // Whether a half-plane of relative velocities keeps two disks apart. Measured along its normal,
 // they're at least `radii` apart now, and still are at the horizon if they move on its edge. It
 // also lets them both stop.
-spec fn HalfPlane.separates(self, apart: Vector, radii: F64, horizon: F64, size: F64) -> Bool {
+internal spec fn HalfPlane.separates(
+  self,
+  apart: Vector,
+  radii: F64,
+  horizon: F64,
+  size: F64,
+) -> Bool {
   is_unit(@normal, 4e-14)
     and @offset <= 0.0
     and @offset.abs() <= 0.5 * (size / horizon)
@@ -14,7 +20,7 @@ spec fn HalfPlane.separates(self, apart: Vector, radii: F64, horizon: F64, size:
     and radii + @normal.dot(apart) <= @offset * horizon + 1e-12 * size
 }
 
-proof fn staying_clear_separates(
+pub proof fn staying_clear_separates(
   relative: Vector,
   apart: Vector,
   radii: F64,
@@ -32,6 +38,24 @@ proof fn staying_clear_separates(
 
   geometry.direction_is_right(apart)
   either_way_separates(relative, apart, toward, distance, radii, horizon, size)
+}
+
+pub proof fn either_side_separates(apart: Vector, radii: F64, horizon: F64, size: F64) {
+  spec distance = apart.length()
+  spec toward = apart / distance
+
+  require fits(apart, 1e10), 1e-9 <= horizon <= 1e9, 3e-9 <= size <= 1e21
+  require 0.0 <= radii < distance, 4e-10 <= distance <= 0.13 * size, distance <= 1e10
+
+  claim side_of_cone(toward, radii / distance, true).separates(apart, radii, horizon, size)
+  claim side_of_cone(toward, radii / distance, false).separates(apart, radii, horizon, size)
+
+  geometry.direction_is_right(apart)
+  sine = radii / distance
+  cosine = ((1.0 - sine) * (1.0 + sine)).sqrt()
+  sine_and_cosine(radii, distance)
+  side_separates(cosine, apart, toward, distance, radii, horizon, size)
+  side_separates(-cosine, apart, toward, distance, radii, horizon, size)
 }
 
 // Whether `toward` and `distance` are the direction and length of `apart`, but for rounding.

@@ -408,6 +408,23 @@ pub proof fn safe_choice_is_permitted(
   claim constraint_from(disks[at], disks[other], timing).permits(choice.velocity)
 }
 
+pub proof fn any_choice_keeps_to_a_wall(
+  disks: [Disk],
+  walls: [Wall],
+  at: Int,
+  index: Int,
+  choice: Choice,
+  timing: Timing,
+) {
+  require 0 <= at < disks.size,
+    0 <= index < walls.size,
+    follows_rules(disks, walls, at, choice, timing)
+  claim is_within(choice.velocity, disks[at].top_speed)
+  claim if constraint_from_wall(disks[at], walls[index], timing) is :keep_to(plane) {
+    plane.is_kept_by(choice.velocity)
+  }
+}
+
 pub proof fn safe_beside_one(
   disks: [Disk],
   walls: [Wall],

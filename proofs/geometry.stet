@@ -234,3 +234,9 @@ pub proof fn part_way(speed: F64, time: F64, horizon: F64) {
   require speed.abs() <= 1e40, 0.0 <= time <= horizon <= 1e9
   claim 0.0 <= speed * time <= speed * horizon or speed * horizon <= speed * time <= 0.0
 }
+
+pub proof fn blend_is_below(a: F64, b: F64, share: F64, limit: F64, size: F64) {
+  require 3e-9 <= size <= 1e21, a.abs() <= size, b.abs() <= size, limit.abs() <= 2.0 * size
+  require a <= limit, b <= limit, 0.0 <= share <= 1.0
+  claim a * (1.0 - share) + b * share <= limit + 1e-14 * size
+}

@@ -385,7 +385,7 @@ proof fn charge_is_short(
   prove speeds * horizon <= 0.135 * size
 }
 
-proof fn within_top_speed(axis: Vector, v: Vector, top_speed: F64) {
+pub proof fn within_top_speed(axis: Vector, v: Vector, top_speed: F64) {
   require is_unit(axis, 5e-15),
     is_within(v, top_speed),
     top_speed == 0.0 or 1e-9 <= top_speed <= 1e9
@@ -517,7 +517,7 @@ proof fn gains_enough(offset: F64, a: F64, b: F64, time: F64, horizon: F64, size
   worst_at_an_end(offset, a - b, time, horizon, size)
 }
 
-proof fn worst_at_an_end(offset: F64, speed: F64, time: F64, horizon: F64, size: F64) {
+pub proof fn worst_at_an_end(offset: F64, speed: F64, time: F64, horizon: F64, size: F64) {
   spec pace = size / horizon
 
   require 1e-9 <= horizon <= 1e9, 3e-9 <= size <= 1e21, 0.0 <= time <= horizon

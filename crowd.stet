@@ -411,7 +411,6 @@ fn choice_for(
 
   choice = steer(disk, wish, threats, barriers)
   proof barriers_stand_for_walls(disk, walls, near_walls, barriers, choice.velocity, timing)
-  proof barriers_stand_for_walls(disk, walls, near_walls, barriers, disk.preferred, timing)
   proof barriers_stand_for_walls(
     disk,
     walls,

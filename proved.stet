@@ -54,7 +54,6 @@ pub proof fn reordering_changes_no_mark(
   if timing.is_in_range()
       and (every disk in a { disk.is_in_range() })
       and (every disk in b { disk.is_in_range() }) {
-    permutation_map(walls_a, walls_b, sight.with_ends_in_order)
     crowd.marks_ignore_order(a, b, i, j, timing, walls_a, walls_b)
   }
 }
@@ -78,6 +77,7 @@ pub proof fn swapping_ends_changes_no_mark(
   }
 
   if timing.is_in_range() and (every disk in all { disk.is_in_range() }) {
+    // Both calls work on the very same walls.
     prove identical(a.map(sight.with_ends_in_order), b.map(sight.with_ends_in_order))
     crowd.marks_ignore_order(all, all, i, i, timing, a, b)
   }

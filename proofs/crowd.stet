@@ -24,10 +24,7 @@ proof fn barriers_stand_for_walls(
     prove every index, wall in walls { constraint_from_wall(disk, wall, timing).permits(velocity) }
   }
 
-  if meets_walls(disk, walls, velocity, timing) {
-    prove barriers.stack.is_empty()
-    prove every at, index in barriers.sources { barriers.planes[at].permits(velocity) }
-  }
+  if meets_walls(disk, walls, velocity, timing) { prove barriers.stack.is_empty() }
 }
 
 proof fn explained_by_barriers(
@@ -71,7 +68,6 @@ proof fn explained_by_threats(
   claim names_its_neighbors(disks, rank, choice, timing)
 
   disk = disks[rank]
-  prove are_indexes(choice.constrained_by, disks.size)
   prove every other in threats.sources {
     if choice.constrained_by.has(other) {
       constraint_from(disk, disks[other], timing).presses_on(choice.velocity, disk.top_speed)
@@ -114,10 +110,6 @@ proof fn no_barriers(disk: Disk, walls: [Wall], nearby: [Int], barriers: Threats
 
   prove every index in barriers.stack {
     0 <= index < walls.size and constraint_from_wall(disk, walls[index], timing) is :same_center
-  }
-
-  prove every index in barriers.sources {
-    0 <= index < walls.size and constraint_from_wall(disk, walls[index], timing) is :keep_to(_)
   }
 }
 
@@ -175,15 +167,6 @@ spec fn ranks_walls(floor: Ranking<Wall>, walls: [Wall], disk: Disk, timing: Tim
 
 proof fn walls_are_ranked(walls: [Wall], disk: Disk, timing: Timing) {
   claim if ranked_walls(walls) returns floor { ranks_walls(floor, walls, disk, timing) }
-
-  prove every wall in walls {
-    identical(
-      constraint_from_wall(disk, with_ends_in_order(wall), timing),
-      constraint_from_wall(disk, wall, timing),
-    )
-  } by {
-    wall_constraints.ends_may_be_put_in_order(disk, wall, timing)
-  }
 }
 
 // Sorting the walls changes nobody's constraints.
@@ -247,12 +230,6 @@ proof fn same_neighbors_named(
   require identical(choice.velocity, by_rank.velocity)
   require renames(choice.constrained_by, by_rank.constrained_by, crowd.order)
   claim names_its_neighbors(disks, index, choice, timing)
-
-  prove identical(crowd.sorted[crowd.ranks[index]], disks[index])
-  prove every other in 0..disks.size {
-    identical(crowd.sorted[crowd.ranks[other]], disks[other])
-      and choice.constrained_by.has(other) == by_rank.constrained_by.has(crowd.ranks[other])
-  }
 }
 
 proof fn same_walls_named(
@@ -268,10 +245,6 @@ proof fn same_walls_named(
   require identical(choice.velocity, by_rank.velocity),
     renames(choice.walls, by_rank.walls, floor.order)
   claim names_its_walls(disk, walls, choice, timing)
-
-  prove every index in 0..walls.size {
-    choice.walls.has(index) == by_rank.walls.has(floor.ranks[index])
-  }
 }
 
 // A choice that's right among the sorted disks and walls is right among the caller's, once it's
@@ -349,14 +322,10 @@ proof fn one_sorted_order(a: [Disk], b: [Disk]) {
 proof fn one_order_of_walls(a: [Wall], b: [Wall]) {
   require is_permutation(a, b), a.sorted(wall_comes_before), b.sorted(wall_comes_before)
   claim identical(a, b)
-
-  prove every i in 1..b.size {
-    wall_comes_before(b[i - 1], b[i]) or identical(b[i - 1], b[i])
-  }
 }
 
-// Both lists sort to the same one. So a disk can only change its rank by trading places with its
-// twin, and twins are always marked.
+// The disks sort to the same list, and so do the walls. So a disk can only change its rank by
+// trading places with its twin, and twins are always marked.
 pub proof fn marks_ignore_order(
   a: [Disk],
   b: [Disk],

@@ -46,8 +46,6 @@ spec fn Move.is_fenced(self) -> Bool {
 proof fn gap_is_bounded(move: Move) {
   require move.is_in_scale()
   claim 0.0 <= move.gap() <= move.radius and move.gap() <= move.sight.distance() <= 0.13 * move.size
-
-  sight.distance_is_bounded(move.sight, move.length, move.size)
 }
 
 // A half-plane that faces away from the wall is a fence, unless it lets the disk use up too much of
@@ -88,9 +86,7 @@ proof fn fenced_if_kept(move: Move, plane: HalfPlane) {
   require move.is_in_scale(), move.has_fence(plane, move.radius), plane.is_kept_by(move.velocity)
   claim move.is_fenced()
 
-  gap_is_bounded(move)
   keeping_is_nearly_meeting(plane, move.velocity, move.size / move.horizon)
-  prove move.stays_behind(plane, move.radius)
 }
 
 proof fn keeping_is_nearly_meeting(plane: HalfPlane, velocity: Vector, pace: F64) {
@@ -116,7 +112,7 @@ proof fn keeping_in_numbers(offset: F64, shadow: F64, speed: F64, pace: F64) {
     shadow.abs() <= 0.3 * pace,
     0.0 <= speed <= 0.14 * pace
   require offset <= shadow or offset - shadow <= 1e-12 * speed
-  claim offset <= shadow + 1.5e-12 * pace by { cases offset - shadow >= 0.0 }
+  claim offset <= shadow + 1.5e-12 * pace
 }
 
 proof fn fenced_if_no_deeper(move: Move, offset: F64) {
@@ -135,7 +131,6 @@ proof fn fenced_if_no_deeper(move: Move, offset: F64) {
     move.velocity,
     move.size / move.horizon,
   )
-  prove move.stays_behind(HalfPlane { normal: -toward, offset: 0.0 }, move.gap())
 }
 
 proof fn no_room_is_used(gap: F64, distance: F64, horizon: F64, size: F64) {
@@ -152,7 +147,6 @@ proof fn fenced_if_out_of_reach(move: Move, toward: Vector, distance: F64, top_s
   require move.radius + top_speed * move.horizon <= distance
   claim move.is_fenced()
 
-  gap_is_bounded(move)
   opposite_is_unit(toward)
   constraints.within_top_speed(-toward, move.velocity, top_speed)
   charge_falls_short(
@@ -164,7 +158,6 @@ proof fn fenced_if_out_of_reach(move: Move, toward: Vector, distance: F64, top_s
     move.size,
   )
   facing_away_is_a_fence(move, toward, distance, move.radius, -top_speed)
-  prove move.stays_behind(HalfPlane { normal: -toward, offset: -top_speed }, move.radius)
 }
 
 proof fn charge_falls_short(
@@ -184,9 +177,6 @@ proof fn charge_falls_short(
   claim 0.0 <= distance <= 0.3 * size and (-top_speed).abs() <= 0.5 * (size / horizon)
   claim radius <= distance + -top_speed * horizon + 1e-13 * size
   claim -top_speed <= shadow + 1.5e-12 * (size / horizon)
-
-  prove top_speed * horizon <= 0.141 * size
-  prove top_speed <= 0.15 * (size / horizon)
 }
 
 // The rectangles are apart along an axis, so the fence runs across that.
@@ -201,7 +191,6 @@ proof fn fenced_if_out_of_bounds(move: Move, wall: Wall, center: Vector, top_spe
 
   claim move.is_fenced()
 
-  prove 0.0 <= reach <= 1e19
   toward = way_out_of_bounds(wall, center, reach)
   bounds_are_apart(wall, center, reach)
   past_the_reach(wall.start, center, toward, reach, move.size)
@@ -305,8 +294,6 @@ proof fn facing_in_numbers(radius: F64, distance: F64, taken: F64, horizon: F64,
   spec offset = (radius - taken) / horizon
   claim offset <= 0.0 and offset.abs() <= 0.5 * (size / horizon)
   claim radius <= distance + offset * horizon + 1e-13 * size
-
-  prove taken <= 0.3 * size and taken <= distance + 1e-14 * size
 }
 
 spec fn Move.is_fence_if_any(self, found: HalfPlane?) -> Bool {
@@ -329,7 +316,11 @@ proof fn end_gives_fences(move: Move, end: End, present: Vector) {
   constraints.staying_clear_separates(present, end.at, radius, horizon, size)
   constraints.either_side_separates(end.at, radius, horizon, size)
   one_end_is_enough(move, end, staying_clear(present, end.at / distance, distance, radius, horizon))
+
+  // The same goes for each side of the cone.
   one_end_is_enough(move, end, side_of_cone(end.at / distance, radius / distance, true))
+
+  // The right.
   one_end_is_enough(move, end, side_of_cone(end.at / distance, radius / distance, false))
 }
 

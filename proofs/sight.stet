@@ -95,7 +95,7 @@ proof fn near_on_a_scale(a: F64, b: F64, size: F64) {
     a.abs() <= 0.5 * size,
     b.abs() <= 0.5 * size,
     (a - b).abs() <= 1e-15 * size
-  claim near(a, b, 2e-15 * size) by { cases a - b >= 0.0 }
+  claim near(a, b, 2e-15 * size)
 }
 
 proof fn no_span(start: Vector, end: Vector, span: Vector, size: F64) {
@@ -103,8 +103,6 @@ proof fn no_span(start: Vector, end: Vector, span: Vector, size: F64) {
   require span.x == 0.0, span.y == 0.0
   require near(end.x, start.x + span.x, 2e-15 * size), near(end.y, start.y + span.y, 2e-15 * size)
   claim span.length() == 0.0 and leads(start, vec2(0.0, 0.0), span.length(), end, size)
-
-  prove span.length() == 0.0
 }
 
 proof fn span_has_a_direction(span: Vector, size: F64) {
@@ -119,7 +117,6 @@ proof fn span_has_a_direction(span: Vector, size: F64) {
   claim near((span / length).x * length, span.x, 1e-15 * length)
   claim near((span / length).y * length, span.y, 1e-15 * length)
 
-  geometry.length_within_sum(span, 0.29 * size, 0.29 * size)
   prove length >= 1e-10
   geometry.direction_is_right(span)
 }
@@ -160,9 +157,6 @@ proof fn crosses_are_near(direction: Vector, a: Vector, b: Vector, size: F64) {
   require 3e-9 <= size <= 1e21, fits(direction, 1.001), fits(a, 0.14 * size), fits(b, size)
   require near(a.x, b.x, 1e-14 * size), near(a.y, b.y, 1e-14 * size)
   claim near(direction.cross(a), direction.cross(b), 3e-14 * size)
-
-  prove (a.x - b.x).abs() <= 1.1e-14 * size
-  prove (a.y - b.y).abs() <= 1.1e-14 * size
 }
 
 proof fn near_in_two_steps(a: F64, b: F64, c: F64, size: F64) {
@@ -237,8 +231,6 @@ pub proof fn line_is_beyond(sight: Sight, length: F64, size: F64) {
   claim sight.is_beyond(sight.toward_line(), sight.height.abs(), size)
     and sight.height.abs() <= 0.3 * size
 
-  prove sight.has_a_line(size)
-
   turned_is_unit(sight.direction)
   height_is_a_shadow(sight.direction, sight.start, sight.height, size)
   height_is_a_shadow(sight.direction, sight.end, sight.height, size)
@@ -297,7 +289,6 @@ proof fn end_is_beyond(end: Vector, size: F64) {
   claim end.length() <= toward.dot(end) + 1e-13 * size
 
   geometry.direction_is_right(end)
-  geometry.length_within_sum(end, 0.14 * size, 0.14 * size)
   shadow_is_the_length(toward.dot(end), end.length(), size)
 }
 

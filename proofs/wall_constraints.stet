@@ -1,13 +1,7 @@
+// A velocity that keeps to a wall's constraint stays out of the wall. The constraint is a fence, as
+// fences.stet defines one, and the rest adds up rounding.
+
 part of wall_constraints
-
-pub proof fn ends_may_be_put_in_order(disk: Disk, wall: Wall, timing: Timing) {
-  claim identical(
-    constraint_from_wall(disk, with_ends_in_order(wall), timing),
-    constraint_from_wall(disk, wall, timing),
-  )
-
-  prove identical(with_ends_in_order(with_ends_in_order(wall)), with_ends_in_order(wall))
-}
 
 // This covers `:out_of_reach` too. For `:same_center` there's nothing to show, as no disk can be
 // any deeper in a wall than that.
@@ -49,7 +43,6 @@ pub proof fn kept_velocities_stay_out(
   prove seen.runs_between(a, b)
 
   move = Move { sight: seen, length, radius: disk.radius, velocity, horizon, size }
-  prove move.is_in_scale()
   move_is_fenced(disk, wall, timing, move)
   fenced_moves_keep_their_gap(move, a, b, time, share)
 
@@ -73,17 +66,9 @@ proof fn either_order_has_a_length(wall: Wall) {
   require is_ordinary_wall(wall)
   claim has_clear_length(with_ends_in_order(wall))
 
-  prove if (wall.end.x - wall.start.x).abs() >= 1e-9 {
-    (wall.start.x - wall.end.x).abs() >= 9e-10
-  } by {
-    cases wall.end.x - wall.start.x >= 0.0
-  }
+  prove if (wall.end.x - wall.start.x).abs() >= 1e-9 { (wall.start.x - wall.end.x).abs() >= 9e-10 }
 
-  prove if (wall.end.y - wall.start.y).abs() >= 1e-9 {
-    (wall.start.y - wall.end.y).abs() >= 9e-10
-  } by {
-    cases wall.end.y - wall.start.y >= 0.0
-  }
+  prove if (wall.end.y - wall.start.y).abs() >= 1e-9 { (wall.start.y - wall.end.y).abs() >= 9e-10 }
 }
 
 proof fn radius_in_numbers(radius: F64, later: F64, whole: F64) {
@@ -153,7 +138,6 @@ proof fn fits_a_little_more(v: Vector, size: F64) {
   claim fits(v, 0.14 * size)
 
   geometry.fits_any_length(v)
-  geometry.length_bounds(v, 1.0)
 }
 
 // Each way through `constraint_from_wall` leaves a fence.
@@ -179,7 +163,6 @@ proof fn move_is_fenced(disk: Disk, wall: Wall, timing: Timing, move: Move) {
     } else if not wall_bounds(with_ends_in_order(wall)).overlaps(wall_reach_bounds(disk, timing)) {
       fenced_if_out_of_bounds(move, with_ends_in_order(wall), disk.position, disk.top_speed)
     } else if distance > wall_reach(disk, timing) {
-      gap_is_bounded(move)
       prove 0.13 * size <= 0.14 * size
       fenced_if_out_of_reach(move, seen.toward(), distance, disk.top_speed)
     } else if distance <= radius {

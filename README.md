@@ -1,5 +1,5 @@
 # sidestep
-Predicts when moving disks will touch, and finds the velocity closest to a preferred one that avoids them all for a chosen time. It's for crowd animations and floor robots. The method is optimal reciprocal collision avoidance (ORCA): each neighbor rules out a half-plane of velocities, and a small linear program picks from what's left.
+Predicts when moving disks will touch, and finds the velocity closest to a preferred one that avoids them all for a chosen time. It's for crowd animations and floor robots. The method is optimal reciprocal collision avoidance (ORCA): each neighbor or wall rules out a half-plane of velocities, and a small linear program picks from what's left.
 
 ## Using it
 Add it with `stet add PATH/TO/THIS/FOLDER local/sidestep`. It needs no permissions.
@@ -34,52 +34,83 @@ fn main() {
 
 | Call | What it returns |
 |-|-|
-| `choose_velocities(disks, timing)` | For each disk, a velocity, whether it's safe, and the neighbors that constrained it |
+| `choose_velocities(disks, timing, walls)` | For each disk, a velocity, whether it's safe, and the neighbors and walls that constrained it. `walls` may be left out |
 | `closest_approach(a, b)` | When two disks are closest, the gap then, and when they first touch |
 | `collision_courses(disks, horizon)` | The pairs that will touch if nobody turns, soonest first |
+| `wall_contacts(disks, horizon, walls)` | The disks and walls that will touch if nobody turns, soonest first |
 | `constraint_on(disk, other, timing)` | The velocities that one neighbor leaves to a disk |
+| `wall_constraint_on(disk, wall, timing)` | The velocities that one wall leaves to a disk |
 
-Any units will do. A call fails with `BadInput`, which names the field, if a number is NaN or beyond ±1e50, a radius or top speed is negative, or a time is under 1e-50.
+Any units will do. A call fails with `BadInput`, which names the field, the wall or the time, if a number is NaN or beyond ±1e50, a radius or top speed is negative, or a time is under 1e-50.
 
 - **Call it at every step,** with a horizon of several steps, and give all of the disks their new velocities together. Each counts on the others to do their share.
 - **Two disks share the effort by top speed.** If one can't do its share, it's asked for the most that it can do, and the other takes on the rest. That goes by the pair alone.
-- **A disk that's boxed in is marked unsafe.** It gets the velocity whose worst violation is smallest, and may hit any neighbor, even one that's called safe. Disks that share a center are marked too.
+- **A disk that's boxed in is marked unsafe.** It gets the velocity whose worst violation is smallest, and may hit any neighbor, even one that's called safe, but never a wall. Disks that share a center are marked too.
 - **Safe disks may graze,** so add the clearance that you want to each radius.
 - **Leave doors and aisles a little wider than the disks.** In an exact fit, rounding can stop a disk or mark it.
 - **An obstacle** is a disk with a top speed of 0. The others do all of the avoiding.
 - **Disks that overlap** have to part by the horizon. Set `Timing`'s `parting` to your step to hurry them. If even both top speeds won't do, each that can move is marked.
 - **It doesn't plan routes.** Disks can come to a stop in a dead end, in a perfectly symmetric crowd, or if they start out touching nose to nose. For the last two, have everyone bear right, by preferring `wish - wish.perpendicular() * 0.2`.
 
+## Walls
+A wall is a straight segment with no thickness, which blocks from both sides. Walls may meet, cross, repeat or have no length.
+
+```stet
+shelf = Wall { start: vec2(1.0, -10.0), end: vec2(1.0, 10.0) }
+timing = Timing { horizon: 3.0, wall_horizon: 1.0 }
+choice = sidestep.choose_velocities([robot(0.0, 1.0)], timing, [shelf])[0]
+Console.print("slows to {choice.velocity.x.to_fixed(2)} for walls {choice.walls}")
+```
+```text
+slows to 0.50 for walls [0]
+```
+
+- **A wall never gives way.** A disk that's boxed in gets the least bad of the velocities that the walls permit.
+- **A short `wall_horizon`** lets disks drive briskly up to a wall. It defaults to the horizon. Keep it at least as long as your step, since walls hold only for that long.
+- **A disk that overlaps a wall** goes no deeper, and is marked unless it will be clear by the parting time.
+- **A disk whose center is on a wall** is marked, and that wall doesn't steer it. Its constraint is `:same_center`. So give each disk a radius, or one that leans on a wall can end up on it, and then pass through.
+- **Walls ask nothing of obstacles.** That constraint is `:out_of_reach`.
+- **Rounding goes by the distance to a wall's ends.** Only a wall along an axis can be made endless with huge coordinates.
+
 ## Demo and speed
-demo/main.stet is a whole animation loop to start from. Sixteen people cross a circle past a pillar, and it draws their paths. bench/main.stet times one call.
+demo/main.stet is a whole animation loop to start from. Sixteen people cross a circle past a pillar, and it draws their paths. In demo/door.stet, 48 people leave a room by one door. bench/main.stet times one call, and bench/walls.stet times one among walls.
 ```sh
 stet build demo/main.stet -o tmp/demo && tmp/demo > tmp/crossing.svg
+stet build demo/door.stet -o tmp/door && tmp/door > tmp/door.svg
 stet build bench/main.stet -o tmp/bench && tmp/bench 10000 4
+stet build bench/walls.stet -o tmp/walls && tmp/walls 100000 10000
 ```
-With 4 m² for each walker, one core took 37 ms for 10,000 disks, and 6 s and 570 MB for a million. The time goes by the number of pairs that could reach each other within the horizon, so 5,000 disks in one heap take 2 s.
+With 4 m² for each walker, one core took 37 ms for 10,000 disks, and 6 s and 590 MB for a million. The time goes by the number of pairs that could reach each other within the horizon, so 5,000 disks in one heap take 2 s.
+
+100,000 disks took 0.63 s among 10,000 short walls, and 0.56 s among as many obstacles. A wall costs about 30 ns for each disk near the rectangle around it, so cut long slanted walls into pieces if there are hundreds.
 
 ## What's proved
 The main claims are in sidestep.stet and proved.stet. All of them are about the real floating-point arithmetic.
 
 ### For all input
 - Every call ends, and none panics. That leaves out running out of memory.
-- Each call accepts just the input described above, and a refusal names a disk or a time that's at fault. Which of the disk's fields it names is only tested.
+- Each call accepts just the input described above, and a refusal names a disk, a wall or a time that's at fault. Which of the disk's fields it names is only tested.
 
-Of `choose_velocities`, where a constraint is what `constraint_on` gives for a pair:
+Of `choose_velocities`, where a constraint is what `constraint_on` gives for a pair, or `wall_constraint_on` for a wall:
 - It returns a choice for each disk, and no velocity's `length()` exceeds its disk's top speed.
-- A preferred velocity that's within the top speed and meets every constraint comes back unchanged, and names no neighbors.
-- A choice is marked unsafe exactly when it violates a constraint. That covers every other disk, so the search for neighbors misses none.
-- Reordering the disks never changes which ones are marked.
-- `constrained_by` is in rising order with no repeats, and has every neighbor whose constraint is violated. For any other that it names, the velocity is within 2e-12 of the top speed from that half-plane's edge. That says little if the top speed is enormous.
+- A preferred velocity that's within the top speed and meets every constraint comes back unchanged, and names no neighbors or walls.
+- A choice is marked unsafe exactly when it violates a constraint. That covers every other disk and every wall, so the searches miss none.
+- Reordering the disks or the walls, or swapping a wall's ends, never changes which disks are marked.
+- Safe or not, a velocity is zero or keeps to each wall's half-plane, to within 1e-12 of its own speed. For a wall that the disk overlaps, that's the half-plane of going no deeper. This is checked on every call, and a disk is stopped if the solver's answer fails.
+- A wall asks nothing of an obstacle.
+- `constrained_by` is in rising order with no repeats, and has every neighbor whose constraint is violated. For any other that it names, the velocity is within 2e-12 of the top speed from that half-plane's edge. That says little if the top speed is enormous. The same goes for `walls`.
 
 Of `collision_courses`:
 - Each course has the time of contact that `closest_approach` gives, which is within the horizon.
 - No pair is listed twice. They come soonest first, and then by their indexes.
 
+Of `wall_contacts`:
+- Each contact is within the horizon, and none is listed twice. They come soonest first, then by disk, then by wall.
+
 ### For ordinary numbers, up to rounding
 - **Two safe disks that are apart don't run into each other within the horizon.** Nor do they at any other velocities that their top speeds and `constraint_on` permit, so no real threat is called out of reach. The tolerance is 1e-10 of the sum of their distance and all that their old and new velocities would cover in the horizon. They have to start further apart than that.
 - **A disk can always meet the constraint from one that it's apart from,** at some velocity within its top speed. This has no tolerance.
-- **Two disks that are apart, with nothing else in reach, are both called safe.** This has no tolerance either.
+- **Two disks that are apart, with no other disk and no wall in reach, are both called safe.** This has no tolerance either.
 - **`closest_approach` comes true.** The disks have its gap at its time, and are no closer at any time up to 1e9. It gives a contact just when that gap isn't positive. They touch then, and don't overlap at an earlier one of those times. The tolerance is 1e-10 of the sum of their distance, their radii and how far one has moved as seen from the other.
 - **`collision_courses` lists every pair** that `closest_approach` says will touch within the horizon. This has no tolerance.
 
@@ -89,6 +120,11 @@ These are proved for each pair whose numbers are ordinary, whatever the other di
 - For the third, the coordinates of a disk's preferred velocity are within ±1e9. Its preferred speed, or the offset of its half-plane, is at least 1e-20.
 - For the last two, their velocities are equal, or differ by at least 1e-20.
 
+One more rule is proved for each disk and wall whose numbers are ordinary:
+- **No disk, safe or not, is sent into a wall within the wall horizon, or deeper into one that it overlaps.** No point of the wall gets nearer to its center than its radius, or than the wall is already, which says nothing of a wall that the center is on. The tolerance is 1e-10 of the sum of its radius, its distances to the wall's ends and all that it would cover in the wall horizon. This rests on the check above.
+
+There the coordinates of the disk's position and velocity and of the wall's ends are within ±1e9. The radius and the wall horizon are from 1e-9 to 1e9, and so is the top speed, unless it's 0. The ends are the same, or at least 1e-9 apart along an axis.
+
 ## What's only tested
 The drawn crowds have their own horizons, parting times and units, and lie up to 1e15 disk widths from the origin.
 - A choice is the closest permitted velocity, or the least bad one if there's no room. It's compared with a slow model, with random rivals and with the tips of narrow wedges.
@@ -96,8 +132,12 @@ The drawn crowds have their own horizons, parting times and units, and lie up to
 - A lone pair is safe with smaller or larger preferred velocities than the proof covers. One that touches or overlaps is marked just when it shares a center or can't part in time, up to rounding.
 - A constraint asks for no more than it must, shares the effort and any shortfall by top speed, and hands over only what a disk can't manage. The proofs would pass one that was too strict, so long as it could be met.
 - Safe disks that touch or overlap come no closer, and part in time if either can move. Disks that share a center fan out, and still avoid their other neighbors.
-- `constrained_by` names every neighbor that had a say without being violated, and no bystanders when the top speed is far above the real speeds.
+- `constrained_by` and `walls` name everything that had a say without being violated, and no bystanders when the top speed is far above the real speeds.
 - Head-on disks keep to their right, in any direction.
 - A graze in small whole numbers counts as a contact, in any direction.
+- A wall asks for no more than it must, ties go to the right, and a wall of no length acts as an obstacle. A safe disk that overlaps a wall is clear by the parting time.
+- A disk that's boxed in gets the least bad velocity that the walls permit. The proofs would pass a solver that stopped it.
+- `wall_contacts` lists just the contacts that will happen, with the right times.
+- Walls hold for disks of radius 0, and in units that aren't ordinary, short of the very ends of the accepted range.
 - A top speed under 1e-150 holds too, though `length()` underflows there.
 - The five rules on geometry, for numbers that aren't ordinary. At the very ends of the accepted range, only the last is tested.

@@ -68,7 +68,8 @@ slows to 0.50 for walls [0]
 - **A wall never gives way.** A disk that's boxed in gets the least bad of the velocities that the walls permit.
 - **A short `wall_horizon`** lets disks drive briskly up to a wall. It defaults to the horizon. Keep it at least as long as your step, since walls hold only for that long.
 - **A disk that overlaps a wall** goes no deeper, and is marked unless it will be clear by the parting time.
-- **A disk whose center is on a wall** is marked, and that wall doesn't steer it. Its constraint is `:same_center`. So give each disk a radius, or one that leans on a wall can end up on it, and then pass through.
+- **A disk whose center is on a wall** is marked, and that wall doesn't steer it. Its constraint is `:same_center`.
+- **Give each disk a radius.** A point can graze its way through the joint of two walls, or lean on a wall until it's on it.
 - **Walls ask nothing of obstacles.** That constraint is `:out_of_reach`.
 - **Rounding goes by the distance to a wall's ends.** Only a wall along an axis can be made endless with huge coordinates.
 
@@ -138,6 +139,6 @@ The drawn crowds have their own horizons, parting times and units, and lie up to
 - A wall asks for no more than it must, ties go to the right, and a wall of no length acts as an obstacle. A safe disk that overlaps a wall is clear by the parting time.
 - A disk that's boxed in gets the least bad velocity that the walls permit. The proofs would pass a solver that stopped it.
 - `wall_contacts` lists just the contacts that will happen, with the right times.
-- Walls hold for disks of radius 0, and in units that aren't ordinary, short of the very ends of the accepted range.
+- A disk of radius 0 doesn't cross a wall between its ends. Walls also hold in units that aren't ordinary, short of the very ends of the accepted range.
 - A top speed under 1e-150 holds too, though `length()` underflows there.
 - The five rules on geometry, for numbers that aren't ordinary. At the very ends of the accepted range, only the last is tested.

@@ -124,6 +124,31 @@ test "no disk, safe or not, is sent into a wall or deeper into one" (
   }
 }
 
+// How far a path goes through a wall. It's the least that one of their four ends would have to
+// move.
+fn depth_of_crossing(step: Vector, a: Vector, b: Vector) -> F64 {
+  (heading, along) = (step.normalize_or_zero(), (b - a).normalize_or_zero())
+  sides = [(heading.cross(a), heading.cross(b)), (along.cross(a), along.cross(a - step))]
+  depths = sides.map(((x, y)) => if x * y < 0.0 { min(x.abs(), y.abs()) } else { 0.0 })
+  min(depths[0], depths[1])
+}
+
+// The test above can't see this, since a point's gap is never negative.
+test "a point isn't sent through a wall" (seed: u32, count: Count, layout: Layout) {
+  for scene in stacked_scenes(seed, count, layout) {
+    walls = walls_among(scene, seed)
+    var points = copy scene.disks
+    for i in 0..points.size by 2 { points[i].radius = 0.0 }
+    for i, choice in choose_velocities(points, scene.timing, walls) {
+      step = choice.velocity * (scene.timing.wall_horizon else scene.timing.horizon)
+      for barrier in walls {
+        (a, b) = (barrier.start - points[i].position, barrier.end - points[i].position)
+        expect depth_of_crossing(step, a, b) < 1e-11 * (scene.meter + step.length())
+      }
+    }
+  }
+}
+
 test "two safe disks don't run into each other among walls" (seed: u32, layout: Layout) {
   for scene in scenes_of(seed, 20, layout) {
     choices = choose_velocities(scene.disks, scene.timing, walls_among(scene, seed))

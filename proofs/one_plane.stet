@@ -43,6 +43,21 @@ proof fn solve_keeps_it(planes: [HalfPlane], preferred: Vector, top_speed: F64, 
   claim planes[0].permits(solve(planes, preferred, top_speed, present).velocity)
 
   prove identical(most_violated(planes, limit_speed(preferred, top_speed)), planes[0])
+
+  // Following `solve` a stage at a time keeps the search short.
+  if not planes[0].permits(limit_speed(preferred, top_speed)) {
+    attempt = Attempt.first(planes[0], preferred, top_speed).retried(planes)
+    nudged = nudged_inside(
+      planes,
+      attempt.best(planes),
+      present,
+      top_speed,
+      relative_margin * attempt.scale,
+    )
+    answer = or_carrying_on(planes, nudged, limit_speed(present, top_speed), top_speed)
+    prove planes[0].permits(answer)
+    prove identical(solve(planes, preferred, top_speed, present).velocity, answer)
+  }
 }
 
 proof fn either_attempt_will_do(planes: [HalfPlane], first: Attempt) {

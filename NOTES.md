@@ -1,7 +1,11 @@
 # Notes
 
 ## Open questions
-1. **Should a disk that heads straight at the end of a wall keep to its right?** The ticket asks for the nearest point of the edge, which would brake it to a stop there. It also asks that a wall of no length act as an obstacle, and that half-plane leans right by 1e-3 radians. For now the end of any wall leans in the same way, so that a disk gets past a divider. A wall's flat side never leans.
+In these notes, a cart is a disk with right of way, and a walker is one without it.
+
+1. **Should a cart give way to a walker that's too slow to get clear?** The ticket says that a cart isn't slowed or turned, but then a lone pair would be marked, against rule 7. For now the walker is asked for the most that it can do, and the cart for the rest, and the cart names it.
+2. **Who gives way when a cart can't have its preferred velocity,** as when a wall or another cart turns it? The walkers count on that velocity, so by the ticket alone two safe disks could collide, against rule 5. For now the walkers choose just as the ticket says. The cart then dodges, and names, only those that it would really hit, and is marked if it can't. Having the walkers go by its real velocity would spare the cart, but they'd no longer follow `constraint_on`.
+3. **Should a cart drive on through a disk that it already touches or overlaps?** No rule below forbids it, so a walker does all of the parting, as the ticket says, and is marked if it's too slow. It goes by the cart's preferred velocity even if the cart is turned, so then they may not part. The ticket doesn't mention obstacles, so for now they still have no share, and a cart backs out of one as any disk does.
 
 ## Rules that must always hold
 1. No disk is told to go faster than its top speed.
@@ -18,7 +22,7 @@ Walls count among the constraints in all of these.
 
 ## Other rules
 The owner has settled these:
-- **Two disks share the effort in proportion to their top speeds,** wherever each can do its share. An obstacle has no share.
+- **Two disks share the effort in proportion to their top speeds,** wherever each can do its share and neither has right of way over the other. An obstacle has no share.
 - **A disk takes on what its neighbor can't manage.** One that can't meet its share within its top speed is asked for the most that it can do, and the other for the rest. This goes by the pair alone, so nobody takes on more because a third disk boxes its neighbor in.
 - **A disk is nearby** if it could be touched within the horizon with both at top speed. There's no cap on the number of neighbors.
 - **The top speed is one of "every constraint".** A preferred velocity that's too fast is slowed down, and that alone doesn't mark it unsafe.
@@ -29,11 +33,15 @@ The owner has settled these:
 - **A disk that's clear of a wall does all of the avoiding.** Its half-plane touches the velocities that would reach the wall within the wall horizon, where their edge is nearest to its present velocity. A tie goes to the right, and a wall of no length acts as an obstacle of radius 0.
 - **A disk that touches or overlaps a wall** has to move away from the nearest point fast enough to be clear by the parting time. Being too slow is a violation, weighed like a neighbor's.
 - **A disk whose center is on a wall** is marked and names that wall, which doesn't steer it.
+- **A disk that heads straight at a wall's end keeps to its right,** by 1e-3 radians, as it does for an obstacle. A wall's flat side never leans.
+- **A walker does all of the avoiding or parting for a cart,** which it takes to be moving at its preferred velocity, limited to top speed. The cart isn't slowed or turned for it, and doesn't name it. The open questions have the exceptions.
+- **Two carts share the effort as two walkers do.** If every disk has right of way, each answer is the same as if none had.
+- **Right of way changes no prediction,** nothing that a wall asks, and nothing between disks that share a center.
 
 These fill in the details:
 - A disk that can't meet its share is asked for all but 1e-13 of its top speed, so that rounding doesn't mark it, and the other makes that up. The hair is less where the other couldn't. Disks that overlap and need all of both top speeds are an exact fit, so rounding can mark either.
 - Disks that are apart, and whose present velocities would bring them together head-on within the horizon, keep to their right, where x is to the right and y is up. A course within 1e-9 radians of head-on counts as that, whichever way it points. Two points only graze, so they needn't turn.
-- Disks that share a center, to within 1e-100, are all marked unsafe, even obstacles, and are sent in different directions, as far as their other neighbors and the walls permit. Each aims to cover the stack's largest radius in the parting time, or goes at its preferred speed if that's faster. Between identical disks, the caller's order says which goes where. Disks so small and slow that they're still out of each other's reach don't count as sharing a center.
+- Disks that share a center, to within 1e-100, are all marked unsafe, even obstacles, and are sent in different directions, as far as their other neighbors and the walls permit. Each aims to cover the stack's largest radius in the parting time, or goes at its preferred speed if that's faster. Between identical disks, the caller's order says which goes where, and a cart isn't identical to a walker. Disks so small and slow that they're still out of each other's reach don't count as sharing a center.
 - A disk that's over its top speed is taken to be at that speed when velocities are chosen. Predictions use its velocity as it was given, and take two velocities within 1e-100 of each other to be the same.
 - A disk whose top speed is under 1e-150 may be stopped instead of slowed.
 - A velocity that has to change lands inside its constraints by about 1e-12 of the speeds involved, so that rounding doesn't mark it. Speeds under 1e-150 count as that much, if the top speed allows. It gives that margin up where keeping it would move the velocity by more than 1e-9 of those speeds, as in a narrow wedge.
@@ -44,3 +52,5 @@ These fill in the details:
 - Of a wall's flat side and a way around it that are equally near, to 1e-9 of the change that they ask for, the one further to the right wins.
 - A marked disk may be outside a wall's half-plane by 1e-12 of its own speed. That lets one that's wedged between parallel walls slide along them.
 - The parting time defaults to the horizon for walls too, and not to the wall horizon. A bad wall horizon is refused by every call that takes a `Timing`, with or without walls.
+- The constraint on a cart from a walker that asks nothing of it is `:out_of_reach`.
+- An obstacle asks nothing of a cart whose preferred velocity misses it, and otherwise asks what it would of a walker. A cart that's been turned dodges an obstacle even if either is marked, but a walker only if both would be called safe.

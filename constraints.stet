@@ -48,6 +48,7 @@ pub spec fn HalfPlane.presses_on(self, velocity: Vector, top_speed: F64) -> Bool
 }
 
 // A wall gives `same_center` to a disk whose center is on it, and `out_of_reach` to any obstacle.
+// A neighbor that does all of the avoiding gives `out_of_reach` to a disk with right of way.
 pub type Constraint =
   | out_of_reach  // They can't touch within the horizon, even at top speed.
   | keep_to(HalfPlane)
@@ -94,31 +95,63 @@ pub fn constraint_from(disk: Disk, other: Disk, timing: Timing) -> Constraint {
 }
 
 fn goes_first(a: Disk, b: Disk) -> Bool {
+  if a.has_right_of_way != b.has_right_of_way { return a.has_right_of_way }
   (a.position.x, a.position.y) < (b.position.x, b.position.y)
 }
 
-// Returns the constraint on `a`, and the one on `b`.
+// Returns the constraint on `a`, and the one on `b`. If just one has right of way, it's `a`.
 inline fn constraints_between(a: Disk, b: Disk, timing: Timing) -> (Constraint, Constraint) {
   (distance, toward) =
     length_and_direction(b.position - a.position) else return (:same_center, :same_center)
 
   if distance > reach(a, timing) + reach(b, timing) { return (:out_of_reach, :out_of_reach) }
+  if a.has_way_over(b) { return giving_way(a, b, toward, distance, timing) }
 
   // A disk that's over its top speed is about to slow down, so nobody may count on that speed.
   of_a = limit_speed(a.velocity, a.top_speed)
   of_b = limit_speed(b.velocity, b.top_speed)
-  radii = a.radius + b.radius
-  joint = if distance > radii {
-    staying_clear(of_a - of_b, toward, distance, radii, timing.horizon)
-  } else {
-    HalfPlane { normal: -toward, offset: (radii - distance) / timing.parting_time() }
-  }
-
+  joint = joint_plane(of_a - of_b, toward, distance, a.radius + b.radius, timing)
   (on_a, on_b) = split(joint, a, b, of_a, of_b)
   (
     :keep_to(HalfPlane { normal: joint.normal, offset: on_a }),
     :keep_to(HalfPlane { normal: -joint.normal, offset: on_b }),
   )
+}
+
+// The relative velocities that keep two disks apart, or that part them in time.
+inline fn joint_plane(
+  relative: Vector,
+  toward: Vector,
+  distance: F64,
+  radii: F64,
+  timing: Timing,
+) -> HalfPlane {
+  if distance > radii {
+    staying_clear(relative, toward, distance, radii, timing.horizon)
+  } else {
+    HalfPlane { normal: -toward, offset: (radii - distance) / timing.parting_time() }
+  }
+}
+
+// Returns the constraints on `a`, which has right of way, and on `b`, which makes the whole change.
+fn giving_way(
+  a: Disk,
+  b: Disk,
+  toward: Vector,
+  distance: F64,
+  timing: Timing,
+) -> (Constraint, Constraint) {
+  of_a = limit_speed(a.preferred, a.top_speed)
+  of_b = limit_speed(b.velocity, b.top_speed)
+  radii = a.radius + b.radius
+  joint = joint_plane(of_a - of_b, toward, distance, radii, timing)
+  on_b = whole_part(HalfPlane { ..joint, normal: -joint.normal }, of_a)
+  (:out_of_reach, :keep_to(on_b))
+}
+
+// Turns a half-plane of relative velocities into one for a disk that makes the whole change.
+fn whole_part(joint: HalfPlane, theirs: Vector) -> HalfPlane {
+  HalfPlane { ..joint, offset: joint.offset + joint.normal.dot(theirs) }
 }
 
 // Returns the speed that's asked of `a` along the joint normal, and of `b` against it. They add up

@@ -252,8 +252,8 @@ fn comes_before(a: Disk, b: Disk) -> Bool { sort_key(a) < sort_key(b) }
 
 // Only identical disks have the same key. Putting x first makes the work sweep across the floor, so
 // that a disk's neighbors are usually still in the cache.
-fn sort_key(disk: Disk) -> (u64, u64, u64, u64, u64, u64, u64, u64) {
-  Disk { position, radius, velocity, preferred, top_speed } = disk
+fn sort_key(disk: Disk) -> (u64, u64, u64, u64, u64, u64, u64, u64, Bool) {
+  Disk { position, radius, velocity, preferred, top_speed, has_right_of_way } = disk
   (
     position.x.bits(),
     position.y.bits(),
@@ -263,6 +263,7 @@ fn sort_key(disk: Disk) -> (u64, u64, u64, u64, u64, u64, u64, u64) {
     velocity.y.bits(),
     preferred.x.bits(),
     preferred.y.bits(),
+    has_right_of_way,
   )
 }
 

@@ -16,6 +16,11 @@ pub data Disk {
   velocity: Vector,   // How it's moving now.
   preferred: Vector,  // How it would move if it were alone.
   top_speed: F64,
+  has_right_of_way: Bool = false,  // Whether disks that don't have it do all of the avoiding.
+}
+
+internal fn Disk.has_way_over(self, other: Disk) -> Bool {
+  @has_right_of_way and not other.has_right_of_way
 }
 
 // A straight segment with no thickness, which never moves and blocks from both sides.

@@ -114,7 +114,8 @@ pub fn wall_contacts(all: [Disk], horizon: F64, walls: [Wall]) -> List<WallConta
   contacts.contacts_among(all, walls, horizon)
 }
 
-// Says which velocities `disk` may take, if `other` does its own share of the avoiding.
+// Says which velocities `disk` may take, if `other` does its own share of the avoiding. If that's
+// all of it, because `disk` has right of way, the answer is `:out_of_reach`.
 pub fn constraint_on(disk: Disk, other: Disk, timing: Timing) -> Constraint fails BadInput {
   claim succeeds == (disk.is_in_range() and other.is_in_range() and timing.is_in_range())
   claim if fails problem { problem.is_true_of([disk, other], [], timing) }

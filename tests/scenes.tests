@@ -204,3 +204,15 @@ pub fn least_gap_to(disk: Disk, barrier: Wall, time: F64) -> F64 {
 
   least - disk.radius
 }
+
+pub fn cart(disk: Disk) -> Disk { Disk { ..disk, has_right_of_way: true } }
+
+// Gives right of way to a few of a scene's disks, or to most of them.
+pub fn with_carts(scene: Scene, seed: u32) -> Scene {
+  var rng = random.new(seed +% 3)
+  share = 0.1 + 0.7 * rng.float()
+  Scene {
+    ..scene,
+    disks: scene.disks.map(disk => Disk { ..disk, has_right_of_way: rng.chance(share) }),
+  }
+}

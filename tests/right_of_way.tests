@@ -1,0 +1,123 @@
+// A cart is a disk with right of way, and a walker is one without it.
+
+import sidestep {
+  Choice, Disk, Timing, Vector, choose_velocities, closest_approach, collision_courses,
+  constraint_on, wall_constraint_on, wall_contacts,
+}
+import vectors { vec2 }
+import ./scenes { Count, Layout, cart, robot, scenes_of, walker, wall, walls_among, with_carts }
+
+const timing = Timing { horizon: 2.0 }
+
+fn person(x: F64, y: F64, speed_x: F64 = 0.0) -> Disk {
+  Disk { ..walker(x, y, speed_x), radius: 0.5 }
+}
+
+fn unhindered(x: F64, y: F64) -> Choice {
+  Choice { velocity: vec2(x, y), is_safe: true, constrained_by: [] }
+}
+
+fn expect_turned(choice: Choice, velocity: Vector, cause: Int) {
+  expect choice.is_safe and choice.constrained_by == [cause]
+  expect (choice.velocity - velocity).length() < 1e-4
+}
+
+test "a walker does all of the avoiding for a cart" {
+  (a, b) = (cart(robot(1.0, 0.0)), person(3.0, 0.6, -1.0))
+  choices = choose_velocities([a, b], timing)
+  expect choices[0] == unhindered(1.0, 0.0)
+  expect_turned(choices[1], vec2(-0.96346, 0.26786), 0)
+
+  :keep_to(plane) = constraint_on(b, a, timing) else panic("expected a half-plane")
+  expect (plane.normal - vec2(0.13517, 0.99082)).length() < 1e-4
+  expect (plane.offset - 0.13517).abs() < 1e-4
+  expect constraint_on(a, b, timing) == :out_of_reach
+  expect closest_approach(a, b).contact is some(time) and (time - 1.1).abs() < 1e-4
+}
+
+test "either disk may be the cart" {
+  choices = choose_velocities([robot(1.0, 0.0), cart(person(3.0, 0.6, -1.0))], timing)
+  expect_turned(choices[0], vec2(0.96346, -0.26786), 1)
+  expect choices[1] == unhindered(-1.0, 0.0)
+}
+
+test "two carts share the effort as two walkers do" {
+  has_right_of_way = each(false, true)
+  disks = [robot(1.0, 0.0), person(3.0, 0.6, -1.0)].map(disk => Disk { ..disk, has_right_of_way })
+  choices = choose_velocities(disks, timing)
+  expect_turned(choices[0], vec2(0.98173, -0.13393), 1)
+  expect_turned(choices[1], vec2(-0.98173, 0.13393), 0)
+}
+
+test "a walker steps aside for a cart that's setting off, as fast as that can go" {
+  (wish, speed, aside) =
+    each((1.5, 1.5, vec2(0.06394, 0.30302)), (3.0, 2.0, vec2(0.08525, 0.40403)))
+  disks = [Disk { ..cart(robot(0.0, 0.0)), preferred: vec2(wish, 0.0) }, person(2.0, 0.6)]
+  choices = choose_velocities(disks, timing)
+  expect choices[0] == unhindered(speed, 0.0)
+  expect_turned(choices[1], aside, 0)
+  expect collision_courses(disks, timing.horizon) == []
+}
+
+test "a walker does all of the parting" {
+  disks = [cart(robot(0.0, 0.0)), person(0.75, 0.0)]
+  choices = choose_velocities(disks, Timing { ..timing, parting: 0.5 })
+  expect choices[0] == unhindered(0.0, 0.0)
+  expect_turned(choices[1], vec2(0.5, 0.0), 0)
+}
+
+test "a walker that can't part in time is marked, and the cart isn't" {
+  disks = [cart(robot(1.0, 0.0)), person(0.75, 0.0)]
+  expect choose_velocities(disks, Timing { ..timing, parting: 0.2 }) == [
+    unhindered(1.0, 0.0),
+    Choice { velocity: vec2(2.0, 0.0), is_safe: false, constrained_by: [0] },
+  ]
+}
+
+test "two walkers open a gap for a cart" {
+  choices = choose_velocities([cart(robot(1.0, 0.0)), person(2.0, 0.8), person(2.0, -0.8)], timing)
+  expect choices[0] == unhindered(1.0, 0.0)
+  expect_turned(choices[1], vec2(0.01042, 0.10156), 0)
+  expect_turned(choices[2], vec2(0.01042, -0.10156), 0)
+}
+
+test "a wall doesn't give way to a cart" {
+  choice = choose_velocities([cart(robot(1.0, 1.0))], timing, [wall(-10.0, 1.5, 10.0, 1.5)])[0]
+  expect choice.is_safe and choice.walls == [0]
+  expect (choice.velocity - vec2(1.0, 0.5)).length() < 1e-4
+}
+
+test "right of way makes no difference between disks that share a center" {
+  (a, b) = (robot(1.0, 0.0), robot(0.0, 1.0))
+  expect choose_velocities(each([cart(a), b], [a, cart(b)]), timing)
+    == choose_velocities([a, b], timing)
+  expect constraint_on(cart(a), b, timing) == :same_center
+  expect constraint_on(b, cart(a), timing) == :same_center
+}
+
+test "right of way for all is the same as for none" (seed: u32, count: Count, layout: Layout) {
+  for scene in scenes_of(seed, count, layout) {
+    walls = walls_among(scene, seed)
+    expect choose_velocities(scene.disks.map(cart), scene.timing, walls)
+      == choose_velocities(scene.disks, scene.timing, walls)
+  }
+}
+
+test "right of way changes no prediction, and nothing that a wall asks" (
+  seed: u32,
+  layout: Layout,
+) {
+  for scene in scenes_of(seed, 20, layout) {
+    (plain, mixed) = (scene.disks, with_carts(scene, seed).disks)
+    (walls, horizon) = (walls_among(scene, seed), scene.timing.horizon)
+    expect collision_courses(mixed, horizon) == collision_courses(plain, horizon)
+    expect wall_contacts(mixed, horizon, walls) == wall_contacts(plain, horizon, walls)
+    for i, disk in mixed {
+      expect closest_approach(disk, mixed[0]) == closest_approach(plain[i], plain[0])
+      for barrier in walls {
+        expect wall_constraint_on(disk, barrier, scene.timing)
+          == wall_constraint_on(plain[i], barrier, scene.timing)
+      }
+    }
+  }
+}

@@ -105,7 +105,7 @@ inline fn constraints_between(a: Disk, b: Disk, timing: Timing) -> (Constraint, 
     length_and_direction(b.position - a.position) else return (:same_center, :same_center)
 
   if distance > reach(a, timing) + reach(b, timing) { return (:out_of_reach, :out_of_reach) }
-  if a.has_way_over(b) { return giving_way(a, b, toward, distance, timing) }
+  if a.has_way_over(b) and giving_way(a, b, toward, distance, timing) is some(both) { return both }
 
   // A disk that's over its top speed is about to slow down, so nobody may count on that speed.
   of_a = limit_speed(a.velocity, a.top_speed)
@@ -134,18 +134,29 @@ inline fn joint_plane(
 }
 
 // Returns the constraints on `a`, which has right of way, and on `b`, which makes the whole change.
+// It's none if `b` is an obstacle in the way, which `a` has to avoid as any disk would.
 fn giving_way(
   a: Disk,
   b: Disk,
   toward: Vector,
   distance: F64,
   timing: Timing,
-) -> (Constraint, Constraint) {
+) -> (Constraint, Constraint)? {
   of_a = limit_speed(a.preferred, a.top_speed)
   of_b = limit_speed(b.velocity, b.top_speed)
   radii = a.radius + b.radius
   joint = joint_plane(of_a - of_b, toward, distance, radii, timing)
   on_b = whole_part(HalfPlane { ..joint, normal: -joint.normal }, of_a)
+  is_apart = distance > radii
+  if b.top_speed == 0.0 and not (is_apart and on_b.offset <= 0.0) { return none }
+
+  // A lone pair that's apart has to be safe, so `a` still takes on what `b` can't manage.
+  spare = a.top_speed + b.top_speed - joint.offset
+  if is_apart and eased(on_b, of_b, b.top_speed, spare) is some(most) {
+    the_rest = HalfPlane { ..joint, offset: joint.offset - most }
+    return (:keep_to(the_rest), :keep_to(HalfPlane { ..on_b, offset: most }))
+  }
+
   (:out_of_reach, :keep_to(on_b))
 }
 

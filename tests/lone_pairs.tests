@@ -4,7 +4,7 @@ import random
 import sidestep { Choice, Disk, Timing, Vector, choose_velocities, constraint_on }
 import vectors { vec2 }
 import ./scenes {
-  Layout, Scene, gap_after, least_gap, random_size, random_vector, scenes_of, walker,
+  Layout, Scene, cart, gap_after, least_gap, random_size, random_vector, scenes_of, walker,
 }
 
 const timing = Timing { horizon: 2.0 }
@@ -108,7 +108,13 @@ fn lone_pair(edit rng: random.Rng) -> Scene {
 }
 
 fn expect_safe_and_clear(scene: Scene) {
-  Scene { disks, timing: when, meter, .. } = scene
+  (a, b) = (scene.disks[0], scene.disks[1])
+  for disks in [[a, b], [cart(a), b], [a, cart(b)]] {
+    expect_no_collision(disks, scene.timing, scene.meter)
+  }
+}
+
+fn expect_no_collision(disks: [Disk], when: Timing, meter: F64) {
   choices = choose_velocities(disks, when)
   expect choices.all(choice => choice.is_safe)
 

@@ -5,7 +5,10 @@ import sidestep {
   constraint_on, wall_constraint_on, wall_contacts,
 }
 import vectors { vec2 }
-import ./scenes { Count, Layout, cart, robot, scenes_of, walker, wall, walls_among, with_carts }
+import ./scenes {
+  Count, Layout, Scene, cart, gap_after, least_gap, robot, scenes_of, walker, wall, walls_among,
+  with_carts,
+}
 
 const timing = Timing { horizon: 2.0 }
 
@@ -117,6 +120,70 @@ test "right of way changes no prediction, and nothing that a wall asks" (
       for barrier in walls {
         expect wall_constraint_on(disk, barrier, scene.timing)
           == wall_constraint_on(plain[i], barrier, scene.timing)
+      }
+    }
+  }
+}
+
+test "a cart takes on what a slow walker can't manage" {
+  slow = Disk { ..person(1.25, 0.0), top_speed: 0.5 }
+  choices = choose_velocities([cart(robot(2.0, 0.0)), slow], timing)
+  expect_turned(choices[0], vec2(1.12, -0.66), 1)
+  expect_turned(choices[1], vec2(0.4, 0.3), 0)
+}
+
+fn post(x: F64, y: F64) -> Disk { Disk { ..person(x, y), top_speed: 0.0 } }
+
+test "a cart avoids an obstacle in its way, or backs out of it, as a walker would" {
+  (disk, obstacle) = (robot(1.0, 0.0), post(each(0.75, 1.0, 2.0), 0.0))
+  expect choose_velocities(each([cart(disk), obstacle], [disk, cart(obstacle)]), timing)
+    == choose_velocities([disk, obstacle], timing)
+}
+
+test "a cart that's setting off isn't slowed for an obstacle that it will miss" {
+  eager = Disk { ..cart(robot(0.0, 0.0)), preferred: vec2(1.5, 0.0) }
+  expect choose_velocities([eager, post(2.0, 1.1)], timing)
+    == [unhindered(1.5, 0.0), unhindered(0.0, 0.0)]
+}
+
+fn moving_at(disk: Disk, velocity: Vector) -> Disk {
+  Disk { ..disk, velocity: velocity.normalize_or_zero() * min(velocity.length(), disk.top_speed) }
+}
+
+// `a` is a cart, and `b` is a walker that can move.
+fn expect_all_it_can_and_no_more(a: Disk, b: Disk, scene: Scene) {
+  Scene { timing: when, meter, pace, .. } = scene
+  :keep_to(on_b) = constraint_on(b, a, when) else return
+  (from_a, from_b) = (moving_at(a, a.preferred), moving_at(b, b.velocity))
+  next_b = Disk { ..b, velocity: from_b.velocity + on_b.normal * on_b.violation(from_b.velocity) }
+  var next_a = copy from_a
+  gap = gap_after(a, b, 0.0)
+  if constraint_on(a, b, when) is :keep_to(on_a) {
+    expect gap > -1e-9 * meter and (on_b.offset - b.top_speed).abs() < 1e-9 * pace
+    expect on_a.violation(from_a.velocity) > -1e-9 * pace
+    next_a.velocity += on_a.normal * on_a.violation(from_a.velocity)
+  }
+
+  if gap > 1e-9 * meter {
+    expect least_gap(next_a, next_b, when.horizon).abs() < 1e-4 * meter
+    if least_gap(from_a, from_b, when.horizon) > 1e-6 * meter {
+      expect on_b.permits(from_b.velocity)
+    }
+  } else if gap < -1e-9 * meter {
+    parted = on_b.normal.dot(next_b.velocity - next_a.velocity) * (when.parting else when.horizon)
+    expect (gap + parted).abs() < 1e-9 * meter
+  }
+}
+
+test "a walker makes as much of the change as it can, and none is wasted" (
+  seed: u32,
+  layout: Layout,
+) {
+  for scene in scenes_of(seed, 20, layout) {
+    disks = with_carts(scene, seed).disks
+    for a in disks.filter(disk => disk.has_right_of_way) {
+      for b in disks.filter(disk => not disk.has_right_of_way and disk.top_speed > 0.0) {
+        expect_all_it_can_and_no_more(a, b, scene)
       }
     }
   }

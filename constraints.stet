@@ -160,6 +160,26 @@ fn giving_way(
   (:out_of_reach, :keep_to(on_b))
 }
 
+// A neighbor that gives way counts on a disk's preferred velocity. If the disk takes `mine`
+// instead, and would then hit the neighbor as it moves at `theirs`, this returns the nearest way to
+// miss it.
+pub fn dodge(disk: Disk, mine: Vector, other: Disk, theirs: Vector, timing: Timing) -> HalfPlane? {
+  if mine == limit_speed(disk.preferred, disk.top_speed) { return none }
+  (distance, toward) = try length_and_direction(other.position - disk.position)
+  radii = disk.radius + other.radius
+  if distance <= radii { return none }
+
+  plane = whole_part(staying_clear(mine - theirs, toward, distance, radii, timing.horizon), theirs)
+  if not plane.permits(mine) and gives_way(other, disk, timing) { plane } else { none }
+}
+
+// Whether `disk` is in reach of `other`, and does all of the avoiding for it.
+pub fn gives_way(disk: Disk, other: Disk, timing: Timing) -> Bool {
+  other.has_way_over(disk)
+    and constraint_from(disk, other, timing) is :keep_to(_)
+    and constraint_from(other, disk, timing) is :out_of_reach
+}
+
 // Turns a half-plane of relative velocities into one for a disk that makes the whole change.
 fn whole_part(joint: HalfPlane, theirs: Vector) -> HalfPlane {
   HalfPlane { ..joint, offset: joint.offset + joint.normal.dot(theirs) }

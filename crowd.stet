@@ -4,11 +4,11 @@
 // ties then come out the same, to the last bit, however the caller listed them. A place in that
 // order is a rank.
 
-part proofs/crowd
+part dodging, proofs/crowd
 
 import math { tau }
 import vectors { vec2 }
-import ./constraints { Constraint, HalfPlane, constraint_from, reach_bounds }
+import ./constraints { Constraint, HalfPlane, constraint_from, dodge, reach_bounds }
 import ./disks { Disk, Timing, Vector, Wall }
 import ./motion { is_ordinary_wish }
 import ./sight { wall_bounds, with_ends_in_order }
@@ -282,10 +282,18 @@ fn choices_in_order(disks: [Disk], walls: [Wall], timing: Timing) -> List<Choice
 
   reaches = Tree.of(disks.map(disk => reach_bounds(disk, timing)))
   floor = Tree.of(walls.map(wall => wall_bounds(with_ends_in_order(wall))))
-  List.filled_by(disks.size, rank => {
+  choices = List.filled_by(disks.size, rank => {
     nearby = reaches.overlapping(reach_bounds(disks[rank], timing))
     near_walls = floor.overlapping(wall_reach_bounds(disks[rank], timing))
     choice_for(disks, walls, rank, nearby, near_walls, timing)
+  })
+
+  if disks.all(disk => disk.has_right_of_way == disks[0].has_right_of_way) { return choices }
+  List.filled_by(disks.size, rank => {
+    if not disks[rank].has_right_of_way { return choices[rank] }
+    nearby = reaches.overlapping(reach_bounds(disks[rank], timing))
+    near_walls = floor.overlapping(wall_reach_bounds(disks[rank], timing))
+    after_dodging(disks, walls, choices, rank, nearby, near_walls, timing)
   })
 }
 
@@ -404,13 +412,7 @@ fn choice_for(
   disk = disks[rank]
   threats = threats_to(disks, rank, nearby, timing)
   barriers = barriers_to(disk, walls, near_walls, timing)
-  wish = if threats.stack.is_empty() {
-    disk.preferred
-  } else {
-    way_out(disks, rank, threats.stack, timing)
-  }
-
-  choice = steer(disk, wish, threats, barriers)
+  choice = steer(disk, wish_of(disks, rank, threats.stack, timing), threats, barriers)
   proof barriers_stand_for_walls(disk, walls, near_walls, barriers, choice.velocity, timing)
   proof barriers_stand_for_walls(
     disk,
@@ -461,6 +463,12 @@ fn steer(disk: Disk, wish: Vector, threats: Threats, barriers: Threats) -> Choic
     constrained_by: threats.names(limiting, 0),
     walls: barriers.names(limiting, threats.planes.size),
   }
+}
+
+fn wish_of(disks: [Disk], rank: Int, stack: [Int], timing: Timing) -> Vector {
+  proved require 0 <= rank < disks.size and are_indexes(stack, disks.size)
+
+  if stack.is_empty() { disks[rank].preferred } else { way_out(disks, rank, stack, timing) }
 }
 
 // Disks that share a center each get a direction of their own, as if they stood around a ring.

@@ -6,15 +6,11 @@ import sidestep {
 }
 import vectors { vec2 }
 import ./scenes {
-  Count, Layout, Scene, cart, gap_after, least_gap, robot, scenes_of, walker, wall, walls_among,
-  with_carts,
+  Count, Layout, Scene, cart, gap_after, least_gap, person, pillar, robot, scenes_of, wall,
+  walls_among, with_carts,
 }
 
 const timing = Timing { horizon: 2.0 }
-
-fn person(x: F64, y: F64, speed_x: F64 = 0.0) -> Disk {
-  Disk { ..walker(x, y, speed_x), radius: 0.5 }
-}
 
 fn unhindered(x: F64, y: F64) -> Choice {
   Choice { velocity: vec2(x, y), is_safe: true, constrained_by: [] }
@@ -132,17 +128,15 @@ test "a cart takes on what a slow walker can't manage" {
   expect_turned(choices[1], vec2(0.4, 0.3), 0)
 }
 
-fn post(x: F64, y: F64) -> Disk { Disk { ..person(x, y), top_speed: 0.0 } }
-
 test "a cart avoids an obstacle in its way, or backs out of it, as a walker would" {
-  (disk, obstacle) = (robot(1.0, 0.0), post(each(0.75, 1.0, 2.0), 0.0))
+  (disk, obstacle) = (robot(1.0, 0.0), pillar(each(0.75, 1.0, 2.0), 0.0))
   expect choose_velocities(each([cart(disk), obstacle], [disk, cart(obstacle)]), timing)
     == choose_velocities([disk, obstacle], timing)
 }
 
 test "a cart that's setting off isn't slowed for an obstacle that it will miss" {
   eager = Disk { ..cart(robot(0.0, 0.0)), preferred: vec2(1.5, 0.0) }
-  expect choose_velocities([eager, post(2.0, 1.1)], timing)
+  expect choose_velocities([eager, pillar(2.0, 1.1)], timing)
     == [unhindered(1.5, 0.0), unhindered(0.0, 0.0)]
 }
 

@@ -205,6 +205,13 @@ pub fn least_gap_to(disk: Disk, barrier: Wall, time: F64) -> F64 {
   least - disk.radius
 }
 
+// A robot that stands elsewhere, or goes along the x axis.
+pub fn person(x: F64, y: F64, speed_x: F64 = 0.0) -> Disk {
+  Disk { ..walker(x, y, speed_x), radius: 0.5 }
+}
+
+pub fn pillar(x: F64, y: F64) -> Disk { Disk { ..person(x, y), top_speed: 0.0 } }
+
 pub fn cart(disk: Disk) -> Disk { Disk { ..disk, has_right_of_way: true } }
 
 // Gives right of way to a few of a scene's disks, or to most of them.

@@ -1,0 +1,155 @@
+// Carts that can't have their preferred velocities, among walkers that count on those.
+
+import random
+import sidestep { Choice, Disk, Timing, Wall, choose_velocities, constraint_on, wall_constraint_on }
+import vectors { vec2 }
+import ./scenes {
+  Count, Layout, Scene, cart, extreme_scene, extreme_walls, gap_after, least_gap, person, pillar,
+  robot, scenes_of, wall, walls_among, with_carts,
+}
+
+const timing = Timing { horizon: 2.0 }
+
+// The shelf turns this cart from (1, 1) to (1, 0.5).
+const turning = cart(robot(1.0, 1.0))
+const shelf = wall(-10.0, 1.5, 10.0, 1.5)
+
+fn moved(disks: [Disk], choices: [Choice]) -> List<Disk> {
+  List.filled_by(disks.size, i => Disk { ..disks[i], velocity: choices[i].velocity })
+}
+
+test "a cart that a wall turns toward a bystander just misses it" {
+  disks = [turning, each(person(2.0, 0.2), pillar(2.0, 0.2))]
+  choices = choose_velocities(disks, timing, [shelf])
+  expect choices[0].is_safe and choices[0].constrained_by == [1] and choices[0].walls == [0]
+  expect choices[1] == Choice { velocity: vec2(0.0, 0.0), is_safe: true, constrained_by: [] }
+
+  next = moved(disks, choices)
+  expect least_gap(next[0], next[1], timing.horizon) >= 0.0
+}
+
+test "a cart that a wall turns pays no heed to those that it won't hit" {
+  around = [person(-1.1, 0.0), person(0.0, -1.1), person(1.5, -0.5), pillar(3.0, 0.2)]
+  expect choose_velocities([turning] + around, timing, [shelf])[0]
+    == choose_velocities([turning], timing, [shelf])[0]
+}
+
+test "a cart that swerves for another cart misses the walker beside it" {
+  disks = [cart(robot(1.0, 0.0)), cart(person(3.0, 0.6, -1.0)), person(0.0, -1.1, 1.0)]
+  choices = choose_velocities(disks, timing)
+  expect choices.all(choice => choice.is_safe)
+  expect choices.map(choice => choice.constrained_by) == [[1, 2], [0], []]
+
+  next = moved(disks, choices)
+  expect next[1..].all(other => least_gap(next[0], other, timing.horizon) >= 0.0)
+}
+
+test "a cart that has to stop in a dead end, with a walker on its heels, is marked" {
+  walls = [wall(-5.0, 0.6, 0.6, 0.6), wall(-5.0, -0.6, 0.6, -0.6), wall(0.6, -0.6, 0.6, 0.6)]
+  choices = choose_velocities([cart(robot(1.0, 0.0)), person(-1.2, 0.0, 0.5)], timing, walls)
+  expect not choices[0].is_safe and choices[0].constrained_by == [1]
+  expect choices[1] == Choice { velocity: vec2(0.5, 0.0), is_safe: true, constrained_by: [] }
+}
+
+test "a stack of carts doesn't fan out into an obstacle" {
+  disks = List.filled(7, cart(robot(0.0, 0.0))) + [pillar(1.1, 0.0)]
+  next = moved(disks, choose_velocities(disks, Timing { ..timing, parting: 0.1 }))
+  expect next[..7].all(disk => least_gap(disk, next[7], timing.horizon) >= 0.0)
+}
+
+fn mixed_scenes(seed: u32, count: Count, layout: Layout) -> List<Scene> {
+  scenes_of(seed, count, layout).map(scene => with_carts(scene, seed))
+}
+
+test "two safe disks that are apart don't run into each other" (
+  seed: u32,
+  count: Count,
+  layout: Layout,
+) {
+  for scene in mixed_scenes(seed, count, layout) {
+    choices = choose_velocities(scene.disks, scene.timing, walls_among(scene, seed))
+    next = moved(scene.disks, choices)
+    for i, a in next {
+      for j, b in next[..i] {
+        if choices[i].is_safe and choices[j].is_safe and gap_after(a, b, 0.0) > 1e-9 * scene.meter {
+          expect least_gap(a, b, scene.timing.horizon) > -1e-9 * scene.meter
+        }
+      }
+    }
+  }
+}
+
+// Returns what a cart would choose without the disks that ask nothing of it.
+fn heedless_choice(index: Int, scene: Scene, walls: [Wall]) -> Choice {
+  disks = scene.disks
+  kept = List
+    .filled_by(disks.size, j => j)
+    .filter(j => constraint_on(disks[index], disks[j], scene.timing) is not :out_of_reach)
+
+  choices = choose_velocities(kept.map(j => disks[j]), scene.timing, walls)
+  choice = choices[kept.find(index) else panic("a disk shares its own center")]
+  Choice { ..choice, constrained_by: choice.constrained_by.map(j => kept[j]) }
+}
+
+test "a cart only heeds a disk that gives way if it would hit one" (seed: u32, layout: Layout) {
+  for scene in mixed_scenes(seed, 25, layout) {
+    walls = walls_among(scene, seed)
+    choices = choose_velocities(scene.disks, scene.timing, walls)
+    next = moved(scene.disks, choices)
+    for i, disk in scene.disks {
+      if not disk.has_right_of_way { continue }
+      heedless = heedless_choice(i, scene, walls)
+      if (choices[i].velocity - heedless.velocity).length() < 1e-9 * scene.pace { continue }
+
+      rash = Disk { ..disk, velocity: heedless.velocity }
+      expect List.filled_by(next.size, j => j).any(j => {
+        not next[j].has_right_of_way
+          and (next[j].top_speed == 0.0 or (heedless.is_safe and choices[j].is_safe))
+          and gap_after(rash, next[j], 0.0) > 0.0
+          and least_gap(rash, next[j], scene.timing.horizon) < 1e-9 * scene.meter
+      })
+    }
+  }
+}
+
+fn expect_rules_hold(scene: Scene, walls: [Wall]) {
+  for i, choice in choose_velocities(scene.disks, scene.timing, walls) {
+    disk = scene.disks[i]
+    var all = scene.disks.map(other => constraint_on(disk, other, scene.timing))
+    all[i] = :out_of_reach
+    all.append(walls.map(barrier => wall_constraint_on(disk, barrier, scene.timing)))
+    meets_all = all.all(constraint => constraint.permits(choice.velocity))
+    dodged = choice.constrained_by.filter(j => all[j] is :out_of_reach)
+
+    expect choice.velocity.length() <= disk.top_speed
+    expect dodged.all(j => disk.has_right_of_way and not scene.disks[j].has_right_of_way)
+    expect choice.is_safe == meets_all or (not choice.is_safe and not dodged.is_empty())
+    if disk.preferred.x.hypot(disk.preferred.y) <= disk.top_speed
+        and all.all(constraint => constraint.permits(disk.preferred)) {
+      expect choice == Choice { velocity: disk.preferred, is_safe: true, constrained_by: [] }
+    }
+  }
+}
+
+test "speeds, wishes and marks follow the rules" (seed: u32, count: Count, layout: Layout) {
+  for scene in mixed_scenes(seed, count, layout) {
+    expect_rules_hold(scene, walls_among(scene, seed))
+  }
+
+  expect_rules_hold(with_carts(extreme_scene(seed), seed), extreme_walls(seed))
+}
+
+// The first disk is there twice, once as a cart and once as a walker.
+test "reordering the disks changes no mark" (seed: u32, layout: Layout) {
+  for scene in mixed_scenes(seed, 25, layout) {
+    (first, walls) = (scene.disks[0], walls_among(scene, seed))
+    disks = scene.disks + [Disk { ..first, has_right_of_way: not first.has_right_of_way }]
+    var order = List.filled_by(disks.size, i => i), rng = random.new(seed)
+    rng.shuffle(edit order)
+
+    before = choose_velocities(disks, scene.timing, walls)
+    for at, after in choose_velocities(order.map(i => disks[i]), scene.timing, walls) {
+      expect after.is_safe == before[order[at]].is_safe
+    }
+  }
+}

@@ -161,8 +161,7 @@ fn giving_way(
 }
 
 // A neighbor that gives way counts on a disk's preferred velocity. If the disk takes `mine`
-// instead, and would then hit the neighbor as it moves at `theirs`, this returns the nearest way to
-// miss it.
+// instead, and would then hit the neighbor as it moves at `theirs`, this returns a way to miss it.
 pub fn dodge(disk: Disk, mine: Vector, other: Disk, theirs: Vector, timing: Timing) -> HalfPlane? {
   if mine == limit_speed(disk.preferred, disk.top_speed) { return none }
   (distance, toward) = try length_and_direction(other.position - disk.position)
@@ -170,7 +169,12 @@ pub fn dodge(disk: Disk, mine: Vector, other: Disk, theirs: Vector, timing: Timi
   if distance <= radii { return none }
 
   plane = whole_part(staying_clear(mine - theirs, toward, distance, radii, timing.horizon), theirs)
-  if not plane.permits(mine) and gives_way(other, disk, timing) { plane } else { none }
+  if plane.permits(mine) or not gives_way(other, disk, timing) { return none }
+  if other.top_speed > 0.0 { return plane }
+
+  // An obstacle goes by the present velocity, or two of them could stop a disk for good.
+  present = limit_speed(disk.velocity, disk.top_speed)
+  whole_part(staying_clear(present - theirs, toward, distance, radii, timing.horizon), theirs)
 }
 
 // Whether `disk` is in reach of `other`, and does all of the avoiding for it.

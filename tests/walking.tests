@@ -4,7 +4,7 @@ import math { tau }
 import random
 import sidestep { Disk, Timing, Wall, choose_velocities }
 import vectors { vec2 }
-import ./scenes { gap_after, least_gap_to, random_vector, wall, walker }
+import ./scenes { cart, gap_after, least_gap_to, person, pillar, random_vector, wall, walker }
 
 const step = 0.1
 
@@ -115,4 +115,28 @@ test "a crowd at a door is never pressed into the walls" (seed: u32) {
       expect walls.all(barrier => least_gap_to(disk, barrier, -step) > -1e-12)
     }
   }
+}
+
+test "a cart drives straight through an oncoming crowd, on time" (seed: u32) {
+  var rng = random.new(seed)
+  crowd = List.filled_by(24, i => {
+    place = vec2(F64(2 + i / 4), F64(i % 4) - 1.5) * 2.5 + random_vector(edit rng, 0.7)
+    person(place.x, place.y, -1.0)
+  })
+
+  var disks = [Disk { ..cart(person(0.0, 0.0)), preferred: vec2(1.2, 0.0) }] + crowd
+  for _ in 0..100 {
+    _ = take_step(edit disks)
+    expect disks[1..].all(other => gap_after(disks[0], other, 0.0) > -1e-9)
+  }
+
+  expect (disks[0].position - vec2(12.0, 0.0)).length() < 1e-9
+}
+
+// Its way around the first leads into the second, and no straight line leads between them.
+test "a cart weaves between staggered obstacles" {
+  eager = Disk { ..cart(person(0.0, 0.0)), preferred: vec2(1.2, -0.2) }
+  var disks = [eager, pillar(0.32, -0.95), pillar(1.75, 0.75)]
+  for _ in 0..100 { expect take_step(edit disks) }
+  expect disks[0].position.x > 5.0
 }

@@ -1,7 +1,10 @@
 // Carts that can't have their preferred velocities, among walkers that count on those.
 
 import random
-import sidestep { Choice, Disk, Timing, Wall, choose_velocities, constraint_on, wall_constraint_on }
+import sidestep {
+  Choice, Constraint, Disk, Timing, Vector, Wall, choose_velocities, constraint_on,
+  wall_constraint_on,
+}
 import vectors { vec2 }
 import ./scenes {
   Count, Layout, Scene, cart, extreme_scene, extreme_walls, gap_after, least_gap, person, pillar,
@@ -79,32 +82,44 @@ test "two safe disks that are apart don't run into each other" (
   }
 }
 
-// Returns what a cart would choose without the disks that ask nothing of it.
-fn heedless_choice(index: Int, scene: Scene, walls: [Wall]) -> Choice {
+// The constraints on a disk from each disk, and then from each wall.
+fn constraints_on(index: Int, scene: Scene, walls: [Wall]) -> List<Constraint> {
+  disk = scene.disks[index]
+  var all = scene.disks.map(other => constraint_on(disk, other, scene.timing))
+  all[index] = :out_of_reach
+  all + walls.map(barrier => wall_constraint_on(disk, barrier, scene.timing))
+}
+
+// Returns the velocity that a cart would get without the disks that ask nothing of it.
+fn heedless_velocity(index: Int, scene: Scene, walls: [Wall]) -> Vector {
   disks = scene.disks
   kept = List
     .filled_by(disks.size, j => j)
     .filter(j => constraint_on(disks[index], disks[j], scene.timing) is not :out_of_reach)
 
   choices = choose_velocities(kept.map(j => disks[j]), scene.timing, walls)
-  choice = choices[kept.find(index) else panic("a disk shares its own center")]
-  Choice { ..choice, constrained_by: choice.constrained_by.map(j => kept[j]) }
+  choices[kept.find(index) else panic("a disk shares its own center")].velocity
 }
 
-test "a cart only heeds a disk that gives way if it would hit one" (seed: u32, layout: Layout) {
+fn expect_no_needless_dodge(seed: u32, layout: Layout) {
   for scene in mixed_scenes(seed, 25, layout) {
     walls = walls_among(scene, seed)
     choices = choose_velocities(scene.disks, scene.timing, walls)
     next = moved(scene.disks, choices)
     for i, disk in scene.disks {
       if not disk.has_right_of_way { continue }
-      heedless = heedless_choice(i, scene, walls)
-      if (choices[i].velocity - heedless.velocity).length() < 1e-9 * scene.pace { continue }
+      rash = Disk { ..disk, velocity: heedless_velocity(i, scene, walls) }
+      if (choices[i].velocity - rash.velocity).length() < 1e-9 * scene.pace { continue }
 
-      rash = Disk { ..disk, velocity: heedless.velocity }
+      // An exact fit can round the other way in the smaller crowd, so its mark there is no guide.
+      had_room = constraints_on(i, scene, walls).all(constraint => {
+        constraint is :out_of_reach
+          or (constraint is :keep_to(plane) and plane.violation(rash.velocity) < 1e-14 * scene.pace)
+      })
+
       expect List.filled_by(next.size, j => j).any(j => {
         not next[j].has_right_of_way
-          and (next[j].top_speed == 0.0 or (heedless.is_safe and choices[j].is_safe))
+          and (next[j].top_speed == 0.0 or (had_room and choices[j].is_safe))
           and gap_after(rash, next[j], 0.0) > 0.0
           and least_gap(rash, next[j], scene.timing.horizon) < 1e-9 * scene.meter
       })
@@ -112,12 +127,18 @@ test "a cart only heeds a disk that gives way if it would hit one" (seed: u32, l
   }
 }
 
+test "a cart only heeds a disk that gives way if it would hit one" (seed: u32, layout: Layout) {
+  expect_no_needless_dodge(seed, layout)
+}
+
+test "a cart that was safe in an exact fit may have to dodge" {
+  expect_no_needless_dodge(458754, :on_a_grid)
+}
+
 fn expect_rules_hold(scene: Scene, walls: [Wall]) {
   for i, choice in choose_velocities(scene.disks, scene.timing, walls) {
     disk = scene.disks[i]
-    var all = scene.disks.map(other => constraint_on(disk, other, scene.timing))
-    all[i] = :out_of_reach
-    all.append(walls.map(barrier => wall_constraint_on(disk, barrier, scene.timing)))
+    all = constraints_on(i, scene, walls)
     meets_all = all.all(constraint => constraint.permits(choice.velocity))
     dodged = choice.constrained_by.filter(j => all[j] is :out_of_reach)
 

@@ -1,7 +1,7 @@
 // Turns a neighbor into a half-plane of permitted velocities. This is optimal reciprocal collision
 // avoidance, or ORCA (van den Berg, Guy, Lin and Manocha, "Reciprocal n-body Collision Avoidance").
 
-part proofs/constraints, proofs/pairs, proofs/room
+part proofs/constraints, proofs/giving_way, proofs/pairs, proofs/room
 
 import vectors { vec2 }
 import ./disks { Disk, Timing, Vector, length_and_direction }
@@ -163,13 +163,31 @@ fn giving_way(
 // A neighbor that gives way counts on a disk's preferred velocity. If the disk takes `mine`
 // instead, and would then hit the neighbor as it moves at `theirs`, this returns a way to miss it.
 pub fn dodge(disk: Disk, mine: Vector, other: Disk, theirs: Vector, timing: Timing) -> HalfPlane? {
+  claim if mine != limit_speed(disk.preferred, disk.top_speed) and gives_way(other, disk, timing) {
+    identical(result, way_to_miss(disk, mine, other, theirs, timing))
+  } else {
+    result is none
+  }
+
   if mine == limit_speed(disk.preferred, disk.top_speed) { return none }
+  plane = try way_to_miss(disk, mine, other, theirs, timing)
+  if gives_way(other, disk, timing) { plane } else { none }
+}
+
+// This is none if the two would miss anyway, or touch already.
+fn way_to_miss(
+  disk: Disk,
+  mine: Vector,
+  other: Disk,
+  theirs: Vector,
+  timing: Timing,
+) -> HalfPlane? {
   (distance, toward) = try length_and_direction(other.position - disk.position)
   radii = disk.radius + other.radius
   if distance <= radii { return none }
 
   plane = whole_part(staying_clear(mine - theirs, toward, distance, radii, timing.horizon), theirs)
-  if plane.permits(mine) or not gives_way(other, disk, timing) { return none }
+  if plane.permits(mine) { return none }
   if other.top_speed > 0.0 { return plane }
 
   // An obstacle goes by the present velocity, or two of them could stop a disk for good.
@@ -177,8 +195,42 @@ pub fn dodge(disk: Disk, mine: Vector, other: Disk, theirs: Vector, timing: Timi
   whole_part(staying_clear(present - theirs, toward, distance, radii, timing.horizon), theirs)
 }
 
+// Whether a half-plane is what `dodge` gives for some velocity that the disk could take.
+pub spec fn is_dodge(
+  plane: HalfPlane,
+  disk: Disk,
+  other: Disk,
+  theirs: Vector,
+  timing: Timing,
+) -> Bool {
+  opaque
+  any tried: Vector {
+    is_within(tried, disk.top_speed)
+      and identical(dodge(disk, tried, other, theirs, timing), some(plane))
+  }
+}
+
+// Whether a velocity needs no dodge, or keeps to one.
+pub spec fn has_dodged(
+  disk: Disk,
+  mine: Vector,
+  other: Disk,
+  theirs: Vector,
+  timing: Timing,
+) -> Bool {
+  opaque
+  dodge(disk, mine, other, theirs, timing) is none or any plane: HalfPlane {
+    is_dodge(plane, disk, other, theirs, timing) and plane.permits(mine)
+  }
+}
+
 // Whether `disk` is in reach of `other`, and does all of the avoiding for it.
 pub fn gives_way(disk: Disk, other: Disk, timing: Timing) -> Bool {
+  claim result
+    == (other.has_way_over(disk)
+      and constraint_from(disk, other, timing) is :keep_to(_)
+      and constraint_from(other, disk, timing) is :out_of_reach)
+
   other.has_way_over(disk)
     and constraint_from(disk, other, timing) is :keep_to(_)
     and constraint_from(other, disk, timing) is :out_of_reach

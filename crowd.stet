@@ -4,17 +4,19 @@
 // ties then come out the same, to the last bit, however the caller listed them. A place in that
 // order is a rank.
 
-part dodging, proofs/crowd
+part dodging, proofs/crowd, proofs/dodging
 
 import math { tau }
 import vectors { vec2 }
-import ./constraints { Constraint, HalfPlane, constraint_from, dodge, reach_bounds }
+import ./constraints {
+  Constraint, HalfPlane, constraint_from, dodge, gives_way, has_dodged, is_dodge, reach_bounds,
+}
 import ./disks { Disk, Timing, Vector, Wall }
 import ./motion { is_ordinary_wish }
 import ./sight { wall_bounds, with_ends_in_order }
 import ./solver { Solution, solve }
 import ./speed { is_within, limit_speed }
-import ./tree { Tree, are_indexes }
+import ./tree { Bounds, Tree, are_indexes }
 import ./wall_constraints { constraint_from_wall, wall_reach_bounds }
 
 pub data Choice {
@@ -63,7 +65,8 @@ pub spec fn is_alone_with(
     and (every third in 0..disks.size {
       third == at
         or third == other
-        or constraint_from(disks[at], disks[third], timing) is :out_of_reach
+        or (constraint_from(disks[at], disks[third], timing) is :out_of_reach
+          and not gives_way(disks[third], disks[at], timing))
     })
     and is_far_from(disks[at], walls, timing)
 }
@@ -78,9 +81,17 @@ spec fn has_room(disks: [Disk], walls: [Wall], at: Int, other: Int, timing: Timi
     and is_ordinary_wish(disks[at].preferred, plane.offset)
 }
 
-// A choice is within its disk's top speed, is called safe just when it meets every constraint, and
-// is the preferred velocity if that would do. It's safe if its disk has room beside a single
-// neighbor. Safe or not, it gives up no wall.
+// Whether a choice names a disk that gave way to it, and that it then had to dodge.
+spec fn names_a_dodge(disks: [Disk], at: Int, choice: Choice, timing: Timing) -> Bool {
+  opaque
+  0 <= at < disks.size and any other in 0..disks.size {
+    choice.constrained_by.has(other) and gives_way(disks[other], disks[at], timing)
+  }
+}
+
+// A choice is within its disk's top speed, is called safe just when it meets every constraint
+// (unless a dodge marks it), and is the preferred velocity if that would do. It's safe if its disk
+// has room beside a single neighbor. Safe or not, it gives up no wall.
 pub spec fn follows_rules(
   disks: [Disk],
   walls: [Wall],
@@ -91,16 +102,21 @@ pub spec fn follows_rules(
   opaque
   Disk { preferred, top_speed, .. } = disks.get(at) else return false
   may_prefer = is_within(preferred, top_speed) and meets_all(disks, walls, at, preferred, timing)
+  wanted = limit_speed(preferred, top_speed)
   is_within(choice.velocity, top_speed)
-    and choice.is_safe == meets_all(disks, walls, at, choice.velocity, timing)
+    and (choice.is_safe == meets_all(disks, walls, at, choice.velocity, timing)
+      or (not choice.is_safe and names_a_dodge(disks, at, choice, timing)))
     and (not may_prefer or identical(choice.velocity, preferred))
+    and (not meets_all(disks, walls, at, wanted, timing)
+      or (choice.is_safe and identical(choice.velocity, wanted)))
     and (choice.is_safe
       or every other in 0..disks.size { not has_room(disks, walls, at, other, timing) })
     and keeps_to_walls(disks[at], walls, choice.velocity, timing)
 }
 
 // A choice names each other disk and each wall whose constraint it violates, and only those that it
-// violates or is up against. It names none twice, and none at all if only its top speed had a say.
+// violates, is up against or may have to dodge. It names none twice, and none at all if only its
+// top speed had a say.
 pub spec fn names_its_causes(
   disks: [Disk],
   walls: [Wall],
@@ -123,7 +139,8 @@ spec fn names_its_neighbors(disks: [Disk], at: Int, choice: Choice, timing: Timi
   are_indexes(names, disks.size) and every other in 0..disks.size {
     if names.has(other) {
       other != at
-        and constraint_from(disk, disks[other], timing).presses_on(choice.velocity, disk.top_speed)
+        and (constraint_from(disk, disks[other], timing).presses_on(choice.velocity, disk.top_speed)
+          or gives_way(disks[other], disk, timing))
     } else {
       other == at or constraint_from(disk, disks[other], timing).permits(choice.velocity)
     }
@@ -141,11 +158,33 @@ spec fn names_its_walls(disk: Disk, walls: [Wall], choice: Choice, timing: Timin
   }
 }
 
+// Whether each safe disk has dodged, if it had to, each safe one that it has right of way over.
+pub spec fn all_have_dodged(disks: [Disk], choices: [Choice], timing: Timing) -> Bool {
+  opaque
+  choices.size == disks.size
+    and every at, choice in choices { has_dodged_all(disks, choices, at, choice, timing) }
+}
+
+spec fn has_dodged_all(
+  disks: [Disk],
+  choices: [Choice],
+  at: Int,
+  choice: Choice,
+  timing: Timing,
+) -> Bool {
+  0 <= at < disks.size and choices.size == disks.size and every other in 0..disks.size {
+    if choice.is_safe and choices[other].is_safe and disks[at].has_way_over(disks[other]) {
+      has_dodged(disks[at], choice.velocity, disks[other], choices[other].velocity, timing)
+    }
+  }
+}
+
 pub fn choices_for(disks: [Disk], walls: [Wall], timing: Timing) -> List<Choice> {
   proved require every disk in disks { disk.top_speed >= 0.0 }
   claim result.size == disks.size
   claim every index, choice in result { follows_rules(disks, walls, index, choice, timing) }
   claim every index, choice in result { names_its_causes(disks, walls, index, choice, timing) }
+  claim all_have_dodged(disks, result, timing)
   claim every choice in result {
     choice.constrained_by.is_sorted() and choice.walls.is_sorted()
   }
@@ -180,6 +219,7 @@ pub fn choices_for(disks: [Disk], walls: [Wall], timing: Timing) -> List<Choice>
     )
   }
 
+  proof same_dodges(crowd, disks, by_rank, choices, timing)
   choices
 }
 
@@ -279,21 +319,52 @@ fn choices_in_order(disks: [Disk], walls: [Wall], timing: Timing) -> List<Choice
   claim result.size == disks.size
   claim every rank, choice in result { follows_rules(disks, walls, rank, choice, timing) }
   claim every rank, choice in result { names_its_causes(disks, walls, rank, choice, timing) }
+  claim all_have_dodged(disks, result, timing)
 
-  reaches = Tree.of(disks.map(disk => reach_bounds(disk, timing)))
-  floor = Tree.of(walls.map(wall => wall_bounds(with_ends_in_order(wall))))
-  choices = List.filled_by(disks.size, rank => {
-    nearby = reaches.overlapping(reach_bounds(disks[rank], timing))
-    near_walls = floor.overlapping(wall_reach_bounds(disks[rank], timing))
-    choice_for(disks, walls, rank, nearby, near_walls, timing)
-  })
-
+  site = Site.of(disks, walls, timing)
+  choices = first_choices(disks, walls, site, timing)
   if disks.all(disk => disk.has_right_of_way == disks[0].has_right_of_way) { return choices }
+
+  final = with_dodges(disks, walls, choices, site, timing)
+  proof dodges_still_hold(disks, choices, final, timing)
+  final
+}
+
+// The trees that find the disks and the walls in a disk's reach.
+data Site { reaches: Tree, floor: Tree }
+
+spec fn Site.finds_all(self, disks: [Disk], walls: [Wall], timing: Timing) -> Bool {
+  @reaches.is_numbered(disks.size) and @floor.is_numbered(walls.size) and every area: Bounds {
+    (every rank, disk in disks {
+      if reach_bounds(disk, timing).overlaps(area) { @reaches.leads_to(area, rank) }
+    })
+      and every rank, wall in walls {
+        if wall_bounds(with_ends_in_order(wall)).overlaps(area) { @floor.leads_to(area, rank) }
+      }
+  }
+}
+
+fn Site.of(disks: [Disk], walls: [Wall], timing: Timing) -> Site {
+  claim result.finds_all(disks, walls, timing)
+
+  Site {
+    reaches: Tree.of(disks.map(disk => reach_bounds(disk, timing))),
+    floor: Tree.of(walls.map(wall => wall_bounds(with_ends_in_order(wall)))),
+  }
+}
+
+// Each disk's choice before any dodging.
+fn first_choices(disks: [Disk], walls: [Wall], site: Site, timing: Timing) -> List<Choice> {
+  proved require every disk in disks { disk.top_speed >= 0.0 }
+  proved require site.finds_all(disks, walls, timing)
+  claim result.size == disks.size
+  claim every rank, choice in result { follows_rules(disks, walls, rank, choice, timing) }
+  claim every rank, choice in result { names_its_causes(disks, walls, rank, choice, timing) }
+
   List.filled_by(disks.size, rank => {
-    if not disks[rank].has_right_of_way { return choices[rank] }
-    nearby = reaches.overlapping(reach_bounds(disks[rank], timing))
-    near_walls = floor.overlapping(wall_reach_bounds(disks[rank], timing))
-    after_dodging(disks, walls, choices, rank, nearby, near_walls, timing)
+    nearby = site.reaches.overlapping(reach_bounds(disks[rank], timing))
+    near_walls = site.floor.overlapping(wall_reach_bounds(disks[rank], timing))
+    choice_for(disks, walls, rank, nearby, near_walls, timing)
   })
 }
 
@@ -384,6 +455,15 @@ fn Threats.names(self, limiting: [Int], first: Size) -> List<Int> {
   limiting.filter_map(at => if at >= first { @sources.get(at - first) } else { none }) + @stack
 }
 
+// Whether `nearby` has every disk that constrains `disks[rank]`, or gives way to it.
+spec fn finds_disks(nearby: [Int], disks: [Disk], rank: Int, timing: Timing) -> Bool {
+  0 <= rank < disks.size and every other in 0..disks.size {
+    nearby.has(other)
+      or (constraint_from(disks[rank], disks[other], timing) is :out_of_reach
+        and not gives_way(disks[other], disks[rank], timing))
+  }
+}
+
 // Whether `nearby` has every wall that's in a disk's reach.
 spec fn finds_walls(nearby: [Int], disk: Disk, walls: [Wall], timing: Timing) -> Bool {
   every index, wall in walls {
@@ -450,7 +530,9 @@ fn steer(disk: Disk, wish: Vector, threats: Threats, barriers: Threats) -> Choic
 
   spec wanted = limit_speed(wish, disk.top_speed)
   claim if threats.permit(wanted) and barriers.permit(wanted) {
-    result.constrained_by.is_empty() and result.walls.is_empty()
+    identical(result.velocity, wanted)
+      and result.constrained_by.is_empty()
+      and result.walls.is_empty()
   }
 
   planes = threats.planes + barriers.planes

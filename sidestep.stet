@@ -50,6 +50,8 @@ pub fn choose_velocities(all: [Disk], timing: Timing, walls: [Wall] = []) -> Lis
     }
   }
 
+  claim if succeeds { crowd.all_have_dodged(all, result, timing) }
+
   // This repeats the rule on speed, without the helper that the solver uses to keep to it.
   claim if succeeds {
     every index, choice in result { choice.velocity.length() <= all[index].top_speed }

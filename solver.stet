@@ -50,7 +50,7 @@ pub fn solve(
   }
 
   claim if planes.all(plane => plane.permits(limit_speed(preferred, top_speed))) {
-    result.limiting.is_empty()
+    identical(result.velocity, limit_speed(preferred, top_speed)) and result.limiting.is_empty()
   }
 
   claim are_indexes(result.limiting, planes.size)

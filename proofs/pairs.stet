@@ -15,6 +15,8 @@ pub proof fn permitted_velocities_are_safe(
   require 1e-9 <= timing.horizon <= 1e9
   require is_within(new_a, a.top_speed), constraint_from(a, b, timing).permits(new_a)
   require is_within(new_b, b.top_speed), constraint_from(b, a, timing).permits(new_b)
+  require if a.has_way_over(b) { has_dodged(a, new_a, b, new_b, timing) }
+  require if b.has_way_over(a) { has_dodged(b, new_b, a, new_a, timing) }
   claim stay_apart(a, b, new_a, new_b, timing.horizon)
 
   whole = sweep(a, b, new_a, new_b, timing.horizon)
@@ -75,6 +77,7 @@ proof fn clear_in_either_order(pair: Pair, time: F64) {
   require pair.starts_apart(), pair.swapped().starts_apart(), 0.0 <= time <= pair.timing.horizon
   require constraint_from(pair.a, pair.b, pair.timing).permits(pair.new_a)
   require constraint_from(pair.b, pair.a, pair.timing).permits(pair.new_b)
+  require pair.is_heedful(), pair.swapped().is_heedful()
   claim 0.0 <= norm(pair.apart_at(time)) <= 2.1 * pair.size
   claim pair.radii() <= norm(pair.apart_at(time)) + 1.2e-11 * pair.size
 
@@ -102,6 +105,7 @@ proof fn clear_in_order(pair: Pair, time: F64) {
   require pair.starts_apart(), 0.0 <= time <= pair.timing.horizon
   require constraints_between(pair.a, pair.b, pair.timing).0.permits(pair.new_a)
   require constraints_between(pair.a, pair.b, pair.timing).1.permits(pair.new_b)
+  require pair.is_heedful(), pair.bounds_overlap()
   claim pair.is_clear_at(time)
 
   Pair { a, b, new_a, new_b, timing, size } = pair
@@ -109,6 +113,8 @@ proof fn clear_in_order(pair: Pair, time: F64) {
   prove identical(distance, norm(pair.apart()))
   if distance > reach(a, timing) + reach(b, timing) {
     clear_if_out_of_reach(pair, time)
+  } else if a.has_way_over(b) and pair.giving_way() is not none {
+    clear_by_giving_way(pair, time)
   } else {
     (of_a, of_b) = (limit_speed(a.velocity, a.top_speed), limit_speed(b.velocity, b.top_speed))
     joint =

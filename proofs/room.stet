@@ -62,6 +62,50 @@ proof fn room_in_order(a: Disk, b: Disk, timing: Timing) {
     a,
     b,
   )
+
+  giving_way_leaves_room(a, b, timing)
+}
+
+proof fn giving_way_leaves_room(a: Disk, b: Disk, timing: Timing) {
+  spec apart = b.position - a.position
+  spec distance = apart.length()
+
+  require are_ordinary(a, b), has_ordinary_top_speed(a), has_ordinary_top_speed(b)
+  require 1e-9 <= timing.horizon <= 1e9, distance > a.radius + b.radius
+
+  claim if giving_way(a, b, apart / distance, distance, timing) is some(both) {
+    leaves_room_for(both.0, a) and leaves_room_for(both.1, b)
+  }
+
+  radii = a.radius + b.radius
+  geometry.length_within_sum(apart, 2e9, 2e9)
+  (of_a, of_b) = (limit_speed(a.preferred, a.top_speed), limit_speed(b.velocity, b.top_speed))
+  within_fits(of_a, a.top_speed)
+  within_fits(of_b, b.top_speed)
+  staying_clear_separates(of_a - of_b, apart, radii, timing.horizon, 1e21)
+  joint = staying_clear(of_a - of_b, apart / distance, distance, radii, timing.horizon)
+  whole_part_leaves_room(joint, a, b, of_a)
+}
+
+proof fn whole_part_leaves_room(joint: HalfPlane, a: Disk, b: Disk, of_a: Vector) {
+  require has_ordinary_top_speed(a), has_ordinary_top_speed(b)
+  require is_unit(joint.normal, 4e-14), -1e31 <= joint.offset <= 0.0
+
+  spec on_b = whole_part(HalfPlane { ..joint, normal: -joint.normal }, of_a)
+  spec spare = a.top_speed + b.top_speed - joint.offset
+  claim if b.top_speed != 0.0 or on_b.offset <= 0.0 {
+    if eased(on_b, limit_speed(b.velocity, b.top_speed), b.top_speed, spare) is some(most) {
+      HalfPlane { ..joint, offset: joint.offset - most }.leaves_room(a.velocity, a.top_speed)
+        and HalfPlane { ..on_b, offset: most }.leaves_room(b.velocity, b.top_speed)
+    } else {
+      on_b.leaves_room(b.velocity, b.top_speed)
+    }
+  }
+
+  opposite_is_unit(joint.normal)
+  sprint_is_enough(joint.normal, a.top_speed)
+  sprint_is_enough(-joint.normal, b.top_speed)
+  if b.top_speed != 0.0 { the_other_may_stop(joint.offset, b.top_speed, spare) }
 }
 
 proof fn split_leaves_room(joint: HalfPlane, a: Disk, b: Disk) {

@@ -10,6 +10,7 @@ import ./motion {
 }
 import ./sidestep {
   Disk, Timing, Vector, Wall, choose_velocities, closest_approach, collision_courses, constraint_on,
+  wall_constraint_on,
 }
 import ./sight
 import ./speed
@@ -196,4 +197,41 @@ pub proof fn a_lone_pair_is_safe(all: [Disk], walls: [Wall], i: Int, j: Int, tim
   if choose_velocities(all, timing, walls) returns choices {
     crowd.safe_beside_one(all, walls, i, j, choices[i], timing)
   }
+}
+
+// Right of way changes no approach, and nothing that a wall asks.
+pub proof fn right_of_way_is_only_for_choosing(a: Disk, b: Disk, wall: Wall, timing: Timing) {
+  spec plain_a = Disk { ..a, has_right_of_way: false }
+  spec plain_b = Disk { ..b, has_right_of_way: false }
+  claim if closest_approach(a, b) returns found
+      and closest_approach(plain_a, plain_b) returns plain {
+    identical(found, plain)
+  }
+
+  claim if wall_constraint_on(a, wall, timing) returns found
+      and wall_constraint_on(plain_a, wall, timing) returns plain {
+    identical(found, plain)
+  }
+}
+
+// Two disks that both have right of way ask the same of each other as if neither had.
+pub proof fn equals_share_the_effort(a: Disk, b: Disk, timing: Timing) {
+  require a.has_right_of_way, b.has_right_of_way
+
+  spec plain_a = Disk { ..a, has_right_of_way: false }
+  spec plain_b = Disk { ..b, has_right_of_way: false }
+  claim if constraint_on(a, b, timing) returns found
+      and constraint_on(plain_a, plain_b, timing) returns plain {
+    identical(found, plain)
+  }
+}
+
+// A disk with right of way is asked nothing by one without it that's apart, and 2% faster.
+pub proof fn a_faster_disk_does_all_of_the_avoiding(disk: Disk, other: Disk, timing: Timing) {
+  require disk.has_right_of_way, not other.has_right_of_way
+  require are_apart(disk, other), has_ordinary_top_speed(disk), has_ordinary_top_speed(other)
+  require 1e-9 <= timing.horizon <= 1e9, other.top_speed > 1.02 * disk.top_speed
+  claim if constraint_on(disk, other, timing) returns constraint { constraint is :out_of_reach }
+
+  constraints.a_faster_disk_can_manage(disk, other, timing)
 }

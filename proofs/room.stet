@@ -192,3 +192,39 @@ proof fn hair_covers_it(aimed: F64, reached: F64, top_speed: F64) {
   require top_speed * (1.0 - 5.3e-14) <= aimed <= reached + 4e-14 * (1.01 * top_speed)
   claim top_speed - hair * top_speed <= reached
 }
+
+// The whole change is never more than getting out of the way at `a`'s speed.
+pub proof fn a_faster_disk_can_manage(a: Disk, b: Disk, timing: Timing) {
+  require a.has_way_over(b), are_apart(a, b), has_ordinary_top_speed(a), has_ordinary_top_speed(b)
+  require 1e-9 <= timing.horizon <= 1e9, b.top_speed > 1.02 * a.top_speed
+  claim constraint_from(a, b, timing) is :out_of_reach
+
+  (apart, radii) = (b.position - a.position, a.radius + b.radius)
+  distance = apart.length()
+  geometry.length_within_sum(apart, 2e9, 2e9)
+  (of_a, of_b) = (limit_speed(a.preferred, a.top_speed), limit_speed(b.velocity, b.top_speed))
+  within_fits(of_a, a.top_speed)
+  within_fits(of_b, b.top_speed)
+  staying_clear_separates(of_a - of_b, apart, radii, timing.horizon, 1e21)
+  joint = staying_clear(of_a - of_b, apart / distance, distance, radii, timing.horizon)
+  opposite_is_unit(joint.normal)
+  whole_part_is_slower(HalfPlane { ..joint, normal: -joint.normal }, of_a, a.top_speed, b.top_speed)
+  the_other_may_stop(joint.offset, b.top_speed, a.top_speed + b.top_speed - joint.offset)
+}
+
+proof fn whole_part_is_slower(joint: HalfPlane, of_a: Vector, top_a: F64, top_b: F64) {
+  require is_unit(joint.normal, 5e-14), -1e31 <= joint.offset <= 0.0, is_within(of_a, top_a)
+  require top_a == 0.0 or 1e-9 <= top_a <= 1e9, 1e-9 <= top_b <= 1e9, top_b > 1.02 * top_a
+  claim whole_part(joint, of_a).offset
+    <= top_b - min(hair * top_b, (top_a + top_b - joint.offset) / 2.0)
+
+  within_fits(of_a, top_a)
+  if top_a == 0.0 {
+    no_shadow(joint.normal, of_a, top_a)
+  } else {
+    shadow_within(joint.normal, of_a, top_a)
+  }
+
+  prove joint.normal.dot(of_a) <= 0.99 * top_b
+  prove whole_part(joint, of_a).offset <= 0.99 * top_b
+}

@@ -82,7 +82,7 @@ const head_on_tolerance = 1e-9
 // rounding doesn't mark it.
 const hair = 1e-13
 
-pub fn constraint_from(disk: Disk, other: Disk, timing: Timing) -> Constraint {
+pub inline fn constraint_from(disk: Disk, other: Disk, timing: Timing) -> Constraint {
   // The test of distance below says nearly the same, but this one rounds just as the tree's does.
   if not reach_bounds(other, timing).overlaps(reach_bounds(disk, timing)) { return :out_of_reach }
 

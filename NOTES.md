@@ -18,7 +18,7 @@ In these notes, a cart is a disk with right of way, and a walker is one without 
 8. No disk, safe or not, is given a velocity that takes it into a wall within the wall horizon, or deeper into one that it overlaps, up to rounding. A wall that its center is on is excepted.
 9. Reordering the walls, or swapping a wall's ends, never changes which disks are marked.
 
-Walls count among the constraints in all of these.
+Walls count among the constraints in all of these, and so do a cart's dodges in rules 3 and 6.
 
 ## Other rules
 The owner has settled these:

@@ -73,6 +73,27 @@ slows to 0.50 for walls [0]
 - **Walls ask nothing of obstacles.** That constraint is `:out_of_reach`.
 - **Rounding goes by the distance to a wall's ends.** Only a wall along an axis can be made endless with huge coordinates.
 
+## Right of way
+A disk with `has_right_of_way: true` (a *cart*) isn't slowed or turned for one without it (a *walker*), and doesn't name it. The walker does all of the avoiding or parting. It takes the cart to be moving at its preferred velocity, limited to top speed, so it steps aside for one that's only just setting off.
+
+```stet
+cart = Disk { ..robot(0.0, 1.0), has_right_of_way: true }
+for choice in sidestep.choose_velocities([cart, robot(4.0, -1.0)], Timing { horizon: 3.0 }) {
+  Console.print("({choice.velocity.x.to_fixed(3)}, {choice.velocity.y.to_fixed(3)})")
+}
+```
+```text
+(1.000, 0.000)
+(-0.875, 0.484)
+```
+
+The walker's constraint on the cart is `:out_of_reach`. Two carts share the effort, and walls and predictions treat a cart like any other disk. There are three exceptions, in which a cart does give way:
+- **It avoids obstacles** that are in its way, and backs out of one that it overlaps.
+- **It takes on what a walker is too slow to manage,** so long as they're apart.
+- **It dodges if it's been turned,** as by a wall or another cart, and would then hit a safe walker that counted on its preferred velocity. A dodge is one more half-plane, which `constraint_on` can't show, since it depends on the whole crowd. If that boxes the cart in, it's marked.
+
+**A cart doesn't stop for a walker that's marked, or that it already touches.** One that touches a cart which has been turned may be called safe and still not get clear. If contact matters, have the cart prefer to stop in those cases.
+
 ## Demo and speed
 demo/main.stet is a whole animation loop to start from. Sixteen people cross a circle past a pillar, and it draws their paths. In demo/door.stet, 48 people leave a room by one door. bench/main.stet times one call, and bench/walls.stet times one among walls.
 ```sh
@@ -81,7 +102,7 @@ stet build demo/door.stet -o tmp/door && tmp/door > tmp/door.svg
 stet build bench/main.stet -o tmp/bench && tmp/bench 10000 4
 stet build bench/walls.stet -o tmp/walls && tmp/walls 100000 10000
 ```
-With 4 m² for each walker, one core took 37 ms for 10,000 disks, and 6 s and 590 MB for a million. The time goes by the number of pairs that could reach each other within the horizon, so 5,000 disks in one heap take 2 s.
+With 4 m² for each disk, one core took 37 ms for 10,000 disks, and 6 s and 590 MB for a million. The time goes by the number of pairs that could reach each other within the horizon, so 5,000 disks in one heap take 2 s. A third number makes that many of them carts. One in a hundred costs next to nothing, and half of them add about 30%.
 
 100,000 disks took 0.63 s among 10,000 short walls, and 0.56 s among as many obstacles. A wall costs about 30 ns for each disk near the rectangle around it, so cut long slanted walls into pieces if there are hundreds.
 
@@ -94,12 +115,16 @@ The main claims are in sidestep.stet and proved.stet. All of them are about the 
 
 Of `choose_velocities`, where a constraint is what `constraint_on` gives for a pair, or `wall_constraint_on` for a wall:
 - It returns a choice for each disk, and no velocity's `length()` exceeds its disk's top speed.
-- A preferred velocity that's within the top speed and meets every constraint comes back unchanged, and names no neighbors or walls.
-- A choice is marked unsafe exactly when it violates a constraint. That covers every other disk and every wall, so the searches miss none.
+- A preferred velocity that's within the top speed and meets every constraint comes back unchanged, and names no neighbors or walls. One that's too fast is only slowed, if it then meets them.
+- A choice is marked unsafe exactly when it violates a constraint. That covers every other disk and every wall, so the searches miss none. The one exception is a cart that can't have its preferred velocity, which may also be marked if it names a disk that gave way to it.
 - Reordering the disks or the walls, or swapping a wall's ends, never changes which disks are marked.
 - Safe or not, a velocity is zero or keeps to each wall's half-plane, to within 1e-12 of its own speed. For a wall that the disk overlaps, that's the half-plane of going no deeper. This is checked on every call, and a disk is stopped if the solver's answer fails.
 - A wall asks nothing of an obstacle.
-- `constrained_by` is in rising order with no repeats, and has every neighbor whose constraint is violated. For any other that it names, the velocity is within 2e-12 of the top speed from that half-plane's edge. That says little if the top speed is enormous. The same goes for `walls`.
+- `constrained_by` is in rising order with no repeats, and has every neighbor whose constraint is violated. For any other that it names, the velocity is within 2e-12 of the top speed from that half-plane's edge. That says little if the top speed is enormous. The same goes for `walls`. A cart that can't have its preferred velocity may also name disks that gave way to it.
+
+Of right of way:
+- It changes nothing that `closest_approach` or `wall_constraint_on` returns.
+- `constraint_on` gives the same for two carts as for two walkers.
 
 Of `collision_courses`:
 - Each course has the time of contact that `closest_approach` gives, which is within the horizon.
@@ -109,15 +134,16 @@ Of `wall_contacts`:
 - Each contact is within the horizon, and none is listed twice. They come soonest first, then by disk, then by wall.
 
 ### For ordinary numbers, up to rounding
-- **Two safe disks that are apart don't run into each other within the horizon.** Nor do they at any other velocities that their top speeds and `constraint_on` permit, so no real threat is called out of reach. The tolerance is 1e-10 of the sum of their distance and all that their old and new velocities would cover in the horizon. They have to start further apart than that.
+- **Two safe disks that are apart don't run into each other within the horizon.** Nor do they at any other velocities that their top speeds and `constraint_on` permit, so no real threat is called out of reach. (A cart has to be at its preferred velocity for that, or to dodge.) The tolerance is 1e-10 of the sum of their distance and all that their old and new velocities would cover in the horizon. They have to start further apart than that.
 - **A disk can always meet the constraint from one that it's apart from,** at some velocity within its top speed. This has no tolerance.
 - **Two disks that are apart, with no other disk and no wall in reach, are both called safe.** This has no tolerance either.
+- **A walker asks nothing of a cart that it's apart from,** if its top speed is over 2% higher.
 - **`closest_approach` comes true.** The disks have its gap at its time, and are no closer at any time up to 1e9. It gives a contact just when that gap isn't positive. They touch then, and don't overlap at an earlier one of those times. The tolerance is 1e-10 of the sum of their distance, their radii and how far one has moved as seen from the other.
 - **`collision_courses` lists every pair** that `closest_approach` says will touch within the horizon. This has no tolerance.
 
-These are proved for each pair whose numbers are ordinary, whatever the other disks are like. motion.stet defines the terms.
+These are proved for each pair whose numbers are ordinary, whatever the other disks are like, and whichever have right of way. motion.stet defines the terms.
 - Their radii, and the coordinates of their positions and velocities, are within ±1e9, and the horizon is at most 1e9. Their distance and radii add up to at least 1e-9.
-- For the first three rules, the horizon is at least 1e-9, and each top speed is 0 or from 1e-9 to 1e9.
+- For the first four rules, the horizon is at least 1e-9, and each top speed is 0 or from 1e-9 to 1e9.
 - For the third, the coordinates of a disk's preferred velocity are within ±1e9. Its preferred speed, or the offset of its half-plane, is at least 1e-20.
 - For the last two, their velocities are equal, or differ by at least 1e-20.
 
@@ -130,10 +156,12 @@ There the coordinates of the disk's position and velocity and of the wall's ends
 The drawn crowds have their own horizons, parting times and units, and lie up to 1e15 disk widths from the origin.
 - A choice is the closest permitted velocity, or the least bad one if there's no room. It's compared with a slow model, with random rivals and with the tips of narrow wedges.
 - A disk that has room among several neighbors isn't marked, and nor are disks that touch along the axes and keep pace. The proofs would pass a solver that marked every such disk that it had to turn.
-- A lone pair is safe with smaller or larger preferred velocities than the proof covers. One that touches or overlaps is marked just when it shares a center or can't part in time, up to rounding.
+- A lone pair is safe with smaller or larger preferred velocities than the proof covers. One that touches or overlaps is marked just when it shares a center or can't part in time, up to rounding. Of a cart and a walker, only the walker is marked for being too slow.
 - A constraint asks for no more than it must, shares the effort and any shortfall by top speed, and hands over only what a disk can't manage. The proofs would pass one that was too strict, so long as it could be met.
-- Safe disks that touch or overlap come no closer, and part in time if either can move. Disks that share a center fan out, and still avoid their other neighbors.
+- Safe disks that touch or overlap come no closer, and part in time if either can move, where neither has right of way over the other. Disks that share a center fan out, and still avoid their other neighbors.
 - `constrained_by` and `walls` name everything that had a say without being violated, and no bystanders when the top speed is far above the real speeds.
+- A walker makes as much of the change as it can, and the cart is asked for just the rest. A cart only dodges if it would otherwise hit a disk. The proofs would pass one that dodged, or was marked, whenever it was turned near a walker. That a dodge isn't marked needlessly is only tested on examples.
+- Where every disk has right of way, the choices are the same as where none has. It changes nothing in `collision_courses` or `wall_contacts`.
 - Head-on disks keep to their right, in any direction.
 - A graze in small whole numbers counts as a contact, in any direction.
 - A wall asks for no more than it must, ties go to the right, and a wall of no length acts as an obstacle. A safe disk that overlaps a wall is clear by the parting time.
@@ -141,4 +169,4 @@ The drawn crowds have their own horizons, parting times and units, and lie up to
 - `wall_contacts` lists just the contacts that will happen, with the right times.
 - A disk of radius 0 doesn't cross a wall between its ends. Walls also hold in units that aren't ordinary, short of the very ends of the accepted range.
 - A top speed under 1e-150 holds too, though `length()` underflows there.
-- The five rules on geometry, for numbers that aren't ordinary. At the very ends of the accepted range, only the last is tested.
+- The rules on geometry, for numbers that aren't ordinary. At the very ends of the accepted range, only the last is tested.

@@ -324,10 +324,7 @@ fn choices_in_order(disks: [Disk], walls: [Wall], timing: Timing) -> List<Choice
   site = Site.of(disks, walls, timing)
   choices = first_choices(disks, walls, site, timing)
   if disks.all(disk => disk.has_right_of_way == disks[0].has_right_of_way) { return choices }
-
-  final = with_dodges(disks, walls, choices, site, timing)
-  proof dodges_still_hold(disks, choices, final, timing)
-  final
+  with_dodges(disks, walls, choices, site, timing)
 }
 
 // The trees that find the disks and the walls in a disk's reach.

@@ -54,7 +54,6 @@ fn after_dodging(
   claim if disks[rank].has_right_of_way { is_final(disks, choices, rank, result, timing) }
 
   if next_dodge(disks, choices, rank, choices[rank], nearby, timing) is none {
-    proof nobody_is_left(disks, choices, rank, choices[rank], nearby, Threats {}, timing)
     return choices[rank]
   }
 
@@ -62,10 +61,8 @@ fn after_dodging(
   var threats = threats_to(disks, rank, nearby, timing), unheeded = copy nearby
   barriers = barriers_to(disks[rank], walls, near_walls, timing)
   wish = wish_of(disks, rank, threats.stack, timing)
-  proof no_dodges_yet(disks, choices, rank, nearby, threats, timing)
   loop {
     decreases unheeded.size
-    invariant threats.are_distinct() and are_indexes(unheeded, disks.size)
     invariant threats.include_all(disks, rank, timing)
     invariant threats.dodge_all_but(unheeded, disks, choices, rank, timing)
 

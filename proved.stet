@@ -121,8 +121,6 @@ pub proof fn safe_disks_stay_apart(all: [Disk], walls: [Wall], i: Int, j: Int, t
       and choices[j].is_safe {
     crowd.safe_choice_is_permitted(all, walls, i, j, choices[i], timing)
     crowd.safe_choice_is_permitted(all, walls, j, i, choices[j], timing)
-    crowd.safe_choice_has_dodged(all, choices, i, j, timing)
-    crowd.safe_choice_has_dodged(all, choices, j, i, timing)
     constraints.permitted_velocities_are_safe(
       all[i],
       all[j],

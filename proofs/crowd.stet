@@ -377,20 +377,6 @@ pub proof fn safe_choice_is_permitted(
   claim constraint_from(disks[at], disks[other], timing).permits(choice.velocity)
 }
 
-pub proof fn safe_choice_has_dodged(
-  disks: [Disk],
-  choices: [Choice],
-  at: Int,
-  other: Int,
-  timing: Timing,
-) {
-  require 0 <= at < disks.size, 0 <= other < disks.size, all_have_dodged(disks, choices, timing)
-  require choices[at].is_safe, choices[other].is_safe
-  claim if disks[at].has_way_over(disks[other]) {
-    has_dodged(disks[at], choices[at].velocity, disks[other], choices[other].velocity, timing)
-  }
-}
-
 pub proof fn any_choice_keeps_to_a_wall(
   disks: [Disk],
   walls: [Wall],

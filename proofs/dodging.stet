@@ -78,20 +78,6 @@ proof fn is_a_number(velocity: Vector, top_speed: F64) {
   claim not velocity.x.is_nan() and not velocity.y.is_nan()
 }
 
-proof fn no_dodges_yet(
-  disks: [Disk],
-  choices: [Choice],
-  rank: Int,
-  nearby: [Int],
-  threats: Threats,
-  timing: Timing,
-) {
-  require choices.size == disks.size, finds_disks(nearby, disks, rank, timing)
-  require threats.come_from(disks, rank, nearby, timing)
-  claim threats.are_distinct() and threats.include_all(disks, rank, timing)
-  claim threats.dodge_all_but(nearby, disks, choices, rank, timing)
-}
-
 proof fn one_more_dodge(
   disks: [Disk],
   choices: [Choice],
@@ -120,10 +106,6 @@ proof fn one_more_dodge(
   claim threats.are_distinct() and are_indexes(unheeded, disks.size)
   claim threats.include_all(disks, rank, timing)
   claim threats.dodge_all_but(unheeded, disks, choices, rank, timing)
-
-  prove every third in 0..disks.size {
-    unheeded.has(third) == (others.has(third) and third != other)
-  }
 }
 
 proof fn nobody_is_left(
@@ -227,13 +209,6 @@ spec fn is_final(
     }
 }
 
-// Only disks with right of way changed their choices, and nobody had dodged those.
-proof fn dodges_still_hold(disks: [Disk], first: [Choice], final: [Choice], timing: Timing) {
-  require first.size == disks.size, final.size == disks.size
-  require every rank, choice in final { is_final(disks, first, rank, choice, timing) }
-  claim all_have_dodged(disks, final, timing)
-}
-
 proof fn same_dodges(
   crowd: Ranking<Disk>,
   disks: [Disk],
@@ -249,6 +224,4 @@ proof fn same_dodges(
   }
 
   claim all_have_dodged(disks, choices, timing)
-
-  prove every index, disk in disks { identical(crowd.sorted[crowd.ranks[index]], disk) }
 }

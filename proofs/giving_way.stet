@@ -73,7 +73,6 @@ proof fn the_rest_meets_it(joint: HalfPlane, most: F64, new_a: Vector, new_b: Ve
   require joint.normal.dot(new_a) >= joint.offset - most, (-joint.normal).dot(new_b) >= most >= 0.0
   claim joint.is_met_by(new_a, new_b, pace)
 
-  opposite_shadows(joint.normal, new_b, pace)
   difference_adds_up(joint.offset, most, pace)
   parts_add_up(joint, (joint.offset - most, most), new_a, new_b, pace)
 }
@@ -121,11 +120,9 @@ proof fn clear_by_dodging(pair: Pair, time: F64) {
         pair.is_clear_at(time)
       }
     } by {
-      if b.top_speed > 0.0 {
-        clear_by_itself(pair, tried, time)
-      } else {
-        clear_by_itself(pair, limit_speed(a.velocity, a.top_speed), time)
-      }
+      // Whichever velocity a dodge was worked out from, its half-plane separates the pair.
+      from = if b.top_speed > 0.0 { tried } else { limit_speed(a.velocity, a.top_speed) }
+      clear_by_itself(pair, from, time)
     }
   }
 }

@@ -115,7 +115,7 @@ The main claims are in sidestep.stet and proved.stet. All of them are about the 
 
 Of `choose_velocities`, where a constraint is what `constraint_on` gives for a pair, or `wall_constraint_on` for a wall:
 - It returns a choice for each disk, and no velocity's `length()` exceeds its disk's top speed.
-- A preferred velocity that's within the top speed and meets every constraint comes back unchanged, and names no neighbors or walls. One that's too fast is only slowed, if it then meets them.
+- A preferred velocity that's within the top speed and meets every constraint comes back unchanged, and names no neighbors or walls. If it's too fast, the same goes for the velocity that the disk would get alone.
 - A choice is marked unsafe exactly when it violates a constraint. That covers every other disk and every wall, so the searches miss none. The one exception is a cart that can't have its preferred velocity, which may also be marked if it names a disk that gave way to it.
 - Reordering the disks or the walls, or swapping a wall's ends, never changes which disks are marked.
 - Safe or not, a velocity is zero or keeps to each wall's half-plane, to within 1e-12 of its own speed. For a wall that the disk overlaps, that's the half-plane of going no deeper. This is checked on every call, and a disk is stopped if the solver's answer fails.

@@ -109,18 +109,22 @@ With 4 m² for each disk, one core took 37 ms for 10,000 disks, and 6 s and 590 
 ## What's proved
 The main claims are in sidestep.stet and proved.stet. All of them are about the real floating-point arithmetic.
 
+Two gaps run through the rules below:
+- **Two disks are only proved to stay clear if both are called safe, and they aren't touching.** Safe disks may come to touch, so no proof keeps them from overlapping at later steps.
+- **A mark doesn't mean that every velocity would collide.** The half-planes rule out some harmless velocities too, so a disk may be marked when it could have stopped.
+
 ### For all input
 - Every call ends, and none panics. That leaves out running out of memory.
 - Each call accepts just the input described above, and a refusal names a disk, a wall or a time that's at fault. Which of the disk's fields it names is only tested.
 
 Of `choose_velocities`, where a constraint is what `constraint_on` gives for a pair, or `wall_constraint_on` for a wall:
 - It returns a choice for each disk, and no velocity's `length()` exceeds its disk's top speed.
-- A preferred velocity that's within the top speed and meets every constraint comes back unchanged, and names no neighbors or walls. If it's too fast, the same goes for the velocity that the disk would get alone.
-- A choice is marked unsafe exactly when it violates a constraint. That covers every other disk and every wall, so the searches miss none. The one exception is a cart that can't have its preferred velocity, which may also be marked if it names a disk that gave way to it.
+- A preferred velocity that's within the top speed and meets every constraint comes back unchanged, and names no neighbors or walls. One that's too fast is slowed first, and then the same goes for it. That slowing keeps its direction and uses all of the top speed is only tested.
+- A choice is marked unsafe exactly when it violates a constraint. That covers every other disk and every wall, so the searches miss none. The one exception is a cart that can't have its preferred velocity. It may be marked without violating any, and then it names a walker or an obstacle that asked nothing of it.
 - Reordering the disks or the walls, or swapping a wall's ends, never changes which disks are marked.
-- Safe or not, a velocity is zero or keeps to each wall's half-plane, to within 1e-12 of its own speed. For a wall that the disk overlaps, that's the half-plane of going no deeper. This is checked on every call, and a disk is stopped if the solver's answer fails.
+- Safe or not, a velocity is zero or keeps to each wall's half-plane, to within 1e-12 times its own speed. For a wall that the disk overlaps, that's the half-plane of going no deeper. This is checked on every call, and a disk is stopped if the solver's answer fails.
 - A wall asks nothing of an obstacle.
-- `constrained_by` is in rising order with no repeats, and has every neighbor whose constraint is violated. For any other that it names, the velocity is within 2e-12 of the top speed from that half-plane's edge. That says little if the top speed is enormous. The same goes for `walls`. A cart that can't have its preferred velocity may also name disks that gave way to it.
+- `constrained_by` is in rising order with no repeats, and has every neighbor whose constraint is violated. For any other that it names, the velocity is on that half-plane's edge, to within 2e-12 times the top speed. That says little if the top speed is enormous. The same goes for `walls`. A cart that can't have its preferred velocity may also name nearby walkers and obstacles that asked nothing of it.
 
 Of right of way:
 - It changes nothing that `closest_approach` or `wall_constraint_on` returns.
@@ -134,21 +138,22 @@ Of `wall_contacts`:
 - Each contact is within the horizon, and none is listed twice. They come soonest first, then by disk, then by wall.
 
 ### For ordinary numbers, up to rounding
-- **Two safe disks that are apart don't run into each other within the horizon.** Nor do they at any other velocities that their top speeds and `constraint_on` permit, so no real threat is called out of reach. (A cart has to be at its preferred velocity for that, or to dodge.) The tolerance is 1e-10 of the sum of their distance and all that their old and new velocities would cover in the horizon. They have to start further apart than that.
+- **Two safe disks that are apart don't run into each other within the horizon.** The tolerance is 1e-10 of the sum of their distance and all that their old and new velocities would cover in the horizon. They have to start further apart than that.
+- **Nor do they at any other velocities that their top speeds and `constraint_on` permit.** Between a cart and a walker, this holds only if the cart is at its preferred velocity, limited to top speed. So for a cart, `:out_of_reach` doesn't mean that every velocity is safe.
 - **A disk can always meet the constraint from one that it's apart from,** at some velocity within its top speed. This has no tolerance.
-- **Two disks that are apart, with no other disk and no wall in reach, are both called safe.** This has no tolerance either.
-- **A walker asks nothing of a cart that it's apart from,** if its top speed is over 2% higher.
+- **Two disks that are apart, with no other disk and no wall in reach, are both called safe.** This has no tolerance either. That distant disks and walls count as out of reach is only tested.
+- **A walker asks nothing of a cart that it's apart from,** if the walker's top speed is over 2% higher than the cart's. For other walkers that can get clear, that's only tested.
 - **`closest_approach` comes true.** The disks have its gap at its time, and are no closer at any time up to 1e9. It gives a contact just when that gap isn't positive. They touch then, and don't overlap at an earlier one of those times. The tolerance is 1e-10 of the sum of their distance, their radii and how far one has moved as seen from the other.
 - **`collision_courses` lists every pair** that `closest_approach` says will touch within the horizon. This has no tolerance.
 
 These are proved for each pair whose numbers are ordinary, whatever the other disks are like, and whichever have right of way. motion.stet defines the terms.
 - Their radii, and the coordinates of their positions and velocities, are within ±1e9, and the horizon is at most 1e9. Their distance and radii add up to at least 1e-9.
-- For the first four rules, the horizon is at least 1e-9, and each top speed is 0 or from 1e-9 to 1e9.
-- For the third, the coordinates of a disk's preferred velocity are within ±1e9. Its preferred speed, or the offset of its half-plane, is at least 1e-20.
-- For the last two, their velocities are equal, or differ by at least 1e-20.
+- For the rules on safety and constraints, the horizon is at least 1e-9, and each top speed is 0 or from 1e-9 to 1e9.
+- For the pair with nothing else in reach, the coordinates of a disk's preferred velocity are within ±1e9. Its preferred speed, or the offset of its half-plane, is at least 1e-20.
+- For `closest_approach` and `collision_courses`, their velocities are equal, or differ by at least 1e-20.
 
 One more rule is proved for each disk and wall whose numbers are ordinary:
-- **No disk, safe or not, is sent into a wall within the wall horizon, or deeper into one that it overlaps.** No point of the wall gets nearer to its center than its radius, or than the wall is already, which says nothing of a wall that the center is on. The tolerance is 1e-10 of the sum of its radius, its distances to the wall's ends and all that it would cover in the wall horizon. This rests on the check above.
+- **No disk, safe or not, is sent into a wall within the wall horizon, or deeper into one that it overlaps.** No point of the wall gets nearer to its center than its radius, or than the wall is already, which says nothing of a wall that the center is on. The tolerance is 1e-10 of the sum of its radius, its distances to the wall's ends and all that it would cover in the wall horizon. This rests on the check, made on every call, that stops a disk whose velocity would break a wall's half-plane.
 
 There the coordinates of the disk's position and velocity and of the wall's ends are within ±1e9. The radius and the wall horizon are from 1e-9 to 1e9, and so is the top speed, unless it's 0. The ends are the same, or at least 1e-9 apart along an axis.
 
@@ -158,9 +163,9 @@ The drawn crowds have their own horizons, parting times and units, and lie up to
 - A disk that has room among several neighbors isn't marked, and nor are disks that touch along the axes and keep pace. The proofs would pass a solver that marked every such disk that it had to turn.
 - A lone pair is safe with smaller or larger preferred velocities than the proof covers. One that touches or overlaps is marked just when it shares a center or can't part in time, up to rounding. Of a cart and a walker, only the walker is marked for being too slow.
 - A constraint asks for no more than it must, shares the effort and any shortfall by top speed, and hands over only what a disk can't manage. The proofs would pass one that was too strict, so long as it could be met.
-- Safe disks that touch or overlap come no closer, and part in time if either can move, where neither has right of way over the other. Disks that share a center fan out, and still avoid their other neighbors.
+- Safe disks that touch or overlap come no closer, and part in time if either can move, where neither has right of way over the other. A walker that touches a turned cart can go deeper into it, with both called safe. Disks that share a center fan out, and still avoid their other neighbors.
 - `constrained_by` and `walls` name everything that had a say without being violated, and no bystanders when the top speed is far above the real speeds.
-- A walker makes as much of the change as it can, and the cart is asked for just the rest. A cart only dodges if it would otherwise hit a disk. The proofs would pass one that dodged, or was marked, whenever it was turned near a walker. That a dodge isn't marked needlessly is only tested on examples.
+- A walker makes as much of the change as it can, and the cart is asked for just the rest. A cart only dodges if it would otherwise hit a disk. The proofs would pass one that dodged, or was marked, whenever it was turned near a walker. As it stands, a cart that dodges can be marked and sent into a walker that it could have missed, or lurch back and forth. REVIEWS.md has the cases.
 - Where every disk has right of way, the choices are the same as where none has. It changes nothing in `collision_courses` or `wall_contacts`.
 - Head-on disks keep to their right, in any direction.
 - A graze in small whole numbers counts as a contact, in any direction.
@@ -169,4 +174,4 @@ The drawn crowds have their own horizons, parting times and units, and lie up to
 - `wall_contacts` lists just the contacts that will happen, with the right times.
 - A disk of radius 0 doesn't cross a wall between its ends. Walls also hold in units that aren't ordinary, short of the very ends of the accepted range.
 - A top speed under 1e-150 holds too, though `length()` underflows there.
-- The rules on geometry, for numbers that aren't ordinary. At the very ends of the accepted range, only the last is tested.
+- The rules on geometry, for numbers that aren't ordinary. At the very ends of the accepted range, the only one that's tested is that `collision_courses` lists every pair.

@@ -37,3 +37,60 @@ README.md or NOTES.md allows each of these, but each could hurt a user. The wors
 - 100,000 scenes were rotated and put in other units, with lengths from 1e-20 to 1e20. No mark changed, but four carts got other velocities. The one that I read was marked. Raising the top speeds from 2e4 to as much as 2e30 changed no answer of ordinary speed.
 - In 400 runs among pillars and walls, a cart hit nothing, and got through as often as a walker. A disk slides past the joints of a wall that's in 20 pieces.
 - No call took over 3 s. That covers 4,000 disks in a stack, in a ring or all in reach, 300,000 in a line or on a grid, and 300,000 walls around one disk.
+
+## 2027-01-08, of commit 2132ff7
+This looked where the review above didn't, and found four more bugs. The terms and defaults are the same, and the numbers carry on.
+
+### Bug 3: A program that imports the package can't be released
+**Input.** Make a project with `stet new DIR tool`, and remove its sample's rules and tests. Add the package as README.md says, put README.md's first example in src/main.stet, and run `stet release`.
+
+**Right answer.** A release. SPEC.md asks for a package that other programs import, and the example has no claim or `must` line of its own.
+
+**What it did.** `stet run` prints the right lines, but the release fails with "4 claims aren't proved". All four are in the package: crowd.stet:183 (for the step at proofs/one_plane.stet:89), proofs/crowd.stet:169, and proofs/dodging.stet:71 and 127. A second caller failed on the same four, after nearly 4 minutes. Copying in proofs/found, which `stet add` leaves out, didn't help. Commit ed6621f, from before right of way, fails on the first two.
+
+The gate doesn't see this. In the package's own folder, `stet prove --thorough` and `stet release` both pass, so the toolchain may share the blame.
+
+### Bug 4: People who stand a kilometer away decide whether a cart is safe
+**Input.** A cart is at rest at (0, 0), and prefers (1, 1). One walker is at (3.5, -1), with velocity (-1, 1), and another stands at (1.5, -0.5). A wall runs from (-10, 1) to (10, 1). Call it once like that, and once with 14 more walkers standing at (0, -1000), (0, -1010) and so on.
+
+**Right answer.** The same choice both times, since NOTES.md counts a disk as nearby only if it could be touched within the horizon. The first call shows that the cart can be safe.
+
+**What it did.** Without the 14, the cart gets (0.482, 0.25), is safe, and hits nobody. With them it gets (1, 0.25), is marked, and is on course to hit both walkers, who are called safe. It would overlap the first by 0.99, though a run of 3 s recovers after four marks. With 13 it's still safe. Moving the three disks and the wall by -2 along x gives the bad answer too, with no bystanders, and moving them by +2 doesn't.
+
+Of 679,394 scenes drawn on a grid, each with this cart's position, this wall and two walkers, 16 distant walkers changed the cart's choice in 3,952, and its mark in 2,936. The bad answer is like bug 1's, but two different safe answers occur too, as for a cart among four obstacles.
+
+### Bug 5: A cart swerves for a lone walker that could just stop
+**Input.** A cart is at (0, 0), with velocity (2, 0). A walker with top speed 1 is at (2.5, -1.25), with velocity (0, 1). There's nothing else.
+
+**Right answer.** The cart keeps exactly (2, 0) and names nothing, as the ticket says. The exception in README.md and open question 1 is for a walker that's too slow to get clear. This one isn't in the cart's lane yet, and stopping leaves a gap of 0.25. README.md also lists it as tested that a walker that can get clear asks nothing of a cart.
+
+**What it did.** The walker gets (0.738, 0.675), and races across in front at top speed. The cart gets (1.649, -0.321), and names it. In a run the cart is turned for 21 steps, and ends 0.66 off its line. Both are called safe.
+
+Of 61,404 lone pairs drawn on a grid, the cart gave way in 807. In 501 of those the walker could have got clear by itself, and in 79 by stopping.
+
+### Bug 6: One cart beside many obstacles takes over a minute
+**Input.** A cart is at (0, 0), with velocity (1, 0). A second is at (0, 1.2), with velocity (0, -2). A shelf is given as a sensor's points: n obstacles of radius 0, at (-2 + 4i/n, -0.8) for i from 0 to n - 1.
+
+**Right answer.** About the time that it takes without right of way. README.md says that the time goes by the number of pairs in reach, and that one cart in a hundred costs next to nothing.
+
+**What it did.** It grows with the square of n.
+
+| n | With right of way | Without |
+|-|-|-|
+| 10,000 | 0.86 s | 0.012 s |
+| 40,000 | 12 s | 0.06 s |
+| 100,000 | 77 s | 0.16 s |
+
+### More gaps for the owner to decide
+7. **Carts that share a center fan out into a bystander, who is called safe.** Two carts are at rest at (0, 0), a walker stands at (0.6, 0.9), and the parting time is 0.1. One cart gets (1.08, 1.68), which is top speed and almost straight at the walker, and doesn't name it. Without right of way that disk gets (-0.02, 0.04), which misses.
+8. **A cart moves walkers on the other side of a wall.** A cart is at rest at (0, 0), prefers (1.5, 0), and touches a wall from (0.5, -10) to (0.5, 10). A walker stands beyond it at (1.2, 0). The cart can't move, but the walker gets (1.04, 0.69), and ends 1.1 from where it stood. Without right of way it stays put.
+
+### What was tried, and held
+- In 40,000 drawn scenes with walls, every answer was exactly that of commit ed6621f, with right of way for none and for all. 100,000 disks took the same time as they did there.
+- 19,307 pairs' half-planes asked for the same change as separate geometry did.
+- In 12,000 runs of a lone pair, with and without a cart and up to 5e6 from the origin, nobody was marked or overlapped.
+- In 3,000 runs among obstacles, nothing was hit. Three carts were marked, and the one that I read was in an exact fit.
+- In 300 runs of a cart against a loose crowd of 24, it overlapped nobody by more than 0.003.
+- Of 6,000 stacks of up to 8 disks, in the open, in an aisle, by a wall or in a corner, all but three had spread out after 6 s. Those were in a corner with a cart. In the one that I read, the cart had parked in the way out, and the disks behind it stayed marked.
+- Distant disks changed no walker's choice in 43,529 scenes.
+- Both demos and both benchmarks build and run, and the demos have no contact.

@@ -6,7 +6,7 @@ import sidestep {
 }
 import vectors { vec2 }
 import ./scenes {
-  Count, Layout, Scene, cart, gap_after, least_gap, person, pillar, robot, scenes_of, wall,
+  Count, Layout, Scene, cart, gap_after, least_gap, person, pillar, robot, run_of, scenes_of, wall,
   walls_among, with_carts,
 }
 
@@ -71,6 +71,26 @@ test "a walker that can't part in time is marked, and the cart isn't" {
     unhindered(1.0, 0.0),
     Choice { velocity: vec2(2.0, 0.0), is_safe: false, constrained_by: [0] },
   ]
+}
+
+const held_up = Disk { ..cart(robot(0.0, 0.0)), preferred: vec2(1.0, 0.0) }
+const barrier_ahead = wall(0.5, -10.0, 0.5, 10.0)
+
+test "a walker stops behind a cart that's held up" {
+  follower = person(-1.0, 0.0, 1.0)
+  choices = choose_velocities([held_up, follower], timing, [barrier_ahead])
+  expect choices[0].is_safe and choices[0].velocity.length() < 1e-4
+  expect_turned(choices[1], vec2(0.0, 0.0), 0)
+
+  :keep_to(plane) = constraint_on(follower, held_up, timing) else panic("expected a half-plane")
+  expect plane.normal == vec2(-1.0, 0.0) and plane.offset == 0.0
+}
+
+// Whenever they're apart, it counts on the cart to drive on. So it may get a step deep.
+test "a walker doesn't walk through a cart that's held up" {
+  for now in run_of([held_up, person(-1.0, 0.0, 1.0)], timing, [barrier_ahead], 100) {
+    expect gap_after(now[0], now[1], 0.0) > -0.1
+  }
 }
 
 test "two walkers open a gap for a cart" {

@@ -1,7 +1,7 @@
 // Disks and walls for the tests to use.
 
 import random
-import sidestep { Disk, Timing, Vector, Wall }
+import sidestep { Disk, Timing, Vector, Wall, choose_velocities }
 import vectors { vec2 }
 
 // A disk of radius 1 and top speed 2, which would like to keep going as it is.
@@ -222,4 +222,19 @@ pub fn with_carts(scene: Scene, seed: u32) -> Scene {
     ..scene,
     disks: scene.disks.map(disk => Disk { ..disk, has_right_of_way: rng.chance(share) }),
   }
+}
+
+// Chooses velocities every 0.1 s, and moves the disks. Returns them as they are after each step.
+pub fn run_of(start: [Disk], timing: Timing, walls: [Wall], steps: Size) -> List<List<Disk>> {
+  var disks = copy start, run = List<List<Disk>>()
+  for _ in 0..steps {
+    for i, choice in choose_velocities(disks, timing, walls) {
+      disks[i].velocity = choice.velocity
+      disks[i].position += choice.velocity * 0.1
+    }
+
+    run.push(disks)
+  }
+
+  run
 }

@@ -183,9 +183,11 @@ fn expect_all_it_can_and_no_more(a: Disk, b: Disk, scene: Scene) {
     if least_gap(from_a, from_b, when.horizon) > 1e-6 * meter {
       expect on_b.permits(from_b.velocity)
     }
-  } else if gap < -1e-9 * meter {
-    parted = on_b.normal.dot(next_b.velocity - next_a.velocity) * (when.parting else when.horizon)
-    expect (gap + parted).abs() < 1e-9 * meter
+  } else if (b.position - a.position).length() <= a.radius + b.radius {
+    // They part in time whether the cart gets its wish or carries on, with nothing to spare.
+    if_granted = on_b.normal.dot(next_b.velocity - from_a.velocity)
+    if_not = on_b.normal.dot(next_b.velocity - moving_at(a, a.velocity).velocity)
+    expect (gap + min(if_granted, if_not) * (when.parting else when.horizon)).abs() < 1e-9 * meter
   }
 }
 

@@ -34,7 +34,7 @@ The owner has settled these:
 - **A disk that touches or overlaps a wall** has to move away from the nearest point fast enough to be clear by the parting time. Being too slow is a violation, weighed like a neighbor's.
 - **A disk whose center is on a wall** is marked and names that wall, which doesn't steer it.
 - **A disk that heads straight at a wall's end keeps to its right,** by 1e-3 radians, as it does for an obstacle. A wall's flat side never leans.
-- **A walker does all of the avoiding or parting for a cart,** which it takes to be moving at its preferred velocity, limited to top speed. The cart isn't slowed or turned for it, and doesn't name it. The open questions have the exceptions.
+- **A walker does all of the avoiding or parting for a cart,** which it takes to be moving at its preferred velocity. If they touch or overlap, it goes by the cart's preferred or present velocity, whichever asks more of the walker. Both are limited to top speed. The cart isn't slowed or turned for it, and doesn't name it. The open questions have the exceptions.
 - **Two carts share the effort as two walkers do.** If every disk has right of way, each answer is the same as if none had.
 - **Right of way changes no prediction,** nothing that a wall asks, and nothing between disks that share a center.
 

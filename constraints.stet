@@ -142,12 +142,12 @@ fn giving_way(
   distance: F64,
   timing: Timing,
 ) -> (Constraint, Constraint)? {
-  of_a = limit_speed(a.preferred, a.top_speed)
-  of_b = limit_speed(b.velocity, b.top_speed)
   radii = a.radius + b.radius
+  is_apart = distance > radii
+  of_a = if is_apart { limit_speed(a.preferred, a.top_speed) } else { most_pressing(a, toward) }
+  of_b = limit_speed(b.velocity, b.top_speed)
   joint = joint_plane(of_a - of_b, toward, distance, radii, timing)
   on_b = whole_part(HalfPlane { ..joint, normal: -joint.normal }, of_a)
-  is_apart = distance > radii
   if b.top_speed == 0.0 and not (is_apart and on_b.offset <= 0.0) { return none }
 
   // A lone pair that's apart has to be safe, so `a` still takes on what `b` can't manage.
@@ -158,6 +158,14 @@ fn giving_way(
   }
 
   (:out_of_reach, :keep_to(on_b))
+}
+
+// A disk may be held up, so one that touches it can't count on it to get its wish. This returns
+// whichever of its preferred and present velocities goes further toward that one.
+fn most_pressing(disk: Disk, toward: Vector) -> Vector {
+  wanted = limit_speed(disk.preferred, disk.top_speed)
+  present = limit_speed(disk.velocity, disk.top_speed)
+  if toward.dot(present) > toward.dot(wanted) { present } else { wanted }
 }
 
 // A neighbor that gives way counts on a disk's preferred velocity. If the disk takes `mine`

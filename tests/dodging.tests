@@ -8,7 +8,7 @@ import sidestep {
 import vectors { vec2 }
 import ./scenes {
   Count, Layout, Scene, cart, extreme_scene, extreme_walls, gap_after, least_gap, person, pillar,
-  robot, scenes_of, wall, walls_among, with_carts,
+  robot, run_of, scenes_of, wall, walls_among, with_carts,
 }
 
 const timing = Timing { horizon: 2.0 }
@@ -52,6 +52,52 @@ test "a cart that has to stop in a dead end, with a walker on its heels, is mark
   choices = choose_velocities([cart(robot(1.0, 0.0)), person(-1.2, 0.0, 0.5)], timing, walls)
   expect not choices[0].is_safe and choices[0].constrained_by == [1]
   expect choices[1] == Choice { velocity: vec2(0.5, 0.0), is_safe: true, constrained_by: [] }
+}
+
+fn is_near(velocity: Vector, x: F64, y: F64) -> Bool { (velocity - vec2(x, y)).length() < 1e-4 }
+
+// Whether the first disk is safe, and misses all of the others through the horizon.
+fn gets_by(disks: [Disk], choices: [Choice]) -> Bool {
+  next = moved(disks, choices)
+  choices[0].is_safe and next[1..].all(other => least_gap(next[0], other, timing.horizon) >= 0.0)
+}
+
+fn dead_end(x: F64) -> List<Wall> {
+  [wall(-10.0, 0.6, 10.0, 0.6), wall(-10.0, -0.6, 10.0, -0.6), wall(x, -10.0, x, 10.0)]
+}
+
+test "a cart stops short of a walker that's cornered" {
+  disks = [cart(robot(1.0, 0.0)), person(1.1, 0.0)]
+  choices = choose_velocities(disks, timing, dead_end(1.6))
+  expect not choices[1].is_safe and is_near(choices[1].velocity, 0.0, 0.05)
+  expect gets_by(disks, choices) and choices[0].constrained_by == [1]
+}
+
+test "a cart doesn't run over a walker in a dead end" {
+  disks = [cart(robot(1.0, 0.0)), person(3.0, 0.0)]
+  for now in run_of(disks, Timing { ..timing, parting: 0.1 }, dead_end(5.0), 100) {
+    expect gap_after(now[0], now[1], 0.0) >= -0.01
+  }
+}
+
+test "a cart that a wall turns doesn't push into a walker that it touches" {
+  disks = [Disk { ..turning, velocity: vec2(0.0, 0.0) }, person(0.6, -0.8)]
+  choices = choose_velocities(disks, timing, [wall(-10.0, 0.5, 10.0, 0.5)])
+  expect choices.all(choice => choice.is_safe and is_near(choice.velocity, 0.0, 0.0))
+  expect choices[0].constrained_by == [1] and choices[0].walls == [0]
+}
+
+test "a cart keeps pace with a slower walker that it touches" {
+  disks = [cart(robot(1.5, 0.0)), Disk { ..person(1.0, 0.0), top_speed: 1.0 }]
+  choices = choose_velocities(disks, Timing { ..timing, parting: 0.1 })
+  expect choices.all(choice => is_near(choice.velocity, 1.0, 0.0))
+  expect choices[0].is_safe and choices[0].constrained_by == [1] and not choices[1].is_safe
+}
+
+test "a stack of carts doesn't fan out into a bystander" {
+  disks = List.filled(2, cart(robot(0.0, 0.0))) + [person(0.6, 0.9)]
+  next = moved(disks, choose_velocities(disks, Timing { ..timing, parting: 0.1 }))
+  expect next[..2].all(disk => least_gap(disk, next[2], timing.horizon) >= 0.0)
 }
 
 test "a stack of carts doesn't fan out into an obstacle" {

@@ -40,6 +40,19 @@ pub spec fn stay_apart(a: Disk, b: Disk, new_a: Vector, new_b: Vector, horizon: 
   }
 }
 
+// Whether two disks that take new velocities neither run into each other until the horizon, nor go
+// deeper if they overlap. Their centers get no nearer than their radii, or than they are already.
+pub spec fn go_no_deeper(a: Disk, b: Disk, new_a: Vector, new_b: Vector, horizon: F64) -> Bool {
+  opaque
+  error = 1e-10 * sweep(a, b, new_a, new_b, horizon)
+  apart = b.position - a.position
+  every time: F64 {
+    if 0.0 <= time <= horizon {
+      min(apart.length(), a.radius + b.radius) <= (apart - (new_a - new_b) * time).length() + error
+    }
+  }
+}
+
 // The distance from a disk's center, after it has moved for a time, to the point that's a share of
 // the way along a wall.
 pub spec fn distance_after(disk: Disk, velocity: Vector, time: F64, wall: Wall, share: F64) -> F64 {

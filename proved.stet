@@ -5,8 +5,8 @@ import ./constraints
 import ./courses
 import ./crowd
 import ./motion {
-  are_apart, are_ordinary, has_ordinary_top_speed, have_clear_motion, is_ordinary, is_ordinary_wall,
-  is_ordinary_wish, stay_apart, stays_out_of,
+  are_apart, are_ordinary, go_no_deeper, has_ordinary_top_speed, have_clear_motion, is_ordinary,
+  is_ordinary_wall, is_ordinary_wish, stay_apart, stays_out_of,
 }
 import ./sidestep {
   Disk, Timing, Vector, Wall, choose_velocities, closest_approach, collision_courses, constraint_on,
@@ -128,6 +128,25 @@ pub proof fn safe_disks_stay_apart(all: [Disk], walls: [Wall], i: Int, j: Int, t
       choices[j].velocity,
       timing,
     )
+  }
+}
+
+// A safe disk with right of way doesn't hit one without it, or go deeper into it, within the
+// horizon. That one may be marked.
+pub proof fn a_safe_cart_hits_no_walker(
+  all: [Disk],
+  walls: [Wall],
+  i: Int,
+  j: Int,
+  timing: Timing,
+) {
+  require 0 <= i < all.size, 0 <= j < all.size, 1e-9 <= timing.horizon <= 1e9
+  require all[i].has_right_of_way, not all[j].has_right_of_way
+  require is_ordinary(all[i]), is_ordinary(all[j])
+  require has_ordinary_top_speed(all[i]), has_ordinary_top_speed(all[j])
+  require (all[j].position - all[i].position).length() >= 1e-9
+  claim if choose_velocities(all, timing, walls) returns choices and choices[i].is_safe {
+    go_no_deeper(all[i], all[j], choices[i].velocity, choices[j].velocity, timing.horizon)
   }
 }
 

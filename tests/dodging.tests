@@ -128,6 +128,27 @@ test "two safe disks that are apart don't run into each other" (
   }
 }
 
+// How much deeper into each other two disks get within the horizon. It's negative if they miss.
+fn deepening(a: Disk, b: Disk, scene: Scene) -> F64 {
+  (min(gap_after(a, b, 0.0), 0.0) - least_gap(a, b, scene.timing.horizon)) / scene.meter
+}
+
+test "a safe cart hits no walker, and goes no deeper into one" (
+  seed: u32,
+  count: Count,
+  layout: Layout,
+) {
+  for scene in mixed_scenes(seed, count, layout) {
+    choices = choose_velocities(scene.disks, scene.timing, walls_among(scene, seed))
+    next = moved(scene.disks, choices)
+    for i, disk in next {
+      if disk.has_right_of_way and choices[i].is_safe {
+        expect next.all(other => other.has_right_of_way or deepening(disk, other, scene) < 1e-9)
+      }
+    }
+  }
+}
+
 // The constraints on a disk from each disk, and then from each wall.
 fn constraints_on(index: Int, scene: Scene, walls: [Wall]) -> List<Constraint> {
   disk = scene.disks[index]

@@ -94,6 +94,27 @@ test "a cart keeps pace with a slower walker that it touches" {
   expect choices[0].is_safe and choices[0].constrained_by == [1] and not choices[1].is_safe
 }
 
+const low_shelf = wall(-10.0, 1.0, 10.0, 1.0)
+
+fn setting_off(x: F64, y: F64) -> Disk { Disk { ..cart(robot(0.0, 0.0)), preferred: vec2(x, y) } }
+
+fn passerby(x: F64, y: F64, speed_x: F64, speed_y: F64) -> Disk {
+  Disk { ..robot(speed_x, speed_y), position: vec2(x, y) }
+}
+
+test "a cart that could wait for a walker neither speeds at it nor backs away" {
+  other = each(
+    passerby(3.0, -2.0, 0.0, 1.0),
+    passerby(3.5, -0.5, -0.5, 0.5),
+    passerby(2.5, -0.5, 0.0, 0.5),
+  )
+
+  disks = [setting_off(1.5, 1.0), other]
+  choices = choose_velocities(disks, timing, [low_shelf])
+  expect choices[1].velocity == other.velocity
+  expect gets_by(disks, choices) and choices[0].velocity.x >= 0.3
+}
+
 test "a stack of carts doesn't fan out into a bystander" {
   disks = List.filled(2, cart(robot(0.0, 0.0))) + [person(0.6, 0.9)]
   next = moved(disks, choose_velocities(disks, Timing { ..timing, parting: 0.1 }))

@@ -8,7 +8,7 @@ import sidestep {
 import vectors { vec2 }
 import ./scenes {
   Count, Layout, Scene, cart, extreme_scene, extreme_walls, gap_after, least_gap, person, pillar,
-  robot, run_of, scenes_of, wall, walls_among, with_carts,
+  random_vector, robot, run_of, scenes_of, wall, walls_among, with_carts,
 }
 
 const timing = Timing { horizon: 2.0 }
@@ -176,6 +176,72 @@ fn constraints_on(index: Int, scene: Scene, walls: [Wall]) -> List<Constraint> {
   var all = scene.disks.map(other => constraint_on(disk, other, scene.timing))
   all[index] = :out_of_reach
   all + walls.map(barrier => wall_constraint_on(disk, barrier, scene.timing))
+}
+
+// A cart beside a wall, with a few walkers and obstacles. Only chance could make a tie here.
+fn aisle(edit rng: random.Rng) -> (Scene, List<Wall>) {
+  eager = setting_off(0.5 + rng.float(), 1.5 * rng.float())
+  start = if rng.chance(0.5) {
+    eager
+  } else {
+    Disk { ..eager, velocity: random_vector(edit rng, 1.5) }
+  }
+
+  others = List.filled_by(rng.between(1, 6), _ => {
+    (place, velocity) =
+      (vec2(2.0, -1.5) + random_vector(edit rng, 2.0), random_vector(edit rng, 1.0))
+    Disk {
+      ..passerby(place.x, place.y, velocity.x, velocity.y),
+      top_speed: if rng.chance(0.2) { 0.0 } else { 2.0 * rng.float() },
+    }
+  })
+
+  (Scene { disks: [start] + others, timing }, [low_shelf])
+}
+
+// Whether stopping would meet a cart's other constraints and miss every walker, with room to spare.
+fn could_stop(index: Int, scene: Scene, walls: [Wall], next: [Disk]) -> Bool {
+  still = Disk { ..scene.disks[index], velocity: vec2(0.0, 0.0) }
+  constraints_on(index, scene, walls).all(constraint => {
+    constraint is :out_of_reach
+      or (constraint is :keep_to(plane) and plane.offset < -1e-6 * scene.pace)
+  })
+    and next.all(other => {
+      away = (other.position - still.position).normalize_or_zero()
+      other.has_right_of_way
+        or away.dot(other.velocity) > 1e-6 * scene.pace
+        or least_gap(still, other, scene.timing.horizon) > 1e-6 * scene.meter
+    })
+}
+
+fn expect_no_worse_than_stopping(scene: Scene, walls: [Wall]) {
+  choices = choose_velocities(scene.disks, scene.timing, walls)
+  next = moved(scene.disks, choices)
+  for i, disk in scene.disks {
+    if not disk.has_right_of_way or not could_stop(i, scene, walls, next) { continue }
+    expect choices[i].is_safe
+
+    // There's room to spare, so one that wants to move does better than stopping.
+    missed_by = (choices[i].velocity - disk.preferred).length()
+    expect missed_by <= disk.preferred.length()
+    expect missed_by < disk.preferred.length() or missed_by == 0.0 or disk.top_speed == 0.0
+  }
+}
+
+test "a cart that could stop is safe, and gets nearer to its wish than that" (
+  seed: u32,
+  count: Count,
+  layout: Layout,
+) {
+  for scene in mixed_scenes(seed, count, layout) {
+    expect_no_worse_than_stopping(scene, walls_among(scene, seed))
+  }
+
+  var rng = random.new(seed)
+  for _ in 0..100 {
+    (scene, walls) = aisle(edit rng)
+    expect_no_worse_than_stopping(scene, walls)
+  }
 }
 
 // Returns the velocity that a cart would get without the disks that ask nothing of it.

@@ -115,6 +115,31 @@ test "a cart that could wait for a walker neither speeds at it nor backs away" {
   expect gets_by(disks, choices) and choices[0].velocity.x >= 0.3
 }
 
+// Returns the choices for some disks once the scene has been moved, and others have joined it.
+fn choices_elsewhere(disks: [Disk], walls: [Wall], shift: Vector, others: [Disk]) -> List<Choice> {
+  all = disks.map(disk => Disk { ..disk, position: disk.position + shift }) + others
+  floor = walls.map(barrier => Wall { start: barrier.start + shift, end: barrier.end + shift })
+  copy choose_velocities(all, timing, floor)[..disks.size]
+}
+
+fn expect_same_choice(found: Choice, expected: Choice) {
+  expect Choice { ..found, velocity: expected.velocity } == expected
+  expect (found.velocity - expected.velocity).length() < 1e-6
+}
+
+test "a cart's choice doesn't depend on people a kilometer away, or on where the origin is" {
+  disks = [setting_off(1.0, 1.0), passerby(3.5, -1.0, -1.0, 1.0), person(1.5, -0.5)]
+  choices = choose_velocities(disks, timing, [low_shelf])
+  expect gets_by(disks, choices)
+
+  (shift, count) = each((0.0, 14), (-2.0, 0), (2.0, 0))
+  far_off = List.filled_by(count, i => person(0.0, -1000.0 - 10.0 * F64(i)))
+  expect_same_choice(
+    choices_elsewhere(disks, [low_shelf], vec2(shift, 0.0), far_off)[0],
+    choices[0],
+  )
+}
+
 test "a stack of carts doesn't fan out into a bystander" {
   disks = List.filled(2, cart(robot(0.0, 0.0))) + [person(0.6, 0.9)]
   next = moved(disks, choose_velocities(disks, Timing { ..timing, parting: 0.1 }))

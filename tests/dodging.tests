@@ -269,6 +269,24 @@ test "a cart that could stop is safe, and gets nearer to its wish than that" (
   }
 }
 
+test "moving a scene, or adding disks that are out of reach, changes no choice" (seed: u32) {
+  var rng = random.new(seed)
+  for _ in 0..50 {
+    (scene, walls) = aisle(edit rng)
+    disks = scene.disks + with_carts(aisle(edit rng).0, seed).disks[1..]
+    far_off = List.filled_by(rng.below(40), _ => Disk {
+      ..robot(1.0, 0.0),
+      position: random_vector(edit rng, 1.0).normalize_or_zero() * (100.0 + 900.0 * rng.float()),
+      has_right_of_way: rng.chance(0.3),
+    })
+
+    expected = choose_velocities(disks, timing, walls)
+    for i, choice in choices_elsewhere(disks, walls, random_vector(edit rng, 10.0), far_off) {
+      expect_same_choice(choice, expected[i])
+    }
+  }
+}
+
 // Returns the velocity that a cart would get without the disks that ask nothing of it.
 fn heedless_velocity(index: Int, scene: Scene, walls: [Wall]) -> Vector {
   disks = scene.disks

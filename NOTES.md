@@ -3,9 +3,7 @@
 ## Open questions
 In these notes, a cart is a disk with right of way, and a walker is one without it.
 
-1. **Should a cart give way to a walker that's too slow to get clear?** The ticket says that a cart isn't slowed or turned, but then a lone pair would be marked, against rule 7. For now the walker is asked for the most that it can do, and the cart for the rest, and the cart names it.
-2. **Who gives way when a cart can't have its preferred velocity,** as when a wall or another cart turns it? The walkers count on that velocity, so by the ticket alone two safe disks could collide, against rule 5. For now the walkers choose just as the ticket says. The cart then dodges, and names, only those that it would really hit, and is marked if it can't. Having the walkers go by its real velocity would spare the cart, but they'd no longer follow `constraint_on`.
-3. **Should a cart drive on through a disk that it already touches or overlaps?** No rule below forbids it, so a walker does all of the parting, as the ticket says, and is marked if it's too slow. It goes by the cart's preferred velocity even if the cart is turned, so then they may not part. The ticket doesn't mention obstacles, so for now they still have no share, and a cart backs out of one as any disk does.
+There are none.
 
 ## Rules that must always hold
 1. No disk is told to go faster than its top speed.
@@ -17,8 +15,9 @@ In these notes, a cart is a disk with right of way, and a walker is one without 
 7. Two disks that are apart, with no other disk and no wall in reach, are both called safe, whatever their top speeds, for numbers that README.md calls ordinary.
 8. No disk, safe or not, is given a velocity that takes it into a wall within the wall horizon, or deeper into one that it overlaps, up to rounding. A wall that its center is on is excepted.
 9. Reordering the walls, or swapping a wall's ends, never changes which disks are marked.
+10. At the velocities returned, a cart that's called safe doesn't hit any walker within the horizon, or go deeper into one, up to rounding.
 
-Walls count among the constraints in all of these, and so do a cart's dodges in rules 3 and 6.
+Walls and a cart's dodges count among the constraints in all of these.
 
 ## Other rules
 The owner has settled these:
@@ -34,7 +33,9 @@ The owner has settled these:
 - **A disk that touches or overlaps a wall** has to move away from the nearest point fast enough to be clear by the parting time. Being too slow is a violation, weighed like a neighbor's.
 - **A disk whose center is on a wall** is marked and names that wall, which doesn't steer it.
 - **A disk that heads straight at a wall's end keeps to its right,** by 1e-3 radians, as it does for an obstacle. A wall's flat side never leans.
-- **A walker does all of the avoiding or parting for a cart,** which it takes to be moving at its preferred velocity. If they touch or overlap, it goes by the cart's preferred or present velocity, whichever asks more of the walker. Both are limited to top speed. The cart isn't slowed or turned for it, and doesn't name it. The open questions have the exceptions.
+- **A walker does all of the avoiding or parting for a cart,** which it takes to be moving at its preferred velocity. If they touch or overlap, it goes by the cart's preferred or present velocity, whichever asks more of the walker. Both are limited to top speed. The cart isn't slowed or turned for it, and doesn't name it, except as the next two rules say.
+- **A cart takes on what a walker that's apart is too slow to manage,** and backs out of an obstacle that it overlaps.
+- **A cart dodges any walker that it would hit** within the horizon, or go deeper into, at the velocity that the walker is given. That goes whether or not the cart has been turned, and whether or not either is marked. A cart that can't dodge is marked. A dodge changes no walker's choice.
 - **Two carts share the effort as two walkers do.** If every disk has right of way, each answer is the same as if none had.
 - **Right of way changes no prediction,** nothing that a wall asks, and nothing between disks that share a center.
 
@@ -53,4 +54,4 @@ These fill in the details:
 - A marked disk may be outside a wall's half-plane by 1e-12 of its own speed. That lets one that's wedged between parallel walls slide along them.
 - The parting time defaults to the horizon for walls too, and not to the wall horizon. A bad wall horizon is refused by every call that takes a `Timing`, with or without walls.
 - The constraint on a cart from a walker that asks nothing of it is `:out_of_reach`.
-- An obstacle asks nothing of a cart whose preferred velocity misses it, and otherwise asks what it would of a walker. A cart that's been turned dodges an obstacle even if either is marked, but a walker only if both would be called safe.
+- An obstacle asks nothing of a cart whose preferred velocity misses it, and otherwise asks what it would of a walker.

@@ -82,6 +82,10 @@ const head_on_tolerance = 1e-9
 // rounding doesn't mark it.
 const hair = 1e-13
 
+// Going this fraction of their distance into another disk is put down to rounding, or to the
+// solver's margin, and isn't worth a dodge.
+const graze = 5e-12
+
 pub inline fn constraint_from(disk: Disk, other: Disk, timing: Timing) -> Constraint {
   // The test of distance below says nearly the same, but this one rounds just as the tree's does.
   if not reach_bounds(other, timing).overlaps(reach_bounds(disk, timing)) { return :out_of_reach }
@@ -168,54 +172,63 @@ fn most_pressing(disk: Disk, toward: Vector) -> Vector {
   if toward.dot(present) > toward.dot(wanted) { present } else { wanted }
 }
 
-// A neighbor that gives way counts on a disk's preferred velocity. If the disk takes `mine`
-// instead, and would then hit the neighbor as it moves at `theirs`, this returns a way to miss it.
-pub fn dodge(disk: Disk, mine: Vector, other: Disk, theirs: Vector, timing: Timing) -> HalfPlane? {
-  claim if mine != limit_speed(disk.preferred, disk.top_speed) and gives_way(other, disk, timing) {
-    identical(result, way_to_miss(disk, mine, other, theirs, timing))
+// Returns a half-plane of velocities at which a disk misses one that moves at `theirs`, or goes no
+// deeper if they touch. Its edge is the one nearest to `from`. They mustn't share a center.
+pub fn dodge(disk: Disk, from: Vector, other: Disk, theirs: Vector, timing: Timing) -> HalfPlane {
+  apart = other.position - disk.position
+  (distance, radii) = (apart.length(), disk.radius + other.radius)
+  joint = if distance > radii {
+    staying_clear(from - theirs, apart / distance, distance, radii, timing.horizon)
   } else {
-    result is none
+    HalfPlane { normal: -(apart / distance), offset: 0.0 }
   }
 
-  if mine == limit_speed(disk.preferred, disk.top_speed) { return none }
-  plane = try way_to_miss(disk, mine, other, theirs, timing)
-  if gives_way(other, disk, timing) { plane } else { none }
+  whole_part(joint, theirs)
 }
 
-// This is none if the two would miss anyway, or touch already.
-fn way_to_miss(
-  disk: Disk,
-  mine: Vector,
-  other: Disk,
-  theirs: Vector,
-  timing: Timing,
-) -> HalfPlane? {
-  (distance, toward) = try length_and_direction(other.position - disk.position)
-  radii = disk.radius + other.radius
-  if distance <= radii { return none }
+// Whether a disk that takes `mine` would hit one that it has right of way over, within the horizon,
+// or go deeper into it.
+pub fn would_hit(disk: Disk, mine: Vector, other: Disk, theirs: Vector, timing: Timing) -> Bool {
+  claim result
+    == (gives_way(other, disk, timing)
+      and cuts_in(disk, mine, other, theirs, timing)
+      and not (is_expected(disk, mine, other, timing) and keeps_clear(other, theirs, disk, timing)))
 
-  plane = whole_part(staying_clear(mine - theirs, toward, distance, radii, timing.horizon), theirs)
-  if plane.permits(mine) { return none }
-  if other.top_speed > 0.0 { return plane }
-
-  // An obstacle goes by the present velocity, or two of them could stop a disk for good.
-  present = limit_speed(disk.velocity, disk.top_speed)
-  whole_part(staying_clear(present - theirs, toward, distance, radii, timing.horizon), theirs)
+  // A pair that does as it was asked can only graze, however that rounds.
+  disk.has_way_over(other)
+    and cuts_in(disk, mine, other, theirs, timing)
+    and constraint_from(other, disk, timing) is :keep_to(_)
+    and not (is_expected(disk, mine, other, timing) and keeps_clear(other, theirs, disk, timing))
 }
 
-// Whether a half-plane is what `dodge` gives for some velocity that the disk could take.
-pub spec fn is_dodge(
-  plane: HalfPlane,
-  disk: Disk,
-  other: Disk,
-  theirs: Vector,
-  timing: Timing,
-) -> Bool {
+fn cuts_in(disk: Disk, mine: Vector, other: Disk, theirs: Vector, timing: Timing) -> Bool {
+  distance = (other.position - disk.position).length()
+  dodge(disk, mine, other, theirs, timing).violation(mine) > graze * (distance / timing.horizon)
+}
+
+// Whether a disk with right of way moves as one without it counts on it to, if they're apart.
+fn is_expected(disk: Disk, mine: Vector, other: Disk, timing: Timing) -> Bool {
+  match constraint_from(disk, other, timing) {
+    :keep_to(the_rest) => the_rest.permits(mine)
+    else => mine == limit_speed(disk.preferred, disk.top_speed)
+  }
+}
+
+// Whether a disk is apart from another, and does its part to stay so.
+pub fn keeps_clear(disk: Disk, mine: Vector, other: Disk, timing: Timing) -> Bool {
+  (disk.position - other.position).length() > other.radius + disk.radius
+    and constraint_from(disk, other, timing).permits(mine)
+}
+
+// Whether `disk` is in reach of `other`, which has right of way over it.
+pub spec fn gives_way(disk: Disk, other: Disk, timing: Timing) -> Bool {
   opaque
-  any tried: Vector {
-    is_within(tried, disk.top_speed)
-      and identical(dodge(disk, tried, other, theirs, timing), some(plane))
-  }
+  other.has_way_over(disk) and constraint_from(disk, other, timing) is :keep_to(_)
+}
+
+// The dodge that a disk gets if it would hit `other`.
+pub spec fn usual_dodge(disk: Disk, other: Disk, theirs: Vector, timing: Timing) -> HalfPlane {
+  dodge(disk, limit_speed(disk.velocity, disk.top_speed), other, theirs, timing)
 }
 
 // Whether a velocity needs no dodge, or keeps to one.
@@ -227,21 +240,8 @@ pub spec fn has_dodged(
   timing: Timing,
 ) -> Bool {
   opaque
-  dodge(disk, mine, other, theirs, timing) is none or any plane: HalfPlane {
-    is_dodge(plane, disk, other, theirs, timing) and plane.permits(mine)
-  }
-}
-
-// Whether `disk` is in reach of `other`, and does all of the avoiding for it.
-pub fn gives_way(disk: Disk, other: Disk, timing: Timing) -> Bool {
-  claim result
-    == (other.has_way_over(disk)
-      and constraint_from(disk, other, timing) is :keep_to(_)
-      and constraint_from(other, disk, timing) is :out_of_reach)
-
-  other.has_way_over(disk)
-    and constraint_from(disk, other, timing) is :keep_to(_)
-    and constraint_from(other, disk, timing) is :out_of_reach
+  not would_hit(disk, mine, other, theirs, timing)
+    or usual_dodge(disk, other, theirs, timing).permits(mine)
 }
 
 // Turns a half-plane of relative velocities into one for a disk that makes the whole change.

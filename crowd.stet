@@ -4,12 +4,13 @@
 // ties then come out the same, to the last bit, however the caller listed them. A place in that
 // order is a rank.
 
-part dodging, proofs/crowd, proofs/dodging
+part dodging, proofs/crowd
 
 import math { tau }
 import vectors { vec2 }
 import ./constraints {
-  Constraint, HalfPlane, constraint_from, dodge, gives_way, has_dodged, is_dodge, reach_bounds,
+  Constraint, HalfPlane, constraint_from, dodge, gives_way, has_dodged, keeps_clear, reach_bounds,
+  usual_dodge, would_hit,
 }
 import ./disks { Disk, Timing, Vector, Wall }
 import ./motion { is_ordinary_wish }
@@ -81,70 +82,180 @@ spec fn has_room(disks: [Disk], walls: [Wall], at: Int, other: Int, timing: Timi
     and is_ordinary_wish(disks[at].preferred, plane.offset)
 }
 
-// Whether a choice names a disk that gave way to it, and that it then had to dodge.
-spec fn names_a_dodge(disks: [Disk], at: Int, choice: Choice, timing: Timing) -> Bool {
-  opaque
-  0 <= at < disks.size and any other in 0..disks.size {
-    choice.constrained_by.has(other) and gives_way(disks[other], disks[at], timing)
+// The velocity that `disks[other]` was given, if `disks[at]` may have to dodge it. Until everyone
+// has made a first choice, `given` is empty, and there's nothing to dodge.
+spec fn to_dodge(disks: [Disk], given: [Choice], at: Int, other: Int, timing: Timing) -> Vector? {
+  if gives_way(try disks.get(other), try disks.get(at), timing) {
+    (try given.get(other)).velocity
+  } else {
+    none
   }
 }
 
-// A choice is within its disk's top speed, is called safe just when it meets every constraint
-// (unless a dodge marks it), and is the preferred velocity if that would do. It's safe if its disk
-// has room beside a single neighbor. Safe or not, it gives up no wall.
+spec fn hits_nobody(
+  disks: [Disk],
+  given: [Choice],
+  at: Int,
+  velocity: Vector,
+  timing: Timing,
+) -> Bool {
+  opaque
+  every other in 0..disks.size {
+    if to_dodge(disks, given, at, other, timing) is some(theirs) {
+      not would_hit(disks[at], velocity, disks[other], theirs, timing)
+    }
+  }
+}
+
+// Whether a choice keeps to the dodge for each walker that it would otherwise hit.
+spec fn has_dodged_all(
+  disks: [Disk],
+  given: [Choice],
+  at: Int,
+  velocity: Vector,
+  timing: Timing,
+) -> Bool {
+  opaque
+  every other in 0..disks.size {
+    if to_dodge(disks, given, at, other, timing) is some(theirs) {
+      has_dodged(disks[at], velocity, disks[other], theirs, timing)
+    }
+  }
+}
+
+// Whether a choice violates the dodge for a walker that it names.
+spec fn breaks_a_dodge(
+  disks: [Disk],
+  given: [Choice],
+  at: Int,
+  choice: Choice,
+  timing: Timing,
+) -> Bool {
+  opaque
+  any other in 0..disks.size {
+    choice.constrained_by.has(other)
+      and to_dodge(disks, given, at, other, timing) is some(theirs)
+      and not usual_dodge(disks[at], disks[other], theirs, timing).permits(choice.velocity)
+  }
+}
+
+// Whether each walker in a cart's reach is apart from it, and does its part to stay so.
+spec fn all_keep_clear(disks: [Disk], given: [Choice], at: Int, timing: Timing) -> Bool {
+  opaque
+  every other in 0..disks.size {
+    if to_dodge(disks, given, at, other, timing) is some(theirs) {
+      keeps_clear(disks[other], theirs, disks[at], timing)
+    }
+  }
+}
+
+// Whether a velocity meets every constraint, and calls for no dodge.
+spec fn is_free(
+  disks: [Disk],
+  walls: [Wall],
+  given: [Choice],
+  at: Int,
+  velocity: Vector,
+  timing: Timing,
+) -> Bool {
+  meets_all(disks, walls, at, velocity, timing) and hits_nobody(disks, given, at, velocity, timing)
+}
+
+// A choice is within its disk's top speed, is called safe just when it meets every constraint and
+// dodge, and is the preferred velocity if that would do. It's safe if its disk has room beside a
+// single neighbor, unless that's a walker who doesn't keep clear. Safe or not, it gives up no wall.
 pub spec fn follows_rules(
   disks: [Disk],
   walls: [Wall],
+  given: [Choice],
   at: Int,
   choice: Choice,
   timing: Timing,
 ) -> Bool {
   opaque
   Disk { preferred, top_speed, .. } = disks.get(at) else return false
-  may_prefer = is_within(preferred, top_speed) and meets_all(disks, walls, at, preferred, timing)
+  may_prefer =
+    is_within(preferred, top_speed) and is_free(disks, walls, given, at, preferred, timing)
   wanted = limit_speed(preferred, top_speed)
+  meets_them = meets_all(disks, walls, at, choice.velocity, timing)
   is_within(choice.velocity, top_speed)
-    and (choice.is_safe == meets_all(disks, walls, at, choice.velocity, timing)
-      or (not choice.is_safe and names_a_dodge(disks, at, choice, timing)))
+    and (not choice.is_safe
+      or (meets_them and has_dodged_all(disks, given, at, choice.velocity, timing)))
+    and (choice.is_safe or not meets_them or breaks_a_dodge(disks, given, at, choice, timing))
     and (not may_prefer or identical(choice.velocity, preferred))
-    and (not meets_all(disks, walls, at, wanted, timing)
+    and (not is_free(disks, walls, given, at, wanted, timing)
       or (choice.is_safe and identical(choice.velocity, wanted)))
     and (choice.is_safe
+      or not all_keep_clear(disks, given, at, timing)
       or every other in 0..disks.size { not has_room(disks, walls, at, other, timing) })
     and keeps_to_walls(disks[at], walls, choice.velocity, timing)
 }
 
-// A choice names each other disk and each wall whose constraint it violates, and only those that it
-// violates, is up against or may have to dodge. It names none twice, and none at all if only its
-// top speed had a say.
+// A choice names each other disk and each wall whose constraint or dodge it violates, and only
+// those that it violates or is up against. It names none twice, and none at all if only its top
+// speed had a say.
 pub spec fn names_its_causes(
   disks: [Disk],
   walls: [Wall],
+  given: [Choice],
   at: Int,
   choice: Choice,
   timing: Timing,
 ) -> Bool {
   opaque
   disk = disks.get(at) else return false
-  names_its_neighbors(disks, at, choice, timing)
+  names_its_neighbors(disks, given, at, choice, timing)
     and names_its_walls(disk, walls, choice, timing)
     and ((choice.constrained_by.is_empty() and choice.walls.is_empty())
-      or not meets_all(disks, walls, at, limit_speed(disk.preferred, disk.top_speed), timing))
+      or not is_free(disks, walls, given, at, limit_speed(disk.preferred, disk.top_speed), timing))
 }
 
-spec fn names_its_neighbors(disks: [Disk], at: Int, choice: Choice, timing: Timing) -> Bool {
+spec fn names_its_neighbors(
+  disks: [Disk],
+  given: [Choice],
+  at: Int,
+  choice: Choice,
+  timing: Timing,
+) -> Bool {
   opaque
   disk = disks.get(at) else return false
   names = choice.constrained_by
   are_indexes(names, disks.size) and every other in 0..disks.size {
+    theirs = to_dodge(disks, given, at, other, timing)
     if names.has(other) {
-      other != at
-        and (constraint_from(disk, disks[other], timing).presses_on(choice.velocity, disk.top_speed)
-          or gives_way(disks[other], disk, timing))
+      other != at and has_a_say(disks[other], theirs, disk, choice.velocity, timing)
     } else {
-      other == at or constraint_from(disk, disks[other], timing).permits(choice.velocity)
+      other == at or is_satisfied(disks[other], theirs, disk, choice.velocity, timing)
     }
   }
+}
+
+// Whether a velocity violates a neighbor's constraint or dodge, or is up against it.
+spec fn has_a_say(
+  other: Disk,
+  theirs: Vector?,
+  disk: Disk,
+  velocity: Vector,
+  timing: Timing,
+) -> Bool {
+  constraint_from(disk, other, timing).presses_on(velocity, disk.top_speed)
+    or (theirs is some(moving)
+      and usual_dodge(disk, other, moving, timing).presses_on(velocity, disk.top_speed))
+}
+
+spec fn is_satisfied(
+  other: Disk,
+  theirs: Vector?,
+  disk: Disk,
+  velocity: Vector,
+  timing: Timing,
+) -> Bool {
+  constraint_from(disk, other, timing).permits(velocity)
+    and if theirs is some(moving) {
+      has_dodged(disk, velocity, other, moving, timing)
+    } else {
+      true
+    }
 }
 
 spec fn names_its_walls(disk: Disk, walls: [Wall], choice: Choice, timing: Timing) -> Bool {
@@ -158,33 +269,14 @@ spec fn names_its_walls(disk: Disk, walls: [Wall], choice: Choice, timing: Timin
   }
 }
 
-// Whether each safe disk has dodged, if it had to, each safe one that it has right of way over.
-pub spec fn all_have_dodged(disks: [Disk], choices: [Choice], timing: Timing) -> Bool {
-  opaque
-  choices.size == disks.size
-    and every at, choice in choices { has_dodged_all(disks, choices, at, choice, timing) }
-}
-
-spec fn has_dodged_all(
-  disks: [Disk],
-  choices: [Choice],
-  at: Int,
-  choice: Choice,
-  timing: Timing,
-) -> Bool {
-  0 <= at < disks.size and choices.size == disks.size and every other in 0..disks.size {
-    if choice.is_safe and choices[other].is_safe and disks[at].has_way_over(disks[other]) {
-      has_dodged(disks[at], choice.velocity, disks[other], choices[other].velocity, timing)
-    }
-  }
-}
-
 pub fn choices_for(disks: [Disk], walls: [Wall], timing: Timing) -> List<Choice> {
   proved require every disk in disks { disk.top_speed >= 0.0 }
   claim result.size == disks.size
-  claim every index, choice in result { follows_rules(disks, walls, index, choice, timing) }
-  claim every index, choice in result { names_its_causes(disks, walls, index, choice, timing) }
-  claim all_have_dodged(disks, result, timing)
+  claim every index, choice in result { follows_rules(disks, walls, result, index, choice, timing) }
+  claim every index, choice in result {
+    names_its_causes(disks, walls, result, index, choice, timing)
+  }
+
   claim every choice in result {
     choice.constrained_by.is_sorted() and choice.walls.is_sorted()
   }
@@ -203,23 +295,13 @@ pub fn choices_for(disks: [Disk], walls: [Wall], timing: Timing) -> List<Choice>
   by_rank = choices_in_order(crowd.sorted, floor.sorted, timing)
   choices = crowd.ranks.map(rank => by_rank[rank].renumbered(crowd.order, floor.order))
   prove every index, choice in choices {
-    follows_rules(disks, walls, index, choice, timing)
-      and names_its_causes(disks, walls, index, choice, timing)
+    follows_rules(disks, walls, choices, index, choice, timing)
+      and names_its_causes(disks, walls, choices, index, choice, timing)
   } by {
     walls_are_ranked(walls, disks[index], timing)
-    renumbering_keeps_the_rules(
-      crowd,
-      disks,
-      floor,
-      walls,
-      index,
-      by_rank[crowd.ranks[index]],
-      choice,
-      timing,
-    )
+    renumbering_keeps_the_rules(crowd, disks, floor, walls, index, by_rank, choices, timing)
   }
 
-  proof same_dodges(crowd, disks, by_rank, choices, timing)
   choices
 }
 
@@ -317,9 +399,10 @@ fn wall_key(wall: Wall) -> (u64, u64, u64, u64) {
 fn choices_in_order(disks: [Disk], walls: [Wall], timing: Timing) -> List<Choice> {
   proved require every disk in disks { disk.top_speed >= 0.0 }
   claim result.size == disks.size
-  claim every rank, choice in result { follows_rules(disks, walls, rank, choice, timing) }
-  claim every rank, choice in result { names_its_causes(disks, walls, rank, choice, timing) }
-  claim all_have_dodged(disks, result, timing)
+  claim every rank, choice in result { follows_rules(disks, walls, result, rank, choice, timing) }
+  claim every rank, choice in result {
+    names_its_causes(disks, walls, result, rank, choice, timing)
+  }
 
   site = Site.of(disks, walls, timing)
   choices = first_choices(disks, walls, site, timing)
@@ -355,8 +438,8 @@ fn first_choices(disks: [Disk], walls: [Wall], site: Site, timing: Timing) -> Li
   proved require every disk in disks { disk.top_speed >= 0.0 }
   proved require site.finds_all(disks, walls, timing)
   claim result.size == disks.size
-  claim every rank, choice in result { follows_rules(disks, walls, rank, choice, timing) }
-  claim every rank, choice in result { names_its_causes(disks, walls, rank, choice, timing) }
+  claim every rank, choice in result { follows_rules(disks, walls, [], rank, choice, timing) }
+  claim every rank, choice in result { names_its_causes(disks, walls, [], rank, choice, timing) }
 
   List.filled_by(disks.size, rank => {
     nearby = site.reaches.overlapping(reach_bounds(disks[rank], timing))
@@ -483,13 +566,14 @@ fn choice_for(
   }
 
   proved require finds_walls(near_walls, disks[rank], walls, timing)
-  claim follows_rules(disks, walls, rank, result, timing)
-  claim names_its_causes(disks, walls, rank, result, timing)
+  claim follows_rules(disks, walls, [], rank, result, timing)
+  claim names_its_causes(disks, walls, [], rank, result, timing)
 
   disk = disks[rank]
   threats = threats_to(disks, rank, nearby, timing)
   barriers = barriers_to(disk, walls, near_walls, timing)
-  choice = steer(disk, wish_of(disks, rank, threats.stack, timing), threats, barriers)
+  (choice, _) =
+    steer(disk, wish_of(disks, rank, threats.stack, timing), threats, barriers, Threats {})
   proof barriers_stand_for_walls(disk, walls, near_walls, barriers, choice.velocity, timing)
   proof barriers_stand_for_walls(
     disk,
@@ -514,34 +598,59 @@ fn choice_for(
   choice
 }
 
-fn steer(disk: Disk, wish: Vector, threats: Threats, barriers: Threats) -> Choice {
-  proved require disk.top_speed >= 0.0 and threats.are_distinct() and barriers.are_distinct()
-  claim is_within(result.velocity, disk.top_speed)
-  claim result.is_safe == (threats.permit(result.velocity) and barriers.permit(result.velocity))
-  claim threats.explain(result.constrained_by, result.velocity, disk.top_speed)
-  claim barriers.explain(result.walls, result.velocity, disk.top_speed)
-  claim every plane in barriers.planes { plane.is_kept_by(result.velocity) }
-  claim if is_within(wish, disk.top_speed) and threats.permit(wish) and barriers.permit(wish) {
-    identical(result.velocity, wish)
-  }
+// Returns a choice, and the dodges' sources that it has to name as well.
+fn steer(
+  disk: Disk,
+  wish: Vector,
+  threats: Threats,
+  barriers: Threats,
+  dodges: Threats,
+) -> (Choice, List<Int>) {
+  proved require disk.top_speed >= 0.0
+  proved require threats.are_distinct() and barriers.are_distinct() and dodges.are_distinct()
+  proved require dodges.stack.is_empty()
+  claim is_steered(disk, result.0, threats, barriers, dodges, result.1)
 
   spec wanted = limit_speed(wish, disk.top_speed)
-  claim if threats.permit(wanted) and barriers.permit(wanted) {
-    identical(result.velocity, wanted)
-      and result.constrained_by.is_empty()
-      and result.walls.is_empty()
+  claim if threats.permit(wanted) and barriers.permit(wanted) and dodges.permit(wanted) {
+    identical(result.0.velocity, wanted)
+      and result.0.constrained_by.is_empty()
+      and result.0.walls.is_empty()
   }
 
-  planes = threats.planes + barriers.planes
+  var planes = threats.planes + barriers.planes
+  first_dodge = planes.size
+  planes.extend(dodges.planes)
   Solution { velocity, limiting } =
     solve(planes, wish, disk.top_speed, disk.velocity, barriers.planes)
   has_a_side = threats.stack.is_empty() and barriers.stack.is_empty()
-  Choice {
+  choice = Choice {
     velocity,
     is_safe: has_a_side and planes.all(plane => plane.permits(velocity)),
     constrained_by: threats.names(limiting, 0),
     walls: barriers.names(limiting, threats.planes.size),
   }
+
+  (choice, dodges.names(limiting, first_dodge))
+}
+
+// Whether a choice is within the top speed, keeps to the walls, and has the right mark and names.
+spec fn is_steered(
+  disk: Disk,
+  choice: Choice,
+  threats: Threats,
+  barriers: Threats,
+  dodges: Threats,
+  dodged: [Int],
+) -> Bool {
+  velocity = choice.velocity
+  is_within(velocity, disk.top_speed)
+    and choice.is_safe
+      == (threats.permit(velocity) and barriers.permit(velocity) and dodges.permit(velocity))
+    and threats.explain(choice.constrained_by, velocity, disk.top_speed)
+    and barriers.explain(choice.walls, velocity, disk.top_speed)
+    and dodges.explain(dodged, velocity, disk.top_speed)
+    and every plane in barriers.planes { plane.is_kept_by(velocity) }
 }
 
 fn wish_of(disks: [Disk], rank: Int, stack: [Int], timing: Timing) -> Vector {

@@ -1,6 +1,6 @@
-// Those that give way to a disk count on its preferred velocity. If a wall or a third disk turns it
-// from that, it could run into one of them with both called safe. So once they've chosen, it dodges
-// any that it would hit. That changes nobody else's choice.
+// A disk with right of way counts on the others to keep clear. But they may be cornered or too
+// slow, and a wall or a third disk may turn it from the velocity that they expect. So once they've
+// chosen, it dodges any that it would hit. That changes nobody else's choice.
 
 part of crowd
 
@@ -13,15 +13,14 @@ fn with_dodges(
 ) -> List<Choice> {
   proved require every disk in disks { disk.top_speed >= 0.0 }
   proved require site.finds_all(disks, walls, timing) and choices.size == disks.size
-  proved require every rank, choice in choices {
-    follows_rules(disks, walls, rank, choice, timing)
-      and names_its_causes(disks, walls, rank, choice, timing)
-  }
-
   claim result.size == disks.size
-  claim every rank, choice in result { follows_rules(disks, walls, rank, choice, timing) }
-  claim every rank, choice in result { names_its_causes(disks, walls, rank, choice, timing) }
-  claim every rank, choice in result { is_final(disks, choices, rank, choice, timing) }
+
+  // Only a cart that would hit a walker changes its choice.
+  claim every rank, choice in result {
+    if hits_nobody(disks, choices, rank, choices[rank].velocity, timing) {
+      identical(choice, choices[rank])
+    }
+  }
 
   List.filled_by(disks.size, rank => {
     if not disks[rank].has_right_of_way { return choices[rank] }
@@ -45,83 +44,43 @@ fn after_dodging(
     and choices.size == disks.size
     and disks[rank].top_speed >= 0.0
   proved require are_indexes(nearby, disks.size) and are_indexes(near_walls, walls.size)
-  proved require finds_disks(nearby, disks, rank, timing)
-  proved require finds_walls(near_walls, disks[rank], walls, timing)
-  proved require follows_rules(disks, walls, rank, choices[rank], timing)
-  proved require names_its_causes(disks, walls, rank, choices[rank], timing)
-  claim follows_rules(disks, walls, rank, result, timing)
-  claim names_its_causes(disks, walls, rank, result, timing)
-  claim if disks[rank].has_right_of_way { is_final(disks, choices, rank, result, timing) }
 
-  if next_dodge(disks, choices, rank, choices[rank], nearby, timing) is none {
-    return choices[rank]
+  (disk, first) = (disks[rank], choices[rank])
+  if not nearby.any(other => {
+    would_hit(disk, first.velocity, disks[other], choices[other].velocity, timing)
+  }) {
+    return first
   }
 
-  proof was_turned(disks, walls, choices, rank, nearby, timing)
-  var threats = threats_to(disks, rank, nearby, timing), unheeded = copy nearby
-  barriers = barriers_to(disks[rank], walls, near_walls, timing)
+  threats = threats_to(disks, rank, nearby, timing)
+  barriers = barriers_to(disk, walls, near_walls, timing)
   wish = wish_of(disks, rank, threats.stack, timing)
+  from = limit_speed(disk.velocity, disk.top_speed)
+  var choice = copy first, dodges = Threats {}, unheeded = copy nearby
   loop {
     decreases unheeded.size
-    invariant threats.include_all(disks, rank, timing)
-    invariant threats.dodge_all_but(unheeded, disks, choices, rank, timing)
 
-    choice = steer(disks[rank], wish, threats, barriers)
-    (at, plane) = next_dodge(disks, choices, rank, choice, unheeded, timing) else {
-      proof nobody_is_left(disks, choices, rank, choice, unheeded, threats, timing)
-      proof dodging_keeps_the_rules(
-        disks, walls, rank, near_walls, threats, barriers, choice, timing,
-      )
-      return choice
-    }
+    at = unheeded.find_where(other => {
+      would_hit(disk, choice.velocity, disks[other], choices[other].velocity, timing)
+    }) else return choice
 
-    spec (earlier, others) = (threats, unheeded)
-    threats.add(unheeded.remove(at), :keep_to(plane))
-    proof one_more_dodge(
-      disks, choices, rank, earlier, threats, others, unheeded, at, plane, timing,
-    )
+    other = unheeded.remove(at)
+    dodges.add(other, :keep_to(dodge(disk, from, disks[other], choices[other].velocity, timing)))
+    choice = steer_around(disk, wish, threats, barriers, dodges)
   }
 }
 
-// Finds the first of `others` that `disks[rank]` has to dodge if it makes `choice`. It returns its
-// place among them, and the way to miss it.
-fn next_dodge(
-  disks: [Disk],
-  choices: [Choice],
-  rank: Int,
-  choice: Choice,
-  others: [Int],
-  timing: Timing,
-) -> (Int, HalfPlane)? {
-  proved require 0 <= rank < disks.size and choices.size == disks.size
-  proved require are_indexes(others, disks.size)
-  claim match result {
-    some((at, plane)) => 0 <= at < others.size
-      and identical(dodge_of(disks, choices, rank, choice, others[at], timing), some(plane))
-    none => every other in others {
-      dodge_of(disks, choices, rank, choice, other, timing) is none
-    }
-  }
+fn steer_around(
+  disk: Disk,
+  wish: Vector,
+  threats: Threats,
+  barriers: Threats,
+  dodges: Threats,
+) -> Choice {
+  (choice, dodged) = steer(disk, wish, threats, barriers, dodges)
 
-  for at, other in others {
-    if dodge_of(disks, choices, rank, choice, other, timing) is some(plane) { return (at, plane) }
-  }
-
-  none
-}
-
-fn dodge_of(
-  disks: [Disk],
-  choices: [Choice],
-  rank: Int,
-  choice: Choice,
-  other: Int,
-  timing: Timing,
-) -> HalfPlane? {
-  proved require 0 <= rank < disks.size and 0 <= other < disks.size and choices.size == disks.size
-
-  // Right of way holds where either disk is marked anyway, but never against an obstacle.
-  may_be_safe = (choices[rank].is_safe or choice.is_safe) and choices[other].is_safe
-  if not may_be_safe and disks[other].top_speed > 0.0 { return none }
-  dodge(disks[rank], choice.velocity, disks[other], choices[other].velocity, timing)
+  // A neighbor that asks something of the disk may have to be dodged as well.
+  var names = (choice.constrained_by + dodged).sorted()
+  names.dedup()
+  Choice { ..choice, constrained_by: names }
 }

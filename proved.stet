@@ -119,8 +119,8 @@ pub proof fn safe_disks_stay_apart(all: [Disk], walls: [Wall], i: Int, j: Int, t
   if choose_velocities(all, timing, walls) returns choices
       and choices[i].is_safe
       and choices[j].is_safe {
-    crowd.safe_choice_is_permitted(all, walls, i, j, choices[i], timing)
-    crowd.safe_choice_is_permitted(all, walls, j, i, choices[j], timing)
+    crowd.safe_choice_is_permitted(all, walls, choices, i, j, timing)
+    crowd.safe_choice_is_permitted(all, walls, choices, j, i, timing)
     constraints.permitted_velocities_are_safe(
       all[i],
       all[j],
@@ -172,7 +172,7 @@ pub proof fn walls_hold(
   }
 
   if choose_velocities(all, timing, walls) returns choices {
-    crowd.any_choice_keeps_to_a_wall(all, walls, i, j, choices[i], timing)
+    crowd.any_choice_keeps_to_a_wall(all, walls, choices, i, j, timing)
     wall_constraints.kept_velocities_stay_out(
       all[i],
       choices[i].velocity,
@@ -199,7 +199,7 @@ pub proof fn no_share_is_too_much(disk: Disk, other: Disk, timing: Timing) {
 }
 
 // Two disks that are apart, with nothing else in reach, are both called safe. This says so of the
-// first, whatever is near the second.
+// first, whatever is near the second. But a cart may be marked for a walker that is.
 pub proof fn a_lone_pair_is_safe(all: [Disk], walls: [Wall], i: Int, j: Int, timing: Timing) {
   require 0 <= i < all.size, 0 <= j < all.size, crowd.is_alone_with(all, walls, i, j, timing)
   require are_apart(all[i], all[j]), has_ordinary_top_speed(all[i]), has_ordinary_top_speed(all[j])
@@ -208,11 +208,14 @@ pub proof fn a_lone_pair_is_safe(all: [Disk], walls: [Wall], i: Int, j: Int, tim
     is_ordinary_wish(all[i].preferred, plane.offset)
   }
 
-  claim if choose_velocities(all, timing, walls) returns choices { choices[i].is_safe }
+  claim if choose_velocities(all, timing, walls) returns choices {
+    choices[i].is_safe
+      or (all[i].has_right_of_way and not all[j].has_right_of_way and not choices[j].is_safe)
+  }
 
   constraints.a_neighbor_leaves_room(all[i], all[j], timing)
   if choose_velocities(all, timing, walls) returns choices {
-    crowd.safe_beside_one(all, walls, i, j, choices[i], timing)
+    crowd.safe_beside_one(all, walls, choices, i, j, timing)
   }
 }
 

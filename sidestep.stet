@@ -39,18 +39,18 @@ pub fn choose_velocities(all: [Disk], timing: Timing, walls: [Wall] = []) -> Lis
   claim if fails problem { problem.is_true_of(all, walls, timing) }
   claim if succeeds { result.size == all.size }
   claim if succeeds {
-    every index, choice in result { crowd.follows_rules(all, walls, index, choice, timing) }
+    every index, choice in result {
+      crowd.follows_rules(all, walls, result, index, choice, timing)
+    }
   }
 
   claim if succeeds {
     every index, choice in result {
-      crowd.names_its_causes(all, walls, index, choice, timing)
+      crowd.names_its_causes(all, walls, result, index, choice, timing)
         and choice.constrained_by.is_sorted()
         and choice.walls.is_sorted()
     }
   }
-
-  claim if succeeds { crowd.all_have_dodged(all, result, timing) }
 
   // This repeats the rule on speed, without the helper that the solver uses to keep to it.
   claim if succeeds {

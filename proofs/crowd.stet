@@ -65,7 +65,7 @@ proof fn explained_by_threats(
     nearby.has(other) or constraint_from(disks[rank], disks[other], timing) is :out_of_reach
   }
 
-  claim names_its_neighbors(disks, rank, choice, timing)
+  claim names_its_neighbors(disks, [], rank, choice, timing)
 
   disk = disks[rank]
   prove every other in threats.sources {
@@ -145,6 +145,21 @@ spec fn ranks_disks(crowd: Ranking<Disk>, disks: [Disk]) -> Bool {
     and every rank, disk in crowd.sorted { identical(disk, disks[crowd.order[rank]]) }
 }
 
+// Whether two lists give each disk the same velocity, by its rank and by the caller's index.
+spec fn ranks_choices(
+  crowd: Ranking<Disk>,
+  disks: [Disk],
+  ranked: [Choice],
+  choices: [Choice],
+) -> Bool {
+  ranks_disks(crowd, disks)
+    and ranked.size == disks.size
+    and choices.size == disks.size
+    and every index, choice in choices {
+      identical(choice.velocity, ranked[crowd.ranks[index]].velocity)
+    }
+}
+
 // Whether a ranking holds walls that give a disk the same constraints as the caller's.
 spec fn ranks_walls(floor: Ranking<Wall>, walls: [Wall], disk: Disk, timing: Timing) -> Bool {
   undoes(floor.ranks, floor.order)
@@ -221,15 +236,18 @@ proof fn same_neighbors_named(
   crowd: Ranking<Disk>,
   disks: [Disk],
   index: Int,
-  by_rank: Choice,
-  choice: Choice,
+  ranked: [Choice],
+  choices: [Choice],
   timing: Timing,
 ) {
-  require ranks_disks(crowd, disks), 0 <= index < disks.size
-  require names_its_neighbors(crowd.sorted, crowd.ranks[index], by_rank, timing)
-  require identical(choice.velocity, by_rank.velocity)
+  require 0 <= index < disks.size, ranks_choices(crowd, disks, ranked, choices)
+
+  spec (by_rank, choice) = (ranked[crowd.ranks[index]], choices[index])
+
+  require names_its_neighbors(crowd.sorted, ranked, crowd.ranks[index], by_rank, timing)
   require renames(choice.constrained_by, by_rank.constrained_by, crowd.order)
-  claim names_its_neighbors(disks, index, choice, timing)
+
+  claim names_its_neighbors(disks, choices, index, choice, timing)
 }
 
 proof fn same_walls_named(
@@ -255,20 +273,23 @@ proof fn renumbering_keeps_the_rules(
   floor: Ranking<Wall>,
   walls: [Wall],
   index: Int,
-  by_rank: Choice,
-  choice: Choice,
+  ranked: [Choice],
+  choices: [Choice],
   timing: Timing,
 ) {
-  require 0 <= index < disks.size,
-    ranks_disks(crowd, disks),
-    ranks_walls(floor, walls, disks[index], timing)
-  require names_its_causes(crowd.sorted, floor.sorted, crowd.ranks[index], by_rank, timing)
-  require follows_rules(crowd.sorted, floor.sorted, crowd.ranks[index], by_rank, timing)
-  require identical(choice.velocity, by_rank.velocity), choice.is_safe == by_rank.is_safe
+  require 0 <= index < disks.size, ranks_choices(crowd, disks, ranked, choices)
+  require ranks_walls(floor, walls, disks[index], timing)
+
+  spec (by_rank, choice) = (ranked[crowd.ranks[index]], choices[index])
+
+  require names_its_causes(crowd.sorted, floor.sorted, ranked, crowd.ranks[index], by_rank, timing)
+  require follows_rules(crowd.sorted, floor.sorted, ranked, crowd.ranks[index], by_rank, timing)
+  require choice.is_safe == by_rank.is_safe
   require renames(choice.constrained_by, by_rank.constrained_by, crowd.order)
   require renames(choice.walls, by_rank.walls, floor.order)
-  claim follows_rules(disks, walls, index, choice, timing)
-  claim names_its_causes(disks, walls, index, choice, timing)
+
+  claim follows_rules(disks, walls, choices, index, choice, timing)
+  claim names_its_causes(disks, walls, choices, index, choice, timing)
 
   disk = disks[index]
   prove identical(crowd.sorted[crowd.ranks[index]], disk)
@@ -279,7 +300,7 @@ proof fn renumbering_keeps_the_rules(
   same_walls(floor, walls, disk, wish, timing)
   same_walls(floor, walls, disk, choice.velocity, timing)
   same_walls(floor, walls, disk, disk.preferred, timing)
-  same_neighbors_named(crowd, disks, index, by_rank, choice, timing)
+  same_neighbors_named(crowd, disks, index, ranked, choices, timing)
   same_walls_named(floor, walls, disk, by_rank, choice, timing)
   prove every other in 0..disks.size {
     if has_room(disks, walls, index, other, timing) { choice.is_safe }
@@ -366,49 +387,52 @@ proof fn twins_are_marked(disks: [Disk], walls: [Wall], index: Int, twin: Int, t
 pub proof fn safe_choice_is_permitted(
   disks: [Disk],
   walls: [Wall],
+  choices: [Choice],
   at: Int,
   other: Int,
-  choice: Choice,
   timing: Timing,
 ) {
   require 0 <= at < disks.size, 0 <= other < disks.size, at != other
-  require follows_rules(disks, walls, at, choice, timing), choice.is_safe
-  claim is_within(choice.velocity, disks[at].top_speed)
-  claim constraint_from(disks[at], disks[other], timing).permits(choice.velocity)
+  require at < choices.size,
+    follows_rules(disks, walls, choices, at, choices[at], timing),
+    choices[at].is_safe
+  claim is_within(choices[at].velocity, disks[at].top_speed)
+  claim constraint_from(disks[at], disks[other], timing).permits(choices[at].velocity)
 }
 
 pub proof fn any_choice_keeps_to_a_wall(
   disks: [Disk],
   walls: [Wall],
+  choices: [Choice],
   at: Int,
   index: Int,
-  choice: Choice,
   timing: Timing,
 ) {
   require 0 <= at < disks.size,
     0 <= index < walls.size,
-    follows_rules(disks, walls, at, choice, timing)
-  claim is_within(choice.velocity, disks[at].top_speed)
+    at < choices.size,
+    follows_rules(disks, walls, choices, at, choices[at], timing)
+  claim is_within(choices[at].velocity, disks[at].top_speed)
   claim if constraint_from_wall(disks[at], walls[index], timing) is :keep_to(plane) {
-    plane.is_kept_by(choice.velocity)
+    plane.is_kept_by(choices[at].velocity)
   }
 }
 
 pub proof fn safe_beside_one(
   disks: [Disk],
   walls: [Wall],
+  choices: [Choice],
   at: Int,
   other: Int,
-  choice: Choice,
   timing: Timing,
 ) {
   require 0 <= other < disks.size, is_alone_with(disks, walls, at, other, timing)
-  require follows_rules(disks, walls, at, choice, timing)
+  require at < choices.size, follows_rules(disks, walls, choices, at, choices[at], timing)
 
   spec constraint = constraint_from(disks[at], disks[other], timing)
 
   require constraints.leaves_room_for(constraint, disks[at])
   require if constraint is :keep_to(plane) { is_ordinary_wish(disks[at].preferred, plane.offset) }
 
-  claim choice.is_safe
+  claim choices[at].is_safe
 }

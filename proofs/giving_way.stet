@@ -105,26 +105,8 @@ proof fn one_does_it_all(offset: F64, a: Shadows, b: Shadows, pace: F64) {
 proof fn clear_by_dodging(pair: Pair, time: F64) {
   require pair.starts_apart(), 0.0 <= time <= pair.timing.horizon
   require gives_way(pair.b, pair.a, pair.timing), pair.is_heedful()
-  require pair.new_a != limit_speed(pair.a.preferred, pair.a.top_speed)
+  require not is_expected(pair.a, pair.new_a, pair.b, pair.timing)
   claim pair.is_clear_at(time)
-
-  Pair { a, b, new_a, new_b, timing, .. } = pair
-  prove identical(pair.apart().length(), norm(pair.apart()))
-  if dodge(a, new_a, b, new_b, timing) is none {
-    clear_by_itself(pair, new_a, time)
-  } else {
-    prove every tried: Vector {
-      if is_within(tried, a.top_speed)
-          and dodge(a, tried, b, new_b, timing) is some(plane)
-          and plane.permits(new_a) {
-        pair.is_clear_at(time)
-      }
-    } by {
-      // Whichever velocity a dodge was worked out from, its half-plane separates the pair.
-      from = if b.top_speed > 0.0 { tried } else { limit_speed(a.velocity, a.top_speed) }
-      clear_by_itself(pair, from, time)
-    }
-  }
 }
 
 proof fn clear_by_itself(pair: Pair, from: Vector, time: F64) {

@@ -7,8 +7,8 @@ import sidestep {
 }
 import vectors { vec2 }
 import ./scenes {
-  Count, Layout, Scene, cart, extreme_scene, extreme_walls, gap_after, least_gap, person, pillar,
-  random_vector, robot, run_of, scenes_of, wall, walls_among, with_carts,
+  Count, Layout, Scene, cart, deepening, extreme_scene, extreme_walls, gap_after, least_gap, person,
+  pillar, random_vector, robot, run_of, scenes_of, wall, walls_among, with_carts,
 }
 
 const timing = Timing { horizon: 2.0 }
@@ -174,11 +174,6 @@ test "two safe disks that are apart don't run into each other" (
   }
 }
 
-// How much deeper into each other two disks get within the horizon. It's negative if they miss.
-fn deepening(a: Disk, b: Disk, scene: Scene) -> F64 {
-  (min(gap_after(a, b, 0.0), 0.0) - least_gap(a, b, scene.timing.horizon)) / scene.meter
-}
-
 test "a safe cart hits no walker, and goes no deeper into one" (
   seed: u32,
   count: Count,
@@ -287,63 +282,36 @@ test "moving a scene, or adding disks that are out of reach, changes no choice" 
   }
 }
 
-// Returns the velocity that a cart would get without the disks that ask nothing of it.
-fn heedless_velocity(index: Int, scene: Scene, walls: [Wall]) -> Vector {
-  disks = scene.disks
-  kept = List
-    .filled_by(disks.size, j => j)
-    .filter(j => constraint_on(disks[index], disks[j], scene.timing) is not :out_of_reach)
-
-  choices = choose_velocities(kept.map(j => disks[j]), scene.timing, walls)
-  choices[kept.find(index) else panic("a disk shares its own center")].velocity
-}
-
-fn expect_no_needless_dodge(seed: u32, layout: Layout) {
-  for scene in mixed_scenes(seed, 25, layout) {
-    walls = walls_among(scene, seed)
-    choices = choose_velocities(scene.disks, scene.timing, walls)
-    next = moved(scene.disks, choices)
-    for i, disk in scene.disks {
-      if not disk.has_right_of_way { continue }
-      rash = Disk { ..disk, velocity: heedless_velocity(i, scene, walls) }
-      if (choices[i].velocity - rash.velocity).length() < 1e-9 * scene.pace { continue }
-
-      // An exact fit can round the other way in the smaller crowd, so its mark there is no guide.
-      had_room = constraints_on(i, scene, walls).all(constraint => {
-        constraint is :out_of_reach
-          or (constraint is :keep_to(plane) and plane.violation(rash.velocity) < 1e-14 * scene.pace)
-      })
-
-      expect List.filled_by(next.size, j => j).any(j => {
-        not next[j].has_right_of_way
-          and (next[j].top_speed == 0.0 or (had_room and choices[j].is_safe))
-          and gap_after(rash, next[j], 0.0) > 0.0
-          and least_gap(rash, next[j], scene.timing.horizon) < 1e-9 * scene.meter
-      })
-    }
-  }
-}
-
-test "a cart only heeds a disk that gives way if it would hit one" (seed: u32, layout: Layout) {
-  expect_no_needless_dodge(seed, layout)
-}
-
-test "a cart that was safe in an exact fit may have to dodge" {
-  expect_no_needless_dodge(458754, :on_a_grid)
+// Whether two disks aren't closing in, or stay clear by more than rounding.
+fn surely_miss(a: Disk, b: Disk, horizon: F64) -> Bool {
+  apart = b.position - a.position
+  apart.normalize_or_zero().dot(a.velocity - b.velocity) <= 0.0
+    or least_gap(a, b, horizon) > 1e-9 * apart.length()
 }
 
 fn expect_rules_hold(scene: Scene, walls: [Wall]) {
-  for i, choice in choose_velocities(scene.disks, scene.timing, walls) {
+  choices = choose_velocities(scene.disks, scene.timing, walls)
+  next = moved(scene.disks, choices)
+  for i, choice in choices {
     disk = scene.disks[i]
     all = constraints_on(i, scene, walls)
     meets_all = all.all(constraint => constraint.permits(choice.velocity))
-    dodged = choice.constrained_by.filter(j => all[j] is :out_of_reach)
+    walkers =
+      choice.constrained_by.filter(j => disk.has_right_of_way and not next[j].has_right_of_way)
 
     expect choice.velocity.length() <= disk.top_speed
-    expect dodged.all(j => disk.has_right_of_way and not scene.disks[j].has_right_of_way)
-    expect choice.is_safe == meets_all or (not choice.is_safe and not dodged.is_empty())
+    expect choice.constrained_by.all(j => all[j] is not :out_of_reach or walkers.has(j))
+    expect choice.is_safe == meets_all or (not choice.is_safe and not walkers.is_empty())
+
+    wishful = Disk { ..disk, velocity: disk.preferred }
+    is_clear = not disk.has_right_of_way
+      or next.all(
+        other => other.has_right_of_way or surely_miss(wishful, other, scene.timing.horizon)
+      )
+
     if disk.preferred.x.hypot(disk.preferred.y) <= disk.top_speed
-        and all.all(constraint => constraint.permits(disk.preferred)) {
+        and all.all(constraint => constraint.permits(disk.preferred))
+        and is_clear {
       expect choice == Choice { velocity: disk.preferred, is_safe: true, constrained_by: [] }
     }
   }

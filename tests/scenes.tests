@@ -140,6 +140,12 @@ pub fn least_gap(a: Disk, b: Disk, horizon: F64) -> F64 {
   gap_after(a, b, if approach > 0.0 { min(approach / closing.dot(closing), horizon) } else { 0.0 })
 }
 
+// How many meters deeper into each other two disks get within the horizon. It's negative if they
+// miss.
+pub fn deepening(a: Disk, b: Disk, scene: Scene) -> F64 {
+  (min(gap_after(a, b, 0.0), 0.0) - least_gap(a, b, scene.timing.horizon)) / scene.meter
+}
+
 // A disk of radius 0.5 and top speed 2 at the origin, which would like to keep going as it is.
 pub fn robot(speed_x: F64, speed_y: F64) -> Disk {
   Disk { ..walker(0.0, 0.0, speed_x, speed_y), radius: 0.5 }

@@ -1,0 +1,26 @@
+import ./tests/scenes { Layout, deepening, scenes_of, walls_among, with_carts }
+
+// Compares the choices with those from before any dodging, which callers can't see.
+fn expect_no_needless_dodge(seed: u32, layout: Layout) {
+  for plain in scenes_of(seed, 25, layout) {
+    scene = with_carts(plain, seed)
+    (disks, walls, timing) = (scene.disks, walls_among(scene, seed), scene.timing)
+    first = first_choices(disks, walls, Site.of(disks, walls, timing), timing)
+    rash = List.filled_by(disks.size, i => Disk { ..disks[i], velocity: first[i].velocity })
+    for i, choice in choices_in_order(disks, walls, timing) {
+      if choice == first[i] { continue }
+      expect disks[i].has_right_of_way
+      expect rash.any(
+        other => not other.has_right_of_way and deepening(rash[i], other, scene) > 0.0
+      )
+    }
+  }
+}
+
+test "only a cart that would hit a walker changes its choice" (seed: u32, layout: Layout) {
+  expect_no_needless_dodge(seed, layout)
+}
+
+test "a cart that was safe in an exact fit may have to dodge" {
+  expect_no_needless_dodge(458754, :on_a_grid)
+}

@@ -16,6 +16,7 @@ There are none.
 8. No disk, safe or not, is given a velocity that takes it into a wall within the wall horizon, or deeper into one that it overlaps, up to rounding. A wall that its center is on is excepted.
 9. Reordering the walls, or swapping a wall's ends, never changes which disks are marked.
 10. At the velocities returned, a cart that's called safe doesn't hit any walker within the horizon, or go deeper into one, up to rounding.
+11. A disk that's out of everyone's reach changes nobody's choice, and nor does moving the whole scene. Rounding and exact ties are excepted.
 
 Walls and a cart's dodges count among the constraints in all of these.
 

@@ -45,29 +45,58 @@ fn after_dodging(
     and disks[rank].top_speed >= 0.0
   proved require are_indexes(nearby, disks.size) and are_indexes(near_walls, walls.size)
 
-  (disk, first) = (disks[rank], choices[rank])
-  if not nearby.any(other => {
-    would_hit(disk, first.velocity, disks[other], choices[other].velocity, timing)
-  }) {
-    return first
-  }
+  disk = disks[rank]
+  var near = Neighbors { dodged: [], others: nearby }.after_trying(
+    choices[rank].velocity,
+    disk,
+    disks,
+    choices,
+    timing,
+  )
+
+  if near.dodged.is_empty() { return choices[rank] }
 
   threats = threats_to(disks, rank, nearby, timing)
   barriers = barriers_to(disk, walls, near_walls, timing)
   wish = wish_of(disks, rank, threats.stack, timing)
   from = limit_speed(disk.velocity, disk.top_speed)
-  var choice = copy first, dodges = Threats {}, unheeded = copy nearby
   loop {
-    decreases unheeded.size
+    decreases near.others.size
 
-    at = unheeded.find_where(other => {
-      would_hit(disk, choice.velocity, disks[other], choices[other].velocity, timing)
-    }) else return choice
-
-    other = unheeded.remove(at)
-    dodges.add(other, :keep_to(dodge(disk, from, disks[other], choices[other].velocity, timing)))
-    choice = steer_around(disk, wish, threats, barriers, dodges)
+    planes =
+      near.dodged.map(other => dodge(disk, from, disks[other], choices[other].velocity, timing))
+    choice = steer_around(disk, wish, threats, barriers, Threats { planes, sources: near.dodged })
+    next = near.after_trying(choice.velocity, disk, disks, choices, timing)
+    if next.others.size == near.others.size { return choice }
+    near = next
   }
+}
+
+// The disks near a cart, split by whether it has had to dodge them.
+data Neighbors { dodged: List<Int>, others: List<Int> }
+
+// Adds all that a velocity would hit to the dodged ones. If they were taken one at a time, their
+// order would matter, and that goes by every disk's coordinates.
+fn Neighbors.after_trying(
+  self,
+  velocity: Vector,
+  disk: Disk,
+  disks: [Disk],
+  choices: [Choice],
+  timing: Timing,
+) -> Neighbors {
+  proved require are_indexes(@others, disks.size) and choices.size == disks.size
+
+  var next = Neighbors { ..self, others: [] }
+  for other in @others {
+    if would_hit(disk, velocity, disks[other], choices[other].velocity, timing) {
+      next.dodged.push(other)
+    } else {
+      next.others.push(other)
+    }
+  }
+
+  next
 }
 
 fn steer_around(

@@ -17,6 +17,7 @@ There are none.
 9. Reordering the walls, or swapping a wall's ends, never changes which disks are marked.
 10. At the velocities returned, a cart that's called safe doesn't hit any walker within the horizon, or go deeper into one, up to rounding.
 11. A disk that's out of everyone's reach changes nobody's choice, and nor does moving the whole scene. Rounding and exact ties are excepted.
+12. If stopping would meet all of a cart's other constraints and miss every walker, with room to spare, then the cart is safe, and at least as near its preferred velocity as stopping is.
 
 Walls and a cart's dodges count among the constraints in all of these.
 
@@ -56,3 +57,5 @@ These fill in the details:
 - The parting time defaults to the horizon for walls too, and not to the wall horizon. A bad wall horizon is refused by every call that takes a `Timing`, with or without walls.
 - The constraint on a cart from a walker that asks nothing of it is `:out_of_reach`.
 - An obstacle asks nothing of a cart whose preferred velocity misses it, and otherwise asks what it would of a walker.
+- A dodge is a half-plane that touches the velocities that would hit the walker, where their edge is nearest to the cart's present velocity, to its preferred one, or to a standstill. The cart tries each of those for all of its dodges together, and takes the safe answer that's nearest to its preferred velocity. If none is safe, its dodges go by its present velocity. For a walker that it touches or overlaps, the dodge is only to go no deeper.
+- A cart dodges all of the walkers that its choice would hit, and then all that its new choice would hit, until there are no more. Going 5e-12 of their distance deep isn't a hit. A head-on course that stops short by under 2e-6 of their radii may count as one.

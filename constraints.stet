@@ -172,9 +172,30 @@ fn most_pressing(disk: Disk, toward: Vector) -> Vector {
   if toward.dot(present) > toward.dot(wanted) { present } else { wanted }
 }
 
+// Which of a disk's velocities its dodges go by.
+pub type Outlook = present | preferred | standstill
+
+pub fn dodge(
+  disk: Disk,
+  outlook: Outlook,
+  other: Disk,
+  theirs: Vector,
+  timing: Timing,
+) -> HalfPlane {
+  way_to_miss(disk, outlook.velocity_of(disk), other, theirs, timing)
+}
+
+fn Outlook.velocity_of(self, disk: Disk) -> Vector {
+  match self {
+    :present => limit_speed(disk.velocity, disk.top_speed)
+    :preferred => limit_speed(disk.preferred, disk.top_speed)
+    :standstill => vec2(0.0, 0.0)
+  }
+}
+
 // Returns a half-plane of velocities at which a disk misses one that moves at `theirs`, or goes no
 // deeper if they touch. Its edge is the one nearest to `from`. They mustn't share a center.
-pub fn dodge(disk: Disk, from: Vector, other: Disk, theirs: Vector, timing: Timing) -> HalfPlane {
+fn way_to_miss(disk: Disk, from: Vector, other: Disk, theirs: Vector, timing: Timing) -> HalfPlane {
   apart = other.position - disk.position
   (distance, radii) = (apart.length(), disk.radius + other.radius)
   joint = if distance > radii {
@@ -203,7 +224,8 @@ pub fn would_hit(disk: Disk, mine: Vector, other: Disk, theirs: Vector, timing: 
 
 fn cuts_in(disk: Disk, mine: Vector, other: Disk, theirs: Vector, timing: Timing) -> Bool {
   distance = (other.position - disk.position).length()
-  dodge(disk, mine, other, theirs, timing).violation(mine) > graze * (distance / timing.horizon)
+  way_to_miss(disk, mine, other, theirs, timing).violation(mine)
+    > graze * (distance / timing.horizon)
 }
 
 // Whether a disk with right of way moves as one without it counts on it to, if they're apart.
@@ -226,11 +248,6 @@ pub spec fn gives_way(disk: Disk, other: Disk, timing: Timing) -> Bool {
   other.has_way_over(disk) and constraint_from(disk, other, timing) is :keep_to(_)
 }
 
-// The dodge that a disk gets if it would hit `other`.
-pub spec fn usual_dodge(disk: Disk, other: Disk, theirs: Vector, timing: Timing) -> HalfPlane {
-  dodge(disk, limit_speed(disk.velocity, disk.top_speed), other, theirs, timing)
-}
-
 // Whether a velocity needs no dodge, or keeps to one.
 pub spec fn has_dodged(
   disk: Disk,
@@ -241,7 +258,25 @@ pub spec fn has_dodged(
 ) -> Bool {
   opaque
   not would_hit(disk, mine, other, theirs, timing)
-    or usual_dodge(disk, other, theirs, timing).permits(mine)
+    or any outlook: Outlook { dodge(disk, outlook, other, theirs, timing).permits(mine) }
+}
+
+// Whether a velocity is up against a dodge. A marked one may also violate it, and always goes by
+// the present velocity.
+pub spec fn is_against_a_dodge(
+  disk: Disk,
+  mine: Vector,
+  is_safe: Bool,
+  other: Disk,
+  theirs: Vector,
+  timing: Timing,
+) -> Bool {
+  opaque
+  any outlook: Outlook {
+    plane = dodge(disk, outlook, other, theirs, timing)
+    plane.presses_on(mine, disk.top_speed)
+      and if is_safe { plane.permits(mine) } else { outlook is :present }
+  }
 }
 
 // Turns a half-plane of relative velocities into one for a disk that makes the whole change.

@@ -9,8 +9,8 @@ part dodging, proofs/crowd
 import math { tau }
 import vectors { vec2 }
 import ./constraints {
-  Constraint, HalfPlane, constraint_from, dodge, gives_way, has_dodged, keeps_clear, reach_bounds,
-  usual_dodge, would_hit,
+  Constraint, HalfPlane, Outlook, constraint_from, dodge, gives_way, has_dodged, is_against_a_dodge,
+  keeps_clear, reach_bounds, would_hit,
 }
 import ./disks { Disk, Timing, Vector, Wall }
 import ./motion { is_ordinary_wish }
@@ -135,7 +135,7 @@ spec fn breaks_a_dodge(
   any other in 0..disks.size {
     choice.constrained_by.has(other)
       and to_dodge(disks, given, at, other, timing) is some(theirs)
-      and not usual_dodge(disks[at], disks[other], theirs, timing).permits(choice.velocity)
+      and not dodge(disks[at], :present, disks[other], theirs, timing).permits(choice.velocity)
   }
 }
 
@@ -223,7 +223,7 @@ spec fn names_its_neighbors(
   are_indexes(names, disks.size) and every other in 0..disks.size {
     theirs = to_dodge(disks, given, at, other, timing)
     if names.has(other) {
-      other != at and has_a_say(disks[other], theirs, disk, choice.velocity, timing)
+      other != at and has_a_say(disks[other], theirs, disk, choice.velocity, choice.is_safe, timing)
     } else {
       other == at or is_satisfied(disks[other], theirs, disk, choice.velocity, timing)
     }
@@ -236,11 +236,12 @@ spec fn has_a_say(
   theirs: Vector?,
   disk: Disk,
   velocity: Vector,
+  is_safe: Bool,
   timing: Timing,
 ) -> Bool {
   constraint_from(disk, other, timing).presses_on(velocity, disk.top_speed)
     or (theirs is some(moving)
-      and usual_dodge(disk, other, moving, timing).presses_on(velocity, disk.top_speed))
+      and is_against_a_dodge(disk, velocity, is_safe, other, moving, timing))
 }
 
 spec fn is_satisfied(

@@ -46,7 +46,7 @@ fn after_dodging(
   proved require are_indexes(nearby, disks.size) and are_indexes(near_walls, walls.size)
 
   disk = disks[rank]
-  var near = Neighbors { dodged: [], others: nearby }.after_trying(
+  near = Neighbors { dodged: [], others: nearby }.after_trying(
     choices[rank].velocity,
     disk,
     disks,
@@ -59,12 +59,41 @@ fn after_dodging(
   threats = threats_to(disks, rank, nearby, timing)
   barriers = barriers_to(disk, walls, near_walls, timing)
   wish = wish_of(disks, rank, threats.stack, timing)
-  from = limit_speed(disk.velocity, disk.top_speed)
+
+  // A half-plane leads past a walker on one side only, which a wall may block. The dodges that go
+  // by a standstill permit stopping, if that misses the walkers.
+  var best = dodging(disk, wish, threats, barriers, :present, near, disks, choices, timing)
+  for outlook in [Outlook.preferred, Outlook.standstill] {
+    choice = dodging(disk, wish, threats, barriers, outlook, near, disks, choices, timing)
+    if choice.is_safe and (not best.is_safe or is_nearer(choice.velocity, best.velocity, wish)) {
+      best = choice
+    }
+  }
+
+  best
+}
+
+// Whether `a` is nearer to the wish than `b` is. Their distances would round alike for a huge wish.
+fn is_nearer(a: Vector, b: Vector, wish: Vector) -> Bool { (a - b).dot(wish - (a + b) / 2.0) > 0.0 }
+
+// Steers around the dodged neighbors, and any more that it would then hit.
+fn dodging(
+  disk: Disk,
+  wish: Vector,
+  threats: Threats,
+  barriers: Threats,
+  outlook: Outlook,
+  first: Neighbors,
+  disks: [Disk],
+  choices: [Choice],
+  timing: Timing,
+) -> Choice {
+  var near = copy first
   loop {
     decreases near.others.size
 
     planes =
-      near.dodged.map(other => dodge(disk, from, disks[other], choices[other].velocity, timing))
+      near.dodged.map(other => dodge(disk, outlook, disks[other], choices[other].velocity, timing))
     choice = steer_around(disk, wish, threats, barriers, Threats { planes, sources: near.dodged })
     next = near.after_trying(choice.velocity, disk, disks, choices, timing)
     if next.others.size == near.others.size { return choice }

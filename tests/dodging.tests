@@ -115,6 +115,15 @@ test "a cart that could wait for a walker neither speeds at it nor backs away" {
   expect gets_by(disks, choices) and choices[0].velocity.x >= 0.3
 }
 
+// Stopping would do too, but then the walker would have slowed down for nothing.
+test "a cart that can pass ahead of a walker doesn't brake for it" {
+  eager = Disk { ..cart(robot(1.5, 0.0)), preferred: vec2(1.5, 0.5) }
+  disks = [eager, passerby(1.2, -2.0, 0.0, 1.0)]
+  choices = choose_velocities(disks, timing, [wall(-10.0, 0.5, 10.0, 0.5)])
+  expect gets_by(disks, choices) and choices[0].constrained_by == [1]
+  expect choices[0].velocity.x >= 1.5
+}
+
 // Returns the choices for some disks once the scene has been moved, and others have joined it.
 fn choices_elsewhere(disks: [Disk], walls: [Wall], shift: Vector, others: [Disk]) -> List<Choice> {
   all = disks.map(disk => Disk { ..disk, position: disk.position + shift }) + others

@@ -58,4 +58,4 @@ These fill in the details:
 - The constraint on a cart from a walker that asks nothing of it is `:out_of_reach`.
 - An obstacle asks nothing of a cart whose preferred velocity misses it, and otherwise asks what it would of a walker.
 - A dodge is a half-plane that touches the velocities that would hit the walker, where their edge is nearest to the cart's present velocity, to its preferred one, or to a standstill. The cart tries each of those for all of its dodges together, and takes the safe answer that's nearest to its preferred velocity. If none is safe, its dodges go by its present velocity. For a walker that it touches or overlaps, the dodge is only to go no deeper.
-- A cart dodges all of the walkers that its choice would hit, and then all that its new choice would hit, until there are no more. Going 5e-12 of their distance deep isn't a hit. A head-on course that stops short by under 2e-6 of their radii may count as one.
+- A cart dodges all of the walkers that its choice would hit, and then all that its new choice would hit, until there are no more. Going 5e-12 of their distance deep isn't a hit.

@@ -182,7 +182,7 @@ pub fn dodge(
   theirs: Vector,
   timing: Timing,
 ) -> HalfPlane {
-  way_to_miss(disk, outlook.velocity_of(disk), other, theirs, timing)
+  way_to_miss(disk, outlook.velocity_of(disk), other, theirs, timing, head_on_lean)
 }
 
 fn Outlook.velocity_of(self, disk: Disk) -> Vector {
@@ -195,11 +195,18 @@ fn Outlook.velocity_of(self, disk: Disk) -> Vector {
 
 // Returns a half-plane of velocities at which a disk misses one that moves at `theirs`, or goes no
 // deeper if they touch. Its edge is the one nearest to `from`. They mustn't share a center.
-fn way_to_miss(disk: Disk, from: Vector, other: Disk, theirs: Vector, timing: Timing) -> HalfPlane {
+fn way_to_miss(
+  disk: Disk,
+  from: Vector,
+  other: Disk,
+  theirs: Vector,
+  timing: Timing,
+  lean: F64,
+) -> HalfPlane {
   apart = other.position - disk.position
   (distance, radii) = (apart.length(), disk.radius + other.radius)
   joint = if distance > radii {
-    staying_clear(from - theirs, apart / distance, distance, radii, timing.horizon)
+    staying_clear(from - theirs, apart / distance, distance, radii, timing.horizon, lean)
   } else {
     HalfPlane { normal: -(apart / distance), offset: 0.0 }
   }
@@ -222,10 +229,11 @@ pub fn would_hit(disk: Disk, mine: Vector, other: Disk, theirs: Vector, timing: 
     and not (is_expected(disk, mine, other, timing) and keeps_clear(other, theirs, disk, timing))
 }
 
+// With a lean, the half-plane would rule out some velocities that just miss.
 fn cuts_in(disk: Disk, mine: Vector, other: Disk, theirs: Vector, timing: Timing) -> Bool {
   distance = (other.position - disk.position).length()
-  way_to_miss(disk, mine, other, theirs, timing).violation(mine)
-    > graze * (distance / timing.horizon)
+  nearest = way_to_miss(disk, mine, other, theirs, timing, lean: 0.0)
+  nearest.violation(mine) > graze * (distance / timing.horizon)
 }
 
 // Whether a disk with right of way moves as one without it counts on it to, if they're apart.
@@ -360,15 +368,14 @@ pub fn staying_clear(
   distance: F64,
   radii: F64,
   horizon: F64,
+  lean: F64 = head_on_lean,
 ) -> HalfPlane {
   // `back` and `leftward` are measured from the center of the tip's circle.
   closing = toward.dot(relative)
   back = distance / horizon - closing
   var leftward = toward.cross(relative)
   if leftward.abs() < head_on_tolerance * closing { leftward = 0.0 }
-  if back < radii / horizon and leftward.abs() < head_on_lean * back {
-    leftward = -head_on_lean * back
-  }
+  if back < radii / horizon and leftward.abs() < lean * back { leftward = -lean * back }
 
   left = toward.perpendicular()
   sine = radii / distance  // This is of half the cone's angle.

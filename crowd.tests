@@ -33,3 +33,7 @@ test "a cart that was safe in an exact fit may have to dodge" {
 test "a cart may dodge a walker that it would only just press into" {
   expect_no_needless_dodge(3965617194, :on_a_grid)
 }
+
+test "a cart doesn't dodge a walker that it would only reach at the horizon, head-on" {
+  expect_no_needless_dodge(14336, :on_a_grid)
+}

@@ -4,13 +4,13 @@
 // ties then come out the same, to the last bit, however the caller listed them. A place in that
 // order is a rank.
 
-part dodging, proofs/crowd
+part dodging, proofs/crowd, proofs/dodging
 
 import math { tau }
 import vectors { vec2 }
 import ./constraints {
   Constraint, HalfPlane, Outlook, constraint_from, dodge, gives_way, has_dodged, is_against_a_dodge,
-  keeps_clear, reach_bounds, would_hit,
+  is_expected, keeps_clear, reach_bounds, would_hit,
 }
 import ./disks { Disk, Timing, Vector, Wall }
 import ./motion { is_ordinary_wish }
@@ -407,7 +407,17 @@ fn choices_in_order(disks: [Disk], walls: [Wall], timing: Timing) -> List<Choice
 
   site = Site.of(disks, walls, timing)
   choices = first_choices(disks, walls, site, timing)
-  if disks.all(disk => disk.has_right_of_way == disks[0].has_right_of_way) { return choices }
+  if disks.all(disk => disk.has_right_of_way == disks[0].has_right_of_way) {
+    prove every rank, choice in choices {
+      is_right(disks, walls, choices, rank, choice, timing)
+    } by {
+      prove hits_nobody(disks, choices, rank, choice.velocity, timing)
+      fine_if_it_hits_nobody(disks, walls, choices, rank, timing)
+    }
+
+    return choices
+  }
+
   with_dodges(disks, walls, choices, site, timing)
 }
 
@@ -528,12 +538,16 @@ spec fn Threats.explain(self, names: [Int], velocity: Vector, top_speed: F64) ->
 // `first`, and may have others.
 fn Threats.names(self, limiting: [Int], first: Size) -> List<Int> {
   proved require @are_distinct() and limiting.all_distinct(at => at)
-  claim result.all_distinct(other => other)
-  claim every other in result { @stack.has(other) or @sources.has(other) }
-  claim every other in @stack { result.has(other) }
-  claim every at, other in @sources { result.has(other) == limiting.has(first + at) }
+  claim @are_named(result, limiting, first)
 
   limiting.filter_map(at => if at >= first { @sources.get(at - first) } else { none }) + @stack
+}
+
+spec fn Threats.are_named(self, names: [Int], limiting: [Int], first: Int) -> Bool {
+  names.all_distinct(other => other)
+    and (every other in names { @stack.has(other) or @sources.has(other) })
+    and (every other in @stack { names.has(other) })
+    and every at, other in @sources { names.has(other) == limiting.has(first + at) }
 }
 
 // Whether `nearby` has every disk that constrains `disks[rank]`, or gives way to it.
@@ -594,6 +608,7 @@ fn choice_for(
     room_is_found(disks, walls, rank, other, nearby, near_walls, threats, barriers, timing)
   }
 
+  proof nothing_to_dodge(disks, rank, choice, timing)
   proof explained_by_threats(disks, rank, nearby, threats, choice, timing)
   proof explained_by_barriers(disk, walls, near_walls, barriers, choice, timing)
   choice
@@ -619,9 +634,8 @@ fn steer(
       and result.0.walls.is_empty()
   }
 
-  var planes = threats.planes + barriers.planes
-  first_dodge = planes.size
-  planes.extend(dodges.planes)
+  planes = threats.planes + barriers.planes + dodges.planes
+  (first_wall, first_dodge) = (threats.planes.size, threats.planes.size + barriers.planes.size)
   Solution { velocity, limiting } =
     solve(planes, wish, disk.top_speed, disk.velocity, barriers.planes)
   has_a_side = threats.stack.is_empty() and barriers.stack.is_empty()
@@ -629,10 +643,27 @@ fn steer(
     velocity,
     is_safe: has_a_side and planes.all(plane => plane.permits(velocity)),
     constrained_by: threats.names(limiting, 0),
-    walls: barriers.names(limiting, threats.planes.size),
+    walls: barriers.names(limiting, first_wall),
   }
 
-  (choice, dodges.names(limiting, first_dodge))
+  dodged = dodges.names(limiting, first_dodge)
+  proof each_part_permits(threats, barriers, dodges, planes, wanted)
+  proof each_part_permits(threats, barriers, dodges, planes, velocity)
+  proof part_is_explained(
+    threats,
+    planes,
+    0,
+    limiting,
+    choice.constrained_by,
+    velocity,
+    disk.top_speed,
+  )
+  proof part_is_explained(
+    barriers, planes, first_wall, limiting, choice.walls, velocity, disk.top_speed,
+  )
+  proof part_is_explained(dodges, planes, first_dodge, limiting, dodged, velocity, disk.top_speed)
+  prove every plane in barriers.planes { plane.is_kept_by(velocity) }
+  (choice, dodged)
 }
 
 // Whether a choice is within the top speed, keeps to the walls, and has the right mark and names.

@@ -13,21 +13,32 @@ fn with_dodges(
 ) -> List<Choice> {
   proved require every disk in disks { disk.top_speed >= 0.0 }
   proved require site.finds_all(disks, walls, timing) and choices.size == disks.size
+  proved require every rank, choice in choices { is_right(disks, walls, [], rank, choice, timing) }
   claim result.size == disks.size
+  claim every rank, choice in result { is_right(disks, walls, result, rank, choice, timing) }
 
   // Only a cart that would hit a walker changes its choice.
   claim every rank, choice in result {
-    if hits_nobody(disks, choices, rank, choices[rank].velocity, timing) {
+    if not disks[rank].has_right_of_way
+        or hits_nobody(disks, choices, rank, choices[rank].velocity, timing) {
       identical(choice, choices[rank])
     }
   }
 
-  List.filled_by(disks.size, rank => {
+  final = List.filled_by(disks.size, rank => {
+    proof fine_if_it_hits_nobody(disks, walls, choices, rank, timing)
     if not disks[rank].has_right_of_way { return choices[rank] }
     nearby = site.reaches.overlapping(reach_bounds(disks[rank], timing))
     near_walls = site.floor.overlapping(wall_reach_bounds(disks[rank], timing))
+    proof all_are_found(disks, rank, nearby, timing)
     after_dodging(disks, walls, choices, rank, nearby, near_walls, timing)
   })
+
+  prove every rank, choice in final { is_right(disks, walls, final, rank, choice, timing) } by {
+    only_walkers_count(disks, walls, choices, final, rank, choice, timing)
+  }
+
+  final
 }
 
 // Returns the final choice for `disks[rank]`, given what every disk has chosen so far.
@@ -44,30 +55,33 @@ fn after_dodging(
     and choices.size == disks.size
     and disks[rank].top_speed >= 0.0
   proved require are_indexes(nearby, disks.size) and are_indexes(near_walls, walls.size)
+  proved require finds_disks(nearby, disks, rank, timing)
+  proved require finds_walls(near_walls, disks[rank], walls, timing)
+  proved require is_right(disks, walls, [], rank, choices[rank], timing)
+  claim is_right(disks, walls, choices, rank, result, timing)
+  claim if hits_nobody(disks, choices, rank, choices[rank].velocity, timing) {
+    identical(result, choices[rank])
+  }
 
-  disk = disks[rank]
-  near = Neighbors { dodged: [], others: nearby }.after_trying(
-    choices[rank].velocity,
-    disk,
-    disks,
-    choices,
-    timing,
-  )
+  (disk, first) = (disks[rank], choices[rank])
+  has_to_dodge = nearby.any(other => {
+    would_hit(disk, first.velocity, disks[other], choices[other].velocity, timing)
+  })
 
-  if near.dodged.is_empty() { return choices[rank] }
-
-  threats = threats_to(disks, rank, nearby, timing)
-  barriers = barriers_to(disk, walls, near_walls, timing)
-  wish = wish_of(disks, rank, threats.stack, timing)
+  proof hits_are_nearby(disks, choices, rank, first.velocity, nearby, timing)
+  proof fine_if_it_hits_nobody(disks, walls, choices, rank, timing)
+  if not has_to_dodge { return first }
+  proof was_turned(disks, walls, choices, rank, timing)
 
   // A half-plane leads past a walker on one side only, which a wall may block. The dodges that go
   // by a standstill permit stopping, if that misses the walkers.
-  var best = dodging(disk, wish, threats, barriers, :present, near, disks, choices, timing)
+  var best = dodging(disks, walls, choices, rank, nearby, near_walls, :present, timing)
   for outlook in [Outlook.preferred, Outlook.standstill] {
-    choice = dodging(disk, wish, threats, barriers, outlook, near, disks, choices, timing)
-    if choice.is_safe and (not best.is_safe or is_nearer(choice.velocity, best.velocity, wish)) {
-      best = choice
-    }
+    invariant is_right(disks, walls, choices, rank, best, timing)
+
+    choice = dodging(disks, walls, choices, rank, nearby, near_walls, outlook, timing)
+    is_better = not best.is_safe or is_nearer(choice.velocity, best.velocity, disk.preferred)
+    if choice.is_safe and is_better { best = choice }
   }
 
   best
@@ -76,27 +90,59 @@ fn after_dodging(
 // Whether `a` is nearer to the wish than `b` is. Their distances would round alike for a huge wish.
 fn is_nearer(a: Vector, b: Vector, wish: Vector) -> Bool { (a - b).dot(wish - (a + b) / 2.0) > 0.0 }
 
-// Steers around the dodged neighbors, and any more that it would then hit.
+// Steers around the disks that the first choice would hit, and any more that it would then hit.
 fn dodging(
-  disk: Disk,
-  wish: Vector,
-  threats: Threats,
-  barriers: Threats,
-  outlook: Outlook,
-  first: Neighbors,
   disks: [Disk],
+  walls: [Wall],
   choices: [Choice],
+  rank: Int,
+  nearby: [Int],
+  near_walls: [Int],
+  outlook: Outlook,
   timing: Timing,
 ) -> Choice {
-  var near = copy first
+  proved require 0 <= rank < disks.size
+    and choices.size == disks.size
+    and disks[rank].top_speed >= 0.0
+  proved require are_indexes(nearby, disks.size) and are_indexes(near_walls, walls.size)
+  proved require finds_disks(nearby, disks, rank, timing)
+  proved require finds_walls(near_walls, disks[rank], walls, timing)
+  proved require is_turned(disks, walls, choices, rank, timing)
+  claim if result.is_safe or outlook is :present {
+    is_right(disks, walls, choices, rank, result, timing)
+  }
+
+  disk = disks[rank]
+  threats = threats_to(disks, rank, nearby, timing)
+  barriers = barriers_to(disk, walls, near_walls, timing)
+  wish = wish_of(disks, rank, threats.stack, timing)
+  var near = Neighbors { dodged: [], others: nearby }.after_trying(
+    choices[rank].velocity,
+    disk,
+    disks,
+    choices,
+    timing,
+  )
+
   loop {
     decreases near.others.size
+    invariant near.are_of(disk, disks, timing)
 
-    planes =
-      near.dodged.map(other => dodge(disk, outlook, disks[other], choices[other].velocity, timing))
-    choice = steer_around(disk, wish, threats, barriers, Threats { planes, sources: near.dodged })
-    next = near.after_trying(choice.velocity, disk, disks, choices, timing)
-    if next.others.size == near.others.size { return choice }
+    dodges = dodges_for(disk, outlook, near.dodged, disks, choices, timing)
+    (steered, dodged) = steer(disk, wish, threats, barriers, dodges)
+    next = near.after_trying(steered.velocity, disk, disks, choices, timing)
+    if next.others.size == near.others.size {
+      spec before = steered
+
+      // A neighbor that asks something of the disk may have to be dodged as well.
+      choice = Choice { ..steered, constrained_by: union(steered.constrained_by, dodged) }
+      proof dodging_keeps_the_rules(
+        disks, walls, choices, rank, nearby, near_walls, outlook, near, threats, barriers, dodges,
+        before, dodged, choice, timing,
+      )
+      return choice
+    }
+
     near = next
   }
 }
@@ -114,10 +160,35 @@ fn Neighbors.after_trying(
   choices: [Choice],
   timing: Timing,
 ) -> Neighbors {
-  proved require are_indexes(@others, disks.size) and choices.size == disks.size
+  proved require @are_of(disk, disks, timing) and choices.size == disks.size
+  claim result.are_of(disk, disks, timing) and result.others.size <= @others.size
+  claim if result.others.size == @others.size {
+    every other in @others {
+      not would_hit(disk, velocity, disks[other], choices[other].velocity, timing)
+    }
+  }
 
   var next = Neighbors { ..self, others: [] }
-  for other in @others {
+  for done, other in @others {
+    invariant next.dodged.all_distinct(index => index) and next.others.all_distinct(index => index)
+    invariant every index in next.others {
+      @others[..done].has(index) and not next.dodged.has(index)
+    }
+
+    invariant every index in next.dodged {
+      @dodged.has(index) or (@others[..done].has(index) and gives_way(disks[index], disk, timing))
+    }
+
+    invariant every index in @dodged { next.dodged.has(index) }
+    invariant every index in @others[..done] { next.dodged.has(index) or next.others.has(index) }
+    invariant next.others.size <= done
+      and next.dodged.size + next.others.size == @dodged.size + done
+    invariant if next.others.size == done {
+      every index in @others[..done] {
+        not would_hit(disk, velocity, disks[index], choices[index].velocity, timing)
+      }
+    }
+
     if would_hit(disk, velocity, disks[other], choices[other].velocity, timing) {
       next.dodged.push(other)
     } else {
@@ -128,17 +199,25 @@ fn Neighbors.after_trying(
   next
 }
 
-fn steer_around(
+fn dodges_for(
   disk: Disk,
-  wish: Vector,
-  threats: Threats,
-  barriers: Threats,
-  dodges: Threats,
-) -> Choice {
-  (choice, dodged) = steer(disk, wish, threats, barriers, dodges)
+  outlook: Outlook,
+  others: [Int],
+  disks: [Disk],
+  choices: [Choice],
+  timing: Timing,
+) -> Threats {
+  proved require are_indexes(others, disks.size) and choices.size == disks.size
+  claim result.are_dodges(disk, outlook, others, disks, choices, timing)
 
-  // A neighbor that asks something of the disk may have to be dodged as well.
-  var names = (choice.constrained_by + dodged).sorted()
-  names.dedup()
-  Choice { ..choice, constrained_by: names }
+  planes = others.map(other => dodge(disk, outlook, disks[other], choices[other].velocity, timing))
+  Threats { planes, sources: others }
+}
+
+fn union(a: [Int], b: [Int]) -> List<Int> {
+  claim is_union(result, a, b)
+
+  var both = (a + b).sorted()
+  both.dedup()
+  both
 }

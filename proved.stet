@@ -121,6 +121,8 @@ pub proof fn safe_disks_stay_apart(all: [Disk], walls: [Wall], i: Int, j: Int, t
       and choices[j].is_safe {
     crowd.safe_choice_is_permitted(all, walls, choices, i, j, timing)
     crowd.safe_choice_is_permitted(all, walls, choices, j, i, timing)
+    crowd.safe_choice_has_dodged(all, walls, choices, i, j, timing)
+    crowd.safe_choice_has_dodged(all, walls, choices, j, i, timing)
     constraints.permitted_velocities_are_safe(
       all[i],
       all[j],
@@ -215,7 +217,13 @@ pub proof fn a_lone_pair_is_safe(all: [Disk], walls: [Wall], i: Int, j: Int, tim
 
   constraints.a_neighbor_leaves_room(all[i], all[j], timing)
   if choose_velocities(all, timing, walls) returns choices {
-    crowd.safe_beside_one(all, walls, choices, i, j, timing)
+    if choices[j].is_safe {
+      crowd.safe_choice_is_permitted(all, walls, choices, j, i, timing)
+    }
+
+    if choices[j].is_safe or not all[i].has_way_over(all[j]) {
+      crowd.safe_beside_one(all, walls, choices, i, j, timing)
+    }
   }
 }
 

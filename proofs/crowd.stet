@@ -1,5 +1,44 @@
 part of crowd
 
+// Whether these threats' half-planes are in a longer list, from `first` on.
+spec fn Threats.are_part_of(self, planes: [HalfPlane], first: Int) -> Bool {
+  0 <= first
+    and first + @planes.size <= planes.size
+    and every at, plane in @planes { identical(planes[first + at], plane) }
+}
+
+proof fn each_part_permits(
+  a: Threats,
+  b: Threats,
+  c: Threats,
+  planes: [HalfPlane],
+  velocity: Vector,
+) {
+  require identical(planes, a.planes + b.planes + c.planes)
+  claim a.are_part_of(planes, 0) and b.are_part_of(planes, a.planes.size)
+  claim c.are_part_of(planes, a.planes.size + b.planes.size)
+  claim planes.all(plane => plane.permits(velocity))
+    == ((every plane in a.planes { plane.permits(velocity) })
+      and (every plane in b.planes { plane.permits(velocity) })
+      and (every plane in c.planes { plane.permits(velocity) }))
+}
+
+proof fn part_is_explained(
+  part: Threats,
+  planes: [HalfPlane],
+  first: Int,
+  limiting: [Int],
+  names: [Int],
+  velocity: Vector,
+  top_speed: F64,
+) {
+  require part.planes.size == part.sources.size, part.are_part_of(planes, first)
+  require part.are_named(names, limiting, first), are_indexes(limiting, planes.size)
+  require every index, plane in planes { plane.permits(velocity) or limiting.has(index) }
+  require every index in limiting { planes[index].presses_on(velocity, top_speed) }
+  claim part.explain(names, velocity, top_speed)
+}
+
 // A wall that isn't among the barriers is out of reach, so it permits everything.
 proof fn barriers_stand_for_walls(
   disk: Disk,
@@ -246,8 +285,11 @@ proof fn same_neighbors_named(
 
   require names_its_neighbors(crowd.sorted, ranked, crowd.ranks[index], by_rank, timing)
   require renames(choice.constrained_by, by_rank.constrained_by, crowd.order)
+  require choice.is_safe == by_rank.is_safe
 
   claim names_its_neighbors(disks, choices, index, choice, timing)
+
+  ranked_to_dodge(crowd, disks, index, ranked, choices, timing)
 }
 
 proof fn same_walls_named(
@@ -300,10 +342,14 @@ proof fn renumbering_keeps_the_rules(
   same_walls(floor, walls, disk, wish, timing)
   same_walls(floor, walls, disk, choice.velocity, timing)
   same_walls(floor, walls, disk, disk.preferred, timing)
+  same_dodges(crowd, disks, index, ranked, choices, timing)
   same_neighbors_named(crowd, disks, index, ranked, choices, timing)
   same_walls_named(floor, walls, disk, by_rank, choice, timing)
   prove every other in 0..disks.size {
-    if has_room(disks, walls, index, other, timing) { choice.is_safe }
+    if has_room(disks, walls, index, other, timing)
+        and all_keep_clear(disks, choices, index, timing) {
+      choice.is_safe
+    }
   } by {
     same_room(crowd, disks, floor.sorted, walls, index, other, timing)
   }
@@ -427,12 +473,31 @@ pub proof fn safe_beside_one(
   timing: Timing,
 ) {
   require 0 <= other < disks.size, is_alone_with(disks, walls, at, other, timing)
-  require at < choices.size, follows_rules(disks, walls, choices, at, choices[at], timing)
+  require choices.size == disks.size, follows_rules(disks, walls, choices, at, choices[at], timing)
 
-  spec constraint = constraint_from(disks[at], disks[other], timing)
+  spec (disk, constraint) = (disks[at], constraint_from(disks[at], disks[other], timing))
 
-  require constraints.leaves_room_for(constraint, disks[at])
-  require if constraint is :keep_to(plane) { is_ordinary_wish(disks[at].preferred, plane.offset) }
+  require constraints.leaves_room_for(constraint, disk), disk.top_speed >= 0.0
+  require if constraint is :keep_to(plane) { is_ordinary_wish(disk.preferred, plane.offset) }
+  require if disk.has_way_over(disks[other]) {
+    keeps_clear(disks[other], choices[other].velocity, disk, timing)
+  }
 
   claim choices[at].is_safe
+
+  prove not gives_way(disk, disk, timing)
+  prove all_keep_clear(disks, choices, at, timing)
+  if constraint is :out_of_reach {
+    wanted = limit_speed(disk.preferred, disk.top_speed)
+    is_a_number(wanted, disk.top_speed)
+    a_lone_pair_misses(disks, walls, choices, at, other, wanted, timing)
+    prove meets_all(disks, walls, at, wanted, timing)
+  } else {
+    prove has_room(disks, walls, at, other, timing)
+  }
+}
+
+proof fn is_a_number(velocity: Vector, top_speed: F64) {
+  require is_within(velocity, top_speed)
+  claim not velocity.x.is_nan() and not velocity.y.is_nan()
 }

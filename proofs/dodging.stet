@@ -1,0 +1,505 @@
+// A dodge is one more half-plane, from a walker that a cart would otherwise hit.
+
+part of crowd
+
+spec fn is_right(
+  disks: [Disk],
+  walls: [Wall],
+  given: [Choice],
+  rank: Int,
+  choice: Choice,
+  timing: Timing,
+) -> Bool {
+  follows_rules(disks, walls, given, rank, choice, timing)
+    and names_its_causes(disks, walls, given, rank, choice, timing)
+}
+
+// Whether each disk that gives way is in one of the lists, and no other is dodged.
+spec fn Neighbors.are_of(self, disk: Disk, disks: [Disk], timing: Timing) -> Bool {
+  are_indexes(@dodged, disks.size)
+    and are_indexes(@others, disks.size)
+    and (every other in @dodged {
+      gives_way(disks[other], disk, timing) and not @others.has(other)
+    })
+    and every other in 0..disks.size {
+      if gives_way(disks[other], disk, timing) { @dodged.has(other) or @others.has(other) }
+    }
+}
+
+spec fn Threats.are_dodges(
+  self,
+  disk: Disk,
+  outlook: Outlook,
+  others: [Int],
+  disks: [Disk],
+  choices: [Choice],
+  timing: Timing,
+) -> Bool {
+  are_indexes(others, disks.size)
+    and choices.size == disks.size
+    and @sources == others
+    and @planes.size == others.size
+    and @stack.is_empty()
+    and every at, other in others {
+      identical(@planes[at], dodge(disk, outlook, disks[other], choices[other].velocity, timing))
+    }
+}
+
+spec fn is_union(both: [Int], a: [Int], b: [Int]) -> Bool {
+  both.all_distinct(index => index)
+    and every index: Int { both.has(index) == (a.has(index) or b.has(index)) }
+}
+
+// Whether a cart can't have its wish, and isn't alone with one neighbor that keeps clear.
+spec fn is_turned(
+  disks: [Disk],
+  walls: [Wall],
+  given: [Choice],
+  rank: Int,
+  timing: Timing,
+) -> Bool {
+  opaque
+  disk = disks.get(rank) else return false
+  not is_free(disks, walls, given, rank, limit_speed(disk.preferred, disk.top_speed), timing)
+    and (not all_keep_clear(disks, given, rank, timing)
+      or every other in 0..disks.size { not has_room(disks, walls, rank, other, timing) })
+}
+
+// Before anyone has chosen, the rules on dodges ask for nothing.
+proof fn nothing_to_dodge(disks: [Disk], rank: Int, choice: Choice, timing: Timing) {
+  claim every velocity: Vector { hits_nobody(disks, [], rank, velocity, timing) }
+  claim has_dodged_all(disks, [], rank, choice.velocity, timing)
+  claim not breaks_a_dodge(disks, [], rank, choice, timing)
+  claim all_keep_clear(disks, [], rank, timing)
+}
+
+proof fn all_are_found(disks: [Disk], rank: Int, nearby: [Int], timing: Timing) {
+  require 0 <= rank < disks.size
+  require every other, disk in disks {
+    if reach_bounds(disk, timing).overlaps(reach_bounds(disks[rank], timing)) { nearby.has(other) }
+  }
+
+  claim finds_disks(nearby, disks, rank, timing)
+}
+
+proof fn hits_are_nearby(
+  disks: [Disk],
+  given: [Choice],
+  rank: Int,
+  velocity: Vector,
+  nearby: [Int],
+  timing: Timing,
+) {
+  require given.size == disks.size, are_indexes(nearby, disks.size)
+  require finds_disks(nearby, disks, rank, timing)
+  claim hits_nobody(disks, given, rank, velocity, timing) == every other in nearby {
+    not would_hit(disks[rank], velocity, disks[other], given[other].velocity, timing)
+  }
+
+  prove every other in nearby {
+    if would_hit(disks[rank], velocity, disks[other], given[other].velocity, timing) {
+      identical(to_dodge(disks, given, rank, other, timing), some(given[other].velocity))
+    }
+  }
+}
+
+proof fn fine_if_it_hits_nobody(
+  disks: [Disk],
+  walls: [Wall],
+  given: [Choice],
+  rank: Int,
+  timing: Timing,
+) {
+  require 0 <= rank < disks.size, given.size == disks.size
+
+  spec choice = given[rank]
+
+  require is_right(disks, walls, [], rank, choice, timing)
+
+  claim if not disks[rank].has_right_of_way
+      or hits_nobody(disks, given, rank, choice.velocity, timing) {
+    is_right(disks, walls, given, rank, choice, timing)
+  }
+
+  nothing_to_dodge(disks, rank, choice, timing)
+  if not disks[rank].has_right_of_way or hits_nobody(disks, given, rank, choice.velocity, timing) {
+    prove hits_nobody(disks, given, rank, choice.velocity, timing)
+    prove has_dodged_all(disks, given, rank, choice.velocity, timing)
+    prove names_its_neighbors(disks, given, rank, choice, timing)
+  }
+}
+
+// A first choice that hits a walker was no free wish, and nor was it made beside just one that kept
+// clear.
+proof fn was_turned(disks: [Disk], walls: [Wall], given: [Choice], rank: Int, timing: Timing) {
+  require 0 <= rank < disks.size, given.size == disks.size
+
+  spec choice = given[rank]
+
+  require follows_rules(disks, walls, [], rank, choice, timing)
+  require not hits_nobody(disks, given, rank, choice.velocity, timing)
+
+  claim is_turned(disks, walls, given, rank, timing)
+
+  nothing_to_dodge(disks, rank, choice, timing)
+  disk = disks[rank]
+  prove not is_free(disks, walls, given, rank, limit_speed(disk.preferred, disk.top_speed), timing)
+  if all_keep_clear(disks, given, rank, timing) {
+    prove every other in 0..disks.size {
+      if has_room(disks, walls, rank, other, timing) {
+        hits_nobody(disks, given, rank, choice.velocity, timing)
+      }
+    } by {
+      prove choice.is_safe
+      prove constraint_from(disk, disks[other], timing).permits(choice.velocity)
+      prove is_expected(disk, choice.velocity, disks[other], timing)
+      a_lone_pair_misses(disks, walls, given, rank, other, choice.velocity, timing)
+    }
+  }
+}
+
+proof fn a_lone_pair_misses(
+  disks: [Disk],
+  walls: [Wall],
+  given: [Choice],
+  at: Int,
+  other: Int,
+  velocity: Vector,
+  timing: Timing,
+) {
+  require 0 <= other < disks.size, is_alone_with(disks, walls, at, other, timing)
+  require all_keep_clear(disks, given, at, timing),
+    is_expected(disks[at], velocity, disks[other], timing)
+  claim hits_nobody(disks, given, at, velocity, timing)
+
+  prove not gives_way(disks[at], disks[at], timing)
+}
+
+proof fn dodging_keeps_the_rules(
+  disks: [Disk],
+  walls: [Wall],
+  given: [Choice],
+  rank: Int,
+  nearby: [Int],
+  near_walls: [Int],
+  outlook: Outlook,
+  near: Neighbors,
+  threats: Threats,
+  barriers: Threats,
+  dodges: Threats,
+  steered: Choice,
+  dodged: [Int],
+  choice: Choice,
+  timing: Timing,
+) {
+  require 0 <= rank < disks.size, is_turned(disks, walls, given, rank, timing)
+
+  spec (disk, velocity) = (disks[rank], steered.velocity)
+
+  require finds_disks(nearby, disks, rank, timing), threats.come_from(disks, rank, nearby, timing)
+  require threats.permit(velocity) == meets_neighbors(disks, rank, velocity, timing)
+  require finds_walls(near_walls, disk, walls, timing)
+  require barriers.come_from_walls(disk, walls, near_walls, timing)
+  require near.are_of(disk, disks, timing)
+  require dodges.are_dodges(disk, outlook, near.dodged, disks, given, timing)
+  require is_steered(disk, steered, threats, barriers, dodges, dodged)
+  require every other in near.others {
+    not would_hit(disk, velocity, disks[other], given[other].velocity, timing)
+  }
+
+  require identical(choice, Choice { ..steered, constrained_by: choice.constrained_by })
+  require is_union(choice.constrained_by, steered.constrained_by, dodged)
+
+  claim if choice.is_safe or outlook is :present {
+    is_right(disks, walls, given, rank, choice, timing)
+  }
+
+  if choice.is_safe or outlook is :present {
+    barriers_stand_for_walls(disk, walls, near_walls, barriers, velocity, timing)
+    explained_by_barriers(disk, walls, near_walls, barriers, choice, timing)
+    explained_by_threats(disks, rank, nearby, threats, steered, timing)
+    explained_by_dodges(disks, given, rank, outlook, near, dodges, dodged, choice, timing)
+    named_for_either(disks, given, rank, steered, dodged, choice, timing)
+    turned_choice_is_right(disks, walls, given, rank, choice, timing)
+  }
+}
+
+// Whether `dodged` has only walkers whose dodges have a say, and a choice has dodged the rest.
+spec fn names_its_dodges(
+  disks: [Disk],
+  given: [Choice],
+  rank: Int,
+  dodged: [Int],
+  choice: Choice,
+  timing: Timing,
+) -> Bool {
+  opaque
+  (every other in dodged { 0 <= other < disks.size and other != rank })
+    and every other in 0..disks.size {
+      match to_dodge(disks, given, rank, other, timing) {
+        none => not dodged.has(other)
+        some(theirs) => if dodged.has(other) {
+          is_against_a_dodge(
+            disks[rank],
+            choice.velocity,
+            choice.is_safe,
+            disks[other],
+            theirs,
+            timing,
+          )
+        } else {
+          has_dodged(disks[rank], choice.velocity, disks[other], theirs, timing)
+        }
+      }
+    }
+}
+
+proof fn explained_by_dodges(
+  disks: [Disk],
+  given: [Choice],
+  rank: Int,
+  outlook: Outlook,
+  near: Neighbors,
+  dodges: Threats,
+  dodged: [Int],
+  choice: Choice,
+  timing: Timing,
+) {
+  require 0 <= rank < disks.size
+
+  spec (disk, velocity) = (disks[rank], choice.velocity)
+
+  require near.are_of(disk, disks, timing)
+  require dodges.are_dodges(disk, outlook, near.dodged, disks, given, timing)
+  require dodges.explain(dodged, velocity, disk.top_speed)
+  require every other in near.others {
+    not would_hit(disk, velocity, disks[other], given[other].velocity, timing)
+  }
+
+  require if choice.is_safe { dodges.permit(velocity) } else { outlook is :present }
+  require every other in dodged { choice.constrained_by.has(other) }
+
+  claim names_its_dodges(disks, given, rank, dodged, choice, timing)
+  claim if choice.is_safe { has_dodged_all(disks, given, rank, velocity, timing) }
+  claim dodges.permit(velocity) or breaks_a_dodge(disks, given, rank, choice, timing)
+
+  prove not gives_way(disk, disk, timing)
+  prove every at, other in near.dodged {
+    theirs = given[other].velocity
+    identical(to_dodge(disks, given, rank, other, timing), some(theirs))
+      and (not dodged.has(other)
+        or is_against_a_dodge(disk, velocity, choice.is_safe, disks[other], theirs, timing))
+      and ((dodged.has(other) and not choice.is_safe)
+        or has_dodged(disk, velocity, disks[other], theirs, timing))
+      and (dodges.planes[at].permits(velocity)
+        or breaks_a_dodge(disks, given, rank, choice, timing))
+  } by {
+    one_dodge(disk, outlook, disks[other], given[other].velocity, choice, timing)
+  }
+
+  prove every other in near.others {
+    has_dodged(disk, velocity, disks[other], given[other].velocity, timing)
+  }
+}
+
+// This names the outlook that each `any` says there is.
+proof fn one_dodge(
+  disk: Disk,
+  outlook: Outlook,
+  other: Disk,
+  theirs: Vector,
+  choice: Choice,
+  timing: Timing,
+) {
+  spec plane = dodge(disk, outlook, other, theirs, timing)
+  claim if plane.permits(choice.velocity) {
+    has_dodged(disk, choice.velocity, other, theirs, timing)
+  }
+
+  claim if plane.presses_on(choice.velocity, disk.top_speed)
+      and (if choice.is_safe { plane.permits(choice.velocity) } else { outlook is :present }) {
+    is_against_a_dodge(disk, choice.velocity, choice.is_safe, other, theirs, timing)
+  }
+}
+
+proof fn named_for_either(
+  disks: [Disk],
+  given: [Choice],
+  rank: Int,
+  steered: Choice,
+  dodged: [Int],
+  choice: Choice,
+  timing: Timing,
+) {
+  require names_its_neighbors(disks, [], rank, steered, timing)
+  require names_its_dodges(disks, given, rank, dodged, choice, timing)
+  require identical(choice.velocity, steered.velocity)
+  require is_union(choice.constrained_by, steered.constrained_by, dodged)
+  claim names_its_neighbors(disks, given, rank, choice, timing)
+}
+
+proof fn turned_choice_is_right(
+  disks: [Disk],
+  walls: [Wall],
+  given: [Choice],
+  rank: Int,
+  choice: Choice,
+  timing: Timing,
+) {
+  require 0 <= rank < disks.size, is_turned(disks, walls, given, rank, timing)
+
+  spec (disk, velocity) = (disks[rank], choice.velocity)
+  spec meets_them = meets_all(disks, walls, rank, velocity, timing)
+
+  require is_within(velocity, disk.top_speed), keeps_to_walls(disk, walls, velocity, timing)
+  require not choice.is_safe
+    or (meets_them and has_dodged_all(disks, given, rank, velocity, timing))
+  require choice.is_safe or not meets_them or breaks_a_dodge(disks, given, rank, choice, timing)
+  require names_its_neighbors(disks, given, rank, choice, timing)
+  require names_its_walls(disk, walls, choice, timing)
+
+  claim is_right(disks, walls, given, rank, choice, timing)
+}
+
+// A cart's rules don't depend on the other carts' choices.
+proof fn only_walkers_count(
+  disks: [Disk],
+  walls: [Wall],
+  first: [Choice],
+  final: [Choice],
+  rank: Int,
+  choice: Choice,
+  timing: Timing,
+) {
+  require first.size == disks.size, final.size == disks.size
+  require every other, disk in disks {
+    disk.has_right_of_way or identical(final[other], first[other])
+  }
+
+  require is_right(disks, walls, first, rank, choice, timing)
+  claim is_right(disks, walls, final, rank, choice, timing)
+
+  prove every other in 0..disks.size {
+    identical(
+      to_dodge(disks, final, rank, other, timing),
+      to_dodge(disks, first, rank, other, timing),
+    )
+  }
+
+  same_to_dodge(disks, walls, first, final, rank, choice, timing)
+}
+
+proof fn same_to_dodge(
+  disks: [Disk],
+  walls: [Wall],
+  a: [Choice],
+  b: [Choice],
+  rank: Int,
+  choice: Choice,
+  timing: Timing,
+) {
+  require every other in 0..disks.size {
+    identical(to_dodge(disks, b, rank, other, timing), to_dodge(disks, a, rank, other, timing))
+  }
+
+  require is_right(disks, walls, a, rank, choice, timing)
+  claim is_right(disks, walls, b, rank, choice, timing)
+
+  prove every velocity: Vector {
+    if hits_nobody(disks, b, rank, velocity, timing) {
+      hits_nobody(disks, a, rank, velocity, timing)
+    }
+  }
+
+  prove if has_dodged_all(disks, a, rank, choice.velocity, timing) {
+    has_dodged_all(disks, b, rank, choice.velocity, timing)
+  }
+
+  prove if breaks_a_dodge(disks, a, rank, choice, timing) {
+    breaks_a_dodge(disks, b, rank, choice, timing)
+  }
+
+  prove if all_keep_clear(disks, b, rank, timing) { all_keep_clear(disks, a, rank, timing) }
+  prove names_its_neighbors(disks, b, rank, choice, timing)
+}
+
+// Sorting the disks changes nobody's dodges.
+proof fn same_dodges(
+  crowd: Ranking<Disk>,
+  disks: [Disk],
+  index: Int,
+  ranked: [Choice],
+  choices: [Choice],
+  timing: Timing,
+) {
+  require 0 <= index < disks.size, ranks_choices(crowd, disks, ranked, choices)
+
+  spec rank = crowd.ranks[index]
+  spec (sorted, by_rank, choice) = (crowd.sorted, ranked[rank], choices[index])
+
+  require renames(choice.constrained_by, by_rank.constrained_by, crowd.order)
+
+  claim every velocity: Vector {
+    if hits_nobody(disks, choices, index, velocity, timing) {
+      hits_nobody(sorted, ranked, rank, velocity, timing)
+    }
+  }
+
+  claim if has_dodged_all(sorted, ranked, rank, choice.velocity, timing) {
+    has_dodged_all(disks, choices, index, choice.velocity, timing)
+  }
+
+  claim if breaks_a_dodge(sorted, ranked, rank, by_rank, timing) {
+    breaks_a_dodge(disks, choices, index, choice, timing)
+  }
+
+  claim if all_keep_clear(disks, choices, index, timing) {
+    all_keep_clear(sorted, ranked, rank, timing)
+  }
+
+  ranked_to_dodge(crowd, disks, index, ranked, choices, timing)
+}
+
+proof fn ranked_to_dodge(
+  crowd: Ranking<Disk>,
+  disks: [Disk],
+  index: Int,
+  ranked: [Choice],
+  choices: [Choice],
+  timing: Timing,
+) {
+  require 0 <= index < disks.size, ranks_choices(crowd, disks, ranked, choices)
+
+  spec rank = crowd.ranks[index]
+  claim identical(crowd.sorted[rank], disks[index])
+  claim every other in 0..disks.size {
+    identical(
+      to_dodge(disks, choices, index, other, timing),
+      to_dodge(crowd.sorted, ranked, rank, crowd.ranks[other], timing),
+    ) and identical(disks[other], crowd.sorted[crowd.ranks[other]])
+  }
+
+  claim every other in 0..disks.size {
+    identical(
+      to_dodge(crowd.sorted, ranked, rank, other, timing),
+      to_dodge(disks, choices, index, crowd.order[other], timing),
+    )
+  }
+}
+
+pub proof fn safe_choice_has_dodged(
+  disks: [Disk],
+  walls: [Wall],
+  choices: [Choice],
+  at: Int,
+  other: Int,
+  timing: Timing,
+) {
+  require 0 <= at < disks.size, 0 <= other < disks.size, choices.size == disks.size
+  require follows_rules(disks, walls, choices, at, choices[at], timing), choices[at].is_safe
+  claim has_dodged(disks[at], choices[at].velocity, disks[other], choices[other].velocity, timing)
+
+  if gives_way(disks[other], disks[at], timing) {
+    prove identical(to_dodge(disks, choices, at, other, timing), some(choices[other].velocity))
+  }
+}

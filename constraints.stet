@@ -5,7 +5,9 @@ part proofs/constraints, proofs/giving_way, proofs/pairs, proofs/room
 
 import vectors { vec2 }
 import ./disks { Disk, Timing, Vector, length_and_direction }
-import ./motion { are_apart, are_ordinary, has_ordinary_top_speed, is_ordinary, stay_apart, sweep }
+import ./motion {
+  are_apart, are_ordinary, go_no_deeper, has_ordinary_top_speed, is_ordinary, stay_apart, sweep,
+}
 import ./proofs/geometry { fits, is_unit, near, norm }
 import ./speed { is_within, limit_speed }
 import ./tree { Bounds }

@@ -150,6 +150,13 @@ pub proof fn a_safe_cart_hits_no_walker(
   claim if choose_velocities(all, timing, walls) returns choices and choices[i].is_safe {
     go_no_deeper(all[i], all[j], choices[i].velocity, choices[j].velocity, timing.horizon)
   }
+
+  if choose_velocities(all, timing, walls) returns choices and choices[i].is_safe {
+    crowd.safe_choice_has_dodged(all, walls, choices, i, j, timing)
+    crowd.safe_choice_is_permitted(all, walls, choices, i, j, timing)
+    crowd.any_choice_is_within(all, walls, choices, j, timing)
+    constraints.dodging_is_safe(all[i], all[j], choices[i].velocity, choices[j].velocity, timing)
+  }
 }
 
 // No disk, safe or not, is sent into a wall within the wall horizon, or deeper into one. This says

@@ -37,7 +37,7 @@ pub proof fn staying_clear_separates(
     .separates(apart, radii, horizon, size)
 
   geometry.direction_is_right(apart)
-  either_way_separates(relative, apart, toward, distance, radii, horizon, size)
+  either_way_separates(relative, apart, toward, distance, radii, horizon, size, head_on_lean)
 }
 
 pub proof fn either_side_separates(apart: Vector, radii: F64, horizon: F64, size: F64) {
@@ -75,11 +75,13 @@ proof fn either_way_separates(
   radii: F64,
   horizon: F64,
   size: F64,
+  lean: F64,
 ) {
+  require lean == 0.0 or identical(lean, head_on_lean)
   require fits(relative, 1e10), fits(toward, 1.001), points_along(toward, distance, apart)
   require 1e-9 <= horizon <= 1e9, 3e-9 <= size <= 1e21
   require 0.0 <= radii < distance, 4e-10 <= distance <= 0.13 * size, distance <= 1e10
-  claim staying_clear(relative, toward, distance, radii, horizon)
+  claim staying_clear(relative, toward, distance, radii, horizon, lean)
     .separates(apart, radii, horizon, size)
 
   closing = toward.dot(relative)

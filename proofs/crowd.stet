@@ -446,6 +446,18 @@ pub proof fn safe_choice_is_permitted(
   claim constraint_from(disks[at], disks[other], timing).permits(choices[at].velocity)
 }
 
+pub proof fn any_choice_is_within(
+  disks: [Disk],
+  walls: [Wall],
+  choices: [Choice],
+  at: Int,
+  timing: Timing,
+) {
+  require 0 <= at < disks.size, at < choices.size
+  require follows_rules(disks, walls, choices, at, choices[at], timing)
+  claim is_within(choices[at].velocity, disks[at].top_speed)
+}
+
 pub proof fn any_choice_keeps_to_a_wall(
   disks: [Disk],
   walls: [Wall],

@@ -57,20 +57,24 @@ spec fn is_paced(disk: Disk, new: Vector, pace: F64) -> Bool {
     and fits(limit_speed(disk.velocity, disk.top_speed), 1e9)
 }
 
-spec fn Pair.starts_apart(self) -> Bool {
+spec fn Pair.starts_apart(self) -> Bool { @is_measured() and @radii() < norm(@apart()) }
+
+spec fn Pair.is_measured(self) -> Bool {
   1e-9 <= @timing.horizon <= 1e9
     and 3e-9 <= @size <= 1e21
     and is_paced(@a, @new_a, @size / @timing.horizon)
     and is_paced(@b, @new_b, @size / @timing.horizon)
     and fits(@apart(), 2e9)
-    and 0.0 <= @radii() < norm(@apart())
+    and 0.0 <= @radii()
     and 4e-10 <= norm(@apart()) <= 0.13 * @size
     and norm(@apart()) <= 1e10
 }
 
-spec fn Pair.is_clear_at(self, time: F64) -> Bool {
+spec fn Pair.is_clear_at(self, time: F64) -> Bool { @is_beyond(@radii(), time) }
+
+spec fn Pair.is_beyond(self, distance: F64, time: F64) -> Bool {
   opaque
-  fits(@apart_at(time), @size) and @radii() <= norm(@apart_at(time)) + 1e-11 * @size
+  fits(@apart_at(time), @size) and distance <= norm(@apart_at(time)) + 1e-11 * @size
 }
 
 proof fn clear_in_either_order(pair: Pair, time: F64) {
@@ -123,7 +127,7 @@ proof fn clear_in_order(pair: Pair, time: F64) {
     shares_add_up(a, b, timing)
     split_adds_up(joint, a, b, of_a, of_b, size / timing.horizon)
     parts_add_up(joint, split(joint, a, b, of_a, of_b), new_a, new_b, size / timing.horizon)
-    clear_if_separated(pair, joint, time)
+    clear_if_separated(pair, joint, pair.radii(), time)
   }
 }
 
@@ -301,7 +305,7 @@ proof fn both_do_their_part(offset: F64, on_a: F64, on_b: F64, a: Shadows, b: Sh
 
 // Out of reach, the disks are separated by the half-plane of all that their top speeds allow.
 proof fn clear_if_out_of_reach(pair: Pair, time: F64) {
-  require pair.starts_apart(), 0.0 <= time <= pair.timing.horizon
+  require pair.is_measured(), 0.0 <= time <= pair.timing.horizon
   require reach(pair.a, pair.timing) + reach(pair.b, pair.timing)
     <= norm(pair.apart()) + 1e-13 * pair.size
   claim pair.is_clear_at(time)
@@ -321,7 +325,7 @@ proof fn clear_if_out_of_reach(pair: Pair, time: F64) {
     b.top_speed,
     size / timing.horizon,
   )
-  clear_if_separated(pair, joint, time)
+  clear_if_separated(pair, joint, pair.radii(), time)
 }
 
 proof fn facing_away(apart: Vector) {
@@ -354,7 +358,7 @@ proof fn charge_falls_short(
   spec offset = -(a.top_speed + b.top_speed)
   claim a.top_speed + b.top_speed <= 0.14 * (size / timing.horizon)
   claim offset.abs() <= 0.5 * (size / timing.horizon)
-  claim (a.radius + b.radius) + shadow <= 1e-12 * size
+  claim a.radius + b.radius <= size and (a.radius + b.radius) + shadow <= 1e-12 * size
   claim (a.radius + b.radius) + shadow <= offset * timing.horizon + 1e-12 * size
 
   charge_is_short(
@@ -384,7 +388,7 @@ proof fn charge_is_short(
   require radii + speeds * horizon <= reaches * (1.0 + 1e-14) + 1e-30
   require near(shadow, -distance, 1e-13 * distance)
   claim speeds <= 0.14 * (size / horizon) and (-speeds).abs() <= 0.5 * (size / horizon)
-  claim radii + shadow <= 1e-12 * size
+  claim radii <= size and radii + shadow <= 1e-12 * size
   claim radii + shadow <= (-speeds) * horizon + 1e-12 * size
 
   prove radii + speeds * horizon <= distance + 2e-13 * size
@@ -478,11 +482,11 @@ proof fn rounding_keeps_order(a: F64, b: F64, reach_a: F64, reach_b: F64) {
 
 // Their distance along the normal changes steadily, so it's least now or at the horizon. Their
 // whole distance is at least that.
-proof fn clear_if_separated(pair: Pair, joint: HalfPlane, time: F64) {
-  require pair.starts_apart(), 0.0 <= time <= pair.timing.horizon
-  require joint.separates(pair.apart(), pair.radii(), pair.timing.horizon, pair.size)
+proof fn clear_if_separated(pair: Pair, joint: HalfPlane, clearance: F64, time: F64) {
+  require pair.is_measured(), 0.0 <= time <= pair.timing.horizon, 0.0 <= clearance <= pair.size
+  require joint.separates(pair.apart(), clearance, pair.timing.horizon, pair.size)
   require joint.is_met_by(pair.new_a, pair.new_b, pair.size / pair.timing.horizon)
-  claim pair.is_clear_at(time)
+  claim pair.is_beyond(clearance, time)
 
   Pair { new_a, new_b, timing, size, .. } = pair
   HalfPlane { normal, offset } = joint
@@ -499,7 +503,7 @@ proof fn clear_if_separated(pair: Pair, joint: HalfPlane, time: F64) {
   geometry.shadow_is_shorter(-later, normal, size)
   geometry.smaller_norm(-later, later, size)
   clear_along(
-    pair.radii(),
+    clearance,
     normal.dot(now),
     offset * timing.horizon,
     gained,
@@ -507,7 +511,7 @@ proof fn clear_if_separated(pair: Pair, joint: HalfPlane, time: F64) {
     (-later).dot(normal),
     size,
   )
-  clear_in_length(pair.radii(), (-later).dot(normal), norm(-later), norm(later), size)
+  clear_in_length(clearance, (-later).dot(normal), norm(-later), norm(later), size)
 }
 
 proof fn gains_enough(offset: F64, a: F64, b: F64, time: F64, horizon: F64, size: F64) {
@@ -665,10 +669,13 @@ proof fn sweep_covers(pair: Pair) {
     has_ordinary_top_speed(pair.b)
   require is_within(pair.new_a, pair.a.top_speed), is_within(pair.new_b, pair.b.top_speed)
   require 1e-9 <= pair.timing.horizon <= 1e9, identical(pair.size, 8.0 * whole)
-  require not (pair.apart().length() - pair.radii() <= 1e-10 * whole)
 
-  claim 4e-10 <= whole <= 1e20
-  claim pair.starts_apart() and pair.swapped().starts_apart()
+  spec has_a_gap = not (pair.apart().length() - pair.radii() <= 1e-10 * whole)
+
+  require has_a_gap or pair.apart().length() >= 1e-9
+
+  claim 4e-10 <= whole <= 1e20 and pair.is_measured()
+  claim if has_a_gap { pair.starts_apart() and pair.swapped().starts_apart() }
 
   Pair { a, b, new_a, new_b, timing, size } = pair
   geometry.length_within_sum(pair.apart(), 2e9, 2e9)
@@ -681,7 +688,21 @@ proof fn sweep_covers(pair: Pair) {
   sweep_in_numbers(pair.apart().length(), pair.radii(), speeds, timing.horizon)
   paced_by(a, new_a, speeds, size / timing.horizon)
   paced_by(b, new_b, speeds, size / timing.horizon)
-  apart_both_ways(pair, whole)
+  measured_by(pair, whole)
+  if has_a_gap { apart_both_ways(pair, whole) }
+}
+
+proof fn measured_by(pair: Pair, whole: F64) {
+  spec pace = pair.size / pair.timing.horizon
+
+  require is_ordinary(pair.a), is_ordinary(pair.b), 1e-9 <= pair.timing.horizon <= 1e9
+  require is_paced(pair.a, pair.new_a, pace), is_paced(pair.b, pair.new_b, pace)
+  require 4.9e-10 <= norm(pair.apart()) <= whole <= 1e20, identical(pair.size, 8.0 * whole)
+
+  claim pair.is_measured()
+
+  prove 3e-9 <= 8.0 * whole <= 1e21 and whole <= 0.13 * (8.0 * whole)
+  geometry.norm_bounds(pair.apart(), 2e9)
 }
 
 proof fn apart_both_ways(pair: Pair, whole: F64) {
@@ -714,9 +735,10 @@ proof fn sweep_in_numbers(distance: F64, radii: F64, speeds: F64, horizon: F64) 
   spec whole = distance + speeds * horizon
 
   require 0.0 <= distance <= 5e9, 0.0 <= radii <= 2e9, 0.0 <= speeds <= 2e10, 1e-9 <= horizon <= 1e9
-  require distance + radii >= 1e-9, not (distance - radii <= 1e-10 * whole)
+  require distance + radii >= 1e-9, distance >= 1e-9 or not (distance - radii <= 1e-10 * whole)
 
-  claim 4.9e-10 <= distance <= whole <= 1e20 and distance - radii > 1e-10 * whole
+  claim 4.9e-10 <= distance <= whole <= 1e20
+  claim distance - radii <= 1e-10 * whole or distance - radii > 1e-10 * whole
   claim speeds <= 0.13 * (8.0 * whole / horizon)
 }
 

@@ -131,7 +131,7 @@ fn dodging(
     dodges = dodges_for(disk, outlook, near.dodged, disks, choices, timing)
     (steered, dodged) = steer(disk, wish, threats, barriers, dodges)
     next = near.after_trying(steered.velocity, disk, disks, choices, timing)
-    if next.others.size == near.others.size {
+    if next.others.size >= near.others.size {
       spec before = steered
 
       // A neighbor that asks something of the disk may have to be dodged as well.
@@ -161,8 +161,8 @@ fn Neighbors.after_trying(
   timing: Timing,
 ) -> Neighbors {
   proved require @are_of(disk, disks, timing) and choices.size == disks.size
-  claim result.are_of(disk, disks, timing) and result.others.size <= @others.size
-  claim if result.others.size == @others.size {
+  claim result.are_of(disk, disks, timing)
+  claim if result.others.size >= @others.size {
     every other in @others {
       not would_hit(disk, velocity, disks[other], choices[other].velocity, timing)
     }

@@ -220,6 +220,7 @@ spec fn ranks_walls(floor: Ranking<Wall>, walls: [Wall], disk: Disk, timing: Tim
 }
 
 proof fn walls_are_ranked(walls: [Wall], disk: Disk, timing: Timing) {
+  require walls.size <= Size.max_items()  // Only a caller's release asks for this.
   claim if ranked_walls(walls) returns floor { ranks_walls(floor, walls, disk, timing) }
 }
 

@@ -19,55 +19,60 @@ pub proof fn one_plane_is_met(
   if top_speed == 0.0 { all_the_same_at_rest(plane, wanted, sprint, top_speed) }
 
   if not plane.permits(wanted) and plane.permits(sprint) {
-    first = Attempt.first(plane, preferred, top_speed)
     offset_is_bounded(plane, sprint, top_speed)
     first_scale_covers(plane, preferred, top_speed)
-    either_attempt_will_do(planes, first)
+    either_attempt_will_do(planes, preferred, top_speed, present)
+  } else {
+    needs_no_attempt(planes, preferred, top_speed, present)
   }
-
-  solve_keeps_it(planes, preferred, top_speed, present)
 }
 
-proof fn solve_keeps_it(planes: [HalfPlane], preferred: Vector, top_speed: F64, present: Vector) {
+proof fn needs_no_attempt(planes: [HalfPlane], preferred: Vector, top_speed: F64, present: Vector) {
   require planes.size == 1
   require planes[0].permits(limit_speed(preferred, top_speed))
-    or if planes[0].permits_a_sprint(top_speed) {
-      all_permit(
+    or (not planes[0].permits_a_sprint(top_speed)
+      and planes[0].permits(limit_speed(present, top_speed)))
+
+  claim planes[0].permits(solve(planes, preferred, top_speed, present).velocity)
+
+  prove every answer: Vector {
+    planes[0].permits(limit_speed(preferred, top_speed))
+      or all_permit(
         planes,
-        Attempt.first(planes[0], preferred, top_speed).retried(planes).best(planes),
+        or_carrying_on(planes, answer, limit_speed(present, top_speed), top_speed),
       )
-    } else {
-      planes[0].permits(limit_speed(present, top_speed))
-    }
+  }
+}
+
+// This calls `best_velocity` itself. A caller's release wouldn't know that a call inside a spec
+// function returns.
+proof fn either_attempt_will_do(
+  planes: [HalfPlane],
+  preferred: Vector,
+  top_speed: F64,
+  present: Vector,
+) {
+  require planes.size == 1, planes[0].permits_a_sprint(top_speed)
+
+  spec first = Attempt.first(planes[0], preferred, top_speed)
+
+  require first.is_covered()
 
   claim planes[0].permits(solve(planes, preferred, top_speed, present).velocity)
 
   prove identical(most_violated(planes, limit_speed(preferred, top_speed)), planes[0])
 
   // Following `solve` a stage at a time keeps the search short.
-  if not planes[0].permits(limit_speed(preferred, top_speed)) {
-    attempt = Attempt.first(planes[0], preferred, top_speed).retried(planes)
-    nudged = nudged_inside(
-      planes,
-      attempt.best(planes),
-      present,
-      top_speed,
-      relative_margin * attempt.scale,
-    )
-    answer = or_carrying_on(planes, nudged, limit_speed(present, top_speed), top_speed)
-    prove planes[0].permits(answer)
-    prove identical(solve(planes, preferred, top_speed, present).velocity, answer)
-  }
-}
-
-proof fn either_attempt_will_do(planes: [HalfPlane], first: Attempt) {
-  require planes.size == 1, identical(planes[0], first.plane), first.is_covered()
-  require first.plane.permits_a_sprint(first.top_speed)
-  claim all_permit(planes, first.retried(planes).best(planes))
-
-  found = first.best(planes).length()
+  found = best_velocity(planes, [], preferred, top_speed, relative_margin * first.scale).length()
+  scale = if found > 10.0 * first.scale { found } else { first.scale }
   if found > 10.0 * first.scale { larger_scale_covers(first, found) }
-  best_is_permitted(planes, first.retried(planes))
+  best_is_permitted(planes, Attempt { ..first, scale })
+  best = best_velocity(planes, [], preferred, top_speed, relative_margin * scale)
+  prove all_permit(planes, best)
+  nudged = nudged_inside(planes, best, present, top_speed, relative_margin * scale)
+  answer = or_carrying_on(planes, nudged, limit_speed(present, top_speed), top_speed)
+  prove planes[0].permits(answer)
+  prove identical(solve(planes, preferred, top_speed, present).velocity, answer)
 }
 
 proof fn offset_is_bounded(plane: HalfPlane, permitted: Vector, top_speed: F64) {
@@ -86,27 +91,26 @@ proof fn all_the_same_at_rest(plane: HalfPlane, a: Vector, b: Vector, top_speed:
     fits(plane.normal, 1.001)
   claim plane.permits(a) == plane.permits(b)
 
-  prove fits(a, 0.0) and fits(b, 0.0)
-  prove plane.normal.dot(a) == 0.0 and plane.normal.dot(b) == 0.0
+  no_shadow_at_rest(plane.normal, a, top_speed)
+  no_shadow_at_rest(plane.normal, b, top_speed)
+}
+
+proof fn no_shadow_at_rest(normal: Vector, v: Vector, top_speed: F64) {
+  require top_speed == 0.0, v.max_abs_component() <= top_speed, fits(normal, 1.001)
+  claim normal.dot(v) == 0.0
+
+  prove fits(v, top_speed)
+  prove v.x == 0.0 and v.y == 0.0
 }
 
 // One call of `best_velocity`, whose margin goes by `scale`.
 spec data Attempt { plane: HalfPlane, preferred: Vector, top_speed: F64, scale: F64 }
 
-// These two name the attempts that `solve` makes. `solve_keeps_it` ties them to its code.
+// The first attempt that `solve` makes. `either_attempt_will_do` ties it to the code.
 spec fn Attempt.first(plane: HalfPlane, preferred: Vector, top_speed: F64) -> Attempt {
   wanted = limit_speed(preferred, top_speed)
   scale = min(max(wanted.length() + plane.violation(wanted), smallest_scale), top_speed)
   Attempt { plane, preferred, top_speed, scale }
-}
-
-spec fn Attempt.retried(self, planes: [HalfPlane]) -> Attempt {
-  found = @best(planes).length()
-  if found > 10.0 * @scale { Attempt { ..self, scale: found } } else { self }
-}
-
-spec fn Attempt.best(self, planes: [HalfPlane]) -> Vector {
-  best_velocity(planes, [], @preferred, @top_speed, relative_margin * @scale)
 }
 
 spec fn Attempt.wanted(self) -> Vector { limit_speed(@preferred, @top_speed) }

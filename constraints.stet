@@ -239,7 +239,7 @@ fn cuts_in(disk: Disk, mine: Vector, other: Disk, theirs: Vector, timing: Timing
 }
 
 // Whether a disk with right of way moves as one without it counts on it to, if they're apart.
-pub fn is_expected(disk: Disk, mine: Vector, other: Disk, timing: Timing) -> Bool {
+fn is_expected(disk: Disk, mine: Vector, other: Disk, timing: Timing) -> Bool {
   match constraint_from(disk, other, timing) {
     :keep_to(the_rest) => the_rest.permits(mine)
     else => mine == limit_speed(disk.preferred, disk.top_speed)

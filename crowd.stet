@@ -10,7 +10,7 @@ import math { tau }
 import vectors { vec2 }
 import ./constraints {
   Constraint, HalfPlane, Outlook, constraint_from, dodge, gives_way, has_dodged, is_against_a_dodge,
-  is_expected, keeps_clear, reach_bounds, would_hit,
+  keeps_clear, reach_bounds, would_hit,
 }
 import ./disks { Disk, Timing, Vector, Wall }
 import ./motion { is_ordinary_wish }
@@ -411,7 +411,6 @@ fn choices_in_order(disks: [Disk], walls: [Wall], timing: Timing) -> List<Choice
     prove every rank, choice in choices {
       is_right(disks, walls, choices, rank, choice, timing)
     } by {
-      prove hits_nobody(disks, choices, rank, choice.velocity, timing)
       fine_if_it_hits_nobody(disks, walls, choices, rank, timing)
     }
 
@@ -608,7 +607,6 @@ fn choice_for(
     room_is_found(disks, walls, rank, other, nearby, near_walls, threats, barriers, timing)
   }
 
-  proof nothing_to_dodge(disks, rank, choice, timing)
   proof explained_by_threats(disks, rank, nearby, threats, choice, timing)
   proof explained_by_barriers(disk, walls, near_walls, barriers, choice, timing)
   choice
@@ -662,7 +660,6 @@ fn steer(
     barriers, planes, first_wall, limiting, choice.walls, velocity, disk.top_speed,
   )
   proof part_is_explained(dodges, planes, first_dodge, limiting, dodged, velocity, disk.top_speed)
-  prove every plane in barriers.planes { plane.is_kept_by(velocity) }
   (choice, dodged)
 }
 

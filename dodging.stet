@@ -30,7 +30,6 @@ fn with_dodges(
     if not disks[rank].has_right_of_way { return choices[rank] }
     nearby = site.reaches.overlapping(reach_bounds(disks[rank], timing))
     near_walls = site.floor.overlapping(wall_reach_bounds(disks[rank], timing))
-    proof all_are_found(disks, rank, nearby, timing)
     after_dodging(disks, walls, choices, rank, nearby, near_walls, timing)
   })
 
@@ -68,7 +67,6 @@ fn after_dodging(
     would_hit(disk, first.velocity, disks[other], choices[other].velocity, timing)
   })
 
-  proof hits_are_nearby(disks, choices, rank, first.velocity, nearby, timing)
   proof fine_if_it_hits_nobody(disks, walls, choices, rank, timing)
   if not has_to_dodge { return first }
   proof was_turned(disks, walls, choices, rank, timing)
@@ -77,8 +75,6 @@ fn after_dodging(
   // by a standstill permit stopping, if that misses the walkers.
   var best = dodging(disks, walls, choices, rank, nearby, near_walls, :present, timing)
   for outlook in [Outlook.preferred, Outlook.standstill] {
-    invariant is_right(disks, walls, choices, rank, best, timing)
-
     choice = dodging(disks, walls, choices, rank, nearby, near_walls, outlook, timing)
     is_better = not best.is_safe or is_nearer(choice.velocity, best.velocity, disk.preferred)
     if choice.is_safe and is_better { best = choice }
@@ -126,7 +122,6 @@ fn dodging(
 
   loop {
     decreases near.others.size
-    invariant near.are_of(disk, disks, timing)
 
     dodges = dodges_for(disk, outlook, near.dodged, disks, choices, timing)
     (steered, dodged) = steer(disk, wish, threats, barriers, dodges)
@@ -179,10 +174,7 @@ fn Neighbors.after_trying(
       @dodged.has(index) or (@others[..done].has(index) and gives_way(disks[index], disk, timing))
     }
 
-    invariant every index in @dodged { next.dodged.has(index) }
     invariant every index in @others[..done] { next.dodged.has(index) or next.others.has(index) }
-    invariant next.others.size <= done
-      and next.dodged.size + next.others.size == @dodged.size + done
     invariant if next.others.size == done {
       every index in @others[..done] {
         not would_hit(disk, velocity, disks[index], choices[index].velocity, timing)

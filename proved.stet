@@ -120,7 +120,7 @@ pub proof fn safe_disks_stay_apart(all: [Disk], walls: [Wall], i: Int, j: Int, t
       and choices[i].is_safe
       and choices[j].is_safe {
     crowd.safe_choice_is_permitted(all, walls, choices, i, j, timing)
-    crowd.safe_choice_is_permitted(all, walls, choices, j, i, timing)
+    crowd.safe_choice_is_permitted(all, walls, choices, j, i, timing)  // Each does its part.
     crowd.safe_choice_has_dodged(all, walls, choices, i, j, timing)
     crowd.safe_choice_has_dodged(all, walls, choices, j, i, timing)
     constraints.permitted_velocities_are_safe(
@@ -153,7 +153,6 @@ pub proof fn a_safe_cart_hits_no_walker(
 
   if choose_velocities(all, timing, walls) returns choices and choices[i].is_safe {
     crowd.safe_choice_has_dodged(all, walls, choices, i, j, timing)
-    crowd.safe_choice_is_permitted(all, walls, choices, i, j, timing)
     crowd.any_choice_is_within(all, walls, choices, j, timing)
     constraints.dodging_is_safe(all[i], all[j], choices[i].velocity, choices[j].velocity, timing)
   }
@@ -224,10 +223,6 @@ pub proof fn a_lone_pair_is_safe(all: [Disk], walls: [Wall], i: Int, j: Int, tim
 
   constraints.a_neighbor_leaves_room(all[i], all[j], timing)
   if choose_velocities(all, timing, walls) returns choices {
-    if choices[j].is_safe {
-      crowd.safe_choice_is_permitted(all, walls, choices, j, i, timing)
-    }
-
     if choices[j].is_safe or not all[i].has_way_over(all[j]) {
       crowd.safe_beside_one(all, walls, choices, i, j, timing)
     }

@@ -289,8 +289,6 @@ proof fn same_neighbors_named(
   require choice.is_safe == by_rank.is_safe
 
   claim names_its_neighbors(disks, choices, index, choice, timing)
-
-  ranked_to_dodge(crowd, disks, index, ranked, choices, timing)
 }
 
 proof fn same_walls_named(
@@ -339,10 +337,8 @@ proof fn renumbering_keeps_the_rules(
   wish = limit_speed(disk.preferred, disk.top_speed)
   same_neighbors(crowd, disks, index, wish, timing)
   same_neighbors(crowd, disks, index, choice.velocity, timing)
-  same_neighbors(crowd, disks, index, disk.preferred, timing)
   same_walls(floor, walls, disk, wish, timing)
   same_walls(floor, walls, disk, choice.velocity, timing)
-  same_walls(floor, walls, disk, disk.preferred, timing)
   same_dodges(crowd, disks, index, ranked, choices, timing)
   same_neighbors_named(crowd, disks, index, ranked, choices, timing)
   same_walls_named(floor, walls, disk, by_rank, choice, timing)
@@ -503,8 +499,6 @@ pub proof fn safe_beside_one(
   if constraint is :out_of_reach {
     wanted = limit_speed(disk.preferred, disk.top_speed)
     is_a_number(wanted, disk.top_speed)
-    a_lone_pair_misses(disks, walls, choices, at, other, wanted, timing)
-    prove meets_all(disks, walls, at, wanted, timing)
   } else {
     prove has_room(disks, walls, at, other, timing)
   }

@@ -73,36 +73,6 @@ proof fn nothing_to_dodge(disks: [Disk], rank: Int, choice: Choice, timing: Timi
   claim all_keep_clear(disks, [], rank, timing)
 }
 
-proof fn all_are_found(disks: [Disk], rank: Int, nearby: [Int], timing: Timing) {
-  require 0 <= rank < disks.size
-  require every other, disk in disks {
-    if reach_bounds(disk, timing).overlaps(reach_bounds(disks[rank], timing)) { nearby.has(other) }
-  }
-
-  claim finds_disks(nearby, disks, rank, timing)
-}
-
-proof fn hits_are_nearby(
-  disks: [Disk],
-  given: [Choice],
-  rank: Int,
-  velocity: Vector,
-  nearby: [Int],
-  timing: Timing,
-) {
-  require given.size == disks.size, are_indexes(nearby, disks.size)
-  require finds_disks(nearby, disks, rank, timing)
-  claim hits_nobody(disks, given, rank, velocity, timing) == every other in nearby {
-    not would_hit(disks[rank], velocity, disks[other], given[other].velocity, timing)
-  }
-
-  prove every other in nearby {
-    if would_hit(disks[rank], velocity, disks[other], given[other].velocity, timing) {
-      identical(to_dodge(disks, given, rank, other, timing), some(given[other].velocity))
-    }
-  }
-}
-
 proof fn fine_if_it_hits_nobody(
   disks: [Disk],
   walls: [Wall],
@@ -123,7 +93,6 @@ proof fn fine_if_it_hits_nobody(
 
   nothing_to_dodge(disks, rank, choice, timing)
   if not disks[rank].has_right_of_way or hits_nobody(disks, given, rank, choice.velocity, timing) {
-    prove hits_nobody(disks, given, rank, choice.velocity, timing)
     prove has_dodged_all(disks, given, rank, choice.velocity, timing)
     prove names_its_neighbors(disks, given, rank, choice, timing)
   }
@@ -144,35 +113,6 @@ proof fn was_turned(disks: [Disk], walls: [Wall], given: [Choice], rank: Int, ti
   nothing_to_dodge(disks, rank, choice, timing)
   disk = disks[rank]
   prove not is_free(disks, walls, given, rank, limit_speed(disk.preferred, disk.top_speed), timing)
-  if all_keep_clear(disks, given, rank, timing) {
-    prove every other in 0..disks.size {
-      if has_room(disks, walls, rank, other, timing) {
-        hits_nobody(disks, given, rank, choice.velocity, timing)
-      }
-    } by {
-      prove choice.is_safe
-      prove constraint_from(disk, disks[other], timing).permits(choice.velocity)
-      prove is_expected(disk, choice.velocity, disks[other], timing)
-      a_lone_pair_misses(disks, walls, given, rank, other, choice.velocity, timing)
-    }
-  }
-}
-
-proof fn a_lone_pair_misses(
-  disks: [Disk],
-  walls: [Wall],
-  given: [Choice],
-  at: Int,
-  other: Int,
-  velocity: Vector,
-  timing: Timing,
-) {
-  require 0 <= other < disks.size, is_alone_with(disks, walls, at, other, timing)
-  require all_keep_clear(disks, given, at, timing),
-    is_expected(disks[at], velocity, disks[other], timing)
-  claim hits_nobody(disks, given, at, velocity, timing)
-
-  prove not gives_way(disks[at], disks[at], timing)
 }
 
 proof fn dodging_keeps_the_rules(
@@ -283,7 +223,6 @@ proof fn explained_by_dodges(
   claim if choice.is_safe { has_dodged_all(disks, given, rank, velocity, timing) }
   claim dodges.permit(velocity) or breaks_a_dodge(disks, given, rank, choice, timing)
 
-  prove not gives_way(disk, disk, timing)
   prove every at, other in near.dodged {
     theirs = given[other].velocity
     identical(to_dodge(disks, given, rank, other, timing), some(theirs))
@@ -295,10 +234,6 @@ proof fn explained_by_dodges(
         or breaks_a_dodge(disks, given, rank, choice, timing))
   } by {
     one_dodge(disk, outlook, disks[other], given[other].velocity, choice, timing)
-  }
-
-  prove every other in near.others {
-    has_dodged(disk, velocity, disks[other], given[other].velocity, timing)
   }
 }
 
@@ -379,13 +314,6 @@ proof fn only_walkers_count(
   require is_right(disks, walls, first, rank, choice, timing)
   claim is_right(disks, walls, final, rank, choice, timing)
 
-  prove every other in 0..disks.size {
-    identical(
-      to_dodge(disks, final, rank, other, timing),
-      to_dodge(disks, first, rank, other, timing),
-    )
-  }
-
   same_to_dodge(disks, walls, first, final, rank, choice, timing)
 }
 
@@ -420,7 +348,6 @@ proof fn same_to_dodge(
   }
 
   prove if all_keep_clear(disks, b, rank, timing) { all_keep_clear(disks, a, rank, timing) }
-  prove names_its_neighbors(disks, b, rank, choice, timing)
 }
 
 // Sorting the disks changes nobody's dodges.

@@ -74,9 +74,6 @@ proof fn the_rest_meets_it(joint: HalfPlane, most: F64, new_a: Vector, new_b: Ve
   require fits(new_a, 0.14 * pace), fits(new_b, 0.14 * pace)
   require joint.normal.dot(new_a) >= joint.offset - most, (-joint.normal).dot(new_b) >= most >= 0.0
   claim joint.is_met_by(new_a, new_b, pace)
-
-  difference_adds_up(joint.offset, most, pace)
-  parts_add_up(joint, (joint.offset - most, most), new_a, new_b, pace)
 }
 
 proof fn expected_velocity_meets_it(
@@ -114,7 +111,6 @@ pub proof fn dodging_is_safe(a: Disk, b: Disk, new_a: Vector, new_b: Vector, tim
 
   whole = sweep(a, b, new_a, new_b, timing.horizon)
   pair = Pair { a, b, new_a, new_b, timing, size: 8.0 * whole }
-  prove are_ordinary(a, b)
   sweep_covers(pair)
   prove every time: F64 {
     if 0.0 <= time <= timing.horizon {
@@ -140,7 +136,7 @@ proof fn no_deeper_at(pair: Pair, time: F64) {
   prove identical(pair.apart().length(), norm(pair.apart()))
   if not pair.bounds_overlap() {
     bounds_fall_short(a, b, timing, size)
-    clear_if_out_of_reach(pair, time)
+    clear_if_out_of_reach(pair, time)  // Bounds that don't overlap are out of reach too.
   } else if pair.apart().length() > reach(a, timing) + reach(b, timing) {
     clear_if_out_of_reach(pair, time)
   } else {
@@ -262,14 +258,6 @@ proof fn going_no_deeper_separates(apart: Vector, horizon: F64, size: F64) {
   )
 
   facing_away(apart)
-  shadow_cancels((-(apart / distance)).dot(apart), distance, horizon, size)
-}
-
-proof fn shadow_cancels(shadow: F64, distance: F64, horizon: F64, size: F64) {
-  require 1e-9 <= horizon <= 1e9, 3e-9 <= size <= 1e21, 4e-10 <= distance <= 0.13 * size
-  require near(shadow, -distance, 1e-13 * distance)
-  claim distance + shadow <= 1e-12 * size and 0.0 * horizon + 1e-12 * size == 1e-12 * size
-  claim 0.0 <= 0.5 * (size / horizon)
 }
 
 proof fn whole_part_meets_it(

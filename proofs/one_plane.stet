@@ -98,9 +98,6 @@ proof fn all_the_same_at_rest(plane: HalfPlane, a: Vector, b: Vector, top_speed:
 proof fn no_shadow_at_rest(normal: Vector, v: Vector, top_speed: F64) {
   require top_speed == 0.0, v.max_abs_component() <= top_speed, fits(normal, 1.001)
   claim normal.dot(v) == 0.0
-
-  prove fits(v, top_speed)
-  prove v.x == 0.0 and v.y == 0.0
 }
 
 // One call of `best_velocity`, whose margin goes by `scale`.
@@ -299,7 +296,4 @@ proof fn margin_covers_it(offset: F64, aimed: F64, reached: F64, scale: F64) {
   require offset + relative_margin * scale <= aimed + 3e-13 * scale
   require reached.abs() <= 2.0 * (6.0 * scale), aimed <= reached + 4e-14 * (6.0 * scale)
   claim reached >= offset
-
-  prove offset + 1e-13 * scale <= reached
-  prove offset <= offset + 1e-13 * scale
 }

@@ -71,9 +71,11 @@ fn after_dodging(
   if not has_to_dodge { return first }
   proof was_turned(disks, walls, choices, rank, timing)
 
+  var best = dodging(disks, walls, choices, rank, nearby, near_walls, :present, timing)
+  if not first.is_safe { return best }  // It was boxed in before it dodged anyone.
+
   // A half-plane leads past a walker on one side only, which a wall may block. The dodges that go
   // by a standstill permit stopping, if that misses the walkers.
-  var best = dodging(disks, walls, choices, rank, nearby, near_walls, :present, timing)
   for outlook in [Outlook.preferred, Outlook.standstill] {
     choice = dodging(disks, walls, choices, rank, nearby, near_walls, outlook, timing)
     is_better = not best.is_safe or is_nearer(choice.velocity, best.velocity, disk.preferred)

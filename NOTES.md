@@ -3,7 +3,7 @@
 ## Open questions
 In these notes, a cart is a disk with right of way, and a walker is one without it.
 
-There are none.
+1. **Should a walker that's all but touching a cart count as touching it?** The ticket has one that's apart go by the cart's preferred velocity, so for now any gap counts, however small. A walker that has stopped behind a held-up cart drifts 1e-13 clear within a few steps, and then walks on. The cart is marked for that step and darts aside, and the walker gets up to a step deep.
 
 ## Rules that must always hold
 1. No disk is told to go faster than its top speed.
@@ -36,8 +36,8 @@ The owner has settled these:
 - **A disk whose center is on a wall** is marked and names that wall, which doesn't steer it.
 - **A disk that heads straight at a wall's end keeps to its right,** by 1e-3 radians, as it does for an obstacle. A wall's flat side never leans.
 - **A walker does all of the avoiding or parting for a cart,** which it takes to be moving at its preferred velocity. If they touch or overlap, it goes by the cart's preferred or present velocity, whichever asks more of the walker. Both are limited to top speed. The cart isn't slowed or turned for it, and doesn't name it, except as the next two rules say.
-- **A cart takes on what a walker that's apart is too slow to manage,** and backs out of an obstacle that it overlaps.
-- **A cart dodges any walker that it would hit** within the horizon, or go deeper into, at the velocity that the walker is given. That goes whether or not the cart has been turned, and whether or not either is marked. A cart that can't dodge is marked. A dodge changes no walker's choice.
+- **A cart takes on what a walker that's apart is too slow to manage.** It avoids an obstacle in its way, and backs out of one that it overlaps.
+- **A cart dodges any walker that it would hit** within the horizon, or go deeper into, at the velocity that the walker is given. That goes whether or not the cart has been turned, and whether or not either is marked. A cart that can't dodge is marked. A dodge changes no walker's choice. Where stopping won't do, a cart may be marked though some other velocity would miss.
 - **Two carts share the effort as two walkers do.** If every disk has right of way, each answer is the same as if none had.
 - **Right of way changes no prediction,** nothing that a wall asks, and nothing between disks that share a center.
 
@@ -57,5 +57,6 @@ These fill in the details:
 - The parting time defaults to the horizon for walls too, and not to the wall horizon. A bad wall horizon is refused by every call that takes a `Timing`, with or without walls.
 - The constraint on a cart from a walker that asks nothing of it is `:out_of_reach`.
 - An obstacle asks nothing of a cart whose preferred velocity misses it, and otherwise asks what it would of a walker.
-- A dodge is a half-plane that touches the velocities that would hit the walker, where their edge is nearest to the cart's present velocity, to its preferred one, or to a standstill. The cart tries each of those for all of its dodges together, and takes the safe answer that's nearest to its preferred velocity. If none is safe, its dodges go by its present velocity. For a walker that it touches or overlaps, the dodge is only to go no deeper.
+- A dodge is a half-plane that touches the velocities that would hit the walker, where their edge is nearest to the cart's present velocity, to its preferred one, or to a standstill. The cart tries each of those for all of its dodges together, and takes the safe answer that's nearest to its preferred velocity. If none is safe, or it was marked before it dodged, its dodges go by its present velocity. For a walker that it touches or overlaps, the dodge is only to go no deeper.
 - A cart dodges all of the walkers that its choice would hit, and then all that its new choice would hit, until there are no more. Going 5e-12 of their distance deep isn't a hit.
+- An obstacle that has right of way can't dodge, so it's marked if a walker would hit it.

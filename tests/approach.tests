@@ -1,26 +1,27 @@
 import sidestep { Approach, Collision, Disk, closest_approach, collision_courses }
 import vectors { vec2 }
 import ./scenes {
-  Count, Layout, extreme_scene, gap_after, least_gap, random_crowd, scenes_of, walker,
+  Count, Layout, extreme_scene, gap_after, least_gap, new_disk, random_crowd, scenes_of,
 }
 
 test "disks that meet head-on touch before their centers do" {
-  expect closest_approach(walker(0.0, 0.0, 1.0), walker(10.0, 0.0, -1.0))
-    == Approach { time: 5.0, gap: -2.0, contact: 4.0 }
+  a = new_disk(velocity: vec2(1.0, 0.0), radius: 1.0)
+  b = new_disk(at: vec2(10.0, 0.0), velocity: vec2(-1.0, 0.0), radius: 1.0)
+  expect closest_approach(a, b) == Approach { time: 5.0, gap: -2.0, contact: 4.0 }
 }
 
 test "a graze is a contact, and a near miss isn't" {
-  mover = walker(0.0, 0.0, 2.0)
-  expect closest_approach(mover, walker(10.0, 2.0))
+  mover = new_disk(velocity: vec2(2.0, 0.0), radius: 1.0)
+  expect closest_approach(mover, new_disk(at: vec2(10.0, 2.0), radius: 1.0))
     == Approach { time: 5.0, gap: 0.0, contact: 5.0 }
-  expect closest_approach(mover, walker(10.0, 2.5))
+  expect closest_approach(mover, new_disk(at: vec2(10.0, 2.5), radius: 1.0))
     == Approach { time: 5.0, gap: 0.5, contact: none }
 }
 
 test "a point that heads straight for another hits it" {
-  point = Disk { ..walker(0.0, 0.0, 1.0, 3.0), radius: 0.0 }
+  point = new_disk(velocity: vec2(1.0, 3.0), radius: 0.0)
   time = F64(each(1..10))
-  target = Disk { ..walker(time, 3.0 * time), radius: 0.0 }
+  target = new_disk(at: vec2(time, 3.0 * time), radius: 0.0)
   expect closest_approach(point, target).contact is some(found) and (found - time).abs() < 1e-12
   expect collision_courses([point, target], 10.0).size == 1
 }
@@ -30,22 +31,22 @@ test "a graze in whole numbers is exact, in any direction" (m: i8, n: i8, time: 
   (p, q) = (F64(m), F64(n))
   velocity = vec2(p * p - q * q, 2.0 * p * q)
   radius = (p * p + q * q) * F64(aside).abs() / 2.0
-  mover = Disk { ..walker(0.0, 0.0), velocity, radius }
+  mover = new_disk(velocity: velocity, radius: radius)
   position = velocity * (F64(time) + 1.0) + velocity.perpendicular() * F64(aside)
-  approach = closest_approach(mover, Disk { ..walker(0.0, 0.0), position, radius })
+  approach = closest_approach(mover, new_disk(at: position, radius: radius))
   expect approach.gap == 0.0 and approach.contact == approach.time
 }
 
 test "disks that aren't closing in are closest now" {
-  expect closest_approach(walker(0.0, 0.0, each(0.0, -1.0, 1e-200)), walker(5.0, 0.0))
+  mover = new_disk(velocity: vec2(each(0.0, -1.0, 1e-200), 0.0), radius: 1.0)
+  expect closest_approach(mover, new_disk(at: vec2(5.0, 0.0), radius: 1.0))
     == Approach { time: 0.0, gap: 3.0, contact: none }
 }
 
 test "disks that overlap are in contact now, whichever way they're going" {
-  expect closest_approach(
-    walker(0.0, 0.0, each(-1.0, 0.0, 1.0)),
-    walker(each(0.0, 2.0), 0.0),
-  ).contact == 0.0
+  mover = new_disk(velocity: vec2(each(-1.0, 0.0, 1.0), 0.0), radius: 1.0)
+  expect closest_approach(mover, new_disk(at: vec2(each(0.0, 2.0), 0.0), radius: 1.0)).contact
+    == 0.0
 }
 
 test "a prediction agrees with moving the disks" (seed: u32) {
@@ -82,7 +83,7 @@ test "a prediction is right in other settings" (seed: u32, layout: Layout) {
 
 test "a number that can't be used is refused by name" {
   bad = each(F64.nan(), F64.infinity(), -1e51, 1e51)
-  good = walker(0.0, 0.0)
+  good = new_disk(radius: 1.0)
   vector = each(vec2(bad, 0.0), vec2(0.0, bad))
   expect closest_approach(Disk { ..good, position: vector }, good) fails :disk(0, :position)
   expect closest_approach(good, Disk { ..good, velocity: vector }) fails :disk(1, :velocity)
@@ -96,13 +97,18 @@ test "a number that can't be used is refused by name" {
 expect "{sidestep.BadInput.disk(3, :radius)}" == "disk 3: radius must be from 0 to 1e50"
 
 test "collision courses come soonest first, up to and including the horizon" {
-  disks = [walker(0.0, 0.0, 1.0), walker(10.0, 0.0), walker(5.0, 0.0), walker(0.0, 9.0)]
+  disks = [
+    new_disk(velocity: vec2(1.0, 0.0), radius: 1.0),
+    new_disk(at: vec2(10.0, 0.0), radius: 1.0),
+    new_disk(at: vec2(5.0, 0.0), radius: 1.0),
+    new_disk(at: vec2(0.0, 9.0), radius: 1.0),
+  ]
   soon = Collision { first: 0, second: 2, time: 3.0 }
   expect collision_courses(disks, 7.9) == [soon]
   expect collision_courses(disks, 8.0) == [soon, Collision { first: 0, second: 1, time: 8.0 }]
   expect collision_courses([], 1.0) == []
   expect collision_courses(disks, -1.0) fails :horizon
-  expect collision_courses([walker(F64.nan(), 0.0)], 1.0) fails :disk(0, :position)
+  expect collision_courses([new_disk(at: vec2(F64.nan(), 0.0))], 1.0) fails :disk(0, :position)
 }
 
 test "collision courses are those that trying every pair finds" (seed: u32, is_rounded: Bool) {
@@ -125,7 +131,7 @@ test "no course is missed in other settings" (seed: u32, count: Count, layout: L
 }
 
 test "points too close for their distance to be measured are listed, as they're predicted" {
-  points = [0.0, 1e-170].map(x => Disk { ..walker(x, 0.0), radius: 0.0 })
+  points = [0.0, 1e-170].map(x => new_disk(at: vec2(x, 0.0), radius: 0.0))
   expect_every_pair_listed(points, 1.0)
 }
 

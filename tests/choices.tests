@@ -4,8 +4,8 @@ import sidestep {
 }
 import vectors { vec2 }
 import ./scenes {
-  Count, Layout, Scene, crowd_of, extreme_scene, gap_after, least_gap, random_crowd, random_vector,
-  scenes_of, walker,
+  Count, Layout, Scene, crowd_of, extreme_scene, gap_after, least_gap, new_disk, random_crowd,
+  random_vector, scenes_of,
 }
 
 const timing = Timing { horizon: 2.0 }
@@ -13,26 +13,31 @@ const timing = Timing { horizon: 2.0 }
 expect choose_velocities([], timing) == []
 expect choose_velocities([], Timing { horizon: 0.0 }) fails :horizon
 
-expect choose_velocities([walker(0.0, 0.0), walker(F64.nan(), 0.0)], timing) fails :disk(
-  1,
-  :position,
-)
+const lost = new_disk(at: vec2(F64.nan(), 0.0))
+expect choose_velocities([new_disk(), lost], timing) fails :disk(1, :position)
 
 test "a disk that's alone is only held to its top speed" {
-  expect choose_velocities([walker(0.0, 0.0, 0.0, 8.0)], timing)
+  expect choose_velocities([new_disk(velocity: vec2(0.0, 8.0), radius: 1.0)], timing)
     == [Choice { velocity: vec2(0.0, 2.0), is_safe: true, constrained_by: [] }]
 }
 
 test "a choice names the neighbor in its way, and not the one that's merely near" {
-  eager = Disk { ..walker(0.0, 0.0), preferred: vec2(2.0, 0.0) }
-  choice = choose_velocities([walker(-3.0, 0.0), eager, walker(6.0, 0.0)], timing)[1]
+  eager = new_disk(preferred: vec2(2.0, 0.0), radius: 1.0)
+  behind = new_disk(at: vec2(-3.0, 0.0), radius: 1.0)
+  ahead = new_disk(at: vec2(6.0, 0.0), radius: 1.0)
+  choice = choose_velocities([behind, eager, ahead], timing)[1]
   expect choice.is_safe and choice.constrained_by == [2]
   expect (choice.velocity - vec2(1.0, 0.0)).length() < 1e-9
 }
 
 test "a disk that's squeezed is marked, and those that can back off aren't" {
-  choices =
-    choose_velocities([walker(-1.5, 0.0), walker(0.0, 0.0, 0.0, 1.0), walker(1.5, 0.0)], timing)
+  disks = [
+    new_disk(at: vec2(-1.5, 0.0), radius: 1.0),
+    new_disk(velocity: vec2(0.0, 1.0), radius: 1.0),
+    new_disk(at: vec2(1.5, 0.0), radius: 1.0),
+  ]
+
+  choices = choose_velocities(disks, timing)
   expect choices.map(choice => choice.is_safe) == [true, false, true]
   expect choices[1].velocity == vec2(0.0, 1.0) and choices[1].constrained_by == [0, 2]
 }
@@ -46,22 +51,23 @@ test "a disk that's pinched between two posts slips out safely, and names both" 
     outward = vec2(angle.cos(), angle.sin())
     posts = [1.0, -1.0].map(side => {
       position = outward.perpendicular() * side * (2.0 - overlap) - outward * off_center
-      Disk { ..walker(0.0, 0.0), position, top_speed: 0.0 }
+      new_disk(at: position, radius: 1.0, top_speed: 0.0)
     })
 
-    choice = choose_velocities([walker(0.0, 0.0)] + posts, timing)[0]
+    choice = choose_velocities([new_disk(radius: 1.0)] + posts, timing)[0]
     expect choice.is_safe and choice.constrained_by == [1, 2]
     expect (choice.velocity * off_center / overlap - outward).length() < 0.1
   }
 }
 
 test "a wall of overlapping posts stands still, and isn't marked" {
-  posts = List.filled_by(4, i => Disk { ..walker(F64(i), 0.0), top_speed: 0.0 })
+  posts = List.filled_by(4, i => new_disk(at: vec2(F64(i), 0.0), radius: 1.0, top_speed: 0.0))
   expect choose_velocities(posts, timing).all(c => c.is_safe and c.velocity == vec2(0.0, 0.0))
 }
 
 test "identical disks are all marked, and go different ways" {
-  choices = choose_velocities(List.filled(each(2, 3, 20), walker(4.0, 4.0)), timing)
+  stack = List.filled(each(2, 3, 20), new_disk(at: vec2(4.0, 4.0), radius: 1.0))
+  choices = choose_velocities(stack, timing)
   for i, choice in choices {
     expect not choice.is_safe
     expect choice.constrained_by == List.filled_by(choices.size, j => j).filter(j => j != i)
@@ -70,7 +76,7 @@ test "identical disks are all marked, and go different ways" {
 }
 
 test "a stack fans out evenly, and each disk moves its radius in the parting time" {
-  stack = List.filled(each(2, 3, 7), walker(4.0, 4.0))
+  stack = List.filled(each(2, 3, 7), new_disk(at: vec2(4.0, 4.0), radius: 1.0))
   choices = choose_velocities(stack, Timing { ..timing, parting: 0.8 })
   expect choices.all(choice => (choice.velocity.length() - 1.25).abs() < 1e-9)
   expect choices.sum(choice => choice.velocity.x).abs() < 1e-9
@@ -78,7 +84,7 @@ test "a stack fans out evenly, and each disk moves its radius in the parting tim
 }
 
 test "a stack that wants to walk on still fans out" {
-  disk = Disk { ..walker(4.0, 4.0, 0.0, 1.0), radius: each(1.0, 0.0) }
+  disk = new_disk(at: vec2(4.0, 4.0), velocity: vec2(0.0, 1.0), radius: each(1.0, 0.0))
   choices = choose_velocities(List.filled(each(7, 2), disk), timing)
   for i, choice in choices {
     expect choices[..i].all(other => (other.velocity - choice.velocity).length() > 0.1)
@@ -86,22 +92,22 @@ test "a stack that wants to walk on still fans out" {
 }
 
 test "a stack doesn't fan out into a post" {
-  post = Disk { ..walker(2.1, 0.0), top_speed: 0.0 }
-  disks = [walker(0.0, 0.0), walker(0.0, 0.0), post]
+  post = new_disk(at: vec2(2.1, 0.0), radius: 1.0, top_speed: 0.0)
+  disks = [new_disk(radius: 1.0), new_disk(radius: 1.0), post]
   for i, choice in choose_velocities(disks, Timing { ..timing, parting: 0.1 })[..2] {
     expect least_gap(Disk { ..disks[i], velocity: choice.velocity }, post, timing.horizon) >= 0.0
   }
 }
 
 test "a point at the center of an obstacle gets out in time" {
-  point = Disk { ..walker(4.0, 4.0), radius: 0.0 }
+  point = new_disk(at: vec2(4.0, 4.0), radius: 0.0)
   post = Disk { ..point, radius: 3.0, top_speed: 0.0 }
   velocity = choose_velocities([point, post], timing)[0].velocity
   expect gap_after(Disk { ..point, velocity }, post, timing.horizon).abs() < 1e-9
 }
 
 test "obstacles that share a center are marked, and stay put" {
-  post = Disk { ..walker(4.0, 4.0), top_speed: 0.0 }
+  post = new_disk(at: vec2(4.0, 4.0), radius: 1.0, top_speed: 0.0)
   choices = choose_velocities([post, Disk { ..post, radius: 3.0 }], timing)
   expect choices.all(choice => not choice.is_safe and choice.velocity == vec2(0.0, 0.0))
 }
@@ -333,7 +339,9 @@ test "reordering the disks only reorders the choices" (seed: u32, count: Count, 
 
 test "a giant or a sprinter is noticed from across a large crowd" {
   var disks = random_crowd(7, 300, 60.0)
-  disks.push(Disk { ..walker(-200.0, 0.0, 2.0), radius: 150.0 })
-  disks.push(Disk { ..walker(0.0, 200.0, 0.0, -100.0), top_speed: 100.0 })
+  disks.push(new_disk(at: vec2(-200.0, 0.0), velocity: vec2(2.0, 0.0), radius: 150.0))
+  disks.push(
+    new_disk(at: vec2(0.0, 200.0), velocity: vec2(0.0, -100.0), radius: 1.0, top_speed: 100.0)
+  )
   expect_rules_hold(disks, timing)
 }

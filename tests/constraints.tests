@@ -2,7 +2,7 @@ import random
 import sidestep { Disk, HalfPlane, Timing, Vector, choose_velocities, constraint_on }
 import vectors { vec2 }
 import ./scenes {
-  Layout, Scene, gap_after, least_gap, random_crowd, random_vector, scenes_of, walker,
+  Layout, Scene, gap_after, least_gap, new_disk, random_crowd, random_vector, scenes_of,
 }
 
 const timing = Timing { horizon: 4.0 }
@@ -17,44 +17,48 @@ fn rightward_at_most(speed: F64) -> HalfPlane {
 }
 
 test "equals may each use half of the gap between them" {
-  expect plane_on(walker(0.0, 0.0), walker(10.0, 0.0)) == rightward_at_most(1.0)
+  expect plane_on(new_disk(radius: 1.0), new_disk(at: vec2(10.0, 0.0), radius: 1.0))
+    == rightward_at_most(1.0)
 }
 
 test "the faster disk gets the larger share" {
-  fast = Disk { ..walker(10.0, 0.0), top_speed: 6.0 }
-  expect plane_on(walker(0.0, 0.0), fast) == rightward_at_most(0.5)
+  fast = new_disk(at: vec2(10.0, 0.0), radius: 1.0, top_speed: 6.0)
+  expect plane_on(new_disk(radius: 1.0), fast) == rightward_at_most(0.5)
 }
 
 test "a disk that can't move is asked for nothing, even if it was moving" {
-  post = Disk { ..walker(6.0, 0.0, each(0.0, 1.0)), top_speed: 0.0 }
-  expect plane_on(walker(0.0, 0.0), post) == rightward_at_most(1.0)
-  expect plane_on(post, walker(0.0, 0.0, 2.0)).permits(vec2(0.0, 0.0))
+  post =
+    new_disk(at: vec2(6.0, 0.0), velocity: vec2(each(0.0, 1.0), 0.0), radius: 1.0, top_speed: 0.0)
+  expect plane_on(new_disk(radius: 1.0), post) == rightward_at_most(1.0)
+  expect plane_on(post, new_disk(velocity: vec2(2.0, 0.0), radius: 1.0)).permits(vec2(0.0, 0.0))
 }
 
 test "a neighbor counts just as far as both could go at top speed" {
-  expect constraint_on(walker(0.0, 0.0), walker(18.0, 0.0), timing) is :keep_to(_)
-  expect constraint_on(walker(0.0, 0.0), walker(18.001, 0.0), timing) == :out_of_reach
-  expect constraint_on(walker(0.0, 0.0), walker(13.0, 13.0), timing) == :out_of_reach
+  disk = new_disk(radius: 1.0)
+  expect constraint_on(disk, Disk { ..disk, position: vec2(18.0, 0.0) }, timing) is :keep_to(_)
+  expect constraint_on(disk, Disk { ..disk, position: vec2(18.001, 0.0) }, timing) == :out_of_reach
+  expect constraint_on(disk, Disk { ..disk, position: vec2(13.0, 13.0) }, timing) == :out_of_reach
 }
 
 test "disks that overlap have to part in time" {
-  (a, b) = (walker(0.0, 0.0), walker(1.0, 0.0))
+  (a, b) = (new_disk(radius: 1.0), new_disk(at: vec2(1.0, 0.0), radius: 1.0))
   expect plane_on(a, b) == rightward_at_most(-0.125)
   expect plane_on(a, b, Timing { ..timing, parting: 0.5 }) == rightward_at_most(-1.0)
   expect constraint_on(a, a, timing) == :same_center
 }
 
 test "a constraint says which velocities it permits" {
-  (disk, slow, fast) = (walker(0.0, 0.0), vec2(1.0, 0.0), vec2(1.001, 0.0))
-  ahead = constraint_on(disk, walker(10.0, 0.0), timing)
+  (disk, slow, fast) = (new_disk(radius: 1.0), vec2(1.0, 0.0), vec2(1.001, 0.0))
+  ahead = constraint_on(disk, new_disk(at: vec2(10.0, 0.0), radius: 1.0), timing)
   expect ahead.permits(slow) and not ahead.permits(fast)
-  expect constraint_on(disk, walker(99.0, 0.0), timing).permits(fast)
+  expect constraint_on(disk, new_disk(at: vec2(99.0, 0.0), radius: 1.0), timing).permits(fast)
   expect not constraint_on(disk, disk, timing).permits(slow)
 }
 
 test "disks that meet exactly head-on keep to their right" {
   distance = each(5.0, 9.0)  // The first meets the cone's side, and the second its tip.
-  (a, b) = (walker(0.0, 0.0, 1.0), walker(distance, 0.0, -1.0))
+  a = new_disk(velocity: vec2(1.0, 0.0), radius: 1.0)
+  b = new_disk(at: vec2(distance, 0.0), velocity: vec2(-1.0, 0.0), radius: 1.0)
   expect plane_on(a, b).normal.y < 0.0 and plane_on(b, a).normal.y > 0.0
 }
 
@@ -79,7 +83,8 @@ test "disks that are head-on but for rounding keep to their right" (seed: u32) {
 test "turning a head-on meeting only turns its half-plane" {
   speed = each(1.0, 1.25)
   distance = speed * each(5.0, 8.0, 9.0, 12.0)  // At 8, their centers would meet at the horizon.
-  (a, b) = (walker(0.0, 0.0, speed), walker(distance, 0.0, -speed))
+  a = new_disk(velocity: vec2(speed, 0.0), radius: 1.0)
+  b = new_disk(at: vec2(distance, 0.0), velocity: vec2(-speed, 0.0), radius: 1.0)
   expected = plane_on(a, b)
   for degrees in 0..360 {
     angle = F64(degrees).to_radians()
@@ -114,7 +119,7 @@ fn expect_keep_right(start: Vector, velocity: Vector, arrival: F64) {
 }
 
 test "a time that can't be used is refused" {
-  (a, b) = (walker(0.0, 0.0), walker(5.0, 0.0))
+  (a, b) = (new_disk(radius: 1.0), new_disk(at: vec2(5.0, 0.0), radius: 1.0))
   bad = each(0.0, -1.0, 1e-51, 1e51, F64.nan())
   expect constraint_on(a, b, Timing { horizon: bad }) fails :horizon
   expect constraint_on(a, b, Timing { horizon: 1.0, parting: bad }) fails :parting
@@ -223,12 +228,13 @@ test "effort is shared by top speed, as far as each can manage, and none is wast
 }
 
 test "small disks that would just miss each other may keep to their left" {
-  a = Disk { ..walker(0.0, 1e-6, 1.0), radius: 1e-7 }
-  b = Disk { ..walker(5.0, 0.0, -1.0), radius: 1e-7 }
+  a = new_disk(at: vec2(0.0, 1e-6), velocity: vec2(1.0, 0.0), radius: 1e-7)
+  b = new_disk(at: vec2(5.0, 0.0), velocity: vec2(-1.0, 0.0), radius: 1e-7)
   expect plane_on(a, b).permits(a.velocity) and plane_on(b, a).permits(b.velocity)
 }
 
 test "centers are the same just when they're within 1e-100" {
-  expect constraint_on(walker(0.0, 0.0), walker(0.0, 0.9e-100), timing) == :same_center
-  expect constraint_on(walker(0.0, 0.0), walker(0.0, 1.1e-100), timing) is :keep_to(_)
+  disk = new_disk(radius: 1.0)
+  expect constraint_on(disk, Disk { ..disk, position: vec2(0.0, 0.9e-100) }, timing) == :same_center
+  expect constraint_on(disk, Disk { ..disk, position: vec2(0.0, 1.1e-100) }, timing) is :keep_to(_)
 }

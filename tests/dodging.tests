@@ -7,14 +7,14 @@ import sidestep {
 }
 import vectors { vec2 }
 import ./scenes {
-  Count, Layout, Scene, cart, deepening, extreme_scene, extreme_walls, gap_after, least_gap, person,
-  pillar, random_vector, robot, run_of, scenes_of, wall, walls_among, with_carts,
+  Count, Layout, Scene, cart, deepening, extreme_scene, extreme_walls, gap_after, least_gap,
+  new_disk, random_vector, run_of, scenes_of, wall, walls_among, with_carts,
 }
 
 const timing = Timing { horizon: 2.0 }
 
 // The shelf turns this cart from (1, 1) to (1, 0.5).
-const turning = cart(robot(1.0, 1.0))
+const turning = cart(new_disk(velocity: vec2(1.0, 1.0)))
 const shelf = wall(-10.0, 1.5, 10.0, 1.5)
 
 fn moved(disks: [Disk], choices: [Choice]) -> List<Disk> {
@@ -22,7 +22,7 @@ fn moved(disks: [Disk], choices: [Choice]) -> List<Disk> {
 }
 
 test "a cart that a wall turns toward a bystander just misses it" {
-  disks = [turning, each(person(2.0, 0.2), pillar(2.0, 0.2))]
+  disks = [turning, new_disk(at: vec2(2.0, 0.2), top_speed: each(2.0, 0.0))]
   choices = choose_velocities(disks, timing, [shelf])
   expect choices[0].is_safe and choices[0].constrained_by == [1] and choices[0].walls == [0]
   expect choices[1] == Choice { velocity: vec2(0.0, 0.0), is_safe: true, constrained_by: [] }
@@ -32,13 +32,22 @@ test "a cart that a wall turns toward a bystander just misses it" {
 }
 
 test "a cart that a wall turns pays no heed to those that it won't hit" {
-  around = [person(-1.1, 0.0), person(0.0, -1.1), person(1.5, -0.5), pillar(3.0, 0.2)]
+  around = [
+    new_disk(at: vec2(-1.1, 0.0)),
+    new_disk(at: vec2(0.0, -1.1)),
+    new_disk(at: vec2(1.5, -0.5)),
+    new_disk(at: vec2(3.0, 0.2), top_speed: 0.0),
+  ]
   expect choose_velocities([turning] + around, timing, [shelf])[0]
     == choose_velocities([turning], timing, [shelf])[0]
 }
 
 test "a cart that swerves for another cart misses the walker beside it" {
-  disks = [cart(robot(1.0, 0.0)), cart(person(3.0, 0.6, -1.0)), person(0.0, -1.1, 1.0)]
+  disks = [
+    cart(new_disk(velocity: vec2(1.0, 0.0))),
+    cart(new_disk(at: vec2(3.0, 0.6), velocity: vec2(-1.0, 0.0))),
+    new_disk(at: vec2(0.0, -1.1), velocity: vec2(1.0, 0.0)),
+  ]
   choices = choose_velocities(disks, timing)
   expect choices.all(choice => choice.is_safe)
   expect choices.map(choice => choice.constrained_by) == [[1, 2], [0], []]
@@ -49,7 +58,12 @@ test "a cart that swerves for another cart misses the walker beside it" {
 
 test "a cart that has to stop in a dead end, with a walker on its heels, is marked" {
   walls = [wall(-5.0, 0.6, 0.6, 0.6), wall(-5.0, -0.6, 0.6, -0.6), wall(0.6, -0.6, 0.6, 0.6)]
-  choices = choose_velocities([cart(robot(1.0, 0.0)), person(-1.2, 0.0, 0.5)], timing, walls)
+  disks = [
+    cart(new_disk(velocity: vec2(1.0, 0.0))),
+    new_disk(at: vec2(-1.2, 0.0), velocity: vec2(0.5, 0.0)),
+  ]
+
+  choices = choose_velocities(disks, timing, walls)
   expect not choices[0].is_safe and choices[0].constrained_by == [1]
   expect choices[1] == Choice { velocity: vec2(0.5, 0.0), is_safe: true, constrained_by: [] }
 }
@@ -67,28 +81,28 @@ fn dead_end(x: F64) -> List<Wall> {
 }
 
 test "a cart stops short of a walker that's cornered" {
-  disks = [cart(robot(1.0, 0.0)), person(1.1, 0.0)]
+  disks = [cart(new_disk(velocity: vec2(1.0, 0.0))), new_disk(at: vec2(1.1, 0.0))]
   choices = choose_velocities(disks, timing, dead_end(1.6))
   expect not choices[1].is_safe and is_near(choices[1].velocity, 0.0, 0.05)
   expect gets_by(disks, choices) and choices[0].constrained_by == [1]
 }
 
 test "a cart doesn't run over a walker in a dead end" {
-  disks = [cart(robot(1.0, 0.0)), person(3.0, 0.0)]
+  disks = [cart(new_disk(velocity: vec2(1.0, 0.0))), new_disk(at: vec2(3.0, 0.0))]
   for now in run_of(disks, Timing { ..timing, parting: 0.1 }, dead_end(5.0), 100) {
     expect gap_after(now[0], now[1], 0.0) >= -0.01
   }
 }
 
 test "a cart that a wall turns doesn't push into a walker that it touches" {
-  disks = [Disk { ..turning, velocity: vec2(0.0, 0.0) }, person(0.6, -0.8)]
+  disks = [Disk { ..turning, velocity: vec2(0.0, 0.0) }, new_disk(at: vec2(0.6, -0.8))]
   choices = choose_velocities(disks, timing, [wall(-10.0, 0.5, 10.0, 0.5)])
   expect choices.all(choice => choice.is_safe and is_near(choice.velocity, 0.0, 0.0))
   expect choices[0].constrained_by == [1] and choices[0].walls == [0]
 }
 
 test "a cart keeps pace with a slower walker that it touches" {
-  disks = [cart(robot(1.5, 0.0)), Disk { ..person(1.0, 0.0), top_speed: 1.0 }]
+  disks = [cart(new_disk(velocity: vec2(1.5, 0.0))), new_disk(at: vec2(1.0, 0.0), top_speed: 1.0)]
   choices = choose_velocities(disks, Timing { ..timing, parting: 0.1 })
   expect choices.all(choice => is_near(choice.velocity, 1.0, 0.0))
   expect choices[0].is_safe and choices[0].constrained_by == [1] and not choices[1].is_safe
@@ -96,20 +110,14 @@ test "a cart keeps pace with a slower walker that it touches" {
 
 const low_shelf = wall(-10.0, 1.0, 10.0, 1.0)
 
-fn setting_off(x: F64, y: F64) -> Disk { Disk { ..cart(robot(0.0, 0.0)), preferred: vec2(x, y) } }
-
-fn passerby(x: F64, y: F64, speed_x: F64, speed_y: F64) -> Disk {
-  Disk { ..robot(speed_x, speed_y), position: vec2(x, y) }
-}
-
 test "a cart that could wait for a walker neither speeds at it nor backs away" {
   other = each(
-    passerby(3.0, -2.0, 0.0, 1.0),
-    passerby(3.5, -0.5, -0.5, 0.5),
-    passerby(2.5, -0.5, 0.0, 0.5),
+    new_disk(at: vec2(3.0, -2.0), velocity: vec2(0.0, 1.0)),
+    new_disk(at: vec2(3.5, -0.5), velocity: vec2(-0.5, 0.5)),
+    new_disk(at: vec2(2.5, -0.5), velocity: vec2(0.0, 0.5)),
   )
 
-  disks = [setting_off(1.5, 1.0), other]
+  disks = [cart(new_disk(preferred: vec2(1.5, 1.0))), other]
   choices = choose_velocities(disks, timing, [low_shelf])
   expect choices[1].velocity == other.velocity
   expect gets_by(disks, choices) and choices[0].velocity.x >= 0.3
@@ -117,8 +125,8 @@ test "a cart that could wait for a walker neither speeds at it nor backs away" {
 
 // Stopping would do too, but then the walker would have slowed down for nothing.
 test "a cart that can pass ahead of a walker doesn't brake for it" {
-  eager = Disk { ..cart(robot(1.5, 0.0)), preferred: vec2(1.5, 0.5) }
-  disks = [eager, passerby(1.2, -2.0, 0.0, 1.0)]
+  eager = cart(new_disk(velocity: vec2(1.5, 0.0), preferred: vec2(1.5, 0.5)))
+  disks = [eager, new_disk(at: vec2(1.2, -2.0), velocity: vec2(0.0, 1.0))]
   choices = choose_velocities(disks, timing, [wall(-10.0, 0.5, 10.0, 0.5)])
   expect gets_by(disks, choices) and choices[0].constrained_by == [1]
   expect choices[0].velocity.x >= 1.5
@@ -137,12 +145,16 @@ fn expect_same_choice(found: Choice, expected: Choice) {
 }
 
 test "a cart's choice doesn't depend on people a kilometer away, or on where the origin is" {
-  disks = [setting_off(1.0, 1.0), passerby(3.5, -1.0, -1.0, 1.0), person(1.5, -0.5)]
+  disks = [
+    cart(new_disk(preferred: vec2(1.0, 1.0))),
+    new_disk(at: vec2(3.5, -1.0), velocity: vec2(-1.0, 1.0)),
+    new_disk(at: vec2(1.5, -0.5)),
+  ]
   choices = choose_velocities(disks, timing, [low_shelf])
   expect gets_by(disks, choices)
 
   (shift, count) = each((0.0, 14), (-2.0, 0), (2.0, 0))
-  far_off = List.filled_by(count, i => person(0.0, -1000.0 - 10.0 * F64(i)))
+  far_off = List.filled_by(count, i => new_disk(at: vec2(0.0, -1000.0 - 10.0 * F64(i))))
   expect_same_choice(
     choices_elsewhere(disks, [low_shelf], vec2(shift, 0.0), far_off)[0],
     choices[0],
@@ -150,13 +162,13 @@ test "a cart's choice doesn't depend on people a kilometer away, or on where the
 }
 
 test "a stack of carts doesn't fan out into a bystander" {
-  disks = List.filled(2, cart(robot(0.0, 0.0))) + [person(0.6, 0.9)]
+  disks = List.filled(2, cart(new_disk())) + [new_disk(at: vec2(0.6, 0.9))]
   next = moved(disks, choose_velocities(disks, Timing { ..timing, parting: 0.1 }))
   expect next[..2].all(disk => least_gap(disk, next[2], timing.horizon) >= 0.0)
 }
 
 test "a stack of carts doesn't fan out into an obstacle" {
-  disks = List.filled(7, cart(robot(0.0, 0.0))) + [pillar(1.1, 0.0)]
+  disks = List.filled(7, cart(new_disk())) + [new_disk(at: vec2(1.1, 0.0), top_speed: 0.0)]
   next = moved(disks, choose_velocities(disks, Timing { ..timing, parting: 0.1 }))
   expect next[..7].all(disk => least_gap(disk, next[7], timing.horizon) >= 0.0)
 }
@@ -209,7 +221,7 @@ fn constraints_on(index: Int, scene: Scene, walls: [Wall]) -> List<Constraint> {
 
 // A cart beside a wall, with a few walkers and obstacles. Only chance could make a tie here.
 fn aisle(edit rng: random.Rng) -> (Scene, List<Wall>) {
-  eager = setting_off(0.5 + rng.float(), 1.5 * rng.float())
+  eager = cart(new_disk(preferred: vec2(0.5 + rng.float(), 1.5 * rng.float())))
   start = if rng.chance(0.5) {
     eager
   } else {
@@ -219,10 +231,11 @@ fn aisle(edit rng: random.Rng) -> (Scene, List<Wall>) {
   others = List.filled_by(rng.between(1, 6), _ => {
     (place, velocity) =
       (vec2(2.0, -1.5) + random_vector(edit rng, 2.0), random_vector(edit rng, 1.0))
-    Disk {
-      ..passerby(place.x, place.y, velocity.x, velocity.y),
+    new_disk(
+      at: place,
+      velocity: velocity,
       top_speed: if rng.chance(0.2) { 0.0 } else { 2.0 * rng.float() },
-    }
+    )
   })
 
   (Scene { disks: [start] + others, timing }, [low_shelf])
@@ -279,8 +292,10 @@ test "moving a scene, or adding disks that are out of reach, changes no choice" 
     (scene, walls) = aisle(edit rng)
     disks = scene.disks + with_carts(aisle(edit rng).0, seed).disks[1..]
     far_off = List.filled_by(rng.below(40), _ => Disk {
-      ..robot(1.0, 0.0),
-      position: random_vector(edit rng, 1.0).normalize_or_zero() * (100.0 + 900.0 * rng.float()),
+      ..new_disk(
+        at: random_vector(edit rng, 1.0).normalize_or_zero() * (100.0 + 900.0 * rng.float()),
+        velocity: vec2(1.0, 0.0),
+      ),
       has_right_of_way: rng.chance(0.3),
     })
 

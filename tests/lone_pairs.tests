@@ -4,16 +4,12 @@ import random
 import sidestep { Choice, Disk, Timing, Vector, choose_velocities, constraint_on }
 import vectors { vec2 }
 import ./scenes {
-  Layout, Scene, cart, gap_after, least_gap, random_size, random_vector, scenes_of, walker,
+  Layout, Scene, cart, gap_after, least_gap, new_disk, random_size, random_vector, scenes_of,
 }
 
 const timing = Timing { horizon: 2.0 }
 
-fn robot(x: F64, speed: F64, top_speed: F64) -> Disk {
-  Disk { ..walker(x, 0.0, speed), radius: 0.5, top_speed }
-}
-
-const fast = robot(0.0, 3.0, top_speed: 3.0)
+const fast = new_disk(velocity: vec2(3.0, 0.0), top_speed: 3.0)
 
 fn expect_velocities(choices: [Choice], first: Vector, second: Vector) {
   expect (choices[0].velocity - first).length() < 1e-5
@@ -27,13 +23,14 @@ fn asked_of(disk: Disk, other: Disk, when: Timing) -> F64 {
 }
 
 test "a fast disk brakes for one that's already at its top speed" {
-  choices = choose_velocities([fast, robot(1.1, 1.0, top_speed: 1.0)], timing)
+  slow = new_disk(at: vec2(1.1, 0.0), velocity: vec2(1.0, 0.0), top_speed: 1.0)
+  choices = choose_velocities([fast, slow], timing)
   expect choices.all(choice => choice.is_safe)
   expect_velocities(choices, vec2(1.42975, -0.71958), vec2(0.90909, 0.41660))
 }
 
 test "a fast disk and a slow one name each other, in either order" {
-  slow = robot(1.25, 1.0, top_speed: 1.0)
+  slow = new_disk(at: vec2(1.25, 0.0), velocity: vec2(1.0, 0.0), top_speed: 1.0)
   choices = choose_velocities([fast, slow], timing)
   expect_velocities(choices, vec2(1.88, -0.84), vec2(0.8, 0.6))
   for i, choice in choose_velocities([slow, fast], timing) {
@@ -43,20 +40,21 @@ test "a fast disk and a slow one name each other, in either order" {
 }
 
 test "a slow disk that can manage its share keeps it" {
-  choices = choose_velocities([fast, robot(1.25, 0.0, top_speed: 1.0)], timing)
+  choices = choose_velocities([fast, new_disk(at: vec2(1.25, 0.0), top_speed: 1.0)], timing)
   expect choices.all(choice => choice.is_safe)
   expect_velocities(choices, vec2(1.56, -1.08), vec2(0.48, 0.36))
 }
 
 test "a fast disk does the rest of the parting" {
-  slow = robot(0.75, 1.0, top_speed: 1.0)
+  slow = new_disk(at: vec2(0.75, 0.0), velocity: vec2(1.0, 0.0), top_speed: 1.0)
   choices = choose_velocities([fast, slow], Timing { ..timing, parting: 0.5 })
   expect choices.all(choice => choice.is_safe)
   expect_velocities(choices, vec2(0.5, 0.0), vec2(1.0, 0.0))
 }
 
 test "disks that can't part in time are both marked, and fall short by top speed" {
-  (slow, hurried) = (robot(0.5, 1.0, top_speed: 1.0), Timing { ..timing, parting: 0.1 })
+  slow = new_disk(at: vec2(0.5, 0.0), velocity: vec2(1.0, 0.0), top_speed: 1.0)
+  hurried = Timing { ..timing, parting: 0.1 }
   expect asked_of(fast, slow, hurried) == 3.75 and asked_of(slow, fast, hurried) == 1.25
   choices = choose_velocities([fast, slow], hurried)
   expect choices.all(choice => not choice.is_safe)
@@ -64,13 +62,14 @@ test "disks that can't part in time are both marked, and fall short by top speed
 }
 
 test "an obstacle has no share" {
-  choices = choose_velocities([fast, robot(1.25, 0.0, top_speed: 0.0)], timing)
+  choices = choose_velocities([fast, new_disk(at: vec2(1.25, 0.0), top_speed: 0.0)], timing)
   expect choices.all(choice => choice.is_safe)
   expect_velocities(choices, vec2(1.08, -1.44), vec2(0.0, 0.0))
 }
 
 test "a disk that needs all of its top speed to keep pace hands nothing over" {
-  (follower, leader) = (robot(0.0, 1.3, top_speed: 2.5), robot(1.0, 1.3, top_speed: 1.3))
+  follower = new_disk(velocity: vec2(1.3, 0.0), top_speed: 2.5)
+  leader = new_disk(at: vec2(1.0, 0.0), velocity: vec2(1.3, 0.0), top_speed: 1.3)
   expect asked_of(follower, leader, timing) == -1.3 and asked_of(leader, follower, timing) == 1.3
   for choice in choose_velocities([follower, leader], timing) {
     expect choice == Choice { velocity: vec2(1.3, 0.0), is_safe: true, constrained_by: [] }
@@ -191,14 +190,17 @@ test "a lone pair is marked just when it can't part in time" (seed: u32, layout:
 test "disks that can just part in time are both safe, and any later both marked" {
   parting = each(0.125, 0.125 + 1e-16, 0.125 + 1e-14, 0.125 - 2e-17)
   top_speed = each(0.25, 1.0, 2.0, 3.0)
-  disks = [robot(0.0, each(0.0, 1.0, 3.0), 4.0 - top_speed), robot(0.5, each(1.0, -3.0), top_speed)]
+  disks = [
+    new_disk(velocity: vec2(each(0.0, 1.0, 3.0), 0.0), top_speed: 4.0 - top_speed),
+    new_disk(at: vec2(0.5, 0.0), velocity: vec2(each(1.0, -3.0), 0.0), top_speed: top_speed),
+  ]
   choices = choose_velocities(disks, Timing { ..timing, parting })
   expect choices.all(choice => choice.is_safe == (parting >= 0.125))
 }
 
 test "nobody takes on more because a third disk boxes its neighbor in" {
-  pair = [fast, robot(1.25, 0.0, top_speed: 1.0)]
-  post = Disk { ..robot(0.0, 0.0, top_speed: 0.0), position: vec2(2.05, 0.6) }
+  pair = [fast, new_disk(at: vec2(1.25, 0.0), top_speed: 1.0)]
+  post = new_disk(at: vec2(2.05, 0.6), top_speed: 0.0)
   choices = choose_velocities(pair + [post], timing)
   expect not choices[1].is_safe
   expect choices[0] == choose_velocities(pair, timing)[0]
@@ -206,11 +208,11 @@ test "nobody takes on more because a third disk boxes its neighbor in" {
 
 // The leader's share is all of its top speed, and hardly any other velocity rounds the right way.
 test "a disk that can only do its share by carrying on isn't marked" {
-  follower = Disk {
-    ..walker(0.0, 0.0, 13758772.560990129, -19759795.229481224),
+  follower = new_disk(
+    velocity: vec2(13758772.560990129, -19759795.229481224),
     radius: 2.0765680339782105e-8,
     top_speed: 37825785.523195125,
-  }
+  )
 
   leader = Disk {
     position: vec2(1.801640840930414e-7, -2.587444042413434e-7),
@@ -225,8 +227,9 @@ test "a disk that can only do its share by carrying on isn't marked" {
 }
 
 test "a disk that has all but stopped isn't marked beside a post" {
-  arriving = Disk { ..walker(0.0, 0.0, 5.0, 2.0), preferred: vec2(each(1e-170, 1e-300), 0.0) }
-  post = Disk { ..walker(5.0, 2.0), top_speed: 0.0 }
+  arriving =
+    new_disk(velocity: vec2(5.0, 2.0), preferred: vec2(each(1e-170, 1e-300), 0.0), radius: 1.0)
+  post = new_disk(at: vec2(5.0, 2.0), radius: 1.0, top_speed: 0.0)
   choice = choose_velocities([arriving, post], Timing { horizon: 4.0 })[0]
   expect choice.is_safe and choice.constrained_by == [1] and choice.velocity.length() < 1e-150
 }

@@ -6,8 +6,8 @@ import sidestep {
 }
 import vectors { vec2 }
 import ./scenes {
-  Count, Layout, Scene, cart, gap_after, least_gap, person, pillar, robot, run_of, scenes_of, wall,
-  walls_among, with_carts,
+  Count, Layout, Scene, cart, gap_after, least_gap, new_disk, run_of, scenes_of, wall, walls_among,
+  with_carts,
 }
 
 const timing = Timing { horizon: 2.0 }
@@ -22,7 +22,8 @@ fn expect_turned(choice: Choice, velocity: Vector, cause: Int) {
 }
 
 test "a walker does all of the avoiding for a cart" {
-  (a, b) = (cart(robot(1.0, 0.0)), person(3.0, 0.6, -1.0))
+  a = cart(new_disk(velocity: vec2(1.0, 0.0)))
+  b = new_disk(at: vec2(3.0, 0.6), velocity: vec2(-1.0, 0.0))
   choices = choose_velocities([a, b], timing)
   expect choices[0] == unhindered(1.0, 0.0)
   expect_turned(choices[1], vec2(-0.96346, 0.26786), 0)
@@ -35,14 +36,22 @@ test "a walker does all of the avoiding for a cart" {
 }
 
 test "either disk may be the cart" {
-  choices = choose_velocities([robot(1.0, 0.0), cart(person(3.0, 0.6, -1.0))], timing)
+  disks = [
+    new_disk(velocity: vec2(1.0, 0.0)),
+    cart(new_disk(at: vec2(3.0, 0.6), velocity: vec2(-1.0, 0.0))),
+  ]
+
+  choices = choose_velocities(disks, timing)
   expect_turned(choices[0], vec2(0.96346, -0.26786), 1)
   expect choices[1] == unhindered(-1.0, 0.0)
 }
 
 test "two carts share the effort as two walkers do" {
   has_right_of_way = each(false, true)
-  disks = [robot(1.0, 0.0), person(3.0, 0.6, -1.0)].map(disk => Disk { ..disk, has_right_of_way })
+  disks = [
+    new_disk(velocity: vec2(1.0, 0.0)),
+    new_disk(at: vec2(3.0, 0.6), velocity: vec2(-1.0, 0.0)),
+  ].map(disk => Disk { ..disk, has_right_of_way })
   choices = choose_velocities(disks, timing)
   expect_turned(choices[0], vec2(0.98173, -0.13393), 1)
   expect_turned(choices[1], vec2(-0.98173, 0.13393), 0)
@@ -51,7 +60,7 @@ test "two carts share the effort as two walkers do" {
 test "a walker steps aside for a cart that's setting off, as fast as that can go" {
   (wish, speed, aside) =
     each((1.5, 1.5, vec2(0.06394, 0.30302)), (3.0, 2.0, vec2(0.08525, 0.40403)))
-  disks = [Disk { ..cart(robot(0.0, 0.0)), preferred: vec2(wish, 0.0) }, person(2.0, 0.6)]
+  disks = [cart(new_disk(preferred: vec2(wish, 0.0))), new_disk(at: vec2(2.0, 0.6))]
   choices = choose_velocities(disks, timing)
   expect choices[0] == unhindered(speed, 0.0)
   expect_turned(choices[1], aside, 0)
@@ -59,25 +68,25 @@ test "a walker steps aside for a cart that's setting off, as fast as that can go
 }
 
 test "a walker does all of the parting" {
-  disks = [cart(robot(0.0, 0.0)), person(0.75, 0.0)]
+  disks = [cart(new_disk()), new_disk(at: vec2(0.75, 0.0))]
   choices = choose_velocities(disks, Timing { ..timing, parting: 0.5 })
   expect choices[0] == unhindered(0.0, 0.0)
   expect_turned(choices[1], vec2(0.5, 0.0), 0)
 }
 
 test "a walker that can't part in time is marked, and the cart isn't" {
-  disks = [cart(robot(1.0, 0.0)), person(0.75, 0.0)]
+  disks = [cart(new_disk(velocity: vec2(1.0, 0.0))), new_disk(at: vec2(0.75, 0.0))]
   expect choose_velocities(disks, Timing { ..timing, parting: 0.2 }) == [
     unhindered(1.0, 0.0),
     Choice { velocity: vec2(2.0, 0.0), is_safe: false, constrained_by: [0] },
   ]
 }
 
-const held_up = Disk { ..cart(robot(0.0, 0.0)), preferred: vec2(1.0, 0.0) }
+const held_up = cart(new_disk(preferred: vec2(1.0, 0.0)))
+const follower = new_disk(at: vec2(-1.0, 0.0), velocity: vec2(1.0, 0.0))
 const barrier_ahead = wall(0.5, -10.0, 0.5, 10.0)
 
 test "a walker stops behind a cart that's held up" {
-  follower = person(-1.0, 0.0, 1.0)
   choices = choose_velocities([held_up, follower], timing, [barrier_ahead])
   expect choices[0].is_safe and choices[0].velocity.length() < 1e-4
   expect_turned(choices[1], vec2(0.0, 0.0), 0)
@@ -88,26 +97,33 @@ test "a walker stops behind a cart that's held up" {
 
 // Whenever they're apart, it counts on the cart to drive on. So it may get a step deep.
 test "a walker doesn't walk through a cart that's held up" {
-  for now in run_of([held_up, person(-1.0, 0.0, 1.0)], timing, [barrier_ahead], 100) {
+  for now in run_of([held_up, follower], timing, [barrier_ahead], 100) {
     expect gap_after(now[0], now[1], 0.0) > -0.1
   }
 }
 
 test "two walkers open a gap for a cart" {
-  choices = choose_velocities([cart(robot(1.0, 0.0)), person(2.0, 0.8), person(2.0, -0.8)], timing)
+  disks = [
+    cart(new_disk(velocity: vec2(1.0, 0.0))),
+    new_disk(at: vec2(2.0, 0.8)),
+    new_disk(at: vec2(2.0, -0.8)),
+  ]
+
+  choices = choose_velocities(disks, timing)
   expect choices[0] == unhindered(1.0, 0.0)
   expect_turned(choices[1], vec2(0.01042, 0.10156), 0)
   expect_turned(choices[2], vec2(0.01042, -0.10156), 0)
 }
 
 test "a wall doesn't give way to a cart" {
-  choice = choose_velocities([cart(robot(1.0, 1.0))], timing, [wall(-10.0, 1.5, 10.0, 1.5)])[0]
+  shelf = wall(-10.0, 1.5, 10.0, 1.5)
+  choice = choose_velocities([cart(new_disk(velocity: vec2(1.0, 1.0)))], timing, [shelf])[0]
   expect choice.is_safe and choice.walls == [0]
   expect (choice.velocity - vec2(1.0, 0.5)).length() < 1e-4
 }
 
 test "right of way makes no difference between disks that share a center" {
-  (a, b) = (robot(1.0, 0.0), robot(0.0, 1.0))
+  (a, b) = (new_disk(velocity: vec2(1.0, 0.0)), new_disk(velocity: vec2(0.0, 1.0)))
   expect choose_velocities(each([cart(a), b], [a, cart(b)]), timing)
     == choose_velocities([a, b], timing)
   expect constraint_on(cart(a), b, timing) == :same_center
@@ -142,21 +158,22 @@ test "right of way changes no prediction, and nothing that a wall asks" (
 }
 
 test "a cart takes on what a slow walker can't manage" {
-  slow = Disk { ..person(1.25, 0.0), top_speed: 0.5 }
-  choices = choose_velocities([cart(robot(2.0, 0.0)), slow], timing)
+  slow = new_disk(at: vec2(1.25, 0.0), top_speed: 0.5)
+  choices = choose_velocities([cart(new_disk(velocity: vec2(2.0, 0.0))), slow], timing)
   expect_turned(choices[0], vec2(1.12, -0.66), 1)
   expect_turned(choices[1], vec2(0.4, 0.3), 0)
 }
 
 test "a cart avoids an obstacle in its way, or backs out of it, as a walker would" {
-  (disk, obstacle) = (robot(1.0, 0.0), pillar(each(0.75, 1.0, 2.0), 0.0))
+  disk = new_disk(velocity: vec2(1.0, 0.0))
+  obstacle = new_disk(at: vec2(each(0.75, 1.0, 2.0), 0.0), top_speed: 0.0)
   expect choose_velocities(each([cart(disk), obstacle], [disk, cart(obstacle)]), timing)
     == choose_velocities([disk, obstacle], timing)
 }
 
 test "a cart that's setting off isn't slowed for an obstacle that it will miss" {
-  eager = Disk { ..cart(robot(0.0, 0.0)), preferred: vec2(1.5, 0.0) }
-  expect choose_velocities([eager, pillar(2.0, 1.1)], timing)
+  eager = cart(new_disk(preferred: vec2(1.5, 0.0)))
+  expect choose_velocities([eager, new_disk(at: vec2(2.0, 1.1), top_speed: 0.0)], timing)
     == [unhindered(1.5, 0.0), unhindered(0.0, 0.0)]
 }
 

@@ -4,11 +4,19 @@ import random
 import sidestep { Disk, Timing, Vector, Wall, choose_velocities }
 import vectors { vec2 }
 
-// A disk of radius 1 and top speed 2, which would like to keep going as it is.
-pub fn walker(x: F64, y: F64, speed_x: F64 = 0.0, speed_y: F64 = 0.0) -> Disk {
-  velocity = vec2(speed_x, speed_y)
-  Disk { position: vec2(x, y), radius: 1.0, velocity, preferred: velocity, top_speed: 2.0 }
+// A disk would like to keep going as it is, unless it's given a preferred velocity. Label each
+// argument, so that a reader can tell a position from a velocity.
+pub fn new_disk(
+  at: Vector = vec2(0.0, 0.0),
+  velocity: Vector = vec2(0.0, 0.0),
+  preferred: Vector? = none,
+  radius: F64 = 0.5,
+  top_speed: F64 = 2.0,
+) -> Disk {
+  Disk { position: at, radius, velocity, preferred: preferred else velocity, top_speed }
 }
+
+pub fn cart(disk: Disk) -> Disk { Disk { ..disk, has_right_of_way: true } }
 
 pub fn random_vector(edit rng: random.Rng, size: F64) -> Vector {
   vec2(2.0 * rng.float() - 1.0, 2.0 * rng.float() - 1.0) * size
@@ -146,11 +154,6 @@ pub fn deepening(a: Disk, b: Disk, scene: Scene) -> F64 {
   (min(gap_after(a, b, 0.0), 0.0) - least_gap(a, b, scene.timing.horizon)) / scene.meter
 }
 
-// A disk of radius 0.5 and top speed 2 at the origin, which would like to keep going as it is.
-pub fn robot(speed_x: F64, speed_y: F64) -> Disk {
-  Disk { ..walker(0.0, 0.0, speed_x, speed_y), radius: 0.5 }
-}
-
 pub fn wall(x: F64, y: F64, to_x: F64, to_y: F64) -> Wall {
   Wall { start: vec2(x, y), end: vec2(to_x, to_y) }
 }
@@ -210,15 +213,6 @@ pub fn least_gap_to(disk: Disk, barrier: Wall, time: F64) -> F64 {
 
   least - disk.radius
 }
-
-// A robot that stands elsewhere, or goes along the x axis.
-pub fn person(x: F64, y: F64, speed_x: F64 = 0.0) -> Disk {
-  Disk { ..walker(x, y, speed_x), radius: 0.5 }
-}
-
-pub fn pillar(x: F64, y: F64) -> Disk { Disk { ..person(x, y), top_speed: 0.0 } }
-
-pub fn cart(disk: Disk) -> Disk { Disk { ..disk, has_right_of_way: true } }
 
 // Gives right of way to a few of a scene's disks, or to most of them.
 pub fn with_carts(scene: Scene, seed: u32) -> Scene {

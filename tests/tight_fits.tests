@@ -3,15 +3,17 @@
 import random
 import sidestep { Choice, Disk, Timing, Vector, choose_velocities, constraint_on }
 import vectors { vec2 }
-import ./scenes { random_vector, walker }
+import ./scenes { new_disk, random_vector }
 
 const timing = Timing { horizon: 3.0 }
 
-fn post(x: F64, y: F64) -> Disk { Disk { ..walker(x, y), top_speed: 0.0 } }
-
 test "a disk stops for a door that's a hair too narrow, and doesn't back away" {
   half_width = 2.0 - each(1e-13, 1e-12, 1e-11, 1e-9)
-  disks = [walker(0.0, 0.0, 1.0), post(2.0, half_width), post(2.0, -half_width)]
+  disks = [
+    new_disk(velocity: vec2(1.0, 0.0), radius: 1.0),
+    new_disk(at: vec2(2.0, half_width), radius: 1.0, top_speed: 0.0),
+    new_disk(at: vec2(2.0, -half_width), radius: 1.0, top_speed: 0.0),
+  ]
   choice = choose_velocities(disks, timing)[0]
   expect choice.velocity.length() < 1e-8
   expect choice.is_safe and choice.constrained_by == [1, 2]
@@ -23,11 +25,14 @@ fn tiled_crowd(edit rng: random.Rng) -> List<Disk> {
   for column in 0..6 {
     for row in 0..6 {
       if rng.chance(0.4) { continue }
-      disks.push(Disk {
-        ..walker(2.0 * F64(column), 2.0 * F64(row)),
-        preferred: random_vector(edit rng, 1.5),
-        top_speed: if rng.chance(0.3) { 0.0 } else { 0.5 + 2.0 * rng.float() },
-      })
+      disks.push(
+        new_disk(
+          at: vec2(2.0 * F64(column), 2.0 * F64(row)),
+          preferred: random_vector(edit rng, 1.5),
+          radius: 1.0,
+          top_speed: if rng.chance(0.3) { 0.0 } else { 0.5 + 2.0 * rng.float() },
+        )
+      )
     }
   }
 
@@ -60,8 +65,8 @@ test "no choice is further from its wish than a slower one that's permitted" (se
 }
 
 test "a disk at its top speed isn't marked for being touched by one that keeps pace" {
-  follower = Disk { ..walker(0.0, 0.0, 1.3), top_speed: 2.5 }
-  leader = Disk { ..walker(2.0, 0.0, 1.3), top_speed: 1.3 }
+  follower = new_disk(velocity: vec2(1.3, 0.0), radius: 1.0, top_speed: 2.5)
+  leader = new_disk(at: vec2(2.0, 0.0), velocity: vec2(1.3, 0.0), radius: 1.0, top_speed: 1.3)
   for choice in choose_velocities([follower, leader], timing) {
     expect choice == Choice { velocity: vec2(1.3, 0.0), is_safe: true, constrained_by: [] }
   }
@@ -83,9 +88,16 @@ test "disks that keep pace and don't overlap may all carry on" (seed: u32) {
 }
 
 test "a disk that just fits its aisle follows another along it, and isn't marked" {
-  eager = Disk { ..walker(0.0, 0.0), preferred: vec2(1.0, 0.0) }
-  ahead = walker(each(3.0, 4.0, 5.0), each(0.5, 1.0))
-  choice = choose_velocities([eager, post(0.0, 2.0), post(0.0, -2.0), ahead], timing)[0]
+  eager = new_disk(preferred: vec2(1.0, 0.0), radius: 1.0)
+  ahead = new_disk(at: vec2(each(3.0, 4.0, 5.0), each(0.5, 1.0)), radius: 1.0)
+  disks = [
+    eager,
+    new_disk(at: vec2(0.0, 2.0), radius: 1.0, top_speed: 0.0),
+    new_disk(at: vec2(0.0, -2.0), radius: 1.0, top_speed: 0.0),
+    ahead,
+  ]
+
+  choice = choose_velocities(disks, timing)[0]
   expect choice.is_safe and choice.constrained_by == [1, 2, 3]
   expect choice.velocity.x > 0.1 and choice.velocity.y == 0.0
 }

@@ -4,7 +4,7 @@ import math { tau }
 import random
 import sidestep { Disk, Timing, Wall, choose_velocities }
 import vectors { vec2 }
-import ./scenes { cart, gap_after, least_gap_to, person, pillar, random_vector, wall, walker }
+import ./scenes { cart, gap_after, least_gap_to, new_disk, random_vector, wall }
 
 const step = 0.1
 
@@ -23,12 +23,13 @@ test "disks that meet exactly head-on get past each other, or past a post" {
   is_post = each(false, true)
   start = heading * each(2.5, 8.0, 30.0)
   var disks = [
-    Disk { ..walker(0.0, 0.0), preferred: heading },
-    Disk {
-      ..walker(start.x, start.y),
+    new_disk(preferred: heading, radius: 1.0),
+    new_disk(
+      at: start,
       preferred: -heading,
+      radius: 1.0,
       top_speed: if is_post { 0.0 } else { 2.0 },
-    },
+    ),
   ]
 
   for _ in 0..400 {
@@ -40,7 +41,7 @@ test "disks that meet exactly head-on get past each other, or past a post" {
 }
 
 test "disks that start on the same spot spread out" {
-  var disks = List.filled(each(2, 7), walker(0.0, 0.0, 1.0))
+  var disks = List.filled(each(2, 7), new_disk(velocity: vec2(1.0, 0.0), radius: 1.0))
   for _ in 0..100 { _ = take_step(edit disks) }
   for i, a in disks { expect disks[..i].all(b => gap_after(a, b, 0.0) > -1e-6) }
 }
@@ -53,7 +54,7 @@ test "a perfect ring gets across if everyone bears right" {
     vec2(angle.cos(), angle.sin()) * 15.0
   })
 
-  var disks = goals.map(goal => walker(-goal.x, -goal.y))
+  var disks = goals.map(goal => new_disk(at: -goal, radius: 1.0))
   for _ in 0..1200 {
     for i, goal in goals {
       ahead = goal - disks[i].position
@@ -70,7 +71,7 @@ test "a perfect ring gets across if everyone bears right" {
 test "a disk that heads straight at the end of a wall gets past it" {
   heading = each(vec2(1.0, 0.0), vec2(0.0, -1.0), vec2(0.6, 0.8))
   divider = Wall { start: heading * each(1.5, 8.0), end: heading * 12.0 }
-  var disks = [Disk { ..walker(0.0, 0.0), preferred: heading }]
+  var disks = [new_disk(preferred: heading, radius: 1.0)]
   for _ in 0..400 { expect take_step(edit disks, [divider]) }
   expect disks[0].position.dot(heading) > 13.0
 }
@@ -84,7 +85,7 @@ test "a disk that leans on a row of walls slides along it, and doesn't catch on 
   })
 
   // From rest it would start slowly, since the nearest way into the next wall is then ahead of it.
-  var disks = [Disk { ..walker(0.0, 0.0), velocity: along, preferred: along + beside }]
+  var disks = [new_disk(velocity: along, preferred: along + beside, radius: 1.0)]
   for _ in 0..300 { expect take_step(edit disks, walls) }
   expect (disks[0].position - along * 30.0).length() < 1e-3
 }
@@ -102,7 +103,7 @@ test "a crowd at a door is never pressed into the walls" (seed: u32) {
   // They start out overlapping each other, so that many are boxed in.
   var disks = List.filled_by(12, _ => {
     position = (vec2(-4.5, -2.0) + random_vector(edit rng, 2.5)).rotate(turn)
-    Disk { ..walker(0.0, 0.0), position }
+    new_disk(at: position, radius: 1.0)
   })
 
   for _ in 0..60 {
@@ -121,10 +122,10 @@ test "a cart drives straight through an oncoming crowd, on time" (seed: u32) {
   var rng = random.new(seed)
   crowd = List.filled_by(24, i => {
     place = vec2(F64(2 + i / 4), F64(i % 4) - 1.5) * 2.5 + random_vector(edit rng, 0.7)
-    person(place.x, place.y, -1.0)
+    new_disk(at: place, velocity: vec2(-1.0, 0.0))
   })
 
-  var disks = [Disk { ..cart(person(0.0, 0.0)), preferred: vec2(1.2, 0.0) }] + crowd
+  var disks = [cart(new_disk(preferred: vec2(1.2, 0.0)))] + crowd
   for _ in 0..100 {
     _ = take_step(edit disks)
     expect disks[1..].all(other => gap_after(disks[0], other, 0.0) > -1e-9)
@@ -135,8 +136,12 @@ test "a cart drives straight through an oncoming crowd, on time" (seed: u32) {
 
 // Its way around the first leads into the second, and no straight line leads between them.
 test "a cart weaves between staggered obstacles" {
-  eager = Disk { ..cart(person(0.0, 0.0)), preferred: vec2(1.2, -0.2) }
-  var disks = [eager, pillar(0.32, -0.95), pillar(1.75, 0.75)]
+  eager = cart(new_disk(preferred: vec2(1.2, -0.2)))
+  var disks = [
+    eager,
+    new_disk(at: vec2(0.32, -0.95), top_speed: 0.0),
+    new_disk(at: vec2(1.75, 0.75), top_speed: 0.0),
+  ]
   for _ in 0..100 { expect take_step(edit disks) }
   expect disks[0].position.x > 5.0
 }

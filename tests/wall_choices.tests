@@ -5,8 +5,8 @@ import sidestep {
 }
 import vectors { vec2 }
 import ./scenes {
-  Count, Layout, Scene, extreme_scene, extreme_walls, least_gap, least_gap_to, random_vector, robot,
-  scenes_of, wall, walls_among,
+  Count, Layout, Scene, extreme_scene, extreme_walls, least_gap, least_gap_to, new_disk,
+  random_vector, scenes_of, wall, walls_among,
 }
 
 const timing = Timing { horizon: 2.0 }
@@ -26,46 +26,50 @@ fn expect_first(choices: [Choice], expected: Choice) {
 }
 
 test "a disk slows for a wall, unless the wall horizon is short" {
-  shelf = wall(-10.0, 1.5, 10.0, 1.5)
-  expect_first(choose_velocities([robot(1.0, 1.0)], timing, [shelf]), safe(1.0, 0.5, [0]))
+  (disk, shelf) = (new_disk(velocity: vec2(1.0, 1.0)), wall(-10.0, 1.5, 10.0, 1.5))
+  expect_first(choose_velocities([disk], timing, [shelf]), safe(1.0, 0.5, [0]))
 
   brisk = Timing { ..timing, wall_horizon: each(0.5, 0.25) }
-  expect choose_velocities([robot(1.0, 1.0)], brisk, [shelf]) == [safe(1.0, 1.0, [])]
+  expect choose_velocities([disk], brisk, [shelf]) == [safe(1.0, 1.0, [])]
 }
 
 test "a disk that heads into a corner names both walls" {
   walls = [wall(-10.0, 1.5, 10.0, 1.5), wall(1.0, -10.0, 1.0, 10.0)]
-  expect_first(choose_velocities([robot(1.0, 1.0)], timing, walls), safe(0.25, 0.5, [0, 1]))
+  disk = new_disk(velocity: vec2(1.0, 1.0))
+  expect_first(choose_velocities([disk], timing, walls), safe(0.25, 0.5, [0, 1]))
 }
 
 test "a disk goes round a wall's end, and to the right of a wall of no length" {
   (to_y, y) = each((10.0, -0.35503), (0.0, -0.35503), (-10.0, 0.35503))
-  choices = choose_velocities([robot(1.0, 0.0)], timing, [wall(1.3, 0.0, 1.3, to_y)])
+  choices =
+    choose_velocities([new_disk(velocity: vec2(1.0, 0.0))], timing, [wall(1.3, 0.0, 1.3, to_y)])
   expect_first(choices, safe(0.85207, y, [0]))
 }
 
 test "a disk that fits through a door carries on" {
   walls = [wall(1.0, 0.6, 1.0, 5.0), wall(1.0, -0.6, 1.0, -5.0)]
-  expect choose_velocities([robot(1.0, 0.0)], timing, walls) == [safe(1.0, 0.0, [])]
+  expect choose_velocities([new_disk(velocity: vec2(1.0, 0.0))], timing, walls)
+    == [safe(1.0, 0.0, [])]
 }
 
 test "a wall doesn't give way to a neighbor, as an obstacle does" {
-  post = Disk { ..robot(0.0, 0.0), position: vec2(-0.75, 0.0), top_speed: 0.0 }
-  expect choose_velocities([robot(0.0, 1.0), post], hurried, [wall(0.5, -10.0, 0.5, 10.0)])[0]
+  post = new_disk(at: vec2(-0.75, 0.0), top_speed: 0.0)
+  disk = new_disk(velocity: vec2(0.0, 1.0))
+  expect choose_velocities([disk, post], hurried, [wall(0.5, -10.0, 0.5, 10.0)])[0]
     == Choice { ..marked(0.0, 1.0, [0]), constrained_by: [1] }
 
-  disks = [robot(0.0, 1.0), post, Disk { ..post, position: vec2(1.0, 0.0) }]
+  disks = [disk, post, Disk { ..post, position: vec2(1.0, 0.0) }]
   expect choose_velocities(disks, hurried)[0].velocity == vec2(0.25, 1.0)
 }
 
 test "a disk backs out of a wall, but not deeper into another" {
   (above, below) = (wall(-10.0, 0.25, 10.0, 0.25), wall(-10.0, -0.4, 10.0, -0.4))
-  expect_first(choose_velocities([robot(0.0, 0.0)], hurried, [above]), safe(0.0, -0.5, [0]))
-  expect choose_velocities([robot(0.0, 0.0)], hurried, [above, below]) == [marked(0.0, 0.0, [0, 1])]
+  expect_first(choose_velocities([new_disk()], hurried, [above]), safe(0.0, -0.5, [0]))
+  expect choose_velocities([new_disk()], hurried, [above, below]) == [marked(0.0, 0.0, [0, 1])]
 }
 
 test "a wall through a disk's center marks it and doesn't steer it, and leaves an obstacle alone" {
-  (disk, through) = (robot(1.0, 0.0), wall(0.0, -1.0, 0.0, 1.0))
+  (disk, through) = (new_disk(velocity: vec2(1.0, 0.0)), wall(0.0, -1.0, 0.0, 1.0))
   expect choose_velocities([disk], timing, [through]) == [marked(1.0, 0.0, [0])]
   expect choose_velocities([Disk { ..disk, top_speed: 0.0 }], timing, [through])
     == [safe(0.0, 0.0, [])]
@@ -75,7 +79,7 @@ test "a wall through a disk's center marks it and doesn't steer it, and leaves a
 }
 
 test "a wall or a wall horizon that can't be used is refused" {
-  (disks, good) = ([robot(1.0, 0.0)], wall(1.0, 0.0, 1.0, 1.0))
+  (disks, good) = ([new_disk(velocity: vec2(1.0, 0.0))], wall(1.0, 0.0, 1.0, 1.0))
   expect choose_velocities(disks, timing, [good, wall(1.0, F64.nan(), 1.0, 1.0)]) fails :wall(1)
   expect choose_velocities(disks, Timing { ..timing, wall_horizon: 0.0 }, [
     good,
@@ -93,7 +97,7 @@ test "a disk slides either way along a slanted aisle that's too narrow for it" {
     ]
 
     wish = along * speed
-    choices = choose_velocities([robot(wish.x, wish.y)], hurried, walls)
+    choices = choose_velocities([new_disk(velocity: wish)], hurried, walls)
     expect_first(choices, marked(wish.x, wish.y, [0, 1]))
   }
 }

@@ -3,7 +3,7 @@ import random
 import sidestep { Disk, HalfPlane, Timing, Vector, Wall, constraint_on, wall_constraint_on }
 import vectors { vec2 }
 import ./scenes {
-  Layout, Scene, extreme_scene, extreme_walls, least_gap_to, random_size, random_vector, robot,
+  Layout, Scene, extreme_scene, extreme_walls, least_gap_to, new_disk, random_size, random_vector,
   scenes_of, wall, walls_among,
 }
 
@@ -22,14 +22,14 @@ fn heading_at(degrees: Int) -> Vector {
 
 test "a disk may use all of the gap to a wall within the wall horizon" {
   half = each(10.0, 7.0, 1e50)
-  (disk, shelf) = (robot(1.0, 1.0), wall(-half, 1.5, half, 1.5))
+  (disk, shelf) = (new_disk(velocity: vec2(1.0, 1.0)), wall(-half, 1.5, half, 1.5))
   expect plane_on(disk, shelf) == upward_at_most(0.5)
   expect plane_on(disk, shelf, Timing { ..timing, wall_horizon: 0.5 }) == upward_at_most(2.0)
   expect wall_constraint_on(disk, shelf, Timing { ..timing, wall_horizon: 0.25 }) == :out_of_reach
 }
 
 test "a disk that touches or overlaps a wall has to be clear by the parting time" {
-  (disk, shelf) = (robot(0.0, 0.0), wall(each(-10.0, 0.0), 0.25, 10.0, 0.25))
+  (disk, shelf) = (new_disk(), wall(each(-10.0, 0.0), 0.25, 10.0, 0.25))
   expect plane_on(disk, shelf, Timing { ..timing, parting: 0.5 }) == upward_at_most(-0.5)
   expect plane_on(disk, shelf, Timing { ..timing, wall_horizon: 0.5 }) == upward_at_most(-0.125)
   expect plane_on(disk, wall(-10.0, 0.5, 10.0, 0.5)) == upward_at_most(0.0)
@@ -37,9 +37,9 @@ test "a disk that touches or overlaps a wall has to be clear by the parting time
 
 test "a center that's on a wall has no side, and an obstacle is asked for nothing" {
   through = each(wall(0.0, -1.0, 0.0, 1.0), wall(-1.0, -3.0, 2.0, 6.0), wall(0.0, 0.0, 1.0, 1.0))
-  expect wall_constraint_on(robot(1.0, 0.0), through, timing) == :same_center
+  expect wall_constraint_on(new_disk(velocity: vec2(1.0, 0.0)), through, timing) == :same_center
   for barrier in [through, wall(0.25, -1.0, 0.25, 1.0)] {
-    expect wall_constraint_on(Disk { ..robot(1.0, 0.0), top_speed: 0.0 }, barrier, timing)
+    expect wall_constraint_on(new_disk(velocity: vec2(1.0, 0.0), top_speed: 0.0), barrier, timing)
       == :out_of_reach
   }
 }
@@ -48,7 +48,7 @@ test "a tie between the two ways around a wall goes to the right, in any directi
   for degrees in 0..360 {
     ahead = heading_at(degrees)
     (middle, half) = (ahead, ahead.perpendicular() * 0.3)
-    disk = robot(1.9 * ahead.x, 1.9 * ahead.y)
+    disk = new_disk(velocity: ahead * 1.9)
     expect ahead.cross(plane_on(disk, Wall { start: middle - half, end: middle + half }).normal)
       < -0.5
   }
@@ -57,7 +57,7 @@ test "a tie between the two ways around a wall goes to the right, in any directi
 test "a disk leans right of an end that's dead ahead, and not of a flat side" {
   for degrees in 0..360 {
     ahead = heading_at(degrees)
-    disk = robot(ahead.x, ahead.y)
+    disk = new_disk(velocity: ahead)
     divider = Wall { start: ahead * 2.25, end: ahead * 9.0 }
     expect (ahead.cross(plane_on(disk, divider).normal) + 1e-3).abs() < 1e-6
 
@@ -67,7 +67,7 @@ test "a disk leans right of an end that's dead ahead, and not of a flat side" {
 }
 
 test "a wall or a wall horizon that can't be used is refused" {
-  (disk, good) = (robot(1.0, 0.0), wall(1.0, 0.0, 1.0, 1.0))
+  (disk, good) = (new_disk(velocity: vec2(1.0, 0.0)), wall(1.0, 0.0, 1.0, 1.0))
   when = Timing { ..timing, wall_horizon: each(0.0, -1.0, 1e-51, 1e51, F64.nan()) }
   expect wall_constraint_on(disk, good, when) fails :wall_horizon
   expect wall_constraint_on(disk, wall(1.0, 0.0, F64.nan(), 1.0), timing) fails :wall(0)
@@ -147,7 +147,7 @@ fn expect_right_when_all_but_touching(seed: u32) {
   var rng = random.new(seed)
   for _ in 0..100 {
     along = random_vector(edit rng, 1.0).normalize_or_zero()
-    disk = Disk { ..robot(0.0, 0.0), velocity: random_vector(edit rng, 2.0) }
+    disk = new_disk(velocity: random_vector(edit rng, 2.0))
     start = along.perpendicular() * (0.5 + rng.normal() * random_size(edit rng, -18.0, -8.0))
       + along * rng.normal() * random_size(edit rng, -12.0, 0.0)
     barrier = Wall { start, end: start + along * random_size(edit rng, -3.0, 2.0) }
@@ -173,7 +173,7 @@ test "a disk that would graze a wall from just short of its end keeps that way o
 test "a wall that runs on for ever acts like one that's merely long" (seed: u32) {
   var rng = random.new(seed)
   for _ in 0..100 {
-    disk = Disk { ..robot(0.0, 0.0), velocity: random_vector(edit rng, 2.0) }
+    disk = new_disk(velocity: random_vector(edit rng, 2.0))
     start = random_vector(edit rng, 3.0)
     along = [vec2(1.0, 0.0), vec2(0.0, -1.0), start.normalize_or_zero()][rng.below(3)]
     long = plane_on(disk, Wall { start, end: start + along * 1e8 })

@@ -1,4 +1,4 @@
-import ./tests/scenes { Layout, Scene, deepening, scenes_of, walls_among, with_carts }
+import ./tests/scenes { Layout, Scene, deepening, moved, scenes_of, walls_among, with_carts }
 
 // Disks that touch may close in by too little for their gap to show it.
 fn runs_into(a: Disk, b: Disk, scene: Scene) -> Bool {
@@ -13,7 +13,7 @@ fn expect_no_needless_dodge(seed: u32, layout: Layout) {
     scene = with_carts(plain, seed)
     (disks, walls, timing) = (scene.disks, walls_among(scene, seed), scene.timing)
     first = first_choices(disks, walls, Site.of(disks, walls, timing), timing)
-    rash = List.filled_by(disks.size, i => Disk { ..disks[i], velocity: first[i].velocity })
+    rash = moved(disks, first)
     for i, choice in choices_in_order(disks, walls, timing) {
       if choice == first[i] { continue }
       expect disks[i].has_right_of_way

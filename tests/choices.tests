@@ -4,8 +4,8 @@ import sidestep {
 }
 import vectors { vec2 }
 import ./scenes {
-  Count, Layout, Scene, crowd_of, extreme_scene, gap_after, least_gap, new_disk, random_crowd,
-  random_vector, scenes_of,
+  Count, Layout, Scene, crowd_of, extreme_scene, gap_after, least_gap, moved, new_disk,
+  random_crowd, random_vector, scenes_of, slowed,
 }
 
 const timing = Timing { horizon: 2.0 }
@@ -154,11 +154,10 @@ test "the rules hold at the ends of the range" (seed: u32) {
 
 // Returns the disks that are called safe, with their new velocities.
 fn safe_disks(scene: Scene) -> List<Disk> {
+  choices = choose_velocities(scene.disks, scene.timing)
   var safe = List<Disk>()
-  for i, choice in choose_velocities(scene.disks, scene.timing) {
-    if choice.is_safe {
-      safe.push(Disk { ..scene.disks[i], velocity: choice.velocity })
-    }
+  for i, disk in moved(scene.disks, choices) {
+    if choices[i].is_safe { safe.push(disk) }
   }
 
   safe
@@ -297,7 +296,7 @@ fn expect_right_names(scene: Scene, index: Int, choice: Choice) {
   speed = choice.velocity.length()
 
   // A wish that's granted may happen to lie on an edge, which then had no say.
-  wish = disk.preferred.normalize_or_zero() * min(disk.preferred.length(), disk.top_speed)
+  wish = slowed(disk.preferred, disk.top_speed)
   was_turned = (choice.velocity - wish).length() > 1e-14 * speed
   for j, other in scene.disks {
     if j == index { continue }

@@ -2,7 +2,7 @@ import random
 import sidestep { Disk, HalfPlane, Timing, Vector, choose_velocities, constraint_on }
 import vectors { vec2 }
 import ./scenes {
-  Layout, Scene, gap_after, least_gap, new_disk, random_crowd, random_vector, scenes_of,
+  Layout, Scene, gap_after, least_gap, new_disk, random_crowd, random_vector, scenes_of, slowed,
 }
 
 const timing = Timing { horizon: 4.0 }
@@ -177,11 +177,6 @@ test "a disk is out of reach just when a charge by both falls short" (seed: u32,
   }
 }
 
-fn slowed(disk: Disk) -> Disk {
-  speed = min(disk.velocity.length(), disk.top_speed)
-  Disk { ..disk, velocity: disk.velocity.normalize_or_zero() * speed }
-}
-
 // What `a` should be asked for along its normal, if the pair needs `needed` between them and its
 // share would be `fair`.
 fn part_for(a: Disk, b: Disk, fair: F64, needed: F64) -> F64 {
@@ -195,7 +190,7 @@ fn part_for(a: Disk, b: Disk, fair: F64, needed: F64) -> F64 {
 fn expect_fair_and_no_stricter_than_needed(a: Disk, b: Disk, scene: Scene) {
   when = scene.timing
   (on_a, on_b) = (plane_on(a, b, when), plane_on(b, a, when))
-  (from_a, from_b) = (slowed(a).velocity, slowed(b).velocity)
+  (from_a, from_b) = (slowed(a.velocity, a.top_speed), slowed(b.velocity, b.top_speed))
   change = on_a.violation(from_a) + on_b.violation(from_b)
   share = a.top_speed / (a.top_speed + b.top_speed)
   fair = on_a.normal.dot(from_a) + share * change
@@ -205,7 +200,8 @@ fn expect_fair_and_no_stricter_than_needed(a: Disk, b: Disk, scene: Scene) {
   next_b = Disk { ..b, velocity: moved_onto(on_b, from_b) }
   if gap_after(a, b, 0.0) > 1e-9 * scene.meter {
     expect least_gap(next_a, next_b, when.horizon).abs() < 1e-4 * scene.meter
-    if least_gap(slowed(a), slowed(b), when.horizon) > 1e-6 * scene.meter { expect change < 0.0 }
+    (now_a, now_b) = (Disk { ..a, velocity: from_a }, Disk { ..b, velocity: from_b })
+    if least_gap(now_a, now_b, when.horizon) > 1e-6 * scene.meter { expect change < 0.0 }
   } else if gap_after(a, b, 0.0) < -1e-9 * scene.meter {
     parted = on_a.normal.dot(next_a.velocity - next_b.velocity) * (when.parting else when.horizon)
     expect (gap_after(a, b, 0.0) + parted).abs() < 1e-9 * scene.meter

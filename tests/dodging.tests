@@ -7,8 +7,8 @@ import sidestep {
 }
 import vectors { vec2 }
 import ./scenes {
-  Count, Layout, Scene, cart, deepening, extreme_scene, extreme_walls, gap_after, least_gap,
-  new_disk, random_vector, run_of, scenes_of, wall, walls_among, with_carts,
+  Count, Layout, Scene, cart, deepening, extreme_scene, extreme_walls, gap_after, least_gap, moved,
+  new_disk, random_vector, scenes_of, take_step, wall, walls_among, with_carts,
 }
 
 const timing = Timing { horizon: 2.0 }
@@ -16,10 +16,6 @@ const timing = Timing { horizon: 2.0 }
 // The shelf turns this cart from (1, 1) to (1, 0.5).
 const turning = cart(new_disk(velocity: vec2(1.0, 1.0)))
 const shelf = wall(-10.0, 1.5, 10.0, 1.5)
-
-fn moved(disks: [Disk], choices: [Choice]) -> List<Disk> {
-  List.filled_by(disks.size, i => Disk { ..disks[i], velocity: choices[i].velocity })
-}
 
 test "a cart that a wall turns toward a bystander just misses it" {
   disks = [turning, new_disk(at: vec2(2.0, 0.2), top_speed: each(2.0, 0.0))]
@@ -88,9 +84,10 @@ test "a cart stops short of a walker that's cornered" {
 }
 
 test "a cart doesn't run over a walker in a dead end" {
-  disks = [cart(new_disk(velocity: vec2(1.0, 0.0))), new_disk(at: vec2(3.0, 0.0))]
-  for now in run_of(disks, Timing { ..timing, parting: 0.1 }, dead_end(5.0), 100) {
-    expect gap_after(now[0], now[1], 0.0) >= -0.01
+  var disks = [cart(new_disk(velocity: vec2(1.0, 0.0))), new_disk(at: vec2(3.0, 0.0))]
+  for _ in 0..100 {
+    _ = take_step(edit disks, Timing { ..timing, parting: 0.1 }, dead_end(5.0))
+    expect gap_after(disks[0], disks[1], 0.0) >= -0.01
   }
 }
 

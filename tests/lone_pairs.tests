@@ -4,7 +4,7 @@ import random
 import sidestep { Choice, Disk, Timing, Vector, choose_velocities, constraint_on }
 import vectors { vec2 }
 import ./scenes {
-  Layout, Scene, cart, gap_after, least_gap, new_disk, random_size, random_vector, scenes_of,
+  Layout, Scene, cart, gap_after, least_gap, moved, new_disk, random_size, random_vector, scenes_of,
 }
 
 const timing = Timing { horizon: 2.0 }
@@ -117,9 +117,9 @@ fn expect_no_collision(disks: [Disk], when: Timing, meter: F64) {
   choices = choose_velocities(disks, when)
   expect choices.all(choice => choice.is_safe)
 
-  moved = [0, 1].map(i => Disk { ..disks[i], velocity: choices[i].velocity })
-  travel = (disks + moved).sum(disk => disk.velocity.length()) * when.horizon
-  expect least_gap(moved[0], moved[1], when.horizon) > -1e-14 * (meter + travel)
+  next = moved(disks, choices)
+  travel = (disks + next).sum(disk => disk.velocity.length()) * when.horizon
+  expect least_gap(next[0], next[1], when.horizon) > -1e-14 * (meter + travel)
 }
 
 test "two disks that are apart and alone are both safe, and don't collide" (seed: u32) {

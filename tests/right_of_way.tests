@@ -6,8 +6,8 @@ import sidestep {
 }
 import vectors { vec2 }
 import ./scenes {
-  Count, Layout, Scene, cart, gap_after, least_gap, new_disk, run_of, scenes_of, wall, walls_among,
-  with_carts,
+  Count, Layout, Scene, cart, gap_after, least_gap, new_disk, scenes_of, slowed, take_step, wall,
+  walls_among, with_carts,
 }
 
 const timing = Timing { horizon: 2.0 }
@@ -97,8 +97,10 @@ test "a walker stops behind a cart that's held up" {
 
 // Whenever they're apart, it counts on the cart to drive on. So it may get a step deep.
 test "a walker doesn't walk through a cart that's held up" {
-  for now in run_of([held_up, follower], timing, [barrier_ahead], 100) {
-    expect gap_after(now[0], now[1], 0.0) > -0.1
+  var disks = [held_up, follower]
+  for _ in 0..100 {
+    _ = take_step(edit disks, timing, [barrier_ahead])
+    expect gap_after(disks[0], disks[1], 0.0) > -0.1
   }
 }
 
@@ -177,15 +179,12 @@ test "a cart that's setting off isn't slowed for an obstacle that it will miss" 
     == [unhindered(1.5, 0.0), unhindered(0.0, 0.0)]
 }
 
-fn moving_at(disk: Disk, velocity: Vector) -> Disk {
-  Disk { ..disk, velocity: velocity.normalize_or_zero() * min(velocity.length(), disk.top_speed) }
-}
-
 // `a` is a cart, and `b` is a walker that can move.
 fn expect_all_it_can_and_no_more(a: Disk, b: Disk, scene: Scene) {
   Scene { timing: when, meter, pace, .. } = scene
   :keep_to(on_b) = constraint_on(b, a, when) else return
-  (from_a, from_b) = (moving_at(a, a.preferred), moving_at(b, b.velocity))
+  from_a = Disk { ..a, velocity: slowed(a.preferred, a.top_speed) }
+  from_b = Disk { ..b, velocity: slowed(b.velocity, b.top_speed) }
   next_b = Disk { ..b, velocity: from_b.velocity + on_b.normal * on_b.violation(from_b.velocity) }
   var next_a = copy from_a
   gap = gap_after(a, b, 0.0)
@@ -203,7 +202,7 @@ fn expect_all_it_can_and_no_more(a: Disk, b: Disk, scene: Scene) {
   } else if (b.position - a.position).length() <= a.radius + b.radius {
     // They part in time whether the cart gets its wish or carries on, with nothing to spare.
     if_granted = on_b.normal.dot(next_b.velocity - from_a.velocity)
-    if_not = on_b.normal.dot(next_b.velocity - moving_at(a, a.velocity).velocity)
+    if_not = on_b.normal.dot(next_b.velocity - slowed(a.velocity, a.top_speed))
     expect (gap + min(if_granted, if_not) * (when.parting else when.horizon)).abs() < 1e-9 * meter
   }
 }

@@ -1,7 +1,7 @@
 // Disks and walls for the tests to use.
 
 import random
-import sidestep { Disk, Timing, Vector, Wall, choose_velocities }
+import sidestep { Choice, Disk, Timing, Vector, Wall, choose_velocities }
 import vectors { vec2 }
 
 // A disk would like to keep going as it is, unless it's given a preferred velocity. Label each
@@ -224,17 +224,25 @@ pub fn with_carts(scene: Scene, seed: u32) -> Scene {
   }
 }
 
-// Chooses velocities every 0.1 s, and moves the disks. Returns them as they are after each step.
-pub fn run_of(start: [Disk], timing: Timing, walls: [Wall], steps: Size) -> List<List<Disk>> {
-  var disks = copy start, run = List<List<Disk>>()
-  for _ in 0..steps {
-    for i, choice in choose_velocities(disks, timing, walls) {
-      disks[i].velocity = choice.velocity
-      disks[i].position += choice.velocity * 0.1
-    }
+// Returns the disks with the velocities that were chosen for them.
+pub fn moved(disks: [Disk], choices: [Choice]) -> List<Disk> {
+  List.filled_by(disks.size, i => Disk { ..disks[i], velocity: choices[i].velocity })
+}
 
-    run.push(disks)
+// Limits a velocity to a top speed, without the package's own way of doing that.
+pub fn slowed(velocity: Vector, top_speed: F64) -> Vector {
+  velocity.normalize_or_zero() * min(velocity.length(), top_speed)
+}
+
+pub const step_time = 0.1
+
+// Chooses velocities and moves the disks, as an animation would. Returns whether all were safe.
+pub fn take_step(edit disks: [Disk], timing: Timing, walls: [Wall] = []) -> Bool {
+  choices = choose_velocities(disks, timing, walls)
+  for i, choice in choices {
+    disks[i].velocity = choice.velocity
+    disks[i].position += choice.velocity * step_time
   }
 
-  run
+  choices.all(choice => choice.is_safe)
 }

@@ -2,21 +2,13 @@
 
 import math { tau }
 import random
-import sidestep { Disk, Timing, Wall, choose_velocities }
+import sidestep { Timing, Wall }
 import vectors { vec2 }
-import ./scenes { cart, gap_after, least_gap_to, new_disk, random_vector, wall }
-
-const step = 0.1
-
-fn take_step(edit disks: [Disk], walls: [Wall] = []) -> Bool {
-  choices = choose_velocities(disks, Timing { horizon: 3.0, parting: step }, walls)
-  for i, choice in choices {
-    disks[i].velocity = choice.velocity
-    disks[i].position += choice.velocity * step
-  }
-
-  choices.all(choice => choice.is_safe)
+import ./scenes {
+  cart, gap_after, least_gap_to, new_disk, random_vector, step_time, take_step, wall,
 }
+
+const timing = Timing { horizon: 3.0, parting: step_time }
 
 test "disks that meet exactly head-on get past each other, or past a post" {
   heading = each(vec2(1.0, 0.0), vec2(0.0, -1.0), vec2(0.6, 0.8))
@@ -33,7 +25,7 @@ test "disks that meet exactly head-on get past each other, or past a post" {
   ]
 
   for _ in 0..400 {
-    expect take_step(edit disks)
+    expect take_step(edit disks, timing)
     expect gap_after(disks[0], disks[1], 0.0) > -1e-9
   }
 
@@ -42,7 +34,7 @@ test "disks that meet exactly head-on get past each other, or past a post" {
 
 test "disks that start on the same spot spread out" {
   var disks = List.filled(each(2, 7), new_disk(velocity: vec2(1.0, 0.0), radius: 1.0))
-  for _ in 0..100 { _ = take_step(edit disks) }
+  for _ in 0..100 { _ = take_step(edit disks, timing) }
   for i, a in disks { expect disks[..i].all(b => gap_after(a, b, 0.0) > -1e-6) }
 }
 
@@ -62,7 +54,7 @@ test "a perfect ring gets across if everyone bears right" {
       disks[i].preferred = wish - wish.perpendicular() * 0.2
     }
 
-    _ = take_step(edit disks)
+    _ = take_step(edit disks, timing)
   }
 
   for i, goal in goals { expect (goal - disks[i].position).length() < 0.1 }
@@ -72,7 +64,7 @@ test "a disk that heads straight at the end of a wall gets past it" {
   heading = each(vec2(1.0, 0.0), vec2(0.0, -1.0), vec2(0.6, 0.8))
   divider = Wall { start: heading * each(1.5, 8.0), end: heading * 12.0 }
   var disks = [new_disk(preferred: heading, radius: 1.0)]
-  for _ in 0..400 { expect take_step(edit disks, [divider]) }
+  for _ in 0..400 { expect take_step(edit disks, timing, [divider]) }
   expect disks[0].position.dot(heading) > 13.0
 }
 
@@ -86,7 +78,7 @@ test "a disk that leans on a row of walls slides along it, and doesn't catch on 
 
   // From rest it would start slowly, since the nearest way into the next wall is then ahead of it.
   var disks = [new_disk(velocity: along, preferred: along + beside, radius: 1.0)]
-  for _ in 0..300 { expect take_step(edit disks, walls) }
+  for _ in 0..300 { expect take_step(edit disks, timing, walls) }
   expect (disks[0].position - along * 30.0).length() < 1e-3
 }
 
@@ -111,9 +103,9 @@ test "a crowd at a door is never pressed into the walls" (seed: u32) {
       disk.preferred = (turn * 3.0 - disk.position).normalize_or_zero() * 2.0
     }
 
-    _ = take_step(edit disks, walls)
+    _ = take_step(edit disks, timing, walls)
     for disk in disks {
-      expect walls.all(barrier => least_gap_to(disk, barrier, -step) > -1e-12)
+      expect walls.all(barrier => least_gap_to(disk, barrier, -step_time) > -1e-12)
     }
   }
 }
@@ -127,7 +119,7 @@ test "a cart drives straight through an oncoming crowd, on time" (seed: u32) {
 
   var disks = [cart(new_disk(preferred: vec2(1.2, 0.0)))] + crowd
   for _ in 0..100 {
-    _ = take_step(edit disks)
+    _ = take_step(edit disks, timing)
     expect disks[1..].all(other => gap_after(disks[0], other, 0.0) > -1e-9)
   }
 
@@ -142,6 +134,6 @@ test "a cart weaves between staggered obstacles" {
     new_disk(at: vec2(0.32, -0.95), top_speed: 0.0),
     new_disk(at: vec2(1.75, 0.75), top_speed: 0.0),
   ]
-  for _ in 0..100 { expect take_step(edit disks) }
+  for _ in 0..100 { expect take_step(edit disks, timing) }
   expect disks[0].position.x > 5.0
 }

@@ -5,8 +5,8 @@ import sidestep {
 }
 import vectors { vec2 }
 import ./scenes {
-  Count, Layout, Scene, extreme_scene, extreme_walls, least_gap, least_gap_to, new_disk,
-  random_vector, scenes_of, wall, walls_among,
+  Count, Layout, Scene, extreme_scene, extreme_walls, least_gap, least_gap_to, moved, new_disk,
+  random_vector, scenes_of, slowed, wall, walls_among,
 }
 
 const timing = Timing { horizon: 2.0 }
@@ -156,9 +156,9 @@ test "a point isn't sent through a wall" (seed: u32, count: Count, layout: Layou
 test "two safe disks don't run into each other among walls" (seed: u32, layout: Layout) {
   for scene in scenes_of(seed, 20, layout) {
     choices = choose_velocities(scene.disks, scene.timing, walls_among(scene, seed))
-    moved = List.filled_by(20, i => Disk { ..scene.disks[i], velocity: choices[i].velocity })
-    for i, a in moved {
-      for j, b in moved[..i] {
+    next = moved(scene.disks, choices)
+    for i, a in next {
+      for j, b in next[..i] {
         if choices[i].is_safe and choices[j].is_safe {
           expect least_gap(a, b, scene.timing.horizon)
             > min(least_gap(a, b, 0.0), 0.0) - 1e-9 * scene.meter
@@ -212,7 +212,7 @@ fn expect_rules_hold(scene: Scene, walls: [Wall]) {
     }
 
     // A wish that's granted may happen to lie on an edge, which then had no say.
-    wish = preferred.normalize_or_zero() * min(preferred.length(), top_speed)
+    wish = slowed(preferred, top_speed)
     was_turned = (choice.velocity - wish).length() > 1e-14 * choice.velocity.length()
       and not from_disks.has(:same_center)
 

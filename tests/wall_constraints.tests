@@ -4,7 +4,7 @@ import sidestep { Disk, HalfPlane, Timing, Vector, Wall, constraint_on, wall_con
 import vectors { vec2 }
 import ./scenes {
   Layout, Scene, extreme_scene, extreme_walls, least_gap_to, new_disk, random_size, random_vector,
-  scenes_of, wall, walls_among,
+  scenes_of, slowed, wall, walls_among,
 }
 
 const timing = Timing { horizon: 2.0 }
@@ -115,8 +115,7 @@ fn expect_right_constraint(disk: Disk, barrier: Wall, scene: Scene) {
     :keep_to(plane) => {
       expect gap < disk.top_speed * horizon + 1e-12 * meter
       expect (plane.normal.length() - 1.0).abs() < 1e-14
-      speed = min(disk.velocity.length(), disk.top_speed)
-      present = disk.velocity.normalize_or_zero() * speed
+      present = slowed(disk.velocity, disk.top_speed)
       if gap > 1e-9 * meter {
         // The nearest point of the edge just touches the wall. The lean can leave a little room.
         edge = Disk { ..disk, velocity: present + plane.normal * plane.violation(present) }
@@ -125,9 +124,9 @@ fn expect_right_constraint(disk: Disk, barrier: Wall, scene: Scene) {
           <= least_change(disk, barrier, present, horizon) + 1e-6 * (pace + meter / horizon)
       } else if gap < -1e-9 * meter {
         leaving = Disk { ..disk, position: vec2(0.0, 0.0) - plane.normal * gap }
-        moved = Wall { start: barrier.start - disk.position, end: barrier.end - disk.position }
+        shifted = Wall { start: barrier.start - disk.position, end: barrier.end - disk.position }
         expect (plane.offset * (when.parting else when.horizon) + gap).abs() < 1e-10 * meter
-        expect least_gap_to(leaving, moved, 0.0).abs() < 1e-10 * meter
+        expect least_gap_to(leaving, shifted, 0.0).abs() < 1e-10 * meter
       }
     }
   }

@@ -1,11 +1,12 @@
 import random
-import sidestep {
-  Choice, Disk, HalfPlane, Timing, Vector, choose_velocities, closest_approach, constraint_on,
-}
+import sidestep { Choice, Disk, Timing, Vector, choose_velocities, closest_approach }
 import vectors { vec2 }
+import ./checks {
+  constraints_on, expect_no_better_rival, expect_rules_hold, half_planes, worst_violation,
+}
 import ./scenes {
   Count, Layout, Scene, crowd_of, extreme_scene, gap_after, least_gap, moved, new_disk,
-  random_crowd, random_vector, scenes_of, slowed,
+  random_crowd, scenes_of,
 }
 
 const timing = Timing { horizon: 2.0 }
@@ -112,43 +113,14 @@ test "obstacles that share a center are marked, and stay put" {
   expect choices.all(choice => not choice.is_safe and choice.velocity == vec2(0.0, 0.0))
 }
 
-// Checks each choice against every other disk, one pair at a time.
-fn expect_rules_hold(disks: [Disk], when: Timing) {
-  choices = choose_velocities(disks, when)
-  expect choices.size == disks.size
-  for i, choice in choices {
-    disk = disks[i]
-    var meets_all = true, may_prefer = disk.preferred.x.hypot(disk.preferred.y) <= disk.top_speed
-    for j, other in disks {
-      if i == j { continue }
-      (meets, allows) = match constraint_on(disk, other, when) {
-        :out_of_reach => (true, true)
-        :same_center => (false, false)
-        :keep_to(plane) => (plane.permits(choice.velocity), plane.permits(disk.preferred))
-      }
-
-      expect meets or choice.constrained_by.has(j)
-      meets_all = meets_all and meets
-      may_prefer = may_prefer and allows
-    }
-
-    expect choice.velocity.length() <= disk.top_speed
-    expect choice.is_safe == meets_all
-    expect choice.constrained_by.is_sorted() and not choice.constrained_by.has(i)
-    if may_prefer {
-      expect choice == Choice { velocity: disk.preferred, is_safe: true, constrained_by: [] }
-    }
-  }
-}
-
-test "speeds, wishes and marks follow the rules" (seed: u32, count: Count, layout: Layout) {
-  for scene in scenes_of(seed, count, layout) { expect_rules_hold(scene.disks, scene.timing) }
+test "speeds, wishes, marks and names follow the rules" (seed: u32, count: Count, layout: Layout) {
+  for scene in scenes_of(seed, count, layout) { expect_rules_hold(scene) }
 }
 
 test "the rules hold at the ends of the range" (seed: u32) {
-  Scene { disks, timing: when, .. } = extreme_scene(seed)
-  expect_rules_hold(disks, when)
-  approach = closest_approach(disks[0], disks[1])
+  scene = extreme_scene(seed)
+  expect_rules_hold(scene)
+  approach = closest_approach(scene.disks[0], scene.disks[1])
   expect [approach.time, approach.gap, approach.contact else 0.0].all(x => x.is_finite())
 }
 
@@ -189,42 +161,6 @@ test "safe disks that overlap part in time, if either can move" (seed: u32, layo
   }
 }
 
-fn worst_violation(planes: [HalfPlane], velocity: Vector) -> F64 {
-  var worst = 0.0
-  for plane in planes {
-    worst = max(worst, plane.offset - plane.normal.dot(velocity))
-  }
-
-  worst
-}
-
-fn half_planes_on(disk: Disk, scene: Scene) -> List<HalfPlane> {
-  scene.disks.filter_map(other => {
-    if constraint_on(disk, other, scene.timing) is :keep_to(plane) { some(plane) } else { none }
-  })
-}
-
-fn expect_no_better_rival(scene: Scene, seed: u32) {
-  Scene { disks, pace, .. } = scene
-  var rng = random.new(seed)
-  for i, choice in choose_velocities(disks, scene.timing) {
-    disk = disks[i]
-    if disks.count(other => other.position == disk.position) > 1 { continue }  // These fan out.
-    planes = half_planes_on(disk, scene)
-    for _ in 0..30 {
-      rival = choice.velocity + random_vector(edit rng, 3.0 * pace) / 10.0.powi(rng.below(5))
-      if rival.length() > disk.top_speed { continue }
-      expect worst_violation(planes, choice.velocity)
-        <= worst_violation(planes, rival) + 1e-9 * pace
-      if planes.all(plane => plane.permits(rival)) {
-        expect choice.is_safe
-        expect (choice.velocity - disk.preferred).length()
-          <= (rival - disk.preferred).length() + 1e-9 * pace
-      }
-    }
-  }
-}
-
 test "no other velocity would have been a better choice" (seed: u32, count: Count, layout: Layout) {
   expect_no_better_rival(Scene { disks: random_crowd(seed, 12, 4.0), timing }, seed)
   for scene in scenes_of(seed, count, layout) { expect_no_better_rival(scene, seed) }
@@ -233,7 +169,7 @@ test "no other velocity would have been a better choice" (seed: u32, count: Coun
 test "sharing a center makes a disk no worse to its other neighbors" (seed: u32, layout: Layout) {
   for scene in scenes_of(seed, 12, layout) {
     disk = scene.disks[0]
-    planes = half_planes_on(disk, scene)
+    planes = half_planes(constraints_on(0, scene, []).0)
     alone = choose_velocities(scene.disks, scene.timing)[0]
     for choice in choose_velocities([disk, disk] + scene.disks, scene.timing)[..3] {
       expect worst_violation(planes, choice.velocity)
@@ -291,36 +227,6 @@ test "a disk between edges that are parallel but for rounding names all that had
   expect_only_named_disks_matter(Scene { disks: crowd_of(2694755752, 55, :on_a_grid), timing })
 }
 
-fn expect_right_names(scene: Scene, index: Int, choice: Choice) {
-  disk = scene.disks[index]
-  speed = choice.velocity.length()
-
-  // A wish that's granted may happen to lie on an edge, which then had no say.
-  wish = slowed(disk.preferred, disk.top_speed)
-  was_turned = (choice.velocity - wish).length() > 1e-14 * speed
-  for j, other in scene.disks {
-    if j == index { continue }
-    is_named = choice.constrained_by.has(j)
-    match constraint_on(disk, other, scene.timing) {
-      :out_of_reach => { expect not is_named }
-      :same_center => { expect is_named }
-      :keep_to(plane) => {
-        room = plane.normal.dot(choice.velocity) - plane.offset
-        if is_named { expect room < 1e-10 * (scene.pace + speed) }
-        if was_turned and not is_named { expect room >= 1e-14 * speed }
-      }
-    }
-  }
-}
-
-test "a choice names those it's up against or violates" (seed: u32, count: Count, layout: Layout) {
-  for scene in scenes_of(seed, count, layout) {
-    for i, choice in choose_velocities(scene.disks, scene.timing) {
-      expect_right_names(scene, i, choice)
-    }
-  }
-}
-
 test "reordering the disks only reorders the choices" (seed: u32, count: Count, layout: Layout) {
   disks = crowd_of(seed, count, layout)
   var order = List.filled_by(count, i => i), rng = random.new(seed)
@@ -342,5 +248,5 @@ test "a giant or a sprinter is noticed from across a large crowd" {
   disks.push(
     new_disk(at: vec2(0.0, 200.0), velocity: vec2(0.0, -100.0), radius: 1.0, top_speed: 100.0)
   )
-  expect_rules_hold(disks, timing)
+  expect_rules_hold(Scene { disks, timing })
 }

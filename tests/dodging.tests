@@ -1,11 +1,9 @@
 // Carts that can't have their preferred velocities, among walkers that count on those.
 
 import random
-import sidestep {
-  Choice, Constraint, Disk, Timing, Vector, Wall, choose_velocities, constraint_on,
-  wall_constraint_on,
-}
+import sidestep { Choice, Disk, Timing, Vector, Wall, choose_velocities }
 import vectors { vec2 }
+import ./checks { constraints_on, expect_rules_hold }
 import ./scenes {
   Count, Layout, Scene, cart, deepening, extreme_scene, extreme_walls, gap_after, least_gap, moved,
   new_disk, random_vector, scenes_of, take_step, wall, walls_among, with_carts,
@@ -208,14 +206,6 @@ test "a safe cart hits no walker, and goes no deeper into one" (
   }
 }
 
-// The constraints on a disk from each disk, and then from each wall.
-fn constraints_on(index: Int, scene: Scene, walls: [Wall]) -> List<Constraint> {
-  disk = scene.disks[index]
-  var all = scene.disks.map(other => constraint_on(disk, other, scene.timing))
-  all[index] = :out_of_reach
-  all + walls.map(barrier => wall_constraint_on(disk, barrier, scene.timing))
-}
-
 // A cart beside a wall, with a few walkers and obstacles. Only chance could make a tie here.
 fn aisle(edit rng: random.Rng) -> (Scene, List<Wall>) {
   eager = cart(new_disk(preferred: vec2(0.5 + rng.float(), 1.5 * rng.float())))
@@ -241,7 +231,9 @@ fn aisle(edit rng: random.Rng) -> (Scene, List<Wall>) {
 // Whether stopping would meet a cart's other constraints and miss every walker, with room to spare.
 fn could_stop(index: Int, scene: Scene, walls: [Wall], next: [Disk]) -> Bool {
   still = Disk { ..scene.disks[index], velocity: vec2(0.0, 0.0) }
-  constraints_on(index, scene, walls).all(constraint => {
+  (from_disks, from_walls) = constraints_on(index, scene, walls)
+  all = from_disks + from_walls
+  all.all(constraint => {
     constraint is :out_of_reach
       or (constraint is :keep_to(plane) and plane.offset < -1e-6 * scene.pace)
   })
@@ -303,42 +295,7 @@ test "moving a scene, or adding disks that are out of reach, changes no choice" 
   }
 }
 
-// Whether two disks aren't closing in, or stay clear by more than rounding.
-fn surely_miss(a: Disk, b: Disk, horizon: F64) -> Bool {
-  apart = b.position - a.position
-  apart.normalize_or_zero().dot(a.velocity - b.velocity) <= 0.0
-    or least_gap(a, b, horizon) > 1e-9 * apart.length()
-}
-
-fn expect_rules_hold(scene: Scene, walls: [Wall]) {
-  choices = choose_velocities(scene.disks, scene.timing, walls)
-  next = moved(scene.disks, choices)
-  for i, choice in choices {
-    disk = scene.disks[i]
-    all = constraints_on(i, scene, walls)
-    meets_all = all.all(constraint => constraint.permits(choice.velocity))
-    walkers =
-      choice.constrained_by.filter(j => disk.has_right_of_way and not next[j].has_right_of_way)
-
-    expect choice.velocity.length() <= disk.top_speed
-    expect choice.constrained_by.all(j => all[j] is not :out_of_reach or walkers.has(j))
-    expect choice.is_safe == meets_all or (not choice.is_safe and not walkers.is_empty())
-
-    wishful = Disk { ..disk, velocity: disk.preferred }
-    is_clear = not disk.has_right_of_way
-      or next.all(
-        other => other.has_right_of_way or surely_miss(wishful, other, scene.timing.horizon)
-      )
-
-    if disk.preferred.x.hypot(disk.preferred.y) <= disk.top_speed
-        and all.all(constraint => constraint.permits(disk.preferred))
-        and is_clear {
-      expect choice == Choice { velocity: disk.preferred, is_safe: true, constrained_by: [] }
-    }
-  }
-}
-
-test "speeds, wishes and marks follow the rules" (seed: u32, count: Count, layout: Layout) {
+test "speeds, wishes, marks and names follow the rules" (seed: u32, count: Count, layout: Layout) {
   for scene in mixed_scenes(seed, count, layout) {
     expect_rules_hold(scene, walls_among(scene, seed))
   }

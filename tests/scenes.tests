@@ -132,7 +132,7 @@ pub fn extreme_scene(seed: u32) -> Scene {
     wall_horizon: sizes[4 + rng.below(6)],
   }
 
-  Scene { disks, timing }
+  Scene { disks, timing, pace: 1e50 }
 }
 
 // The distance between two disks' edges after they've kept their velocities for a time.

@@ -1,12 +1,10 @@
 import random
-import sidestep {
-  Choice, Constraint, Disk, HalfPlane, Timing, Vector, Wall, choose_velocities, constraint_on,
-  wall_constraint_on,
-}
+import sidestep { Choice, Disk, Timing, Vector, Wall, choose_velocities, wall_constraint_on }
 import vectors { vec2 }
+import ./checks { expect_no_better_rival, expect_rules_hold }
 import ./scenes {
   Count, Layout, Scene, extreme_scene, extreme_walls, least_gap, least_gap_to, moved, new_disk,
-  random_vector, scenes_of, slowed, wall, walls_among,
+  scenes_of, wall, walls_among,
 }
 
 const timing = Timing { horizon: 2.0 }
@@ -168,59 +166,6 @@ test "two safe disks don't run into each other among walls" (seed: u32, layout: 
   }
 }
 
-// The constraints on one disk from each other disk, and from each wall.
-fn constraints_on(index: Int, scene: Scene, walls: [Wall]) -> (List<Constraint>, List<Constraint>) {
-  disk = scene.disks[index]
-  var from_disks = scene.disks.map(other => constraint_on(disk, other, scene.timing))
-  from_disks[index] = :out_of_reach
-  (from_disks, walls.map(barrier => wall_constraint_on(disk, barrier, scene.timing)))
-}
-
-fn expect_right_names(
-  names: [Int],
-  constraints: [Constraint],
-  velocity: Vector,
-  pace: F64,
-  was_turned: Bool,
-) {
-  expect names.is_sorted() and Set.of(names).size == names.size
-  for index, constraint in constraints {
-    match constraint {
-      :out_of_reach => { expect not names.has(index) }
-      :same_center => { expect names.has(index) }
-      :keep_to(plane) => {
-        (room, speed) = (-plane.violation(velocity), velocity.length())
-        if names.has(index) {
-          expect room <= 1e-10 * (pace + speed)
-        } else {
-          expect room >= if was_turned { 1e-14 * speed } else { 0.0 }
-        }
-      }
-    }
-  }
-}
-
-fn expect_rules_hold(scene: Scene, walls: [Wall]) {
-  for i, choice in choose_velocities(scene.disks, scene.timing, walls) {
-    Disk { preferred, top_speed, .. } = scene.disks[i]
-    (from_disks, from_walls) = constraints_on(i, scene, walls)
-    all = from_disks + from_walls
-    expect choice.velocity.length() <= top_speed
-    expect choice.is_safe == all.all(constraint => constraint.permits(choice.velocity))
-    if preferred.x.hypot(preferred.y) <= top_speed and all.all(c => c.permits(preferred)) {
-      expect choice == safe(preferred.x, preferred.y, [])
-    }
-
-    // A wish that's granted may happen to lie on an edge, which then had no say.
-    wish = slowed(preferred, top_speed)
-    was_turned = (choice.velocity - wish).length() > 1e-14 * choice.velocity.length()
-      and not from_disks.has(:same_center)
-
-    expect_right_names(choice.constrained_by, from_disks, choice.velocity, scene.pace, was_turned)
-    expect_right_names(choice.walls, from_walls, choice.velocity, scene.pace, was_turned)
-  }
-}
-
 test "speeds, wishes, marks and names follow the rules" (seed: u32, count: Count, layout: Layout) {
   for scene in stacked_scenes(seed, count, layout) {
     expect_rules_hold(scene, walls_among(scene, seed))
@@ -228,40 +173,7 @@ test "speeds, wishes, marks and names follow the rules" (seed: u32, count: Count
 }
 
 test "the rules hold at the ends of the range" (seed: u32) {
-  expect_rules_hold(Scene { ..extreme_scene(seed), pace: 1e50 }, extreme_walls(seed))
-}
-
-fn half_planes(constraints: [Constraint]) -> List<HalfPlane> {
-  constraints.filter_map(constraint => if constraint is :keep_to(plane) {
-    some(plane)
-  } else {
-    none
-  })
-}
-
-fn worst_violation(planes: [HalfPlane], velocity: Vector) -> F64 {
-  max(planes.map(plane => plane.violation(velocity)).max() else 0.0, 0.0)
-}
-
-fn expect_no_better_rival(scene: Scene, seed: u32) {
-  var rng = random.new(seed)
-  (walls, tolerance) = (walls_among(scene, seed), 1e-9 * scene.pace)
-  for i, choice in choose_velocities(scene.disks, scene.timing, walls) {
-    disk = scene.disks[i]
-    (from_disks, from_walls) = constraints_on(i, scene, walls)
-    (planes, firm) = (half_planes(from_disks + from_walls), half_planes(from_walls))
-    for _ in 0..30 {
-      rival = choice.velocity + random_vector(edit rng, 3.0 * scene.pace) / 10.0.powi(rng.below(5))
-      if rival.length() > disk.top_speed { continue }
-      if firm.any(plane => plane.normal.dot(rival) < min(plane.offset, 0.0)) { continue }
-      expect worst_violation(planes, choice.velocity) <= worst_violation(planes, rival) + tolerance
-      if planes.all(plane => plane.permits(rival)) and not from_disks.has(:same_center) {
-        expect choice.is_safe or from_walls.has(:same_center)
-        expect (choice.velocity - disk.preferred).length()
-          <= (rival - disk.preferred).length() + tolerance
-      }
-    }
-  }
+  expect_rules_hold(extreme_scene(seed), extreme_walls(seed))
 }
 
 test "nothing else that the walls permit would have been better" (
@@ -269,7 +181,9 @@ test "nothing else that the walls permit would have been better" (
   count: Count,
   layout: Layout,
 ) {
-  for scene in stacked_scenes(seed, count, layout) { expect_no_better_rival(scene, seed) }
+  for scene in stacked_scenes(seed, count, layout) {
+    expect_no_better_rival(scene, seed, walls_among(scene, seed))
+  }
 }
 
 test "reordering the walls or swapping their ends only renumbers them" (

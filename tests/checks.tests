@@ -1,5 +1,5 @@
-// Checks of a whole scene's choices, which hold with or without walls. They ask for each constraint
-// by itself, so they don't rely on the package's searches or its solver.
+// Checks on choices, for the tests to share. Those on a whole scene ask for each constraint by
+// itself, so they don't rely on the package's searches or its solver.
 
 import random
 import sidestep {
@@ -7,6 +7,28 @@ import sidestep {
   wall_constraint_on,
 }
 import ./scenes { Scene, least_gap, moved, random_vector, slowed }
+
+pub fn safe(
+  velocity: Vector,
+  take neighbors: List<Int> = [],
+  take walls: List<Int> = [],
+) -> Choice {
+  Choice { velocity, is_safe: true, constrained_by: neighbors, walls }
+}
+
+pub fn marked(
+  velocity: Vector,
+  take neighbors: List<Int> = [],
+  take walls: List<Int> = [],
+) -> Choice {
+  Choice { velocity, is_safe: false, constrained_by: neighbors, walls }
+}
+
+// The marks and the names have to be the same, and the velocities within the tolerance.
+pub fn expect_choice(found: Choice, expected: Choice, tolerance: F64 = 1e-4) {
+  expect Choice { ..found, velocity: expected.velocity } == expected
+  expect (found.velocity - expected.velocity).length() < tolerance
+}
 
 // The constraints on one disk from each other disk, and from each wall.
 pub fn constraints_on(

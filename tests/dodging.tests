@@ -3,7 +3,7 @@
 import random
 import sidestep { Choice, Disk, Timing, Vector, Wall, choose_velocities }
 import vectors { vec2 }
-import ./checks { constraints_on, expect_rules_hold }
+import ./checks { constraints_on, expect_choice, expect_rules_hold }
 import ./scenes {
   Count, Layout, Scene, cart, deepening, extreme_scene, extreme_walls, gap_after, least_gap, moved,
   new_disk, random_vector, scenes_of, take_step, wall, walls_among, with_carts,
@@ -134,11 +134,6 @@ fn choices_elsewhere(disks: [Disk], walls: [Wall], shift: Vector, others: [Disk]
   copy choose_velocities(all, timing, floor)[..disks.size]
 }
 
-fn expect_same_choice(found: Choice, expected: Choice) {
-  expect Choice { ..found, velocity: expected.velocity } == expected
-  expect (found.velocity - expected.velocity).length() < 1e-6
-}
-
 test "a cart's choice doesn't depend on people a kilometer away, or on where the origin is" {
   disks = [
     cart(new_disk(preferred: vec2(1.0, 1.0))),
@@ -150,10 +145,8 @@ test "a cart's choice doesn't depend on people a kilometer away, or on where the
 
   (shift, count) = each((0.0, 14), (-2.0, 0), (2.0, 0))
   far_off = List.filled_by(count, i => new_disk(at: vec2(0.0, -1000.0 - 10.0 * F64(i))))
-  expect_same_choice(
-    choices_elsewhere(disks, [low_shelf], vec2(shift, 0.0), far_off)[0],
-    choices[0],
-  )
+  elsewhere = choices_elsewhere(disks, [low_shelf], vec2(shift, 0.0), far_off)
+  expect_choice(elsewhere[0], choices[0], tolerance: 1e-6)
 }
 
 test "a stack of carts doesn't fan out into a bystander" {
@@ -290,7 +283,7 @@ test "moving a scene, or adding disks that are out of reach, changes no choice" 
 
     expected = choose_velocities(disks, timing, walls)
     for i, choice in choices_elsewhere(disks, walls, random_vector(edit rng, 10.0), far_off) {
-      expect_same_choice(choice, expected[i])
+      expect_choice(choice, expected[i], tolerance: 1e-6)
     }
   }
 }

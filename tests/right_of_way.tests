@@ -1,10 +1,11 @@
 // A cart is a disk with right of way, and a walker is one without it.
 
 import sidestep {
-  Choice, Disk, Timing, Vector, choose_velocities, closest_approach, collision_courses,
-  constraint_on, wall_constraint_on, wall_contacts,
+  Disk, Timing, choose_velocities, closest_approach, collision_courses, constraint_on,
+  wall_constraint_on, wall_contacts,
 }
 import vectors { vec2 }
+import ./checks { expect_choice, marked, safe }
 import ./scenes {
   Count, Layout, Scene, cart, gap_after, least_gap, new_disk, scenes_of, slowed, take_step, wall,
   walls_among, with_carts,
@@ -12,21 +13,12 @@ import ./scenes {
 
 const timing = Timing { horizon: 2.0 }
 
-fn unhindered(x: F64, y: F64) -> Choice {
-  Choice { velocity: vec2(x, y), is_safe: true, constrained_by: [] }
-}
-
-fn expect_turned(choice: Choice, velocity: Vector, cause: Int) {
-  expect choice.is_safe and choice.constrained_by == [cause]
-  expect (choice.velocity - velocity).length() < 1e-4
-}
-
 test "a walker does all of the avoiding for a cart" {
   a = cart(new_disk(velocity: vec2(1.0, 0.0)))
   b = new_disk(at: vec2(3.0, 0.6), velocity: vec2(-1.0, 0.0))
   choices = choose_velocities([a, b], timing)
-  expect choices[0] == unhindered(1.0, 0.0)
-  expect_turned(choices[1], vec2(-0.96346, 0.26786), 0)
+  expect choices[0] == safe(vec2(1.0, 0.0))
+  expect_choice(choices[1], safe(vec2(-0.96346, 0.26786), neighbors: [0]))
 
   :keep_to(plane) = constraint_on(b, a, timing) else panic("expected a half-plane")
   expect (plane.normal - vec2(0.13517, 0.99082)).length() < 1e-4
@@ -42,8 +34,8 @@ test "either disk may be the cart" {
   ]
 
   choices = choose_velocities(disks, timing)
-  expect_turned(choices[0], vec2(0.96346, -0.26786), 1)
-  expect choices[1] == unhindered(-1.0, 0.0)
+  expect_choice(choices[0], safe(vec2(0.96346, -0.26786), neighbors: [1]))
+  expect choices[1] == safe(vec2(-1.0, 0.0))
 }
 
 test "two carts share the effort as two walkers do" {
@@ -53,8 +45,8 @@ test "two carts share the effort as two walkers do" {
     new_disk(at: vec2(3.0, 0.6), velocity: vec2(-1.0, 0.0)),
   ].map(disk => Disk { ..disk, has_right_of_way })
   choices = choose_velocities(disks, timing)
-  expect_turned(choices[0], vec2(0.98173, -0.13393), 1)
-  expect_turned(choices[1], vec2(-0.98173, 0.13393), 0)
+  expect_choice(choices[0], safe(vec2(0.98173, -0.13393), neighbors: [1]))
+  expect_choice(choices[1], safe(vec2(-0.98173, 0.13393), neighbors: [0]))
 }
 
 test "a walker steps aside for a cart that's setting off, as fast as that can go" {
@@ -62,24 +54,22 @@ test "a walker steps aside for a cart that's setting off, as fast as that can go
     each((1.5, 1.5, vec2(0.06394, 0.30302)), (3.0, 2.0, vec2(0.08525, 0.40403)))
   disks = [cart(new_disk(preferred: vec2(wish, 0.0))), new_disk(at: vec2(2.0, 0.6))]
   choices = choose_velocities(disks, timing)
-  expect choices[0] == unhindered(speed, 0.0)
-  expect_turned(choices[1], aside, 0)
+  expect choices[0] == safe(vec2(speed, 0.0))
+  expect_choice(choices[1], safe(aside, neighbors: [0]))
   expect collision_courses(disks, timing.horizon) == []
 }
 
 test "a walker does all of the parting" {
   disks = [cart(new_disk()), new_disk(at: vec2(0.75, 0.0))]
   choices = choose_velocities(disks, Timing { ..timing, parting: 0.5 })
-  expect choices[0] == unhindered(0.0, 0.0)
-  expect_turned(choices[1], vec2(0.5, 0.0), 0)
+  expect choices[0] == safe(vec2(0.0, 0.0))
+  expect_choice(choices[1], safe(vec2(0.5, 0.0), neighbors: [0]))
 }
 
 test "a walker that can't part in time is marked, and the cart isn't" {
   disks = [cart(new_disk(velocity: vec2(1.0, 0.0))), new_disk(at: vec2(0.75, 0.0))]
-  expect choose_velocities(disks, Timing { ..timing, parting: 0.2 }) == [
-    unhindered(1.0, 0.0),
-    Choice { velocity: vec2(2.0, 0.0), is_safe: false, constrained_by: [0] },
-  ]
+  expect choose_velocities(disks, Timing { ..timing, parting: 0.2 })
+    == [safe(vec2(1.0, 0.0)), marked(vec2(2.0, 0.0), neighbors: [0])]
 }
 
 const held_up = cart(new_disk(preferred: vec2(1.0, 0.0)))
@@ -89,7 +79,7 @@ const barrier_ahead = wall(0.5, -10.0, 0.5, 10.0)
 test "a walker stops behind a cart that's held up" {
   choices = choose_velocities([held_up, follower], timing, [barrier_ahead])
   expect choices[0].is_safe and choices[0].velocity.length() < 1e-4
-  expect_turned(choices[1], vec2(0.0, 0.0), 0)
+  expect_choice(choices[1], safe(vec2(0.0, 0.0), neighbors: [0]))
 
   :keep_to(plane) = constraint_on(follower, held_up, timing) else panic("expected a half-plane")
   expect plane.normal == vec2(-1.0, 0.0) and plane.offset == 0.0
@@ -112,9 +102,9 @@ test "two walkers open a gap for a cart" {
   ]
 
   choices = choose_velocities(disks, timing)
-  expect choices[0] == unhindered(1.0, 0.0)
-  expect_turned(choices[1], vec2(0.01042, 0.10156), 0)
-  expect_turned(choices[2], vec2(0.01042, -0.10156), 0)
+  expect choices[0] == safe(vec2(1.0, 0.0))
+  expect_choice(choices[1], safe(vec2(0.01042, 0.10156), neighbors: [0]))
+  expect_choice(choices[2], safe(vec2(0.01042, -0.10156), neighbors: [0]))
 }
 
 test "a wall doesn't give way to a cart" {
@@ -162,8 +152,8 @@ test "right of way changes no prediction, and nothing that a wall asks" (
 test "a cart takes on what a slow walker can't manage" {
   slow = new_disk(at: vec2(1.25, 0.0), top_speed: 0.5)
   choices = choose_velocities([cart(new_disk(velocity: vec2(2.0, 0.0))), slow], timing)
-  expect_turned(choices[0], vec2(1.12, -0.66), 1)
-  expect_turned(choices[1], vec2(0.4, 0.3), 0)
+  expect_choice(choices[0], safe(vec2(1.12, -0.66), neighbors: [1]))
+  expect_choice(choices[1], safe(vec2(0.4, 0.3), neighbors: [0]))
 }
 
 test "a cart avoids an obstacle in its way, or backs out of it, as a walker would" {
@@ -176,7 +166,7 @@ test "a cart avoids an obstacle in its way, or backs out of it, as a walker woul
 test "a cart that's setting off isn't slowed for an obstacle that it will miss" {
   eager = cart(new_disk(preferred: vec2(1.5, 0.0)))
   expect choose_velocities([eager, new_disk(at: vec2(2.0, 1.1), top_speed: 0.0)], timing)
-    == [unhindered(1.5, 0.0), unhindered(0.0, 0.0)]
+    == [safe(vec2(1.5, 0.0)), safe(vec2(0.0, 0.0))]
 }
 
 // `a` is a cart, and `b` is a walker that can move.

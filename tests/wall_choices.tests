@@ -1,7 +1,7 @@
 import random
 import sidestep { Choice, Disk, Timing, Vector, Wall, choose_velocities, wall_constraint_on }
 import vectors { vec2 }
-import ./checks { expect_no_better_rival, expect_rules_hold }
+import ./checks { expect_choice, expect_no_better_rival, expect_rules_hold, marked, safe }
 import ./scenes {
   Count, Layout, Scene, extreme_scene, extreme_walls, least_gap, least_gap_to, moved, new_disk,
   scenes_of, wall, walls_among,
@@ -10,51 +10,42 @@ import ./scenes {
 const timing = Timing { horizon: 2.0 }
 const hurried = Timing { horizon: 2.0, parting: 0.5 }
 
-fn safe(x: F64, y: F64, take walls: List<Int>) -> Choice {
-  Choice { velocity: vec2(x, y), is_safe: true, constrained_by: [], walls }
-}
-
-fn marked(x: F64, y: F64, take walls: List<Int>) -> Choice {
-  Choice { ..safe(x, y, walls), is_safe: false }
-}
-
 fn expect_first(choices: [Choice], expected: Choice) {
-  expect Choice { ..choices[0], velocity: expected.velocity } == expected
-  expect (choices[0].velocity - expected.velocity).length() < 1e-5
+  expect_choice(choices[0], expected, tolerance: 1e-5)
 }
 
 test "a disk slows for a wall, unless the wall horizon is short" {
   (disk, shelf) = (new_disk(velocity: vec2(1.0, 1.0)), wall(-10.0, 1.5, 10.0, 1.5))
-  expect_first(choose_velocities([disk], timing, [shelf]), safe(1.0, 0.5, [0]))
+  expect_first(choose_velocities([disk], timing, [shelf]), safe(vec2(1.0, 0.5), walls: [0]))
 
   brisk = Timing { ..timing, wall_horizon: each(0.5, 0.25) }
-  expect choose_velocities([disk], brisk, [shelf]) == [safe(1.0, 1.0, [])]
+  expect choose_velocities([disk], brisk, [shelf]) == [safe(vec2(1.0, 1.0))]
 }
 
 test "a disk that heads into a corner names both walls" {
   walls = [wall(-10.0, 1.5, 10.0, 1.5), wall(1.0, -10.0, 1.0, 10.0)]
   disk = new_disk(velocity: vec2(1.0, 1.0))
-  expect_first(choose_velocities([disk], timing, walls), safe(0.25, 0.5, [0, 1]))
+  expect_first(choose_velocities([disk], timing, walls), safe(vec2(0.25, 0.5), walls: [0, 1]))
 }
 
 test "a disk goes round a wall's end, and to the right of a wall of no length" {
   (to_y, y) = each((10.0, -0.35503), (0.0, -0.35503), (-10.0, 0.35503))
   choices =
     choose_velocities([new_disk(velocity: vec2(1.0, 0.0))], timing, [wall(1.3, 0.0, 1.3, to_y)])
-  expect_first(choices, safe(0.85207, y, [0]))
+  expect_first(choices, safe(vec2(0.85207, y), walls: [0]))
 }
 
 test "a disk that fits through a door carries on" {
   walls = [wall(1.0, 0.6, 1.0, 5.0), wall(1.0, -0.6, 1.0, -5.0)]
   expect choose_velocities([new_disk(velocity: vec2(1.0, 0.0))], timing, walls)
-    == [safe(1.0, 0.0, [])]
+    == [safe(vec2(1.0, 0.0))]
 }
 
 test "a wall doesn't give way to a neighbor, as an obstacle does" {
   post = new_disk(at: vec2(-0.75, 0.0), top_speed: 0.0)
   disk = new_disk(velocity: vec2(0.0, 1.0))
   expect choose_velocities([disk, post], hurried, [wall(0.5, -10.0, 0.5, 10.0)])[0]
-    == Choice { ..marked(0.0, 1.0, [0]), constrained_by: [1] }
+    == marked(vec2(0.0, 1.0), neighbors: [1], walls: [0])
 
   disks = [disk, post, Disk { ..post, position: vec2(1.0, 0.0) }]
   expect choose_velocities(disks, hurried)[0].velocity == vec2(0.25, 1.0)
@@ -62,18 +53,19 @@ test "a wall doesn't give way to a neighbor, as an obstacle does" {
 
 test "a disk backs out of a wall, but not deeper into another" {
   (above, below) = (wall(-10.0, 0.25, 10.0, 0.25), wall(-10.0, -0.4, 10.0, -0.4))
-  expect_first(choose_velocities([new_disk()], hurried, [above]), safe(0.0, -0.5, [0]))
-  expect choose_velocities([new_disk()], hurried, [above, below]) == [marked(0.0, 0.0, [0, 1])]
+  expect_first(choose_velocities([new_disk()], hurried, [above]), safe(vec2(0.0, -0.5), walls: [0]))
+  expect choose_velocities([new_disk()], hurried, [above, below])
+    == [marked(vec2(0.0, 0.0), walls: [0, 1])]
 }
 
 test "a wall through a disk's center marks it and doesn't steer it, and leaves an obstacle alone" {
   (disk, through) = (new_disk(velocity: vec2(1.0, 0.0)), wall(0.0, -1.0, 0.0, 1.0))
-  expect choose_velocities([disk], timing, [through]) == [marked(1.0, 0.0, [0])]
+  expect choose_velocities([disk], timing, [through]) == [marked(vec2(1.0, 0.0), walls: [0])]
   expect choose_velocities([Disk { ..disk, top_speed: 0.0 }], timing, [through])
-    == [safe(0.0, 0.0, [])]
+    == [safe(vec2(0.0, 0.0))]
 
   walls = [wall(1.0, -10.0, 1.0, 10.0), through]
-  expect_first(choose_velocities([disk], timing, walls), marked(0.25, 0.0, [0, 1]))
+  expect_first(choose_velocities([disk], timing, walls), marked(vec2(0.25, 0.0), walls: [0, 1]))
 }
 
 test "a wall or a wall horizon that can't be used is refused" {
@@ -96,7 +88,7 @@ test "a disk slides either way along a slanted aisle that's too narrow for it" {
 
     wish = along * speed
     choices = choose_velocities([new_disk(velocity: wish)], hurried, walls)
-    expect_first(choices, marked(wish.x, wish.y, [0, 1]))
+    expect_first(choices, marked(wish, walls: [0, 1]))
   }
 }
 

@@ -97,14 +97,14 @@ So **a cart that's called safe hits no walker** within the horizon, even one tha
 If stopping would meet a cart's other constraints and miss every walker, with room to spare, the cart is safe, and is at least as near its preferred velocity as stopping is. It drives on where there's room.
 
 ## Limits
-REVIEWS.md has the inputs for all but the first two. Its other findings no longer hold.
+tests/limits.tests has a scene for each of these but the first and the last.
 - **Where stopping won't do, a cart may be marked though some other velocity would miss.** A marked cart gets the least bad velocity, and may hit a walker.
 - **Walkers can crowd a cart that's held up.** One that's apart from it, by however little, counts on it to drive on. The cart then has to back off or step aside, and is marked if it can't. The walker can get a step deep before it goes by the cart's present velocity.
 - **A cart moves walkers on the other side of a wall,** since they go by its preferred velocity. Have a cart that's held up prefer to stop, which mends the limit above too.
 - **A cart may swerve for a slower walker that could have got clear,** even by just stopping. The walker races across in front of it, and the cart takes on the rest. Both are safe.
 - **A disk that could just stop may be marked, and sent at a neighbor.** "Boxed in" goes by the half-planes, which rule out some harmless velocities too. Only a cart's dodges make room for stopping.
 - **A disk of radius 0 can go through the joint of two walls,** and is called safe.
-- **A slanted wall with huge coordinates leaks.** With ends at ±(1e15, 1e15), a disk can sink 0.12 into it unmarked, and at 1e17 it can go through.
+- **A slanted wall with huge coordinates leaks.** With ends at ±(1e15, 1e15) and a wall horizon of 0.1, a disk of radius 0.5 that walks from (3, 0) at (0, 1) sinks 0.12 into it unmarked. At 1e17 it goes through.
 
 ## Demo and speed
 demo/main.stet is a whole animation loop to start from. Sixteen people cross a circle past a pillar, and it draws their paths. In demo/door.stet, 48 people leave a room by one door. bench/main.stet times one call, and bench/walls.stet times one among walls.

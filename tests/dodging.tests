@@ -3,7 +3,7 @@
 import random
 import sidestep { Choice, Disk, Timing, Vector, Wall, choose_velocities }
 import vectors { vec2 }
-import ./checks { constraints_on, expect_choice, expect_rules_hold }
+import ./checks { constraints_on, expect_choice, expect_rules_hold, marked, safe }
 import ./scenes {
   Count, Layout, Scene, cart, deepening, extreme_scene, extreme_walls, gap_after, least_gap, moved,
   new_disk, random_vector, scenes_of, take_step, wall, walls_among, with_carts,
@@ -101,6 +101,21 @@ test "a cart keeps pace with a slower walker that it touches" {
   choices = choose_velocities(disks, Timing { ..timing, parting: 0.1 })
   expect choices.all(choice => is_near(choice.velocity, 1.0, 0.0))
   expect choices[0].is_safe and choices[0].constrained_by == [1] and not choices[1].is_safe
+}
+
+test "an obstacle that a walker is pushed into is marked only if it has right of way" {
+  has_right_of_way = each(true, false)
+  disks = [
+    Disk { ..new_disk(top_speed: 0.0), has_right_of_way },
+    new_disk(at: vec2(1.0, 0.0)),
+    new_disk(at: vec2(1.5, 0.0), top_speed: 0.0),
+  ]
+
+  choices = choose_velocities(disks, Timing { ..timing, parting: 0.5 })
+  still = vec2(0.0, 0.0)
+  expect choices[0] == if has_right_of_way { marked(still, neighbors: [1]) } else { safe(still) }
+  expect_choice(choices[1], marked(vec2(-0.5, 0.0), neighbors: [0, 2]))
+  expect choices[2] == safe(still)
 }
 
 const low_shelf = wall(-10.0, 1.0, 10.0, 1.0)

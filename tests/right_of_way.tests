@@ -72,6 +72,17 @@ test "a walker that can't part in time is marked, and the cart isn't" {
     == [safe(vec2(1.0, 0.0)), marked(vec2(2.0, 0.0), neighbors: [0])]
 }
 
+test "a walker that touches a cart gets out of its way, though the cart would like to stop" {
+  a = cart(new_disk(velocity: vec2(1.0, 0.0), preferred: vec2(0.0, 0.0)))
+  b = new_disk(at: vec2(1.0, 0.0))
+  choices = choose_velocities([a, b], timing)
+  expect choices[0] == safe(vec2(0.0, 0.0))
+  expect_choice(choices[1], safe(vec2(1.0, 0.0), neighbors: [0]))
+
+  :keep_to(plane) = constraint_on(b, a, timing) else panic("expected a half-plane")
+  expect plane.normal == vec2(1.0, 0.0) and plane.offset == 1.0
+}
+
 const held_up = cart(new_disk(preferred: vec2(1.0, 0.0)))
 const follower = new_disk(at: vec2(-1.0, 0.0), velocity: vec2(1.0, 0.0))
 const barrier_ahead = wall(0.5, -10.0, 0.5, 10.0)

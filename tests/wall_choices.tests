@@ -76,6 +76,25 @@ test "a wall or a wall horizon that can't be used is refused" {
   ]) fails :wall_horizon
 }
 
+fn refusal_of(disks: [Disk], when: Timing, walls: [Wall]) -> Text? {
+  _ = choose_velocities(disks, when, walls) catch problem { return "{problem}" }
+  none
+}
+
+test "a refusal names the first of several faults" {
+  good = [new_disk(), new_disk(at: vec2(3.0, 0.0))]
+  bad = [good[0], Disk { ..good[1], radius: -1.0, top_speed: -1.0 }]
+  walls = [wall(1.0, F64.nan(), 1.0, 1.0)]
+  var when = Timing { horizon: 0.0, parting: 0.0, wall_horizon: 0.0 }
+  expect refusal_of(bad, when, walls) == "disk 1: radius must be from 0 to 1e50"
+  expect choose_velocities(good, when, walls) fails :wall(0)
+  expect refusal_of(good, when, []) == "the horizon must be from 1e-50 to 1e50"
+  when.horizon = 2.0
+  expect refusal_of(good, when, []) == "the parting time must be from 1e-50 to 1e50"
+  when.parting = 1.0
+  expect choose_velocities(good, when) fails :wall_horizon
+}
+
 test "a disk slides either way along a slanted aisle that's too narrow for it" {
   speed = each(1.0, -1.0)
   for degrees in 0..360 {

@@ -49,12 +49,16 @@ pub spec fn HalfPlane.presses_on(self, velocity: Vector, top_speed: F64) -> Bool
   not @permits(velocity) or @offset - @normal.dot(velocity) >= -2.0 * (1e-12 * top_speed)
 }
 
-// A wall gives `same_center` to a disk whose center is on it, and `out_of_reach` to any obstacle.
-// A neighbor that does all of the avoiding gives `out_of_reach` to a disk with right of way.
+// What a neighbor or a wall asks of a disk.
 pub type Constraint =
-  | out_of_reach  // They can't touch within the horizon, even at top speed.
+  // It asks nothing. Usually they can't touch within the horizon, even at top speed. But a wall
+  // gives this to any obstacle. And a neighbor that does all of the avoiding gives it to a disk
+  // with right of way, even if they overlap.
+  | out_of_reach
   | keep_to(HalfPlane)
-  | same_center  // No direction leads apart, so no velocity counts as safe.
+  // The disk's center is on the neighbor's, or on the wall. No direction leads apart, so no
+  // velocity counts as safe.
+  | same_center
 
 pub fn Constraint.permits(self, velocity: Vector) -> Bool {
   match self {
@@ -219,6 +223,8 @@ fn way_to_miss(
 // Whether a disk that takes `mine` would hit one that it has right of way over, within the horizon,
 // or go deeper into it.
 pub fn would_hit(disk: Disk, mine: Vector, other: Disk, theirs: Vector, timing: Timing) -> Bool {
+  // This is the body over again, but in terms of `gives_way`. The rules are stated in that term,
+  // which is opaque, so their proofs wouldn't readily see that a hit implies it.
   claim result
     == (gives_way(other, disk, timing)
       and cuts_in(disk, mine, other, theirs, timing)
@@ -340,7 +346,7 @@ fn own_part(joint: HalfPlane, mine: Vector, theirs: Vector, share: F64) -> HalfP
   }
 
   carrying_on = joint.normal.dot(mine)
-  by_itself = joint.offset + joint.normal.dot(theirs)
+  by_itself = whole_part(joint, theirs).offset
   HalfPlane { ..joint, offset: blend(carrying_on, by_itself, share) }
 }
 

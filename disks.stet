@@ -9,6 +9,10 @@ pub type Vector = Vec2<F64>
 const largest_number = 1e50
 const shortest_time = 1e-50
 
+// A vector that's shorter than this has no direction. `normalize` accepts shorter ones, but their
+// squares may underflow, and its result is then not 1 long.
+pub const shortest_length = 1e-100
+
 // Any units will do, if every disk and time uses the same ones.
 pub data Disk {
   position: Vector,
@@ -125,10 +129,8 @@ fn is_magnitude(x: F64) -> Bool { 0.0 <= x <= largest_number }
 
 fn is_vector(v: Vector) -> Bool { is_magnitude(v.x.abs()) and is_magnitude(v.y.abs()) }
 
-// Returns a vector's length and its direction as a unit vector, or none if it's too short to have
-// one. `normalize` accepts shorter ones, but their squares underflow and its result is then not 1
-// long.
+// Returns a vector's length and its direction as a unit vector, or none if it's too short for that.
 pub fn length_and_direction(v: Vector) -> (F64, Vector)? {
   length = v.length()
-  if length < 1e-100 { none } else { (length, v / length) }
+  if length < shortest_length { none } else { (length, v / length) }
 }

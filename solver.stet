@@ -45,10 +45,6 @@ pub fn solve(
   walls: [HalfPlane] = [],
 ) -> Solution {
   claim if top_speed >= 0.0 { is_within(result.velocity, top_speed) }
-  claim if is_within(preferred, top_speed) and planes.all(plane => plane.permits(preferred)) {
-    identical(result.velocity, preferred) and result.limiting.is_empty()
-  }
-
   claim if planes.all(plane => plane.permits(limit_speed(preferred, top_speed))) {
     identical(result.velocity, limit_speed(preferred, top_speed)) and result.limiting.is_empty()
   }

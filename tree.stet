@@ -9,6 +9,8 @@ pub fn Bounds.around(center: Vector, radius: F64) -> Bounds {
   Bounds { low: center - vec2(radius, radius), high: center + vec2(radius, radius) }
 }
 
+// A search calls this for every rectangle that it meets. `&` makes all four tests at once, where
+// `and` would branch on each, in a way that's hard for the processor to predict.
 pub fn Bounds.overlaps(self, other: Bounds) -> Bool {
   (@low.x <= other.high.x)
     & (other.low.x <= @high.x)

@@ -4,7 +4,7 @@ part proofs/fences, proofs/wall_constraints
 
 import vectors { vec2 }
 import ./constraints { Constraint, HalfPlane, side_of_cone, staying_clear }
-import ./disks { Disk, Timing, Vector, Wall }
+import ./disks { Disk, Timing, Vector, Wall, shortest_length }
 import ./motion {
   distance_after, has_ordinary_top_speed, is_ordinary, is_ordinary_wall, part_way, stays_out_of,
   wall_sweep,
@@ -34,7 +34,7 @@ pub fn constraint_from_wall(disk: Disk, given: Wall, timing: Timing) -> Constrai
 
   sight = Sight.of(wall, disk.position)
   distance = sight.distance()
-  if distance < 1e-100 { return :same_center }
+  if distance < shortest_length { return :same_center }
   if distance > wall_reach(disk, timing) { return :out_of_reach }
   if distance <= disk.radius {
     return :keep_to(facing(sight.toward(), distance, disk.radius, timing.parting_time()))

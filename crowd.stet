@@ -15,7 +15,7 @@ import ./constraints {
 import ./disks { Disk, Timing, Vector, Wall }
 import ./motion { is_ordinary_wish }
 import ./sight { wall_bounds, with_ends_in_order }
-import ./solver { Solution, solve }
+import ./solver { Solution, Span, solve }
 import ./speed { is_within, limit_speed }
 import ./tree { Bounds, Tree, are_indexes }
 import ./wall_constraints { constraint_from_wall, wall_reach_bounds }
@@ -635,7 +635,7 @@ fn steer(
   planes = threats.planes + barriers.planes + dodges.planes
   (first_wall, first_dodge) = (threats.planes.size, threats.planes.size + barriers.planes.size)
   Solution { velocity, limiting } =
-    solve(planes, wish, disk.top_speed, disk.velocity, barriers.planes)
+    solve(planes, wish, disk.top_speed, disk.velocity, Span { start: first_wall, end: first_dodge })
   has_a_side = threats.stack.is_empty() and barriers.stack.is_empty()
   choice = Choice {
     velocity,

@@ -34,16 +34,20 @@ const attempts = 32
 // `limiting` has the indexes of the half-planes that the velocity is up against, or outside.
 pub data Solution { velocity: Vector, limiting: List<Int> }
 
+// The part of a list from `start` up to but not including `end`.
+pub data Span { start: Size = 0, end: Size = 0 }
+
 // Finds the permitted velocity closest to `preferred`, or the least bad one if none is permitted.
-// `present` is the velocity that the disk has now. `walls` repeats the half-planes that come from
-// walls, and even the least bad velocity keeps to their firm parts.
+// `present` is the velocity that the disk has now. `from_walls` says which of the half-planes come
+// from walls, and even the least bad velocity keeps to their firm parts.
 pub fn solve(
   planes: [HalfPlane],
   preferred: Vector,
   top_speed: F64,
   present: Vector = vec2(0.0, 0.0),
-  walls: [HalfPlane] = [],
+  from_walls: Span = Span {},
 ) -> Solution {
+  proved require from_walls.start <= from_walls.end <= planes.size
   claim if top_speed >= 0.0 { is_within(result.velocity, top_speed) }
   claim if planes.all(plane => plane.permits(limit_speed(preferred, top_speed))) {
     identical(result.velocity, limit_speed(preferred, top_speed)) and result.limiting.is_empty()
@@ -60,12 +64,14 @@ pub fn solve(
 
   claim all_permit(planes, result.velocity)
     or result.velocity == vec2(0.0, 0.0)
-    or every wall in walls { wall.holds_back(result.velocity) }
+    or every wall in planes[from_walls.start..from_walls.end] { wall.holds_back(result.velocity) }
 
   wanted = limit_speed(preferred, top_speed)
   if planes.all(plane => plane.permits(wanted)) {
     return Solution { velocity: wanted, limiting: [] }
   }
+
+  walls = planes[from_walls.start..from_walls.end]
 
   // The top speed alone would be a poor scale, since a caller may set it far above any real speed.
   needed_change = most_violated(planes, wanted).violation(wanted)

@@ -22,8 +22,10 @@ data Problem {
   planes: List<HalfPlane>,
   preferred: Vector,
   top_speed: F64,
-  walls: List<HalfPlane> = [],
+  from_walls: Span = Span {},
 }
+
+fn Problem.walls(self) -> [HalfPlane] { @planes[@from_walls.start..@from_walls.end] }
 
 // Half of these have a few round angles and offsets, so that edges coincide, are parallel or meet
 // three at a point.
@@ -50,14 +52,14 @@ fn Problem.worst(self, v: Vector) -> F64 {
 }
 
 fn Problem.is_within_walls(self, v: Vector) -> Bool {
-  @walls.all(p => p.normal.x * v.x + p.normal.y * v.y >= min(p.offset, 0.0) - 1e-12)
+  @walls().all(p => p.normal.x * v.x + p.normal.y * v.y >= min(p.offset, 0.0) - 1e-12)
 }
 
 // The model tries every point where the answer could be, with each half-plane widened by `slack`.
 // A wall can be widened only until it lets the disk stand still.
 fn Problem.model(self, slack: F64) -> Vector? {
   edges = @planes.map(p => HalfPlane { ..p, offset: p.offset - slack })
-    + @walls.map(p => HalfPlane { ..p, offset: min(p.offset, 0.0) })
+    + @walls().map(p => HalfPlane { ..p, offset: min(p.offset, 0.0) })
 
   var points: List<Vector> = [@preferred, @preferred.normalize_or_zero() * @top_speed]
   for a in edges {
@@ -120,14 +122,15 @@ fn Problem.least_slack(self) -> F64 {
   }
 
   // The model's tolerances for a wall and for the rest add up, and leave it just a corner at first.
-  if @walls.is_empty() { high } else { high + 2e-12 }
+  if @walls().is_empty() { high } else { high + 2e-12 }
 }
 
 fn expect_best_solution(problem: Problem) {
-  found = solve(problem.planes, problem.preferred, problem.top_speed, walls: problem.walls).velocity
+  Problem { planes, preferred, top_speed, from_walls } = problem
+  found = solve(planes, preferred, top_speed, from_walls: from_walls).velocity
   slack = problem.least_slack()
-  expect found.length() <= problem.top_speed and problem.is_within_walls(found)
-  if slack < -1e-9 { expect problem.planes.all(plane => plane.permits(found)) }
+  expect found.length() <= top_speed and problem.is_within_walls(found)
+  if slack < -1e-9 { expect planes.all(plane => plane.permits(found)) }
   expect problem.worst(found) <= max(slack, 0.0) + 1e-9
 
   // Where an edge just touches the top speed's circle, the model's own slack moves its answer most.
@@ -139,10 +142,23 @@ test "a solution is permitted if there's room, and otherwise the least bad" (see
   expect_best_solution(random_problem(seed))
 }
 
+// Any of the half-planes may be a wall's. Those are gathered where the first of them was.
 fn walled_problem(seed: u32) -> Problem {
   var rng = random.new(~seed)
   problem = random_problem(seed)
-  Problem { ..problem, walls: problem.planes.filter(_ => rng.chance(0.6)) }
+  var before = List<HalfPlane>(), walls = List<HalfPlane>(), after = List<HalfPlane>()
+  for plane in problem.planes {
+    if rng.chance(0.6) {
+      walls.push(plane)
+    } else if walls.is_empty() {
+      before.push(plane)
+    } else {
+      after.push(plane)
+    }
+  }
+
+  from_walls = Span { start: before.size, end: before.size + walls.size }
+  Problem { ..problem, planes: before + walls + after, from_walls }
 }
 
 test "with walls, it's the least bad of the velocities that they permit" (seed: u32) {
@@ -160,7 +176,7 @@ test "a wall doesn't give way, but being too slow to leave one is weighed like t
     (at_least(-1.0, 0.0, 1.0), 0.0),
     (at_least(-1.0, 0.0, 3.0), -0.5),
   ] {
-    expect solve([pushing, wall], vec2(3.0, 1.0), 5.0, walls: [wall])
+    expect solve([pushing, wall], vec2(3.0, 1.0), 5.0, from_walls: Span { start: 1, end: 2 })
       == Solution { velocity: vec2(x, 1.0), limiting: [0, 1] }
   }
 }
@@ -168,7 +184,8 @@ test "a wall doesn't give way, but being too slow to leave one is weighed like t
 test "a disk that's wedged between walls that are parallel but for rounding slides either way" {
   walls = [at_least(1.0, each(1e-16, -1e-16), 0.5), at_least(-1.0, 0.0, each(0.2, 0.5, 0.9))]
   wish = vec2(each(-1.0, 1.0), each(-1.0, 1.0))
-  expect (solve(walls, wish, 5.0, walls: walls).velocity - vec2(0.0, wish.y)).length() < 1e-14
+  found = solve(walls, wish, 5.0, from_walls: Span { start: 0, end: 2 }).velocity
+  expect (found - vec2(0.0, wish.y)).length() < 1e-14
 }
 
 // Each problem is built around a velocity that has room, from edges that are nearly parallel.

@@ -1,7 +1,7 @@
 // Turns a neighbor into a half-plane of permitted velocities. This is optimal reciprocal collision
 // avoidance, or ORCA (van den Berg, Guy, Lin and Manocha, "Reciprocal n-body Collision Avoidance").
 
-part proofs/constraints, proofs/giving_way, proofs/pairs, proofs/room
+part proofs/constraints, proofs/pairs, proofs/right_of_way, proofs/room
 
 import vectors { vec2 }
 import ./disks { Disk, Timing, Vector, length_and_direction }
@@ -115,7 +115,10 @@ inline fn constraints_between(a: Disk, b: Disk, timing: Timing) -> (Constraint, 
     length_and_direction(b.position - a.position) else return (:same_center, :same_center)
 
   if distance > reach(a, timing) + reach(b, timing) { return (:out_of_reach, :out_of_reach) }
-  if a.has_way_over(b) and giving_way(a, b, toward, distance, timing) is some(both) { return both }
+  if a.has_right_of_way_over(b)
+      and cart_and_walker_constraints(a, b, toward, distance, timing) is some(both) {
+    return both
+  }
 
   // A disk that's over its top speed is about to slow down, so nobody may count on that speed.
   of_a = limit_speed(a.velocity, a.top_speed)
@@ -145,7 +148,7 @@ inline fn joint_plane(
 
 // Returns the constraints on `a`, which has right of way, and on `b`, which makes the whole change.
 // It's none if `b` is an obstacle in the way, which `a` has to avoid as any disk would.
-fn giving_way(
+fn cart_and_walker_constraints(
   a: Disk,
   b: Disk,
   toward: Vector,
@@ -223,15 +226,15 @@ fn way_to_miss(
 // Whether a disk that takes `mine` would hit one that it has right of way over, within the horizon,
 // or go deeper into it.
 pub fn would_hit(disk: Disk, mine: Vector, other: Disk, theirs: Vector, timing: Timing) -> Bool {
-  // This is the body over again, but in terms of `gives_way`. The rules are stated in that term,
-  // which is opaque, so their proofs wouldn't readily see that a hit implies it.
+  // This is the body over again, but in terms of `is_walker_in_reach`. The rules are stated in that
+  // term, which is opaque, so their proofs wouldn't readily see that a hit implies it.
   claim result
-    == (gives_way(other, disk, timing)
+    == (is_walker_in_reach(other, disk, timing)
       and cuts_in(disk, mine, other, theirs, timing)
       and not (is_expected(disk, mine, other, timing) and keeps_clear(other, theirs, disk, timing)))
 
   // A pair that does as it was asked can only graze, however that rounds.
-  disk.has_way_over(other)
+  disk.has_right_of_way_over(other)
     and cuts_in(disk, mine, other, theirs, timing)
     and constraint_from(other, disk, timing) is :keep_to(_)
     and not (is_expected(disk, mine, other, timing) and keeps_clear(other, theirs, disk, timing))
@@ -259,9 +262,9 @@ pub fn keeps_clear(disk: Disk, mine: Vector, other: Disk, timing: Timing) -> Boo
 }
 
 // Whether `disk` is in reach of `other`, which has right of way over it.
-pub spec fn gives_way(disk: Disk, other: Disk, timing: Timing) -> Bool {
+pub spec fn is_walker_in_reach(disk: Disk, other: Disk, timing: Timing) -> Bool {
   opaque
-  other.has_way_over(disk) and constraint_from(disk, other, timing) is :keep_to(_)
+  other.has_right_of_way_over(disk) and constraint_from(disk, other, timing) is :keep_to(_)
 }
 
 // Whether a velocity needs no dodge, or keeps to one.

@@ -9,8 +9,8 @@ part dodging, proofs/crowd, proofs/dodging
 import math { tau }
 import vectors { vec2 }
 import ./constraints {
-  Constraint, HalfPlane, Outlook, constraint_from, dodge, gives_way, has_dodged, is_against_a_dodge,
-  keeps_clear, reach_bounds, would_hit,
+  Constraint, HalfPlane, Outlook, constraint_from, dodge, is_walker_in_reach, has_dodged,
+  is_against_a_dodge, keeps_clear, reach_bounds, would_hit,
 }
 import ./disks { Disk, Timing, Vector, Wall }
 import ./motion { is_ordinary_wish }
@@ -67,7 +67,7 @@ pub spec fn is_alone_with(
       third == at
         or third == other
         or (constraint_from(disks[at], disks[third], timing) is :out_of_reach
-          and not gives_way(disks[third], disks[at], timing))
+          and not is_walker_in_reach(disks[third], disks[at], timing))
     })
     and is_far_from(disks[at], walls, timing)
 }
@@ -85,7 +85,7 @@ spec fn has_room(disks: [Disk], walls: [Wall], at: Int, other: Int, timing: Timi
 // The velocity that `disks[other]` was given, if `disks[at]` may have to dodge it. Until everyone
 // has made a first choice, `given` is empty, and there's nothing to dodge.
 spec fn to_dodge(disks: [Disk], given: [Choice], at: Int, other: Int, timing: Timing) -> Vector? {
-  if gives_way(try disks.get(other), try disks.get(at), timing) {
+  if is_walker_in_reach(try disks.get(other), try disks.get(at), timing) {
     (try given.get(other)).velocity
   } else {
     none
@@ -554,7 +554,7 @@ spec fn finds_disks(nearby: [Int], disks: [Disk], rank: Int, timing: Timing) -> 
   0 <= rank < disks.size and every other in 0..disks.size {
     nearby.has(other)
       or (constraint_from(disks[rank], disks[other], timing) is :out_of_reach
-        and not gives_way(disks[other], disks[rank], timing))
+        and not is_walker_in_reach(disks[other], disks[rank], timing))
   }
 }
 

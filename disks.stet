@@ -23,7 +23,7 @@ pub data Disk {
   has_right_of_way: Bool = false,  // Whether disks that don't have it do all of the avoiding.
 }
 
-internal fn Disk.has_way_over(self, other: Disk) -> Bool {
+internal fn Disk.has_right_of_way_over(self, other: Disk) -> Bool {
   @has_right_of_way and not other.has_right_of_way
 }
 

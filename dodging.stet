@@ -173,7 +173,8 @@ fn Neighbors.after_trying(
     }
 
     invariant every index in next.dodged {
-      @dodged.has(index) or (@others[..done].has(index) and gives_way(disks[index], disk, timing))
+      @dodged.has(index)
+        or (@others[..done].has(index) and is_walker_in_reach(disks[index], disk, timing))
     }
 
     invariant every index in @others[..done] { next.dodged.has(index) or next.others.has(index) }

@@ -223,7 +223,7 @@ pub proof fn a_lone_pair_is_safe(all: [Disk], walls: [Wall], i: Int, j: Int, tim
 
   constraints.a_neighbor_leaves_room(all[i], all[j], timing)
   if choose_velocities(all, timing, walls) returns choices {
-    if choices[j].is_safe or not all[i].has_way_over(all[j]) {
+    if choices[j].is_safe or not all[i].has_right_of_way_over(all[j]) {
       crowd.safe_beside_one(all, walls, choices, i, j, timing)
     }
   }

@@ -488,13 +488,13 @@ pub proof fn safe_beside_one(
 
   require constraints.leaves_room_for(constraint, disk), disk.top_speed >= 0.0
   require if constraint is :keep_to(plane) { is_ordinary_wish(disk.preferred, plane.offset) }
-  require if disk.has_way_over(disks[other]) {
+  require if disk.has_right_of_way_over(disks[other]) {
     keeps_clear(disks[other], choices[other].velocity, disk, timing)
   }
 
   claim choices[at].is_safe
 
-  prove not gives_way(disk, disk, timing)
+  prove not is_walker_in_reach(disk, disk, timing)
   prove all_keep_clear(disks, choices, at, timing)
   if constraint is :out_of_reach {
     wanted = limit_speed(disk.preferred, disk.top_speed)

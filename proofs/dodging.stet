@@ -19,10 +19,10 @@ spec fn Neighbors.are_of(self, disk: Disk, disks: [Disk], timing: Timing) -> Boo
   are_indexes(@dodged, disks.size)
     and are_indexes(@others, disks.size)
     and (every other in @dodged {
-      gives_way(disks[other], disk, timing) and not @others.has(other)
+      is_walker_in_reach(disks[other], disk, timing) and not @others.has(other)
     })
     and every other in 0..disks.size {
-      if gives_way(disks[other], disk, timing) { @dodged.has(other) or @others.has(other) }
+      if is_walker_in_reach(disks[other], disk, timing) { @dodged.has(other) or @others.has(other) }
     }
 }
 
@@ -426,7 +426,7 @@ pub proof fn safe_choice_has_dodged(
   require follows_rules(disks, walls, choices, at, choices[at], timing), choices[at].is_safe
   claim has_dodged(disks[at], choices[at].velocity, disks[other], choices[other].velocity, timing)
 
-  if gives_way(disks[other], disks[at], timing) {
+  if is_walker_in_reach(disks[other], disks[at], timing) {
     prove identical(to_dodge(disks, choices, at, other, timing), some(choices[other].velocity))
   }
 }

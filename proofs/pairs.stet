@@ -15,8 +15,8 @@ pub proof fn permitted_velocities_are_safe(
   require 1e-9 <= timing.horizon <= 1e9
   require is_within(new_a, a.top_speed), constraint_from(a, b, timing).permits(new_a)
   require is_within(new_b, b.top_speed), constraint_from(b, a, timing).permits(new_b)
-  require if a.has_way_over(b) { has_dodged(a, new_a, b, new_b, timing) }
-  require if b.has_way_over(a) { has_dodged(b, new_b, a, new_a, timing) }
+  require if a.has_right_of_way_over(b) { has_dodged(a, new_a, b, new_b, timing) }
+  require if b.has_right_of_way_over(a) { has_dodged(b, new_b, a, new_a, timing) }
   claim stay_apart(a, b, new_a, new_b, timing.horizon)
 
   whole = sweep(a, b, new_a, new_b, timing.horizon)
@@ -117,8 +117,8 @@ proof fn clear_in_order(pair: Pair, time: F64) {
   prove identical(distance, norm(pair.apart()))
   if distance > reach(a, timing) + reach(b, timing) {
     clear_if_out_of_reach(pair, time)
-  } else if a.has_way_over(b) and pair.giving_way() is not none {
-    clear_by_giving_way(pair, time)
+  } else if a.has_right_of_way_over(b) and pair.cart_and_walker_constraints() is not none {
+    clear_as_cart_and_walker(pair, time)
   } else {
     (of_a, of_b) = (limit_speed(a.velocity, a.top_speed), limit_speed(b.velocity, b.top_speed))
     joint =

@@ -63,17 +63,17 @@ proof fn room_in_order(a: Disk, b: Disk, timing: Timing) {
     b,
   )
 
-  giving_way_leaves_room(a, b, timing)
+  cart_and_walker_have_room(a, b, timing)
 }
 
-proof fn giving_way_leaves_room(a: Disk, b: Disk, timing: Timing) {
+proof fn cart_and_walker_have_room(a: Disk, b: Disk, timing: Timing) {
   spec apart = b.position - a.position
   spec distance = apart.length()
 
   require are_ordinary(a, b), has_ordinary_top_speed(a), has_ordinary_top_speed(b)
   require 1e-9 <= timing.horizon <= 1e9, distance > a.radius + b.radius
 
-  claim if giving_way(a, b, apart / distance, distance, timing) is some(both) {
+  claim if cart_and_walker_constraints(a, b, apart / distance, distance, timing) is some(both) {
     leaves_room_for(both.0, a) and leaves_room_for(both.1, b)
   }
 
@@ -195,7 +195,10 @@ proof fn hair_covers_it(aimed: F64, reached: F64, top_speed: F64) {
 
 // The whole change is never more than getting out of the way at `a`'s speed.
 pub proof fn a_faster_disk_can_manage(a: Disk, b: Disk, timing: Timing) {
-  require a.has_way_over(b), are_apart(a, b), has_ordinary_top_speed(a), has_ordinary_top_speed(b)
+  require a.has_right_of_way_over(b),
+    are_apart(a, b),
+    has_ordinary_top_speed(a),
+    has_ordinary_top_speed(b)
   require 1e-9 <= timing.horizon <= 1e9, b.top_speed > 1.02 * a.top_speed
   claim constraint_from(a, b, timing) is :out_of_reach
 

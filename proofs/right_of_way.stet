@@ -4,16 +4,16 @@
 part of constraints
 
 spec fn Pair.is_heedful(self) -> Bool {
-  not @a.has_way_over(@b) or has_dodged(@a, @new_a, @b, @new_b, @timing)
+  not @a.has_right_of_way_over(@b) or has_dodged(@a, @new_a, @b, @new_b, @timing)
 }
 
 spec fn Pair.bounds_overlap(self) -> Bool {
   reach_bounds(@b, @timing).overlaps(reach_bounds(@a, @timing))
 }
 
-spec fn Pair.giving_way(self) -> (Constraint, Constraint)? {
+spec fn Pair.cart_and_walker_constraints(self) -> (Constraint, Constraint)? {
   distance = @apart().length()
-  giving_way(@a, @b, @apart() / distance, distance, @timing)
+  cart_and_walker_constraints(@a, @b, @apart() / distance, distance, @timing)
 }
 
 spec fn Pair.joint(self, of_a: Vector, of_b: Vector) -> HalfPlane {
@@ -32,11 +32,11 @@ proof fn joint_separates(pair: Pair, of_a: Vector, of_b: Vector) {
   staying_clear_separates(of_a - of_b, pair.apart(), pair.radii(), pair.timing.horizon, pair.size)
 }
 
-proof fn clear_by_giving_way(pair: Pair, time: F64) {
+proof fn clear_as_cart_and_walker(pair: Pair, time: F64) {
   require pair.starts_apart(), 0.0 <= time <= pair.timing.horizon
-  require pair.a.has_way_over(pair.b), pair.is_heedful(), pair.bounds_overlap()
+  require pair.a.has_right_of_way_over(pair.b), pair.is_heedful(), pair.bounds_overlap()
   require not (pair.apart().length() > reach(pair.a, pair.timing) + reach(pair.b, pair.timing))
-  require pair.giving_way() is some(both)
+  require pair.cart_and_walker_constraints() is some(both)
     and identical(both, constraints_between(pair.a, pair.b, pair.timing))
     and both.0.permits(pair.new_a)
     and both.1.permits(pair.new_b)
@@ -106,7 +106,7 @@ pub proof fn dodging_is_safe(a: Disk, b: Disk, new_a: Vector, new_b: Vector, tim
   require is_ordinary(a), is_ordinary(b), has_ordinary_top_speed(a), has_ordinary_top_speed(b)
   require 1e-9 <= timing.horizon <= 1e9, (b.position - a.position).length() >= 1e-9
   require is_within(new_a, a.top_speed), is_within(new_b, b.top_speed)
-  require a.has_way_over(b), has_dodged(a, new_a, b, new_b, timing)
+  require a.has_right_of_way_over(b), has_dodged(a, new_a, b, new_b, timing)
   claim go_no_deeper(a, b, new_a, new_b, timing.horizon)
 
   whole = sweep(a, b, new_a, new_b, timing.horizon)
@@ -129,7 +129,7 @@ spec fn Pair.clearance(self) -> F64 {
 
 proof fn no_deeper_at(pair: Pair, time: F64) {
   require pair.is_measured(), 0.0 <= time <= pair.timing.horizon
-  require pair.a.has_way_over(pair.b), pair.is_heedful()
+  require pair.a.has_right_of_way_over(pair.b), pair.is_heedful()
   claim pair.is_clear_at(time) or pair.is_beyond(pair.clearance(), time)
 
   Pair { a, b, new_a, new_b, timing, size } = pair
@@ -152,12 +152,12 @@ proof fn no_deeper_at(pair: Pair, time: F64) {
 proof fn in_reach(pair: Pair) {
   spec (a, b, timing) = (pair.a, pair.b, pair.timing)
 
-  require a.has_way_over(b), pair.bounds_overlap(), pair.apart().length() >= 4e-10
+  require a.has_right_of_way_over(b), pair.bounds_overlap(), pair.apart().length() >= 4e-10
   require not (pair.apart().length() > reach(a, timing) + reach(b, timing))
 
   claim identical(constraint_from(a, b, timing), constraints_between(a, b, timing).0)
   claim identical(constraint_from(b, a, timing), constraints_between(a, b, timing).1)
-  claim gives_way(b, a, timing) and constraints_between(a, b, timing).0 is not :same_center
+  claim is_walker_in_reach(b, a, timing) and constraints_between(a, b, timing).0 is not :same_center
 }
 
 proof fn beyond_in_lengths(pair: Pair, whole: F64, time: F64) {
@@ -181,7 +181,7 @@ proof fn clear_by_dodging(pair: Pair, time: F64) {
   spec (a, b, timing) = (pair.a, pair.b, pair.timing)
 
   require pair.is_measured(), 0.0 <= time <= timing.horizon
-  require gives_way(b, a, timing), has_dodged(a, pair.new_a, b, pair.new_b, timing)
+  require is_walker_in_reach(b, a, timing), has_dodged(a, pair.new_a, b, pair.new_b, timing)
   require not (is_expected(a, pair.new_a, b, timing) and keeps_clear(b, pair.new_b, a, timing))
 
   claim pair.is_beyond(pair.clearance(), time)

@@ -9,266 +9,21 @@ part dodging, proofs/crowd, proofs/dodging
 import math { tau }
 import vectors { vec2 }
 import ./constraints {
-  Constraint, HalfPlane, Outlook, constraint_from, dodge, is_walker_in_reach, has_dodged,
-  is_against_a_dodge, keeps_clear, reach_bounds, would_hit,
+  Constraint, HalfPlane, Outlook, constraint_from, dodge, has_dodged, is_against_a_dodge,
+  is_walker_in_reach, reach_bounds, would_hit,
 }
 import ./disks { Disk, Timing, Vector, Wall }
-import ./motion { is_ordinary_wish }
+import ./rules {
+  Choice, all_keep_clear, breaks_a_dodge, follows_rules, follows_rules_and_names_causes,
+  has_dodged_all, has_room, hits_nobody, is_alone_with, is_far_from, is_free, keeps_to_walls,
+  meets_all, meets_neighbors, meets_walls, names_its_causes, names_its_neighbors, names_its_walls,
+  to_dodge,
+}
 import ./sight { wall_bounds, with_ends_in_order }
 import ./solver { Solution, Span, solve }
 import ./speed { is_within, limit_speed }
 import ./tree { Bounds, Tree, are_indexes }
 import ./wall_constraints { constraint_from_wall, wall_reach_bounds }
-
-pub data Choice {
-  velocity: Vector,
-  is_safe: Bool,  // Whether it meets every constraint. If not, it's the least bad velocity.
-  constrained_by: List<Int>,  // The neighbors that it's up against or fails to avoid, in order.
-  walls: List<Int> = [],  // The same for walls.
-}
-
-// Whether a velocity for `disks[at]` meets the constraint from every other disk and every wall,
-// near or far.
-spec fn meets_all(disks: [Disk], walls: [Wall], at: Int, velocity: Vector, timing: Timing) -> Bool {
-  meets_neighbors(disks, at, velocity, timing) and meets_walls(disks[at], walls, velocity, timing)
-}
-
-spec fn meets_neighbors(disks: [Disk], at: Int, velocity: Vector, timing: Timing) -> Bool {
-  0 <= at < disks.size and every other in 0..disks.size {
-    other == at or constraint_from(disks[at], disks[other], timing).permits(velocity)
-  }
-}
-
-spec fn meets_walls(disk: Disk, walls: [Wall], velocity: Vector, timing: Timing) -> Bool {
-  every wall in walls { constraint_from_wall(disk, wall, timing).permits(velocity) }
-}
-
-spec fn keeps_to_walls(disk: Disk, walls: [Wall], velocity: Vector, timing: Timing) -> Bool {
-  every wall in walls {
-    if constraint_from_wall(disk, wall, timing) is :keep_to(plane) { plane.is_kept_by(velocity) }
-  }
-}
-
-spec fn is_far_from(disk: Disk, walls: [Wall], timing: Timing) -> Bool {
-  every wall in walls { constraint_from_wall(disk, wall, timing) is :out_of_reach }
-}
-
-// Whether no wall, and no disk but `other`, is in reach of `disks[at]`.
-pub spec fn is_alone_with(
-  disks: [Disk],
-  walls: [Wall],
-  at: Int,
-  other: Int,
-  timing: Timing,
-) -> Bool {
-  0 <= at < disks.size
-    and at != other
-    and (every third in 0..disks.size {
-      third == at
-        or third == other
-        or (constraint_from(disks[at], disks[third], timing) is :out_of_reach
-          and not is_walker_in_reach(disks[third], disks[at], timing))
-    })
-    and is_far_from(disks[at], walls, timing)
-}
-
-// Whether `other` is all that's near `disks[at]`, and gives it a constraint that it can meet.
-spec fn has_room(disks: [Disk], walls: [Wall], at: Int, other: Int, timing: Timing) -> Bool {
-  opaque
-  0 <= other < disks.size
-    and is_alone_with(disks, walls, at, other, timing)
-    and constraint_from(disks[at], disks[other], timing) is :keep_to(plane)
-    and plane.leaves_room(disks[at].velocity, disks[at].top_speed)
-    and is_ordinary_wish(disks[at].preferred, plane.offset)
-}
-
-// The velocity that `disks[other]` was given, if `disks[at]` may have to dodge it. Until everyone
-// has made a first choice, `given` is empty, and there's nothing to dodge.
-spec fn to_dodge(disks: [Disk], given: [Choice], at: Int, other: Int, timing: Timing) -> Vector? {
-  if is_walker_in_reach(try disks.get(other), try disks.get(at), timing) {
-    (try given.get(other)).velocity
-  } else {
-    none
-  }
-}
-
-spec fn hits_nobody(
-  disks: [Disk],
-  given: [Choice],
-  at: Int,
-  velocity: Vector,
-  timing: Timing,
-) -> Bool {
-  opaque
-  every other in 0..disks.size {
-    if to_dodge(disks, given, at, other, timing) is some(theirs) {
-      not would_hit(disks[at], velocity, disks[other], theirs, timing)
-    }
-  }
-}
-
-// Whether a choice keeps to the dodge for each walker that it would otherwise hit.
-spec fn has_dodged_all(
-  disks: [Disk],
-  given: [Choice],
-  at: Int,
-  velocity: Vector,
-  timing: Timing,
-) -> Bool {
-  opaque
-  every other in 0..disks.size {
-    if to_dodge(disks, given, at, other, timing) is some(theirs) {
-      has_dodged(disks[at], velocity, disks[other], theirs, timing)
-    }
-  }
-}
-
-// Whether a choice violates the dodge for a walker that it names.
-spec fn breaks_a_dodge(
-  disks: [Disk],
-  given: [Choice],
-  at: Int,
-  choice: Choice,
-  timing: Timing,
-) -> Bool {
-  opaque
-  any other in 0..disks.size {
-    choice.constrained_by.has(other)
-      and to_dodge(disks, given, at, other, timing) is some(theirs)
-      and not dodge(disks[at], :present, disks[other], theirs, timing).permits(choice.velocity)
-  }
-}
-
-// Whether each walker in a cart's reach is apart from it, and does its part to stay so.
-spec fn all_keep_clear(disks: [Disk], given: [Choice], at: Int, timing: Timing) -> Bool {
-  opaque
-  every other in 0..disks.size {
-    if to_dodge(disks, given, at, other, timing) is some(theirs) {
-      keeps_clear(disks[other], theirs, disks[at], timing)
-    }
-  }
-}
-
-// Whether a velocity meets every constraint, and calls for no dodge.
-spec fn is_free(
-  disks: [Disk],
-  walls: [Wall],
-  given: [Choice],
-  at: Int,
-  velocity: Vector,
-  timing: Timing,
-) -> Bool {
-  meets_all(disks, walls, at, velocity, timing) and hits_nobody(disks, given, at, velocity, timing)
-}
-
-// A choice is within its disk's top speed, is called safe just when it meets every constraint and
-// dodge, and is the preferred velocity if that would do. It's safe if its disk has room beside a
-// single neighbor, unless that's a walker who doesn't keep clear. Safe or not, it gives up no wall.
-pub spec fn follows_rules(
-  disks: [Disk],
-  walls: [Wall],
-  given: [Choice],
-  at: Int,
-  choice: Choice,
-  timing: Timing,
-) -> Bool {
-  opaque
-  Disk { preferred, top_speed, .. } = disks.get(at) else return false
-  may_prefer =
-    is_within(preferred, top_speed) and is_free(disks, walls, given, at, preferred, timing)
-  wanted = limit_speed(preferred, top_speed)
-  meets_them = meets_all(disks, walls, at, choice.velocity, timing)
-  is_within(choice.velocity, top_speed)
-    and (not choice.is_safe
-      or (meets_them and has_dodged_all(disks, given, at, choice.velocity, timing)))
-    and (choice.is_safe or not meets_them or breaks_a_dodge(disks, given, at, choice, timing))
-    and (not may_prefer or identical(choice.velocity, preferred))
-    and (not is_free(disks, walls, given, at, wanted, timing)
-      or (choice.is_safe and identical(choice.velocity, wanted)))
-    and (choice.is_safe
-      or not all_keep_clear(disks, given, at, timing)
-      or every other in 0..disks.size { not has_room(disks, walls, at, other, timing) })
-    and keeps_to_walls(disks[at], walls, choice.velocity, timing)
-}
-
-// A choice names each other disk and each wall whose constraint or dodge it violates, and only
-// those that it violates or is up against. It names none twice, and none at all if only its top
-// speed had a say.
-pub spec fn names_its_causes(
-  disks: [Disk],
-  walls: [Wall],
-  given: [Choice],
-  at: Int,
-  choice: Choice,
-  timing: Timing,
-) -> Bool {
-  opaque
-  disk = disks.get(at) else return false
-  names_its_neighbors(disks, given, at, choice, timing)
-    and names_its_walls(disk, walls, choice, timing)
-    and ((choice.constrained_by.is_empty() and choice.walls.is_empty())
-      or not is_free(disks, walls, given, at, limit_speed(disk.preferred, disk.top_speed), timing))
-}
-
-spec fn names_its_neighbors(
-  disks: [Disk],
-  given: [Choice],
-  at: Int,
-  choice: Choice,
-  timing: Timing,
-) -> Bool {
-  opaque
-  disk = disks.get(at) else return false
-  names = choice.constrained_by
-  are_indexes(names, disks.size) and every other in 0..disks.size {
-    theirs = to_dodge(disks, given, at, other, timing)
-    if names.has(other) {
-      other != at and has_a_say(disks[other], theirs, disk, choice.velocity, choice.is_safe, timing)
-    } else {
-      other == at or is_satisfied(disks[other], theirs, disk, choice.velocity, timing)
-    }
-  }
-}
-
-// Whether a velocity violates a neighbor's constraint or dodge, or is up against it.
-spec fn has_a_say(
-  other: Disk,
-  theirs: Vector?,
-  disk: Disk,
-  velocity: Vector,
-  is_safe: Bool,
-  timing: Timing,
-) -> Bool {
-  constraint_from(disk, other, timing).presses_on(velocity, disk.top_speed)
-    or (theirs is some(moving)
-      and is_against_a_dodge(disk, velocity, is_safe, other, moving, timing))
-}
-
-spec fn is_satisfied(
-  other: Disk,
-  theirs: Vector?,
-  disk: Disk,
-  velocity: Vector,
-  timing: Timing,
-) -> Bool {
-  constraint_from(disk, other, timing).permits(velocity)
-    and if theirs is some(moving) {
-      has_dodged(disk, velocity, other, moving, timing)
-    } else {
-      true
-    }
-}
-
-spec fn names_its_walls(disk: Disk, walls: [Wall], choice: Choice, timing: Timing) -> Bool {
-  opaque
-  are_indexes(choice.walls, walls.size) and every index, wall in walls {
-    if choice.walls.has(index) {
-      constraint_from_wall(disk, wall, timing).presses_on(choice.velocity, disk.top_speed)
-    } else {
-      constraint_from_wall(disk, wall, timing).permits(choice.velocity)
-    }
-  }
-}
 
 pub fn choices_for(disks: [Disk], walls: [Wall], timing: Timing) -> List<Choice> {
   proved require every disk in disks { disk.top_speed >= 0.0 }
@@ -294,7 +49,7 @@ pub fn choices_for(disks: [Disk], walls: [Wall], timing: Timing) -> List<Choice>
 
   (crowd, floor) = (ranked_disks(disks), ranked_walls(walls))
   by_rank = choices_in_order(crowd.sorted, floor.sorted, timing)
-  choices = crowd.ranks.map(rank => by_rank[rank].renumbered(crowd.order, floor.order))
+  choices = crowd.ranks.map(rank => renumbered(by_rank[rank], crowd.order, floor.order))
   prove every index, choice in choices {
     follows_rules(disks, walls, choices, index, choice, timing)
       and names_its_causes(disks, walls, choices, index, choice, timing)
@@ -345,15 +100,16 @@ fn inverse(order: [Int]) -> List<Int> {
   ranks
 }
 
-fn Choice.renumbered(self, disk_order: [Int], wall_order: [Int]) -> Choice {
-  proved require are_indexes(@constrained_by, disk_order.size)
+fn renumbered(choice: Choice, disk_order: [Int], wall_order: [Int]) -> Choice {
+  proved require are_indexes(choice.constrained_by, disk_order.size)
     and are_indexes(disk_order, disk_order.size)
-  proved require are_indexes(@walls, wall_order.size) and are_indexes(wall_order, wall_order.size)
+  proved require are_indexes(choice.walls, wall_order.size)
+    and are_indexes(wall_order, wall_order.size)
 
   Choice {
-    ..self,
-    constrained_by: indexes_of(@constrained_by, disk_order),
-    walls: indexes_of(@walls, wall_order),
+    ..choice,
+    constrained_by: indexes_of(choice.constrained_by, disk_order),
+    walls: indexes_of(choice.walls, wall_order),
   }
 }
 
@@ -409,7 +165,7 @@ fn choices_in_order(disks: [Disk], walls: [Wall], timing: Timing) -> List<Choice
   choices = first_choices(disks, walls, site, timing)
   if disks.all(disk => disk.has_right_of_way == disks[0].has_right_of_way) {
     prove every rank, choice in choices {
-      is_right(disks, walls, choices, rank, choice, timing)
+      follows_rules_and_names_causes(disks, walls, choices, rank, choice, timing)
     } by {
       fine_if_it_hits_nobody(disks, walls, choices, rank, timing)
     }

@@ -13,9 +13,14 @@ fn with_dodges(
 ) -> List<Choice> {
   proved require every disk in disks { disk.top_speed >= 0.0 }
   proved require site.finds_all(disks, walls, timing) and choices.size == disks.size
-  proved require every rank, choice in choices { is_right(disks, walls, [], rank, choice, timing) }
+  proved require every rank, choice in choices {
+    follows_rules_and_names_causes(disks, walls, [], rank, choice, timing)
+  }
+
   claim result.size == disks.size
-  claim every rank, choice in result { is_right(disks, walls, result, rank, choice, timing) }
+  claim every rank, choice in result {
+    follows_rules_and_names_causes(disks, walls, result, rank, choice, timing)
+  }
 
   // Only a cart that would hit a walker changes its choice.
   claim every rank, choice in result {
@@ -33,7 +38,9 @@ fn with_dodges(
     after_dodging(disks, walls, choices, rank, nearby, near_walls, timing)
   })
 
-  prove every rank, choice in final { is_right(disks, walls, final, rank, choice, timing) } by {
+  prove every rank, choice in final {
+    follows_rules_and_names_causes(disks, walls, final, rank, choice, timing)
+  } by {
     only_walkers_count(disks, walls, choices, final, rank, choice, timing)
   }
 
@@ -56,8 +63,8 @@ fn after_dodging(
   proved require are_indexes(nearby, disks.size) and are_indexes(near_walls, walls.size)
   proved require finds_disks(nearby, disks, rank, timing)
   proved require finds_walls(near_walls, disks[rank], walls, timing)
-  proved require is_right(disks, walls, [], rank, choices[rank], timing)
-  claim is_right(disks, walls, choices, rank, result, timing)
+  proved require follows_rules_and_names_causes(disks, walls, [], rank, choices[rank], timing)
+  claim follows_rules_and_names_causes(disks, walls, choices, rank, result, timing)
   claim if hits_nobody(disks, choices, rank, choices[rank].velocity, timing) {
     identical(result, choices[rank])
   }
@@ -107,7 +114,7 @@ fn dodging(
   proved require finds_walls(near_walls, disks[rank], walls, timing)
   proved require is_turned(disks, walls, choices, rank, timing)
   claim if result.is_safe or outlook is :present {
-    is_right(disks, walls, choices, rank, result, timing)
+    follows_rules_and_names_causes(disks, walls, choices, rank, result, timing)
   }
 
   disk = disks[rank]

@@ -8,6 +8,7 @@ import ./motion {
   are_apart, are_ordinary, go_no_deeper, has_ordinary_top_speed, have_clear_motion, is_ordinary,
   is_ordinary_wall, is_ordinary_wish, stay_apart, stays_out_of,
 }
+import ./rules
 import ./sidestep {
   Disk, Timing, Vector, Wall, choose_velocities, closest_approach, collision_courses, constraint_on,
   wall_constraint_on,
@@ -119,10 +120,10 @@ pub proof fn safe_disks_stay_apart(all: [Disk], walls: [Wall], i: Int, j: Int, t
   if choose_velocities(all, timing, walls) returns choices
       and choices[i].is_safe
       and choices[j].is_safe {
-    crowd.safe_choice_is_permitted(all, walls, choices, i, j, timing)
-    crowd.safe_choice_is_permitted(all, walls, choices, j, i, timing)  // Each does its part.
-    crowd.safe_choice_has_dodged(all, walls, choices, i, j, timing)
-    crowd.safe_choice_has_dodged(all, walls, choices, j, i, timing)
+    rules.safe_choice_is_permitted(all, walls, choices, i, j, timing)
+    rules.safe_choice_is_permitted(all, walls, choices, j, i, timing)  // Each does its part.
+    rules.safe_choice_has_dodged(all, walls, choices, i, j, timing)
+    rules.safe_choice_has_dodged(all, walls, choices, j, i, timing)
     constraints.permitted_velocities_are_safe(
       all[i],
       all[j],
@@ -152,8 +153,8 @@ pub proof fn a_safe_cart_hits_no_walker(
   }
 
   if choose_velocities(all, timing, walls) returns choices and choices[i].is_safe {
-    crowd.safe_choice_has_dodged(all, walls, choices, i, j, timing)
-    crowd.any_choice_is_within(all, walls, choices, j, timing)
+    rules.safe_choice_has_dodged(all, walls, choices, i, j, timing)
+    rules.any_choice_is_within(all, walls, choices, j, timing)
     constraints.dodging_is_safe(all[i], all[j], choices[i].velocity, choices[j].velocity, timing)
   }
 }
@@ -180,7 +181,7 @@ pub proof fn walls_hold(
   }
 
   if choose_velocities(all, timing, walls) returns choices {
-    crowd.any_choice_keeps_to_a_wall(all, walls, choices, i, j, timing)
+    rules.any_choice_keeps_to_a_wall(all, walls, choices, i, j, timing)
     wall_constraints.kept_velocities_stay_out(
       all[i],
       choices[i].velocity,
@@ -209,7 +210,7 @@ pub proof fn no_share_is_too_much(disk: Disk, other: Disk, timing: Timing) {
 // Two disks that are apart, with nothing else in reach, are both called safe. This says so of the
 // first, whatever is near the second. But a cart may be marked for a walker that is.
 pub proof fn a_lone_pair_is_safe(all: [Disk], walls: [Wall], i: Int, j: Int, timing: Timing) {
-  require 0 <= i < all.size, 0 <= j < all.size, crowd.is_alone_with(all, walls, i, j, timing)
+  require 0 <= i < all.size, 0 <= j < all.size, rules.is_alone_with(all, walls, i, j, timing)
   require are_apart(all[i], all[j]), has_ordinary_top_speed(all[i]), has_ordinary_top_speed(all[j])
   require 1e-9 <= timing.horizon <= 1e9
   require if constraints.constraint_from(all[i], all[j], timing) is :keep_to(plane) {
@@ -224,7 +225,7 @@ pub proof fn a_lone_pair_is_safe(all: [Disk], walls: [Wall], i: Int, j: Int, tim
   constraints.a_neighbor_leaves_room(all[i], all[j], timing)
   if choose_velocities(all, timing, walls) returns choices {
     if choices[j].is_safe or not all[i].has_right_of_way_over(all[j]) {
-      crowd.safe_beside_one(all, walls, choices, i, j, timing)
+      rules.safe_beside_one(all, walls, choices, i, j, timing)
     }
   }
 }

@@ -12,6 +12,7 @@ import ./contacts
 import ./courses
 import ./crowd
 import ./disks { check_disks, check_timing, check_walls }
+import ./rules
 import ./wall_constraints
 
 pub type Vector = disks.Vector
@@ -25,7 +26,7 @@ pub type Collision = courses.Collision
 pub type WallContact = contacts.WallContact
 pub type HalfPlane = constraints.HalfPlane
 pub type Constraint = constraints.Constraint
-pub type Choice = crowd.Choice
+pub type Choice = rules.Choice
 
 // Returns a choice for each disk, in the same order. The disks are meant to take up their new
 // velocities together, since each counts on its neighbors to do their share.
@@ -40,13 +41,13 @@ pub fn choose_velocities(all: [Disk], timing: Timing, walls: [Wall] = []) -> Lis
   claim if succeeds { result.size == all.size }
   claim if succeeds {
     every index, choice in result {
-      crowd.follows_rules(all, walls, result, index, choice, timing)
+      rules.follows_rules(all, walls, result, index, choice, timing)
     }
   }
 
   claim if succeeds {
     every index, choice in result {
-      crowd.names_its_causes(all, walls, result, index, choice, timing)
+      rules.names_its_causes(all, walls, result, index, choice, timing)
         and choice.constrained_by.is_sorted()
         and choice.walls.is_sorted()
     }

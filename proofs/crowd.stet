@@ -426,85 +426,3 @@ proof fn twins_are_marked(disks: [Disk], walls: [Wall], index: Int, twin: Int, t
 
   twins_share_a_center(disks[index], timing)
 }
-
-pub proof fn safe_choice_is_permitted(
-  disks: [Disk],
-  walls: [Wall],
-  choices: [Choice],
-  at: Int,
-  other: Int,
-  timing: Timing,
-) {
-  require 0 <= at < disks.size, 0 <= other < disks.size, at != other
-  require at < choices.size,
-    follows_rules(disks, walls, choices, at, choices[at], timing),
-    choices[at].is_safe
-  claim is_within(choices[at].velocity, disks[at].top_speed)
-  claim constraint_from(disks[at], disks[other], timing).permits(choices[at].velocity)
-}
-
-pub proof fn any_choice_is_within(
-  disks: [Disk],
-  walls: [Wall],
-  choices: [Choice],
-  at: Int,
-  timing: Timing,
-) {
-  require 0 <= at < disks.size, at < choices.size
-  require follows_rules(disks, walls, choices, at, choices[at], timing)
-  claim is_within(choices[at].velocity, disks[at].top_speed)
-}
-
-pub proof fn any_choice_keeps_to_a_wall(
-  disks: [Disk],
-  walls: [Wall],
-  choices: [Choice],
-  at: Int,
-  index: Int,
-  timing: Timing,
-) {
-  require 0 <= at < disks.size,
-    0 <= index < walls.size,
-    at < choices.size,
-    follows_rules(disks, walls, choices, at, choices[at], timing)
-  claim is_within(choices[at].velocity, disks[at].top_speed)
-  claim if constraint_from_wall(disks[at], walls[index], timing) is :keep_to(plane) {
-    plane.is_kept_by(choices[at].velocity)
-  }
-}
-
-pub proof fn safe_beside_one(
-  disks: [Disk],
-  walls: [Wall],
-  choices: [Choice],
-  at: Int,
-  other: Int,
-  timing: Timing,
-) {
-  require 0 <= other < disks.size, is_alone_with(disks, walls, at, other, timing)
-  require choices.size == disks.size, follows_rules(disks, walls, choices, at, choices[at], timing)
-
-  spec (disk, constraint) = (disks[at], constraint_from(disks[at], disks[other], timing))
-
-  require constraints.leaves_room_for(constraint, disk), disk.top_speed >= 0.0
-  require if constraint is :keep_to(plane) { is_ordinary_wish(disk.preferred, plane.offset) }
-  require if disk.has_right_of_way_over(disks[other]) {
-    keeps_clear(disks[other], choices[other].velocity, disk, timing)
-  }
-
-  claim choices[at].is_safe
-
-  prove not is_walker_in_reach(disk, disk, timing)
-  prove all_keep_clear(disks, choices, at, timing)
-  if constraint is :out_of_reach {
-    wanted = limit_speed(disk.preferred, disk.top_speed)
-    is_a_number(wanted, disk.top_speed)
-  } else {
-    prove has_room(disks, walls, at, other, timing)
-  }
-}
-
-proof fn is_a_number(velocity: Vector, top_speed: F64) {
-  require is_within(velocity, top_speed)
-  claim not velocity.x.is_nan() and not velocity.y.is_nan()
-}

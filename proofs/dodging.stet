@@ -2,18 +2,6 @@
 
 part of crowd
 
-spec fn is_right(
-  disks: [Disk],
-  walls: [Wall],
-  given: [Choice],
-  rank: Int,
-  choice: Choice,
-  timing: Timing,
-) -> Bool {
-  follows_rules(disks, walls, given, rank, choice, timing)
-    and names_its_causes(disks, walls, given, rank, choice, timing)
-}
-
 // Whether each disk that gives way is in one of the lists, and no other is dodged.
 spec fn Neighbors.are_of(self, disk: Disk, disks: [Disk], timing: Timing) -> Bool {
   are_indexes(@dodged, disks.size)
@@ -84,11 +72,11 @@ proof fn fine_if_it_hits_nobody(
 
   spec choice = given[rank]
 
-  require is_right(disks, walls, [], rank, choice, timing)
+  require follows_rules_and_names_causes(disks, walls, [], rank, choice, timing)
 
   claim if not disks[rank].has_right_of_way
       or hits_nobody(disks, given, rank, choice.velocity, timing) {
-    is_right(disks, walls, given, rank, choice, timing)
+    follows_rules_and_names_causes(disks, walls, given, rank, choice, timing)
   }
 
   nothing_to_dodge(disks, rank, choice, timing)
@@ -151,7 +139,7 @@ proof fn dodging_keeps_the_rules(
   require is_union(choice.constrained_by, steered.constrained_by, dodged)
 
   claim if choice.is_safe or outlook is :present {
-    is_right(disks, walls, given, rank, choice, timing)
+    follows_rules_and_names_causes(disks, walls, given, rank, choice, timing)
   }
 
   if choice.is_safe or outlook is :present {
@@ -293,7 +281,7 @@ proof fn turned_choice_is_right(
   require names_its_neighbors(disks, given, rank, choice, timing)
   require names_its_walls(disk, walls, choice, timing)
 
-  claim is_right(disks, walls, given, rank, choice, timing)
+  claim follows_rules_and_names_causes(disks, walls, given, rank, choice, timing)
 }
 
 // A cart's rules don't depend on the other carts' choices.
@@ -311,8 +299,8 @@ proof fn only_walkers_count(
     disk.has_right_of_way or identical(final[other], first[other])
   }
 
-  require is_right(disks, walls, first, rank, choice, timing)
-  claim is_right(disks, walls, final, rank, choice, timing)
+  require follows_rules_and_names_causes(disks, walls, first, rank, choice, timing)
+  claim follows_rules_and_names_causes(disks, walls, final, rank, choice, timing)
 
   same_to_dodge(disks, walls, first, final, rank, choice, timing)
 }
@@ -330,8 +318,8 @@ proof fn same_to_dodge(
     identical(to_dodge(disks, b, rank, other, timing), to_dodge(disks, a, rank, other, timing))
   }
 
-  require is_right(disks, walls, a, rank, choice, timing)
-  claim is_right(disks, walls, b, rank, choice, timing)
+  require follows_rules_and_names_causes(disks, walls, a, rank, choice, timing)
+  claim follows_rules_and_names_causes(disks, walls, b, rank, choice, timing)
 
   prove every velocity: Vector {
     if hits_nobody(disks, b, rank, velocity, timing) {
@@ -411,22 +399,5 @@ proof fn ranked_to_dodge(
       to_dodge(crowd.sorted, ranked, rank, other, timing),
       to_dodge(disks, choices, index, crowd.order[other], timing),
     )
-  }
-}
-
-pub proof fn safe_choice_has_dodged(
-  disks: [Disk],
-  walls: [Wall],
-  choices: [Choice],
-  at: Int,
-  other: Int,
-  timing: Timing,
-) {
-  require 0 <= at < disks.size, 0 <= other < disks.size, choices.size == disks.size
-  require follows_rules(disks, walls, choices, at, choices[at], timing), choices[at].is_safe
-  claim has_dodged(disks[at], choices[at].velocity, disks[other], choices[other].velocity, timing)
-
-  if is_walker_in_reach(disks[other], disks[at], timing) {
-    prove identical(to_dodge(disks, choices, at, other, timing), some(choices[other].velocity))
   }
 }

@@ -1,8 +1,5 @@
-// Chooses a velocity for every disk.
-//
-// The work is done on the disks and walls in an order that depends only on their values. Sums and
-// ties then come out the same, to the last bit, however the caller listed them. A place in that
-// order is a rank.
+// Chooses a velocity for every disk. It ranks the disks and the walls, makes each disk's first
+// choice, lets the carts dodge, and puts the choices back in the caller's order.
 
 part dodging, proofs/crowd, proofs/dodging
 
@@ -13,6 +10,7 @@ import ./constraints {
   is_walker_in_reach, reach_bounds, would_hit,
 }
 import ./disks { Disk, Timing, Vector, Wall }
+import ./ranking { Ranking, indexes_of, ranked_disks, ranked_walls, renames, undoes }
 import ./rules {
   Choice, all_keep_clear, breaks_a_dodge, follows_rules, follows_rules_and_names_causes,
   has_dodged_all, has_room, hits_nobody, is_alone_with, is_far_from, is_free, keeps_to_walls,
@@ -47,57 +45,22 @@ pub fn choices_for(disks: [Disk], walls: [Wall], timing: Timing) -> List<Choice>
       )[ranked_disks(disks).ranks[index]].is_safe
   }
 
-  (crowd, floor) = (ranked_disks(disks), ranked_walls(walls))
-  by_rank = choices_in_order(crowd.sorted, floor.sorted, timing)
-  choices = crowd.ranks.map(rank => renumbered(by_rank[rank], crowd.order, floor.order))
+  (disk_ranking, wall_ranking) = (ranked_disks(disks), ranked_walls(walls))
+  by_rank = choices_in_order(disk_ranking.sorted, wall_ranking.sorted, timing)
+  choices = disk_ranking.ranks.map(
+    rank => renumbered(by_rank[rank], disk_ranking.order, wall_ranking.order)
+  )
   prove every index, choice in choices {
     follows_rules(disks, walls, choices, index, choice, timing)
       and names_its_causes(disks, walls, choices, index, choice, timing)
   } by {
     walls_are_ranked(walls, disks[index], timing)
-    renumbering_keeps_the_rules(crowd, disks, floor, walls, index, by_rank, choices, timing)
+    renumbering_keeps_the_rules(
+      disk_ranking, disks, wall_ranking, walls, index, by_rank, choices, timing,
+    )
   }
 
   choices
-}
-
-// `order` leads from a rank to the caller's index, and `ranks` leads back.
-data Ranking<T> { sorted: List<T>, order: List<Int>, ranks: List<Int> }
-
-fn ranked_disks(disks: [Disk]) -> Ranking<Disk> { Ranking.of(disks, comes_before) }
-
-fn ranked_walls(walls: [Wall]) -> Ranking<Wall> {
-  Ranking.of(walls.map(with_ends_in_order), wall_comes_before)
-}
-
-fn Ranking.of<T: Plain + Copy>(items: [T], before: pure fn(T, T) -> Bool) -> Ranking<T> {
-  claim result.sorted.size == items.size and result.order.size == items.size
-  claim undoes(result.ranks, result.order) and undoes(result.order, result.ranks)
-  claim every rank, item in result.sorted { identical(item, items[result.order[rank]]) }
-  claim are_indexes(result.order, items.size)
-  claim is_permutation(result.sorted, items)
-  claim result.sorted.sorted(before)
-
-  order = items.sorted_indexes(before)
-  sorted = order.map(index => items[index])
-  proof picks_each_once(items, order, sorted)
-  Ranking { sorted, ranks: inverse(order), order }
-}
-
-// Whether `back` leads from each item of `there` to its position.
-spec fn undoes(back: [Int], there: [Int]) -> Bool {
-  back.size == there.size and every at, item in there { 0 <= item < back.size and back[item] == at }
-}
-
-fn inverse(order: [Int]) -> List<Int> {
-  proved require order.all_distinct(index => index)
-  proved require every index in order { 0 <= index < order.size }
-  proved require every index in 0..order.size { order.has(index) }
-  claim undoes(result, order) and undoes(order, result)
-
-  var ranks = List.filled(order.size, 0)
-  for rank, index in order { ranks[index] = rank }
-  ranks
 }
 
 fn renumbered(choice: Choice, disk_order: [Int], wall_order: [Int]) -> Choice {
@@ -111,45 +74,6 @@ fn renumbered(choice: Choice, disk_order: [Int], wall_order: [Int]) -> Choice {
     constrained_by: indexes_of(choice.constrained_by, disk_order),
     walls: indexes_of(choice.walls, wall_order),
   }
-}
-
-// Whether `indexes` name the same things as `ranks`.
-spec fn renames(indexes: [Int], ranks: [Int], order: [Int]) -> Bool {
-  are_indexes(indexes, order.size)
-    and indexes.size == ranks.size
-    and every rank, index in order { indexes.has(index) == ranks.has(rank) }
-}
-
-fn indexes_of(ranks: [Int], order: [Int]) -> List<Int> {
-  proved require are_indexes(ranks, order.size) and are_indexes(order, order.size)
-  claim renames(result, ranks, order) and result.is_sorted()
-
-  ranks.map(rank => order[rank]).sorted()
-}
-
-fn comes_before(a: Disk, b: Disk) -> Bool { sort_key(a) < sort_key(b) }
-
-// Only identical disks have the same key. Putting x first makes the work sweep across the floor, so
-// that a disk's neighbors are usually still in the cache.
-fn sort_key(disk: Disk) -> (u64, u64, u64, u64, u64, u64, u64, u64, Bool) {
-  Disk { position, radius, velocity, preferred, top_speed, has_right_of_way } = disk
-  (
-    position.x.bits(),
-    position.y.bits(),
-    radius.bits(),
-    top_speed.bits(),
-    velocity.x.bits(),
-    velocity.y.bits(),
-    preferred.x.bits(),
-    preferred.y.bits(),
-    has_right_of_way,
-  )
-}
-
-fn wall_comes_before(a: Wall, b: Wall) -> Bool { wall_key(a) < wall_key(b) }
-
-fn wall_key(wall: Wall) -> (u64, u64, u64, u64) {
-  (wall.start.x.bits(), wall.start.y.bits(), wall.end.x.bits(), wall.end.y.bits())
 }
 
 // From here on, a disk or a wall is named by its rank.
@@ -177,15 +101,15 @@ fn choices_in_order(disks: [Disk], walls: [Wall], timing: Timing) -> List<Choice
 }
 
 // The trees that find the disks and the walls in a disk's reach.
-data Site { reaches: Tree, floor: Tree }
+data Site { disk_tree: Tree, wall_tree: Tree }
 
 spec fn Site.finds_all(self, disks: [Disk], walls: [Wall], timing: Timing) -> Bool {
-  @reaches.is_numbered(disks.size) and @floor.is_numbered(walls.size) and every area: Bounds {
+  @disk_tree.is_numbered(disks.size) and @wall_tree.is_numbered(walls.size) and every area: Bounds {
     (every rank, disk in disks {
-      if reach_bounds(disk, timing).overlaps(area) { @reaches.leads_to(area, rank) }
+      if reach_bounds(disk, timing).overlaps(area) { @disk_tree.leads_to(area, rank) }
     })
       and every rank, wall in walls {
-        if wall_bounds(with_ends_in_order(wall)).overlaps(area) { @floor.leads_to(area, rank) }
+        if wall_bounds(with_ends_in_order(wall)).overlaps(area) { @wall_tree.leads_to(area, rank) }
       }
   }
 }
@@ -194,8 +118,8 @@ fn Site.of(disks: [Disk], walls: [Wall], timing: Timing) -> Site {
   claim result.finds_all(disks, walls, timing)
 
   Site {
-    reaches: Tree.of(disks.map(disk => reach_bounds(disk, timing))),
-    floor: Tree.of(walls.map(wall => wall_bounds(with_ends_in_order(wall)))),
+    disk_tree: Tree.of(disks.map(disk => reach_bounds(disk, timing))),
+    wall_tree: Tree.of(walls.map(wall => wall_bounds(with_ends_in_order(wall)))),
   }
 }
 
@@ -208,8 +132,8 @@ fn first_choices(disks: [Disk], walls: [Wall], site: Site, timing: Timing) -> Li
   claim every rank, choice in result { names_its_causes(disks, walls, [], rank, choice, timing) }
 
   List.filled_by(disks.size, rank => {
-    nearby = site.reaches.overlapping(reach_bounds(disks[rank], timing))
-    near_walls = site.floor.overlapping(wall_reach_bounds(disks[rank], timing))
+    nearby = site.disk_tree.overlapping(reach_bounds(disks[rank], timing))
+    near_walls = site.wall_tree.overlapping(wall_reach_bounds(disks[rank], timing))
     choice_for(disks, walls, rank, nearby, near_walls, timing)
   })
 }

@@ -33,8 +33,8 @@ fn with_dodges(
   final = List.filled_by(disks.size, rank => {
     proof fine_if_it_hits_nobody(disks, walls, choices, rank, timing)
     if not disks[rank].has_right_of_way { return choices[rank] }
-    nearby = site.reaches.overlapping(reach_bounds(disks[rank], timing))
-    near_walls = site.floor.overlapping(wall_reach_bounds(disks[rank], timing))
+    nearby = site.disk_tree.overlapping(reach_bounds(disks[rank], timing))
+    near_walls = site.wall_tree.overlapping(wall_reach_bounds(disks[rank], timing))
     after_dodging(disks, walls, choices, rank, nearby, near_walls, timing)
   })
 

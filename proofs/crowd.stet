@@ -176,87 +176,94 @@ proof fn one_threat(
 }
 
 // Whether a ranking holds the caller's disks.
-spec fn ranks_disks(crowd: Ranking<Disk>, disks: [Disk]) -> Bool {
-  undoes(crowd.ranks, crowd.order)
-    and undoes(crowd.order, crowd.ranks)
-    and disks.size == crowd.sorted.size
-    and disks.size == crowd.order.size
-    and every rank, disk in crowd.sorted { identical(disk, disks[crowd.order[rank]]) }
+spec fn ranks_disks(disk_ranking: Ranking<Disk>, disks: [Disk]) -> Bool {
+  undoes(disk_ranking.ranks, disk_ranking.order)
+    and undoes(disk_ranking.order, disk_ranking.ranks)
+    and disks.size == disk_ranking.sorted.size
+    and disks.size == disk_ranking.order.size
+    and every rank, disk in disk_ranking.sorted { identical(disk, disks[disk_ranking.order[rank]]) }
 }
 
 // Whether two lists give each disk the same velocity, by its rank and by the caller's index.
 spec fn ranks_choices(
-  crowd: Ranking<Disk>,
+  disk_ranking: Ranking<Disk>,
   disks: [Disk],
   ranked: [Choice],
   choices: [Choice],
 ) -> Bool {
-  ranks_disks(crowd, disks)
+  ranks_disks(disk_ranking, disks)
     and ranked.size == disks.size
     and choices.size == disks.size
     and every index, choice in choices {
-      identical(choice.velocity, ranked[crowd.ranks[index]].velocity)
+      identical(choice.velocity, ranked[disk_ranking.ranks[index]].velocity)
     }
 }
 
 // Whether a ranking holds walls that give a disk the same constraints as the caller's.
-spec fn ranks_walls(floor: Ranking<Wall>, walls: [Wall], disk: Disk, timing: Timing) -> Bool {
-  undoes(floor.ranks, floor.order)
-    and undoes(floor.order, floor.ranks)
-    and walls.size == floor.sorted.size
-    and walls.size == floor.order.size
-    and (every rank, wall in floor.sorted {
+spec fn ranks_walls(
+  wall_ranking: Ranking<Wall>,
+  walls: [Wall],
+  disk: Disk,
+  timing: Timing,
+) -> Bool {
+  undoes(wall_ranking.ranks, wall_ranking.order)
+    and undoes(wall_ranking.order, wall_ranking.ranks)
+    and walls.size == wall_ranking.sorted.size
+    and walls.size == wall_ranking.order.size
+    and (every rank, wall in wall_ranking.sorted {
       identical(
         constraint_from_wall(disk, wall, timing),
-        constraint_from_wall(disk, walls[floor.order[rank]], timing),
+        constraint_from_wall(disk, walls[wall_ranking.order[rank]], timing),
       )
     })
     and every index, wall in walls {
       identical(
         constraint_from_wall(disk, wall, timing),
-        constraint_from_wall(disk, floor.sorted[floor.ranks[index]], timing),
+        constraint_from_wall(disk, wall_ranking.sorted[wall_ranking.ranks[index]], timing),
       )
     }
 }
 
 proof fn walls_are_ranked(walls: [Wall], disk: Disk, timing: Timing) {
   require walls.size <= Size.max_items()  // Only a caller's release asks for this.
-  claim if ranked_walls(walls) returns floor { ranks_walls(floor, walls, disk, timing) }
+  claim if ranked_walls(walls) returns wall_ranking {
+    ranks_walls(wall_ranking, walls, disk, timing)
+  }
 }
 
 // Sorting the walls changes nobody's constraints.
 proof fn same_walls(
-  floor: Ranking<Wall>,
+  wall_ranking: Ranking<Wall>,
   walls: [Wall],
   disk: Disk,
   velocity: Vector,
   timing: Timing,
 ) {
-  require ranks_walls(floor, walls, disk, timing)
+  require ranks_walls(wall_ranking, walls, disk, timing)
   claim meets_walls(disk, walls, velocity, timing)
-    == meets_walls(disk, floor.sorted, velocity, timing)
-  claim if keeps_to_walls(disk, floor.sorted, velocity, timing) {
+    == meets_walls(disk, wall_ranking.sorted, velocity, timing)
+  claim if keeps_to_walls(disk, wall_ranking.sorted, velocity, timing) {
     keeps_to_walls(disk, walls, velocity, timing)
   }
 
-  claim if is_far_from(disk, walls, timing) { is_far_from(disk, floor.sorted, timing) }
+  claim if is_far_from(disk, walls, timing) { is_far_from(disk, wall_ranking.sorted, timing) }
 }
 
 // Nor does sorting the disks.
 proof fn same_neighbors(
-  crowd: Ranking<Disk>,
+  disk_ranking: Ranking<Disk>,
   disks: [Disk],
   index: Int,
   velocity: Vector,
   timing: Timing,
 ) {
-  require ranks_disks(crowd, disks), 0 <= index < disks.size
+  require ranks_disks(disk_ranking, disks), 0 <= index < disks.size
   claim meets_neighbors(disks, index, velocity, timing)
-    == meets_neighbors(crowd.sorted, crowd.ranks[index], velocity, timing)
+    == meets_neighbors(disk_ranking.sorted, disk_ranking.ranks[index], velocity, timing)
 }
 
 proof fn same_room(
-  crowd: Ranking<Disk>,
+  disk_ranking: Ranking<Disk>,
   disks: [Disk],
   sorted_walls: [Wall],
   walls: [Wall],
@@ -264,128 +271,123 @@ proof fn same_room(
   other: Int,
   timing: Timing,
 ) {
-  require ranks_disks(crowd, disks), has_room(disks, walls, index, other, timing)
+  require ranks_disks(disk_ranking, disks), has_room(disks, walls, index, other, timing)
   require if is_far_from(disks[index], walls, timing) {
     is_far_from(disks[index], sorted_walls, timing)
   }
 
-  claim has_room(crowd.sorted, sorted_walls, crowd.ranks[index], crowd.ranks[other], timing)
+  claim has_room(
+    disk_ranking.sorted,
+    sorted_walls,
+    disk_ranking.ranks[index],
+    disk_ranking.ranks[other],
+    timing,
+  )
 }
 
 proof fn same_neighbors_named(
-  crowd: Ranking<Disk>,
+  disk_ranking: Ranking<Disk>,
   disks: [Disk],
   index: Int,
   ranked: [Choice],
   choices: [Choice],
   timing: Timing,
 ) {
-  require 0 <= index < disks.size, ranks_choices(crowd, disks, ranked, choices)
+  require 0 <= index < disks.size, ranks_choices(disk_ranking, disks, ranked, choices)
 
-  spec (by_rank, choice) = (ranked[crowd.ranks[index]], choices[index])
+  spec (by_rank, choice) = (ranked[disk_ranking.ranks[index]], choices[index])
 
-  require names_its_neighbors(crowd.sorted, ranked, crowd.ranks[index], by_rank, timing)
-  require renames(choice.constrained_by, by_rank.constrained_by, crowd.order)
+  require names_its_neighbors(
+    disk_ranking.sorted,
+    ranked,
+    disk_ranking.ranks[index],
+    by_rank,
+    timing,
+  )
+  require renames(choice.constrained_by, by_rank.constrained_by, disk_ranking.order)
   require choice.is_safe == by_rank.is_safe
 
   claim names_its_neighbors(disks, choices, index, choice, timing)
 }
 
 proof fn same_walls_named(
-  floor: Ranking<Wall>,
+  wall_ranking: Ranking<Wall>,
   walls: [Wall],
   disk: Disk,
   by_rank: Choice,
   choice: Choice,
   timing: Timing,
 ) {
-  require ranks_walls(floor, walls, disk, timing),
-    names_its_walls(disk, floor.sorted, by_rank, timing)
+  require ranks_walls(wall_ranking, walls, disk, timing),
+    names_its_walls(disk, wall_ranking.sorted, by_rank, timing)
   require identical(choice.velocity, by_rank.velocity),
-    renames(choice.walls, by_rank.walls, floor.order)
+    renames(choice.walls, by_rank.walls, wall_ranking.order)
   claim names_its_walls(disk, walls, choice, timing)
 }
 
 // A choice that's right among the sorted disks and walls is right among the caller's, once it's
 // renumbered.
 proof fn renumbering_keeps_the_rules(
-  crowd: Ranking<Disk>,
+  disk_ranking: Ranking<Disk>,
   disks: [Disk],
-  floor: Ranking<Wall>,
+  wall_ranking: Ranking<Wall>,
   walls: [Wall],
   index: Int,
   ranked: [Choice],
   choices: [Choice],
   timing: Timing,
 ) {
-  require 0 <= index < disks.size, ranks_choices(crowd, disks, ranked, choices)
-  require ranks_walls(floor, walls, disks[index], timing)
+  require 0 <= index < disks.size, ranks_choices(disk_ranking, disks, ranked, choices)
+  require ranks_walls(wall_ranking, walls, disks[index], timing)
 
-  spec (by_rank, choice) = (ranked[crowd.ranks[index]], choices[index])
+  spec (by_rank, choice) = (ranked[disk_ranking.ranks[index]], choices[index])
 
-  require names_its_causes(crowd.sorted, floor.sorted, ranked, crowd.ranks[index], by_rank, timing)
-  require follows_rules(crowd.sorted, floor.sorted, ranked, crowd.ranks[index], by_rank, timing)
+  require names_its_causes(
+    disk_ranking.sorted,
+    wall_ranking.sorted,
+    ranked,
+    disk_ranking.ranks[index],
+    by_rank,
+    timing,
+  )
+  require follows_rules(
+    disk_ranking.sorted,
+    wall_ranking.sorted,
+    ranked,
+    disk_ranking.ranks[index],
+    by_rank,
+    timing,
+  )
   require choice.is_safe == by_rank.is_safe
-  require renames(choice.constrained_by, by_rank.constrained_by, crowd.order)
-  require renames(choice.walls, by_rank.walls, floor.order)
+  require renames(choice.constrained_by, by_rank.constrained_by, disk_ranking.order)
+  require renames(choice.walls, by_rank.walls, wall_ranking.order)
 
   claim follows_rules(disks, walls, choices, index, choice, timing)
   claim names_its_causes(disks, walls, choices, index, choice, timing)
 
   disk = disks[index]
-  prove identical(crowd.sorted[crowd.ranks[index]], disk)
+  prove identical(disk_ranking.sorted[disk_ranking.ranks[index]], disk)
   wish = limit_speed(disk.preferred, disk.top_speed)
-  same_neighbors(crowd, disks, index, wish, timing)
-  same_neighbors(crowd, disks, index, choice.velocity, timing)
-  same_walls(floor, walls, disk, wish, timing)
-  same_walls(floor, walls, disk, choice.velocity, timing)
-  same_dodges(crowd, disks, index, ranked, choices, timing)
-  same_neighbors_named(crowd, disks, index, ranked, choices, timing)
-  same_walls_named(floor, walls, disk, by_rank, choice, timing)
+  same_neighbors(disk_ranking, disks, index, wish, timing)
+  same_neighbors(disk_ranking, disks, index, choice.velocity, timing)
+  same_walls(wall_ranking, walls, disk, wish, timing)
+  same_walls(wall_ranking, walls, disk, choice.velocity, timing)
+  same_dodges(disk_ranking, disks, index, ranked, choices, timing)
+  same_neighbors_named(disk_ranking, disks, index, ranked, choices, timing)
+  same_walls_named(wall_ranking, walls, disk, by_rank, choice, timing)
   prove every other in 0..disks.size {
     if has_room(disks, walls, index, other, timing)
         and all_keep_clear(disks, choices, index, timing) {
       choice.is_safe
     }
   } by {
-    same_room(crowd, disks, floor.sorted, walls, index, other, timing)
+    same_room(disk_ranking, disks, wall_ranking.sorted, walls, index, other, timing)
   }
 }
 
 proof fn twins_share_a_center(disk: Disk, timing: Timing) {
   require disk.is_in_range(), timing.is_in_range()
   claim constraint_from(disk, disk, timing) is :same_center
-}
-
-proof fn picks_each_once<T: Exact>(items: [T], order: [Int], picked: [T]) {
-  require order.size == items.size, picked.size == items.size, order.all_distinct(index => index)
-  require every index in order { 0 <= index < items.size }
-  require every index in 0..items.size { order.has(index) }
-  require every rank, item in picked { identical(item, items[order[rank]]) }
-  claim is_permutation(picked, items)
-
-  if items.size > 0 {
-    indexes = range_list(0, items.size)
-    prove every index in order + indexes { order.count_of(index) == indexes.count_of(index) } by {
-      prove 0 <= index < items.size and indexes[index] == index
-    }
-
-    permutation_map(order, indexes, index => items.get(index) else items[0])
-    prove identical(picked, order.map(index => items.get(index) else items[0]))
-  }
-}
-
-proof fn one_sorted_order(a: [Disk], b: [Disk]) {
-  require is_permutation(a, b), a.sorted(comes_before), b.sorted(comes_before)
-  claim identical(a, b)
-
-  // This is why the sort key has to hold every field of a disk.
-  prove every i in 1..b.size { comes_before(b[i - 1], b[i]) or identical(b[i - 1], b[i]) }
-}
-
-proof fn one_order_of_walls(a: [Wall], b: [Wall]) {
-  require is_permutation(a, b), a.sorted(wall_comes_before), b.sorted(wall_comes_before)
-  claim identical(a, b)
 }
 
 // The disks sort to the same list, and so do the walls. So a disk can only change its rank by
@@ -410,8 +412,10 @@ pub proof fn marks_ignore_order(
   }
 
   (first, second) = (ranked_disks(a), ranked_disks(b))
-  one_sorted_order(first.sorted, second.sorted)  // So both calls work on the very same list.
-  one_order_of_walls(ranked_walls(walls_a).sorted, ranked_walls(walls_b).sorted)
+
+  // So both calls work on the very same list.
+  ranking.one_sorted_order(first.sorted, second.sorted)
+  ranking.one_order_of_walls(ranked_walls(walls_a).sorted, ranked_walls(walls_b).sorted)
   if first.ranks[i] != second.ranks[j] {
     twins_are_marked(a, walls_a, i, first.order[second.ranks[j]], timing)
     twins_are_marked(b, walls_b, j, second.order[first.ranks[i]], timing)

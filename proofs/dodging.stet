@@ -340,19 +340,19 @@ proof fn same_to_dodge(
 
 // Sorting the disks changes nobody's dodges.
 proof fn same_dodges(
-  crowd: Ranking<Disk>,
+  disk_ranking: Ranking<Disk>,
   disks: [Disk],
   index: Int,
   ranked: [Choice],
   choices: [Choice],
   timing: Timing,
 ) {
-  require 0 <= index < disks.size, ranks_choices(crowd, disks, ranked, choices)
+  require 0 <= index < disks.size, ranks_choices(disk_ranking, disks, ranked, choices)
 
-  spec rank = crowd.ranks[index]
-  spec (sorted, by_rank, choice) = (crowd.sorted, ranked[rank], choices[index])
+  spec rank = disk_ranking.ranks[index]
+  spec (sorted, by_rank, choice) = (disk_ranking.sorted, ranked[rank], choices[index])
 
-  require renames(choice.constrained_by, by_rank.constrained_by, crowd.order)
+  require renames(choice.constrained_by, by_rank.constrained_by, disk_ranking.order)
 
   claim every velocity: Vector {
     if hits_nobody(disks, choices, index, velocity, timing) {
@@ -372,32 +372,32 @@ proof fn same_dodges(
     all_keep_clear(sorted, ranked, rank, timing)
   }
 
-  ranked_to_dodge(crowd, disks, index, ranked, choices, timing)
+  ranked_to_dodge(disk_ranking, disks, index, ranked, choices, timing)
 }
 
 proof fn ranked_to_dodge(
-  crowd: Ranking<Disk>,
+  disk_ranking: Ranking<Disk>,
   disks: [Disk],
   index: Int,
   ranked: [Choice],
   choices: [Choice],
   timing: Timing,
 ) {
-  require 0 <= index < disks.size, ranks_choices(crowd, disks, ranked, choices)
+  require 0 <= index < disks.size, ranks_choices(disk_ranking, disks, ranked, choices)
 
-  spec rank = crowd.ranks[index]
-  claim identical(crowd.sorted[rank], disks[index])
+  spec rank = disk_ranking.ranks[index]
+  claim identical(disk_ranking.sorted[rank], disks[index])
   claim every other in 0..disks.size {
     identical(
       to_dodge(disks, choices, index, other, timing),
-      to_dodge(crowd.sorted, ranked, rank, crowd.ranks[other], timing),
-    ) and identical(disks[other], crowd.sorted[crowd.ranks[other]])
+      to_dodge(disk_ranking.sorted, ranked, rank, disk_ranking.ranks[other], timing),
+    ) and identical(disks[other], disk_ranking.sorted[disk_ranking.ranks[other]])
   }
 
   claim every other in 0..disks.size {
     identical(
-      to_dodge(crowd.sorted, ranked, rank, other, timing),
-      to_dodge(disks, choices, index, crowd.order[other], timing),
+      to_dodge(disk_ranking.sorted, ranked, rank, other, timing),
+      to_dodge(disks, choices, index, disk_ranking.order[other], timing),
     )
   }
 }

@@ -210,7 +210,7 @@ fn dodges_for(
   timing: Timing,
 ) -> Threats {
   proved require are_indexes(others, disks.size) and choices.size == disks.size
-  claim result.are_dodges(disk, outlook, others, disks, choices, timing)
+  claim are_dodges(result, disk, outlook, others, disks, choices, timing)
 
   planes = others.map(other => dodge(disk, outlook, disks[other], choices[other].velocity, timing))
   Threats { planes, sources: others }

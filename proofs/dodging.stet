@@ -14,8 +14,8 @@ spec fn Neighbors.are_of(self, disk: Disk, disks: [Disk], timing: Timing) -> Boo
     }
 }
 
-spec fn Threats.are_dodges(
-  self,
+spec fn are_dodges(
+  dodges: Threats,
   disk: Disk,
   outlook: Outlook,
   others: [Int],
@@ -25,11 +25,14 @@ spec fn Threats.are_dodges(
 ) -> Bool {
   are_indexes(others, disks.size)
     and choices.size == disks.size
-    and @sources == others
-    and @planes.size == others.size
-    and @stack.is_empty()
+    and dodges.sources == others
+    and dodges.planes.size == others.size
+    and dodges.stack.is_empty()
     and every at, other in others {
-      identical(@planes[at], dodge(disk, outlook, disks[other], choices[other].velocity, timing))
+      identical(
+        dodges.planes[at],
+        dodge(disk, outlook, disks[other], choices[other].velocity, timing),
+      )
     }
 }
 
@@ -129,7 +132,7 @@ proof fn dodging_keeps_the_rules(
   require finds_walls(near_walls, disk, walls, timing)
   require barriers.come_from_walls(disk, walls, near_walls, timing)
   require near.are_of(disk, disks, timing)
-  require dodges.are_dodges(disk, outlook, near.dodged, disks, given, timing)
+  require are_dodges(dodges, disk, outlook, near.dodged, disks, given, timing)
   require is_steered(disk, steered, threats, barriers, dodges, dodged)
   require every other in near.others {
     not would_hit(disk, velocity, disks[other], given[other].velocity, timing)
@@ -143,9 +146,9 @@ proof fn dodging_keeps_the_rules(
   }
 
   if choice.is_safe or outlook is :present {
-    barriers_stand_for_walls(disk, walls, near_walls, barriers, velocity, timing)
-    explained_by_barriers(disk, walls, near_walls, barriers, choice, timing)
-    explained_by_threats(disks, rank, nearby, threats, steered, timing)
+    steering.barriers_stand_for_walls(disk, walls, near_walls, barriers, velocity, timing)
+    steering.explained_by_barriers(disk, walls, near_walls, barriers, choice, timing)
+    steering.explained_by_threats(disks, rank, nearby, threats, steered, timing)
     explained_by_dodges(disks, given, rank, outlook, near, dodges, dodged, choice, timing)
     named_for_either(disks, given, rank, steered, dodged, choice, timing)
     turned_choice_is_right(disks, walls, given, rank, choice, timing)
@@ -198,7 +201,7 @@ proof fn explained_by_dodges(
   spec (disk, velocity) = (disks[rank], choice.velocity)
 
   require near.are_of(disk, disks, timing)
-  require dodges.are_dodges(disk, outlook, near.dodged, disks, given, timing)
+  require are_dodges(dodges, disk, outlook, near.dodged, disks, given, timing)
   require dodges.explain(dodged, velocity, disk.top_speed)
   require every other in near.others {
     not would_hit(disk, velocity, disks[other], given[other].velocity, timing)

@@ -17,7 +17,7 @@ import ./rules {
 import ./sight { with_ends_in_order }
 import ./speed { is_within, limit_speed }
 import ./steering { first_choices, is_steered, steer }
-import ./surroundings { Site, Threats, barriers_to, finds_disks, finds_walls, threats_to, wish_of }
+import ./surroundings { Site, SourcedPlanes, Surroundings, finds_disks }
 import ./tree { are_indexes }
 import ./wall_constraints { constraint_from_wall, wall_reach_bounds }
 
@@ -84,7 +84,7 @@ fn choices_in_order(disks: [Disk], walls: [Wall], timing: Timing) -> List<Choice
   }
 
   site = Site.of(disks, walls, timing)
-  choices = first_choices(disks, walls, site, timing)
+  choices = first_choices(site)
   if disks.all(disk => disk.has_right_of_way == disks[0].has_right_of_way) {
     prove every rank, choice in choices {
       follows_rules_and_names_causes(disks, walls, choices, rank, choice, timing)
@@ -95,5 +95,5 @@ fn choices_in_order(disks: [Disk], walls: [Wall], timing: Timing) -> List<Choice
     return choices
   }
 
-  with_dodges(disks, walls, choices, site, timing)
+  with_dodges(site, choices)
 }

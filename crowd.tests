@@ -12,7 +12,7 @@ fn expect_no_needless_dodge(seed: u32, layout: Layout) {
   for plain in scenes_of(seed, 25, layout) {
     scene = with_carts(plain, seed)
     (disks, walls, timing) = (scene.disks, walls_among(scene, seed), scene.timing)
-    first = first_choices(disks, walls, Site.of(disks, walls, timing), timing)
+    first = first_choices(Site.of(disks, walls, timing))
     rash = moved(disks, first)
     for i, choice in choices_in_order(disks, walls, timing) {
       if choice == first[i] { continue }

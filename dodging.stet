@@ -4,15 +4,12 @@
 
 part of crowd
 
-fn with_dodges(
-  disks: [Disk],
-  walls: [Wall],
-  choices: [Choice],
-  site: Site,
-  timing: Timing,
-) -> List<Choice> {
-  proved require every disk in disks { disk.top_speed >= 0.0 }
-  proved require site.finds_all(disks, walls, timing) and choices.size == disks.size
+fn with_dodges(site: Site, choices: [Choice]) -> List<Choice> {
+  spec disks = site.disks
+  spec walls = site.walls
+  spec timing = site.timing
+
+  proved require site.is_ready() and choices.size == disks.size
   proved require every rank, choice in choices {
     follows_rules_and_names_causes(disks, walls, [], rank, choice, timing)
   }
@@ -30,12 +27,10 @@ fn with_dodges(
     }
   }
 
-  final = List.filled_by(disks.size, rank => {
+  final = List.filled_by(site.disks.size, rank => {
     proof fine_if_it_hits_nobody(disks, walls, choices, rank, timing)
-    if not disks[rank].has_right_of_way { return choices[rank] }
-    nearby = site.disk_tree.overlapping(reach_bounds(disks[rank], timing))
-    near_walls = site.wall_tree.overlapping(wall_reach_bounds(disks[rank], timing))
-    after_dodging(disks, walls, choices, rank, nearby, near_walls, timing)
+    if not site.disks[rank].has_right_of_way { return choices[rank] }
+    after_dodging(site, choices, rank)
   })
 
   prove every rank, choice in final {
@@ -48,43 +43,35 @@ fn with_dodges(
 }
 
 // Returns the final choice for `disks[rank]`, given what every disk has chosen so far.
-fn after_dodging(
-  disks: [Disk],
-  walls: [Wall],
-  choices: [Choice],
-  rank: Int,
-  nearby: [Int],
-  near_walls: [Int],
-  timing: Timing,
-) -> Choice {
-  proved require 0 <= rank < disks.size
-    and choices.size == disks.size
-    and disks[rank].top_speed >= 0.0
-  proved require are_indexes(nearby, disks.size) and are_indexes(near_walls, walls.size)
-  proved require finds_disks(nearby, disks, rank, timing)
-  proved require finds_walls(near_walls, disks[rank], walls, timing)
+fn after_dodging(site: Site, choices: [Choice], rank: Int) -> Choice {
+  spec disks = site.disks
+  spec walls = site.walls
+  spec timing = site.timing
+
+  proved require site.is_ready() and 0 <= rank < disks.size and choices.size == disks.size
   proved require follows_rules_and_names_causes(disks, walls, [], rank, choices[rank], timing)
   claim follows_rules_and_names_causes(disks, walls, choices, rank, result, timing)
   claim if hits_nobody(disks, choices, rank, choices[rank].velocity, timing) {
     identical(result, choices[rank])
   }
 
-  (disk, first) = (disks[rank], choices[rank])
+  (disk, first, nearby) = (site.disks[rank], choices[rank], site.disks_near(rank))
   has_to_dodge = nearby.any(other => {
-    would_hit(disk, first.velocity, disks[other], choices[other].velocity, timing)
+    would_hit(disk, first.velocity, site.disks[other], choices[other].velocity, site.timing)
   })
 
   proof fine_if_it_hits_nobody(disks, walls, choices, rank, timing)
   if not has_to_dodge { return first }
   proof was_turned(disks, walls, choices, rank, timing)
 
-  var best = dodging(disks, walls, choices, rank, nearby, near_walls, :present, timing)
+  around = site.surroundings_of(rank, nearby)
+  var best = dodging(site, choices, rank, nearby, around, :present)
   if not first.is_safe { return best }  // It was boxed in before it dodged anyone.
 
   // A half-plane leads past a walker on one side only, which a wall may block. The dodges that go
   // by a standstill permit stopping, if that misses the walkers.
   for outlook in [Outlook.preferred, Outlook.standstill] {
-    choice = dodging(disks, walls, choices, rank, nearby, near_walls, outlook, timing)
+    choice = dodging(site, choices, rank, nearby, around, outlook)
     is_better = not best.is_safe or is_nearer(choice.velocity, best.velocity, disk.preferred)
     if choice.is_safe and is_better { best = choice }
   }
@@ -97,53 +84,31 @@ fn is_nearer(a: Vector, b: Vector, wish: Vector) -> Bool { (a - b).dot(wish - (a
 
 // Steers around the disks that the first choice would hit, and any more that it would then hit.
 fn dodging(
-  disks: [Disk],
-  walls: [Wall],
+  site: Site,
   choices: [Choice],
   rank: Int,
   nearby: [Int],
-  near_walls: [Int],
+  around: Surroundings,
   outlook: Outlook,
-  timing: Timing,
 ) -> Choice {
-  proved require 0 <= rank < disks.size
-    and choices.size == disks.size
-    and disks[rank].top_speed >= 0.0
-  proved require are_indexes(nearby, disks.size) and are_indexes(near_walls, walls.size)
-  proved require finds_disks(nearby, disks, rank, timing)
-  proved require finds_walls(near_walls, disks[rank], walls, timing)
-  proved require is_turned(disks, walls, choices, rank, timing)
+  proved require around.are_of(site, rank) and choices.size == site.disks.size
+  proved require finds_disks(nearby, site.disks, rank, site.timing)
+  proved require is_turned(site.disks, site.walls, choices, rank, site.timing)
   claim if result.is_safe or outlook is :present {
-    follows_rules_and_names_causes(disks, walls, choices, rank, result, timing)
+    follows_rules_and_names_causes(site.disks, site.walls, choices, rank, result, site.timing)
   }
 
-  disk = disks[rank]
-  threats = threats_to(disks, rank, nearby, timing)
-  barriers = barriers_to(disk, walls, near_walls, timing)
-  wish = wish_of(disks, rank, threats.stack, timing)
-  var near = Neighbors { dodged: [], others: nearby }.after_trying(
-    choices[rank].velocity,
-    disk,
-    disks,
-    choices,
-    timing,
-  )
-
+  (disk, disks, timing) = (around.disk, site.disks, site.timing)
+  all = Neighbors { dodged: [], others: nearby }
+  var near = all.after_trying(choices[rank].velocity, disk, disks, choices, timing)
   loop {
     decreases near.others.size
 
     dodges = dodges_for(disk, outlook, near.dodged, disks, choices, timing)
-    (steered, dodged) = steer(disk, wish, threats, barriers, dodges)
-    next = near.after_trying(steered.velocity, disk, disks, choices, timing)
+    choice = steer(around, dodges)
+    next = near.after_trying(choice.velocity, disk, disks, choices, timing)
     if next.others.size >= near.others.size {
-      spec before = steered
-
-      // A neighbor that asks something of the disk may have to be dodged as well.
-      choice = Choice { ..steered, constrained_by: union(steered.constrained_by, dodged) }
-      proof dodging_keeps_the_rules(
-        disks, walls, choices, rank, nearby, near_walls, outlook, near, threats, barriers, dodges,
-        before, dodged, choice, timing,
-      )
+      proof dodging_keeps_the_rules(site, choices, rank, around, outlook, near, dodges, choice)
       return choice
     }
 
@@ -208,18 +173,10 @@ fn dodges_for(
   disks: [Disk],
   choices: [Choice],
   timing: Timing,
-) -> Threats {
+) -> SourcedPlanes {
   proved require are_indexes(others, disks.size) and choices.size == disks.size
   claim are_dodges(result, disk, outlook, others, disks, choices, timing)
 
   planes = others.map(other => dodge(disk, outlook, disks[other], choices[other].velocity, timing))
-  Threats { planes, sources: others }
-}
-
-fn union(a: [Int], b: [Int]) -> List<Int> {
-  claim is_union(result, a, b)
-
-  var both = (a + b).sorted()
-  both.dedup()
-  both
+  SourcedPlanes { planes, sources: others }
 }

@@ -15,7 +15,7 @@ spec fn Neighbors.are_of(self, disk: Disk, disks: [Disk], timing: Timing) -> Boo
 }
 
 spec fn are_dodges(
-  dodges: Threats,
+  dodges: SourcedPlanes,
   disk: Disk,
   outlook: Outlook,
   others: [Int],
@@ -27,18 +27,12 @@ spec fn are_dodges(
     and choices.size == disks.size
     and dodges.sources == others
     and dodges.planes.size == others.size
-    and dodges.stack.is_empty()
     and every at, other in others {
       identical(
         dodges.planes[at],
         dodge(disk, outlook, disks[other], choices[other].velocity, timing),
       )
     }
-}
-
-spec fn is_union(both: [Int], a: [Int], b: [Int]) -> Bool {
-  both.all_distinct(index => index)
-    and every index: Int { both.has(index) == (a.has(index) or b.has(index)) }
 }
 
 // Whether a cart can't have its wish, and isn't alone with one neighbor that keeps clear.
@@ -54,14 +48,6 @@ spec fn is_turned(
   not is_free(disks, walls, given, rank, limit_speed(disk.preferred, disk.top_speed), timing)
     and (not all_keep_clear(disks, given, rank, timing)
       or every other in 0..disks.size { not has_room(disks, walls, rank, other, timing) })
-}
-
-// Before anyone has chosen, the rules on dodges ask for nothing.
-proof fn nothing_to_dodge(disks: [Disk], rank: Int, choice: Choice, timing: Timing) {
-  claim every velocity: Vector { hits_nobody(disks, [], rank, velocity, timing) }
-  claim has_dodged_all(disks, [], rank, choice.velocity, timing)
-  claim not breaks_a_dodge(disks, [], rank, choice, timing)
-  claim all_keep_clear(disks, [], rank, timing)
 }
 
 proof fn fine_if_it_hits_nobody(
@@ -82,7 +68,7 @@ proof fn fine_if_it_hits_nobody(
     follows_rules_and_names_causes(disks, walls, given, rank, choice, timing)
   }
 
-  nothing_to_dodge(disks, rank, choice, timing)
+  rules.nothing_to_dodge(disks, rank, choice, timing)
   if not disks[rank].has_right_of_way or hits_nobody(disks, given, rank, choice.velocity, timing) {
     prove has_dodged_all(disks, given, rank, choice.velocity, timing)
     prove names_its_neighbors(disks, given, rank, choice, timing)
@@ -101,130 +87,98 @@ proof fn was_turned(disks: [Disk], walls: [Wall], given: [Choice], rank: Int, ti
 
   claim is_turned(disks, walls, given, rank, timing)
 
-  nothing_to_dodge(disks, rank, choice, timing)
+  rules.nothing_to_dodge(disks, rank, choice, timing)
   disk = disks[rank]
   prove not is_free(disks, walls, given, rank, limit_speed(disk.preferred, disk.top_speed), timing)
 }
 
 proof fn dodging_keeps_the_rules(
-  disks: [Disk],
-  walls: [Wall],
+  site: Site,
   given: [Choice],
   rank: Int,
-  nearby: [Int],
-  near_walls: [Int],
+  around: Surroundings,
   outlook: Outlook,
   near: Neighbors,
-  threats: Threats,
-  barriers: Threats,
-  dodges: Threats,
-  steered: Choice,
-  dodged: [Int],
+  dodges: SourcedPlanes,
   choice: Choice,
-  timing: Timing,
 ) {
-  require 0 <= rank < disks.size, is_turned(disks, walls, given, rank, timing)
+  spec (disks, walls, timing) = (site.disks, site.walls, site.timing)
 
-  spec (disk, velocity) = (disks[rank], steered.velocity)
-
-  require finds_disks(nearby, disks, rank, timing), threats.come_from(disks, rank, nearby, timing)
-  require threats.permit(velocity) == meets_neighbors(disks, rank, velocity, timing)
-  require finds_walls(near_walls, disk, walls, timing)
-  require barriers.come_from_walls(disk, walls, near_walls, timing)
-  require near.are_of(disk, disks, timing)
-  require are_dodges(dodges, disk, outlook, near.dodged, disks, given, timing)
-  require is_steered(disk, steered, threats, barriers, dodges, dodged)
+  require around.are_of(site, rank), is_turned(disks, walls, given, rank, timing)
+  require near.are_of(disks[rank], disks, timing)
+  require are_dodges(dodges, disks[rank], outlook, near.dodged, disks, given, timing)
+  require is_steered(choice, around, dodges)
   require every other in near.others {
-    not would_hit(disk, velocity, disks[other], given[other].velocity, timing)
+    not would_hit(disks[rank], choice.velocity, disks[other], given[other].velocity, timing)
   }
-
-  require identical(choice, Choice { ..steered, constrained_by: choice.constrained_by })
-  require is_union(choice.constrained_by, steered.constrained_by, dodged)
 
   claim if choice.is_safe or outlook is :present {
     follows_rules_and_names_causes(disks, walls, given, rank, choice, timing)
   }
 
   if choice.is_safe or outlook is :present {
-    steering.barriers_stand_for_walls(disk, walls, near_walls, barriers, velocity, timing)
-    steering.explained_by_barriers(disk, walls, near_walls, barriers, choice, timing)
-    steering.explained_by_threats(disks, rank, nearby, threats, steered, timing)
-    explained_by_dodges(disks, given, rank, outlook, near, dodges, dodged, choice, timing)
-    named_for_either(disks, given, rank, steered, dodged, choice, timing)
+    steering.steering_keeps_the_rules(site, rank, around, dodges, choice)
+    explained_by_dodges(site, given, rank, outlook, near, dodges, choice)
     turned_choice_is_right(disks, walls, given, rank, choice, timing)
   }
 }
 
-// Whether `dodged` has only walkers whose dodges have a say, and a choice has dodged the rest.
-spec fn names_its_dodges(
-  disks: [Disk],
-  given: [Choice],
-  rank: Int,
-  dodged: [Int],
-  choice: Choice,
-  timing: Timing,
-) -> Bool {
-  opaque
-  (every other in dodged { 0 <= other < disks.size and other != rank })
-    and every other in 0..disks.size {
-      match to_dodge(disks, given, rank, other, timing) {
-        none => not dodged.has(other)
-        some(theirs) => if dodged.has(other) {
-          is_against_a_dodge(
-            disks[rank],
-            choice.velocity,
-            choice.is_safe,
-            disks[other],
-            theirs,
-            timing,
-          )
-        } else {
-          has_dodged(disks[rank], choice.velocity, disks[other], theirs, timing)
-        }
-      }
-    }
-}
-
 proof fn explained_by_dodges(
-  disks: [Disk],
+  site: Site,
   given: [Choice],
   rank: Int,
   outlook: Outlook,
   near: Neighbors,
-  dodges: Threats,
-  dodged: [Int],
+  dodges: SourcedPlanes,
   choice: Choice,
-  timing: Timing,
 ) {
+  spec (disks, timing) = (site.disks, site.timing)
+
   require 0 <= rank < disks.size
 
   spec (disk, velocity) = (disks[rank], choice.velocity)
 
   require near.are_of(disk, disks, timing)
   require are_dodges(dodges, disk, outlook, near.dodged, disks, given, timing)
-  require dodges.explain(dodged, velocity, disk.top_speed)
+  require steering.names_neighbors_or_dodges(site, rank, dodges, choice)
+  require steering.names_all_violated(choice.constrained_by, dodges, velocity)
   require every other in near.others {
     not would_hit(disk, velocity, disks[other], given[other].velocity, timing)
   }
 
   require if choice.is_safe { dodges.permit(velocity) } else { outlook is :present }
-  require every other in dodged { choice.constrained_by.has(other) }
 
-  claim names_its_dodges(disks, given, rank, dodged, choice, timing)
+  claim names_its_neighbors(disks, given, rank, choice, timing)
   claim if choice.is_safe { has_dodged_all(disks, given, rank, velocity, timing) }
   claim dodges.permit(velocity) or breaks_a_dodge(disks, given, rank, choice, timing)
 
   prove every at, other in near.dodged {
     theirs = given[other].velocity
     identical(to_dodge(disks, given, rank, other, timing), some(theirs))
-      and (not dodged.has(other)
+      and (not dodges.planes[at].presses_on(velocity, disk.top_speed)
         or is_against_a_dodge(disk, velocity, choice.is_safe, disks[other], theirs, timing))
-      and ((dodged.has(other) and not choice.is_safe)
-        or has_dodged(disk, velocity, disks[other], theirs, timing))
-      and (dodges.planes[at].permits(velocity)
-        or breaks_a_dodge(disks, given, rank, choice, timing))
+      and if dodges.planes[at].permits(velocity) {
+        has_dodged(disk, velocity, disks[other], theirs, timing)
+      } else {
+        breaks_a_dodge(disks, given, rank, choice, timing)
+      }
   } by {
     one_dodge(disk, outlook, disks[other], given[other].velocity, choice, timing)
+  }
+
+  prove every other in 0..disks.size {
+    if steering.presses_on(dodges, other, velocity, disk.top_speed) {
+      other != rank
+        and to_dodge(disks, given, rank, other, timing) is some(theirs)
+        and is_against_a_dodge(disk, velocity, choice.is_safe, disks[other], theirs, timing)
+    }
+  }
+
+  prove every other in 0..disks.size {
+    if to_dodge(disks, given, rank, other, timing) is some(theirs) {
+      (choice.constrained_by.has(other) and not choice.is_safe)
+        or has_dodged(disk, velocity, disks[other], theirs, timing)
+    }
   }
 }
 
@@ -246,22 +200,6 @@ proof fn one_dodge(
       and (if choice.is_safe { plane.permits(choice.velocity) } else { outlook is :present }) {
     is_against_a_dodge(disk, choice.velocity, choice.is_safe, other, theirs, timing)
   }
-}
-
-proof fn named_for_either(
-  disks: [Disk],
-  given: [Choice],
-  rank: Int,
-  steered: Choice,
-  dodged: [Int],
-  choice: Choice,
-  timing: Timing,
-) {
-  require names_its_neighbors(disks, [], rank, steered, timing)
-  require names_its_dodges(disks, given, rank, dodged, choice, timing)
-  require identical(choice.velocity, steered.velocity)
-  require is_union(choice.constrained_by, steered.constrained_by, dodged)
-  claim names_its_neighbors(disks, given, rank, choice, timing)
 }
 
 proof fn turned_choice_is_right(

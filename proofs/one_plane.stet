@@ -3,6 +3,9 @@
 
 part of solver
 
+// The walls' half-planes would come after the one, so this is the span that `steer` passes.
+const no_walls = Span { start: 1, end: 1 }
+
 pub proof fn one_plane_is_met(
   planes: [HalfPlane],
   preferred: Vector,
@@ -11,7 +14,7 @@ pub proof fn one_plane_is_met(
 ) {
   require planes.size == 1, planes[0].leaves_room(present, top_speed)
   require is_ordinary_wish(preferred, planes[0].offset)
-  claim planes[0].permits(solve(planes, preferred, top_speed, present).velocity)
+  claim planes[0].permits(solve(planes, preferred, top_speed, present, no_walls).velocity)
 
   plane = planes[0]
   wanted = limit_speed(preferred, top_speed)
@@ -33,7 +36,7 @@ proof fn needs_no_attempt(planes: [HalfPlane], preferred: Vector, top_speed: F64
     or (not planes[0].permits_a_sprint(top_speed)
       and planes[0].permits(limit_speed(present, top_speed)))
 
-  claim planes[0].permits(solve(planes, preferred, top_speed, present).velocity)
+  claim planes[0].permits(solve(planes, preferred, top_speed, present, no_walls).velocity)
 
   prove every answer: Vector {
     planes[0].permits(limit_speed(preferred, top_speed))
@@ -58,7 +61,7 @@ proof fn either_attempt_will_do(
 
   require first.is_covered()
 
-  claim planes[0].permits(solve(planes, preferred, top_speed, present).velocity)
+  claim planes[0].permits(solve(planes, preferred, top_speed, present, no_walls).velocity)
 
   prove identical(most_violated(planes, limit_speed(preferred, top_speed)), planes[0])
 
@@ -72,7 +75,7 @@ proof fn either_attempt_will_do(
   nudged = nudged_inside(planes, best, present, top_speed, relative_margin * scale)
   answer = or_carrying_on(planes, nudged, limit_speed(present, top_speed), top_speed)
   prove planes[0].permits(answer)
-  prove identical(solve(planes, preferred, top_speed, present).velocity, answer)
+  prove identical(solve(planes, preferred, top_speed, present, no_walls).velocity, answer)
 }
 
 proof fn offset_is_bounded(plane: HalfPlane, permitted: Vector, top_speed: F64) {

@@ -100,3 +100,11 @@ proof fn is_a_number(velocity: Vector, top_speed: F64) {
   require is_within(velocity, top_speed)
   claim not velocity.x.is_nan() and not velocity.y.is_nan()
 }
+
+// Before anyone has chosen, the rules on dodges ask for nothing.
+pub proof fn nothing_to_dodge(disks: [Disk], rank: Int, choice: Choice, timing: Timing) {
+  claim every velocity: Vector { hits_nobody(disks, [], rank, velocity, timing) }
+  claim has_dodged_all(disks, [], rank, choice.velocity, timing)
+  claim not breaks_a_dodge(disks, [], rank, choice, timing)
+  claim all_keep_clear(disks, [], rank, timing)
+}

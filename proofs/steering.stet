@@ -1,79 +1,196 @@
 part of steering
 
+// Whether these half-planes are in a longer list, from `first` on.
+spec fn is_part_of(part: SourcedPlanes, planes: [HalfPlane], first: Int) -> Bool {
+  0 <= first
+    and first + part.planes.size <= planes.size
+    and every at, plane in part.planes { identical(planes[first + at], plane) }
+}
+
 proof fn each_part_permits(
-  a: Threats,
-  b: Threats,
-  c: Threats,
+  around: Surroundings,
+  dodges: SourcedPlanes,
   planes: [HalfPlane],
   velocity: Vector,
 ) {
-  require identical(planes, a.planes + b.planes + c.planes)
-  claim a.are_part_of(planes, 0) and b.are_part_of(planes, a.planes.size)
-  claim c.are_part_of(planes, a.planes.size + b.planes.size)
+  spec (neighbors, walls) = (around.neighbors.keep_to, around.walls.keep_to)
+
+  require identical(planes, neighbors.planes + walls.planes + dodges.planes)
+
+  claim is_part_of(neighbors, planes, 0) and is_part_of(walls, planes, neighbors.planes.size)
+  claim is_part_of(dodges, planes, neighbors.planes.size + walls.planes.size)
   claim planes.all(plane => plane.permits(velocity))
-    == ((every plane in a.planes { plane.permits(velocity) })
-      and (every plane in b.planes { plane.permits(velocity) })
-      and (every plane in c.planes { plane.permits(velocity) }))
+    == (neighbors.permit(velocity) and walls.permit(velocity) and dodges.permit(velocity))
 }
 
 proof fn part_is_explained(
-  part: Threats,
+  part: SourcedPlanes,
   planes: [HalfPlane],
   first: Int,
-  limiting: [Int],
+  solution: Solution,
   names: [Int],
-  velocity: Vector,
   top_speed: F64,
 ) {
-  require part.planes.size == part.sources.size, part.are_part_of(planes, first)
-  require part.are_named(names, limiting, first), are_indexes(limiting, planes.size)
+  spec (velocity, limiting) = (solution.velocity, solution.limiting)
+
+  require part.planes.size == part.sources.size, is_part_of(part, planes, first)
+  require names_limiting(names, part, limiting, first), are_indexes(limiting, planes.size)
   require every index, plane in planes { plane.permits(velocity) or limiting.has(index) }
   require every index in limiting { planes[index].presses_on(velocity, top_speed) }
-  claim part.explain(names, velocity, top_speed)
+
+  claim explains(names, part, velocity, top_speed)
 }
 
-// A wall that isn't among the barriers is out of reach, so it permits everything.
-pub proof fn barriers_stand_for_walls(
-  disk: Disk,
-  walls: [Wall],
-  nearby: [Int],
-  barriers: Threats,
+proof fn named_for_either(
+  choice: Choice,
+  neighbors: Demands,
+  named: [Int],
+  dodges: SourcedPlanes,
+  dodged: [Int],
+  top_speed: F64,
+) {
+  require names_only(named, neighbors.keep_to, neighbors.same_center),
+    names_only(dodged, dodges, [])
+  require explains(named, neighbors.keep_to, choice.velocity, top_speed)
+  require explains(dodged, dodges, choice.velocity, top_speed)
+  require is_union(choice.constrained_by, named, dodged)
+  claim names_the_right_neighbors(choice, neighbors, dodges, top_speed)
+}
+
+// Whether a choice names each disk whose constraint it violates, and no other unless it's up
+// against that disk's constraint or presses on its dodge.
+pub spec fn names_neighbors_or_dodges(
+  site: Site,
+  rank: Int,
+  dodges: SourcedPlanes,
+  choice: Choice,
+) -> Bool {
+  opaque
+  disk = site.disks.get(rank) else return false
+  are_indexes(choice.constrained_by, site.disks.size) and every other in 0..site.disks.size {
+    constraint = constraint_from(disk, site.disks[other], site.timing)
+    if choice.constrained_by.has(other) {
+      (other != rank and constraint.presses_on(choice.velocity, disk.top_speed))
+        or presses_on(dodges, other, choice.velocity, disk.top_speed)
+    } else {
+      other == rank or constraint.permits(choice.velocity)
+    }
+  }
+}
+
+// This says what `steer` claims in terms of the whole site.
+pub proof fn steering_keeps_the_rules(
+  site: Site,
+  rank: Int,
+  around: Surroundings,
+  dodges: SourcedPlanes,
+  choice: Choice,
+) {
+  require around.are_of(site, rank), is_steered(choice, around, dodges)
+  require are_indexes(dodges.sources, site.disks.size)
+
+  spec (disk, velocity) = (site.disks[rank], choice.velocity)
+  claim is_within(velocity, disk.top_speed)
+  claim keeps_to_walls(disk, site.walls, velocity, site.timing)
+  claim choice.is_safe
+    == (meets_all(site.disks, site.walls, rank, velocity, site.timing) and dodges.permit(velocity))
+
+  claim names_its_walls(disk, site.walls, choice, site.timing)
+  claim names_neighbors_or_dodges(site, rank, dodges, choice)
+  claim names_all_violated(choice.constrained_by, dodges, velocity)
+
+  demands_stand_for_neighbors(site.disks, rank, around.neighbors, velocity, site.timing)
+  demands_stand_for_walls(disk, site.walls, around.walls, velocity, site.timing)
+  explained_by_neighbors(site, rank, around.neighbors, dodges, choice)
+  explained_by_walls(disk, site.walls, around.walls, choice, site.timing)
+}
+
+proof fn first_choice_keeps_the_rules(site: Site, rank: Int, around: Surroundings, choice: Choice) {
+  spec (disks, walls, timing) = (site.disks, site.walls, site.timing)
+
+  require around.are_of(site, rank), is_steered(choice, around, SourcedPlanes {})
+  require grants_a_free_wish(choice, around, SourcedPlanes {})
+  require every other in 0..disks.size {
+    if has_room(disks, walls, rank, other, timing) { choice.is_safe }
+  }
+
+  claim follows_rules(disks, walls, [], rank, choice, timing)
+  claim names_its_causes(disks, walls, [], rank, choice, timing)
+
+  disk = disks[rank]
+  wanted = limit_speed(disk.preferred, disk.top_speed)
+  steering_keeps_the_rules(site, rank, around, SourcedPlanes {}, choice)
+  demands_stand_for_neighbors(disks, rank, around.neighbors, wanted, timing)
+  demands_stand_for_walls(disk, walls, around.walls, wanted, timing)
+  rules.nothing_to_dodge(disks, rank, choice, timing)
+  prove names_its_neighbors(disks, [], rank, choice, timing)
+}
+
+// A disk that makes no demand is out of reach, so it permits everything.
+proof fn demands_stand_for_neighbors(
+  disks: [Disk],
+  rank: Int,
+  demands: Demands,
   velocity: Vector,
   timing: Timing,
 ) {
-  require barriers.come_from_walls(disk, walls, nearby, timing),
-    finds_walls(nearby, disk, walls, timing)
-  claim barriers.permit(velocity) == meets_walls(disk, walls, velocity, timing)
-  claim if (every plane in barriers.planes { plane.is_kept_by(velocity) }) {
+  require 0 <= rank < disks.size, demands.come_from_neighbors(disks, rank, timing, except: [])
+  claim demands.permit(velocity) == meets_neighbors(disks, rank, velocity, timing)
+
+  prove every other in demands.same_center {
+    0 <= other < disks.size
+      and other != rank
+      and constraint_from(disks[rank], disks[other], timing) is :same_center
+  }
+
+  if demands.permit(velocity) {
+    prove every other in 0..disks.size {
+      other == rank or constraint_from(disks[rank], disks[other], timing).permits(velocity)
+    }
+  }
+
+  if meets_neighbors(disks, rank, velocity, timing) { prove demands.same_center.is_empty() }
+}
+
+// So does such a wall.
+proof fn demands_stand_for_walls(
+  disk: Disk,
+  walls: [Wall],
+  demands: Demands,
+  velocity: Vector,
+  timing: Timing,
+) {
+  require demands.come_from_walls(disk, walls, timing, except: [])
+  claim demands.permit(velocity) == meets_walls(disk, walls, velocity, timing)
+  claim if (every plane in demands.keep_to.planes { plane.is_kept_by(velocity) }) {
     keeps_to_walls(disk, walls, velocity, timing)
   }
 
-  prove every index in barriers.stack {
+  prove every index in demands.same_center {
     0 <= index < walls.size and constraint_from_wall(disk, walls[index], timing) is :same_center
   }
 
-  if barriers.permit(velocity) {
+  if demands.permit(velocity) {
     prove every index, wall in walls { constraint_from_wall(disk, wall, timing).permits(velocity) }
   }
 
-  if meets_walls(disk, walls, velocity, timing) { prove barriers.stack.is_empty() }
+  if meets_walls(disk, walls, velocity, timing) { prove demands.same_center.is_empty() }
 }
 
-pub proof fn explained_by_barriers(
+proof fn explained_by_walls(
   disk: Disk,
   walls: [Wall],
-  nearby: [Int],
-  barriers: Threats,
+  demands: Demands,
   choice: Choice,
   timing: Timing,
 ) {
-  require barriers.come_from_walls(disk, walls, nearby, timing),
-    finds_walls(nearby, disk, walls, timing)
-  require barriers.explain(choice.walls, choice.velocity, disk.top_speed)
+  require demands.come_from_walls(disk, walls, timing, except: [])
+  require names_only(choice.walls, demands.keep_to, demands.same_center)
+  require explains(choice.walls, demands.keep_to, choice.velocity, disk.top_speed)
   claim names_its_walls(disk, walls, choice, timing)
 
   prove are_indexes(choice.walls, walls.size)
-  prove every index in barriers.sources {
+  prove every index in demands.keep_to.sources {
     if choice.walls.has(index) {
       constraint_from_wall(disk, walls[index], timing).presses_on(choice.velocity, disk.top_speed)
     } else {
@@ -82,86 +199,75 @@ pub proof fn explained_by_barriers(
   }
 }
 
-// A disk that isn't among the threats is out of reach, so there's no cause to name it.
-pub proof fn explained_by_threats(
-  disks: [Disk],
+proof fn explained_by_neighbors(
+  site: Site,
   rank: Int,
-  nearby: [Int],
-  threats: Threats,
+  demands: Demands,
+  dodges: SourcedPlanes,
   choice: Choice,
-  timing: Timing,
 ) {
-  require 0 <= rank < disks.size, threats.come_from(disks, rank, nearby, timing)
-  require threats.explain(choice.constrained_by, choice.velocity, disks[rank].top_speed)
-  require every other in 0..disks.size {
-    nearby.has(other) or constraint_from(disks[rank], disks[other], timing) is :out_of_reach
-  }
+  spec (disks, timing) = (site.disks, site.timing)
 
-  claim names_its_neighbors(disks, [], rank, choice, timing)
+  require 0 <= rank < disks.size, demands.come_from_neighbors(disks, rank, timing, except: [])
+  require names_the_right_neighbors(choice, demands, dodges, disks[rank].top_speed)
+  require are_indexes(dodges.sources, disks.size)
+
+  claim names_neighbors_or_dodges(site, rank, dodges, choice)
 
   disk = disks[rank]
-  prove every other in threats.sources {
-    if choice.constrained_by.has(other) {
-      constraint_from(disk, disks[other], timing).presses_on(choice.velocity, disk.top_speed)
-    } else {
-      constraint_from(disk, disks[other], timing).permits(choice.velocity)
+  prove are_indexes(choice.constrained_by, disks.size)
+  prove every other in demands.keep_to.sources {
+    choice.constrained_by.has(other)
+      or constraint_from(disk, disks[other], timing).permits(choice.velocity)
+  }
+
+  prove every other in 0..disks.size {
+    if presses_on(demands.keep_to, other, choice.velocity, disk.top_speed) {
+      other != rank
+        and constraint_from(disk, disks[other], timing).presses_on(choice.velocity, disk.top_speed)
     }
   }
 }
 
-proof fn room_is_found(
-  disks: [Disk],
-  walls: [Wall],
-  rank: Int,
-  other: Int,
-  nearby: [Int],
-  near_walls: [Int],
-  threats: Threats,
-  barriers: Threats,
-  timing: Timing,
-) {
-  require has_room(disks, walls, rank, other, timing),
-    threats.come_from(disks, rank, nearby, timing)
-  require barriers.come_from_walls(disks[rank], walls, near_walls, timing)
-  require nearby.has(other) or constraint_from(disks[rank], disks[other], timing) is :out_of_reach
+proof fn room_is_found(site: Site, rank: Int, other: Int, around: Surroundings) {
+  require has_room(site.disks, site.walls, rank, other, site.timing), around.are_of(site, rank)
 
-  spec disk = disks[rank]
-  claim threats.stack.is_empty() and barriers.stack.is_empty() and barriers.planes.is_empty()
-  claim threats.permit(
-    solve(threats.planes, disk.preferred, disk.top_speed, disk.velocity).velocity
+  spec (disk, planes) = (around.disk, around.neighbors.keep_to.planes)
+  claim around.neighbors.same_center.is_empty() and around.walls.same_center.is_empty()
+  claim around.walls.keep_to.planes.is_empty() and planes.size == 1
+  claim around.neighbors.permit(
+    solve(planes, disk.preferred, disk.top_speed, disk.velocity, Span { start: 1, end: 1 }).velocity
   )
 
-  one_threat(disks, walls, rank, other, nearby, threats, timing)
-  no_barriers(disk, walls, near_walls, barriers, timing)
-  solver.one_plane_is_met(threats.planes, disk.preferred, disk.top_speed, disk.velocity)
+  one_neighbor(site.disks, site.walls, rank, other, around.neighbors, site.timing)
+  no_walls(disk, site.walls, around.walls, site.timing)
+  solver.one_plane_is_met(planes, disk.preferred, disk.top_speed, disk.velocity)
 }
 
-proof fn no_barriers(disk: Disk, walls: [Wall], nearby: [Int], barriers: Threats, timing: Timing) {
-  require barriers.come_from_walls(disk, walls, nearby, timing), is_far_from(disk, walls, timing)
-  claim barriers.stack.is_empty() and barriers.planes.is_empty()
+proof fn no_walls(disk: Disk, walls: [Wall], demands: Demands, timing: Timing) {
+  require demands.come_from_walls(disk, walls, timing, except: []), is_far_from(disk, walls, timing)
+  claim demands.same_center.is_empty() and demands.keep_to.planes.is_empty()
 
-  prove every index in barriers.stack {
+  prove every index in demands.same_center {
     0 <= index < walls.size and constraint_from_wall(disk, walls[index], timing) is :same_center
   }
 }
 
-proof fn one_threat(
+proof fn one_neighbor(
   disks: [Disk],
   walls: [Wall],
   rank: Int,
   other: Int,
-  nearby: [Int],
-  threats: Threats,
+  demands: Demands,
   timing: Timing,
 ) {
-  require 0 <= other < disks.size,
-    is_alone_with(disks, walls, rank, other, timing),
-    nearby.has(other)
-  require threats.come_from(disks, rank, nearby, timing)
+  require 0 <= other < disks.size, is_alone_with(disks, walls, rank, other, timing)
+  require demands.come_from_neighbors(disks, rank, timing, except: [])
   require constraint_from(disks[rank], disks[other], timing) is :keep_to(_)
-  claim threats.stack.is_empty() and threats.sources.size == 1 and threats.sources[0] == other
+  claim demands.same_center.is_empty()
+  claim demands.keep_to.sources.size == 1 and demands.keep_to.sources[0] == other
 
-  prove every third in threats.stack {
+  prove every third in demands.same_center {
     0 <= third < disks.size
       and third != rank
       and constraint_from(disks[rank], disks[third], timing) is :same_center

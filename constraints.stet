@@ -78,7 +78,7 @@ pub spec fn Constraint.presses_on(self, velocity: Vector, top_speed: F64) -> Boo
 
 // Without a lean to one side, disks that meet exactly head-on would brake until they stood nose to
 // nose. This one is in radians, and later steps amplify it.
-const head_on_lean = 1e-3
+pub const head_on_lean = 1e-3
 
 // A course that's within this many radians of head-on counts as exactly that. Otherwise rounding
 // would pick the side for disks that don't meet along an axis.
@@ -87,10 +87,6 @@ const head_on_tolerance = 1e-9
 // A disk that can't do its share is asked for all but this fraction of its top speed, so that
 // rounding doesn't mark it.
 const hair = 1e-13
-
-// Going this fraction of their distance into another disk is put down to rounding, or to the
-// solver's margin, and isn't worth a dodge.
-const graze = 5e-12
 
 pub inline fn constraint_from(disk: Disk, other: Disk, timing: Timing) -> Constraint {
   // The test of distance below says nearly the same, but this one rounds just as the tree's does.
@@ -181,125 +177,8 @@ fn most_pressing(disk: Disk, toward: Vector) -> Vector {
   if toward.dot(present) > toward.dot(wanted) { present } else { wanted }
 }
 
-// Which of a disk's velocities its dodges go by.
-pub type Outlook = present | preferred | standstill
-
-pub fn dodge(
-  disk: Disk,
-  outlook: Outlook,
-  other: Disk,
-  theirs: Vector,
-  timing: Timing,
-) -> HalfPlane {
-  way_to_miss(disk, outlook.velocity_of(disk), other, theirs, timing, head_on_lean)
-}
-
-fn Outlook.velocity_of(self, disk: Disk) -> Vector {
-  match self {
-    :present => limit_speed(disk.velocity, disk.top_speed)
-    :preferred => limit_speed(disk.preferred, disk.top_speed)
-    :standstill => vec2(0.0, 0.0)
-  }
-}
-
-// Returns a half-plane of velocities at which a disk misses one that moves at `theirs`, or goes no
-// deeper if they touch. Its edge is the one nearest to `from`. They mustn't share a center.
-fn way_to_miss(
-  disk: Disk,
-  from: Vector,
-  other: Disk,
-  theirs: Vector,
-  timing: Timing,
-  lean: F64,
-) -> HalfPlane {
-  apart = other.position - disk.position
-  (distance, radii) = (apart.length(), disk.radius + other.radius)
-  joint = if distance > radii {
-    staying_clear(from - theirs, apart / distance, distance, radii, timing.horizon, lean)
-  } else {
-    HalfPlane { normal: -(apart / distance), offset: 0.0 }
-  }
-
-  whole_part(joint, theirs)
-}
-
-// Whether a disk that takes `mine` would hit one that it has right of way over, within the horizon,
-// or go deeper into it.
-pub fn would_hit(disk: Disk, mine: Vector, other: Disk, theirs: Vector, timing: Timing) -> Bool {
-  // This is the body over again, but in terms of `is_walker_in_reach`. The rules are stated in that
-  // term, which is opaque, so their proofs wouldn't readily see that a hit implies it.
-  claim result
-    == (is_walker_in_reach(other, disk, timing)
-      and cuts_in(disk, mine, other, theirs, timing)
-      and not (is_expected(disk, mine, other, timing) and keeps_clear(other, theirs, disk, timing)))
-
-  // A pair that does as it was asked can only graze, however that rounds.
-  disk.has_right_of_way_over(other)
-    and cuts_in(disk, mine, other, theirs, timing)
-    and constraint_from(other, disk, timing) is :keep_to(_)
-    and not (is_expected(disk, mine, other, timing) and keeps_clear(other, theirs, disk, timing))
-}
-
-// With a lean, the half-plane would rule out some velocities that just miss.
-fn cuts_in(disk: Disk, mine: Vector, other: Disk, theirs: Vector, timing: Timing) -> Bool {
-  distance = (other.position - disk.position).length()
-  nearest = way_to_miss(disk, mine, other, theirs, timing, lean: 0.0)
-  nearest.violation(mine) > graze * (distance / timing.horizon)
-}
-
-// Whether a disk with right of way moves as one without it counts on it to, if they're apart.
-fn is_expected(disk: Disk, mine: Vector, other: Disk, timing: Timing) -> Bool {
-  match constraint_from(disk, other, timing) {
-    :keep_to(the_rest) => the_rest.permits(mine)
-    else => mine == limit_speed(disk.preferred, disk.top_speed)
-  }
-}
-
-// Whether a disk is apart from another, and does its part to stay so.
-pub fn keeps_clear(disk: Disk, mine: Vector, other: Disk, timing: Timing) -> Bool {
-  (disk.position - other.position).length() > other.radius + disk.radius
-    and constraint_from(disk, other, timing).permits(mine)
-}
-
-// Whether `disk` is in reach of `other`, which has right of way over it.
-pub spec fn is_walker_in_reach(disk: Disk, other: Disk, timing: Timing) -> Bool {
-  opaque
-  other.has_right_of_way_over(disk) and constraint_from(disk, other, timing) is :keep_to(_)
-}
-
-// Whether a velocity needs no dodge, or keeps to one.
-pub spec fn has_dodged(
-  disk: Disk,
-  mine: Vector,
-  other: Disk,
-  theirs: Vector,
-  timing: Timing,
-) -> Bool {
-  opaque
-  not would_hit(disk, mine, other, theirs, timing)
-    or any outlook: Outlook { dodge(disk, outlook, other, theirs, timing).permits(mine) }
-}
-
-// Whether a velocity is up against a dodge. A marked one may also violate it, and always goes by
-// the present velocity.
-pub spec fn is_against_a_dodge(
-  disk: Disk,
-  mine: Vector,
-  is_safe: Bool,
-  other: Disk,
-  theirs: Vector,
-  timing: Timing,
-) -> Bool {
-  opaque
-  any outlook: Outlook {
-    plane = dodge(disk, outlook, other, theirs, timing)
-    plane.presses_on(mine, disk.top_speed)
-      and if is_safe { plane.permits(mine) } else { outlook is :present }
-  }
-}
-
 // Turns a half-plane of relative velocities into one for a disk that makes the whole change.
-fn whole_part(joint: HalfPlane, theirs: Vector) -> HalfPlane {
+pub fn whole_part(joint: HalfPlane, theirs: Vector) -> HalfPlane {
   HalfPlane { ..joint, offset: joint.offset + joint.normal.dot(theirs) }
 }
 

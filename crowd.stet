@@ -1,25 +1,15 @@
 // Chooses a velocity for every disk. It ranks the disks and the walls, makes each disk's first
 // choice, lets the carts dodge, and puts the choices back in the caller's order.
 
-part dodging, proofs/crowd, proofs/dodging
+part proofs/crowd
 
-import ./constraints {
-  Outlook, constraint_from, dodge, has_dodged, is_against_a_dodge, is_walker_in_reach, reach_bounds,
-  would_hit,
-}
-import ./disks { Disk, Timing, Vector, Wall }
-import ./ranking { Ranking, indexes_of, ranked_disks, ranked_walls, renames, undoes }
-import ./rules {
-  Choice, all_keep_clear, breaks_a_dodge, follows_rules, follows_rules_and_names_causes,
-  has_dodged_all, has_room, hits_nobody, is_far_from, is_free, keeps_to_walls, meets_all,
-  meets_neighbors, meets_walls, names_its_causes, names_its_neighbors, names_its_walls, to_dodge,
-}
-import ./sight { with_ends_in_order }
-import ./speed { is_within, limit_speed }
-import ./steering { first_choices, is_steered, steer }
-import ./surroundings { Site, SourcedPlanes, Surroundings, finds_disks }
+import ./disks { Disk, Timing, Wall }
+import ./dodging { final_choices }
+import ./ranking { indexes_of, ranked_disks, ranked_walls }
+import ./rules { Choice, follows_rules, follows_rules_and_names_causes, names_its_causes }
+import ./steering { first_choices }
+import ./surroundings { Site }
 import ./tree { are_indexes }
-import ./wall_constraints { constraint_from_wall, wall_reach_bounds }
 
 pub fn choices_for(disks: [Disk], walls: [Wall], timing: Timing) -> List<Choice> {
   proved require every disk in disks { disk.top_speed >= 0.0 }
@@ -85,15 +75,17 @@ fn choices_in_order(disks: [Disk], walls: [Wall], timing: Timing) -> List<Choice
 
   site = Site.of(disks, walls, timing)
   choices = first_choices(site)
+
+  // Nobody dodges unless there are both carts and walkers.
   if disks.all(disk => disk.has_right_of_way == disks[0].has_right_of_way) {
     prove every rank, choice in choices {
       follows_rules_and_names_causes(disks, walls, choices, rank, choice, timing)
     } by {
-      fine_if_it_hits_nobody(disks, walls, choices, rank, timing)
+      dodging.fine_if_it_hits_nobody(disks, walls, choices, rank, timing)
     }
 
     return choices
   }
 
-  with_dodges(site, choices)
+  final_choices(site, choices)
 }

@@ -2,11 +2,9 @@
 
 part proofs/rules
 
-import ./constraints {
-  constraint_from, dodge, has_dodged, is_against_a_dodge, is_walker_in_reach, keeps_clear,
-  would_hit,
-}
+import ./constraints { constraint_from }
 import ./disks { Disk, Timing, Vector, Wall }
+import ./dodging { Outlook, dodge, keeps_clear, would_hit }
 import ./motion { is_ordinary_wish }
 import ./speed { is_within, limit_speed }
 import ./tree { are_indexes }
@@ -284,5 +282,42 @@ pub spec fn all_keep_clear(disks: [Disk], given: [Choice], at: Int, timing: Timi
     if to_dodge(disks, given, at, other, timing) is some(theirs) {
       keeps_clear(disks[other], theirs, disks[at], timing)
     }
+  }
+}
+
+// Whether `disk` is in reach of `other`, which has right of way over it.
+pub spec fn is_walker_in_reach(disk: Disk, other: Disk, timing: Timing) -> Bool {
+  opaque
+  other.has_right_of_way_over(disk) and constraint_from(disk, other, timing) is :keep_to(_)
+}
+
+// Whether a velocity needs no dodge, or keeps to one.
+pub spec fn has_dodged(
+  disk: Disk,
+  mine: Vector,
+  other: Disk,
+  theirs: Vector,
+  timing: Timing,
+) -> Bool {
+  opaque
+  not would_hit(disk, mine, other, theirs, timing)
+    or any outlook: Outlook { dodge(disk, outlook, other, theirs, timing).permits(mine) }
+}
+
+// Whether a velocity is up against a dodge. A marked one may also violate it, and always goes by
+// the present velocity.
+pub spec fn is_against_a_dodge(
+  disk: Disk,
+  mine: Vector,
+  is_safe: Bool,
+  other: Disk,
+  theirs: Vector,
+  timing: Timing,
+) -> Bool {
+  opaque
+  any outlook: Outlook {
+    plane = dodge(disk, outlook, other, theirs, timing)
+    plane.presses_on(mine, disk.top_speed)
+      and if is_safe { plane.permits(mine) } else { outlook is :present }
   }
 }

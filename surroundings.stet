@@ -2,8 +2,9 @@
 
 import math { tau }
 import vectors { vec2 }
-import ./constraints { Constraint, HalfPlane, constraint_from, is_walker_in_reach, reach_bounds }
+import ./constraints { Constraint, HalfPlane, constraint_from, reach_bounds }
 import ./disks { Disk, Timing, Vector, Wall }
+import ./rules { is_walker_in_reach }
 import ./sight { wall_bounds, with_ends_in_order }
 import ./tree { Bounds, Tree, are_indexes }
 import ./wall_constraints { constraint_from_wall, wall_reach_bounds }

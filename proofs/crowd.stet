@@ -1,4 +1,18 @@
+// Ranking changes nothing that the rules say, and so the caller's order changes no mark.
+
 part of crowd
+
+import ../constraints { constraint_from }
+import ../disks { Vector }
+import ../ranking { Ranking, renames, undoes }
+import ../rules {
+  all_keep_clear, breaks_a_dodge, has_dodged_all, has_room, hits_nobody, is_far_from,
+  keeps_to_walls, meets_all, meets_neighbors, meets_walls, names_its_neighbors, names_its_walls,
+  to_dodge,
+}
+import ../sight { with_ends_in_order }
+import ../speed { limit_speed }
+import ../wall_constraints { constraint_from_wall }
 
 // Whether a ranking holds the caller's disks.
 spec fn ranks_disks(disk_ranking: Ranking<Disk>, disks: [Disk]) -> Bool {
@@ -108,6 +122,70 @@ proof fn same_room(
     disk_ranking.ranks[other],
     timing,
   )
+}
+
+// Sorting the disks changes nobody's dodges.
+proof fn same_dodges(
+  disk_ranking: Ranking<Disk>,
+  disks: [Disk],
+  index: Int,
+  ranked: [Choice],
+  choices: [Choice],
+  timing: Timing,
+) {
+  require 0 <= index < disks.size, ranks_choices(disk_ranking, disks, ranked, choices)
+
+  spec rank = disk_ranking.ranks[index]
+  spec (sorted, by_rank, choice) = (disk_ranking.sorted, ranked[rank], choices[index])
+
+  require renames(choice.constrained_by, by_rank.constrained_by, disk_ranking.order)
+
+  claim every velocity: Vector {
+    if hits_nobody(disks, choices, index, velocity, timing) {
+      hits_nobody(sorted, ranked, rank, velocity, timing)
+    }
+  }
+
+  claim if has_dodged_all(sorted, ranked, rank, choice.velocity, timing) {
+    has_dodged_all(disks, choices, index, choice.velocity, timing)
+  }
+
+  claim if breaks_a_dodge(sorted, ranked, rank, by_rank, timing) {
+    breaks_a_dodge(disks, choices, index, choice, timing)
+  }
+
+  claim if all_keep_clear(disks, choices, index, timing) {
+    all_keep_clear(sorted, ranked, rank, timing)
+  }
+
+  ranked_to_dodge(disk_ranking, disks, index, ranked, choices, timing)
+}
+
+proof fn ranked_to_dodge(
+  disk_ranking: Ranking<Disk>,
+  disks: [Disk],
+  index: Int,
+  ranked: [Choice],
+  choices: [Choice],
+  timing: Timing,
+) {
+  require 0 <= index < disks.size, ranks_choices(disk_ranking, disks, ranked, choices)
+
+  spec rank = disk_ranking.ranks[index]
+  claim identical(disk_ranking.sorted[rank], disks[index])
+  claim every other in 0..disks.size {
+    identical(
+      to_dodge(disks, choices, index, other, timing),
+      to_dodge(disk_ranking.sorted, ranked, rank, disk_ranking.ranks[other], timing),
+    ) and identical(disks[other], disk_ranking.sorted[disk_ranking.ranks[other]])
+  }
+
+  claim every other in 0..disks.size {
+    identical(
+      to_dodge(disk_ranking.sorted, ranked, rank, other, timing),
+      to_dodge(disks, choices, index, disk_ranking.order[other], timing),
+    )
+  }
 }
 
 proof fn same_neighbors_named(

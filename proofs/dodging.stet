@@ -1,56 +1,14 @@
 // A dodge is one more half-plane, from a walker that a cart would otherwise hit.
 
-part of crowd
+part of dodging
 
-// Whether each disk that gives way is in one of the lists, and no other is dodged.
-spec fn Neighbors.are_of(self, disk: Disk, disks: [Disk], timing: Timing) -> Bool {
-  are_indexes(@dodged, disks.size)
-    and are_indexes(@others, disks.size)
-    and (every other in @dodged {
-      is_walker_in_reach(disks[other], disk, timing) and not @others.has(other)
-    })
-    and every other in 0..disks.size {
-      if is_walker_in_reach(disks[other], disk, timing) { @dodged.has(other) or @others.has(other) }
-    }
+import ../rules {
+  breaks_a_dodge, follows_rules, has_dodged, has_dodged_all, is_against_a_dodge, keeps_to_walls,
+  meets_all, names_its_neighbors, names_its_walls, to_dodge,
 }
+import ../speed { is_within }
 
-spec fn are_dodges(
-  dodges: SourcedPlanes,
-  disk: Disk,
-  outlook: Outlook,
-  others: [Int],
-  disks: [Disk],
-  choices: [Choice],
-  timing: Timing,
-) -> Bool {
-  are_indexes(others, disks.size)
-    and choices.size == disks.size
-    and dodges.sources == others
-    and dodges.planes.size == others.size
-    and every at, other in others {
-      identical(
-        dodges.planes[at],
-        dodge(disk, outlook, disks[other], choices[other].velocity, timing),
-      )
-    }
-}
-
-// Whether a cart can't have its wish, and isn't alone with one neighbor that keeps clear.
-spec fn is_turned(
-  disks: [Disk],
-  walls: [Wall],
-  given: [Choice],
-  rank: Int,
-  timing: Timing,
-) -> Bool {
-  opaque
-  disk = disks.get(rank) else return false
-  not is_free(disks, walls, given, rank, limit_speed(disk.preferred, disk.top_speed), timing)
-    and (not all_keep_clear(disks, given, rank, timing)
-      or every other in 0..disks.size { not has_room(disks, walls, rank, other, timing) })
-}
-
-proof fn fine_if_it_hits_nobody(
+pub proof fn fine_if_it_hits_nobody(
   disks: [Disk],
   walls: [Wall],
   given: [Choice],
@@ -93,59 +51,46 @@ proof fn was_turned(disks: [Disk], walls: [Wall], given: [Choice], rank: Int, ti
 }
 
 proof fn dodging_keeps_the_rules(
-  site: Site,
-  given: [Choice],
-  rank: Int,
+  cart: Cart,
   around: Surroundings,
   outlook: Outlook,
   near: Neighbors,
   dodges: SourcedPlanes,
   choice: Choice,
 ) {
-  spec (disks, walls, timing) = (site.disks, site.walls, site.timing)
+  spec (site, rank) = (cart.site, cart.rank)
 
-  require around.are_of(site, rank), is_turned(disks, walls, given, rank, timing)
-  require near.are_of(disks[rank], disks, timing)
-  require are_dodges(dodges, disks[rank], outlook, near.dodged, disks, given, timing)
-  require is_steered(choice, around, dodges)
-  require every other in near.others {
-    not would_hit(disks[rank], choice.velocity, disks[other], given[other].velocity, timing)
-  }
+  require cart.is_on_site(), is_turned(site.disks, site.walls, cart.first, rank, site.timing)
+  require around.are_of(site, rank), steering.is_steered(choice, around, dodges)
+  require near.are_of(cart), cart.are_dodges(dodges, near.dodged, outlook)
+  require every other in near.others { not cart.hits(other, choice.velocity) }
 
-  claim if choice.is_safe or outlook is :present {
-    follows_rules_and_names_causes(disks, walls, given, rank, choice, timing)
-  }
+  claim if choice.is_safe or outlook is :present { cart.may_take(choice) }
 
   if choice.is_safe or outlook is :present {
     steering.steering_keeps_the_rules(site, rank, around, dodges, choice)
-    explained_by_dodges(site, given, rank, outlook, near, dodges, choice)
-    turned_choice_is_right(disks, walls, given, rank, choice, timing)
+    explained_by_dodges(cart, outlook, near, dodges, choice)
+    turned_choice_keeps_the_rules(site.disks, site.walls, cart.first, rank, choice, site.timing)
   }
 }
 
 proof fn explained_by_dodges(
-  site: Site,
-  given: [Choice],
-  rank: Int,
+  cart: Cart,
   outlook: Outlook,
   near: Neighbors,
   dodges: SourcedPlanes,
   choice: Choice,
 ) {
+  require cart.is_on_site()
+
+  spec (site, rank, given) = (cart.site, cart.rank, cart.first)
   spec (disks, timing) = (site.disks, site.timing)
-
-  require 0 <= rank < disks.size
-
   spec (disk, velocity) = (disks[rank], choice.velocity)
 
-  require near.are_of(disk, disks, timing)
-  require are_dodges(dodges, disk, outlook, near.dodged, disks, given, timing)
+  require near.are_of(cart), cart.are_dodges(dodges, near.dodged, outlook)
   require steering.names_neighbors_or_dodges(site, rank, dodges, choice)
   require steering.names_all_violated(choice.constrained_by, dodges, velocity)
-  require every other in near.others {
-    not would_hit(disk, velocity, disks[other], given[other].velocity, timing)
-  }
-
+  require every other in near.others { not cart.hits(other, velocity) }
   require if choice.is_safe { dodges.permit(velocity) } else { outlook is :present }
 
   claim names_its_neighbors(disks, given, rank, choice, timing)
@@ -202,7 +147,7 @@ proof fn one_dodge(
   }
 }
 
-proof fn turned_choice_is_right(
+proof fn turned_choice_keeps_the_rules(
   disks: [Disk],
   walls: [Wall],
   given: [Choice],
@@ -277,68 +222,4 @@ proof fn same_to_dodge(
   }
 
   prove if all_keep_clear(disks, b, rank, timing) { all_keep_clear(disks, a, rank, timing) }
-}
-
-// Sorting the disks changes nobody's dodges.
-proof fn same_dodges(
-  disk_ranking: Ranking<Disk>,
-  disks: [Disk],
-  index: Int,
-  ranked: [Choice],
-  choices: [Choice],
-  timing: Timing,
-) {
-  require 0 <= index < disks.size, ranks_choices(disk_ranking, disks, ranked, choices)
-
-  spec rank = disk_ranking.ranks[index]
-  spec (sorted, by_rank, choice) = (disk_ranking.sorted, ranked[rank], choices[index])
-
-  require renames(choice.constrained_by, by_rank.constrained_by, disk_ranking.order)
-
-  claim every velocity: Vector {
-    if hits_nobody(disks, choices, index, velocity, timing) {
-      hits_nobody(sorted, ranked, rank, velocity, timing)
-    }
-  }
-
-  claim if has_dodged_all(sorted, ranked, rank, choice.velocity, timing) {
-    has_dodged_all(disks, choices, index, choice.velocity, timing)
-  }
-
-  claim if breaks_a_dodge(sorted, ranked, rank, by_rank, timing) {
-    breaks_a_dodge(disks, choices, index, choice, timing)
-  }
-
-  claim if all_keep_clear(disks, choices, index, timing) {
-    all_keep_clear(sorted, ranked, rank, timing)
-  }
-
-  ranked_to_dodge(disk_ranking, disks, index, ranked, choices, timing)
-}
-
-proof fn ranked_to_dodge(
-  disk_ranking: Ranking<Disk>,
-  disks: [Disk],
-  index: Int,
-  ranked: [Choice],
-  choices: [Choice],
-  timing: Timing,
-) {
-  require 0 <= index < disks.size, ranks_choices(disk_ranking, disks, ranked, choices)
-
-  spec rank = disk_ranking.ranks[index]
-  claim identical(disk_ranking.sorted[rank], disks[index])
-  claim every other in 0..disks.size {
-    identical(
-      to_dodge(disks, choices, index, other, timing),
-      to_dodge(disk_ranking.sorted, ranked, rank, disk_ranking.ranks[other], timing),
-    ) and identical(disks[other], disk_ranking.sorted[disk_ranking.ranks[other]])
-  }
-
-  claim every other in 0..disks.size {
-    identical(
-      to_dodge(disk_ranking.sorted, ranked, rank, other, timing),
-      to_dodge(disks, choices, index, disk_ranking.order[other], timing),
-    )
-  }
 }

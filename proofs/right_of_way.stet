@@ -3,6 +3,9 @@
 
 part of constraints
 
+import ../dodging { Outlook, dodge, graze, is_expected, keeps_clear, way_to_miss, would_hit }
+import ../rules { has_dodged, is_walker_in_reach }
+
 spec fn Pair.is_heedful(self) -> Bool {
   not @a.has_right_of_way_over(@b) or has_dodged(@a, @new_a, @b, @new_b, @timing)
 }

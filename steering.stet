@@ -2,17 +2,11 @@
 
 part proofs/steering
 
-import ./constraints { HalfPlane, constraint_from }
-import ./disks { Disk, Timing, Vector, Wall }
-import ./rules {
-  Choice, follows_rules, has_room, is_alone_with, is_far_from, keeps_to_walls, meets_all,
-  meets_neighbors, meets_walls, names_its_causes, names_its_neighbors, names_its_walls,
-}
+import ./disks { Vector }
+import ./rules { Choice, follows_rules, has_room, names_its_causes }
 import ./solver { Solution, Span, solve }
 import ./speed { is_within, limit_speed }
 import ./surroundings { Demands, Site, SourcedPlanes, Surroundings }
-import ./tree { are_indexes }
-import ./wall_constraints { constraint_from_wall }
 
 // Each disk's choice before any dodging.
 pub fn first_choices(site: Site) -> List<Choice> {
@@ -57,8 +51,8 @@ pub fn steer(around: Surroundings, dodges: SourcedPlanes) -> Choice {
   planes = neighbors.keep_to.planes + walls.keep_to.planes + dodges.planes
   first_wall = neighbors.keep_to.planes.size
   first_dodge = first_wall + walls.keep_to.planes.size
-  Solution { velocity, limiting } =
-    solve(planes, wish, disk.top_speed, disk.velocity, Span { start: first_wall, end: first_dodge })
+  from_walls = Span { start: first_wall, end: first_dodge }
+  Solution { velocity, limiting } = solve(planes, wish, disk.top_speed, disk.velocity, from_walls)
 
   var constrained_by = names_among(neighbors, limiting, 0)
   spec named = constrained_by
@@ -82,6 +76,7 @@ pub fn steer(around: Surroundings, dodges: SourcedPlanes) -> Choice {
   proof part_is_explained(neighbors.keep_to, planes, 0, solution, named, disk.top_speed)
   proof part_is_explained(walls.keep_to, planes, first_wall, solution, choice.walls, disk.top_speed)
   proof part_is_explained(dodges, planes, first_dodge, solution, dodged, disk.top_speed)
+  proof walls_are_kept(walls.keep_to, planes, from_walls, velocity)
   prove is_union(choice.constrained_by, named, dodged)
   proof named_for_either(choice, neighbors, named, dodges, dodged, disk.top_speed)
   choice

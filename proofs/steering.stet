@@ -1,5 +1,15 @@
 part of steering
 
+import vectors { vec2 }
+import ../constraints { HalfPlane, constraint_from }
+import ../disks { Disk, Timing, Wall }
+import ../rules {
+  is_alone_with, is_far_from, keeps_to_walls, meets_all, meets_neighbors, meets_walls,
+  names_its_neighbors, names_its_walls,
+}
+import ../tree { are_indexes }
+import ../wall_constraints { constraint_from_wall }
+
 // Whether these half-planes are in a longer list, from `first` on.
 spec fn is_part_of(part: SourcedPlanes, planes: [HalfPlane], first: Int) -> Bool {
   0 <= first
@@ -21,6 +31,17 @@ proof fn each_part_permits(
   claim is_part_of(dodges, planes, neighbors.planes.size + walls.planes.size)
   claim planes.all(plane => plane.permits(velocity))
     == (neighbors.permit(velocity) and walls.permit(velocity) and dodges.permit(velocity))
+}
+
+proof fn walls_are_kept(walls: SourcedPlanes, planes: [HalfPlane], span: Span, velocity: Vector) {
+  require is_part_of(walls, planes, span.start), span.end == span.start + walls.planes.size
+  require planes.all(plane => plane.permits(velocity))
+    or velocity == vec2(0.0, 0.0)
+    or every wall in planes[span.start..span.end] { wall.holds_back(velocity) }
+
+  claim every plane in walls.planes { plane.is_kept_by(velocity) }
+
+  prove identical(planes[span.start..span.end], walls.planes)
 }
 
 proof fn part_is_explained(

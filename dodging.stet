@@ -83,11 +83,11 @@ fn Cart.final_choice(self) -> Choice {
 
   around = @site.surroundings_of(@rank, nearby)
   near = @after_trying(mine.velocity, Neighbors { dodged: [], others: nearby })
-  if not mine.is_safe { return @steer_past(near, around, :present) }  // It was boxed in already.
+  var best = @steer_past(near, around, :present)
+  if not mine.is_safe { return best }  // It was boxed in before it dodged anyone.
 
   // A half-plane leads past a walker on one side only, which a wall may block. The dodges that go
   // by a standstill permit stopping, if that misses the walkers.
-  var best = @steer_past(near, around, :present)
   for outlook in [Outlook.preferred, Outlook.standstill] {
     choice = @steer_past(near, around, outlook)
     is_better = not best.is_safe or is_nearer(choice.velocity, best.velocity, around.disk.preferred)
@@ -132,6 +132,7 @@ fn Cart.after_trying(self, velocity: Vector, near: Neighbors) -> Neighbors {
   }
 
   var next = Neighbors { ..near, others: [] }
+  next.others.reserve(near.others.size)
   for done, other in near.others {
     spec seen = near.others[..done]
 

@@ -173,8 +173,8 @@ inline fn Cart.hits(self, other: Int, velocity: Vector) -> Bool {
 // Whether a disk that takes `mine` would hit one that it has right of way over, within the horizon,
 // or go deeper into it.
 pub fn would_hit(disk: Disk, mine: Vector, other: Disk, theirs: Vector, timing: Timing) -> Bool {
-  // This is the body over again, but in terms of `is_walker_in_reach`. The rules are stated in that
-  // term, which is opaque, so their proofs wouldn't readily see that a hit implies it.
+  // The rules only look at the walkers that meet `is_walker_in_reach`. Code can't call a spec
+  // function, so the body spells that test out, and this shows that the two agree.
   claim result
     == (is_walker_in_reach(other, disk, timing)
       and cuts_in(disk, mine, other, theirs, timing)

@@ -120,8 +120,9 @@ pub proof fn safe_disks_stay_apart(all: [Disk], walls: [Wall], i: Int, j: Int, t
   if choose_velocities(all, timing, walls) returns choices
       and choices[i].is_safe
       and choices[j].is_safe {
+    // The first meets the constraint from the second.
     rules.safe_choice_is_permitted(all, walls, choices, i, j, timing)
-    rules.safe_choice_is_permitted(all, walls, choices, j, i, timing)  // Each does its part.
+    rules.safe_choice_is_permitted(all, walls, choices, j, i, timing)  // And the other way round.
     rules.safe_choice_has_dodged(all, walls, choices, i, j, timing)
     rules.safe_choice_has_dodged(all, walls, choices, j, i, timing)
     constraints.permitted_velocities_are_safe(

@@ -3,10 +3,9 @@
 part of dodging
 
 import ../rules {
-  breaks_a_dodge, follows_rules, has_dodged, has_dodged_all, is_against_a_dodge, keeps_to_walls,
-  meets_all, names_its_neighbors, names_its_walls, to_dodge,
+  breaks_a_dodge, follows_rules, has_dodged, has_dodged_all, is_against_a_dodge,
+  names_its_neighbors, to_dodge,
 }
-import ../speed { is_within }
 
 pub proof fn fine_if_it_hits_nobody(
   disks: [Disk],
@@ -28,7 +27,6 @@ pub proof fn fine_if_it_hits_nobody(
 
   rules.nothing_to_dodge(disks, rank, choice, timing)
   if not disks[rank].has_right_of_way or hits_nobody(disks, given, rank, choice.velocity, timing) {
-    prove has_dodged_all(disks, given, rank, choice.velocity, timing)
     prove names_its_neighbors(disks, given, rank, choice, timing)
   }
 }
@@ -70,7 +68,6 @@ proof fn dodging_keeps_the_rules(
   if choice.is_safe or outlook is :present {
     steering.steering_keeps_the_rules(site, rank, around, dodges, choice)
     explained_by_dodges(cart, outlook, near, dodges, choice)
-    turned_choice_keeps_the_rules(site.disks, site.walls, cart.first, rank, choice, site.timing)
   }
 }
 
@@ -112,14 +109,6 @@ proof fn explained_by_dodges(
   }
 
   prove every other in 0..disks.size {
-    if steering.presses_on(dodges, other, velocity, disk.top_speed) {
-      other != rank
-        and to_dodge(disks, given, rank, other, timing) is some(theirs)
-        and is_against_a_dodge(disk, velocity, choice.is_safe, disks[other], theirs, timing)
-    }
-  }
-
-  prove every other in 0..disks.size {
     if to_dodge(disks, given, rank, other, timing) is some(theirs) {
       (choice.constrained_by.has(other) and not choice.is_safe)
         or has_dodged(disk, velocity, disks[other], theirs, timing)
@@ -145,29 +134,6 @@ proof fn one_dodge(
       and (if choice.is_safe { plane.permits(choice.velocity) } else { outlook is :present }) {
     is_against_a_dodge(disk, choice.velocity, choice.is_safe, other, theirs, timing)
   }
-}
-
-proof fn turned_choice_keeps_the_rules(
-  disks: [Disk],
-  walls: [Wall],
-  given: [Choice],
-  rank: Int,
-  choice: Choice,
-  timing: Timing,
-) {
-  require 0 <= rank < disks.size, is_turned(disks, walls, given, rank, timing)
-
-  spec (disk, velocity) = (disks[rank], choice.velocity)
-  spec meets_them = meets_all(disks, walls, rank, velocity, timing)
-
-  require is_within(velocity, disk.top_speed), keeps_to_walls(disk, walls, velocity, timing)
-  require not choice.is_safe
-    or (meets_them and has_dodged_all(disks, given, rank, velocity, timing))
-  require choice.is_safe or not meets_them or breaks_a_dodge(disks, given, rank, choice, timing)
-  require names_its_neighbors(disks, given, rank, choice, timing)
-  require names_its_walls(disk, walls, choice, timing)
-
-  claim follows_rules_and_names_causes(disks, walls, given, rank, choice, timing)
 }
 
 // A cart's rules don't depend on the other carts' choices.

@@ -33,7 +33,7 @@ proof fn scaled_length(v: Vector, top_speed: F64) {
 
   prove v.x.abs() >= 0.7 * v.length() or v.y.abs() >= 0.7 * v.length()
   scaled_coordinate(v.x, v.length(), top_speed)  // Either may be the long one.
-  scaled_coordinate(v.y, v.length(), top_speed)
+  scaled_coordinate(v.y, v.length(), top_speed)  // The same goes for y.
   long_on_an_axis(scaled, top_speed)
   long_on_an_axis(scaled * (1.0 - 1e-15), top_speed)
 }

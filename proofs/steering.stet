@@ -5,7 +5,7 @@ import ../constraints { HalfPlane, constraint_from }
 import ../disks { Disk, Timing, Wall }
 import ../rules {
   is_alone_with, is_far_from, keeps_to_walls, meets_all, meets_neighbors, meets_walls,
-  names_its_neighbors, names_its_walls,
+  names_its_walls,
 }
 import ../tree { are_indexes }
 import ../wall_constraints { constraint_from_wall }
@@ -143,8 +143,6 @@ proof fn first_choice_keeps_the_rules(site: Site, rank: Int, around: Surrounding
   steering_keeps_the_rules(site, rank, around, SourcedPlanes {}, choice)
   demands_stand_for_neighbors(disks, rank, around.neighbors, wanted, timing)
   demands_stand_for_walls(disk, walls, around.walls, wanted, timing)
-  rules.nothing_to_dodge(disks, rank, choice, timing)
-  prove names_its_neighbors(disks, [], rank, choice, timing)
 }
 
 // A disk that makes no demand is out of reach, so it permits everything.
@@ -163,14 +161,6 @@ proof fn demands_stand_for_neighbors(
       and other != rank
       and constraint_from(disks[rank], disks[other], timing) is :same_center
   }
-
-  if demands.permit(velocity) {
-    prove every other in 0..disks.size {
-      other == rank or constraint_from(disks[rank], disks[other], timing).permits(velocity)
-    }
-  }
-
-  if meets_neighbors(disks, rank, velocity, timing) { prove demands.same_center.is_empty() }
 }
 
 // So does such a wall.
@@ -210,7 +200,6 @@ proof fn explained_by_walls(
   require explains(choice.walls, demands.keep_to, choice.velocity, disk.top_speed)
   claim names_its_walls(disk, walls, choice, timing)
 
-  prove are_indexes(choice.walls, walls.size)
   prove every index in demands.keep_to.sources {
     if choice.walls.has(index) {
       constraint_from_wall(disk, walls[index], timing).presses_on(choice.velocity, disk.top_speed)
@@ -236,17 +225,9 @@ proof fn explained_by_neighbors(
   claim names_neighbors_or_dodges(site, rank, dodges, choice)
 
   disk = disks[rank]
-  prove are_indexes(choice.constrained_by, disks.size)
   prove every other in demands.keep_to.sources {
     choice.constrained_by.has(other)
       or constraint_from(disk, disks[other], timing).permits(choice.velocity)
-  }
-
-  prove every other in 0..disks.size {
-    if presses_on(demands.keep_to, other, choice.velocity, disk.top_speed) {
-      other != rank
-        and constraint_from(disk, disks[other], timing).presses_on(choice.velocity, disk.top_speed)
-    }
   }
 }
 

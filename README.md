@@ -185,6 +185,6 @@ stet build demo/door.stet -o tmp/door && tmp/door > tmp/door.svg
 stet build bench/main.stet -o tmp/bench && tmp/bench 10000 4
 stet build bench/walls.stet -o tmp/walls && tmp/walls 100000 10000
 ```
-With 4 m² for each disk, one core took 37 ms for 10,000 disks, and 6 s and 590 MB for a million. The time goes by the number of pairs that could reach each other within the horizon, so 5,000 disks in one heap take 2 s. A third number makes that many of them carts. One in a hundred costs next to nothing, and half of them add about 50%.
+With 4 m² for each disk, one core took 37 ms for 10,000 disks, and 6 s and 590 MB for a million. The time goes by the number of pairs that could reach each other within the horizon, so 5,000 disks in one heap take 2 s. A third number makes that many of them carts. One in a hundred costs next to nothing, and half of them add about 30%.
 
 100,000 disks took 0.63 s among 10,000 short walls, and 0.56 s among as many obstacles. A wall costs about 30 ns for each disk near the rectangle around it, so cut long slanted walls into pieces if there are hundreds.
